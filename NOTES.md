@@ -1,0 +1,43 @@
+# Notes
+
+## Open questions
+The brief doesn't settle these. Each says what the app does today.
+
+- **What is read while an edit waits?** The wording that was approved before stays in the script, so fixing a typo can't lose a family its airtime. To get a line out at once, its author removes it.
+- **Does a greeting have to be paid for before it's approved?** No. The app takes no money. The producer ticks an order as paid, sees that tick when approving, and decides.
+- **Is there one reading speed?** Each segment has its own, since presenters change. A new segment starts with the speed of the one that was added last.
+- **Who decides that two separate orders are for the same celebration?** The producer. The app only points out names that look alike, since two people can share a name.
+
+## Rules that must always hold
+1. A segment's scripts never take longer than the segment. Each script counts its introduction once, and is rounded up to whole seconds.
+2. Only a producer can put wording in a script, and it's exactly the wording that its author wrote and the producer saw. So an edit isn't in the script until it's approved again.
+3. Only its author can change or remove a line. Only the listener who ordered a greeting can change its introduction, its phone number or its code.
+4. A greeting is in one script at most, in the segment that it's booked in. A canceled greeting or a removed line is in none.
+5. A script that's marked as read doesn't change.
+6. Only a producer can list, change or delete a segment, mark a script as read, tick an order as paid, or change the station's details.
+7. Each person sees only what this table gives them.
+
+| Who | Sees | Does |
+|-|-|-|
+| A visitor | The sign-in form | Joins as a listener |
+| A listener | Coming segments, and the seconds left in each | Orders a greeting |
+| A listener with a greeting's code | Its introduction, segment and script, and who ordered it | Adds one line, with their names |
+| A relative, who has added a line | The same, who else has added one, and their own line with the producer's note on it | Edits or removes their own line |
+| The host, who ordered it | The same, and its code, phone number and payment, and the note on its introduction | Edits the introduction and their own line, changes the code, moves or cancels the greeting |
+| A producer | Every greeting, line and order, and everyone's email address | Rule 6. Approves wording or sends it back, joins greetings, orders the scripts, moves or cancels a greeting, invites or disables a listener |
+| An admin | As a producer | As a producer, and gives out roles |
+
+## Other rules
+- All times are Nigerian (WAT), wherever the reader is.
+- A segment lasts from 1 second to 3 hours, and is read at 60 to 300 words a minute. It can't be listed for, or moved to, a time that has passed.
+- A segment can't be shortened or slowed so far that its scripts wouldn't fit, and can't be deleted while it has greetings.
+- Words are counted between spaces and punctuation, so "mother-in-law" is three. A hint on how to say a name isn't read out, and takes no time.
+- Only approval takes up airtime. An order is refused if it wouldn't fit in the seconds that are left, but it doesn't hold them.
+- Orders, new lines and edits close when the segment starts. Removing a line, moving and canceling stay open until the script is read.
+- The host's own line can be edited but not removed. They cancel the greeting instead.
+- Wording that's sent back comes with a note, and waits again once its author saves it. If the script had that wording, it's taken out.
+- A greeting that's moved to another segment has to be approved again there.
+- Greetings that are joined keep their own hosts, codes and payments, and share the first one's introduction. If that one leaves, its introduction stays until the next one's is approved.
+- A canceled greeting stays on its family's list and on the list of orders, with its tick for payment, and can't be brought back.
+- Changing a code stops the old one. Relatives who have added a line keep it.
+- A producer can mark a script as read early, as for a recorded show, and can undo the mark.
