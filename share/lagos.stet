@@ -1,0 +1,21 @@
+// The station's clock. Nigeria is an hour ahead of UTC all year, so this needs no zone database.
+import time
+
+const offset = 1h
+
+pub fn date(moment: Moment) -> time.Date { time.date(moment + offset) }
+
+pub fn moment(day: time.Date, clock: time.TimeOfDay) -> Moment { day.at(clock) - offset }
+
+// Such as "6:45 am".
+pub fn clock_text(clock: time.TimeOfDay) -> Text {
+  hour = if clock.hour % 12 == 0 { 12 } else { clock.hour % 12 }
+  "{hour}:{clock.minute.zero_pad(2)} {if clock.hour < 12 { "am" } else { "pm" }}"
+}
+
+const weekdays = ["Monday", "Tuesday", "Wednesday", "Thursday", "Friday", "Saturday", "Sunday"]
+
+// Such as "Monday 1 March".
+pub fn day_text(day: time.Date) -> Text {
+  "{weekdays[time.days_between(day.monday(), day)]} {day.day} {time.month_names[day.month - 1]}"
+}

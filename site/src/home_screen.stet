@@ -1,0 +1,38 @@
+// The front page, where a listener chooses a segment.
+import ../../share/airtime
+import ../../share/lagos
+import ../../src/access { Listing }
+import ../../src/schedule
+import ./layout { Shell }
+
+view HomeScreen() at "/" in Shell {
+  live coming = await Server.schedule.coming()
+  live days = Set.of(@coming.map(listing => listing.slot.day))
+
+  <title>"Order a greeting"</title>
+  <section class="sunrise banner">
+    <h1>"Who are we celebrating?"</h1>
+    <p>"Choose a morning and write your greeting. Then pass its code to the family."</p>
+  </section>
+  <header><hgroup><h2>"Choose a segment"</h2><p>"Times are Nigerian (WAT)."</p></hgroup></header>
+  if @coming.is_empty() {
+    <p class="empty">"No segments are open yet. Check back soon."</p>
+  }
+  for day in @days key day {
+    <div class="day">
+      <h3>{lagos.day_text(day)}</h3>
+      <ul class="cards">
+        for listing in @coming if listing.slot.day == day { <SegmentCard listing={listing}/> }
+      </ul>
+    </div>
+  }
+}
+
+view SegmentCard(listing: Listing) {
+  <li class="card stack">
+    <div>
+      <strong class="time">{lagos.clock_text(listing.slot.time)}</strong>
+      <p class="muted">"{listing.slot.name}, {airtime.clock(listing.slot.length)}"</p>
+    </div>
+  </li>
+}
