@@ -1,0 +1,44 @@
+// What listeners write, and the sentences that the presenter reads from it.
+import unicode
+import ./airtime { word_count }
+
+pub table Occasion | label: Str | opening: Str {
+  birthday         | "Birthday" | "Happy birthday to"
+  wedding          | "Wedding"  | "Happy married life to"
+}
+
+pub type Names = Text
+  where word_count(it) > 0 and it.char_count() <= 120, "Enter a name, in up to 120 characters."
+
+pub type Message = Text
+  where word_count(it) > 0 and it.char_count() <= 300, "Enter a message of up to 300 characters."
+
+pub type Phrase = Text where it.char_count() <= 120, "Keep this to 120 characters."
+
+// What opens a script, however many people add a line to it. The phrases may be blank.
+pub data Introduction {
+  occasion: Occasion = :birthday,
+  celebrant: Names,
+  town: Phrase = "",
+  detail: Phrase = "",
+  pronunciation: Phrase = "",  // This is a hint for the presenter, and isn't read out.
+}
+
+pub fn Introduction.text(self) -> Text {
+  var text = "{@occasion.opening} {unicode.trim(@celebrant)}"
+  if word_count(@town) > 0 { text.add(" in {unicode.trim(@town)}") }
+  if word_count(@detail) > 0 { text.add(", {unicode.trim(@detail)}") }
+  if not text.ends_with("!") { text.add("!") }
+  text
+}
+
+pub fn Introduction.words(self) -> Size { word_count(@text()) }
+
+// One person's part of a script. `names` may be a whole household.
+pub data Line { names: Names, message: Message }
+
+pub fn Line.lead_in(self) -> Text { "From {unicode.trim(@names)}:" }
+
+pub fn Line.text(self) -> Text { "{@lead_in()} {unicode.trim(@message)}" }
+
+pub fn Line.words(self) -> Size { word_count(@text()) }

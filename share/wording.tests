@@ -1,0 +1,37 @@
+// 5 words, so 2.5 seconds at the tests' usual speed.
+pub fn for_mama() -> Introduction { Introduction { celebrant: "Mama Ngozi" } }
+
+// 7 words.
+pub fn for_the_couple() -> Introduction {
+  Introduction { occasion: :wedding, celebrant: "Femi and Zainab" }
+}
+
+// A line that takes this many words in all, counting "From" and the name. That's at least 3.
+pub fn line_of(name: Str, words: Int) -> Line {
+  Line {
+    names: Names.of("{name}") else panic("not a name"),
+    message: Message.of("joy{" joy".repeat(words - 3)}") else panic("too long"),
+  }
+}
+
+expect for_mama().text() == "Happy birthday to Mama Ngozi!" and for_mama().words() == 5
+expect for_the_couple().text() == "Happy married life to Femi and Zainab!"
+expect line_of("Ada", 4).text() == "From Ada: joy joy" and line_of("Ada", 4).words() == 4
+
+test "an introduction reads its town and its detail, but not its hint" {
+  full = Introduction {
+    celebrant: " Mama Ngozi ",
+    town: "Enugu",
+    detail: "who is seventy today!",
+    pronunciation: "n-GAW-zee",
+  }
+
+  expect full.text() == "Happy birthday to Mama Ngozi in Enugu, who is seventy today!"
+  expect full.words() == 11
+  expect Introduction { ..for_mama(), town: " ", detail: "\u{a0}" }.text() == for_mama().text()
+}
+
+test "a name or a message needs a word in it" {
+  blank: Text = each("", " ", "\u{a0}", "...")
+  expect Names.of(blank) is none and Message.of(blank) is none
+}
