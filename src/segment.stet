@@ -1,4 +1,78 @@
-// A segment of the show that's set aside for greetings.
+// A segment of the show that's set aside for greetings, and the scripts that will be read in it.
+import calls
+import ../share/airtime { Speed }
 import ../share/slot { Slot }
+import ../share/wording { Introduction }
+import ./script { Script, ScriptLine }
 
-pub data Segment { slot: Slot }
+// The scripts are in the order that they'll be read. No code can make, save or load a Segment
+// whose scripts are too long for it.
+pub data Segment { slot: Slot, scripts: List<Script> = [] }
+  where total_seconds(scripts, slot.speed) <= slot.length
+
+// Each script is rounded up by itself.
+pub fn total_seconds(scripts: [Script], speed: Speed) -> Int {
+  scripts.sum(script => script.seconds(speed))
+}
+
+// Refuses scripts that are too long for the slot, and says by how much.
+pub fn Segment.fitting(slot: Slot, scripts: [Script]) -> Segment {
+  claim succeeds == (total_seconds(scripts, slot.speed) <= slot.length)
+  claim if succeeds { result.slot == slot and result.scripts == scripts }
+
+  over = total_seconds(scripts, slot.speed) - slot.length
+  if over > 0 {
+    fail calls.invalid(
+      "The scripts would run {over.with_noun("second", "seconds")} over the segment."
+    )
+  }
+
+  Segment { slot, scripts }
+}
+
+pub fn Segment.seconds_left(self) -> Int {
+  claim result >= 0
+
+  @slot.length - total_seconds(@scripts, @slot.speed)
+}
+
+pub fn Segment.script_for(self, greeting_id: Str) -> Script? {
+  @scripts.first_where(script => script.has(greeting_id))
+}
+
+// ## Taking wording out
+// Neither of these can be refused, since they never add time.
+
+pub fn Segment.without_line(self, greeting_id: Str, author_id: Str) -> Segment {
+  claim result.seconds_left() >= @seconds_left()
+
+  Segment { ..self, scripts: @scripts.map(script => script.without_line(greeting_id, author_id)) }
+}
+
+// A script goes with the last of its greetings.
+pub fn Segment.without_greeting(self, greeting_id: Str) -> Segment {
+  claim result.seconds_left() >= @seconds_left()
+
+  trimmed = @scripts.map(script => script.without_greeting(greeting_id))
+  Segment { ..self, scripts: trimmed.filter(script => not script.greeting_ids.is_empty()) }
+}
+
+// ## Putting wording in
+// These only propose a list of scripts, which may be too long. `Segment.fitting` decides.
+
+// A greeting's first approval starts a script, at the end.
+pub fn with_introduction(
+  scripts: [Script],
+  greeting_id: Str,
+  introduction: Introduction,
+) -> List<Script> {
+  if not scripts.any(script => script.has(greeting_id)) {
+    return scripts + [Script { greeting_ids: [greeting_id], introduction }]
+  }
+
+  scripts.map(it => if it.is_led_by(greeting_id) { Script { ..it, introduction } } else { it })
+}
+
+pub fn with_line(scripts: [Script], approved: ScriptLine) -> List<Script> {
+  scripts.map(it => if it.has(approved.greeting_id) { it.with_line(approved) } else { it })
+}

@@ -1,0 +1,57 @@
+// The script for one celebration. It holds approved wording and nothing else. What its authors
+// have written since is kept apart, in the tables of greetings and lines.
+import ../share/airtime
+import ../share/airtime { Speed }
+import ../share/wording { Introduction, Line }
+
+pub data ScriptLine { greeting_id: Text, author_id: Text, line: Line }
+
+pub fn ScriptLine.is_by(self, greeting_id: Str, author_id: Str) -> Bool {
+  @greeting_id == greeting_id and @author_id == author_id
+}
+
+// There are several `greeting_ids` once the producer has joined separate orders. The first leads
+// the script, which means that only its introduction can be approved.
+pub data Script {
+  greeting_ids: List<Text>,
+  introduction: Introduction,
+  lines: List<ScriptLine> = [],
+  read_at: Moment? = none,
+}
+
+pub fn Script.has(self, greeting_id: Str) -> Bool { @greeting_ids.has(greeting_id) }
+
+pub fn Script.is_led_by(self, greeting_id: Str) -> Bool { @greeting_ids.first() == greeting_id }
+
+pub fn Script.line_by(self, greeting_id: Str, author_id: Str) -> Line? {
+  @lines.first_where(it => it.is_by(greeting_id, author_id))?.line
+}
+
+pub fn Script.words(self) -> Int {
+  @introduction.words() + @lines.sum(it => Int(it.line.words()))
+}
+
+pub fn Script.seconds(self, speed: Speed) -> Int { airtime.seconds_for(@words(), speed) }
+
+// A line that's approved again keeps its place.
+pub fn Script.with_line(self, approved: ScriptLine) -> Script {
+  var script = copy self
+  match @lines.find_where(it => it.is_by(approved.greeting_id, approved.author_id)) {
+    some(at) => script.lines[at] = approved
+    none => script.lines.push(approved)
+  }
+
+  script
+}
+
+pub fn Script.without_line(self, greeting_id: Str, author_id: Str) -> Script {
+  Script { ..self, lines: @lines.filter(it => not it.is_by(greeting_id, author_id)) }
+}
+
+pub fn Script.without_greeting(self, greeting_id: Str) -> Script {
+  Script {
+    ..self,
+    greeting_ids: @greeting_ids.filter(id => id != greeting_id),
+    lines: @lines.filter(it => it.greeting_id != greeting_id),
+  }
+}

@@ -1,0 +1,51 @@
+import ../share/airtime
+import ../share/wording { for_mama, for_the_couple, line_of }
+import ./schedule { slot_on }
+
+pub fn approved_line(greeting_id: Str, author_id: Str, words: Int) -> ScriptLine {
+  ScriptLine { greeting_id, author_id, line: line_of(author_id, words) }
+}
+
+// Mama's script has 5 + 4 + 6 words, which is 7.5 seconds. The couple's has 7 + 4, which is 5.5.
+pub fn two_scripts() -> List<Script> {
+  var scripts = with_introduction([], "mama", for_mama())
+  scripts = with_introduction(scripts, "couple", for_the_couple())
+  scripts = with_line(scripts, approved_line("mama", "ada", 4))
+  scripts = with_line(scripts, approved_line("couple", "dayo", 4))
+  with_line(scripts, approved_line("mama", "bola", 6))
+}
+
+test "an introduction counts once, and each script is rounded up by itself" {
+  expect two_scripts().map(script => script.seconds(120)) == [8, 6]
+  expect Segment.fitting(slot_on(length: 20), two_scripts()).seconds_left() == 6
+}
+
+test "scripts may fill a segment to the second, and no more" {
+  expect Segment.fitting(slot_on(length: 14), two_scripts()).seconds_left() == 0
+  expect Segment.fitting(slot_on(length: 13), two_scripts()) fails e
+    and e.message == "The scripts would run 1 second over the segment."
+  expect Segment.fitting(slot_on(length: 14, speed: 100), two_scripts()) fails e
+    and e.message == "The scripts would run 2 seconds over the segment."
+}
+
+test "wording that's approved again replaces the old, in its place" {
+  var scripts = with_line(two_scripts(), approved_line("mama", "ada", 9))
+  scripts = with_introduction(scripts, "mama", Introduction { ..for_mama(), town: "Enugu" })
+  expect scripts.size == 2 and scripts[0].introduction.town == "Enugu"
+  expect scripts[0].lines == [approved_line("mama", "ada", 9), approved_line("mama", "bola", 6)]
+  expect scripts[1] == two_scripts()[1]
+}
+
+test "taking out a line or a greeting gives its seconds back" {
+  full = Segment.fitting(slot_on(length: 14), two_scripts())
+  expect full.without_line("mama", "bola").seconds_left() == 3
+  expect full.without_line("couple", "bola") == full
+  expect full.without_greeting("mama").scripts == [two_scripts()[1]]
+}
+
+test "a script's count is that of the words that are read out" {
+  script = copy two_scripts()[0]
+  read_out = "{script.introduction.text()} {script.lines.map(it => it.line.text()).join(" ")}"
+  expect read_out == "Happy birthday to Mama Ngozi! From ada: joy joy From bola: joy joy joy joy"
+  expect script.words() == airtime.word_count(read_out)
+}
