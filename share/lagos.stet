@@ -5,6 +5,8 @@ const offset = 1h
 
 pub fn date(moment: Moment) -> time.Date { time.date(moment + offset) }
 
+pub fn start_of_day(moment: Moment) -> Moment { date(moment).start_of_day() - offset }
+
 pub fn moment(day: time.Date, clock: time.TimeOfDay) -> Moment { day.at(clock) - offset }
 
 // Such as "6:45 am".
@@ -15,7 +17,9 @@ pub fn clock_text(clock: time.TimeOfDay) -> Text {
 
 const weekdays = ["Monday", "Tuesday", "Wednesday", "Thursday", "Friday", "Saturday", "Sunday"]
 
+pub fn weekday(day: time.Date) -> Str { weekdays[time.days_between(day.monday(), day)] }
+
 // Such as "Monday 1 March".
 pub fn day_text(day: time.Date) -> Text {
-  "{weekdays[time.days_between(day.monday(), day)]} {day.day} {time.month_names[day.month - 1]}"
+  "{weekday(day)} {day.day} {time.month_names[day.month - 1]}"
 }

@@ -2,6 +2,7 @@ fn at(text: Str) -> Moment { time.parse(text) else panic("not a time") }
 
 expect "{date(at("2027-03-01T22:59:59Z"))}" == "2027-03-01"
 expect "{date(at("2027-03-01T23:00:00Z"))}" == "2027-03-02"
+expect start_of_day(at("2027-03-01T23:30:00Z")) == at("2027-03-01T23:00:00Z")
 
 test "6:45 in Lagos is 5:45 in UTC" {
   wall = at("2027-07-01T06:45:00Z")

@@ -43,6 +43,27 @@ h2 { font-size: 1.4rem }
 .cards > li { margin: 0 }
 .time { font-size: 1.3rem; font-variant-numeric: tabular-nums }
 
+.pair { display: grid; grid-template-columns: 1fr 1fr; gap: 1rem }
+.hint { font-size: 0.875rem }
+form footer .start { margin-inline-end: auto }
+
+/* A link that covers its card. */
+.card:has(.cover) { position: relative }
+.card:has(.cover):hover { border-color: var(--ring) }
+.cover { font-weight: 600; color: inherit; text-decoration: none }
+.cover::after { content: ""; position: absolute; inset: 0 }
+
+.meter { display: grid; gap: 0.35rem; font-size: 0.875rem; font-variant-numeric: tabular-nums }
+.track { display: flex; height: 0.5rem; overflow: hidden; border-radius: 1rem; background: var(--accent) }
+.track > * { background: var(--success-mark); transition: width 0.3s }
+.tight .track > * { background: var(--warning-mark) }
+
+.segments { display: grid; gap: 0.6rem; margin-bottom: 0; padding: 0; list-style: none }
+.segments > li { display: grid; grid-template-columns: auto 1fr 15rem; gap: 0.75rem 1rem; align-items: center; margin: 0; padding: 0.8rem 1rem }
+.calendar { display: grid; justify-items: center; width: 3.2rem; padding: 0.35rem 0; border-radius: var(--radius); line-height: 1.15; color: var(--primary-text); background: var(--selected) }
+.calendar small { color: inherit; text-transform: uppercase }
+.calendar strong { font-size: 1.3rem }
+
 .sign-in { width: 100%; max-width: 24rem; margin-inline: auto }
 .signed-out { visibility: hidden }
 .sign-in-again { width: 26rem; border: 0; background: none; box-shadow: none }
@@ -58,4 +79,6 @@ fieldset[name=code] { display: contents }
   .welcome .sunrise { --size: 3rem; padding: 2rem 1.5rem 3.5rem }
   .welcome h1 { font-size: 2.2rem }
   .welcome .sign-in { width: calc(100% - 2rem) }
+  .segments > li { grid-template-columns: auto 1fr }
+  .segments .meter { grid-column: 1 / -1 }
 }

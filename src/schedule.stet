@@ -1,24 +1,65 @@
 // The list of segments, which producers keep and listeners choose from.
-import calls
-import server/backend { Staff, Tx, User }
-import ../share/slot { Slot }
+import calls { Edit, Seen }
+import time
+import server/backend { Now, Staff, Tx, User }
+import ../share/lagos
+import ../share/slot { ShowDay, Slot }
 import ./access { Listing }
 import ./segment { Segment }
 import ./state { State }
 
-export query coming(_: User, db: State, now: backend.Now) -> List<Listing> {
+export query coming(_: User, db: State, now: Now) -> List<Listing> {
   access.coming_segments(db, now)
 }
 
-export mutation add(_: Staff, edit db: State, edit tx: Tx, slot: Slot) -> Text {
+// What the form for a new segment starts with, which is the last one that was added, tomorrow.
+export query suggestion(_: Staff, db: State, now: Now) -> Slot {
+  day = day_after(lagos.date(now), 1)
+  if db.segments.all().reversed().limit(1).values() is [last] { return Slot { ..last.slot, day } }
+
+  seven = time.TimeOfDay { hour: 7, minute: 0, second: 0, ms: 0 }
+  Slot { name: "Morning Greetings", day, time: seven, length: 180, speed: 150 }
+}
+
+pub type Mornings = Int where 1 <= it <= 31, "Enter from 1 to 31 mornings."
+
+// Lists the segment on so many days in a row, and returns the first one's id.
+export mutation add(_: Staff, edit db: State, edit tx: Tx, slot: Slot, mornings: Mornings) -> Text {
   check_is_ahead(slot, tx.now)
-  id = tx.new_id()
-  db.segments.insert(id, Segment { slot })
-  id
+  ids = List.filled_by(mornings, _ => tx.new_id())
+  for later, id in ids {
+    db.segments.insert(id, Segment { slot: Slot { ..slot, day: day_after(slot.day, later) } })
+  }
+
+  ids[0]
+}
+
+export mutation change(
+  staff: Staff,
+  edit db: State,
+  edit tx: Tx,
+  id: Text,
+  slot: Edit<Slot>,
+) -> Slot {
+  saved = access.segment(db, staff, id)
+  changed = slot.over(saved.slot)
+  if changed.start() != saved.slot.start() { check_is_ahead(changed, tx.now) }
+  db.segments.put(id, Segment.fitting(changed, saved.scripts))
+  changed
+}
+
+export mutation delete(staff: Staff, edit db: State, id: Text, seen: Seen<Slot>) {
+  seen.check_unchanged(access.segment(db, staff, id).slot)
+  db.segments.remove(id)
 }
 
 fn check_is_ahead(slot: Slot, now: Moment) {
   if slot.has_started(now) {
     fail calls.invalid("That time has already passed in Nigeria.")
   }
+}
+
+fn day_after(day: time.Date, days: Int) -> ShowDay {
+  if day.plus_days(days) is some(later) and ShowDay.of(later) is some(show_day) { return show_day }
+  fail calls.invalid("Check the year.")
 }

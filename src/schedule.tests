@@ -4,6 +4,7 @@ import time
 import server/scenarios { TestClient, wait }
 import ./account { joined, signed_in }
 import ./main { play }
+import ./studio
 
 // At 120 words a minute, a word takes half a second, which keeps the tests' sums easy.
 pub fn slot_on(day: Int = 2, at: Str = "06:45", length: Int = 60, speed: Int = 120) -> Slot {
@@ -18,7 +19,7 @@ pub fn slot_on(day: Int = 2, at: Str = "06:45", length: Int = 60, speed: Int = 1
 
 // Lists a segment, by default for tomorrow, and returns its id.
 pub fn list_segment(producer: TestClient, day: Int = 2, length: Int = 60) -> Text {
-  producer.send(Server.schedule.add(slot_on(day, length: length)))
+  producer.send(Server.schedule.add(slot_on(day, length: length), 1))
 }
 
 test "a listener sees the segments that haven't started, soonest first" with scenarios, test_tabs {
@@ -26,7 +27,7 @@ test "a listener sees the segments that haven't started, soonest first" with sce
     (producer, ada) = (signed_in("admin"), joined("ada"))
     expect ada.open_tab("/").is_visible("No segments are open yet. Check back soon.")
     for slot in [slot_on(3), slot_on(2, "08:15"), slot_on(1, "10:30"), slot_on(2, "06:45")] {
-      _ = producer.send(Server.schedule.add(slot))
+      _ = producer.send(Server.schedule.add(slot, 1))
     }
 
     wait(31m)
@@ -39,7 +40,63 @@ test "a listener sees the segments that haven't started, soonest first" with sce
 test "only a producer lists a segment, and not for a time that has passed" with scenarios {
   play(() => {
     expect list_segment(joined("ada")) fails e and e.kind is :forbidden
-    expect signed_in("admin").send(Server.schedule.add(slot_on(1, "09:59"))) fails e
+    expect signed_in("admin").send(Server.schedule.add(slot_on(1, "09:59"), 1)) fails e
       and e.message == "That time has already passed in Nigeria."
+  })
+}
+
+test "a producer lists a segment for three mornings, and the next form starts from it"
+    with scenarios, test_tabs {
+  play(() => {
+    tab = signed_in("admin").open_tab("/studio")
+    tab.click("New segment")
+    expect tab.value("Day") == "2027-03-02"
+    tab.type("Length in seconds", "95")
+    tab.type("Words a minute", "20")
+    tab.type("Mornings in a row", "3")
+    tab.click("Add")
+    expect tab.is_visible("Enter from 60 to 300 words a minute.")
+    tab.type("Words a minute", "132")
+    expect tab.has_text(css(".hint"), "room for about 209 words")
+    tab.click("Add")
+    expect tab.texts(css(".segments a"))
+      == ["Tuesday 2 March, 7:00 am", "Wednesday 3 March, 7:00 am", "Thursday 4 March, 7:00 am"]
+    expect tab.texts(css(".meter p")) == List.filled(3, "95 seconds left of 1:35")
+    tab.click("New segment")
+    expect tab.value("Words a minute") == "132"
+  })
+}
+
+test "a producer changes a segment, and then deletes it" with scenarios, test_tabs {
+  play(() => {
+    producer = signed_in("admin")
+    tab = producer.open_tab("/studio/{list_segment(producer)}")
+    tab.click("Change timing")
+    tab.type("Day", "2027-02-28")
+    tab.click("Save")
+    expect tab.is_visible("That time has already passed in Nigeria.")
+    tab.type("Day", "2027-03-05")
+    tab.type("Words a minute", "140")
+    tab.click("Save")
+    expect tab.texts(css("hgroup > *"))
+      == ["Friday 5 March, 6:45 am", "Sunrise Shout-outs · 140 words a minute"]
+    tab.click("Change timing")
+    tab.click("Delete segment")
+    tab.click("Delete")
+    expect tab.is_visible("Add a segment, and listeners can start ordering.")
+  })
+}
+
+test "a segment stays in the studio until midnight in Nigeria" with scenarios, test_tabs {
+  play(() => {
+    producer = signed_in("admin")
+    _ = producer.send(Server.schedule.add(slot_on(1, "10:30"), 2))
+    wait(13h + 50m)
+    expect producer.send(Server.studio.from_today()).size == 2
+    wait(20m)
+    tab = producer.open_tab("/studio")
+    expect tab.texts(css(".segments a")) == ["Tuesday 2 March, 10:30 am"]
+    tab.click("Earlier segments")
+    expect tab.texts(css(".segments a")) == ["Monday 1 March, 10:30 am"]
   })
 }

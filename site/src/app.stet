@@ -2,11 +2,13 @@
 // import that file here.
 import calls { CallError }
 import site
-import ./layout { Layout }
 import ./account_screen
+import ./desk_screen
 import ./home_screen
+import ./layout { Layout }
 import ./people_screen
 import ./reset_screens
+import ./studio_screens
 import ./welcome { Welcome }
 
 // The page's settings, which an ordinary app leaves as they are.

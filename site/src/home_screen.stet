@@ -1,9 +1,9 @@
 // The front page, where a listener chooses a segment.
-import ../../share/airtime
 import ../../share/lagos
 import ../../src/access { Listing }
 import ../../src/schedule
 import ./layout { Shell }
+import ./meter { Meter }
 
 view HomeScreen() at "/" in Shell {
   live coming = await Server.schedule.coming()
@@ -32,7 +32,8 @@ view SegmentCard(listing: Listing) {
   <li class="card stack">
     <div>
       <strong class="time">{lagos.clock_text(listing.slot.time)}</strong>
-      <p class="muted">"{listing.slot.name}, {airtime.clock(listing.slot.length)}"</p>
+      <p class="muted">{listing.slot.name}</p>
     </div>
+    <Meter listing={listing}/>
   </li>
 }

@@ -38,6 +38,7 @@ pub view Shell(children: view()) in Layout {
       <nav>
         <a href="/" aria-current={current_if("")}><Icon name={icons.gift}/>"Order"</a>
         if @is_producer {
+          <a href="/studio" aria-current={current_if("studio")}><Icon name={icons.mic}/>"Studio"</a>
           <a href="/people" aria-current={current_if("people")}>
             <Icon name={icons.users}/>"People"
           </a>

@@ -1,0 +1,25 @@
+// How much of a segment's airtime is left.
+import ../../share/airtime
+import ../../src/access { Listing }
+
+pub view Meter(listing: Listing) {
+  live length = listing.slot.length
+  live used = @length - listing.seconds_left
+
+  <div class="meter" class.tight={listing.seconds_left * 5 < @length}>
+    <div class="track" aria-hidden="true">
+      <span style.width="{share_of(@used, @length)}%"></span>
+    </div>
+    <p>
+      <strong>
+        if listing.seconds_left == 0 { "Full" } else { "{seconds(listing.seconds_left)} left" }
+      </strong>
+      <span class="muted">" of {airtime.clock(@length)}"</span>
+    </p>
+  </div>
+}
+
+// As a percentage.
+pub fn share_of(part: Int, whole: airtime.Length) -> F64 { F64(part) * 100.0 / F64(whole) }
+
+pub fn seconds(count: Int) -> Text { count.with_noun("second", "seconds") }
