@@ -32,7 +32,7 @@ The brief doesn't settle these. Each says what the app does today.
 - A segment lasts from 1 second to 3 hours, and is read at 60 to 300 words a minute. It can't be listed for, or moved to, a time that has passed.
 - A segment can't be shortened or slowed so far that its scripts wouldn't fit, and can't be deleted while it has greetings.
 - Words are counted between spaces and punctuation, so "mother-in-law" is three. A hint on how to say a name isn't read out, and takes no time.
-- Only approval takes up airtime. An order is refused if it wouldn't fit in the seconds that are left, but it doesn't hold them.
+- Only approval takes up airtime. An order is refused if it wouldn't fit in the seconds that are left, but it doesn't hold them. Nobody can order the same occasion and name twice in one segment.
 - Orders, new lines and edits close when the segment starts. Removing a line, moving and canceling stay open until the script is read.
 - The host's own line can be edited but not removed. They cancel the greeting instead.
 - Wording that's sent back comes with a note, and waits again once its author saves it. If the script had that wording, it's taken out.

@@ -1,10 +1,15 @@
 // Who may see and do what. Queries and mutations get their rows from these functions, and don't
 // test the user themselves. An export that takes `Staff` is for producers alone.
 import calls
-import server/backend { Staff }
+import server/backend { Staff, User }
+import server/private_rows { Private }
 import ../share/slot { Slot }
+import ./booking { Booking }
+import ./roles { Role }
 import ./segment { Segment }
-import ./state { State }
+import ./state { Greeting, Order, State, WrittenLine }
+
+pub fn is_producer(user: User) -> Bool { user.role >= Role.producer.rank() }
 
 // ## Segments
 
@@ -20,7 +25,93 @@ pub fn coming_segments(db: State, now: Moment) -> List<Listing> {
   db.segments.all_by(it => it.start).after(now).map(row => Listing(row.key(), row.value()))
 }
 
+// A segment that can still be ordered in.
+pub fn open_listing(db: State, id: Str, now: Moment) -> Listing {
+  listing = Listing(id, find_segment(db, id))
+  if listing.slot.has_started(now) {
+    fail calls.invalid("That segment has started, so it takes no more greetings.")
+  }
+
+  listing
+}
+
 // A whole segment has every family's script.
-pub fn segment(db: State, _: Staff, id: Str) -> Segment {
+pub fn segment(db: State, _: Staff, id: Str) -> Segment { find_segment(db, id) }
+
+fn find_segment(db: State, id: Str) -> Segment {
   db.segments.get(id) else fail calls.not_found("That segment has been deleted.")
+}
+
+// ## Greetings
+
+// To `rebook` is to move or cancel.
+pub type Action = see | edit_order | rebook
+
+// What someone is to one greeting.
+type Standing = host | producer | relative | stranger
+
+// The first row that matches wins.
+table refusal(standing: Standing, action: Action) -> Str? {
+  :host                  | _           => none
+  :producer or :relative | :see        => none
+  :producer              | :rebook     => none
+  _                      | :edit_order => "Only the person who ordered this greeting can change that."
+  _                      | _           => "Only the person who ordered this greeting, or a producer, can do that."
+}
+
+fn standing(db: State, user: User, id: Str, greeting: Greeting) -> Standing {
+  if greeting.host_id == user.id { return :host }
+  if is_producer(user) { return :producer }
+  if db.lines.has((id, user.id)) { :relative } else { :stranger }
+}
+
+// A stranger gets the same answer whether or not the greeting exists.
+pub fn booking(db: State, user: User, id: Str, action: Action) -> Booking {
+  greeting = db.greetings.get(id) else fail no_such_greeting()
+  user_standing = standing(db, user, id, greeting)
+  if user_standing is :stranger { fail no_such_greeting() }
+  if refusal(user_standing, action) is some(reason) { fail calls.forbidden(reason) }
+  booking_of(db, id, greeting)
+}
+
+fn no_such_greeting() -> calls.CallError {
+  calls.not_found("That isn't one of your greetings. To add a line to it, ask for its code.")
+}
+
+// The greetings in which the user has a line, as every host does. The newest come first.
+pub fn own_bookings(db: State, user: User) -> List<Booking> {
+  keys = db.lines.all_with_key(it => it.author, user.id).reversed().keys()
+  keys.map(((id, _)) => booking_of(db, id, db.greetings.get(id) else panic("none is ever removed")))
+}
+
+// This takes only the greeting's own script from its segment.
+fn booking_of(db: State, id: Str, greeting: Greeting) -> Booking {
+  Greeting { host_id, segment_id, introduction } = greeting
+  if segment_id is some(booked_id) and db.segments.get(booked_id) is some(booked) {
+    listing = Listing(booked_id, booked)
+    return Booking { id, host_id, introduction, listing, script: booked.script_for(id) }
+  }
+
+  Booking { id, host_id, introduction, listing: none, script: none }
+}
+
+// ## Orders and lines
+
+// The only way to look inside an order or a line, as main.stet claims.
+pub fn open<T>(user: User, row: Private<T>) -> read T? {
+  from row
+
+  claim (result is not none) == (row.owner == user.id or user.role >= Role.producer.rank())
+
+  row.read(private_rows.read_as(if is_producer(user) { row.owner } else { user.id }))
+}
+
+pub fn order(db: State, user: User, id: Str) -> Order {
+  row = db.orders.get(id) else fail no_such_greeting()
+  open(user, row) else fail no_such_greeting()
+}
+
+pub fn line(db: State, user: User, greeting_id: Str, author_id: Str) -> WrittenLine? {
+  row = try db.lines.get((greeting_id, author_id))
+  open(user, row)
 }

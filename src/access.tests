@@ -3,6 +3,7 @@ import server/scenarios { anonymous }
 import server/two_worlds
 import ./account { joined, signed_in }
 import ./main { play }
+import ./orders { place_order }
 import ./people { invited }
 import ./schedule { list_segment }
 
@@ -13,7 +14,8 @@ test "each route keeps users apart" with scenarios {
   access_test.run(play, set_up_users, [
     :shared("/_calls/account/join"),
     :shared("/_calls/reset/*"),
-    :shared("/_calls/schedule/coming"),
+    :shared("/_calls/schedule/coming /_calls/schedule/one"),
+    :shared_input("/_calls/orders/place", "segment_id"),
   ])
 }
 
@@ -34,6 +36,7 @@ test "only staff can tell what a member's email address is" with scenarios {
 
 const only_for_producers = """
   /_calls/people/* /_calls/studio/* /_calls/schedule/* except /_calls/schedule/coming
+  /_calls/schedule/one
   """
 
 // List what a lower role may use after `except`, so that a route that's added later is refused too.
@@ -49,7 +52,7 @@ fn set_up_users(name: Str) -> Customer {
   expect signed_out.post("/_calls/sign_out", "").status() == 204
   ((clerk, _), (leaver, leaver_id)) =
     (invited("clerk-{name}", :producer), invited("left-{name}", :producer))
-  _ = list_segment(clerk)
+  _ = place_order(user, list_segment(clerk))
   Customer {
     people: [user],
     staff: [copy admin, copy clerk],  // They may see every user's data.

@@ -12,6 +12,10 @@ export query coming(_: User, db: State, now: Now) -> List<Listing> {
   access.coming_segments(db, now)
 }
 
+export query one(_: User, db: State, now: Now, id: Text) -> Listing {
+  access.open_listing(db, id, now)
+}
+
 // What the form for a new segment starts with, which is the last one that was added, tomorrow.
 export query suggestion(_: Staff, db: State, now: Now) -> Slot {
   day = day_after(lagos.date(now), 1)
@@ -50,6 +54,10 @@ export mutation change(
 
 export mutation delete(staff: Staff, edit db: State, id: Text, seen: Seen<Slot>) {
   seen.check_unchanged(access.segment(db, staff, id).slot)
+  if db.greetings.count_by(it => it.segment, id) > 0 {
+    fail calls.invalid("This segment has greetings. Move or cancel them first.")
+  }
+
   db.segments.remove(id)
 }
 

@@ -4,6 +4,7 @@ import time
 import server/scenarios { TestClient, wait }
 import ./account { joined, signed_in }
 import ./main { play }
+import ./orders { place_order }
 import ./studio
 
 // At 120 words a minute, a word takes half a second, which keeps the tests' sums easy.
@@ -98,5 +99,15 @@ test "a segment stays in the studio until midnight in Nigeria" with scenarios, t
     expect tab.texts(css(".segments a")) == ["Tuesday 2 March, 10:30 am"]
     tab.click("Earlier segments")
     expect tab.texts(css(".segments a")) == ["Monday 1 March, 10:30 am"]
+  })
+}
+
+test "a segment that has a greeting can't be deleted" with scenarios {
+  play(() => {
+    producer = signed_in("admin")
+    segment = list_segment(producer)
+    _ = place_order(joined("ada"), segment)
+    expect producer.send(Server.schedule.delete(segment, Seen.of(slot_on()))) fails e
+      and e.message == "This segment has greetings. Move or cancel them first."
   })
 }

@@ -1,8 +1,13 @@
-// What the server saves, and the rules that it follows. Rows are held in memory, and each change is
-// synced to a log on disk before the reply is sent.
+// What the server saves. Rows are held in memory, and each change is synced to a log on disk before
+// the reply is sent. rules.stet has what every change must follow.
+part rules
+
 import server/members
+import server/private_rows { Private }
 import server/saved_state
 import server/store
+import ../share/wording { Introduction, Line }
+import ./codes
 import ./roles { Role }
 import ./segment { Segment }
 
@@ -10,19 +15,74 @@ import ./segment { Segment }
 pub type UserName = Text
   where not it.is_blank() and it.char_count() <= 100, "Enter a name of up to 100 characters."
 
+pub type Phone = Text
+  where it.size <= 30 and it.bytes.count(byte => byte.is_digit()) >= 7,
+    "Enter a phone number, such as 0803 555 0142."
+
+// Why the producer sent some wording back.
+pub type Note = Text
+  where not it.is_blank() and it.char_count() <= 300, "Say what to change, in up to 300 characters."
+
+// What the whole family may see. `introduction` is as the host last wrote it, approved or not, and
+// `segment_id` is none once the greeting is canceled.
+pub data Greeting { host_id: Text, segment_id: Text?, introduction: Introduction }
+
+// What's between a greeting's host and the station. `note` is about the introduction.
+pub data Order {
+  phone: Phone,
+  code: Text,
+  placed_at: Moment,
+  is_paid: Bool = false,
+  note: Note? = none,
+}
+
+// A line as its author last wrote it, approved or not.
+pub data WrittenLine { line: Line, added_at: Moment, note: Note? = none }
+
+// A greeting's id and an author's. So each person has one line in a greeting.
+pub type LineKey = (Text, Text)
+
+pub type State {
+  // By user id. Show these to others, and not email addresses.
+  pub names: store.Table<Text, UserName> = store.Table(),
+  pub segments: store.Table<Text, Segment, store.InMemory, SegmentIndexes> = store.Table(),
+  pub greetings: store.Table<Text, Greeting, store.InMemory, GreetingIndexes> = store.Table(),
+
+  // An order has its greeting's id, and the host owns it. A line is owned by its author.
+  pub orders: store.Table<Text, Private<Order>, store.InMemory, OrderIndexes> = store.Table(),
+  pub lines: store.Table<LineKey, Private<WrittenLine>, store.InMemory, LineIndexes> =
+    store.Table(),
+}
+
+pub State is store.Tables
+
 pub data SegmentIndexes { start: store.Index<Moment> }
 
 pub SegmentIndexes is store.Indexes<Text, Segment> {
   fn add_keys(edit self, _id: Text, segment: Segment) { @start.add(segment.slot.start()) }
 }
 
-pub type State {
-  // By user id. Show these to others, and not email addresses.
-  pub names: store.Table<Text, UserName> = store.Table(),
-  pub segments: store.Table<Text, Segment, store.InMemory, SegmentIndexes> = store.Table(),
+pub data GreetingIndexes { segment: store.Index<Text> }
+
+pub GreetingIndexes is store.Indexes<Text, Greeting> {
+  fn add_keys(edit self, _id: Text, greeting: Greeting) {
+    if greeting.segment_id is some(id) { @segment.add(id) }
+  }
 }
 
-pub State is store.Tables
+pub data OrderIndexes { code: store.Index<[u8; 32]> }
+
+pub OrderIndexes is store.Indexes<Text, Private<Order>> {
+  fn add_keys(edit self, _id: Text, order: Private<Order>) {
+    @code.add_unique(codes.fingerprint(order.read_for_index(@code).code))
+  }
+}
+
+pub data LineIndexes { author: store.Index<Text> }
+
+pub LineIndexes is store.Indexes<LineKey, Private<WrittenLine>> {
+  fn add_keys(edit self, _key: LineKey, line: Private<WrittenLine>) { @author.add(line.owner) }
+}
 
 pub const database = saved_state.Database<State>.new()
 
@@ -31,27 +91,6 @@ pub const store_options: saved_state.Options = saved_state.Options {
   members: members.Options {
     token_transport: :cookie,
     names: :confirmed_emails,
-    // So that an admin who leaves can be removed by another. Any admin can then demote or disable
-    // the rest, so say that in your README.
-    top_role: Role.admin.rank(),
+    top_role: Role.admin.rank(),  // so that an admin who leaves can be removed by another
   },
-}
-
-pub State is saved_state.Stored {
-  keeps_members = true
-  keeps_jobs = true
-  staff_role = Role.producer.rank()  // The lowest rank for an export that takes `Staff`.
-
-  // This runs after every change, whichever mutation, job or sign-up made it. If a rule is broken,
-  // nothing is saved. state.tests breaks each on purpose.
-  fn rules(before: State, after: State, edit tx: saved_state.Tx) {
-    State { names, segments } = after
-    is_producer = tx.role >= Role.producer.rank()
-
-    own_name = names.all_changes(before.names, (id, _, _) => id == tx.user_id)
-    tx.guard_rule("only a producer sets someone else's name", is_producer or own_name)
-
-    same_slots = segments.all_changes(before.segments, (_, was, now) => was?.slot == now?.slot)
-    tx.guard_rule("only a producer lists, changes or deletes a segment", is_producer or same_slots)
-  }
 }

@@ -1,11 +1,37 @@
 // These tests break each rule in `State.rules` on purpose. The mutations never do, so nothing else
 // would notice if a rule were weakened or removed.
+import ../share/wording { for_mama, for_the_couple, line_of }
 import ./schedule { slot_on }
 
+// Ada has ordered a greeting in the early segment, and Bola has added a line to it.
 fn sample_state() -> State {
   var sample = State {}
   sample.segments.insert("early", Segment { slot: slot_on() })
+  sample.segments.insert("spare", Segment { slot: slot_on() })
+  sample.greetings.insert("mama", adas_greeting())
+  sample.orders.insert("mama", Private("ada", adas_order()))
+  write_line(edit sample, "ada", 4)
+  write_line(edit sample, "bola", 6)
   sample
+}
+
+fn adas_greeting() -> Greeting {
+  Greeting { host_id: "ada", segment_id: "early", introduction: for_mama() }
+}
+
+fn adas_order() -> Order {
+  Order { phone: "0803 555 0142", code: "K7QM3-XPA29", placed_at: Moment.epoch() }
+}
+
+fn write_line(edit db: State, author_id: Str, words: Int, note: Note? = none) {
+  written = WrittenLine { line: line_of(author_id, words), added_at: Moment.epoch(), note }
+  db.lines.put(("mama", author_id), Private(author_id, written))
+}
+
+// Returns which of Ada, Bola and the producer may make this edit.
+fn who_may(make_edit: fn(edit State)) -> List<Text> {
+  everyone: List<Text> = ["ada", "bola", "producer"]
+  everyone.filter(user_id => is_allowed(user_id, make_edit))
 }
 
 // Returns whether the rules let this user make this edit. The user "producer" has that role.
@@ -24,8 +50,40 @@ test "only a producer sets someone else's name" {
 }
 
 test "only a producer lists, changes or deletes a segment" {
-  (user_id, id) = (each("ada", "producer"), each("early", "late"))
-  longer = Segment { slot: slot_on(length: 90) }
-  expect is_allowed(user_id, db => db.segments.put(id, longer)) == (user_id == "producer")
-  expect is_allowed(user_id, db => db.segments.remove("early")) == (user_id == "producer")
+  (id, longer) = (each("spare", "new"), Segment { slot: slot_on(length: 90) })
+  expect who_may(db => db.segments.put(id, longer)) == ["producer"]
+  expect who_may(db => db.segments.remove("spare")) == ["producer"]
+}
+
+test "a greeting's segment exists" {
+  expect who_may(db => db.segments.remove("early")).is_empty()
+  expect who_may(db => db.greetings.put("mama", Greeting { ..adas_greeting(), segment_id: "gone" }))
+    .is_empty()
+}
+
+test "only its host writes a greeting's introduction" {
+  reworded = Greeting { ..adas_greeting(), introduction: for_the_couple() }
+  moved = Greeting { ..adas_greeting(), segment_id: "spare" }
+  expect who_may(db => db.greetings.put("mama", reworded)) == ["ada"]
+  expect who_may(db => db.greetings.put("new", reworded)) == ["ada"]
+  expect who_may(db => db.greetings.put("mama", moved)) == ["ada", "producer"]
+  expect who_may(db => db.greetings.put("mama", Greeting { ..moved, host_id: "bola" })).is_empty()
+  expect who_may(db => db.greetings.remove("mama")).is_empty()
+}
+
+test "only its host changes an order, and only a producer ticks it as paid" {
+  changed =
+    each(Order { ..adas_order(), phone: "0701 555 0100" }, Order { ..adas_order(), code: "X" })
+  paid = Order { ..adas_order(), is_paid: true }
+  expect who_may(db => db.orders.put("mama", Private("ada", changed))) == ["ada"]
+  expect who_may(db => db.orders.put("mama", Private("ada", paid))) == ["producer"]
+  expect who_may(db => db.orders.put("new", Private("ada", Order { ..paid, code: "Y" }))).is_empty()
+  expect who_may(db => db.orders.put("mama", Private("bola", adas_order()))).is_empty()
+}
+
+test "only its author changes or removes a line" {
+  expect who_may(db => write_line(edit db, "bola", 9)) == ["bola"]
+  expect who_may(db => db.lines.remove(("mama", "bola"))) == ["bola"]
+  expect who_may(db => write_line(edit db, "chidi", 4)).is_empty()
+  expect who_may(db => write_line(edit db, "bola", 6, "Shorter, please.")) == ["bola", "producer"]
 }

@@ -1,0 +1,71 @@
+// A greeting with its place in the show, and how far it has got.
+import calls
+import ../share/lagos
+import ../share/wording { Introduction }
+import ./access { Listing }
+import ./script { Script }
+import ./state { Note, Order, WrittenLine }
+
+// `listing` is none if it's canceled, and `script` is none until it's approved.
+pub data Booking {
+  id: Text,
+  host_id: Text,
+  introduction: Introduction,
+  listing: Listing?,
+  script: Script?,
+}
+
+pub type Stage = waiting | approved | read(at: Moment) | missed | canceled
+
+// It only counts as missed the next day, since the producer may mark it after the show.
+pub fn Booking.stage(self, now: Moment) -> Stage {
+  listing = @listing else return :canceled
+  if @script?.read_at is some(at) { return :read(at) }
+  if listing.slot.day < lagos.date(now) { return :missed }
+  if @script is none { :waiting } else { :approved }
+}
+
+// Returns why nothing about it can change any more, or none if it can.
+pub fn Booking.why_finished(self) -> Str? {
+  if @listing is none { return "This greeting has been canceled." }
+  if @script?.read_at is not none { return "This greeting has already been read on air." }
+  none
+}
+
+// Returns why its family can't add or edit wording, or none if they can.
+pub fn Booking.why_closed(self, now: Moment) -> Str? {
+  if @why_finished() is some(reason) { return reason }
+  if @listing is some(listing) and listing.slot.has_started(now) {
+    return "The segment has started, so it's too late to change the wording."
+  }
+
+  none
+}
+
+pub fn Booking.check_open(self, now: Moment) {
+  if @why_closed(now) is some(reason) { fail calls.invalid(reason) }
+}
+
+// ## Reviews
+// No flag says that wording is approved, so none can be left on after an edit. It's approved if
+// the script has exactly those words.
+
+// An introduction is `shared` if the greeting has been joined to another, which leads the script.
+pub type Review = waiting | edit_waiting | sent_back(note: Text) | approved | shared
+
+fn review<T: Equal>(written: T, in_script: T?, note: Note?) -> Review {
+  claim (result is :approved) == (in_script is some(approved) and approved == written)
+
+  if in_script is some(approved) and approved == written { return :approved }
+  if note is some(reason) { return :sent_back(reason) }
+  if in_script is none { :waiting } else { :edit_waiting }
+}
+
+pub fn Booking.introduction_review(self, order: Order) -> Review {
+  if @script is some(script) and not script.is_led_by(@id) { return :shared }
+  review(@introduction, @script?.introduction, order.note)
+}
+
+pub fn Booking.line_review(self, author_id: Str, written: WrittenLine) -> Review {
+  review(written.line, @script?.line_by(@id, author_id), written.note)
+}

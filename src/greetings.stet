@@ -1,0 +1,96 @@
+// What a family sees of its greetings.
+import server/backend { Now, User }
+import ../share/slot { Slot }
+import ../share/wording { Introduction, Line }
+import ./access { Listing }
+import ./account
+import ./booking { Booking, Review, Stage }
+import ./orders { Phone }
+import ./state { State }
+
+pub data Summary {
+  key id: Text,
+  introduction: Introduction,
+  slot: Slot?,
+  stage: Stage,
+  is_host: Bool,
+  is_sent_back: Bool,
+}
+
+// The greetings that the user has ordered or added a line to, newest first.
+export query mine(user: User, db: State, now: Now) -> List<Summary> {
+  access.own_bookings(db, user).map(booking => Summary {
+    id: booking.id,
+    introduction: booking.introduction,
+    slot: booking.listing?.slot,
+    stage: booking.stage(now),
+    is_host: booking.host_id == user.id,
+    is_sent_back: booking.why_finished() is none
+      and (own_line(db, user, booking)?.review is some(:sent_back(_))
+        or own_order(db, user, booking)?.review is some(:sent_back(_))),
+  })
+}
+
+// A script as it will be read, without anybody's id.
+pub data Reading { introduction: Introduction, lines: List<Line>, words: Int, seconds: Int }
+
+pub fn Reading.of(booking: Booking) -> Reading? {
+  (script, listing) = (try booking.script, try booking.listing)
+  Reading {
+    introduction: script.introduction,
+    lines: script.lines.map(it => it.line),
+    words: script.words(),
+    seconds: script.seconds(listing.slot.speed),
+  }
+}
+
+// What anyone in the family may see.
+pub data Celebration {
+  id: Text,
+  host: Text,
+  introduction: Introduction,
+  listing: Listing?,
+  reading: Reading?,
+  stage: Stage,
+  why_closed: Text?,
+}
+
+pub fn Celebration.of(db: State, booking: Booking, now: Moment) -> Celebration {
+  Celebration {
+    id: booking.id,
+    host: account.name_of(db, booking.host_id),
+    introduction: booking.introduction,
+    listing: booking.listing,
+    reading: Reading.of(booking),
+    stage: booking.stage(now),
+    why_closed: booking.why_closed(now),
+  }
+}
+
+pub data OwnLine { line: Line, review: Review }
+
+// `review` is of the introduction.
+pub data OwnOrder { code: Text, phone: Phone, is_paid: Bool, review: Review }
+
+pub data Details { celebration: Celebration, line: OwnLine?, order: OwnOrder? }
+
+export query one(user: User, db: State, now: Now, id: Text) -> Details {
+  booking = access.booking(db, user, id, :see)
+  Details {
+    celebration: Celebration.of(db, booking, now),
+    line: own_line(db, user, booking),
+    order: own_order(db, user, booking),
+  }
+}
+
+fn own_line(db: State, user: User, booking: Booking) -> OwnLine? {
+  written = try access.line(db, user, booking.id, user.id)
+  OwnLine { line: written.line, review: booking.line_review(user.id, written) }
+}
+
+fn own_order(db: State, user: User, booking: Booking) -> OwnOrder? {
+  if booking.host_id != user.id { return none }
+  order = access.order(db, user, booking.id)
+  review = booking.introduction_review(order)
+  OwnOrder { code: order.code, phone: order.phone, is_paid: order.is_paid, review }
+}

@@ -1,0 +1,61 @@
+// What a host does, which begins with ordering a greeting.
+import calls
+import unicode
+import server/backend { After, Tx, User }
+import server/private_rows { Private }
+import ../share/airtime
+import ../share/wording { Introduction, Line }
+import ./access { Listing }
+import ./codes
+import ./state { Greeting, Order, State, WrittenLine }
+
+pub type Phone = state.Phone
+
+pub data Request { introduction: Introduction, line: Line, phone: Phone }
+
+// Returns the greeting's id. A transaction can't draw a random code, so that's done first.
+export mutation place(_: User, segment_id: Text, request: Request) -> After<NewOrder, Text> {
+  After(NewOrder { segment_id, request, code: codes.random() })
+}
+
+data NewOrder { segment_id: Text, request: Request, code: Text }
+
+NewOrder is backend.Change {
+  fn save(self, user: User, edit db: State, edit tx: Tx) -> Text {
+    Request { introduction, line, phone } = @request
+    check_room(access.open_listing(db, @segment_id, tx.now), introduction.words() + line.words())
+    check_not_ordered(db, user, @segment_id, introduction)
+
+    id = tx.new_id()
+    db.greetings.insert(id, Greeting { host_id: user.id, segment_id: @segment_id, introduction })
+    db.orders.insert(id, Private(user.id, Order { phone, code: @code, placed_at: tx.now }))
+    db.lines.insert((id, user.id), Private(user.id, WrittenLine { line, added_at: tx.now }))
+    id
+  }
+}
+
+// An order holds no airtime until it's approved. This only keeps someone from paying for a greeting
+// that already can't fit.
+fn check_room(listing: Listing, words: Int) {
+  needed = airtime.seconds_for(words, listing.slot.speed)
+  if needed > listing.seconds_left {
+    fail calls.invalid(
+      "This needs {needed} seconds, and that segment has {listing.seconds_left} left. Shorten it, or choose another segment."
+    )
+  }
+}
+
+// Someone who sends the form again from another tab shouldn't be asked to pay twice.
+fn check_not_ordered(db: State, user: User, segment_id: Str, introduction: Introduction) {
+  is_repeat = access.own_bookings(db, user).any(booking => {
+    booking.host_id == user.id
+      and booking.listing?.id == segment_id
+      and booking.introduction.occasion == introduction.occasion
+      and unicode.name_key(booking.introduction.celebrant)
+        == unicode.name_key(introduction.celebrant)
+  })
+
+  if is_repeat {
+    fail calls.invalid("You've already ordered that greeting for this segment.")
+  }
+}

@@ -1,0 +1,74 @@
+import server/scenarios { TestClient, kill, start, wait }
+import ../share/wording { for_mama, for_the_couple, line_of }
+import ./account { joined, signed_in }
+import ./greetings
+import ./main { play }
+import ./schedule { list_segment }
+
+with scenarios
+
+// The line is from the client's name. With Mama's introduction, it comes to 9 words and 5 seconds.
+pub fn request_from(name: Str, introduction: Introduction = for_mama()) -> Request {
+  Request { introduction, line: line_of(name, 4), phone: "0803 555 0142" }
+}
+
+// Returns the greeting's id.
+pub fn place_order(
+  host: TestClient,
+  segment_id: Str,
+  introduction: Introduction = for_mama(),
+) -> Text {
+  host.send(
+    Server.orders.place(segment_id, request_from(host.send(Server.account.my_name()), introduction))
+  )
+}
+
+test "an order waits for approval, and holds no airtime meanwhile" {
+  play(() => {
+    (ada, segment) = (joined("ada"), list_segment(signed_in("admin")))
+    details = ada.send(Server.greetings.one(place_order(ada, segment)))
+    expect details.celebration.stage is :waiting and details.celebration.reading is none
+    expect details.celebration.listing?.seconds_left == 60
+    expect details.line?.line == line_of("ada", 4) and details.order?.is_paid == false
+  })
+}
+
+test "an order is refused if it can't fit, is too late or is a repeat" {
+  play(() => {
+    (ada, producer) = (joined("ada"), signed_in("admin"))
+    expect place_order(ada, list_segment(producer, length: 4)) fails e
+      and e.message.starts_with("This needs 5 seconds, and that segment has 4 left.")
+    expect place_order(ada, "no-such-segment") fails e and e.kind is :not_found
+
+    segment = list_segment(producer, length: 6)
+    _ = place_order(ada, segment)
+    expect place_order(ada, segment, Introduction { celebrant: "mama NGOZI " }) fails e
+      and e.message == "You've already ordered that greeting for this segment."
+    _ = place_order(joined("bola"), segment)
+
+    wait(21h)
+    expect place_order(ada, segment, for_the_couple()) fails e
+      and e.message == "That segment has started, so it takes no more greetings."
+  })
+}
+
+test "an order is placed once, even if it's sent again after the server is killed" {
+  play(() => {
+    (ada, segment) = (joined("ada"), list_segment(signed_in("admin")))
+    same_call = ada.with_header("idempotency-key", "first-order")
+    id = same_call.send(Server.orders.place(segment, request_from("ada")))
+    kill()
+    start([])
+    expect same_call.send(Server.orders.place(segment, request_from("ada"))) == id
+    expect ada.send(Server.greetings.mine()).map(it => it.id) == [id]
+  })
+}
+
+test "a stranger can't tell a greeting from one that doesn't exist" {
+  play(() => {
+    (id, mallam) = (place_order(joined("ada"), list_segment(signed_in("admin"))), joined("mallam"))
+    expect mallam.send(Server.greetings.one(each(id, "no-such-id"))) fails e
+      and e.kind is :not_found
+    expect mallam.send(Server.greetings.mine()).is_empty()
+  })
+}

@@ -1,0 +1,98 @@
+// The rules that run after every change, whichever mutation, job or sign-up made it. If one is
+// broken, nothing is saved. state.tests breaks each on purpose. The rule about airtime is on the
+// type Segment.
+part of state
+
+pub State is saved_state.Stored {
+  keeps_members = true
+  keeps_jobs = true
+  staff_role = Role.producer.rank()  // The lowest rank for an export that takes `Staff`.
+
+  fn rules(before: State, after: State, edit tx: saved_state.Tx) {
+    State { names, segments, greetings, orders, lines } = after
+    user = Actor { id: tx.user_id, is_producer: tx.role >= Role.producer.rank() }
+
+    own_name = names.all_changes(before.names, (id, _, _) => id == user.id)
+    tx.guard_rule("only a producer sets someone else's name", user.is_producer or own_name)
+
+    same_slots = segments.all_changes(before.segments, (_, was, now) => was?.slot == now?.slot)
+    tx.guard_rule(
+      "only a producer lists, changes or deletes a segment",
+      user.is_producer or same_slots,
+    )
+
+    own_greetings =
+      greetings.all_changes(before.greetings, (_, was, now) => user.may_save_greeting(was, now))
+    tx.guard_rule("only its host writes a greeting's introduction", own_greetings)
+
+    own_orders = orders.all_changes(before.orders, (_, was, now) => user.may_save_order(was, now))
+    tx.guard_rule(
+      "only its host changes an order, and only a producer ticks it as paid",
+      own_orders,
+    )
+
+    own_lines =
+      lines.all_changes(before.lines, (key, was, now) => user.may_save_line(key, was, now))
+    tx.guard_rule("only its author changes or removes a line", own_lines)
+  }
+
+  fn invariants(before: State, after: State, edit checks: saved_state.Checks) {
+    State { segments, greetings, .. } = after
+
+    segment_exists = greetings.all_new_values(
+      before.greetings,
+      greeting => greeting.segment_id,
+      booked => if booked is some(id) { segments.has(id) } else { true },
+    )
+    none_stranded = segments.all_changes(before.segments, (id, _, _) => {
+      segments.has(id) or greetings.count_by(it => it.segment, id) == 0
+    })
+
+    checks.guard_rule("a greeting's segment exists", segment_exists and none_stranded)
+  }
+}
+
+// Whoever is making the change. In each of these methods, `was` is none for a row that's being
+// added, and `now` is none for one that's being removed.
+data Actor { id: Text, is_producer: Bool }
+
+// A producer may move or cancel a greeting. Nobody removes one, or takes it over.
+fn Actor.may_save_greeting(self, was: Greeting?, now: Greeting?) -> Bool {
+  saved = now else return false
+  previous = was else return saved.host_id == @id
+  if saved.host_id != previous.host_id { return false }
+  saved.host_id == @id or (@is_producer and saved.introduction == previous.introduction)
+}
+
+fn Actor.may_save_order(self, was: Private<Order>?, now: Private<Order>?) -> Bool {
+  saved = now else return false
+  previous = was else return saved.owner == @id and not inside(saved).is_paid
+  (old_order, order) = (inside(previous), inside(saved))
+  saved.owner == previous.owner
+    and (saved.owner == @id
+      or (@is_producer and order.phone == old_order.phone and order.code == old_order.code))
+    and (@is_producer or order.is_paid == old_order.is_paid)
+}
+
+// All that a producer can change in someone else's line is the note on it.
+fn Actor.may_save_line(
+  self,
+  key: LineKey,
+  was: Private<WrittenLine>?,
+  now: Private<WrittenLine>?,
+) -> Bool {
+  (_, author_id) = key
+  if now is some(row) and row.owner != author_id { return false }
+  if author_id == @id { return true }
+  @is_producer
+    and was is some(previous)
+    and now is some(saved)
+    and inside(saved).line == inside(previous).line
+}
+
+// The claim in main.stet lets only the rules call this.
+fn inside<T>(row: Private<T>) -> read T {
+  from row
+
+  row.read(private_rows.read_as(row.owner)) else panic("an owner can read their own row")
+}
