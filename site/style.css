@@ -64,6 +64,34 @@ form footer .start { margin-inline-end: auto }
 .calendar small { color: inherit; text-transform: uppercase }
 .calendar strong { font-size: 1.3rem }
 
+/* A wide column and a narrow one, which stack on a phone. */
+.two-up { display: grid; grid-template-columns: minmax(0, 3fr) minmax(0, 2fr); gap: 1.5rem; align-items: start; max-width: none }
+.two-up > * { margin: 0 }
+.follows { position: sticky; top: 5rem }
+.eyebrow { font: 600 0.75rem var(--font-sans); letter-spacing: 0.07em; text-transform: uppercase; color: var(--muted-foreground) }
+
+.occasions { display: grid; grid-template-columns: 1fr 1fr; gap: 1rem; padding: 0; border: 0 }
+.occasions label { display: flex; gap: 0.6rem; align-items: center; padding: 0.8rem 1rem; border: 1px solid var(--input); border-radius: var(--radius); cursor: pointer }
+.occasions label:has(:checked) { border-color: var(--ring); color: var(--primary-text); background: var(--selected) }
+
+.emblem { display: grid; flex: none; place-items: center; width: 3rem; height: 3rem; border-radius: 50%; font-size: 1.3rem }
+.emblem svg { width: 1.4rem; height: 1.4rem }
+.emblem.birthday { color: var(--warning); background: var(--warning-soft) }
+.emblem.wedding { color: light-dark(#a31658, #ffa3c7); background: light-dark(#ffe6f0, #46202f) }
+.celebration > hgroup { flex: 1 1 14rem }
+.greeting-card { display: flex; gap: 1rem }
+.greeting-card .cover { font: 600 1.2rem var(--font-heading) }
+.greeting-card .row { --gap: 0.4rem; margin-top: 0.6rem }
+
+/* Whatever will be read out is set in the serif face, and approved wording is on cream paper. */
+.paper { background: light-dark(#fffcf2, #211f18); border-color: light-dark(#eadfbd, #3f3a28) }
+.script { display: grid; gap: 0.5em; font: 1.1rem/1.45 var(--font-heading); overflow-wrap: anywhere }
+.script .opening { font-size: 1.2em; font-weight: 700; line-height: 1.3 }
+.script .say { justify-self: start; padding: 0.1em 0.6em; border-radius: 1em; font: italic 0.75em var(--font-sans); color: var(--muted-foreground); background: var(--secondary) }
+.script .line b { color: var(--primary-text) }
+.timing { font-size: 0.875rem; font-variant-numeric: tabular-nums; color: var(--muted-foreground) }
+h1, .cover, .alert { overflow-wrap: anywhere }
+
 .sign-in { width: 100%; max-width: 24rem; margin-inline: auto }
 .signed-out { visibility: hidden }
 .sign-in-again { width: 26rem; border: 0; background: none; box-shadow: none }
@@ -79,6 +107,8 @@ fieldset[name=code] { display: contents }
   .welcome .sunrise { --size: 3rem; padding: 2rem 1.5rem 3.5rem }
   .welcome h1 { font-size: 2.2rem }
   .welcome .sign-in { width: calc(100% - 2rem) }
+  .two-up { grid-template-columns: minmax(0, 1fr) }
+  .two-up .pair { grid-template-columns: 1fr }
   .segments > li { grid-template-columns: auto 1fr }
   .segments .meter { grid-column: 1 / -1 }
 }

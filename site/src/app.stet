@@ -4,8 +4,11 @@ import calls { CallError }
 import site
 import ./account_screen
 import ./desk_screen
+import ./greeting_screen
 import ./home_screen
 import ./layout { Layout }
+import ./my_greetings_screen
+import ./order_screen
 import ./people_screen
 import ./reset_screens
 import ./studio_screens

@@ -30,9 +30,20 @@ view HomeScreen() at "/" in Shell {
 
 view SegmentCard(listing: Listing) {
   <li class="card stack">
-    <div>
-      <strong class="time">{lagos.clock_text(listing.slot.time)}</strong>
-      <p class="muted">{listing.slot.name}</p>
+    <div class="row">
+      <div>
+        <strong class="time">{lagos.clock_text(listing.slot.time)}</strong>
+        <p class="muted">{listing.slot.name}</p>
+      </div>
+      if listing.seconds_left > 0 {
+        <a
+          class="button cover end"
+          href="/order/{listing.id}"
+          aria-label="Order for {listing.slot.when()}"
+        >
+          "Order"
+        </a>
+      }
     </div>
     <Meter listing={listing}/>
   </li>

@@ -37,6 +37,9 @@ pub view Shell(children: view()) in Layout {
       <a class="brand" href="/"><Icon name={icons.sunrise}/>"Morning Show Greetings"</a>
       <nav>
         <a href="/" aria-current={current_if("")}><Icon name={icons.gift}/>"Order"</a>
+        <a href="/greetings" aria-current={current_if("greetings")}>
+          <Icon name={icons.heart}/>"My greetings"
+        </a>
         if @is_producer {
           <a href="/studio" aria-current={current_if("studio")}><Icon name={icons.mic}/>"Studio"</a>
           <a href="/people" aria-current={current_if("people")}>

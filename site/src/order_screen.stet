@@ -1,0 +1,74 @@
+// The form for a new greeting, beside the script that it would make.
+import editing { Draft }
+import router
+import ../../share/airtime
+import ../../share/wording { Introduction, Line }
+import ../../src/access { Listing }
+import ../../src/orders { Request }
+import ../../src/schedule
+import ./layout { Shell }
+import ./meter { Meter, seconds }
+import ./script_view { ScriptText }
+import ./wording_fields { IntroductionFields, LineFields, PhoneField }
+
+view OrderScreen(segment_id: Text) at "/order/{segment_id}" in Shell {
+  live listing = await Server.schedule.one(segment_id)
+  var draft = Draft<Request>.blank()
+
+  <title>"Write your greeting"</title>
+  <header>
+    <hgroup>
+      <h1>"Write your greeting"</h1>
+      <p>"{@listing.slot.when()} · {@listing.slot.name}"</p>
+    </hgroup>
+  </header>
+  <form
+    class="two-up"
+    edits={edit @draft}
+    key={segment_id}
+    on.submit={
+      id = await Server.orders.place(segment_id, form)
+      router.replace("/greetings/{id}")
+    }
+  >
+    <div class="card stack">
+      <h2>"The celebration"</h2>
+      <IntroductionFields introduction={edit @draft.introduction}/>
+      <h2>"Your line"</h2>
+      <LineFields line={edit @draft.line}/>
+      <PhoneField phone={edit @draft.phone}/>
+    </div>
+    <div class="stack follows">
+      <Preview
+        listing={@listing}
+        introduction={@draft.introduction.value()}
+        line={@draft.line.value()}
+      />
+      <button class="primary">"Order this greeting"</button>
+      <p class="muted hint">
+        "You pay the station separately. Your seconds are held once the producer approves the wording."
+      </p>
+    </div>
+  </form>
+}
+
+view Preview(listing: Listing, introduction: Introduction?, line: Line?) {
+  live words = (introduction?.words() else 0) + (line?.words() else 0)
+  live needed = airtime.seconds_for(@words, listing.slot.speed)
+
+  <div class="card stack paper">
+    <h2 class="eyebrow">"How it will sound"</h2>
+    if introduction is some(opening) {
+      <ScriptText introduction={opening} lines={if line is some(own) { [own] } else { [] }}/>
+      <p class="timing" role="status">"{@words} words · {seconds(@needed)}"</p>
+    } else {
+      <p class="muted">"Say who it's for, and the script will appear here."</p>
+    }
+    <Meter listing={listing}/>
+    if @needed > listing.seconds_left {
+      <p class="alert warning">
+        "That's {seconds(@needed - listing.seconds_left)} too long for this segment."
+      </p>
+    }
+  </div>
+}

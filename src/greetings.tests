@@ -1,0 +1,62 @@
+import test_tabs { css }
+import server/scenarios
+import ../share/wording { for_the_couple }
+import ./account { joined, signed_in }
+import ./main { play }
+import ./orders { place_order }
+import ./schedule { list_segment }
+
+with scenarios, test_tabs
+
+test "a listener chooses a segment, sees the script as they type, and orders it" {
+  play(() => {
+    _ = list_segment(signed_in("admin"))
+    tab = joined("ada").open_tab("/")
+    tab.click("Order for Tuesday 2 March, 6:45 am")
+    tab.click("Wedding")
+    tab.type("Who is getting married?", "Femi and Zainab")
+    tab.type("Town (optional)", "Ilorin")
+    tab.type("How to say the name (optional)", "ZAY-nab")
+    tab.type("Who is it from?", "Aunty Ada")
+    tab.type("Your message", "May your home be blessed.")
+    expect tab.texts(css(".script p")) == [
+      "Happy married life to Femi and Zainab in Ilorin!",
+      "From Aunty Ada: May your home be blessed.",
+    ]
+    expect tab.texts(css(".timing")) == ["17 words · 9 seconds"]
+
+    tab.type("Your phone number", "123")
+    tab.click("Order this greeting")
+    expect tab.is_visible("Enter a phone number, such as 0803 555 0142.")
+    tab.type("Your phone number", "0803 555 0142")
+    tab.click("Order this greeting")
+    expect tab.texts(css("h1")) == ["Femi and Zainab"]
+    expect tab.has_text(css("#script"), "Nothing is approved yet.")
+    expect tab.texts(css("#own-line .badge")) == ["Waiting for approval"]
+  })
+}
+
+test "a greeting that's too long is warned of, and then refused with its words kept" {
+  play(() => {
+    tab = joined("ada").open_tab("/order/{list_segment(signed_in("admin"), length: 4)}")
+    tab.type("Whose birthday is it?", "Mama Ngozi")
+    tab.type("Who is it from?", "Ada")
+    tab.type("Your message", "Long life and health")
+    tab.type("Your phone number", "0803 555 0142")
+    expect tab.is_visible("That's 2 seconds too long for this segment.")
+    tab.click("Order this greeting")
+    expect tab.has_text(css("form"), "This needs 6 seconds, and that segment has 4 left.")
+    expect tab.value("Your message") == "Long life and health"
+  })
+}
+
+test "a listener's list has their own greetings, newest first" {
+  play(() => {
+    (ada, segment) = (joined("ada"), list_segment(signed_in("admin")))
+    expect ada.open_tab("/greetings").has_text(css(".empty"), "will be here")
+    _ = place_order(ada, segment)
+    _ = place_order(joined("bola"), segment, Introduction { celebrant: "Chief Obi" })
+    _ = place_order(ada, segment, for_the_couple())
+    expect ada.open_tab("/greetings").texts(css(".cards a")) == ["Femi and Zainab", "Mama Ngozi"]
+  })
+}
