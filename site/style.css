@@ -92,6 +92,19 @@ form footer .start { margin-inline-end: auto }
 .timing { font-size: 0.875rem; font-variant-numeric: tabular-nums; color: var(--muted-foreground) }
 h1, .cover, .alert { overflow-wrap: anywhere }
 
+.buttons { --gap: 0.5rem }
+.buttons:empty { display: none }
+.code-form { display: grid; grid-template-columns: minmax(0, 1fr) auto; gap: 0.5rem; align-items: end; max-width: 24rem; margin-top: 0.5rem; padding: 0.75rem; border-radius: var(--radius); color: var(--foreground); background: var(--card) }
+.code-form input, .code { font-family: ui-monospace, "Liberation Mono", monospace; letter-spacing: 0.08em }
+.code-form > :not(label, button) { grid-column: 1 / -1 }
+.ticket { border: 2px dashed var(--ring); background: var(--selected); box-shadow: none }
+.ticket .row { --gap: 0.5rem }
+.code { font-size: 1.9rem; font-weight: 700; line-height: 1.1; color: var(--primary-text); user-select: all }
+.people { display: grid; gap: 0.6rem; padding: 0; list-style: none }
+.people li { display: flex; gap: 0.6rem; align-items: center; margin: 0 }
+.people .name { flex: 1; min-width: 0; overflow-wrap: anywhere }
+.people .status { font-size: 0.875rem }
+
 .sign-in { width: 100%; max-width: 24rem; margin-inline: auto }
 .signed-out { visibility: hidden }
 .sign-in-again { width: 26rem; border: 0; background: none; box-shadow: none }

@@ -5,6 +5,7 @@ import server/backend { Staff, User }
 import server/private_rows { Private }
 import ../share/slot { Slot }
 import ./booking { Booking }
+import ./codes
 import ./roles { Role }
 import ./segment { Segment }
 import ./state { Greeting, Order, State, WrittenLine }
@@ -44,19 +45,20 @@ fn find_segment(db: State, id: Str) -> Segment {
 
 // ## Greetings
 
-// To `rebook` is to move or cancel.
-pub type Action = see | edit_order | rebook
+// `remove_line` is about the user's own line, and to `rebook` is to move or cancel.
+pub type Action = see | edit_order | remove_line | rebook
 
 // What someone is to one greeting.
 type Standing = host | producer | relative | stranger
 
 // The first row that matches wins.
 table refusal(standing: Standing, action: Action) -> Str? {
-  :host                  | _           => none
-  :producer or :relative | :see        => none
-  :producer              | :rebook     => none
-  _                      | :edit_order => "Only the person who ordered this greeting can change that."
-  _                      | _           => "Only the person who ordered this greeting, or a producer, can do that."
+  :host                  | :remove_line         => "Yours is the greeting's own line. Cancel the greeting instead."
+  :host                  | _                    => none
+  :producer or :relative | :see or :remove_line => none
+  :producer              | :rebook              => none
+  _                      | :edit_order          => "Only the host can change that."
+  _                      | _                    => "Only the host or a producer can do that."
 }
 
 fn standing(db: State, user: User, id: Str, greeting: Greeting) -> Standing {
@@ -71,7 +73,14 @@ pub fn booking(db: State, user: User, id: Str, action: Action) -> Booking {
   user_standing = standing(db, user, id, greeting)
   if user_standing is :stranger { fail no_such_greeting() }
   if refusal(user_standing, action) is some(reason) { fail calls.forbidden(reason) }
-  booking_of(db, id, greeting)
+  booking_of(db, id)
+}
+
+// Whoever has a greeting's code may see it, and add a line.
+pub fn booking_by_code(db: State, code: Str) -> Booking {
+  (id, _) = db.orders.find(it => it.code, codes.fingerprint(code))
+    else fail calls.not_found("That code doesn't match a greeting. Check it with whoever sent it.")
+  booking_of(db, id)
 }
 
 fn no_such_greeting() -> calls.CallError {
@@ -81,12 +90,13 @@ fn no_such_greeting() -> calls.CallError {
 // The greetings in which the user has a line, as every host does. The newest come first.
 pub fn own_bookings(db: State, user: User) -> List<Booking> {
   keys = db.lines.all_with_key(it => it.author, user.id).reversed().keys()
-  keys.map(((id, _)) => booking_of(db, id, db.greetings.get(id) else panic("none is ever removed")))
+  keys.map(((id, _)) => booking_of(db, id))
 }
 
 // This takes only the greeting's own script from its segment.
-fn booking_of(db: State, id: Str, greeting: Greeting) -> Booking {
-  Greeting { host_id, segment_id, introduction } = greeting
+fn booking_of(db: State, id: Str) -> Booking {
+  Greeting { host_id, segment_id, introduction } =
+    db.greetings.get(id) else panic("no greeting is ever removed")
   if segment_id is some(booked_id) and db.segments.get(booked_id) is some(booked) {
     listing = Listing(booked_id, booked)
     return Booking { id, host_id, introduction, listing, script: booked.script_for(id) }
@@ -114,4 +124,15 @@ pub fn order(db: State, user: User, id: Str) -> Order {
 pub fn line(db: State, user: User, greeting_id: Str, author_id: Str) -> WrittenLine? {
   row = try db.lines.get((greeting_id, author_id))
   open(user, row)
+}
+
+pub fn own_line(db: State, user: User, greeting_id: Str) -> WrittenLine {
+  line(db, user, greeting_id, user.id)
+    else fail calls.not_found("You have no line in this greeting.")
+}
+
+// The ids of those who have a line in a greeting, beginning with its host.
+pub fn authors(db: State, booking: Booking) -> List<Text> {
+  ids = db.lines.all().under(booking.id).keys().map(((_, author_id)) => author_id)
+  ids.sorted_by(id => id != booking.host_id)
 }

@@ -1,7 +1,9 @@
 import server/access_test { Customer }
 import server/scenarios { anonymous }
 import server/two_worlds
+import ../share/wording { for_the_couple, line_of }
 import ./account { joined, signed_in }
+import ./lines { code_of }
 import ./main { play }
 import ./orders { place_order }
 import ./people { invited }
@@ -16,6 +18,8 @@ test "each route keeps users apart" with scenarios {
     :shared("/_calls/reset/*"),
     :shared("/_calls/schedule/coming /_calls/schedule/one"),
     :shared_input("/_calls/orders/place", "segment_id"),
+    // It works for whoever has it.
+    :shared_input("/_calls/lines/invitation /_calls/lines/add", "code"),
   ])
 }
 
@@ -52,9 +56,14 @@ fn set_up_users(name: Str) -> Customer {
   expect signed_out.post("/_calls/sign_out", "").status() == 204
   ((clerk, _), (leaver, leaver_id)) =
     (invited("clerk-{name}", :producer), invited("left-{name}", :producer))
-  _ = place_order(user, list_segment(clerk))
+  (relative, segment) = (joined("kin-{name}"), list_segment(clerk))
+  (first, _) = (place_order(user, segment), place_order(user, segment, for_the_couple()))
+  line = line_of("kin-{name}", 4)
+  _ = relative.send(Server.lines.add(code_of(user, first), line))
+  relative.send(Server.lines.remove(first, calls.Seen.of(line)))
+  _ = relative.send(Server.lines.add(code_of(user, first), line))
   Customer {
-    people: [user],
+    people: [user, relative],
     staff: [copy admin, copy clerk],  // They may see every user's data.
     staff_only: [only_for_producers],
     refused: [(signed_out, "/_calls/account/my_name"), (clerk, only_for_admins)],

@@ -1,7 +1,7 @@
 // A greeting with its place in the show, and how far it has got.
 import calls
 import ../share/lagos
-import ../share/wording { Introduction }
+import ../share/wording { Introduction, Line }
 import ./access { Listing }
 import ./script { Script }
 import ./state { Note, Order, WrittenLine }
@@ -30,6 +30,12 @@ pub fn Booking.why_finished(self) -> Str? {
   if @listing is none { return "This greeting has been canceled." }
   if @script?.read_at is not none { return "This greeting has already been read on air." }
   none
+}
+
+// Returns the id of its segment, and refuses if it's finished.
+pub fn Booking.unfinished_in(self) -> Text {
+  if @why_finished() is some(reason) { fail calls.invalid(reason) }
+  @listing?.id else panic("a canceled greeting is finished")
 }
 
 // Returns why its family can't add or edit wording, or none if they can.
@@ -66,6 +72,8 @@ pub fn Booking.introduction_review(self, order: Order) -> Review {
   review(@introduction, @script?.introduction, order.note)
 }
 
+pub fn Booking.approved_line(self, author_id: Str) -> Line? { @script?.line_by(@id, author_id) }
+
 pub fn Booking.line_review(self, author_id: Str, written: WrittenLine) -> Review {
-  review(written.line, @script?.line_by(@id, author_id), written.note)
+  review(written.line, @approved_line(author_id), written.note)
 }

@@ -67,12 +67,22 @@ pub fn Celebration.of(db: State, booking: Booking, now: Moment) -> Celebration {
   }
 }
 
-pub data OwnLine { line: Line, review: Review }
+// `approved` is their wording in the script, which an edit that's waiting differs from.
+pub data OwnLine { line: Line, approved: Line?, review: Review }
+
+// The family sees who has a line, but not its words until they're approved.
+pub data Relative { name: Text, is_in_script: Bool }
 
 // `review` is of the introduction.
 pub data OwnOrder { code: Text, phone: Phone, is_paid: Bool, review: Review }
 
-pub data Details { celebration: Celebration, line: OwnLine?, order: OwnOrder? }
+pub data Details {
+  celebration: Celebration,
+  line: OwnLine?,
+  order: OwnOrder?,
+  family: List<Relative>,
+  is_finished: Bool,
+}
 
 export query one(user: User, db: State, now: Now, id: Text) -> Details {
   booking = access.booking(db, user, id, :see)
@@ -80,12 +90,21 @@ export query one(user: User, db: State, now: Now, id: Text) -> Details {
     celebration: Celebration.of(db, booking, now),
     line: own_line(db, user, booking),
     order: own_order(db, user, booking),
+    family: access.authors(db, booking).map(author_id => Relative {
+      name: account.name_of(db, author_id),
+      is_in_script: booking.approved_line(author_id) is not none,
+    }),
+    is_finished: booking.why_finished() is not none,
   }
 }
 
 fn own_line(db: State, user: User, booking: Booking) -> OwnLine? {
   written = try access.line(db, user, booking.id, user.id)
-  OwnLine { line: written.line, review: booking.line_review(user.id, written) }
+  OwnLine {
+    line: written.line,
+    approved: booking.approved_line(user.id),
+    review: booking.line_review(user.id, written),
+  }
 }
 
 fn own_order(db: State, user: User, booking: Booking) -> OwnOrder? {

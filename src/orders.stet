@@ -59,3 +59,17 @@ fn check_not_ordered(db: State, user: User, segment_id: Str, introduction: Intro
     fail calls.invalid("You've already ordered that greeting for this segment.")
   }
 }
+
+// For a code that has reached the wrong people.
+export mutation renew_code(_: User, id: Text) -> After<NewCode, ()> {
+  After(NewCode { id, code: codes.random() })
+}
+
+data NewCode { id: Text, code: Text }
+
+NewCode is backend.Change {
+  fn save(self, user: User, edit db: State, edit tx: Tx) {
+    access.booking(db, user, @id, :edit_order).check_open(tx.now)
+    db.orders.put(@id, Private(user.id, Order { ..access.order(db, user, @id), code: @code }))
+  }
+}

@@ -4,6 +4,7 @@ import server/http
 import ./account
 import ./account_mail
 import ./greetings
+import ./lines
 import ./orders
 import ./people
 import ./reset
@@ -22,6 +23,7 @@ pub fn config() -> http.Config {
 pub fn add(edit router: backend.Router) {
   account.add_routes(edit router)
   greetings.add_routes(edit router)
+  lines.add_routes(edit router)
   orders.add_routes(edit router)
   people.add_routes(edit router)
   reset.add_routes(edit router)

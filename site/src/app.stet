@@ -6,6 +6,7 @@ import ./account_screen
 import ./desk_screen
 import ./greeting_screen
 import ./home_screen
+import ./join_screen
 import ./layout { Layout }
 import ./my_greetings_screen
 import ./order_screen

@@ -1,4 +1,6 @@
 // What everyone in a family sees of a greeting.
+import ../../share/airtime
+import ../../share/wording { Line }
 import ../../src/greetings { Celebration }
 import ./badges { StageBadge }
 import ./meter { Meter, seconds }
@@ -40,4 +42,23 @@ pub view ScriptCard(celebration: Celebration) {
       <Meter listing={listing}/>
     }
   </div>
+}
+
+// What a line that's being typed would add to the script. Until there's one, it's timed after just
+// the introduction.
+pub view LineCost(celebration: Celebration, line: Line?, in_place_of: Line? = none) {
+  if line is some(typed) and celebration.listing is some(listing) {
+    before = celebration.reading?.words else celebration.introduction.words()
+    after = before - (in_place_of?.words() else 0) + typed.words()
+    added = airtime.seconds_for(after, listing.slot.speed)
+      - airtime.seconds_for(before, listing.slot.speed)
+    <p class="timing" role="status">
+      "{typed.words()} words · {if added < 0 { "saves" } else { "adds" }} {seconds(added.abs())}"
+    </p>
+    if added > listing.seconds_left {
+      <p class="alert warning">
+        "That's more than the segment has left. A shorter line is likelier to be approved."
+      </p>
+    }
+  }
 }

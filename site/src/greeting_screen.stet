@@ -1,9 +1,15 @@
 // One greeting, as its host or a relative sees it.
+import calls
+import router
+import widgets/dialog
 import ../../src/booking { Review }
-import ../../src/greetings
+import ../../src/greetings { Celebration, OwnLine }
+import ../../src/lines
 import ./badges { ReviewBadge }
 import ./celebration_view { CelebrationHeader, ScriptCard }
+import ./family_cards { CodeCard, FamilyCard }
 import ./layout { Shell }
+import ./line_editor { LineEditor }
 import ./script_view { LineText, ScriptText }
 
 view GreetingScreen(id: Text) at "/greetings/{id}" in Shell {
@@ -22,12 +28,54 @@ view GreetingScreen(id: Text) at "/greetings/{id}" in Shell {
         </Wording>
       }
       if @details.line is some(own) {
-        <Wording id="own-line" title="Your line" review={own.review}>
-          <div class="script"><LineText line={own.line}/></div>
-        </Wording>
+        <OwnLineCard
+          celebration={@celebration}
+          own={own}
+          may_remove={@details.order is none and not @details.is_finished}
+        />
       }
     </div>
+    <div class="stack">
+      if @celebration.why_closed is none and @details.order is some(order) {
+        <CodeCard celebration={@celebration} code={order.code}/>
+      }
+      <FamilyCard family={@details.family}/>
+    </div>
   </div>
+}
+
+view OwnLineCard(celebration: Celebration, own: OwnLine, may_remove: Bool) {
+  var is_editing = false
+  live decision = calls.deciding_on(own.line)
+
+  fn remove() {
+    detail = "It will leave the script at once, and you'll need the code to add another."
+    if await dialog.confirm(
+      "Remove your line?",
+      detail: detail,
+      accept: "Remove it",
+      is_destructive: true,
+    ) {
+      await Server.lines.remove(celebration.id, @decision.seen)
+      router.replace("/greetings")
+    }
+  }
+
+  <Wording id="own-line" title="Your line" review={own.review}>
+    if @is_editing {
+      <LineEditor celebration={celebration} own={own} on.close={@is_editing = false}/>
+    } else {
+      <div class="script"><LineText line={own.line}/></div>
+      <div class="row buttons">
+        if celebration.why_closed is none {
+          <button class="small" on.click={@is_editing = true}>"Edit your line"</button>
+        }
+        if may_remove {
+          <button class="small ghost" on.click={await remove()}>"Remove your line"</button>
+        }
+      </div>
+    }
+  </Wording>
 }
 
 // Something that the user wrote, and what the producer has made of it.

@@ -1,6 +1,8 @@
 // The front page, where a listener chooses a segment.
+import router
 import ../../share/lagos
 import ../../src/access { Listing }
+import ../../src/lines
 import ../../src/schedule
 import ./layout { Shell }
 import ./meter { Meter }
@@ -13,6 +15,7 @@ view HomeScreen() at "/" in Shell {
   <section class="sunrise banner">
     <h1>"Who are we celebrating?"</h1>
     <p>"Choose a morning and write your greeting. Then pass its code to the family."</p>
+    <CodeForm/>
   </section>
   <header><hgroup><h2>"Choose a segment"</h2><p>"Times are Nigerian (WAT)."</p></hgroup></header>
   if @coming.is_empty() {
@@ -26,6 +29,28 @@ view HomeScreen() at "/" in Shell {
       </ul>
     </div>
   }
+}
+
+view CodeForm() {
+  // The code is tried first, so that a mistake in it is shown here, where it can be mended.
+  fn open(code: Text) {
+    _ = await Server.lines.invitation(code)
+    router.push("/join/{code.trim()}")
+  }
+
+  <form class="code-form light" on.submit={await open(form)}>
+    <label>
+      "Have a code?"
+      <input
+        name="code"
+        placeholder="K7QM3-XPA29"
+        autocomplete="off"
+        autocapitalize="characters"
+        required
+      />
+    </label>
+    <button class="primary">"Add my line"</button>
+  </form>
 }
 
 view SegmentCard(listing: Listing) {
