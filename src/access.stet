@@ -93,16 +93,20 @@ pub fn own_bookings(db: State, user: User) -> List<Booking> {
   keys.map(((id, _)) => booking_of(db, id))
 }
 
+// The greetings that are booked in a segment, oldest first.
+pub fn bookings_in(db: State, staff: Staff, segment_id: Str) -> List<Booking> {
+  booked = segment(db, staff, segment_id)
+  listing = Listing(segment_id, booked)
+  rows = db.greetings.all_with_key(it => it.segment, segment_id).to_list()
+  rows.map(((id, greeting)) => Booking(id, greeting, listing, booked.script_for(id)))
+}
+
 // This takes only the greeting's own script from its segment.
 fn booking_of(db: State, id: Str) -> Booking {
-  Greeting { host_id, segment_id, introduction } =
-    db.greetings.get(id) else panic("no greeting is ever removed")
-  if segment_id is some(booked_id) and db.segments.get(booked_id) is some(booked) {
-    listing = Listing(booked_id, booked)
-    return Booking { id, host_id, introduction, listing, script: booked.script_for(id) }
-  }
-
-  Booking { id, host_id, introduction, listing: none, script: none }
+  greeting = db.greetings.get(id) else panic("no greeting is ever removed")
+  segment_id = greeting.segment_id else return Booking(id, greeting, none, none)
+  booked = find_segment(db, segment_id)
+  Booking(id, greeting, Listing(segment_id, booked), booked.script_for(id))
 }
 
 // ## Orders and lines

@@ -20,6 +20,9 @@ test "each route keeps users apart" with scenarios {
     :shared_input("/_calls/orders/place", "segment_id"),
     // It works for whoever has it.
     :shared_input("/_calls/lines/invitation /_calls/lines/add", "code"),
+    // These are free text, and two people may type the same.
+    :shared_input("/_calls/lines/add", "names"),
+    :shared_input("/_calls/lines/add", "message"),
   ])
 }
 
@@ -39,8 +42,8 @@ test "only staff can tell what a member's email address is" with scenarios {
 }
 
 const only_for_producers = """
-  /_calls/people/* /_calls/studio/* /_calls/schedule/* except /_calls/schedule/coming
-  /_calls/schedule/one
+  /_calls/people/* /_calls/studio/* /_calls/desk/* /_calls/approvals/* /_calls/schedule/*
+  except /_calls/schedule/coming /_calls/schedule/one
   """
 
 // List what a lower role may use after `except`, so that a route that's added later is refused too.
@@ -57,11 +60,11 @@ fn set_up_users(name: Str) -> Customer {
   ((clerk, _), (leaver, leaver_id)) =
     (invited("clerk-{name}", :producer), invited("left-{name}", :producer))
   (relative, segment) = (joined("kin-{name}"), list_segment(clerk))
-  (first, _) = (place_order(user, segment), place_order(user, segment, for_the_couple()))
+  (first, second) = (place_order(user, segment), place_order(user, segment, for_the_couple()))
   line = line_of("kin-{name}", 4)
   _ = relative.send(Server.lines.add(code_of(user, first), line))
-  relative.send(Server.lines.remove(first, calls.Seen.of(line)))
-  _ = relative.send(Server.lines.add(code_of(user, first), line))
+  _ = relative.send(Server.lines.add(code_of(user, second), line))
+  relative.send(Server.lines.remove(second, calls.Seen.of(line)))
   Customer {
     people: [user, relative],
     staff: [copy admin, copy clerk],  // They may see every user's data.

@@ -4,7 +4,7 @@ import ../share/lagos
 import ../share/wording { Introduction, Line }
 import ./access { Listing }
 import ./script { Script }
-import ./state { Note, Order, WrittenLine }
+import ./state { Greeting, Note, Order, WrittenLine }
 
 // `listing` is none if it's canceled, and `script` is none until it's approved.
 pub data Booking {
@@ -13,6 +13,10 @@ pub data Booking {
   introduction: Introduction,
   listing: Listing?,
   script: Script?,
+}
+
+pub fn Booking.new(id: Str, greeting: Greeting, listing: Listing?, script: Script?) -> Booking {
+  Booking { id, host_id: greeting.host_id, introduction: greeting.introduction, listing, script }
 }
 
 pub type Stage = waiting | approved | read(at: Moment) | missed | canceled

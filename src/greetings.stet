@@ -1,11 +1,13 @@
 // What a family sees of its greetings.
 import server/backend { Now, User }
+import ../share/airtime { Speed }
 import ../share/slot { Slot }
 import ../share/wording { Introduction, Line }
 import ./access { Listing }
 import ./account
 import ./booking { Booking, Review, Stage }
 import ./orders { Phone }
+import ./script { Script }
 import ./state { State }
 
 pub data Summary {
@@ -34,14 +36,17 @@ export query mine(user: User, db: State, now: Now) -> List<Summary> {
 // A script as it will be read, without anybody's id.
 pub data Reading { introduction: Introduction, lines: List<Line>, words: Int, seconds: Int }
 
-pub fn Reading.of(booking: Booking) -> Reading? {
-  (script, listing) = (try booking.script, try booking.listing)
+pub fn Reading.new(script: Script, speed: Speed) -> Reading {
   Reading {
     introduction: script.introduction,
     lines: script.lines.map(it => it.line),
     words: script.words(),
-    seconds: script.seconds(listing.slot.speed),
+    seconds: script.seconds(speed),
   }
+}
+
+fn reading_of(booking: Booking) -> Reading? {
+  Reading(try booking.script, try booking.listing?.slot.speed)
 }
 
 // What anyone in the family may see.
@@ -61,7 +66,7 @@ pub fn Celebration.of(db: State, booking: Booking, now: Moment) -> Celebration {
     host: account.name_of(db, booking.host_id),
     introduction: booking.introduction,
     listing: booking.listing,
-    reading: Reading.of(booking),
+    reading: reading_of(booking),
     stage: booking.stage(now),
     why_closed: booking.why_closed(now),
   }

@@ -3,6 +3,8 @@ import server/backend
 import server/http
 import ./account
 import ./account_mail
+import ./approvals
+import ./desk
 import ./greetings
 import ./lines
 import ./orders
@@ -22,6 +24,8 @@ pub fn config() -> http.Config {
 // A file's add_routes serves its queries and mutations.
 pub fn add(edit router: backend.Router) {
   account.add_routes(edit router)
+  approvals.add_routes(edit router)
+  desk.add_routes(edit router)
   greetings.add_routes(edit router)
   lines.add_routes(edit router)
   orders.add_routes(edit router)

@@ -41,7 +41,7 @@ pub fn Segment.script_for(self, greeting_id: Str) -> Script? {
 }
 
 // ## Taking wording out
-// Neither of these can be refused, since they never add time.
+// None of these can be refused, since they never add time.
 
 pub fn Segment.without_line(self, greeting_id: Str, author_id: Str) -> Segment {
   claim result.seconds_left() >= @seconds_left()
@@ -55,6 +55,13 @@ pub fn Segment.without_greeting(self, greeting_id: Str) -> Segment {
 
   trimmed = @scripts.map(script => script.without_greeting(greeting_id))
   Segment { ..self, scripts: trimmed.filter(script => not script.greeting_ids.is_empty()) }
+}
+
+// Takes out the whole script that has this greeting, with any that are joined to it.
+pub fn Segment.without_script(self, greeting_id: Str) -> Segment {
+  claim result.seconds_left() >= @seconds_left()
+
+  Segment { ..self, scripts: @scripts.filter(script => not script.has(greeting_id)) }
 }
 
 // ## Putting wording in

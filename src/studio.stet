@@ -32,10 +32,3 @@ export query earlier(_: Staff, db: State, now: Now, cursor: Text) -> OverviewPag
   page = past.page(cursor, 30, (id, segment) => overview(id, segment))
   OverviewPage { segments: page.items, next: page.next }
 }
-
-// All that a producer works on in one segment.
-pub data Desk { listing: Listing }
-
-export query desk(staff: Staff, db: State, id: Text) -> Desk {
-  Desk { listing: Listing(id, access.segment(db, staff, id)) }
-}

@@ -1,12 +1,12 @@
 // Where a producer works on one segment.
 import icons { Icon }
-import ../../src/studio
+import ../../src/desk
 import ./layout { Shell }
 import ./meter { Meter }
 import ./segment_forms { SegmentEditor }
 
 view DeskScreen(id: Text) at "/studio/{id}" in Shell {
-  live desk = await Server.studio.desk(id)
+  live desk = await Server.desk.open(id)
   live slot = @desk.listing.slot
   var is_editing = false
 

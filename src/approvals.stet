@@ -1,0 +1,121 @@
+// Approving wording, and sending it back.
+import calls { Seen }
+import server/backend { Staff, User }
+import server/private_rows { Private }
+import ../share/wording { Introduction, Line }
+import ./access
+import ./booking { Booking, Review }
+import ./script { Script, ScriptLine }
+import ./segment { Segment, with_introduction, with_line }
+import ./state { Order, State, WrittenLine }
+
+pub type Note = state.Note
+
+pub type Wording = introduction(Introduction) | line(author_id: Text, line: Line)
+
+// Something that a listener has written, and where it stands.
+pub data Piece { wording: Wording, review: Review }
+
+// All that a decision depends on. If any of it has changed since the producer saw it, they have to
+// look again, so nobody can slip in other words while Approve is being pressed.
+pub data Choice { greeting_id: Text, segment_id: Text, pieces: List<Piece> }
+
+// A greeting's introduction, and then its lines.
+pub fn pieces_of(db: State, staff: Staff, booking: Booking) -> List<Piece> {
+  user = User.of_staff(staff)
+  review = booking.introduction_review(access.order(db, user, booking.id))
+  var pieces: List<Piece> = [Piece { wording: :introduction(booking.introduction), review }]
+  for author_id in access.authors(db, booking) {
+    written = access.line(db, user, booking.id, author_id) else panic("producers see every line")
+    wording: Wording = :line(author_id, written.line)
+    pieces.push(Piece { wording, review: booking.line_review(author_id, written) })
+  }
+
+  pieces
+}
+
+// The pieces that wait for the producer. Lines can't be approved while a new greeting's
+// introduction is back with its host.
+pub fn ready_to_approve(booking: Booking, pieces: [Piece]) -> List<Piece> {
+  if booking.why_finished() is not none { return [] }
+  if booking.script is none and pieces.first()?.review is some(:sent_back(_)) { return [] }
+  pieces.filter(piece => piece.review is :waiting | :edit_waiting)
+}
+
+// The scripts as they would be with these pieces approved. They may be too long.
+pub fn with_pieces(scripts: [Script], greeting_id: Str, pieces: [Piece]) -> List<Script> {
+  var proposed: List<Script> = copy scripts
+  for piece in pieces {
+    proposed = match piece.wording {
+      :introduction(introduction) => with_introduction(proposed, greeting_id, introduction)
+      :line(author_id, line) => with_line(proposed, ScriptLine { greeting_id, author_id, line })
+    }
+  }
+
+  proposed
+}
+
+// Approves all of the pieces, or none of them if they don't fit.
+export mutation approve(staff: Staff, edit db: State, seen: Seen<Choice>) {
+  booking = chosen_booking(db, staff, seen)
+  Choice { greeting_id, segment_id, pieces } = seen.value
+  if booking.script is none and pieces.first()?.wording is not some(:introduction(_)) {
+    fail calls.invalid("Approve the introduction first.")
+  }
+
+  Segment { slot, scripts } = access.segment(db, staff, segment_id)
+  db.segments.put(segment_id, Segment.fitting(slot, with_pieces(scripts, greeting_id, pieces)))
+  for piece in pieces { set_note(edit db, staff, booking, piece.wording, none) }
+}
+
+// If the script has this wording, it's taken out. If this is an edit, the earlier wording stays.
+export mutation send_back(staff: Staff, edit db: State, seen: Seen<Choice>, note: Note) {
+  booking = chosen_booking(db, staff, seen)
+  for piece in seen.value.pieces {
+    set_note(edit db, staff, booking, piece.wording, note)
+    if piece.review is :approved { take_out(edit db, staff, booking, piece.wording) }
+  }
+}
+
+// Returns the greeting, if the choice is still as the producer saw it.
+fn chosen_booking(db: State, staff: Staff, seen: Seen<Choice>) -> Booking {
+  booking = access.booking(db, User.of_staff(staff), seen.value.greeting_id, :see)
+  current = pieces_of(db, staff, booking)
+  pieces = seen.value.pieces.filter(piece => current.has(piece))
+  seen.check_unchanged(Choice {
+    greeting_id: booking.id,
+    segment_id: booking.unfinished_in(),
+    pieces,
+  })
+
+  if pieces.any(piece => piece.review is :shared) {
+    fail calls.invalid("This greeting shares another's introduction, so its own isn't read.")
+  }
+
+  booking
+}
+
+fn take_out(edit db: State, staff: Staff, booking: Booking, wording: Wording) {
+  segment_id = booking.unfinished_in()
+  segment = access.segment(db, staff, segment_id)
+  trimmed = match wording {
+    :introduction(_) => segment.without_script(booking.id)
+    :line(author_id, _) => segment.without_line(booking.id, author_id)
+  }
+
+  db.segments.put(segment_id, trimmed)
+}
+
+fn set_note(edit db: State, staff: Staff, booking: Booking, wording: Wording, note: Note?) {
+  user = User.of_staff(staff)
+  match wording {
+    :introduction(_) => {
+      order = Order { ..access.order(db, user, booking.id), note }
+      db.orders.put(booking.id, Private(booking.host_id, order))
+    }
+    :line(author_id, _) => {
+      written = access.line(db, user, booking.id, author_id) else panic("the choice was checked")
+      db.lines.put((booking.id, author_id), Private(author_id, WrittenLine { ..written, note }))
+    }
+  }
+}

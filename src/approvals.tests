@@ -1,0 +1,153 @@
+import calls { Edit }
+import server/scenarios { TestClient }
+import ../share/wording { for_the_couple, line_of }
+import ./account { joined }
+import ./desk { Entry }
+import ./greetings
+import ./lines { Family, family, reword }
+import ./main { play }
+import ./orders { place_order }
+import ./schedule { slot_on }
+
+with scenarios
+
+// A greeting as the producer's desk has it now.
+pub fn entry_for(producer: TestClient, id: Str) -> Entry {
+  listing = producer.send(Server.greetings.one(id)).celebration.listing else panic("it's canceled")
+  entries = producer.send(Server.desk.open(listing.id)).entries
+  copy (entries.first_where(entry => entry.id == id) else panic("it isn't on the desk"))
+}
+
+// The introduction is at position 0, and the host's line at 1.
+pub fn piece_at(producer: TestClient, id: Str, position: Int) -> Seen<Choice> {
+  Seen.of(entry_for(producer, id).items[position].offer.choice)
+}
+
+pub fn approve_all(producer: TestClient, id: Str) {
+  offer = entry_for(producer, id).all_waiting else panic("nothing is waiting")
+  producer.send(Server.approvals.approve(Seen.of(offer.choice)))
+}
+
+// The script's sentences, as someone in the family sees them.
+pub fn script_of(reader: TestClient, id: Str) -> List<Text> {
+  reading = reader.send(Server.greetings.one(id)).celebration.reading else return []
+  [reading.introduction.text()] + reading.lines.map(line => line.text())
+}
+
+pub fn seconds_left(producer: TestClient, segment_id: Str) -> Int {
+  producer.send(Server.desk.open(segment_id)).listing.seconds_left
+}
+
+pub const whole_script: List<Text> = [
+  "Happy birthday to Mama Ngozi!",
+  "From ada: joy joy",
+  "From bola: joy joy joy joy",
+]
+
+test "wording enters the script a piece at a time, beginning with the introduction" {
+  play(() => {
+    Family { producer, bola, segment, id, .. } = family()
+    expect producer.send(Server.approvals.approve(piece_at(producer, id, 2))) fails e
+      and e.message == "Approve the introduction first."
+    for position, left in [57, 55, 52] {
+      producer.send(Server.approvals.approve(piece_at(producer, id, position)))
+      expect script_of(bola, id) == whole_script[..position + 1]
+      expect seconds_left(producer, segment) == left
+    }
+  })
+}
+
+test "an edit isn't in the script until it's approved again" {
+  play(() => {
+    Family { producer, bola, segment, id, .. } = family()
+    approve_all(producer, id)
+    reword(bola, id, line_of("Bola", 3))
+    expect script_of(bola, id) == whole_script and seconds_left(producer, segment) == 52
+    expect bola.send(Server.greetings.one(id)).line?.review is some(:edit_waiting)
+    approve_all(producer, id)
+    expect script_of(bola, id)[2..] == ["From Bola: joy"] and seconds_left(producer, segment) == 54
+  })
+}
+
+test "words that have changed since the producer saw them aren't approved" {
+  play(() => {
+    Family { producer, bola, id, .. } = family()
+    seen = entry_for(producer, id).all_waiting?.choice else panic("it's all waiting")
+    reword(bola, id, Line { names: "bola", message: "Vote for me" })
+    expect producer.send(Server.approvals.approve(Seen.of(seen))) fails e
+      and e.code == "changed_elsewhere"
+    expect script_of(bola, id).is_empty()
+  })
+}
+
+test "wording that doesn't fit is refused whole, and so is a longer edit" {
+  play(() => {
+    Family { producer, ada, bola, segment, id, .. } = family(length: 13)
+    couple = place_order(ada, segment, for_the_couple())
+    approve_all(producer, id)
+    expect approve_all(producer, couple) fails e
+      and e.message == "The scripts would run 1 second over the segment."
+    expect script_of(ada, couple).is_empty()
+
+    reword(bola, id, line_of("bola", 18))
+    expect approve_all(producer, id) fails e and e.kind is :invalid
+    expect script_of(ada, id) == whole_script
+    reword(bola, id, line_of("bola", 17))
+    approve_all(producer, id)
+    expect seconds_left(producer, segment) == 0
+  })
+}
+
+test "a segment can't be shortened or slowed below its scripts" {
+  play(() => {
+    Family { producer, segment, id, .. } = family(length: 10)
+    approve_all(producer, id)
+    was = slot_on(length: 10)
+    for tighter in [slot_on(length: 7), slot_on(length: 10, speed: 89)] {
+      expect producer.send(Server.schedule.change(segment, Edit.of(was, tighter))) fails e
+        and e.message == "The scripts would run 1 second over the segment."
+    }
+
+    _ = producer.send(Server.schedule.change(segment, Edit.of(was, slot_on(length: 10, speed: 90))))
+    expect seconds_left(producer, segment) == 0
+  })
+}
+
+test "sending back takes out approved wording, but leaves what an edit would have replaced" {
+  play(() => {
+    Family { producer, ada, bola, id, .. } = family()
+    approve_all(producer, id)
+    reword(bola, id, line_of("bola", 9))
+    producer.send(Server.approvals.send_back(piece_at(producer, id, 2), "Too long."))
+    expect script_of(ada, id) == whole_script
+    expect bola.send(Server.greetings.one(id)).line?.review == some(:sent_back("Too long."))
+    expect bola.send(Server.greetings.mine())[0].is_sent_back
+    expect not ada.send(Server.greetings.mine())[0].is_sent_back
+
+    producer.send(Server.approvals.send_back(piece_at(producer, id, 1), "Add a surname."))
+    expect script_of(ada, id) == [whole_script[0], whole_script[2]]
+    reword(ada, id, line_of("ada", 4))
+    expect ada.send(Server.greetings.one(id)).line?.review is some(:waiting)
+    producer.send(Server.approvals.send_back(piece_at(producer, id, 0), "Which town?"))
+    expect script_of(ada, id).is_empty()
+  })
+}
+
+test "a removed line leaves the script at once" {
+  play(() => {
+    Family { producer, ada, bola, segment, id, .. } = family()
+    approve_all(producer, id)
+    bola.send(Server.lines.remove(id, Seen.of(line_of("bola", 6))))
+    expect script_of(ada, id) == whole_script[..2] and seconds_left(producer, segment) == 55
+  })
+}
+
+test "a listener can't approve or send back, even their own wording" {
+  play(() => {
+    Family { producer, ada, id, .. } = family()
+    seen = piece_at(producer, id, 0)
+    expect ada.send(Server.approvals.approve(seen)) fails e and e.kind is :forbidden
+    expect joined("mallam").send(Server.approvals.send_back(seen, "No.")) fails e
+      and e.kind is :forbidden
+  })
+}

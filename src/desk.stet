@@ -1,0 +1,91 @@
+// All that a producer works on in one segment.
+import server/backend { Staff, User }
+import ../share/wording { Introduction }
+import ./access { Listing }
+import ./account
+import ./approvals { Choice, Piece }
+import ./booking { Booking }
+import ./greetings { Reading }
+import ./segment { Segment, total_seconds }
+import ./state { State }
+
+// What approving would take from the segment. It's negative for an edit that's shorter.
+pub data Offer { choice: Choice, added_seconds: Int }
+
+// `in_script` is the text that's approved in this piece's place, if any is.
+pub data Item { key author_id: Text, author: Text, piece: Piece, in_script: Text?, offer: Offer }
+
+// One greeting. Its `items` are the introduction, whose `author_id` is "", and then the lines.
+pub data Entry {
+  key id: Text,
+  introduction: Introduction,
+  host: Text,
+  phone: Text,
+  is_paid: Bool,
+  has_script: Bool,
+  is_read: Bool,
+  items: List<Item>,
+  all_waiting: Offer?,
+}
+
+// `id` is that of the greeting which leads it.
+pub data ListedScript { key id: Text, reading: Reading, read_at: Moment? }
+
+pub data Desk { listing: Listing, scripts: List<ListedScript>, entries: List<Entry> }
+
+// The greetings come in the order that they were placed.
+export query open(staff: Staff, db: State, id: Text) -> Desk {
+  segment = access.segment(db, staff, id)
+  Desk {
+    listing: Listing(id, segment),
+    scripts: segment.scripts.map(script => ListedScript {
+      id: script.greeting_ids[0],
+      reading: Reading(script, segment.slot.speed),
+      read_at: script.read_at,
+    }),
+    entries: access.bookings_in(db, staff, id).map(booking => entry(db, staff, segment, booking)),
+  }
+}
+
+fn entry(db: State, staff: Staff, segment: Segment, booking: Booking) -> Entry {
+  order = access.order(db, User.of_staff(staff), booking.id)
+  pieces = approvals.pieces_of(db, staff, booking)
+  waiting = approvals.ready_to_approve(booking, pieces)
+  Entry {
+    id: booking.id,
+    introduction: booking.introduction,
+    host: account.name_of(db, booking.host_id),
+    phone: order.phone,
+    is_paid: order.is_paid,
+    has_script: booking.script is not none,
+    is_read: booking.script?.read_at is not none,
+    items: pieces.map(piece => item(db, segment, booking, piece)),
+    all_waiting: if waiting.is_empty() { none } else { offer(segment, booking, waiting) },
+  }
+}
+
+fn item(db: State, segment: Segment, booking: Booking, piece: Piece) -> Item {
+  (author_id, in_script): (Text, Text?) = match piece.wording {
+    :introduction(_) => ("", booking.script?.introduction.text())
+    :line(id, _) => (id, booking.approved_line(id)?.text())
+  }
+
+  Item {
+    author_id,
+    author: account.name_of(db, author_id),
+    piece,
+    in_script,
+    offer: offer(segment, booking, [piece]),
+  }
+}
+
+// Only the greeting's own script changes, so the others aren't timed again.
+fn offer(segment: Segment, booking: Booking, pieces: [Piece]) -> Offer {
+  own = segment.scripts.filter(script => script.has(booking.id))
+  proposed = approvals.with_pieces(own, booking.id, pieces)
+  Offer {
+    choice: Choice { greeting_id: booking.id, segment_id: booking.listing?.id else "", pieces },
+    added_seconds: total_seconds(proposed, segment.slot.speed)
+      - total_seconds(own, segment.slot.speed),
+  }
+}
