@@ -34,10 +34,40 @@ pub State is saved_state.Stored {
     own_lines =
       lines.all_changes(before.lines, (key, was, now) => user.may_save_line(key, was, now))
     tx.guard_rule("only its author changes or removes a line", own_lines)
+
+    only_trimmed = segments.all_changes(
+      before.segments,
+      (_, was, now) => gains_nothing(scripts_of(was), scripts_of(now)),
+    )
+    tx.guard_rule(
+      "only a producer adds to a script or marks it as read",
+      user.is_producer or only_trimmed,
+    )
+
+    own_cuts = segments.all_changes(
+      before.segments,
+      (_, was, now) => loses_only_own(after, user.id, scripts_of(was), scripts_of(now)),
+    )
+    tx.guard_rule(
+      "a listener takes only their own wording out of a script",
+      user.is_producer or own_cuts,
+    )
+
+    as_written = segments.all_changes(
+      before.segments,
+      (_, was, now) => gains_only_written(after, scripts_of(was), scripts_of(now)),
+    )
+    tx.guard_rule("a script gains only the words that their author wrote", as_written)
+
+    read_stays = segments.all_changes(
+      before.segments,
+      (_, was, now) => keeps_what_was_read(scripts_of(was), scripts_of(now)),
+    )
+    tx.guard_rule("a script that has been read doesn't change", read_stays)
   }
 
   fn invariants(before: State, after: State, edit checks: saved_state.Checks) {
-    State { segments, greetings, .. } = after
+    State { segments, greetings, lines, .. } = after
 
     segment_exists = greetings.all_new_values(
       before.greetings,
@@ -49,6 +79,21 @@ pub State is saved_state.Stored {
     })
 
     checks.guard_rule("a greeting's segment exists", segment_exists and none_stranded)
+
+    // This can be broken by changing a script, moving a greeting or removing a line.
+    well_placed = segments.all_changes(
+      before.segments,
+      (id, _, now) => are_well_placed(after, id, scripts_of(now)),
+    )
+      and greetings.all_old_rows(before.greetings, was => is_segment_in_order(after, was))
+      and lines.all_changes(
+        before.lines,
+        (key, _, now) => now is not none or is_segment_in_order(after, greetings.get(key.0)),
+      )
+    checks.guard_rule(
+      "a script has only the greetings and lines that are booked in its segment",
+      well_placed,
+    )
   }
 }
 

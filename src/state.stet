@@ -1,6 +1,6 @@
 // What the server saves. Rows are held in memory, and each change is synced to a log on disk before
 // the reply is sent. rules.stet has what every change must follow.
-part rules
+part rules, script_rules
 
 import server/members
 import server/private_rows { Private }
@@ -9,6 +9,7 @@ import server/store
 import ../share/wording { Introduction, Line }
 import ./codes
 import ./roles { Role }
+import ./script { Script, ScriptLine }
 import ./segment { Segment }
 
 // A form shows the message that follows each `where`.

@@ -2,17 +2,43 @@
 // would notice if a rule were weakened or removed.
 import ../share/wording { for_mama, for_the_couple, line_of }
 import ./schedule { slot_on }
+import ./segment { approved_line }
 
-// Ada has ordered a greeting in the early segment, and Bola has added a line to it.
+// Ada has ordered a greeting in the early segment, and Bola has added a line to it. Dayo's
+// greeting there has a script, with lines from Dayo and Bola. Ada's in the late segment was read.
 fn sample_state() -> State {
   var sample = State {}
-  sample.segments.insert("early", Segment { slot: slot_on() })
   sample.segments.insert("spare", Segment { slot: slot_on() })
   sample.greetings.insert("mama", adas_greeting())
   sample.orders.insert("mama", Private("ada", adas_order()))
   write_line(edit sample, "ada", 4)
   write_line(edit sample, "bola", 6)
+
+  sample.greetings.insert("couple", Greeting {
+    host_id: "dayo",
+    segment_id: "early",
+    introduction: for_the_couple(),
+  })
+
+  for author_id in ["dayo", "bola"] { write_line(edit sample, author_id, 4, greeting_id: "couple") }
+  set_scripts(edit sample, [couples_script()])
+
+  sample.greetings.insert("aired", Greeting { ..adas_greeting(), segment_id: "late" })
+  set_scripts(edit sample, [aired_script()], "late")
   sample
+}
+
+fn couples_script() -> Script {
+  lines = [approved_line("couple", "dayo", 4), approved_line("couple", "bola", 4)]
+  Script { greeting_ids: ["couple"], introduction: for_the_couple(), lines }
+}
+
+fn aired_script() -> Script {
+  Script { greeting_ids: ["aired"], introduction: for_mama(), read_at: Moment.epoch() }
+}
+
+fn set_scripts(edit db: State, scripts: [Script], segment_id: Str = "early") {
+  db.segments.put(segment_id, Segment { slot: slot_on(), scripts })
 }
 
 fn adas_greeting() -> Greeting {
@@ -23,14 +49,20 @@ fn adas_order() -> Order {
   Order { phone: "0803 555 0142", code: "K7QM3-XPA29", placed_at: Moment.epoch() }
 }
 
-fn write_line(edit db: State, author_id: Str, words: Int, note: Note? = none) {
+fn write_line(
+  edit db: State,
+  author_id: Str,
+  words: Int,
+  note: Note? = none,
+  greeting_id: Str = "mama",
+) {
   written = WrittenLine { line: line_of(author_id, words), added_at: Moment.epoch(), note }
-  db.lines.put(("mama", author_id), Private(author_id, written))
+  db.lines.put((greeting_id, author_id), Private(author_id, written))
 }
 
-// Returns which of Ada, Bola and the producer may make this edit.
+// Returns which of Ada, Bola, Dayo and the producer may make this edit.
 fn who_may(make_edit: fn(edit State)) -> List<Text> {
-  everyone: List<Text> = ["ada", "bola", "producer"]
+  everyone: List<Text> = ["ada", "bola", "dayo", "producer"]
   everyone.filter(user_id => is_allowed(user_id, make_edit))
 }
 
@@ -86,4 +118,54 @@ test "only its author changes or removes a line" {
   expect who_may(db => db.lines.remove(("mama", "bola"))) == ["bola"]
   expect who_may(db => write_line(edit db, "chidi", 4)).is_empty()
   expect who_may(db => write_line(edit db, "bola", 6, "Shorter, please.")) == ["bola", "producer"]
+}
+
+test "only a producer adds to a script or marks it as read" {
+  mamas = Script { greeting_ids: ["mama"], introduction: for_mama() }
+  scripts: List<Script> = each(
+    [couples_script(), mamas],
+    [Script { ..couples_script(), greeting_ids: ["couple", "mama"] }],
+    [Script { ..couples_script(), read_at: Moment.epoch() }],
+  )
+  expect who_may(db => set_scripts(edit db, scripts)) == ["producer"]
+}
+
+test "an author can't approve their own edit" {
+  edited = couples_script().with_line(approved_line("couple", "bola", 9))
+  approvers = who_may(db => {
+    write_line(edit db, "bola", 9, greeting_id: "couple")
+    set_scripts(edit db, [edited])
+  })
+
+  expect approvers.is_empty()
+}
+
+test "a listener takes only their own wording out of a script" {
+  without_bola = couples_script().without_line("couple", "bola")
+  expect who_may(db => set_scripts(edit db, [without_bola])) == ["bola", "producer"]
+  expect who_may(db => set_scripts(edit db, [])) == ["dayo", "producer"]
+}
+
+test "a script gains only the words that their author wrote" {
+  forged = each(couples_script().with_line(approved_line("couple", "bola", 9)), Script {
+    ..couples_script(),
+    introduction: for_mama(),
+  })
+
+  expect who_may(db => set_scripts(edit db, [forged])).is_empty()
+}
+
+test "a script that has been read doesn't change" {
+  unmarked = Script { ..aired_script(), read_at: none }
+  expect who_may(db => set_scripts(edit db, [], "late")).is_empty()
+  expect who_may(db => set_scripts(edit db, [unmarked], "late")) == ["producer"]
+}
+
+test "a script has only the greetings and lines that are booked in its segment" {
+  expect who_may(db => set_scripts(edit db, [couples_script(), couples_script()])).is_empty()
+  expect who_may(db => set_scripts(edit db, [couples_script()], "spare")).is_empty()
+  expect who_may(db => db.lines.remove(("couple", "bola"))).is_empty()
+  expect who_may(db => {
+    _ = db.greetings.update("couple", greeting => { greeting.segment_id = none })
+  }).is_empty()
 }
