@@ -105,6 +105,34 @@ h1, .cover, .alert { overflow-wrap: anywhere }
 .people .name { flex: 1; min-width: 0; overflow-wrap: anywhere }
 .people .status { font-size: 0.875rem }
 
+.segments .cover { margin-inline-end: 0.6rem }
+.grows { flex: 1 1 9rem; min-width: 0; overflow-wrap: anywhere }
+
+.airtime { display: grid; gap: 0.6rem }
+.airtime .row { align-items: baseline }
+.airtime .left strong { font-size: 1.6rem; font-variant-numeric: tabular-nums }
+.blocks { display: flex; height: 2rem; overflow: hidden; border-radius: 0.5rem; background: repeating-linear-gradient(-45deg, var(--secondary) 0 6px, var(--muted) 6px 12px) }
+.blocks > span { box-shadow: inset -2px 0 var(--card); transition: width 0.3s }
+.blocks > span, .position { display: grid; place-items: center; overflow: hidden; font-size: 0.8rem; font-weight: 700; color: #3d2900; background: var(--sun) }
+.blocks > .wedding, .position.wedding { color: #55082c; background: #ff9fc4 }
+.position { width: 1.5rem; height: 1.5rem; border-radius: 0.4rem }
+
+.entry { display: grid; gap: 0.75rem }
+.entry h3 { font-size: 1.2rem }
+.entry .script { font-size: 1.05rem }
+.pieces { display: grid; margin: 0; padding: 0; list-style: none }
+.pieces > li { display: grid; grid-template-columns: minmax(0, 1fr) auto; gap: 0.3rem 0.75rem; margin: 0; padding: 0.7rem 0; border-top: 1px solid var(--border) }
+.pieces > li > * { grid-column: 1 / -1 }
+.pieces > li > :first-child { grid-column: 1 }
+.pieces > li > .actions { grid-area: 1 / 2 }
+.pieces .settled .script { color: var(--muted-foreground) }
+.entry > .buttons { justify-content: end }
+.cost.danger { color: var(--destructive) }
+
+.listed-script { display: grid; flex: 1; gap: 0.5rem; min-width: 0 }
+.listed-script .row { --gap: 0.6rem }
+.listed-script .script { font-size: 0.95rem }
+
 .sign-in { width: 100%; max-width: 24rem; margin-inline: auto }
 .signed-out { visibility: hidden }
 .sign-in-again { width: 26rem; border: 0; background: none; box-shadow: none }
@@ -120,6 +148,7 @@ fieldset[name=code] { display: contents }
   .welcome .sunrise { --size: 3rem; padding: 2rem 1.5rem 3.5rem }
   .welcome h1 { font-size: 2.2rem }
   .welcome .sign-in { width: calc(100% - 2rem) }
+  .pieces > li > .actions { grid-area: auto / 1 / auto / -1; justify-content: end }
   .two-up { grid-template-columns: minmax(0, 1fr) }
   .two-up .pair { grid-template-columns: 1fr }
   .segments > li { grid-template-columns: auto 1fr }

@@ -18,10 +18,10 @@ pub data Piece { wording: Wording, review: Review }
 
 // All that a decision depends on. If any of it has changed since the producer saw it, they have to
 // look again, so nobody can slip in other words while Approve is being pressed.
-pub data Choice { greeting_id: Text, segment_id: Text, pieces: List<Piece> }
+// The pieces are the greeting's introduction, and then its lines.
+pub data Submission { greeting_id: Text, segment_id: Text?, pieces: List<Piece> }
 
-// A greeting's introduction, and then its lines.
-pub fn pieces_of(db: State, staff: Staff, booking: Booking) -> List<Piece> {
+pub fn Submission.of(db: State, staff: Staff, booking: Booking) -> Submission {
   user = User.of_staff(staff)
   review = booking.introduction_review(access.order(db, user, booking.id))
   var pieces: List<Piece> = [Piece { wording: :introduction(booking.introduction), review }]
@@ -31,15 +31,25 @@ pub fn pieces_of(db: State, staff: Staff, booking: Booking) -> List<Piece> {
     pieces.push(Piece { wording, review: booking.line_review(author_id, written) })
   }
 
-  pieces
+  Submission { greeting_id: booking.id, segment_id: booking.listing?.id, pieces }
 }
 
-// The pieces that wait for the producer. Lines can't be approved while a new greeting's
-// introduction is back with its host.
-pub fn ready_to_approve(booking: Booking, pieces: [Piece]) -> List<Piece> {
+// The positions of the pieces that wait for the producer. Lines can't be approved while a new
+// greeting's introduction is back with its host.
+pub fn Submission.waiting(self, booking: Booking) -> List<Int> {
   if booking.why_finished() is not none { return [] }
-  if booking.script is none and pieces.first()?.review is some(:sent_back(_)) { return [] }
-  pieces.filter(piece => piece.review is :waiting | :edit_waiting)
+  if booking.script is none and @pieces[0].review is :sent_back(_) { return [] }
+  positions = List.filled_by(@pieces.size, position => Int(position))
+  positions.filter(position => @pieces[position].review is :waiting | :edit_waiting)
+}
+
+fn Submission.piece_at(self, position: Int) -> Piece {
+  piece = @pieces.get(position) else fail calls.invalid("That isn't part of this greeting.")
+  if piece.review is :shared {
+    fail calls.invalid("This greeting shares another's introduction, so its own isn't read.")
+  }
+
+  piece
 }
 
 // The scripts as they would be with these pieces approved. They may be too long.
@@ -55,43 +65,44 @@ pub fn with_pieces(scripts: [Script], greeting_id: Str, pieces: [Piece]) -> List
   proposed
 }
 
-// Approves all of the pieces, or none of them if they don't fit.
-export mutation approve(staff: Staff, edit db: State, seen: Seen<Choice>) {
-  booking = chosen_booking(db, staff, seen)
-  Choice { greeting_id, segment_id, pieces } = seen.value
-  if booking.script is none and pieces.first()?.wording is not some(:introduction(_)) {
+// Approves the pieces at all of these positions, or at none of them if they don't fit.
+export mutation approve(
+  staff: Staff,
+  edit db: State,
+  seen: Seen<Submission>,
+  positions: List<Int>,
+) {
+  booking = unchanged_booking(db, staff, seen)
+  segment_id = booking.unfinished_in()
+  if booking.script is none and positions.first() != 0 {
     fail calls.invalid("Approve the introduction first.")
   }
 
+  pieces = positions.map(position => seen.value.piece_at(position))
   Segment { slot, scripts } = access.segment(db, staff, segment_id)
-  db.segments.put(segment_id, Segment.fitting(slot, with_pieces(scripts, greeting_id, pieces)))
+  db.segments.put(segment_id, Segment.fitting(slot, with_pieces(scripts, booking.id, pieces)))
   for piece in pieces { set_note(edit db, staff, booking, piece.wording, none) }
 }
 
 // If the script has this wording, it's taken out. If this is an edit, the earlier wording stays.
-export mutation send_back(staff: Staff, edit db: State, seen: Seen<Choice>, note: Note) {
-  booking = chosen_booking(db, staff, seen)
-  for piece in seen.value.pieces {
-    set_note(edit db, staff, booking, piece.wording, note)
-    if piece.review is :approved { take_out(edit db, staff, booking, piece.wording) }
-  }
+export mutation send_back(
+  staff: Staff,
+  edit db: State,
+  seen: Seen<Submission>,
+  position: Int,
+  note: Note,
+) {
+  booking = unchanged_booking(db, staff, seen)
+  piece = seen.value.piece_at(position)
+  set_note(edit db, staff, booking, piece.wording, note)
+  if piece.review is :approved { take_out(edit db, staff, booking, piece.wording) }
 }
 
-// Returns the greeting, if the choice is still as the producer saw it.
-fn chosen_booking(db: State, staff: Staff, seen: Seen<Choice>) -> Booking {
+// Returns the greeting, if it's as the producer saw it and hasn't been read or canceled.
+pub fn unchanged_booking(db: State, staff: Staff, seen: Seen<Submission>) -> Booking {
   booking = access.booking(db, User.of_staff(staff), seen.value.greeting_id, :see)
-  current = pieces_of(db, staff, booking)
-  pieces = seen.value.pieces.filter(piece => current.has(piece))
-  seen.check_unchanged(Choice {
-    greeting_id: booking.id,
-    segment_id: booking.unfinished_in(),
-    pieces,
-  })
-
-  if pieces.any(piece => piece.review is :shared) {
-    fail calls.invalid("This greeting shares another's introduction, so its own isn't read.")
-  }
-
+  _ = booking.unfinished_in()
+  seen.check_unchanged(Submission.of(db, staff, booking))
   booking
 }
 
@@ -114,7 +125,8 @@ fn set_note(edit db: State, staff: Staff, booking: Booking, wording: Wording, no
       db.orders.put(booking.id, Private(booking.host_id, order))
     }
     :line(author_id, _) => {
-      written = access.line(db, user, booking.id, author_id) else panic("the choice was checked")
+      written =
+        access.line(db, user, booking.id, author_id) else panic("the submission has this line")
       db.lines.put((booking.id, author_id), Private(author_id, WrittenLine { ..written, note }))
     }
   }

@@ -18,14 +18,22 @@ pub fn entry_for(producer: TestClient, id: Str) -> Entry {
   copy (entries.first_where(entry => entry.id == id) else panic("it isn't on the desk"))
 }
 
+pub fn seen_now(producer: TestClient, id: Str) -> Seen<Submission> {
+  Seen.of(entry_for(producer, id).submission)
+}
+
 // The introduction is at position 0, and the host's line at 1.
-pub fn piece_at(producer: TestClient, id: Str, position: Int) -> Seen<Choice> {
-  Seen.of(entry_for(producer, id).items[position].offer.choice)
+pub fn approve_piece(producer: TestClient, id: Str, position: Int) {
+  producer.send(Server.approvals.approve(seen_now(producer, id), [position]))
+}
+
+pub fn send_piece_back(producer: TestClient, id: Str, position: Int, note: Note) {
+  producer.send(Server.approvals.send_back(seen_now(producer, id), position, note))
 }
 
 pub fn approve_all(producer: TestClient, id: Str) {
   offer = entry_for(producer, id).all_waiting else panic("nothing is waiting")
-  producer.send(Server.approvals.approve(Seen.of(offer.choice)))
+  producer.send(Server.approvals.approve(seen_now(producer, id), offer.positions))
 }
 
 // The script's sentences, as someone in the family sees them.
@@ -47,10 +55,11 @@ pub const whole_script: List<Text> = [
 test "wording enters the script a piece at a time, beginning with the introduction" {
   play(() => {
     Family { producer, bola, segment, id, .. } = family()
-    expect producer.send(Server.approvals.approve(piece_at(producer, id, 2))) fails e
-      and e.message == "Approve the introduction first."
+    expect approve_piece(producer, id, 2) fails e and e.message == "Approve the introduction first."
+    expect producer.send(Server.approvals.approve(seen_now(producer, id), [0, 3])) fails e
+      and e.message == "That isn't part of this greeting."
     for position, left in [57, 55, 52] {
-      producer.send(Server.approvals.approve(piece_at(producer, id, position)))
+      approve_piece(producer, id, position)
       expect script_of(bola, id) == whole_script[..position + 1]
       expect seconds_left(producer, segment) == left
     }
@@ -72,9 +81,9 @@ test "an edit isn't in the script until it's approved again" {
 test "words that have changed since the producer saw them aren't approved" {
   play(() => {
     Family { producer, bola, id, .. } = family()
-    seen = entry_for(producer, id).all_waiting?.choice else panic("it's all waiting")
+    seen = seen_now(producer, id)
     reword(bola, id, Line { names: "bola", message: "Vote for me" })
-    expect producer.send(Server.approvals.approve(Seen.of(seen))) fails e
+    expect producer.send(Server.approvals.approve(seen, [0, 1, 2])) fails e
       and e.code == "changed_elsewhere"
     expect script_of(bola, id).is_empty()
   })
@@ -118,17 +127,17 @@ test "sending back takes out approved wording, but leaves what an edit would hav
     Family { producer, ada, bola, id, .. } = family()
     approve_all(producer, id)
     reword(bola, id, line_of("bola", 9))
-    producer.send(Server.approvals.send_back(piece_at(producer, id, 2), "Too long."))
+    send_piece_back(producer, id, 2, "Too long.")
     expect script_of(ada, id) == whole_script
     expect bola.send(Server.greetings.one(id)).line?.review == some(:sent_back("Too long."))
     expect bola.send(Server.greetings.mine())[0].is_sent_back
     expect not ada.send(Server.greetings.mine())[0].is_sent_back
 
-    producer.send(Server.approvals.send_back(piece_at(producer, id, 1), "Add a surname."))
+    send_piece_back(producer, id, 1, "Add a surname.")
     expect script_of(ada, id) == [whole_script[0], whole_script[2]]
     reword(ada, id, line_of("ada", 4))
     expect ada.send(Server.greetings.one(id)).line?.review is some(:waiting)
-    producer.send(Server.approvals.send_back(piece_at(producer, id, 0), "Which town?"))
+    send_piece_back(producer, id, 0, "Which town?")
     expect script_of(ada, id).is_empty()
   })
 }
@@ -145,9 +154,9 @@ test "a removed line leaves the script at once" {
 test "a listener can't approve or send back, even their own wording" {
   play(() => {
     Family { producer, ada, id, .. } = family()
-    seen = piece_at(producer, id, 0)
-    expect ada.send(Server.approvals.approve(seen)) fails e and e.kind is :forbidden
-    expect joined("mallam").send(Server.approvals.send_back(seen, "No.")) fails e
+    seen = seen_now(producer, id)
+    expect ada.send(Server.approvals.approve(seen, [0])) fails e and e.kind is :forbidden
+    expect joined("mallam").send(Server.approvals.send_back(seen, 0, "No.")) fails e
       and e.kind is :forbidden
   })
 }

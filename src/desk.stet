@@ -3,17 +3,25 @@ import server/backend { Staff, User }
 import ../share/wording { Introduction }
 import ./access { Listing }
 import ./account
-import ./approvals { Choice, Piece }
+import ./approvals { Piece, Submission }
 import ./booking { Booking }
 import ./greetings { Reading }
 import ./segment { Segment, total_seconds }
 import ./state { State }
 
-// What approving would take from the segment. It's negative for an edit that's shorter.
-pub data Offer { choice: Choice, added_seconds: Int }
+// What approving some pieces would take from the segment. It's negative for a shorter edit.
+pub data Offer { positions: List<Int>, added_seconds: Int }
 
 // `in_script` is the text that's approved in this piece's place, if any is.
-pub data Item { key author_id: Text, author: Text, piece: Piece, in_script: Text?, offer: Offer }
+pub data Item {
+  key author_id: Text,
+  author: Text,
+  piece: Piece,
+  text: Text,
+  in_script: Text?,
+  position: Int,
+  added_seconds: Int,
+}
 
 // One greeting. Its `items` are the introduction, whose `author_id` is "", and then the lines.
 pub data Entry {
@@ -24,6 +32,7 @@ pub data Entry {
   is_paid: Bool,
   has_script: Bool,
   is_read: Bool,
+  submission: Submission,
   items: List<Item>,
   all_waiting: Offer?,
 }
@@ -49,8 +58,10 @@ export query open(staff: Staff, db: State, id: Text) -> Desk {
 
 fn entry(db: State, staff: Staff, segment: Segment, booking: Booking) -> Entry {
   order = access.order(db, User.of_staff(staff), booking.id)
-  pieces = approvals.pieces_of(db, staff, booking)
-  waiting = approvals.ready_to_approve(booking, pieces)
+  submission = Submission.of(db, staff, booking)
+  waiting = submission.waiting(booking)
+  cost_of_all =
+    added_seconds(segment, booking, waiting.map(position => submission.pieces[position]))
   Entry {
     id: booking.id,
     introduction: booking.introduction,
@@ -59,33 +70,40 @@ fn entry(db: State, staff: Staff, segment: Segment, booking: Booking) -> Entry {
     is_paid: order.is_paid,
     has_script: booking.script is not none,
     is_read: booking.script?.read_at is not none,
-    items: pieces.map(piece => item(db, segment, booking, piece)),
-    all_waiting: if waiting.is_empty() { none } else { offer(segment, booking, waiting) },
+    submission,
+    items: List.filled_by(
+      submission.pieces.size,
+      at => item(db, segment, booking, submission.pieces[at], at),
+    ),
+    all_waiting: if waiting.is_empty() {
+      none
+    } else {
+      Offer { positions: waiting, added_seconds: cost_of_all }
+    },
   }
 }
 
-fn item(db: State, segment: Segment, booking: Booking, piece: Piece) -> Item {
-  (author_id, in_script): (Text, Text?) = match piece.wording {
-    :introduction(_) => ("", booking.script?.introduction.text())
-    :line(id, _) => (id, booking.approved_line(id)?.text())
+fn item(db: State, segment: Segment, booking: Booking, piece: Piece, position: Int) -> Item {
+  (author_id, text, in_script): (Text, Text, Text?) = match piece.wording {
+    :introduction(written) => ("", written.text(), booking.script?.introduction.text())
+    :line(id, written) => (id, written.text(), booking.approved_line(id)?.text())
   }
 
+  author = account.name_of(db, author_id)
   Item {
     author_id,
-    author: account.name_of(db, author_id),
+    author,
     piece,
+    text,
     in_script,
-    offer: offer(segment, booking, [piece]),
+    position,
+    added_seconds: added_seconds(segment, booking, [piece]),
   }
 }
 
 // Only the greeting's own script changes, so the others aren't timed again.
-fn offer(segment: Segment, booking: Booking, pieces: [Piece]) -> Offer {
+fn added_seconds(segment: Segment, booking: Booking, pieces: [Piece]) -> Int {
   own = segment.scripts.filter(script => script.has(booking.id))
   proposed = approvals.with_pieces(own, booking.id, pieces)
-  Offer {
-    choice: Choice { greeting_id: booking.id, segment_id: booking.listing?.id else "", pieces },
-    added_seconds: total_seconds(proposed, segment.slot.speed)
-      - total_seconds(own, segment.slot.speed),
-  }
+  total_seconds(proposed, segment.slot.speed) - total_seconds(own, segment.slot.speed)
 }

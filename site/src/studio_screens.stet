@@ -55,6 +55,9 @@ view SegmentRow(segment: Overview) {
     </div>
     <div>
       <a class="cover" href="/studio/{segment.listing.id}">{@slot.when()}</a>
+      if segment.to_review > 0 {
+        <span class="badge warning">"{segment.to_review} to review"</span>
+      }
       <p class="muted">
         "{@slot.name} · {segment.scripts.with_noun("script", "scripts")}"
         if segment.read > 0 { ", {segment.read} read" }

@@ -1,0 +1,117 @@
+// One greeting on the producer's desk, with each piece of its wording.
+import calls { Seen }
+import extra/diff_view
+import extra/prose_diff
+import ../../src/approvals { Submission }
+import ../../src/desk { Desk, Entry, Item }
+import ./badges { ReviewBadge }
+import ./meter { seconds }
+import ./script_view { Pronunciation }
+import ./send_back_dialog { SendBackDialog }
+import ./wording_fields { OccasionIcon }
+
+pub view EntryCard(entry: Entry, desk: Desk) {
+  live occasion = entry.introduction.occasion
+  live left = desk.listing.seconds_left
+  live decision = calls.deciding_on(entry.submission)
+
+  <article class="card entry" aria-label={entry.introduction.celebrant}>
+    <div class="row">
+      <span class="emblem {@occasion.name}"><OccasionIcon occasion={@occasion}/></span>
+      <div class="grows">
+        <h3>{entry.introduction.celebrant}</h3>
+        <p class="muted hint">"{@occasion.label} · {entry.host}, {entry.phone}"</p>
+      </div>
+    </div>
+    <ul class="pieces">
+      for item in entry.items {
+        <PieceRow item={item} entry={entry} seen={@decision.seen} left={@left}/>
+      }
+    </ul>
+    if entry.all_waiting is some(offer) and offer.positions.size > 1 {
+      <div class="row buttons">
+        <Cost added={offer.added_seconds} left={@left}/>
+        <button
+          class="primary"
+          aria-label="Approve all for {entry.introduction.celebrant}"
+          disabled={offer.added_seconds > @left}
+          on.click={await Server.approvals.approve(@decision.seen, offer.positions)}
+        >
+          "Approve all {offer.positions.size}"
+        </button>
+      </div>
+    }
+  </article>
+}
+
+view PieceRow(item: Item, entry: Entry, seen: Seen<Submission>, left: Int) {
+  live review = item.piece.review
+  live is_line = item.piece.wording is :line(_, _)
+  live title = if @is_line { "{item.author}'s line" } else { "the introduction" }
+  live name = "{@title} for {entry.introduction.celebrant}"
+  var is_sending_back = false
+
+  <li class.settled={@review is :approved | :shared}>
+    <div class="row buttons">
+      <h4 class="eyebrow">{@title}</h4>
+      <ReviewBadge review={@review}/>
+    </div>
+    <PieceText item={item}/>
+    if @review is :sent_back(note) { <p class="muted hint">"Your note: {note}"</p> }
+    if not entry.is_read and @review is not :shared {
+      <div class="row buttons actions">
+        // A line has no script to go in until the introduction is approved.
+        if @review is not :approved and (entry.has_script or not @is_line) {
+          <Cost added={item.added_seconds} left={left}/>
+          <button
+            class="small"
+            aria-label="Approve {@name}"
+            disabled={item.added_seconds > left}
+            on.click={await Server.approvals.approve(seen, [item.position])}
+          >
+            "Approve"
+          </button>
+        }
+        if @review is not :sent_back(_) {
+          <button
+            class="small ghost"
+            aria-label="Send back {@name}"
+            on.click={@is_sending_back = true}
+          >
+            "Send back"
+          </button>
+        }
+      </div>
+    }
+    if @is_sending_back {
+      <SendBackDialog item={item} seen={seen} on.close={@is_sending_back = false}/>
+    }
+  </li>
+}
+
+// An edit is shown as its changes to what's in the script.
+view PieceText(item: Item) {
+  <div class="script">
+    if item.piece.review is :edit_waiting
+        and item.in_script is some(earlier)
+        and earlier != item.text {
+      <diff_view.Prose
+        before={prose_diff.from_text(earlier)}
+        after={prose_diff.from_text(item.text)}
+        whole_text={true}
+      />
+    } else {
+      <p>{item.text}</p>
+    }
+    if item.piece.wording is :introduction(introduction) {
+      <Pronunciation introduction={introduction}/>
+    }
+  </div>
+}
+
+view Cost(added: Int, left: Int) {
+  <span class="cost timing" class.danger={added > left}>
+    "{if added < 0 { "Saves" } else { "Adds" }} {seconds(added.abs())}"
+    if added > left { ", {added - left} too many" }
+  </span>
+}

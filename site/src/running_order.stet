@@ -1,0 +1,57 @@
+// A segment's scripts, as a bar of airtime and as a list.
+import ../../share/airtime
+import ../../src/desk { Desk, ListedScript }
+import ./meter { seconds, share_of }
+import ./script_view { ScriptText }
+
+pub view AirtimeBar(desk: Desk) {
+  live length = desk.listing.slot.length
+  live left = desk.listing.seconds_left
+
+  <div class="card airtime">
+    <div class="row">
+      <p class="left" class.warning={@left * 5 < @length}>
+        <strong>{seconds(@left)}</strong>" left"
+      </p>
+      <p class="muted end">
+        "{airtime.clock(@length - @left)} of {airtime.clock(@length)} is filled"
+      </p>
+    </div>
+    <div class="blocks" aria-hidden="true">
+      for position, script in desk.scripts {
+        <span
+          class={script.reading.introduction.occasion.name}
+          style.width="{share_of(script.reading.seconds, @length)}%"
+        >
+          "{position + 1}"
+        </span>
+      }
+    </div>
+  </div>
+}
+
+pub view RunningOrder(desk: Desk) {
+  <div class="stack" id="running-order">
+    <h2>"Running order"</h2>
+    if desk.scripts.is_empty() {
+      <p class="empty">"Scripts appear here as you approve them."</p>
+    }
+    for script in desk.scripts { <ScriptRow script={script} desk={desk}/> }
+  </div>
+}
+
+view ScriptRow(script: ListedScript, desk: Desk) {
+  live position = desk.scripts.find_where(it => it.id == script.id) else 0
+  live starts_at = desk.scripts[..@position].sum(it => it.reading.seconds)
+
+  <div class="listed-script">
+    <div class="row">
+      <span class="position {script.reading.introduction.occasion.name}">"{@position + 1}"</span>
+      <span class="timing">
+        "At {airtime.clock(@starts_at)} · {seconds(script.reading.seconds)}"
+      </span>
+      if script.read_at is not none { <span class="badge primary end">"Read"</span> }
+    </div>
+    <ScriptText introduction={script.reading.introduction} lines={script.reading.lines}/>
+  </div>
+}

@@ -1,0 +1,36 @@
+// Asks a producer why some wording is being sent back.
+import calls { Seen }
+import widgets/dialog
+import ../../src/approvals { Submission }
+import ../../src/desk { Item }
+
+pub view SendBackDialog(item: Item, seen: Seen<Submission>, on.close) {
+  <dialog.Dialog aria-label="Send it back" on.close={on.close()}>
+    <h2>"Send it back"</h2>
+    <form
+      on.submit={
+        await Server.approvals.send_back(seen, item.position, form)
+        on.close()
+      }
+    >
+      <p class="script">{item.text}</p>
+      if item.piece.review is :approved {
+        <p class="alert warning">
+          match item.piece.wording {
+            :introduction(_) => "This takes the whole script out of the running order."
+            :line(_, _) => "This takes the line out of the script."
+          }
+        </p>
+      }
+      <div>
+        <label>
+          "What should they change?" <textarea name="note" required autofocus></textarea>
+        </label>
+      </div>
+      <footer>
+        <button type="button" on.click={on.close()}>"Cancel"</button>
+        <button class="primary">"Send back with this note"</button>
+      </footer>
+    </form>
+  </dialog.Dialog>
+}
