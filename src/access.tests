@@ -8,6 +8,7 @@ import ./main { play }
 import ./orders { place_order }
 import ./people { invited }
 import ./schedule { list_segment }
+import ./rebooking
 
 // This fails if a user can see or change what's another's, or use what's only for staff. It finds
 // each export by itself. What the app is meant to share is listed here.
@@ -18,6 +19,7 @@ test "each route keeps users apart" with scenarios {
     :shared("/_calls/reset/*"),
     :shared("/_calls/schedule/coming /_calls/schedule/one"),
     :shared_input("/_calls/orders/place", "segment_id"),
+    :shared_input("/_calls/rebooking/move", "to"),
     // It works for whoever has it.
     :shared_input("/_calls/lines/invitation /_calls/lines/add", "code"),
     // These are free text, and two people may type the same.
@@ -65,6 +67,7 @@ fn set_up_users(name: Str) -> Customer {
   _ = relative.send(Server.lines.add(code_of(user, first), line))
   _ = relative.send(Server.lines.add(code_of(user, second), line))
   relative.send(Server.lines.remove(second, calls.Seen.of(line)))
+  user.send(Server.rebooking.move(second, calls.Seen.of(segment), list_segment(clerk, day: 3)))
   Customer {
     people: [user, relative],
     staff: [copy admin, copy clerk],  // They may see every user's data.

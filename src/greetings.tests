@@ -1,9 +1,12 @@
+import calls { Edit }
 import test_tabs { css }
 import server/scenarios
-import ../share/wording { for_the_couple }
+import ../share/wording { for_mama, for_the_couple }
 import ./account { joined, signed_in }
+import ./approvals { approve_all, send_piece_back, whole_script }
+import ./lines { Family, family }
 import ./main { play }
-import ./orders { place_order }
+import ./orders { Particulars, place_order }
 import ./schedule { list_segment }
 
 with scenarios, test_tabs
@@ -58,5 +61,38 @@ test "a listener's list has their own greetings, newest first" {
     _ = place_order(joined("bola"), segment, Introduction { celebrant: "Chief Obi" })
     _ = place_order(ada, segment, for_the_couple())
     expect ada.open_tab("/greetings").texts(css(".cards a")) == ["Femi and Zainab", "Mama Ngozi"]
+  })
+}
+
+test "a host's edit of the introduction waits for approval, and answers a note" {
+  play(() => {
+    Family { producer, ada, id, .. } = family()
+    approve_all(producer, id)
+    for town in ["Enugo", "Enugu"] {
+      tab = ada.open_tab("/greetings/{id}")
+      tab.click("Edit the introduction")
+      tab.type("Town (optional)", town)
+      tab.click("Send for approval")
+      expect tab.texts(css("#introduction .badge")) == ["Edit waiting for approval"]
+      expect tab.texts(css("#script .script p")) == whole_script
+      if town == "Enugo" { send_piece_back(producer, id, 0, "Check the spelling.") }
+    }
+
+    approve_all(producer, id)
+    opening = ada.open_tab("/greetings/{id}").texts(css("#script .opening"))
+    expect opening == ["Happy birthday to Mama Ngozi in Enugu!"]
+  })
+}
+
+test "neither a relative nor a producer can edit the introduction" {
+  play(() => {
+    Family { producer, bola, id, .. } = family()
+    was = Particulars { introduction: for_mama(), phone: "0803 555 0142" }
+    change = Edit.of(was, Particulars { ..was, introduction: for_the_couple() })
+    for other in [producer, bola] {
+      expect not other.open_tab("/greetings/{id}").is_visible("Edit the introduction")
+      expect other.send(Server.orders.change(id, change)) fails e
+        and e.message == "Only the host can change that."
+    }
   })
 }

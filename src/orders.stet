@@ -1,5 +1,5 @@
 // What a host does, which begins with ordering a greeting.
-import calls
+import calls { Edit }
 import unicode
 import server/backend { After, Tx, User }
 import server/private_rows { Private }
@@ -58,6 +58,26 @@ fn check_not_ordered(db: State, user: User, segment_id: Str, introduction: Intro
   if is_repeat {
     fail calls.invalid("You've already ordered that greeting for this segment.")
   }
+}
+
+// The parts of an order that its host can edit.
+pub data Particulars { introduction: Introduction, phone: Phone }
+
+// Like an edit of a line, this leaves the script alone and clears the producer's note.
+export mutation change(
+  user: User,
+  edit db: State,
+  edit tx: Tx,
+  id: Text,
+  particulars: Edit<Particulars>,
+) -> Particulars {
+  booking = access.booking(db, user, id, :edit_order)
+  booking.check_open(tx.now)
+  order = access.order(db, user, id)
+  edited = particulars.over(Particulars { introduction: booking.introduction, phone: order.phone })
+  _ = db.greetings.update(id, greeting => { greeting.introduction = edited.introduction })
+  db.orders.put(id, Private(user.id, Order { ..order, phone: edited.phone, note: none }))
+  edited
 }
 
 // For a code that has reached the wrong people.

@@ -9,6 +9,7 @@ import ./greetings
 import ./lines
 import ./orders
 import ./people
+import ./rebooking
 import ./reset
 import ./schedule
 import ./state { database }
@@ -30,6 +31,7 @@ pub fn add(edit router: backend.Router) {
   lines.add_routes(edit router)
   orders.add_routes(edit router)
   people.add_routes(edit router)
+  rebooking.add_routes(edit router)
   reset.add_routes(edit router)
   schedule.add_routes(edit router)
   studio.add_routes(edit router)

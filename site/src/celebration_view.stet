@@ -7,7 +7,7 @@ import ./meter { Meter, seconds }
 import ./script_view { ScriptText }
 import ./wording_fields { OccasionIcon }
 
-pub view CelebrationHeader(celebration: Celebration) {
+pub view CelebrationHeader(celebration: Celebration, children: view()) {
   live occasion = celebration.introduction.occasion
 
   <header class="celebration">
@@ -20,6 +20,7 @@ pub view CelebrationHeader(celebration: Celebration) {
       </p>
     </hgroup>
     <StageBadge stage={celebration.stage}/>
+    children()
   </header>
 }
 

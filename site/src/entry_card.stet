@@ -6,6 +6,7 @@ import ../../src/approvals { Submission }
 import ../../src/desk { Desk, Entry, Item }
 import ./badges { ReviewBadge }
 import ./meter { seconds }
+import ./rebooking_menu { RebookingMenu }
 import ./script_view { Pronunciation }
 import ./send_back_dialog { SendBackDialog }
 import ./wording_fields { OccasionIcon }
@@ -22,6 +23,13 @@ pub view EntryCard(entry: Entry, desk: Desk) {
         <h3>{entry.introduction.celebrant}</h3>
         <p class="muted hint">"{@occasion.label} · {entry.host}, {entry.phone}"</p>
       </div>
+      if not entry.is_read {
+        <RebookingMenu
+          id={entry.id}
+          celebrant={entry.introduction.celebrant}
+          segment_id={desk.listing.id}
+        />
+      }
     </div>
     <ul class="pieces">
       for item in entry.items {

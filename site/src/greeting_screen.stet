@@ -3,29 +3,38 @@ import calls
 import router
 import widgets/dialog
 import ../../src/booking { Review }
-import ../../src/greetings { Celebration, OwnLine }
+import ../../src/greetings { Celebration, OwnLine, OwnOrder }
 import ../../src/lines
 import ./badges { ReviewBadge }
 import ./celebration_view { CelebrationHeader, ScriptCard }
 import ./family_cards { CodeCard, FamilyCard }
 import ./layout { Shell }
-import ./line_editor { LineEditor }
+import ./rebooking_menu { RebookingMenu }
 import ./script_view { LineText, ScriptText }
+import ./wording_editors { IntroductionEditor, LineEditor }
 
 view GreetingScreen(id: Text) at "/greetings/{id}" in Shell {
   live details = await Server.greetings.one(id)
   live celebration = @details.celebration
 
   <title>{@celebration.introduction.celebrant}</title>
-  <CelebrationHeader celebration={@celebration}/>
+  <CelebrationHeader celebration={@celebration}>
+    if @details.order is not none
+        and not @details.is_finished
+        and @celebration.listing is some(listing) {
+      <RebookingMenu
+        id={id}
+        celebrant={@celebration.introduction.celebrant}
+        segment_id={listing.id}
+      />
+    }
+  </CelebrationHeader>
   if @celebration.why_closed is some(reason) { <p class="alert">{reason}</p> }
   <div class="two-up">
     <div class="stack">
       <ScriptCard celebration={@celebration}/>
       if @details.order is some(order) {
-        <Wording id="introduction" title="Your introduction" review={order.review}>
-          <ScriptText introduction={@celebration.introduction} lines={[]}/>
-        </Wording>
+        <IntroductionCard celebration={@celebration} order={order}/>
       }
       if @details.line is some(own) {
         <OwnLineCard
@@ -42,6 +51,23 @@ view GreetingScreen(id: Text) at "/greetings/{id}" in Shell {
       <FamilyCard family={@details.family}/>
     </div>
   </div>
+}
+
+view IntroductionCard(celebration: Celebration, order: OwnOrder) {
+  var is_editing = false
+
+  <Wording id="introduction" title="Your introduction" review={order.review}>
+    if @is_editing {
+      <IntroductionEditor celebration={celebration} order={order} on.close={@is_editing = false}/>
+    } else {
+      <ScriptText introduction={celebration.introduction} lines={[]}/>
+      <div class="row buttons">
+        if celebration.why_closed is none {
+          <button class="small" on.click={@is_editing = true}>"Edit the introduction"</button>
+        }
+      </div>
+    }
+  </Wording>
 }
 
 view OwnLineCard(celebration: Celebration, own: OwnLine, may_remove: Bool) {

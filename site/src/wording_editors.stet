@@ -1,0 +1,48 @@
+// The forms in which someone edits their own line, and a host their introduction.
+import editing { Draft }
+import ../../src/greetings { Celebration, OwnLine, OwnOrder }
+import ../../src/lines
+import ../../src/orders { Particulars }
+import ./celebration_view { LineCost }
+import ./wording_fields { IntroductionFields, LineFields, PhoneField }
+
+pub view LineEditor(celebration: Celebration, own: OwnLine, on.close) {
+  var draft = Draft.of(own.line)
+
+  <form
+    edits={edit @draft}
+    key={celebration.id}
+    on.submit={
+      await Server.lines.change(celebration.id, form)
+      on.close()
+    }
+  >
+    <LineFields line={edit @draft}/>
+    <LineCost celebration={celebration} line={@draft.value()} in_place_of={own.approved}/>
+    <Buttons on.cancel={on.close()}/>
+  </form>
+}
+
+pub view IntroductionEditor(celebration: Celebration, order: OwnOrder, on.close) {
+  var draft = Draft.of(Particulars { introduction: celebration.introduction, phone: order.phone })
+
+  <form
+    edits={edit @draft}
+    key={celebration.id}
+    on.submit={
+      await Server.orders.change(celebration.id, form)
+      on.close()
+    }
+  >
+    <IntroductionFields introduction={edit @draft.introduction}/>
+    <PhoneField phone={edit @draft.phone}/>
+    <Buttons on.cancel={on.close()}/>
+  </form>
+}
+
+view Buttons(on.cancel) {
+  <footer>
+    <button type="button" on.click={on.cancel()}>"Cancel"</button>
+    <button class="primary">"Send for approval"</button>
+  </footer>
+}

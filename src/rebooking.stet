@@ -1,0 +1,36 @@
+// Moving a greeting to another segment, and canceling it. Its host or a producer may do either.
+import calls { Seen }
+import server/backend { Tx, User }
+import ./access
+import ./state { State }
+
+// `from` is the id of the segment that the person saw it in. The wording waits for approval again,
+// since that's what takes airtime in the new segment.
+export mutation move(
+  user: User,
+  edit db: State,
+  edit tx: Tx,
+  id: Text,
+  from: Seen<Text>,
+  to: Text,
+) {
+  segment_id = seen_segment(db, user, id, from)
+  if to == segment_id { fail calls.invalid("It's already in that segment.") }
+  rebook(edit db, id, segment_id, access.open_listing(db, to, tx.now).id)
+}
+
+// The rows stay, so that the family can see what happened and the station what was paid.
+export mutation cancel(user: User, edit db: State, id: Text, from: Seen<Text>) {
+  rebook(edit db, id, seen_segment(db, user, id, from), none)
+}
+
+fn seen_segment(db: State, user: User, id: Str, from: Seen<Text>) -> Text {
+  segment_id = access.booking(db, user, id, :rebook).unfinished_in()
+  from.check_unchanged(segment_id)
+  segment_id
+}
+
+fn rebook(edit db: State, id: Str, from: Str, to: Text?) {
+  _ = db.segments.update(from, segment => { segment = segment.without_greeting(id) })
+  _ = db.greetings.update(id, greeting => { greeting.segment_id = to })
+}

@@ -1,0 +1,87 @@
+import test_tabs { css }
+import server/scenarios { wait }
+import ../share/wording { line_of }
+import ./account { joined }
+import ./approvals { approve_all, script_of, seconds_left, seen_now, whole_script }
+import ./greetings
+import ./lines { Family, family, reword }
+import ./main { play }
+import ./schedule { list_segment }
+
+with scenarios
+
+test "a host cancels, which frees the seconds and closes the greeting" with test_tabs {
+  play(() => {
+    Family { producer, ada, bola, segment, id, code } = family()
+    approve_all(producer, id)
+    (seen, tab) = (seen_now(producer, id), ada.open_tab("/greetings/{id}"))
+    tab.click("More for Mama Ngozi")
+    tab.click("Cancel this greeting…")
+    tab.click("Cancel the greeting")
+    canceled = "This greeting has been canceled."
+    expect tab.is_visible(canceled) and not tab.is_visible("More for Mama Ngozi")
+    expect seconds_left(producer, segment) == 60
+    expect bola.open_tab("/greetings").texts(css(".cards .badge")) == ["Canceled"]
+
+    expect reword(bola, id, line_of("bola", 3)) fails e and e.message == canceled
+    expect joined("chidi").send(Server.lines.add(code, line_of("chidi", 3))) fails e
+      and e.message == canceled
+    expect producer.send(Server.approvals.approve(seen, [0])) fails e and e.message == canceled
+    expect ada.send(Server.rebooking.move(id, Seen.of(segment), segment)) fails e
+      and e.message == canceled
+  })
+}
+
+test "a producer moves a missed greeting, which is approved again in its new segment"
+    with test_tabs {
+  play(() => {
+    Family { producer, bola, segment, id, .. } = family()
+    approve_all(producer, id)
+    later = list_segment(producer, day: 5, length: 30)
+    wait(37h)
+    expect bola.send(Server.greetings.mine())[0].stage is :approved
+    wait(1h)
+    expect bola.send(Server.greetings.mine())[0].stage is :missed
+
+    tab = producer.open_tab("/studio/{segment}?tray=every")
+    tab.click("More for Mama Ngozi")
+    tab.click("Move to another segment…")
+    expect tab.texts(css("option")) == ["Friday 5 March, 6:45 am (30 seconds left)"]
+    tab.click("Move it")
+    expect tab.is_visible("Nobody has ordered for this segment yet.")
+    expect seconds_left(producer, segment) == 60 and script_of(bola, id).is_empty()
+    approve_all(producer, id)
+    expect seconds_left(producer, later) == 22 and script_of(bola, id) == whole_script
+  })
+}
+
+test "a screen that's behind a move can't approve, move or cancel" {
+  play(() => {
+    Family { producer, ada, segment, id, .. } = family()
+    (seen, later) = (seen_now(producer, id), list_segment(producer, day: 5))
+    ada.send(Server.rebooking.move(id, Seen.of(segment), later))
+    for stale in [
+      Server.approvals.approve(seen, [0]),
+      Server.rebooking.cancel(id, Seen.of(segment)),
+      Server.rebooking.move(id, Seen.of(segment), later),
+    ] {
+      expect producer.send(stale) fails e and e.code == "changed_elsewhere"
+    }
+
+    wait(21h)
+    expect ada.send(Server.rebooking.move(id, Seen.of(later), segment)) fails e
+      and e.message == "That segment has started, so it takes no more greetings."
+  })
+}
+
+test "a relative can't move or cancel a greeting" with test_tabs {
+  play(() => {
+    Family { producer, bola, segment, id, .. } = family()
+    expect not bola.open_tab("/greetings/{id}").is_visible("More for Mama Ngozi")
+    later = list_segment(producer, day: 5)
+    expect bola.send(Server.rebooking.move(id, Seen.of(segment), later)) fails e
+      and e.kind is :forbidden
+    expect bola.send(Server.rebooking.cancel(id, Seen.of(segment))) fails e
+      and e.message == "Only the host or a producer can do that."
+  })
+}
