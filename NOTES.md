@@ -37,7 +37,7 @@ The brief doesn't settle these. Each says what the app does today.
 - The host's own line can be edited but not removed. They cancel the greeting instead.
 - Wording that's sent back comes with a note, and waits again once its author saves it. If the script had that wording, it's taken out.
 - A greeting that's moved to another segment has to be approved again there.
-- Greetings that are joined keep their own hosts, codes and payments, and share the first one's introduction. If that one leaves, its introduction stays until the next one's is approved.
+- Only greetings for the same occasion in the same segment can be joined. They keep their own hosts, codes and payments, and share the first one's introduction. If that one leaves, its introduction stays until the next one's is approved.
 - A canceled greeting stays on its family's list and on the list of orders, with its tick for payment, and can't be brought back.
 - Changing a code stops the old one. Relatives who have added a line keep it.
 - A producer can mark a script as read early, as for a recorded show, and can undo the mark.

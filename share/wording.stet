@@ -1,4 +1,5 @@
 // What listeners write, and the sentences that the presenter reads from it.
+import text_search
 import unicode
 import ./airtime { word_count }
 
@@ -33,6 +34,27 @@ pub fn Introduction.text(self) -> Text {
 }
 
 pub fn Introduction.words(self) -> Size { word_count(@text()) }
+
+// Whether two orders might be for the same celebration, since every name in one is in the other.
+// It's only a hint for the producer.
+pub fn Introduction.resembles(self, other: Introduction) -> Bool {
+  (ours, theirs) = (proper_names(@celebrant), proper_names(other.celebrant))
+  @occasion == other.occasion
+    and not ours.is_empty()
+    and not theirs.is_empty()
+    and (ours.all(name => theirs.has(name)) or theirs.all(name => ours.has(name)))
+}
+
+const titles = "and alhaja alhaji aunty baba barr chief daddy dr engr hajiya iya madam mallam mama miss mr mrs mummy papa pastor prof rev uncle"
+
+// In lower case, and without accents or titles.
+fn proper_names(celebrant: Str) -> List<Text> {
+  folded = text_search.fold(celebrant)
+  words = unicode.split_where(folded, c => not unicode.is_letter(c))
+  words
+    .filter(word => word != "" and not titles.words().any(title => title == word))
+    .map(word => Text(word))
+}
 
 // One person's part of a script. `names` may be a whole household.
 pub data Line { names: Names, message: Message }

@@ -35,3 +35,13 @@ test "a name or a message needs a word in it" {
   blank: Text = each("", " ", "\u{a0}", "...")
   expect Names.of(blank) is none and Message.of(blank) is none
 }
+
+fn look_alike(first: Names, second: Names) -> Bool {
+  Introduction { celebrant: first }.resembles(Introduction { celebrant: second })
+}
+
+expect look_alike("Mama Ngozi", "Mrs. NGỌZI Eze")
+  and look_alike("Zainab & Femi Ojo", "Femi and Zainab")
+
+expect not look_alike("Ngozi Eze", "Chidi Eze") and not look_alike("Mama", "Mama Ngozi")
+expect not for_mama().resembles(Introduction { ..for_mama(), occasion: :wedding })

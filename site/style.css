@@ -133,6 +133,8 @@ h1, .cover, .alert { overflow-wrap: anywhere }
 .listed-script .row { --gap: 0.6rem }
 .listed-script .script { font-size: 0.95rem }
 
+.suggestion { display: flex; gap: 0.6rem; align-items: center; padding: 0.6rem 0.8rem; border-radius: var(--radius); font-size: 0.875rem; color: var(--primary-text); background: var(--selected) }
+
 .sign-in { width: 100%; max-width: 24rem; margin-inline: auto }
 .signed-out { visibility: hidden }
 .sign-in-again { width: 26rem; border: 0; background: none; box-shadow: none }

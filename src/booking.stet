@@ -71,8 +71,10 @@ fn review<T: Equal>(written: T, in_script: T?, note: Note?) -> Review {
   if in_script is none { :waiting } else { :edit_waiting }
 }
 
+pub fn Booking.is_joined(self) -> Bool { @script is some(script) and not script.is_led_by(@id) }
+
 pub fn Booking.introduction_review(self, order: Order) -> Review {
-  if @script is some(script) and not script.is_led_by(@id) { return :shared }
+  if @is_joined() { return :shared }
   review(@introduction, @script?.introduction, order.note)
 }
 

@@ -31,6 +31,7 @@ pub data Entry {
   phone: Text,
   is_paid: Bool,
   has_script: Bool,
+  is_joined: Bool,
   is_read: Bool,
   submission: Submission,
   items: List<Item>,
@@ -38,7 +39,7 @@ pub data Entry {
 }
 
 // `id` is that of the greeting which leads it.
-pub data ListedScript { key id: Text, reading: Reading, read_at: Moment? }
+pub data ListedScript { key id: Text, greeting_ids: List<Text>, reading: Reading, read_at: Moment? }
 
 pub data Desk { listing: Listing, scripts: List<ListedScript>, entries: List<Entry> }
 
@@ -49,6 +50,7 @@ export query open(staff: Staff, db: State, id: Text) -> Desk {
     listing: Listing(id, segment),
     scripts: segment.scripts.map(script => ListedScript {
       id: script.greeting_ids[0],
+      greeting_ids: script.greeting_ids,
       reading: Reading(script, segment.slot.speed),
       read_at: script.read_at,
     }),
@@ -69,6 +71,7 @@ fn entry(db: State, staff: Staff, segment: Segment, booking: Booking) -> Entry {
     phone: order.phone,
     is_paid: order.is_paid,
     has_script: booking.script is not none,
+    is_joined: booking.is_joined(),
     is_read: booking.script?.read_at is not none,
     submission,
     items: List.filled_by(

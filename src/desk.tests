@@ -25,7 +25,8 @@ test "the desk shows what each approval costs, and then the running order" {
     wait(1s)
     tab.click("Approve all for Mama Ngozi")
     expect tab.is_visible("Nothing is waiting for you.")
-    expect tab.texts(css(".airtime p")) == ["26 seconds left", "0:14 of 0:40 is filled"]
+    expect tab.texts(css(".airtime p"))
+      == ["26 seconds left", "0:14 of 0:40 is filled", "Sharing introductions saves 3 seconds."]
     expect tab.texts(css("#running-order .timing"))
       == ["At 0:00 · 6 seconds", "At 0:06 · 8 seconds"]
     expect tab.texts(css("#running-order .script p"))[2..] == whole_script

@@ -6,6 +6,7 @@ import ./account_mail
 import ./approvals
 import ./desk
 import ./greetings
+import ./joins
 import ./lines
 import ./orders
 import ./people
@@ -28,6 +29,7 @@ pub fn add(edit router: backend.Router) {
   approvals.add_routes(edit router)
   desk.add_routes(edit router)
   greetings.add_routes(edit router)
+  joins.add_routes(edit router)
   lines.add_routes(edit router)
   orders.add_routes(edit router)
   people.add_routes(edit router)

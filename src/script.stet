@@ -55,3 +55,8 @@ pub fn Script.without_greeting(self, greeting_id: Str) -> Script {
     lines: @lines.filter(it => it.greeting_id != greeting_id),
   }
 }
+
+// This script's introduction, followed by the lines of both.
+pub fn Script.joined_by(self, other: Script) -> Script {
+  Script { ..self, greeting_ids: @greeting_ids + other.greeting_ids, lines: @lines + other.lines }
+}

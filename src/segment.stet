@@ -83,3 +83,13 @@ pub fn with_introduction(
 pub fn with_line(scripts: [Script], approved: ScriptLine) -> List<Script> {
   scripts.map(it => if it.has(approved.greeting_id) { it.with_line(approved) } else { it })
 }
+
+// Moves a greeting, with any script that it has, into the script that has `leader_id`.
+pub fn joined(scripts: [Script], greeting_id: Str, leader_id: Str) -> List<Script> {
+  own = scripts.first_where(it => it.has(greeting_id))
+  others = scripts.filter(it => not it.has(greeting_id))
+  others.map(it => {
+    if not it.has(leader_id) { return it }
+    it.joined_by(own else Script { greeting_ids: [greeting_id], introduction: it.introduction })
+  })
+}

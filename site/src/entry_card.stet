@@ -2,9 +2,12 @@
 import calls { Seen }
 import extra/diff_view
 import extra/prose_diff
+import widgets/menus
 import ../../src/approvals { Submission }
 import ../../src/desk { Desk, Entry, Item }
+import ../../src/joins
 import ./badges { ReviewBadge }
+import ./joining { JoinDialog, JoinSuggestion, join_choices }
 import ./meter { seconds }
 import ./rebooking_menu { RebookingMenu }
 import ./script_view { Pronunciation }
@@ -15,6 +18,7 @@ pub view EntryCard(entry: Entry, desk: Desk) {
   live occasion = entry.introduction.occasion
   live left = desk.listing.seconds_left
   live decision = calls.deciding_on(entry.submission)
+  var is_joining = false
 
   <article class="card entry" aria-label={entry.introduction.celebrant}>
     <div class="row">
@@ -28,9 +32,23 @@ pub view EntryCard(entry: Entry, desk: Desk) {
           id={entry.id}
           celebrant={entry.introduction.celebrant}
           segment_id={desk.listing.id}
-        />
+        >
+          if entry.is_joined {
+            <menus.MenuItem on.click={await Server.joins.separate(@decision.seen)}>
+              "Separate from that script"
+            </menus.MenuItem>
+          } else if not join_choices(desk, entry).is_empty() {
+            <menus.MenuItem on.click={@is_joining = true}>"Join to another script…"</menus.MenuItem>
+          }
+        </RebookingMenu>
       }
     </div>
+    if not entry.is_joined {
+      <JoinSuggestion desk={desk} entry={entry} seen={@decision.seen}/>
+    }
+    if @is_joining {
+      <JoinDialog desk={desk} entry={entry} seen={@decision.seen} on.close={@is_joining = false}/>
+    }
     <ul class="pieces">
       for item in entry.items {
         <PieceRow item={item} entry={entry} seen={@decision.seen} left={@left}/>

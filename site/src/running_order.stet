@@ -1,12 +1,14 @@
 // A segment's scripts, as a bar of airtime and as a list.
 import ../../share/airtime
 import ../../src/desk { Desk, ListedScript }
+import ../../src/greetings { Reading }
 import ./meter { seconds, share_of }
 import ./script_view { ScriptText }
 
 pub view AirtimeBar(desk: Desk) {
   live length = desk.listing.slot.length
   live left = desk.listing.seconds_left
+  live saved = desk.scripts.sum(script => seconds_saved(script.reading, desk.listing.slot.speed))
 
   <div class="card airtime">
     <div class="row">
@@ -27,7 +29,19 @@ pub view AirtimeBar(desk: Desk) {
         </span>
       }
     </div>
+    if @saved > 0 {
+      <p class="muted hint">"Sharing introductions saves {seconds(@saved)}."</p>
+    }
   </div>
+}
+
+// Compares the script with each of its lines as a greeting of its own.
+fn seconds_saved(reading: Reading, speed: airtime.Speed) -> Int {
+  if reading.lines.is_empty() { return 0 }
+  apart = reading.lines.sum(
+    line => airtime.seconds_for(reading.introduction.words() + line.words(), speed)
+  )
+  apart - reading.seconds
 }
 
 pub view RunningOrder(desk: Desk) {

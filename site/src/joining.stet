@@ -1,0 +1,65 @@
+// How a producer joins a greeting to another's script.
+import calls { Seen }
+import icons { Icon }
+import widgets/dialog
+import ../../src/approvals { Submission }
+import ../../src/desk { Desk, Entry, ListedScript }
+import ../../src/joins { Target }
+
+// The scripts that the server would let this greeting join.
+pub fn join_choices(desk: Desk, entry: Entry) -> List<ListedScript> {
+  if entry.is_read { return [] }
+  desk.scripts.filter(script => {
+    script.read_at is none
+      and not script.greeting_ids.has(entry.id)
+      and script.reading.introduction.occasion == entry.introduction.occasion
+  })
+}
+
+// Points out a script whose name looks like this greeting's.
+pub view JoinSuggestion(desk: Desk, entry: Entry, seen: Seen<Submission>) {
+  live alike = join_choices(desk, entry)
+    .first_where(script => script.reading.introduction.resembles(entry.introduction))
+
+  if @alike is some(script) {
+    <div class="suggestion">
+      <Icon name={icons.merge}/>
+      <p class="grows">"Is this the same celebration as “{script.reading.introduction.text()}”"</p>
+      <JoinButton key={script.id} script={script} seen={seen}/>
+    </div>
+  }
+}
+
+pub view JoinDialog(desk: Desk, entry: Entry, seen: Seen<Submission>, on.close) {
+  <dialog.Dialog aria-label="Join to another script" on.close={on.close()}>
+    <h2>"Join to another script"</h2>
+    <p class="muted">
+      "The lines for {entry.introduction.celebrant} will follow that script's introduction."
+    </p>
+    <ul class="list">
+      for script in join_choices(desk, entry) {
+        <li>
+          <p>{script.reading.introduction.text()}</p>
+          <JoinButton script={script} seen={seen} on.joined={on.close()}/>
+        </li>
+      }
+    </ul>
+    <footer><button on.click={on.close()}>"Cancel"</button></footer>
+  </dialog.Dialog>
+}
+
+view JoinButton(script: ListedScript, seen: Seen<Submission>, on.joined) {
+  live introduction = script.reading.introduction
+  live decision = calls.deciding_on(Target { id: script.id, introduction: @introduction })
+
+  <button
+    class="small"
+    aria-label="Join to {@introduction.celebrant}"
+    on.click={
+      await Server.joins.join(seen, @decision.seen)
+      await on.joined()
+    }
+  >
+    "Join"
+  </button>
+}

@@ -1,0 +1,38 @@
+// Joining separate orders for the same celebration into one script, and parting them again.
+import calls { Seen }
+import server/backend { Staff, User }
+import ../share/wording { Introduction }
+import ./access
+import ./approvals { Submission }
+import ./segment { Segment }
+import ./state { State }
+
+// A script to join, by the id of the greeting that leads it.
+pub data Target { id: Text, introduction: Introduction }
+
+// Any lines that the greeting has had approved go with it, and the rest still wait.
+export mutation join(staff: Staff, edit db: State, seen: Seen<Submission>, into: Seen<Target>) {
+  booking = approvals.unchanged_booking(db, staff, seen)
+  segment_id = booking.unfinished_in()
+  leader = access.booking(db, User.of_staff(staff), into.value.id, :see)
+  if leader.unfinished_in() != segment_id {
+    fail calls.invalid("Greetings have to be in the same segment to be joined.")
+  }
+
+  target = leader.script else fail calls.invalid("That greeting has no script to join.")
+  into.check_unchanged(Target { id: leader.id, introduction: target.introduction })
+  if target.has(booking.id) { fail calls.invalid("Those greetings are joined already.") }
+  if target.introduction.occasion != booking.introduction.occasion {
+    fail calls.invalid("A birthday and a wedding can't share an introduction.")
+  }
+
+  Segment { slot, scripts } = access.segment(db, staff, segment_id)
+  db.segments.put(segment_id, Segment.fitting(slot, segment.joined(scripts, booking.id, leader.id)))
+}
+
+// Undoes a join. The greeting then waits for approval as a script of its own.
+export mutation separate(staff: Staff, edit db: State, seen: Seen<Submission>) {
+  booking = approvals.unchanged_booking(db, staff, seen)
+  if not booking.is_joined() { fail calls.invalid("That greeting isn't joined to another.") }
+  _ = db.segments.update(booking.unfinished_in(), it => { it = it.without_greeting(booking.id) })
+}

@@ -1,0 +1,97 @@
+import test_tabs { css }
+import server/scenarios { TestClient, wait }
+import ../share/wording { for_mama, for_the_couple }
+import ./account { joined }
+import ./approvals { approve_all, script_of, seconds_left, seen_now, whole_script }
+import ./lines { Family, family }
+import ./main { play }
+import ./orders { place_order }
+import ./rebooking
+import ./schedule { list_segment }
+
+with scenarios
+
+// 6 words. With a line of 4, that's 5 seconds as a script of its own.
+fn for_mrs_eze() -> Introduction { Introduction { celebrant: "Mrs Ngọzi Eze" } }
+
+fn join_to_mama(producer: TestClient, id: Str, mamas_id: Str) {
+  target = Seen.of(Target { id: mamas_id, introduction: for_mama() })
+  producer.send(Server.joins.join(seen_now(producer, id), target))
+}
+
+test "the desk suggests a join, which fits a greeting that had no room alone" with test_tabs {
+  play(() => {
+    Family { producer, ada, segment, id, .. } = family(length: 10)
+    chidi = joined("chidi")
+    second = place_order(chidi, segment, for_mrs_eze())
+    approve_all(producer, id)
+    tab = producer.open_tab("/studio/{segment}")
+    expect tab.is_visible("Adds 5 seconds, 3 too many")
+    tab.click("Join to Mama Ngozi")
+    wait(1s)
+    expect script_of(chidi, second) == whole_script
+    tab.click("Approve chidi's line for Mrs Ngọzi Eze")
+    expect script_of(ada, id) == whole_script + ["From chidi: joy joy"]
+
+    // Apart, the three lines would take 5, 6 and 5 seconds, each with Mama's introduction.
+    expect tab.texts(css(".airtime p"))
+      == ["0 seconds left", "0:10 of 0:10 is filled", "Sharing introductions saves 6 seconds."]
+    expect chidi.open_tab("/greetings/{second}").is_visible("Shared with another order")
+  })
+}
+
+test "approved scripts are joined with their lines, and can be parted again" with test_tabs {
+  play(() => {
+    Family { producer, ada, segment, id, .. } = family()
+    second =
+      place_order(joined("chidi"), segment, Introduction { celebrant: "Our dear grandmother" })
+    for greeting in [second[..], id] { approve_all(producer, greeting) }
+    tab = producer.open_tab("/studio/{segment}?tray=every")
+    expect seconds_left(producer, segment) == 47 and tab.count(css(".suggestion")) == 0
+    tab.click("More for Our dear grandmother")
+    tab.click("Join to another script…")
+    tab.click("Join to Mama Ngozi")
+    expect script_of(ada, id) == whole_script + ["From chidi: joy joy"]
+    expect seconds_left(producer, segment) == 50
+
+    tab.click("More for Our dear grandmother")
+    tab.click("Separate from that script")
+    expect script_of(ada, id) == whole_script and script_of(producer, second).is_empty()
+    expect tab.is_visible("To review (1)")
+  })
+}
+
+test "if the first host cancels, the other's line keeps its airtime" {
+  play(() => {
+    Family { producer, ada, segment, id, .. } = family()
+    chidi = joined("chidi")
+    second = place_order(chidi, segment, for_mrs_eze())
+    for greeting in [id[..], second] { approve_all(producer, greeting) }
+    join_to_mama(producer, second, id)
+    ada.send(Server.rebooking.cancel(id, Seen.of(segment)))
+    expect script_of(chidi, second) == ["Happy birthday to Mama Ngozi!", "From chidi: joy joy"]
+    approve_all(producer, second)
+    expect script_of(chidi, second)[0] == "Happy birthday to Mrs Ngọzi Eze!"
+  })
+}
+
+test "a join needs another script for the same occasion in the same segment" {
+  play(() => {
+    Family { producer, ada, bola, segment, id, .. } = family()
+    (second, couple) = (place_order(bola, segment), place_order(ada, segment, for_the_couple()))
+    elsewhere = place_order(bola, list_segment(producer, day: 3))
+    expect join_to_mama(producer, second, id) fails e and e.message.contains("no script to join")
+    approve_all(producer, id)
+    expect join_to_mama(producer, id, id) fails e and e.message.contains("joined already")
+    expect join_to_mama(producer, couple, id) fails e and e.message.contains("can't share")
+    expect join_to_mama(producer, elsewhere, id) fails e and e.message.contains("same segment")
+
+    join_to_mama(producer, second, id)
+    expect producer.send(Server.joins.separate(seen_now(producer, id))) fails e
+      and e.message == "That greeting isn't joined to another."
+    expect producer.send(Server.approvals.approve(seen_now(producer, second), [0])) fails e
+      and e.message.contains("shares another's introduction")
+    expect bola.send(Server.joins.separate(seen_now(producer, second))) fails e
+      and e.kind is :forbidden
+  })
+}
