@@ -5,6 +5,8 @@ const offset = 1h
 
 pub fn date(moment: Moment) -> time.Date { time.date(moment + offset) }
 
+pub fn time_of_day(moment: Moment) -> time.TimeOfDay { time.time_of_day(moment + offset) }
+
 pub fn start_of_day(moment: Moment) -> Moment { date(moment).start_of_day() - offset }
 
 pub fn moment(day: time.Date, clock: time.TimeOfDay) -> Moment { day.at(clock) - offset }

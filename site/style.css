@@ -135,6 +135,27 @@ h1, .cover, .alert { overflow-wrap: anywhere }
 
 .suggestion { display: flex; gap: 0.6rem; align-items: center; padding: 0.6rem 0.8rem; border-radius: var(--radius); font-size: 0.875rem; color: var(--primary-text); background: var(--selected) }
 
+.on-air { min-height: 100dvh; color: var(--foreground); background: var(--background) }
+.on-air > header { position: sticky; top: 0; z-index: 1; display: flex; flex-wrap: wrap; gap: 0.5rem 1rem; align-items: center; padding: 0.75rem 1.25rem; border-bottom: 1px solid var(--border); background: var(--background) }
+.on-air h1 { font-size: 1.25rem }
+.on-air > main { display: grid; gap: 1rem; max-width: 56rem; margin-inline: auto; padding: 1.5rem 1.25rem 4rem }
+.to-go { color: var(--muted-foreground); font-variant-numeric: tabular-nums }
+.to-go strong { font-size: 1.8rem; color: var(--sun) }
+.cue { display: grid; gap: 1rem; padding: 1.5rem; border: 1px solid var(--border); border-radius: var(--radius); background: var(--card) }
+.cue > .row { color: var(--muted-foreground) }
+.cue > button { justify-self: end }
+.cue .script { font-size: clamp(1.25rem, 3vw, 1.9rem) }
+.cue.next { border-color: var(--sun); box-shadow: 0 0 0 1px var(--sun) }
+.cue.done { padding-block: 0.5rem; background: none }
+
+@media print {
+  .on-air { color-scheme: light; min-height: 0 }
+  .on-air > header { position: static }
+  .on-air :is(button, .button, .to-go) { display: none }
+  .cue, .cue.next { break-inside: avoid; border-color: var(--border); box-shadow: none }
+  .cue .script { font-size: 16pt }
+}
+
 .sign-in { width: 100%; max-width: 24rem; margin-inline: auto }
 .signed-out { visibility: hidden }
 .sign-in-again { width: 26rem; border: 0; background: none; box-shadow: none }

@@ -45,7 +45,7 @@ test "only staff can tell what a member's email address is" with scenarios {
 
 const only_for_producers = """
   /_calls/people/* /_calls/studio/* /_calls/desk/* /_calls/approvals/* /_calls/joins/*
-  /_calls/schedule/* except /_calls/schedule/coming /_calls/schedule/one
+  /_calls/on_air/* /_calls/schedule/* except /_calls/schedule/coming /_calls/schedule/one
   """
 
 // List what a lower role may use after `except`, so that a route that's added later is refused too.

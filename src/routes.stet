@@ -8,6 +8,7 @@ import ./desk
 import ./greetings
 import ./joins
 import ./lines
+import ./on_air
 import ./orders
 import ./people
 import ./rebooking
@@ -31,6 +32,7 @@ pub fn add(edit router: backend.Router) {
   greetings.add_routes(edit router)
   joins.add_routes(edit router)
   lines.add_routes(edit router)
+  on_air.add_routes(edit router)
   orders.add_routes(edit router)
   people.add_routes(edit router)
   rebooking.add_routes(edit router)

@@ -40,6 +40,11 @@ pub fn Segment.script_for(self, greeting_id: Str) -> Script? {
   @scripts.first_where(script => script.has(greeting_id))
 }
 
+pub fn Segment.with_read_at(self, greeting_id: Str, read_at: Moment?) -> Segment {
+  scripts = @scripts.map(it => if it.has(greeting_id) { Script { ..it, read_at } } else { it })
+  Segment { ..self, scripts }
+}
+
 // ## Taking wording out
 // None of these can be refused, since they never add time.
 

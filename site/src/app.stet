@@ -9,6 +9,7 @@ import ./home_screen
 import ./join_screen
 import ./layout { Layout }
 import ./my_greetings_screen
+import ./on_air_screen
 import ./order_screen
 import ./people_screen
 import ./reset_screens

@@ -32,6 +32,7 @@ view DeskScreen(id: Text, edit tray: Tray = :to_review) at "/studio/{id}" in She
     <button class="ghost" on.click={@is_editing = true}>
       <Icon name={icons.timer}/>"Change timing"
     </button>
+    <a class="button" href="/studio/{id}/on-air"><Icon name={icons.radio}/>"Go on air"</a>
   </header>
   <AirtimeBar desk={@desk}/>
   <div class="two-up">

@@ -1,7 +1,9 @@
 // A segment's scripts, as a bar of airtime and as a list.
+import extra/sortable { Sortable }
 import ../../share/airtime
 import ../../src/desk { Desk, ListedScript }
 import ../../src/greetings { Reading }
+import ../../src/on_air
 import ./meter { seconds, share_of }
 import ./script_view { ScriptText }
 
@@ -45,18 +47,45 @@ fn seconds_saved(reading: Reading, speed: airtime.Speed) -> Int {
 }
 
 pub view RunningOrder(desk: Desk) {
+  live scripts = with_pending_moves(
+    desk.scripts,
+    Server.on_air.reorder.pending.map(it => (it.args.id, it.args.before)),
+  )
+
   <div class="stack" id="running-order">
     <h2>"Running order"</h2>
-    if desk.scripts.is_empty() {
+    if @scripts.is_empty() {
       <p class="empty">"Scripts appear here as you approve them."</p>
+    } else {
+      <Sortable
+        items={@scripts}
+        id={script => script.id}
+        name={script => script.reading.introduction.celebrant}
+        label="Running order"
+        by_handle_only={true}
+        on.move={Server.on_air.reorder(desk.listing.id, value.id, value.before)}
+      >
+        view row(script) { <ScriptRow script={script} scripts={@scripts}/> }
+      </Sortable>
     }
-    for script in desk.scripts { <ScriptRow script={script} desk={desk}/> }
   </div>
 }
 
-view ScriptRow(script: ListedScript, desk: Desk) {
-  live position = desk.scripts.find_where(it => it.id == script.id) else 0
-  live starts_at = desk.scripts[..@position].sum(it => it.reading.seconds)
+// A script stays where it was dropped while the server is asked. A move is its id and the next
+// one's.
+fn with_pending_moves(saved: [ListedScript], moves: [(Text, Text?)]) -> List<ListedScript> {
+  var scripts: List<ListedScript> = copy saved
+  for (id, before) in moves {
+    moved = scripts.remove(scripts.find_where(it => it.id == id) else continue)
+    scripts.insert(scripts.find_where(it => it.id == before) else scripts.size, moved)
+  }
+
+  scripts
+}
+
+view ScriptRow(script: ListedScript, scripts: List<ListedScript>) {
+  live position = scripts.find_where(it => it.id == script.id) else 0
+  live starts_at = scripts[..@position].sum(it => it.reading.seconds)
 
   <div class="listed-script">
     <div class="row">

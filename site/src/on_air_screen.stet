@@ -1,0 +1,104 @@
+// The scripts in large type, to read from in the studio or to print.
+import calls
+import icons { Icon }
+import widgets/dialog
+import ../../share/airtime
+import ../../share/lagos
+import ../../share/slot { Slot }
+import ../../src/desk { ListedScript }
+import ../../src/on_air
+import ./layout { Layout }
+import ./meter { seconds }
+import ./script_view { ScriptText }
+
+view OnAirScreen(id: Text) at "/studio/{id}/on-air" in Layout {
+  live desk = await Server.desk.open(id)
+  live slot = @desk.listing.slot
+  live unread = @desk.scripts.filter(script => script.read_at is none)
+
+  task live { await Server.follow_changes() }
+
+  <title>"On air: {@slot.when()}"</title>
+  <div class="on-air dark">
+    <header>
+      <a class="button ghost icon" href="/studio/{id}" aria-label="Back to the desk">
+        <Icon name={icons.arrow_left}/>
+      </a>
+      <hgroup class="grows">
+        <h1>{@slot.name}</h1><p>"{@slot.when()} · {@slot.speed} words a minute"</p>
+      </hgroup>
+      <p class="to-go" role="status">
+        <strong>{airtime.clock(@unread.sum(script => script.reading.seconds))}</strong>
+        " to go · {@desk.scripts.size - @unread.size} of {@desk.scripts.size} read"
+      </p>
+      <button class="ghost wide-only" on.click={Window.print()}>
+        <Icon name={icons.printer}/>"Print"
+      </button>
+    </header>
+    <main>
+      if @desk.scripts.is_empty() {
+        <p class="empty">"No script has been approved for this segment."</p>
+      }
+      for position, script in @desk.scripts {
+        <Cue
+          script={script}
+          number={position + 1}
+          segment_id={id}
+          slot={@slot}
+          is_next={@unread.first()?.id == script.id}
+        />
+      }
+    </main>
+  </div>
+}
+
+// A script folds away once it's read, which brings up the next.
+view Cue(script: ListedScript, number: Int, segment_id: Text, slot: Slot, is_next: Bool) {
+  live introduction = script.reading.introduction
+  live decision = calls.deciding_on(script.reading)
+
+  fn mark_read() {
+    if lagos.date(Clock.now()) < slot.day {
+      detail = "This segment isn't until {lagos.day_text(slot.day)}. The family will see it as read on air."
+      if not await dialog.confirm(
+        "Mark it as read already?",
+        detail: detail,
+        accept: "Yes, it's read",
+      ) {
+        return
+      }
+    }
+
+    await Server.on_air.mark_read(segment_id, script.id, @decision.seen)
+  }
+
+  <article class="cue" class.next={is_next} class.done={script.read_at is not none}>
+    <div class="row">
+      <span class="position {@introduction.occasion.name}">"{number}"</span>
+      if script.read_at is some(at) {
+        <p class="grows">
+          "{@introduction.celebrant}, read at {lagos.clock_text(lagos.time_of_day(at))}"
+        </p>
+        <button
+          class="small ghost"
+          aria-label="Undo {@introduction.celebrant}"
+          on.click={await Server.on_air.mark_unread(segment_id, script.id)}
+        >
+          "Undo"
+        </button>
+      } else {
+        <p class="grows">"{@introduction.occasion.label} · {seconds(script.reading.seconds)}"</p>
+      }
+    </div>
+    if script.read_at is none {
+      <ScriptText introduction={@introduction} lines={script.reading.lines}/>
+      <button
+        class.primary={is_next}
+        aria-label="Mark {@introduction.celebrant} as read"
+        on.click={await mark_read()}
+      >
+        <Icon name={icons.check}/>"Mark as read"
+      </button>
+    }
+  </article>
+}

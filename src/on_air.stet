@@ -1,0 +1,48 @@
+// Putting a segment's scripts in order, and marking them as read.
+import calls { Seen }
+import server/backend { Staff, Tx }
+import ./access
+import ./greetings { Reading }
+import ./segment { Segment }
+import ./state { State }
+
+// A script goes by the id of any of its greetings. With no `before`, it goes last.
+export mutation reorder(staff: Staff, edit db: State, segment_id: Text, id: Text, before: Text?) {
+  saved = access.segment(db, staff, segment_id)
+  var scripts = copy saved.scripts
+  moved = scripts.remove(position_of(saved, id))
+  if before is some(next) and moved.has(next) { return }
+  to = if before is some(next) {
+    position_of(Segment { ..saved, scripts }, next)
+  } else {
+    scripts.size
+  }
+
+  scripts.insert(to, moved)
+  db.segments.put(segment_id, Segment.fitting(saved.slot, scripts))
+}
+
+// `seen` keeps a line that was approved a moment ago from being recorded as read when it wasn't.
+export mutation mark_read(
+  staff: Staff,
+  edit db: State,
+  edit tx: Tx,
+  segment_id: Text,
+  id: Text,
+  seen: Seen<Reading>,
+) {
+  saved = access.segment(db, staff, segment_id)
+  script = saved.scripts[position_of(saved, id)]
+  if script.read_at is not none { return }
+  seen.check_unchanged(Reading(script, saved.slot.speed))
+  db.segments.put(segment_id, saved.with_read_at(id, tx.now))
+}
+
+export mutation mark_unread(staff: Staff, edit db: State, segment_id: Text, id: Text) {
+  db.segments.put(segment_id, access.segment(db, staff, segment_id).with_read_at(id, none))
+}
+
+fn position_of(segment: Segment, id: Str) -> Int {
+  segment.scripts.find_where(script => script.has(id))
+    else fail calls.invalid("That script is no longer in this segment.")
+}

@@ -1,0 +1,107 @@
+import test_tabs { css }
+import server/scenarios { TestClient, becomes_true, kill, start, wait }
+import ../share/wording { Introduction, for_the_couple, line_of }
+import ./approvals { approve_all, approve_piece, script_of, send_piece_back, whole_script }
+import ./desk
+import ./lines { Family, family, reword }
+import ./main { play }
+import ./orders { place_order }
+import ./rebooking
+
+with scenarios
+
+pub fn reading_now(producer: TestClient, id: Str) -> Seen<Reading> {
+  Seen.of(
+    producer.send(Server.greetings.one(id)).celebration.reading else panic("it has no script")
+  )
+}
+
+test "a producer reads through the scripts, and the family is told" with test_tabs {
+  play(() => {
+    Family { producer, ada, bola, segment, id, .. } = family()
+    for greeting in [id[..], place_order(ada, segment, for_the_couple())] {
+      approve_all(producer, greeting)
+    }
+
+    wait(20h + 45m)
+    (tab, phone) = (producer.open_tab("/studio/{segment}"), bola.open_tab("/greetings/{id}"))
+    tab.click("Go on air")
+    expect tab.texts(css(".to-go")) == ["0:14 to go · 0 of 2 read"]
+    expect tab.texts(css(".next .script p")) == whole_script
+
+    tab.click("Mark Mama Ngozi as read")
+    expect tab.texts(css(".to-go")) == ["0:06 to go · 1 of 2 read"]
+    expect tab.texts(css(".next .opening")) == ["Happy married life to Femi and Zainab!"]
+    expect tab.is_visible("Mama Ngozi, read at 6:45 am")
+    expect becomes_true(5s, () => phone.is_visible("Read on air"))
+    expect not phone.is_visible("Remove your line")
+
+    tab.click("Undo Mama Ngozi")
+    expect tab.texts(css(".to-go")) == ["0:14 to go · 0 of 2 read"]
+  })
+}
+
+test "marking a script as read before its day is asked about first" with test_tabs {
+  play(() => {
+    Family { producer, segment, id, .. } = family()
+    approve_all(producer, id)
+    tab = producer.open_tab("/studio/{segment}/on-air")
+    tab.click("Mark Mama Ngozi as read")
+    expect tab.has_text(css("dialog"), "isn't until Tuesday 2 March")
+    tab.click("Yes, it's read")
+    expect tab.texts(css(".to-go")) == ["0:00 to go · 1 of 1 read"]
+  })
+}
+
+test "nobody can change a script that has been read, even after a restart" {
+  play(() => {
+    Family { producer, ada, bola, segment, id, .. } = family()
+    approve_all(producer, id)
+    reword(bola, id, line_of("bola", 9))
+    producer.send(Server.on_air.mark_read(segment, id, reading_now(producer, id)))
+    kill()
+    start([])
+
+    read = "This greeting has already been read on air."
+    expect reword(bola, id, line_of("bola", 3)) fails e and e.message == read
+    expect bola.send(Server.lines.remove(id, Seen.of(line_of("bola", 9)))) fails e
+      and e.message == read
+    expect ada.send(Server.rebooking.cancel(id, Seen.of(segment))) fails e and e.message == read
+    expect approve_piece(producer, id, 2) fails e and e.message == read
+    expect send_piece_back(producer, id, 0, "No.") fails e and e.message == read
+    expect ada.send(Server.on_air.mark_unread(segment, id)) fails e and e.kind is :forbidden
+    expect script_of(ada, id) == whole_script
+  })
+}
+
+test "a script that has gained a line since it was shown isn't marked as read" {
+  play(() => {
+    Family { producer, ada, segment, id, .. } = family()
+    approve_piece(producer, id, 0)
+    seen = reading_now(producer, id)
+    expect ada.send(Server.on_air.mark_read(segment, id, seen)) fails e and e.kind is :forbidden
+    approve_all(producer, id)
+    expect producer.send(Server.on_air.mark_read(segment, id, seen)) fails e
+      and e.code == "changed_elsewhere"
+  })
+}
+
+test "a producer puts the scripts in order" with test_tabs {
+  play(() => {
+    Family { producer, ada, bola, segment, id, .. } = family()
+    couple = place_order(ada, segment, for_the_couple())
+    chief = place_order(bola, segment, Introduction { celebrant: "Chief Obi" })
+    for greeting in [id[..], couple, chief] { approve_all(producer, greeting) }
+    producer.send(Server.on_air.reorder(segment, id, none))
+    producer.send(Server.on_air.reorder(segment, chief, couple))
+    expect producer.send(Server.desk.open(segment)).scripts.map(it => it.id) == [chief, couple, id]
+    expect producer.send(Server.on_air.reorder(segment, id, "gone")) fails e and e.kind is :invalid
+
+    tab = producer.open_tab("/studio/{segment}")
+    for key in ["space", "down", "space"] { tab.press_in("Move Chief Obi", key) }
+    wait(1s)
+    expect tab.texts(css("#running-order .timing"))
+      == ["At 0:00 · 6 seconds", "At 0:06 · 5 seconds", "At 0:11 · 8 seconds"]
+    expect producer.send(Server.desk.open(segment)).scripts.map(it => it.id) == [couple, chief, id]
+  })
+}
