@@ -14,7 +14,7 @@ The brief doesn't settle these. Each says what the app does today.
 3. Only its author can change or remove a line. Only the listener who ordered a greeting can change its introduction, its phone number or its code.
 4. A greeting is in one script at most, in the segment that it's booked in. A canceled greeting or a removed line is in none.
 5. A script that's marked as read doesn't change.
-6. Only a producer can list, change or delete a segment, mark a script as read, tick an order as paid, or change the station's details.
+6. Only a producer can list, change or delete a segment, mark a script as read, tick an order as paid, or say how to pay.
 7. Each person sees only what this table gives them.
 
 | Who | Sees | Does |

@@ -156,6 +156,11 @@ h1, .cover, .alert { overflow-wrap: anywhere }
   .cue .script { font-size: 16pt }
 }
 
+.instructions { white-space: pre-line; overflow-wrap: anywhere }
+.hint > * + * { margin-top: 0.5rem }
+.paid { display: flex; gap: 0.4rem; align-items: center; color: var(--muted-foreground) }
+.paid:has(:checked) { color: var(--success) }
+
 .sign-in { width: 100%; max-width: 24rem; margin-inline: auto }
 .signed-out { visibility: hidden }
 .sign-in-again { width: 26rem; border: 0; background: none; box-shadow: none }

@@ -125,6 +125,12 @@ pub fn order(db: State, user: User, id: Str) -> Order {
   open(user, row) else fail no_such_greeting()
 }
 
+// Newest first, with each one's id and greeting.
+pub fn all_orders(db: State, staff: Staff) -> List<(Text, Greeting, Order)> {
+  rows = db.greetings.all().reversed().to_list()
+  rows.map(((id, greeting)) => (id, greeting, order(db, User.of_staff(staff), id)))
+}
+
 pub fn line(db: State, user: User, greeting_id: Str, author_id: Str) -> WrittenLine? {
   row = try db.lines.get((greeting_id, author_id))
   open(user, row)

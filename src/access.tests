@@ -17,7 +17,7 @@ test "each route keeps users apart" with scenarios {
   access_test.run(play, set_up_users, [
     :shared("/_calls/account/join"),
     :shared("/_calls/reset/*"),
-    :shared("/_calls/schedule/coming /_calls/schedule/one"),
+    :shared("/_calls/schedule/coming /_calls/schedule/one /_calls/payments/how_to_pay"),
     :shared_input("/_calls/orders/place", "segment_id"),
     :shared_input("/_calls/rebooking/move", "to"),
     // It works for whoever has it.
@@ -45,7 +45,8 @@ test "only staff can tell what a member's email address is" with scenarios {
 
 const only_for_producers = """
   /_calls/people/* /_calls/studio/* /_calls/desk/* /_calls/approvals/* /_calls/joins/*
-  /_calls/on_air/* /_calls/schedule/* except /_calls/schedule/coming /_calls/schedule/one
+  /_calls/on_air/* /_calls/payments/* /_calls/schedule/*
+  except /_calls/payments/how_to_pay /_calls/schedule/coming /_calls/schedule/one
   """
 
 // List what a lower role may use after `except`, so that a route that's added later is refused too.

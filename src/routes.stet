@@ -10,6 +10,7 @@ import ./joins
 import ./lines
 import ./on_air
 import ./orders
+import ./payments
 import ./people
 import ./rebooking
 import ./reset
@@ -34,6 +35,7 @@ pub fn add(edit router: backend.Router) {
   lines.add_routes(edit router)
   on_air.add_routes(edit router)
   orders.add_routes(edit router)
+  payments.add_routes(edit router)
   people.add_routes(edit router)
   rebooking.add_routes(edit router)
   reset.add_routes(edit router)

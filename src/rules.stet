@@ -9,8 +9,13 @@ pub State is saved_state.Stored {
   staff_role = Role.producer.rank()  // The lowest rank for an export that takes `Staff`.
 
   fn rules(before: State, after: State, edit tx: saved_state.Tx) {
-    State { names, segments, greetings, orders, lines } = after
+    State { how_to_pay, names, segments, greetings, orders, lines } = after
     user = Actor { id: tx.user_id, is_producer: tx.role >= Role.producer.rank() }
+
+    tx.guard_rule(
+      "only a producer says how to pay",
+      user.is_producer or how_to_pay == before.how_to_pay,
+    )
 
     own_name = names.all_changes(before.names, (id, _, _) => id == user.id)
     tx.guard_rule("only a producer sets someone else's name", user.is_producer or own_name)

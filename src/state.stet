@@ -24,6 +24,8 @@ pub type Phone = Text
 pub type Note = Text
   where not it.is_blank() and it.char_count() <= 300, "Say what to change, in up to 300 characters."
 
+pub type Instructions = Text where it.char_count() <= 600, "Keep this to 600 characters."
+
 // What the whole family may see. `introduction` is as the host last wrote it, approved or not, and
 // `segment_id` is none once the greeting is canceled.
 pub data Greeting { host_id: Text, segment_id: Text?, introduction: Introduction }
@@ -44,6 +46,8 @@ pub data WrittenLine { line: Line, added_at: Moment, note: Note? = none }
 pub type LineKey = (Text, Text)
 
 pub type State {
+  pub how_to_pay: Instructions = "",
+
   // By user id. Show these to others, and not email addresses.
   pub names: store.Table<Text, UserName> = store.Table(),
   pub segments: store.Table<Text, Segment, store.InMemory, SegmentIndexes> = store.Table(),

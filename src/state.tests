@@ -169,3 +169,7 @@ test "a script has only the greetings and lines that are booked in its segment" 
     _ = db.greetings.update("couple", greeting => { greeting.segment_id = none })
   }).is_empty()
 }
+
+test "only a producer says how to pay" {
+  expect who_may(db => { db.how_to_pay = "Pay me." }) == ["producer"]
+}

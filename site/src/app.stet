@@ -11,6 +11,7 @@ import ./layout { Layout }
 import ./my_greetings_screen
 import ./on_air_screen
 import ./order_screen
+import ./payments_screen
 import ./people_screen
 import ./reset_screens
 import ./studio_screens

@@ -9,6 +9,7 @@ import ../../src/joins
 import ./badges { ReviewBadge }
 import ./joining { JoinDialog, JoinSuggestion, join_choices }
 import ./meter { seconds }
+import ./payment_views { PaidBox }
 import ./rebooking_menu { RebookingMenu }
 import ./script_view { Pronunciation }
 import ./send_back_dialog { SendBackDialog }
@@ -27,6 +28,7 @@ pub view EntryCard(entry: Entry, desk: Desk) {
         <h3>{entry.introduction.celebrant}</h3>
         <p class="muted hint">"{@occasion.label} · {entry.host}, {entry.phone}"</p>
       </div>
+      <PaidBox id={entry.id} celebrant={entry.introduction.celebrant} is_paid={entry.is_paid}/>
       if not entry.is_read {
         <RebookingMenu
           id={entry.id}

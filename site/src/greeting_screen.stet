@@ -5,16 +5,19 @@ import widgets/dialog
 import ../../src/booking { Review }
 import ../../src/greetings { Celebration, OwnLine, OwnOrder }
 import ../../src/lines
+import ../../src/payments
 import ./badges { ReviewBadge }
 import ./celebration_view { CelebrationHeader, ScriptCard }
 import ./family_cards { CodeCard, FamilyCard }
 import ./layout { Shell }
+import ./payment_views { PaymentCard }
 import ./rebooking_menu { RebookingMenu }
 import ./script_view { LineText, ScriptText }
 import ./wording_editors { IntroductionEditor, LineEditor }
 
 view GreetingScreen(id: Text) at "/greetings/{id}" in Shell {
   live details = await Server.greetings.one(id)
+  live how_to_pay = await Server.payments.how_to_pay()
   live celebration = @details.celebration
 
   <title>{@celebration.introduction.celebrant}</title>
@@ -49,6 +52,9 @@ view GreetingScreen(id: Text) at "/greetings/{id}" in Shell {
         <CodeCard celebration={@celebration} code={order.code}/>
       }
       <FamilyCard family={@details.family}/>
+      if @details.order is some(order) and (order.is_paid or @celebration.stage is not :canceled) {
+        <PaymentCard order={order} how_to_pay={@how_to_pay}/>
+      }
     </div>
   </div>
 }

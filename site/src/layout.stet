@@ -42,6 +42,9 @@ pub view Shell(children: view()) in Layout {
         </a>
         if @is_producer {
           <a href="/studio" aria-current={current_if("studio")}><Icon name={icons.mic}/>"Studio"</a>
+          <a href="/payments" aria-current={current_if("payments")}>
+            <Icon name={icons.receipt_text}/>"Payments"
+          </a>
           <a href="/people" aria-current={current_if("people")}>
             <Icon name={icons.users}/>"People"
           </a>

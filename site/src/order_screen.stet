@@ -5,14 +5,17 @@ import ../../share/airtime
 import ../../share/wording { Introduction, Line }
 import ../../src/access { Listing }
 import ../../src/orders { Request }
+import ../../src/payments
 import ../../src/schedule
 import ./layout { Shell }
 import ./meter { Meter, seconds }
+import ./payment_views { HowToPay }
 import ./script_view { ScriptText }
 import ./wording_fields { IntroductionFields, LineFields, PhoneField }
 
 view OrderScreen(segment_id: Text) at "/order/{segment_id}" in Shell {
   live listing = await Server.schedule.one(segment_id)
+  live how_to_pay = await Server.payments.how_to_pay()
   var draft = Draft<Request>.blank()
 
   <title>"Write your greeting"</title>
@@ -45,9 +48,12 @@ view OrderScreen(segment_id: Text) at "/order/{segment_id}" in Shell {
         line={@draft.line.value()}
       />
       <button class="primary">"Order this greeting"</button>
-      <p class="muted hint">
-        "You pay the station separately. Your seconds are held once the producer approves the wording."
-      </p>
+      <div class="muted hint">
+        <p>
+          "Your seconds are held once the producer approves the wording. You pay the station separately."
+        </p>
+        <HowToPay text={@how_to_pay}/>
+      </div>
     </div>
   </form>
 }

@@ -1,0 +1,75 @@
+// The app takes no money. It tells listeners how to pay, and keeps a tick for each order that's
+// paid.
+import calls { Edit }
+import fields
+import text_search
+import extra/data_table { Query, ServerPage }
+import server/backend { Now, Staff, User }
+import server/private_rows { Private }
+import ../share/slot { Slot }
+import ./access
+import ./account
+import ./booking { Stage }
+import ./state { Order, State }
+
+pub type Instructions = state.Instructions
+
+export query how_to_pay(_: User, db: State) -> Instructions { db.how_to_pay }
+
+export mutation set_how_to_pay(_: Staff, edit db: State, text: Edit<Instructions>) -> Instructions {
+  db.how_to_pay = text.over(db.how_to_pay)
+  db.how_to_pay
+}
+
+// This works on a greeting that's read or canceled too, for a late payment or a refund.
+export mutation set_paid(staff: Staff, edit db: State, id: Text, is_paid: Bool) {
+  user = User.of_staff(staff)
+  host_id = access.booking(db, user, id, :see).host_id
+  db.orders.put(id, Private(host_id, Order { ..access.order(db, user, id), is_paid }))
+}
+
+pub data OrderRow {
+  id: Text,
+  celebrant: Text,
+  host: Text,
+  phone: Text,
+  slot: Slot?,
+  segment_id: Text?,
+  stage: Stage,
+  is_paid: Bool,
+}
+
+pub OrderRow is fields.Fields
+
+// Every order, newest first. Only those on the page are looked up in their segments.
+export query orders(staff: Staff, db: State, now: Now, query: Query) -> ServerPage<OrderRow> {
+  (words, ticks) = (query.search_words(), query.filter_values("is_paid"))
+  var found = List<Text>()
+  for (id, greeting, order) in access.all_orders(db, staff) {
+    if not ticks.is_empty() and not ticks.has("{order.is_paid}") { continue }
+    host = account.name_of(db, greeting.host_id)
+    searched = "{greeting.introduction.celebrant} {host} {order.phone.replace(" ", "")}"
+    if words.all(word => text_search.contains(searched, word)) { found.push(id) }
+  }
+
+  page = query.page_of(found)
+  ServerPage {
+    rows: page.rows.map(id => order_row(db, User.of_staff(staff), id, now)),
+    total: page.total,
+    query,
+  }
+}
+
+fn order_row(db: State, user: User, id: Str, now: Moment) -> OrderRow {
+  (booking, order) = (access.booking(db, user, id, :see), access.order(db, user, id))
+  OrderRow {
+    id,
+    celebrant: booking.introduction.celebrant,
+    host: account.name_of(db, booking.host_id),
+    phone: order.phone,
+    slot: booking.listing?.slot,
+    segment_id: booking.listing?.id,
+    stage: booking.stage(now),
+    is_paid: order.is_paid,
+  }
+}

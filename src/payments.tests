@@ -1,0 +1,74 @@
+import calls { Seen }
+import test_tabs { css }
+import server/scenarios { becomes_true, wait }
+import ../share/wording { for_the_couple, line_of }
+import ./lines { Family, family }
+import ./main { play }
+import ./orders { Request }
+import ./rebooking
+
+with scenarios
+
+test "a host is told how to pay, and then that they have" with test_tabs {
+  play(() => {
+    Family { producer, ada, bola, segment, id, .. } = family()
+    (office, phone) = (producer.open_tab("/payments"), ada.open_tab("/greetings/{id}"))
+    expect phone.is_visible("Ask the station how to pay.")
+    office.click("Say how to pay")
+    office.type("Your price, and where to pay it", "₦2,000 at the front desk.")
+    office.click("Save")
+    expect becomes_true(5s, () => phone.is_visible("₦2,000 at the front desk."))
+    expect ada.open_tab("/order/{segment}").is_visible("₦2,000 at the front desk.")
+
+    producer.open_tab("/studio/{segment}").click("Paid for Mama Ngozi")
+    expect becomes_true(5s, () => phone.texts(css("#payment .badge")) == ["Paid"])
+    expect bola.open_tab("/greetings/{id}").count(css("#payment")) == 0
+  })
+}
+
+test "the table finds an order by phone or by payment, even a canceled one" with test_tabs {
+  play(() => {
+    Family { producer, ada, bola, segment, id, .. } = family()
+    request = Request {
+      introduction: for_the_couple(),
+      line: line_of("bola", 4),
+      phone: "0701 222 3333",
+    }
+
+    _ = bola.send(Server.orders.place(segment, request))
+    ada.send(Server.rebooking.cancel(id, Seen.of(segment)))
+
+    tab = producer.open_tab("/payments")
+    expect tab.texts(css("tbody td")) == [
+      "Femi and Zainab",
+      "bola",
+      "0701 222 3333",
+      "Tuesday 2 March, 6:45 am",
+      "Waiting for approval",
+      "Paid",
+      "Mama Ngozi",
+      "ada",
+      "0803 555 0142",
+      "",
+      "Canceled",
+      "Paid",
+    ]
+    tab.click("Paid for Mama Ngozi")
+    tab.visit("/payments?filter=is_paid:false")
+    expect tab.texts(css("tbody td:first-child")) == ["Femi and Zainab"]
+    tab.visit("/payments")
+    tab.type("Search", "08035550142")
+    wait(2s)
+    expect tab.texts(css("tbody td:first-child")) == ["Mama Ngozi"]
+      and tab.is_checked("Paid for Mama Ngozi")
+  })
+}
+
+test "a host can't tick their own order, or redirect payments" {
+  play(() => {
+    Family { ada, id, .. } = family()
+    expect ada.send(Server.payments.set_paid(id, true)) fails e and e.kind is :forbidden
+    expect ada.send(Server.payments.set_how_to_pay(Edit.of("", "Pay Ada."))) fails e
+      and e.kind is :forbidden
+  })
+}
