@@ -21,7 +21,7 @@ const weekdays = ["Monday", "Tuesday", "Wednesday", "Thursday", "Friday", "Satur
 
 pub fn weekday(day: time.Date) -> Str { weekdays[time.days_between(day.monday(), day)] }
 
-// Such as "Monday 1 March".
+// Such as "Monday 1 March 2027".
 pub fn day_text(day: time.Date) -> Text {
-  "{weekday(day)} {day.day} {time.month_names[day.month - 1]}"
+  "{weekday(day)} {day.day} {time.month_names[day.month - 1]} {day.year}"
 }

@@ -16,5 +16,5 @@ pub fn Slot.start(self) -> Moment { lagos.moment(@day, @time) }
 
 pub fn Slot.has_started(self, now: Moment) -> Bool { now >= @start() }
 
-// Such as "Monday 1 March, 6:45 am".
+// Such as "Monday 1 March 2027, 6:45 am".
 pub fn Slot.when(self) -> Text { "{lagos.day_text(@day)}, {lagos.clock_text(@time)}" }

@@ -5,15 +5,20 @@
 
 :root {
   --radius: 0.7rem;
+  --font-size: 15px;
   --font-heading: "Iowan Old Style", Charter, Georgia, "Liberation Serif", serif;
   --sun: #ffc53d;
   --night: #06301f;
 }
 
 h1 { font-size: 2rem }
-h2 { font-size: 1.4rem }
-.brand svg { color: var(--warning-mark) }
+h2 { font: 700 1.4rem/1.25 var(--font-heading) }
+.brand svg { color: var(--sun) }
 .short-form { max-width: 30rem }
+
+/* These space their parts with a gap, so the look's margins would double it. */
+:is(.sunrise, .script, .day, .meter, .entry, .entry .grows, .suggestion, .airtime, .pieces > li, .on-air > header, .cue, .hint) > * { margin-block: 0 }
+form > .hint { margin-block: 0 }
 
 /* The sun comes up in the corner of a green sky. */
 .sunrise {
@@ -29,7 +34,7 @@ h2 { font-size: 1.4rem }
 }
 .sunrise h1 { color: inherit; line-height: 1.1 }
 .sunrise > p { max-width: 32rem; color: #dff3e7 }
-.banner { display: grid; gap: 0.75rem; padding: 2.25rem; border-radius: calc(var(--radius) * 1.5) }
+.banner { display: grid; margin-bottom: 2rem; gap: 0.75rem; padding: 2.25rem; border-radius: calc(var(--radius) * 1.5) }
 .banner h1 { font-size: 2.5rem }
 
 .welcome { display: grid; grid-template-columns: 1.2fr 1fr; align-items: center; min-height: 100dvh }
@@ -38,7 +43,13 @@ h2 { font-size: 1.4rem }
 .welcome .sunrise > p { font-size: 1.15rem }
 .welcome .sunrise > .station { display: flex; gap: 0.5rem; align-items: center; font-weight: 600; color: var(--sun) }
 
-.day { display: grid; gap: 0.6rem }
+.days { display: grid; gap: 1rem; grid-template-columns: repeat(auto-fill, minmax(min(100%, 19rem), 1fr)); align-items: start }
+.day { display: grid; margin: 0; padding: 0; overflow: hidden }
+.day h3 { padding: 0.7rem 1.25rem; font: 700 1.1rem var(--font-heading); color: var(--primary-text); background: var(--selected) }
+.day ul { padding: 0; list-style: none }
+.day li { --gap: 0.6rem; position: relative; margin: 0; padding: 1rem 1.25rem }
+.day li + li { border-top: 1px solid var(--border) }
+.day li:has(.cover):hover { background: var(--muted) }
 .cards { display: grid; gap: 1rem; grid-template-columns: repeat(auto-fill, minmax(min(100%, 19rem), 1fr)); margin: 0; padding: 0; list-style: none }
 .cards > li { margin: 0 }
 .time { font-size: 1.3rem; font-variant-numeric: tabular-nums }
@@ -50,7 +61,7 @@ form footer .start { margin-inline-end: auto }
 /* A link that covers its card. */
 .card:has(.cover) { position: relative }
 .card:has(.cover):hover { border-color: var(--ring) }
-.cover { font-weight: 600; color: inherit; text-decoration: none }
+.cover:not(.button) { font-weight: 600; color: inherit; text-decoration: none }
 .cover::after { content: ""; position: absolute; inset: 0 }
 
 .meter { display: grid; gap: 0.35rem; font-size: 0.875rem; font-variant-numeric: tabular-nums }
@@ -68,6 +79,7 @@ form footer .start { margin-inline-end: auto }
 .two-up { display: grid; grid-template-columns: minmax(0, 3fr) minmax(0, 2fr); gap: 1.5rem; align-items: start; max-width: none }
 .two-up > * { margin: 0 }
 .follows { position: sticky; top: 5rem }
+.follows > button { width: 100%; min-height: 2.75rem; font-size: 1rem }
 .eyebrow { font: 600 0.75rem var(--font-sans); letter-spacing: 0.07em; text-transform: uppercase; color: var(--muted-foreground) }
 
 .occasions { display: grid; grid-template-columns: 1fr 1fr; gap: 1rem; padding: 0; border: 0 }
@@ -78,9 +90,11 @@ form footer .start { margin-inline-end: auto }
 .emblem svg { width: 1.4rem; height: 1.4rem }
 .emblem.birthday { color: var(--warning); background: var(--warning-soft) }
 .emblem.wedding { color: light-dark(#a31658, #ffa3c7); background: light-dark(#ffe6f0, #46202f) }
+.celebration, .entry > .row { column-gap: 0.9rem }
 .celebration > hgroup { flex: 1 1 14rem }
 .greeting-card { display: flex; gap: 1rem }
-.greeting-card .cover { font: 600 1.2rem var(--font-heading) }
+.greeting-card a.cover { font: 600 1.2rem var(--font-heading) }
+.greeting-card p { margin-block: 0.15rem }
 .greeting-card .row { --gap: 0.4rem; margin-top: 0.6rem }
 
 /* Whatever will be read out is set in the serif face, and approved wording is on cream paper. */
@@ -89,6 +103,7 @@ form footer .start { margin-inline-end: auto }
 .script .opening { font-size: 1.2em; font-weight: 700; line-height: 1.3 }
 .script .say { justify-self: start; padding: 0.1em 0.6em; border-radius: 1em; font: italic 0.75em var(--font-sans); color: var(--muted-foreground); background: var(--secondary) }
 .script .line b { color: var(--primary-text) }
+.paper .meter { padding-top: 0.9rem; border-top: 1px solid var(--border) }
 .timing { font-size: 0.875rem; font-variant-numeric: tabular-nums; color: var(--muted-foreground) }
 h1, .cover, .alert { overflow-wrap: anywhere }
 
@@ -96,6 +111,7 @@ h1, .cover, .alert { overflow-wrap: anywhere }
 .buttons:empty { display: none }
 .code-form { display: grid; grid-template-columns: minmax(0, 1fr) auto; gap: 0.5rem; align-items: end; max-width: 24rem; margin-top: 0.5rem; padding: 0.75rem; border-radius: var(--radius); color: var(--foreground); background: var(--card) }
 .code-form input, .code { font-family: ui-monospace, "Liberation Mono", monospace; letter-spacing: 0.08em }
+.code-form > button { align-self: end; margin: 0 }
 .code-form > :not(label, button) { grid-column: 1 / -1 }
 .ticket { border: 2px dashed var(--ring); background: var(--selected); box-shadow: none }
 .ticket .row { --gap: 0.5rem }
@@ -108,9 +124,9 @@ h1, .cover, .alert { overflow-wrap: anywhere }
 .segments .cover { margin-inline-end: 0.6rem }
 .grows { flex: 1 1 9rem; min-width: 0; overflow-wrap: anywhere }
 
-.airtime { display: grid; gap: 0.6rem }
+.airtime { display: grid; margin-bottom: 1.75rem; gap: 0.6rem }
 .airtime .row { align-items: baseline }
-.airtime .left strong { font-size: 1.6rem; font-variant-numeric: tabular-nums }
+.airtime .left strong { margin-inline-end: 0.15rem; font-size: 1.6rem; font-variant-numeric: tabular-nums }
 .blocks { display: flex; height: 2rem; overflow: hidden; border-radius: 0.5rem; background: repeating-linear-gradient(-45deg, var(--secondary) 0 6px, var(--muted) 6px 12px) }
 .blocks > span { box-shadow: inset -2px 0 var(--card); transition: width 0.3s }
 .blocks > span, .position { display: grid; place-items: center; overflow: hidden; font-size: 0.8rem; font-weight: 700; color: #3d2900; background: var(--sun) }
@@ -118,7 +134,8 @@ h1, .cover, .alert { overflow-wrap: anywhere }
 .position { width: 1.5rem; height: 1.5rem; border-radius: 0.4rem }
 
 .entry { display: grid; gap: 0.75rem }
-.entry h3 { font-size: 1.2rem }
+.entry h3 { font: 700 1.25rem var(--font-heading) }
+.entry .prose-toolbar { display: none }
 .entry .script { font-size: 1.05rem }
 .pieces { display: grid; margin: 0; padding: 0; list-style: none }
 .pieces > li { display: grid; grid-template-columns: minmax(0, 1fr) auto; gap: 0.3rem 0.75rem; margin: 0; padding: 0.7rem 0; border-top: 1px solid var(--border) }
@@ -129,7 +146,7 @@ h1, .cover, .alert { overflow-wrap: anywhere }
 .entry > .buttons { justify-content: end }
 .cost.danger { color: var(--destructive) }
 
-.listed-script { display: grid; flex: 1; gap: 0.5rem; min-width: 0 }
+.listed-script { display: grid; flex: 1; gap: 0.5rem; min-width: 0; padding: 0.6rem 0.4rem 0.6rem 0 }
 .listed-script .row { --gap: 0.6rem }
 .listed-script .script { font-size: 0.95rem }
 
@@ -143,7 +160,7 @@ h1, .cover, .alert { overflow-wrap: anywhere }
 .to-go strong { font-size: 1.8rem; color: var(--sun) }
 .cue { display: grid; gap: 1rem; padding: 1.5rem; border: 1px solid var(--border); border-radius: var(--radius); background: var(--card) }
 .cue > .row { color: var(--muted-foreground) }
-.cue > button { justify-self: end }
+.cue > button { justify-self: end; min-height: 2.75rem; padding-inline: 1.25rem }
 .cue .script { font-size: clamp(1.25rem, 3vw, 1.9rem) }
 .cue.next { border-color: var(--sun); box-shadow: 0 0 0 1px var(--sun) }
 .cue.done { padding-block: 0.5rem; background: none }
@@ -157,7 +174,7 @@ h1, .cover, .alert { overflow-wrap: anywhere }
 }
 
 .instructions { white-space: pre-line; overflow-wrap: anywhere }
-.hint > * + * { margin-top: 0.5rem }
+div.hint > p + p { margin-top: 0.5rem }
 .paid { display: flex; gap: 0.4rem; align-items: center; color: var(--muted-foreground) }
 .paid:has(:checked) { color: var(--success) }
 
@@ -176,6 +193,10 @@ fieldset[name=code] { display: contents }
   .welcome .sunrise { --size: 3rem; padding: 2rem 1.5rem 3.5rem }
   .welcome h1 { font-size: 2.2rem }
   .welcome .sign-in { width: calc(100% - 2rem) }
+  /* The code comes first, since passing it on is what a host does next. */
+  .greeting > .stack { display: contents }
+  .greeting .ticket { order: -1 }
+  .celebration > .badge + button { margin-inline-start: auto }
   .pieces > li > .actions { grid-area: auto / 1 / auto / -1; justify-content: end }
   .two-up { grid-template-columns: minmax(0, 1fr) }
   .two-up .pair { grid-template-columns: 1fr }

@@ -45,6 +45,10 @@ pub fn Booking.unfinished_in(self) -> Text {
 // Returns why its family can't add or edit wording, or none if they can.
 pub fn Booking.why_closed(self, now: Moment) -> Str? {
   if @why_finished() is some(reason) { return reason }
+  if @stage(now) is :missed {
+    return "Its day has passed, and it wasn't marked as read. The host or a producer can move it to another segment."
+  }
+
   if @listing is some(listing) and listing.slot.has_started(now) {
     return "The segment has started, so it's too late to change the wording."
   }

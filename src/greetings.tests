@@ -15,7 +15,7 @@ test "a listener chooses a segment, sees the script as they type, and orders it"
   play(() => {
     _ = list_segment(signed_in("admin"))
     tab = joined("ada").open_tab("/")
-    tab.click("Order for Tuesday 2 March, 6:45 am")
+    tab.click("Order for Tuesday 2 March 2027, 6:45 am")
     tab.click("Wedding")
     tab.type("Who is getting married?", "Femi and Zainab")
     tab.type("Town (optional)", "Ilorin")

@@ -48,6 +48,7 @@ test "a relative follows the host's link, joins, and adds a line" with test_tabs
     expect (host.copied() else "").ends_with("/join/{code}")
 
     tab = open_tab("/join/{code}", browser: "phone")
+    expect tab.is_visible("Add your voice.") and not tab.screen().contains("Ngozi")
     join_by_form(tab, "chidi")
     tab.type("Who is it from?", "Chidi and Nkem")
     tab.type("Your message", "We love you, Mama!")

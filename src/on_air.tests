@@ -47,7 +47,7 @@ test "marking a script as read before its day is asked about first" with test_ta
     approve_all(producer, id)
     tab = producer.open_tab("/studio/{segment}/on-air")
     tab.click("Mark Mama Ngozi as read")
-    expect tab.has_text(css("dialog"), "isn't until Tuesday 2 March")
+    expect tab.has_text(css("dialog"), "isn't until Tuesday 2 March 2027")
     tab.click("Yes, it's read")
     expect tab.texts(css(".to-go")) == ["0:00 to go · 1 of 1 read"]
   })

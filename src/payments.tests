@@ -43,8 +43,8 @@ test "the table finds an order by phone or by payment, even a canceled one" with
       "Femi and Zainab",
       "bola",
       "0701 222 3333",
-      "Tuesday 2 March, 6:45 am",
-      "Waiting for approval",
+      "Tuesday 2 March 2027, 6:45 am",
+      "Not approved yet",
       "Paid",
       "Mama Ngozi",
       "ada",

@@ -42,11 +42,13 @@ test "a producer moves a missed greeting, which is approved again in its new seg
     expect bola.send(Server.greetings.mine())[0].stage is :approved
     wait(1h)
     expect bola.send(Server.greetings.mine())[0].stage is :missed
+    expect bola.open_tab("/greetings/{id}")
+      .has_text(css(".alert"), "can move it to another segment")
 
     tab = producer.open_tab("/studio/{segment}?tray=every")
     tab.click("More for Mama Ngozi")
     tab.click("Move to another segment…")
-    expect tab.texts(css("option")) == ["Friday 5 March, 6:45 am (30 seconds left)"]
+    expect tab.texts(css("option")) == ["Friday 5 March 2027, 6:45 am (30 seconds left)"]
     tab.click("Move it")
     expect tab.is_visible("Nobody has ordered for this segment yet.")
     expect seconds_left(producer, segment) == 60 and script_of(bola, id).is_empty()

@@ -33,7 +33,7 @@ test "a listener sees the segments that haven't started, soonest first" with sce
 
     wait(31m)
     tab = ada.open_tab("/")
-    expect tab.texts(css(".day h3")) == ["Tuesday 2 March", "Wednesday 3 March"]
+    expect tab.texts(css(".day h3")) == ["Tuesday 2 March 2027", "Wednesday 3 March 2027"]
     expect tab.texts(css(".day .time")) == ["6:45 am", "8:15 am", "6:45 am"]
   })
 }
@@ -60,8 +60,11 @@ test "a producer lists a segment for three mornings, and the next form starts fr
     tab.type("Words a minute", "132")
     expect tab.has_text(css(".hint"), "room for about 209 words")
     tab.click("Add")
-    expect tab.texts(css(".segments a"))
-      == ["Tuesday 2 March, 7:00 am", "Wednesday 3 March, 7:00 am", "Thursday 4 March, 7:00 am"]
+    expect tab.texts(css(".segments a")) == [
+      "Tuesday 2 March 2027, 7:00 am",
+      "Wednesday 3 March 2027, 7:00 am",
+      "Thursday 4 March 2027, 7:00 am",
+    ]
     expect tab.texts(css(".meter p")) == List.filled(3, "95 seconds left of 1:35")
     tab.click("New segment")
     expect tab.value("Words a minute") == "132"
@@ -80,7 +83,7 @@ test "a producer changes a segment, and then deletes it" with scenarios, test_ta
     tab.type("Words a minute", "140")
     tab.click("Save")
     expect tab.texts(css("hgroup > *"))
-      == ["Friday 5 March, 6:45 am", "Sunrise Shout-outs · 140 words a minute"]
+      == ["Friday 5 March 2027, 6:45 am", "Sunrise Shout-outs · 140 words a minute"]
     tab.click("Change timing")
     tab.click("Delete segment")
     tab.click("Delete")
@@ -96,9 +99,9 @@ test "a segment stays in the studio until midnight in Nigeria" with scenarios, t
     expect producer.send(Server.studio.from_today()).size == 2
     wait(20m)
     tab = producer.open_tab("/studio")
-    expect tab.texts(css(".segments a")) == ["Tuesday 2 March, 10:30 am"]
+    expect tab.texts(css(".segments a")) == ["Tuesday 2 March 2027, 10:30 am"]
     tab.click("Earlier segments")
-    expect tab.texts(css(".segments a")) == ["Monday 1 March, 10:30 am"]
+    expect tab.texts(css(".segments a")) == ["Monday 1 March 2027, 10:30 am"]
   })
 }
 

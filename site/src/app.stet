@@ -1,5 +1,4 @@
-// The page. Each screen is a view with an address. To add one, write it in a file of its own and
-// import that file here.
+// The page. Each screen is a view with an address, in one of the files that's imported here.
 import calls { CallError }
 import site
 import ./account_screen
@@ -28,8 +27,9 @@ view ErrorPage(error: CallError) at else in Layout {
     <Welcome/>
   } else {
     <main class="flow narrow">
-      <h1>{error.message}</h1>
-      <a href="/">"Go to the front page"</a>
+      <div class="sunrise banner"><h1>"Nothing on this frequency"</h1></div>
+      <p class="alert">{error.message}</p>
+      <a class="button" href="/">"Go to the front page"</a>
     </main>
   }
 }

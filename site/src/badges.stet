@@ -3,7 +3,7 @@ import ../../src/booking { Review, Stage }
 
 pub view StageBadge(stage: Stage) {
   match stage {
-    :waiting => <span class="badge warning">"Waiting for approval"</span>
+    :waiting => <span class="badge warning">"Not approved yet"</span>
     :approved => <span class="badge success">"Ready for air"</span>
     :read(_) => <span class="badge primary">"Read on air"</span>
     :missed => <span class="badge danger">"Not read"</span>

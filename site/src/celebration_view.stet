@@ -40,7 +40,7 @@ pub view ScriptCard(celebration: Celebration) {
       </p>
     }
     if celebration.why_closed is none and celebration.listing is some(listing) {
-      <Meter listing={listing}/>
+      <Meter listing={listing} title="The whole segment"/>
     }
   </div>
 }

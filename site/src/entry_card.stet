@@ -65,7 +65,11 @@ pub view EntryCard(entry: Entry, desk: Desk) {
           disabled={offer.added_seconds > @left}
           on.click={await Server.approvals.approve(@decision.seen, offer.positions)}
         >
-          "Approve all {offer.positions.size}"
+          if offer.positions.size == 2 {
+            "Approve both"
+          } else {
+            "Approve all {offer.positions.size}"
+          }
         </button>
       </div>
     }

@@ -33,7 +33,7 @@ view GreetingScreen(id: Text) at "/greetings/{id}" in Shell {
     }
   </CelebrationHeader>
   if @celebration.why_closed is some(reason) { <p class="alert">{reason}</p> }
-  <div class="two-up">
+  <div class="two-up greeting">
     <div class="stack">
       <ScriptCard celebration={@celebration}/>
       if @details.order is some(order) {

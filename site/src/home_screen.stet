@@ -21,14 +21,16 @@ view HomeScreen() at "/" in Shell {
   if @coming.is_empty() {
     <p class="empty">"No segments are open yet. Check back soon."</p>
   }
-  for day in @days key day {
-    <div class="day">
-      <h3>{lagos.day_text(day)}</h3>
-      <ul class="cards">
-        for listing in @coming if listing.slot.day == day { <SegmentCard listing={listing}/> }
-      </ul>
-    </div>
-  }
+  <div class="days">
+    for day in @days key day {
+      <div class="card day">
+        <h3>{lagos.day_text(day)}</h3>
+        <ul>
+          for listing in @coming if listing.slot.day == day { <SegmentChoice listing={listing}/> }
+        </ul>
+      </div>
+    }
+  </div>
 }
 
 view CodeForm() {
@@ -53,8 +55,8 @@ view CodeForm() {
   </form>
 }
 
-view SegmentCard(listing: Listing) {
-  <li class="card stack">
+view SegmentChoice(listing: Listing) {
+  <li class="stack">
     <div class="row">
       <div>
         <strong class="time">{lagos.clock_text(listing.slot.time)}</strong>
@@ -62,7 +64,7 @@ view SegmentCard(listing: Listing) {
       </div>
       if listing.seconds_left > 0 {
         <a
-          class="button cover end"
+          class="button primary cover end"
           href="/order/{listing.id}"
           aria-label="Order for {listing.slot.when()}"
         >

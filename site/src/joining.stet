@@ -24,7 +24,9 @@ pub view JoinSuggestion(desk: Desk, entry: Entry, seen: Seen<Submission>) {
   if @alike is some(script) {
     <div class="suggestion">
       <Icon name={icons.merge}/>
-      <p class="grows">"Is this the same celebration as “{script.reading.introduction.text()}”"</p>
+      <p class="grows">
+        "This may be the same celebration as “{script.reading.introduction.text()}” Join them, and that's read once."
+      </p>
       <JoinButton key={script.id} script={script} seen={seen}/>
     </div>
   }

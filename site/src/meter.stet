@@ -2,11 +2,12 @@
 import ../../share/airtime
 import ../../src/access { Listing }
 
-pub view Meter(listing: Listing) {
+pub view Meter(listing: Listing, title: Str? = none) {
   live length = listing.slot.length
   live used = @length - listing.seconds_left
 
   <div class="meter" class.tight={listing.seconds_left * 5 < @length}>
+    if title is some(text) { <h3 class="eyebrow">{text}</h3> }
     <div class="track" aria-hidden="true">
       <span style.width="{share_of(@used, @length)}%"></span>
     </div>

@@ -70,7 +70,7 @@ view Preview(listing: Listing, introduction: Introduction?, line: Line?) {
     } else {
       <p class="muted">"Say who it's for, and the script will appear here."</p>
     }
-    <Meter listing={listing}/>
+    <Meter listing={listing} title="The segment so far"/>
     if @needed > listing.seconds_left {
       <p class="alert warning">
         "That's {seconds(@needed - listing.seconds_left)} too long for this segment."

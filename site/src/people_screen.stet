@@ -1,5 +1,5 @@
-// The producers' list of accounts. For anyone else the query is refused, and they get the error
-// page.
+// The producers' table of accounts. For anyone else the query is refused.
+import extra/data_table
 import ../../src/account
 import ../../src/people { Person }
 import ../../src/roles { Role }
@@ -8,12 +8,29 @@ import ./layout { Field, Shell }
 view PeopleScreen() at "/people" in Shell {
   live everyone = await Server.people.list()
   live is_admin = await Server.account.is_admin()
+  live columns = [
+    data_table.column("name", "Name", cell_class: "wrap"),
+    data_table.column("email", "Email", cell_class: "wrap"),
+    data_table.column("role", "Role", filter: true),
+    data_table.column("changes", "Change", has_data: false),
+  ]
+  live table = data_table.table(@everyone, person => person.id, @columns)
 
   <title>"People"</title>
   <h1>"People"</h1>
-  <ul class="list">
-    for person in @everyone { <PersonRow person={person} is_admin={@is_admin}/> }
-  </ul>
+  <data_table.DataTable table={@table} label="People">
+    view cell(person, field) {
+      match field {
+        "role" => {
+          "{person.role.name}"
+          if person.is_invited { ", invited" }
+          if person.is_disabled { ", disabled" }
+        }
+        "changes" => <PersonButtons person={person} is_admin={@is_admin}/>
+        else => "{@table.cell_text(person, field)}"
+      }
+    }
+  </data_table.DataTable>
   <h2>"Invite someone"</h2>
   <form
     class="card short-form"
@@ -39,18 +56,12 @@ view PeopleScreen() at "/people" in Shell {
   </form>
 }
 
-view PersonRow(person: Person, is_admin: Bool) {
-  <li tabindex="-1">
-    <div>
-      "{person.name} ({person.email})"
-      <small>
-        {person.role.name}
-        if person.is_invited { ", invited" }
-      </small>
-    </div>
+view PersonButtons(person: Person, is_admin: Bool) {
+  <div class="row buttons" tabindex="-1">
     if person.may_change {
       for role in Role.all.filter(it => is_admin and it != person.role) key role {
         <button
+          class="small"
           aria-label="Make {person.email} {role.name}"
           on.click={await Server.people.set_role(person.id, role)}
         >
@@ -59,6 +70,7 @@ view PersonRow(person: Person, is_admin: Bool) {
       }
       verb = if person.is_disabled { "Enable" } else { "Disable" }
       <button
+        class="small"
         aria-label="{verb} {person.email}"
         on.click={await Server.people.set_disabled(person.id, not person.is_disabled)}
       >
@@ -66,6 +78,7 @@ view PersonRow(person: Person, is_admin: Bool) {
       </button>
       if person.is_invited {
         <button
+          class="small"
           aria-label="Delete {person.email}"
           on.click={await Server.people.withdraw(person.id)}
         >
@@ -73,5 +86,5 @@ view PersonRow(person: Person, is_admin: Bool) {
         </button>
       }
     }
-  </li>
+  </div>
 }
