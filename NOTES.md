@@ -35,7 +35,7 @@ The brief doesn't settle these. Each says what the app does today.
 - Only approval takes up airtime. An order is refused if it wouldn't fit in the seconds that are left, but it doesn't hold them. Nobody can order the same occasion and name twice in one segment.
 - Orders, new lines and edits close when the segment starts. Removing a line, moving and canceling stay open until the script is read.
 - The host's own line can be edited but not removed. They cancel the greeting instead.
-- Wording that's sent back comes with a note, and waits again once its author saves it. If the script had that wording, it's taken out.
+- Wording that's sent back comes with a note, and waits again once its author saves it. If the script had that wording, it's taken out. If it's an edit, the producer chooses whether the earlier wording goes too.
 - A greeting that's moved to another segment has to be approved again there.
 - Only greetings for the same occasion in the same segment can be joined. They keep their own hosts, codes and payments, and share the first one's introduction. If that one leaves, its introduction stays until the next one's is approved.
 - A canceled greeting stays on its family's list and on the list of orders, with its tick for payment, and can't be brought back.

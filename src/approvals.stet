@@ -84,18 +84,20 @@ export mutation approve(
   for piece in pieces { set_note(edit db, staff, booking, piece.wording, none) }
 }
 
-// If the script has this wording, it's taken out. If this is an edit, the earlier wording stays.
+// If the script has this wording, it's taken out. If this is an edit, the earlier wording stays
+// unless the producer `drops_earlier` too. Otherwise an author could protect a line by editing it.
 export mutation send_back(
   staff: Staff,
   edit db: State,
   seen: Seen<Submission>,
   position: Int,
   note: Note,
+  drops_earlier: Bool = false,
 ) {
   booking = unchanged_booking(db, staff, seen)
   piece = seen.value.piece_at(position)
   set_note(edit db, staff, booking, piece.wording, note)
-  if piece.review is :approved { take_out(edit db, staff, booking, piece.wording) }
+  if piece.review is :approved or drops_earlier { take_out(edit db, staff, booking, piece.wording) }
 }
 
 // Returns the greeting, if it's as the producer saw it and hasn't been read or canceled.

@@ -83,6 +83,22 @@ test "an edit is shown as its changes, and its author sees what it costs" {
   })
 }
 
+test "an author can't keep a line on air by editing it" {
+  play(() => {
+    Family { producer, bola, segment, id, .. } = family()
+    approve_all(producer, id)
+    reword(bola, id, line_of("bola", 9))
+    desk = producer.open_tab("/studio/{segment}?tray=every")
+    for is_dropped in [false, true] {
+      desk.click("Send back bola's line for Mama Ngozi")
+      if is_dropped { desk.click("Take that out too") }
+      desk.type("What should they change?", "We can't read this.")
+      desk.click("Send back with this note")
+      expect script_of(bola, id) == whole_script[..if is_dropped { 2 } else { 3 }]
+    }
+  })
+}
+
 test "an edit that overtakes a slow approval isn't approved by it" {
   play(() => {
     Family { producer, bola, segment, id, .. } = family()

@@ -104,7 +104,7 @@ view PieceRow(item: Item, entry: Entry, seen: Seen<Submission>, left: Int) {
             "Approve"
           </button>
         }
-        if @review is not :sent_back(_) {
+        if @review is not :sent_back(_) or item.in_script is not none {
           <button
             class="small ghost"
             aria-label="Send back {@name}"

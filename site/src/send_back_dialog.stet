@@ -21,6 +21,9 @@ pub view SendBackDialog(item: Item, seen: Seen<Submission>, on.close) {
             :line(_, _) => "This takes the line out of the script."
           }
         </p>
+      } else if item.in_script is some(earlier) {
+        <p class="muted hint">"The script has their earlier wording: “{earlier}”"</p>
+        <label><input type="checkbox" name="drops_earlier"/> "Take that out too"</label>
       }
       <div>
         <label>
