@@ -1,14 +1,17 @@
+import calls { Edit, Seen }
 import server/access_test { Customer }
 import server/scenarios { anonymous }
 import server/two_worlds
-import ../share/wording { for_the_couple, line_of }
+import ../share/wording { Introduction, for_mama, for_the_couple, line_of }
 import ./account { joined, signed_in }
-import ./lines { code_of }
+import ./approvals { approve_all }
+import ./lines { Family, code_of, family }
 import ./main { play }
-import ./orders { place_order }
+import ./orders { Particulars, place_order, request_from }
 import ./people { invited }
 import ./schedule { list_segment }
 import ./rebooking
+import ./greetings
 
 // This fails if a user can see or change what's another's, or use what's only for staff. It finds
 // each export by itself. What the app is meant to share is listed here.
@@ -30,7 +33,7 @@ test "each route keeps users apart" with scenarios {
 
 // The test above lets a `:shared` route send anything. This one plays a scene twice, changing only
 // a secret, and fails if any route then sends an outsider something different.
-test "only staff can tell what a member's email address is" with scenarios {
+test "only producers can tell what a listener's email address is" with scenarios {
   set_time_limit(5m)
   two_worlds.run(play, worlds => {
     (admin, (bo, _)) = (signed_in("admin"), invited("bo"))
@@ -40,6 +43,52 @@ test "only staff can tell what a member's email address is" with scenarios {
       () => admin.post_call(Server.people.invite("Ann", "ann@example.com", :listener)),
       () => admin.post_call(Server.people.invite("Ann", "amy@example.com", :listener)),
     )
+  })
+}
+
+test "a relative can't tell the host's phone number" with scenarios {
+  set_time_limit(5m)
+  two_worlds.run(play, worlds => {
+    Family { ada, bola, id, .. } = family()
+    was = Particulars { introduction: for_mama(), phone: "0803 555 0142" }
+    _ = worlds.secretly(owner: ada, outsiders: [bola], () => {
+      ada.post_call(Server.orders.change(id, Edit.of(was, Particulars {
+        ..was,
+        phone: "0701 222 3333",
+      })))
+    })
+
+    expect bola.send(Server.orders.change(id, Edit.of(was, was))) fails e and e.kind is :forbidden
+  })
+}
+
+test "the host can't tell what a relative has written until it's approved" with scenarios {
+  set_time_limit(5m)
+  two_worlds.run(play, worlds => {
+    Family { producer, ada, bola, id, .. } = family()
+    approve_all(producer, id)
+    _ = worlds.secretly(owner: bola, outsiders: [ada], () => {
+      bola.post_call(Server.lines.change(id, Edit.of(line_of("bola", 6), line_of("Bola", 9))))
+    })
+  })
+}
+
+// The seconds that are left are public, so the two greetings are the same length. Outsiders try
+// whatever the owner has been sent, so the owner is the producer, who is never sent the code.
+test "someone without the code can't tell who a greeting is for" with scenarios {
+  set_time_limit(5m)
+  two_worlds.run(play, worlds => {
+    (producer, ada, ngozi) = (signed_in("admin"), joined("ada"), joined("ngozi"))
+    segment = list_segment(producer)
+    for_papa = Introduction { celebrant: "Papa Emeka" }
+    _ = worlds.secretly_either(
+      owner: producer,
+      outsiders: [ngozi, anonymous()],
+      () => ada.post_call(Server.orders.place(segment, request_from("ada", for_mama()))),
+      () => ada.post_call(Server.orders.place(segment, request_from("ada", for_papa))),
+    )
+    approve_all(producer, ada.send(Server.greetings.mine())[0].id)
+    _ = place_order(ngozi, segment, for_mama())
   })
 }
 
@@ -67,8 +116,8 @@ fn set_up_users(name: Str) -> Customer {
   line = line_of("kin-{name}", 4)
   _ = relative.send(Server.lines.add(code_of(user, first), line))
   _ = relative.send(Server.lines.add(code_of(user, second), line))
-  relative.send(Server.lines.remove(second, calls.Seen.of(line)))
-  user.send(Server.rebooking.move(second, calls.Seen.of(segment), list_segment(clerk, day: 3)))
+  relative.send(Server.lines.remove(second, Seen.of(line)))
+  user.send(Server.rebooking.move(second, Seen.of(segment), list_segment(clerk, day: 3)))
   Customer {
     people: [user, relative],
     staff: [copy admin, copy clerk],  // They may see every user's data.

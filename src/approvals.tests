@@ -18,7 +18,12 @@ pub fn entry_for(producer: TestClient, id: Str) -> Entry {
   copy (entries.first_where(entry => entry.id == id) else panic("it isn't on the desk"))
 }
 
+// A canceled greeting isn't on any desk, so all that a stale screen could send is its id.
 pub fn seen_now(producer: TestClient, id: Str) -> Seen<Submission> {
+  if producer.send(Server.greetings.one(id)).celebration.stage is :canceled {
+    return Seen.of(Submission { greeting_id: id, segment_id: none, pieces: [] })
+  }
+
   Seen.of(entry_for(producer, id).submission)
 }
 

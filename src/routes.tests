@@ -1,0 +1,111 @@
+// What happens between people: races, lost replies and crashes.
+import calls { Edit, Seen }
+import tasks
+import test_tabs { css }
+import server/scenarios { TestClient, wait }
+import ../share/wording { Introduction, for_mama, line_of }
+import ./account { joined, signed_in }
+import ./approvals { approve_all, script_of, seconds_left, seen_now, whole_script }
+import ./lines { Family, family }
+import ./main { play }
+import ./orders { place_order }
+import ./people { invited }
+import ./schedule { list_segment, slot_on }
+
+with scenarios
+
+test "two producers approve five greetings at once, and just the two that fit get in" {
+  play(() => {
+    simulate(only: [], () => {
+      producers = [signed_in("admin"), invited("kemi", :producer).0]
+      segment = list_segment(producers[0], length: 14)
+      ids = ["ada", "bola", "chidi", "dayo", "efe"].map(name => place_order(joined(name), segment))
+      calls = ids.map(id => Server.approvals.approve(seen_now(producers[0], id), [0, 1]))
+      replies = tasks.map_index(calls.size, i => producers[i % 2].post_call(calls[i]))
+      expect replies.count(reply => reply.status() == 200) == 2
+      expect replies.count(reply => reply.contains("1 second over")) == 3
+      expect seconds_left(producers[0], segment) == 4
+    })
+  })
+}
+
+test "of an approval and a shorter segment that can't both fit, one wins" {
+  play(() => {
+    simulate(only: [], () => {
+      Family { producer, segment, id, .. } = family()
+      approval = Server.approvals.approve(seen_now(producer, id), [0, 1, 2])
+      shortening = Server.schedule.change(segment, Edit.of(slot_on(), slot_on(length: 7)))
+      replies = tasks.map_index(2, i => if i == 0 {
+        producer.post_call(approval)
+      } else {
+        producer.post_call(shortening)
+      })
+
+      is_approved = replies[0].status() == 200
+      expect is_approved != (replies[1].status() == 200)
+      expect seconds_left(producer, segment) == if is_approved { 52 } else { 7 }
+    })
+  })
+}
+
+test "an edit that races an approval never gets into the script by it" {
+  play(() => {
+    simulate(only: [], () => {
+      Family { producer, bola, id, .. } = family()
+      approval = Server.approvals.approve(seen_now(producer, id), [0, 1, 2])
+      change = Server.lines.change(id, Edit.of(line_of("bola", 6), line_of("Vote Bola", 3)))
+      replies = tasks.map_index(2, i => if i == 0 {
+        producer.post_call(approval)
+      } else {
+        bola.post_call(change)
+      })
+
+      expect replies[1].status() == 200
+      expect script_of(bola, id) == if replies[0].status() == 200 { whole_script } else { [] }
+    })
+  })
+}
+
+test "an approval is saved whole and once, even if the server crashes or its disk fails" {
+  play(() => {
+    Family { producer, bola, segment, id, .. } = family()
+    approval = Server.approvals.approve(seen_now(producer, id), [0, 1, 2])
+    same_call = producer.with_header("idempotency-key", "first-approval")
+    _ = simulate(() => same_call.post_call(approval))
+    same_call.send(approval)
+    expect script_of(bola, id) == whole_script and seconds_left(producer, segment) == 52
+  })
+}
+
+test "an order is placed once, whatever the network does" with test_tabs {
+  play(() => {
+    ada = joined("ada")
+    tab = ada.open_tab("/order/{list_segment(signed_in("admin"))}")
+    tab.type("Whose birthday is it?", "Mama Ngozi")
+    tab.type("Who is it from?", "Ada")
+    tab.type("Your message", "Long life!")
+    tab.type("Your phone number", "0803 555 0142")
+    tab.set_network(each(:lost_request(1), :lost_reply(1), :repeat(5s)))
+    tab.click("Order this greeting")
+    wait(45s)
+    expect ada.send(Server.greetings.mine()).size == 1
+    expect tab.texts(css("h1")) == ["Mama Ngozi"]
+  })
+}
+
+test "a line that's edited on two devices isn't overwritten unasked" with test_tabs {
+  play(() => {
+    Family { bola, id, .. } = family()
+    (laptop, phone) =
+      (bola.open_tab("/greetings/{id}"), bola.open_tab("/greetings/{id}", browser: "phone"))
+    for (tab, message) in [(laptop, "From the laptop"), (phone, "From the phone")] {
+      tab.click("Edit your line")
+      tab.type("Your message", message)
+    }
+
+    laptop.click("Send for approval")
+    phone.click("Send for approval")
+    expect phone.has_text(css("body"), "while you were editing")
+    expect lines.current_line(bola, id).message == "From the laptop"
+  })
+}

@@ -1,0 +1,165 @@
+// Random runs of the real server, compared after each step with a plain model of the brief. Three
+// hosts order for the same birthday in a tight segment, and Bola adds lines to their greetings.
+import calls { Edit, Seen }
+import server/scenarios { TestClient }
+import ../share/wording { for_mama, line_of }
+import ./account { joined, signed_in }
+import ./approvals { approve_piece, seconds_left, seen_now, send_piece_back }
+import ./greetings
+import ./joins { Target }
+import ./lines { code_of, current_line, reword }
+import ./main { play }
+import ./on_air
+import ./orders { place_order }
+import ./rebooking
+import ./schedule { list_segment, slot_on }
+
+type Which = Int where 0 <= it <= 2
+type Words = Int where 3 <= it <= 14
+type Seconds = Int where 5 <= it <= 30
+type WordsAMinute = Int where 60 <= it <= 200
+
+type Step =
+  | write(Which, Words)
+  | remove_line(Which)
+  | approve_introduction(Which)
+  | approve_line(Which)
+  | take_out_line(Which)
+  | join(Which, Which)
+  | cancel(Which)
+  | mark_read(Which)
+  | retime(Seconds, WordsAMinute)
+
+// `written` and `approved` are the words in Bola's line. Greetings with the same `script` share
+// one.
+data Plain {
+  script: Int? = none,
+  written: Int? = none,
+  approved: Int? = none,
+  is_canceled: Bool = false,
+}
+
+data Model { greetings: List<Plain>, read: List<Int> = [], length: Int = 16, speed: Int = 120 }
+
+// The introduction has 5 words.
+fn Model.words(self, script: Int) -> Int {
+  5 + @greetings.filter(it => it.script == script).sum(it => it.approved else 0)
+}
+
+fn Model.seconds_left(self) -> Int {
+  var left = @length
+  for script in Set.of(@greetings.filter_map(it => it.script)) {
+    var seconds = 0
+    while seconds * @speed < @words(script) * 60 { seconds += 1 }
+    left -= seconds
+  }
+
+  left
+}
+
+fn Model.is_open(self, which: Which) -> Bool {
+  not @greetings[which].is_canceled and not @read.any(script => @greetings[which].script == script)
+}
+
+// Returns none if the step should be refused. `fresh` is a number that no script has had.
+fn Model.after(self, step: Step, fresh: Int) -> Model? {
+  var next = copy self
+  match step {
+    :write(g, words) if @is_open(g) => next.greetings[g].written = words
+    :remove_line(g) if @is_open(g) and @greetings[g].written is not none => {
+      next.greetings[g] = Plain { script: @greetings[g].script }
+    }
+    :approve_introduction(g) if @is_open(g) =>
+      next.greetings[g].script = @greetings[g].script else fresh
+    :approve_line(g) if @is_open(g) and @greetings[g].script is not none =>
+      next.greetings[g].approved = try @greetings[g].written
+    :take_out_line(g) if @is_open(g) and @greetings[g].written is not none =>
+      next.greetings[g].approved = none
+    :join(g, into)
+        if @is_open(g) and @is_open(into) and @greetings[g].script != @greetings[into].script => {
+      target = try @greetings[into].script
+      for i, other in @greetings {
+        if i == g or (other.script is not none and other.script == @greetings[g].script) {
+          next.greetings[i].script = target
+        }
+      }
+    }
+    :cancel(g) if @is_open(g) => next.greetings[g] = Plain { is_canceled: true }
+    :mark_read(g) => next.read.push(try @greetings[g].script)
+    :retime(length, speed) => next = Model { ..self, length, speed }
+    else => return none
+  }
+
+  if next.seconds_left() >= 0 { next } else { none }
+}
+
+data Station {
+  producer: TestClient,
+  bola: TestClient,
+  segment: Text,
+  ids: List<Text>,
+  codes: List<Text>,
+}
+
+fn Station.run(self, step: Step, model: Model) {
+  match step {
+    :write(g, words) if model.greetings[g].written is none =>
+      _ = @bola.send(Server.lines.add(@codes[g], line_of("bola", words)))
+    :write(g, words) => reword(@bola, @ids[g], line_of("bola", words))
+    :remove_line(g) => @bola.send(
+      Server.lines.remove(@ids[g], Seen.of(line_of("bola", model.greetings[g].written else 3)))
+    )
+    // Approving it again would change nothing, and isn't offered.
+    :approve_introduction(g) if model.is_open(g) and model.greetings[g].script is not none => {}
+    :approve_introduction(g) => approve_piece(@producer, @ids[g], 0)
+    :approve_line(g) => approve_piece(@producer, @ids[g], 2)
+    :take_out_line(g) =>
+      @producer.send(Server.approvals.send_back(seen_now(@producer, @ids[g]), 2, "No.", true))
+    :join(g, into) => {
+      target = Seen.of(Target { id: @ids[into], introduction: for_mama() })
+      @producer.send(Server.joins.join(seen_now(@producer, @ids[g]), target))
+    }
+    :cancel(g) => @producer.send(Server.rebooking.cancel(@ids[g], Seen.of(@segment)))
+    :mark_read(g) => {
+      reading = @reading(g) else fail calls.invalid("There's no script to mark.")
+      @producer.send(Server.on_air.mark_read(@segment, @ids[g], Seen.of(reading)))
+    }
+    :retime(length, speed) => {
+      was = slot_on(length: model.length, speed: model.speed)
+      _ = @producer.send(
+        Server.schedule.change(@segment, Edit.of(was, slot_on(length: length, speed: speed)))
+      )
+    }
+  }
+}
+
+fn Station.reading(self, which: Int) -> greetings.Reading? {
+  @producer.send(Server.greetings.one(@ids[which])).celebration.reading
+}
+
+fn open_station() -> Station {
+  producer = signed_in("admin")
+  segment = list_segment(producer, length: 16)
+  hosts = ["ada", "chidi", "dayo"].map(name => joined(name))
+  ids = hosts.map(host => place_order(host, segment))
+  codes = List.filled_by(3, i => code_of(hosts[i], ids[i]))
+  Station { producer, bola: joined("bola"), segment, ids, codes }
+}
+
+test "the server agrees with a plain model" (steps: [Step; 24]) with scenarios {
+  set_time_limit(5m)
+  play(() => {
+    station = open_station()
+    var model = Model { greetings: List.filled(3, Plain {}) }
+    for number, step in steps {
+      expected = model.after(step, number)
+      is_refused = station.run(step, model) fails e and e.kind is :invalid | :not_found
+      expect is_refused == (expected is none)
+      model = expected else model
+      expect seconds_left(station.producer, station.segment) == model.seconds_left()
+      for which, plain in model.greetings {
+        expect station.reading(which)?.words == plain.script.map(script => model.words(script))
+      }
+    }
+  })
+}
