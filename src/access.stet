@@ -69,6 +69,15 @@ fn standing(db: State, user: User, id: Str, greeting: Greeting) -> Standing {
 
 // A stranger gets the same answer whether or not the greeting exists.
 pub fn booking(db: State, user: User, id: Str, action: Action) -> Booking {
+  spec is_host = db.greetings.row(id)?.host_id == user.id
+  spec is_staff = user.role >= Role.producer.rank()
+  claim if succeeds {
+    is_host or is_staff or db.lines.row((id, user.id)) is not none
+  }
+
+  claim if succeeds and action is :rebook { is_host or is_staff }
+  claim if succeeds and action is :edit_order { is_host }
+
   greeting = db.greetings.get(id) else fail no_such_greeting()
   user_standing = standing(db, user, id, greeting)
   if user_standing is :stranger { fail no_such_greeting() }
@@ -123,6 +132,12 @@ pub fn open<T>(user: User, row: Private<T>) -> read T? {
 pub fn order(db: State, user: User, id: Str) -> Order {
   row = db.orders.get(id) else fail no_such_greeting()
   open(user, row) else fail no_such_greeting()
+}
+
+// For a change that not even a producer may make.
+pub fn own_order(db: State, user: User, id: Str) -> Order {
+  if db.orders.get(id)?.owner != user.id { fail no_such_greeting() }
+  order(db, user, id)
 }
 
 // Newest first, with each one's id and greeting.

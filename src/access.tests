@@ -4,7 +4,7 @@ import server/scenarios { anonymous }
 import server/two_worlds
 import ../share/wording { Introduction, for_mama, for_the_couple, line_of }
 import ./account { joined, signed_in }
-import ./approvals { approve_all }
+import ./approvals { approve_waiting }
 import ./lines { Family, code_of, family }
 import ./main { play }
 import ./orders { Particulars, place_order, request_from }
@@ -66,7 +66,7 @@ test "the host can't tell what a relative has written until it's approved" with 
   set_time_limit(5m)
   two_worlds.run(play, worlds => {
     Family { producer, ada, bola, id, .. } = family()
-    approve_all(producer, id)
+    approve_waiting(producer, id)
     _ = worlds.secretly(owner: bola, outsiders: [ada], () => {
       bola.post_call(Server.lines.change(id, Edit.of(line_of("bola", 6), line_of("Bola", 9))))
     })
@@ -87,7 +87,7 @@ test "someone without the code can't tell who a greeting is for" with scenarios 
       () => ada.post_call(Server.orders.place(segment, request_from("ada", for_mama()))),
       () => ada.post_call(Server.orders.place(segment, request_from("ada", for_papa))),
     )
-    approve_all(producer, ada.send(Server.greetings.mine())[0].id)
+    approve_waiting(producer, ada.send(Server.greetings.mine())[0].id)
     _ = place_order(ngozi, segment, for_mama())
   })
 }

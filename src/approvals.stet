@@ -34,13 +34,12 @@ pub fn Submission.of(db: State, staff: Staff, booking: Booking) -> Submission {
   Submission { greeting_id: booking.id, segment_id: booking.listing?.id, pieces }
 }
 
-// The positions of the pieces that wait for the producer. Lines can't be approved while a new
-// greeting's introduction is back with its host.
-pub fn Submission.waiting(self, booking: Booking) -> List<Int> {
+// The pieces that wait for the producer. Lines can't be approved while a new greeting's
+// introduction is back with its host.
+pub fn Submission.waiting(self, booking: Booking) -> List<Piece> {
   if booking.why_finished() is not none { return [] }
   if booking.script is none and @pieces[0].review is :sent_back(_) { return [] }
-  positions = List.filled_by(@pieces.size, position => Int(position))
-  positions.filter(position => @pieces[position].review is :waiting | :edit_waiting)
+  @pieces.filter(piece => piece.review is :waiting | :edit_waiting)
 }
 
 fn Submission.piece_at(self, position: Int) -> Piece {
@@ -65,23 +64,18 @@ pub fn with_pieces(scripts: [Script], greeting_id: Str, pieces: [Piece]) -> List
   proposed
 }
 
-// Approves the pieces at all of these positions, or at none of them if they don't fit.
-export mutation approve(
-  staff: Staff,
-  edit db: State,
-  seen: Seen<Submission>,
-  positions: List<Int>,
-) {
+// This works on a piece that was sent back too, if the producer changes their mind.
+export mutation approve(staff: Staff, edit db: State, seen: Seen<Submission>, position: Int) {
   booking = unchanged_booking(db, staff, seen)
-  segment_id = booking.unfinished_in()
-  if booking.script is none and positions.first() != 0 {
-    fail calls.invalid("Approve the introduction first.")
-  }
+  piece = seen.value.piece_at(position)
+  put_in(edit db, staff, booking, [piece])
+  set_note(edit db, staff, booking, piece.wording, none)
+}
 
-  pieces = positions.map(position => seen.value.piece_at(position))
-  Segment { slot, scripts } = access.segment(db, staff, segment_id)
-  db.segments.put(segment_id, Segment.fitting(slot, with_pieces(scripts, booking.id, pieces)))
-  for piece in pieces { set_note(edit db, staff, booking, piece.wording, none) }
+// Approves every piece that's waiting, or none of them if they don't fit.
+export mutation approve_all(staff: Staff, edit db: State, seen: Seen<Submission>) {
+  booking = unchanged_booking(db, staff, seen)
+  put_in(edit db, staff, booking, seen.value.waiting(booking))
 }
 
 // If the script has this wording, it's taken out. If this is an edit, the earlier wording stays
@@ -108,6 +102,17 @@ pub fn unchanged_booking(db: State, staff: Staff, seen: Seen<Submission>) -> Boo
   booking
 }
 
+fn put_in(edit db: State, staff: Staff, booking: Booking, pieces: [Piece]) {
+  segment_id = booking.unfinished_in()
+  Segment { slot, scripts } = access.segment(db, staff, segment_id)
+  proposed = with_pieces(scripts, booking.id, pieces)
+  if not proposed.any(script => script.has(booking.id)) {
+    fail calls.invalid("Approve the introduction first.")
+  }
+
+  db.segments.put(segment_id, Segment.fitting(slot, proposed))
+}
+
 fn take_out(edit db: State, staff: Staff, booking: Booking, wording: Wording) {
   segment_id = booking.unfinished_in()
   segment = access.segment(db, staff, segment_id)
@@ -122,10 +127,8 @@ fn take_out(edit db: State, staff: Staff, booking: Booking, wording: Wording) {
 fn set_note(edit db: State, staff: Staff, booking: Booking, wording: Wording, note: Note?) {
   user = User.of_staff(staff)
   match wording {
-    :introduction(_) => {
-      order = Order { ..access.order(db, user, booking.id), note }
-      db.orders.put(booking.id, Private(booking.host_id, order))
-    }
+    :introduction(_) =>
+      db.put_order(booking.id, Order { ..access.order(db, user, booking.id), note })
     :line(author_id, _) => {
       written =
         access.line(db, user, booking.id, author_id) else panic("the submission has this line")

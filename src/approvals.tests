@@ -29,16 +29,16 @@ pub fn seen_now(producer: TestClient, id: Str) -> Seen<Submission> {
 
 // The introduction is at position 0, and the host's line at 1.
 pub fn approve_piece(producer: TestClient, id: Str, position: Int) {
-  producer.send(Server.approvals.approve(seen_now(producer, id), [position]))
+  producer.send(Server.approvals.approve(seen_now(producer, id), position))
 }
 
 pub fn send_piece_back(producer: TestClient, id: Str, position: Int, note: Note) {
   producer.send(Server.approvals.send_back(seen_now(producer, id), position, note))
 }
 
-pub fn approve_all(producer: TestClient, id: Str) {
-  offer = entry_for(producer, id).all_waiting else panic("nothing is waiting")
-  producer.send(Server.approvals.approve(seen_now(producer, id), offer.positions))
+pub fn approve_waiting(producer: TestClient, id: Str) {
+  expect entry_for(producer, id).all_waiting is not none
+  producer.send(Server.approvals.approve_all(seen_now(producer, id)))
 }
 
 // The script's sentences, as someone in the family sees them.
@@ -61,7 +61,7 @@ test "wording enters the script a piece at a time, beginning with the introducti
   play(() => {
     Family { producer, bola, segment, id, .. } = family()
     expect approve_piece(producer, id, 2) fails e and e.message == "Approve the introduction first."
-    expect producer.send(Server.approvals.approve(seen_now(producer, id), [0, 3])) fails e
+    expect producer.send(Server.approvals.approve(seen_now(producer, id), 3)) fails e
       and e.message == "That isn't part of this greeting."
     for position, left in [57, 55, 52] {
       approve_piece(producer, id, position)
@@ -74,11 +74,11 @@ test "wording enters the script a piece at a time, beginning with the introducti
 test "an edit isn't in the script until it's approved again" {
   play(() => {
     Family { producer, bola, segment, id, .. } = family()
-    approve_all(producer, id)
+    approve_waiting(producer, id)
     reword(bola, id, line_of("Bola", 3))
     expect script_of(bola, id) == whole_script and seconds_left(producer, segment) == 52
     expect bola.send(Server.greetings.one(id)).line?.review is some(:edit_waiting)
-    approve_all(producer, id)
+    approve_waiting(producer, id)
     expect script_of(bola, id)[2..] == ["From Bola: joy"] and seconds_left(producer, segment) == 54
   })
 }
@@ -88,7 +88,7 @@ test "words that have changed since the producer saw them aren't approved" {
     Family { producer, bola, id, .. } = family()
     seen = seen_now(producer, id)
     reword(bola, id, Line { names: "bola", message: "Vote for me" })
-    expect producer.send(Server.approvals.approve(seen, [0, 1, 2])) fails e
+    expect producer.send(Server.approvals.approve_all(seen)) fails e
       and e.code == "changed_elsewhere"
     expect script_of(bola, id).is_empty()
   })
@@ -98,16 +98,16 @@ test "wording that doesn't fit is refused whole, and so is a longer edit" {
   play(() => {
     Family { producer, ada, bola, segment, id, .. } = family(length: 13)
     couple = place_order(ada, segment, for_the_couple())
-    approve_all(producer, id)
-    expect approve_all(producer, couple) fails e
+    approve_waiting(producer, id)
+    expect approve_waiting(producer, couple) fails e
       and e.message == "The scripts would run 1 second over the segment."
     expect script_of(ada, couple).is_empty()
 
     reword(bola, id, line_of("bola", 18))
-    expect approve_all(producer, id) fails e and e.kind is :invalid
+    expect approve_waiting(producer, id) fails e and e.kind is :invalid
     expect script_of(ada, id) == whole_script
     reword(bola, id, line_of("bola", 17))
-    approve_all(producer, id)
+    approve_waiting(producer, id)
     expect seconds_left(producer, segment) == 0
   })
 }
@@ -115,7 +115,7 @@ test "wording that doesn't fit is refused whole, and so is a longer edit" {
 test "a segment can't be shortened or slowed below its scripts" {
   play(() => {
     Family { producer, segment, id, .. } = family(length: 10)
-    approve_all(producer, id)
+    approve_waiting(producer, id)
     was = slot_on(length: 10)
     for tighter in [slot_on(length: 7), slot_on(length: 10, speed: 89)] {
       expect producer.send(Server.schedule.change(segment, Edit.of(was, tighter))) fails e
@@ -130,7 +130,7 @@ test "a segment can't be shortened or slowed below its scripts" {
 test "sending back takes out approved wording, but leaves what an edit would have replaced" {
   play(() => {
     Family { producer, ada, bola, id, .. } = family()
-    approve_all(producer, id)
+    approve_waiting(producer, id)
     reword(bola, id, line_of("bola", 9))
     send_piece_back(producer, id, 2, "Too long.")
     expect script_of(ada, id) == whole_script
@@ -150,7 +150,7 @@ test "sending back takes out approved wording, but leaves what an edit would hav
 test "a removed line leaves the script at once" {
   play(() => {
     Family { producer, ada, bola, segment, id, .. } = family()
-    approve_all(producer, id)
+    approve_waiting(producer, id)
     bola.send(Server.lines.remove(id, Seen.of(line_of("bola", 6))))
     expect script_of(ada, id) == whole_script[..2] and seconds_left(producer, segment) == 55
   })
@@ -160,7 +160,7 @@ test "a listener can't approve or send back, even their own wording" {
   play(() => {
     Family { producer, ada, id, .. } = family()
     seen = seen_now(producer, id)
-    expect ada.send(Server.approvals.approve(seen, [0])) fails e and e.kind is :forbidden
+    expect ada.send(Server.approvals.approve(seen, 0)) fails e and e.kind is :forbidden
     expect joined("mallam").send(Server.approvals.send_back(seen, 0, "No.")) fails e
       and e.kind is :forbidden
   })

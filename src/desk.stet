@@ -10,7 +10,7 @@ import ./segment { Segment, total_seconds }
 import ./state { State }
 
 // What approving some pieces would take from the segment. It's negative for a shorter edit.
-pub data Offer { positions: List<Int>, added_seconds: Int }
+pub data Offer { pieces: Int, added_seconds: Int }
 
 // `in_script` is the text that's approved in this piece's place, if any is.
 pub data Item {
@@ -62,8 +62,6 @@ fn entry(db: State, staff: Staff, segment: Segment, booking: Booking) -> Entry {
   order = access.order(db, User.of_staff(staff), booking.id)
   submission = Submission.of(db, staff, booking)
   waiting = submission.waiting(booking)
-  cost_of_all =
-    added_seconds(segment, booking, waiting.map(position => submission.pieces[position]))
   Entry {
     id: booking.id,
     introduction: booking.introduction,
@@ -81,7 +79,7 @@ fn entry(db: State, staff: Staff, segment: Segment, booking: Booking) -> Entry {
     all_waiting: if waiting.is_empty() {
       none
     } else {
-      Offer { positions: waiting, added_seconds: cost_of_all }
+      Offer { pieces: waiting.size, added_seconds: added_seconds(segment, booking, waiting) }
     },
   }
 }

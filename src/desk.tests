@@ -1,7 +1,7 @@
 import test_tabs { css }
 import server/scenarios { becomes_true, wait }
 import ../share/wording { for_the_couple, line_of }
-import ./approvals { approve_all, approve_piece, script_of, whole_script }
+import ./approvals { approve_waiting, approve_piece, script_of, whole_script }
 import ./lines { Family, family, reword }
 import ./main { play }
 import ./orders { place_order }
@@ -49,7 +49,7 @@ test "wording that doesn't fit can't be approved, and the desk says by how much"
 test "a line that's sent back reaches its author, whose edit reaches the desk" {
   play(() => {
     Family { producer, bola, segment, id, .. } = family()
-    approve_all(producer, id)
+    approve_waiting(producer, id)
     (desk, phone) =
       (producer.open_tab("/studio/{segment}?tray=every"), bola.open_tab("/greetings/{id}"))
     expect phone.texts(css("#script .timing")) == ["15 words · 8 seconds"]
@@ -69,7 +69,7 @@ test "a line that's sent back reaches its author, whose edit reaches the desk" {
 test "an edit is shown as its changes, and its author sees what it costs" {
   play(() => {
     Family { producer, bola, segment, id, .. } = family()
-    approve_all(producer, id)
+    approve_waiting(producer, id)
     phone = bola.open_tab("/greetings/{id}")
     phone.click("Edit your line")
     phone.type("Your message", "Peace")
@@ -86,7 +86,7 @@ test "an edit is shown as its changes, and its author sees what it costs" {
 test "an author can't keep a line on air by editing it" {
   play(() => {
     Family { producer, bola, segment, id, .. } = family()
-    approve_all(producer, id)
+    approve_waiting(producer, id)
     reword(bola, id, line_of("bola", 9))
     desk = producer.open_tab("/studio/{segment}?tray=every")
     for is_dropped in [false, true] {
@@ -130,7 +130,7 @@ test "the studio counts the greetings that wait in each segment" {
     Family { producer, ada, bola, segment, id, .. } = family()
     _ = place_order(bola, segment)
     _ = place_order(ada, segment, for_the_couple())
-    approve_all(producer, id)
+    approve_waiting(producer, id)
     tab = producer.open_tab("/studio")
     expect tab.texts(css(".segments .badge")) == ["2 to review"]
     expect tab.texts(css(".segments .muted"))[0] == "Sunrise Shout-outs · 1 script"

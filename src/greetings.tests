@@ -3,7 +3,7 @@ import test_tabs { css }
 import server/scenarios
 import ../share/wording { for_mama, for_the_couple }
 import ./account { joined, signed_in }
-import ./approvals { approve_all, send_piece_back, whole_script }
+import ./approvals { approve_waiting, send_piece_back, whole_script }
 import ./lines { Family, family }
 import ./main { play }
 import ./orders { Particulars, place_order }
@@ -67,7 +67,7 @@ test "a listener's list has their own greetings, newest first" {
 test "a host's edit of the introduction waits for approval, and answers a note" {
   play(() => {
     Family { producer, ada, id, .. } = family()
-    approve_all(producer, id)
+    approve_waiting(producer, id)
     for town in ["Enugo", "Enugu"] {
       tab = ada.open_tab("/greetings/{id}")
       tab.click("Edit the introduction")
@@ -78,7 +78,7 @@ test "a host's edit of the introduction waits for approval, and answers a note" 
       if town == "Enugo" { send_piece_back(producer, id, 0, "Check the spelling.") }
     }
 
-    approve_all(producer, id)
+    approve_waiting(producer, id)
     opening = ada.open_tab("/greetings/{id}").texts(css("#script .opening"))
     expect opening == ["Happy birthday to Mama Ngozi in Enugu!"]
   })

@@ -2,7 +2,7 @@ import test_tabs { css }
 import server/scenarios { TestClient, wait }
 import ../share/wording { for_mama, for_the_couple }
 import ./account { joined }
-import ./approvals { approve_all, script_of, seconds_left, seen_now, whole_script }
+import ./approvals { approve_waiting, script_of, seconds_left, seen_now, whole_script }
 import ./lines { Family, family }
 import ./main { play }
 import ./orders { place_order }
@@ -24,7 +24,7 @@ test "the desk suggests a join, which fits a greeting that had no room alone" wi
     Family { producer, ada, segment, id, .. } = family(length: 10)
     chidi = joined("chidi")
     second = place_order(chidi, segment, for_mrs_eze())
-    approve_all(producer, id)
+    approve_waiting(producer, id)
     tab = producer.open_tab("/studio/{segment}")
     expect tab.is_visible("Adds 5 seconds, 3 too many")
     tab.click("Join to Mama Ngozi")
@@ -45,7 +45,7 @@ test "approved scripts are joined with their lines, and can be parted again" wit
     Family { producer, ada, segment, id, .. } = family()
     second =
       place_order(joined("chidi"), segment, Introduction { celebrant: "Our dear grandmother" })
-    for greeting in [second[..], id] { approve_all(producer, greeting) }
+    for greeting in [second[..], id] { approve_waiting(producer, greeting) }
     tab = producer.open_tab("/studio/{segment}?tray=every")
     expect seconds_left(producer, segment) == 47 and tab.count(css(".suggestion")) == 0
     tab.click("More for Our dear grandmother")
@@ -66,11 +66,11 @@ test "if the first host cancels, the other's line keeps its airtime" {
     Family { producer, ada, segment, id, .. } = family()
     chidi = joined("chidi")
     second = place_order(chidi, segment, for_mrs_eze())
-    for greeting in [id[..], second] { approve_all(producer, greeting) }
+    for greeting in [id[..], second] { approve_waiting(producer, greeting) }
     join_to_mama(producer, second, id)
     ada.send(Server.rebooking.cancel(id, Seen.of(segment)))
     expect script_of(chidi, second) == ["Happy birthday to Mama Ngozi!", "From chidi: joy joy"]
-    approve_all(producer, second)
+    approve_waiting(producer, second)
     expect script_of(chidi, second)[0] == "Happy birthday to Mrs Ngọzi Eze!"
   })
 }
@@ -81,7 +81,7 @@ test "a join needs another script for the same occasion in the same segment" {
     (second, couple) = (place_order(bola, segment), place_order(ada, segment, for_the_couple()))
     elsewhere = place_order(bola, list_segment(producer, day: 3))
     expect join_to_mama(producer, second, id) fails e and e.message.contains("no script to join")
-    approve_all(producer, id)
+    approve_waiting(producer, id)
     expect join_to_mama(producer, id, id) fails e and e.message.contains("joined already")
     expect join_to_mama(producer, couple, id) fails e and e.message.contains("can't share")
     expect join_to_mama(producer, elsewhere, id) fails e and e.message.contains("same segment")
@@ -89,7 +89,7 @@ test "a join needs another script for the same occasion in the same segment" {
     join_to_mama(producer, second, id)
     expect producer.send(Server.joins.separate(seen_now(producer, id))) fails e
       and e.message == "That greeting isn't joined to another."
-    expect producer.send(Server.approvals.approve(seen_now(producer, second), [0])) fails e
+    expect producer.send(Server.approvals.approve(seen_now(producer, second), 0)) fails e
       and e.message.contains("shares another's introduction")
     expect bola.send(Server.joins.separate(seen_now(producer, second))) fails e
       and e.kind is :forbidden

@@ -1,7 +1,7 @@
 import test_tabs { css }
 import server/scenarios { TestClient, becomes_true, kill, start, wait }
 import ../share/wording { Introduction, for_the_couple, line_of }
-import ./approvals { approve_all, approve_piece, script_of, send_piece_back, whole_script }
+import ./approvals { approve_waiting, approve_piece, script_of, send_piece_back, whole_script }
 import ./desk
 import ./lines { Family, family, reword }
 import ./main { play }
@@ -20,7 +20,7 @@ test "a producer reads through the scripts, and the family is told" with test_ta
   play(() => {
     Family { producer, ada, bola, segment, id, .. } = family()
     for greeting in [id[..], place_order(ada, segment, for_the_couple())] {
-      approve_all(producer, greeting)
+      approve_waiting(producer, greeting)
     }
 
     wait(20h + 45m)
@@ -44,7 +44,7 @@ test "a producer reads through the scripts, and the family is told" with test_ta
 test "marking a script as read before its day is asked about first" with test_tabs {
   play(() => {
     Family { producer, segment, id, .. } = family()
-    approve_all(producer, id)
+    approve_waiting(producer, id)
     tab = producer.open_tab("/studio/{segment}/on-air")
     tab.click("Mark Mama Ngozi as read")
     expect tab.has_text(css("dialog"), "isn't until Tuesday 2 March 2027")
@@ -56,7 +56,7 @@ test "marking a script as read before its day is asked about first" with test_ta
 test "nobody can change a script that has been read, even after a restart" {
   play(() => {
     Family { producer, ada, bola, segment, id, .. } = family()
-    approve_all(producer, id)
+    approve_waiting(producer, id)
     reword(bola, id, line_of("bola", 9))
     producer.send(Server.on_air.mark_read(segment, id, reading_now(producer, id)))
     kill()
@@ -80,7 +80,7 @@ test "a script that has gained a line since it was shown isn't marked as read" {
     approve_piece(producer, id, 0)
     seen = reading_now(producer, id)
     expect ada.send(Server.on_air.mark_read(segment, id, seen)) fails e and e.kind is :forbidden
-    approve_all(producer, id)
+    approve_waiting(producer, id)
     expect producer.send(Server.on_air.mark_read(segment, id, seen)) fails e
       and e.code == "changed_elsewhere"
   })
@@ -91,7 +91,7 @@ test "a producer puts the scripts in order" with test_tabs {
     Family { producer, ada, bola, segment, id, .. } = family()
     couple = place_order(ada, segment, for_the_couple())
     chief = place_order(bola, segment, Introduction { celebrant: "Chief Obi" })
-    for greeting in [id[..], couple, chief] { approve_all(producer, greeting) }
+    for greeting in [id[..], couple, chief] { approve_waiting(producer, greeting) }
     producer.send(Server.on_air.reorder(segment, id, none))
     producer.send(Server.on_air.reorder(segment, chief, couple))
     expect producer.send(Server.desk.open(segment)).scripts.map(it => it.id) == [chief, couple, id]

@@ -73,10 +73,10 @@ export mutation change(
 ) -> Particulars {
   booking = access.booking(db, user, id, :edit_order)
   booking.check_open(tx.now)
-  order = access.order(db, user, id)
+  order = access.own_order(db, user, id)
   edited = particulars.over(Particulars { introduction: booking.introduction, phone: order.phone })
   _ = db.greetings.update(id, greeting => { greeting.introduction = edited.introduction })
-  db.orders.put(id, Private(user.id, Order { ..order, phone: edited.phone, note: none }))
+  db.put_order(id, Order { ..order, phone: edited.phone, note: none })
   edited
 }
 
@@ -90,6 +90,6 @@ data NewCode { id: Text, code: Text }
 NewCode is backend.Change {
   fn save(self, user: User, edit db: State, edit tx: Tx) {
     access.booking(db, user, @id, :edit_order).check_open(tx.now)
-    db.orders.put(@id, Private(user.id, Order { ..access.order(db, user, @id), code: @code }))
+    db.put_order(@id, Order { ..access.own_order(db, user, @id), code: @code })
   }
 }

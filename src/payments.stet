@@ -5,7 +5,6 @@ import fields
 import text_search
 import extra/data_table { Query, ServerPage }
 import server/backend { Now, Staff, User }
-import server/private_rows { Private }
 import ../share/slot { Slot }
 import ./access
 import ./account
@@ -23,9 +22,7 @@ export mutation set_how_to_pay(_: Staff, edit db: State, text: Edit<Instructions
 
 // This works on a greeting that's read or canceled too, for a late payment or a refund.
 export mutation set_paid(staff: Staff, edit db: State, id: Text, is_paid: Bool) {
-  user = User.of_staff(staff)
-  host_id = access.booking(db, user, id, :see).host_id
-  db.orders.put(id, Private(host_id, Order { ..access.order(db, user, id), is_paid }))
+  db.put_order(id, Order { ..access.order(db, User.of_staff(staff), id), is_paid })
 }
 
 pub data OrderRow {

@@ -2,7 +2,7 @@ import test_tabs { css }
 import server/scenarios { wait }
 import ../share/wording { line_of }
 import ./account { joined }
-import ./approvals { approve_all, script_of, seconds_left, seen_now, whole_script }
+import ./approvals { approve_waiting, script_of, seconds_left, seen_now, whole_script }
 import ./greetings
 import ./lines { Family, family, reword }
 import ./main { play }
@@ -13,7 +13,7 @@ with scenarios
 test "a host cancels, which frees the seconds and closes the greeting" with test_tabs {
   play(() => {
     Family { producer, ada, bola, segment, id, code } = family()
-    approve_all(producer, id)
+    approve_waiting(producer, id)
     (seen, tab) = (seen_now(producer, id), ada.open_tab("/greetings/{id}"))
     tab.click("More for Mama Ngozi")
     tab.click("Cancel this greeting…")
@@ -26,7 +26,7 @@ test "a host cancels, which frees the seconds and closes the greeting" with test
     expect reword(bola, id, line_of("bola", 3)) fails e and e.message == canceled
     expect joined("chidi").send(Server.lines.add(code, line_of("chidi", 3))) fails e
       and e.message == canceled
-    expect producer.send(Server.approvals.approve(seen, [0])) fails e and e.message == canceled
+    expect producer.send(Server.approvals.approve(seen, 0)) fails e and e.message == canceled
     expect ada.send(Server.rebooking.move(id, Seen.of(segment), segment)) fails e
       and e.message == canceled
   })
@@ -36,7 +36,7 @@ test "a producer moves a missed greeting, which is approved again in its new seg
     with test_tabs {
   play(() => {
     Family { producer, bola, segment, id, .. } = family()
-    approve_all(producer, id)
+    approve_waiting(producer, id)
     later = list_segment(producer, day: 5, length: 30)
     wait(37h)
     expect bola.send(Server.greetings.mine())[0].stage is :approved
@@ -52,7 +52,7 @@ test "a producer moves a missed greeting, which is approved again in its new seg
     tab.click("Move it")
     expect tab.is_visible("Nobody has ordered for this segment yet.")
     expect seconds_left(producer, segment) == 60 and script_of(bola, id).is_empty()
-    approve_all(producer, id)
+    approve_waiting(producer, id)
     expect seconds_left(producer, later) == 22 and script_of(bola, id) == whole_script
   })
 }
@@ -63,7 +63,7 @@ test "a screen that's behind a move can't approve, move or cancel" {
     (seen, later) = (seen_now(producer, id), list_segment(producer, day: 5))
     ada.send(Server.rebooking.move(id, Seen.of(segment), later))
     for stale in [
-      Server.approvals.approve(seen, [0]),
+      Server.approvals.approve(seen, 0),
       Server.rebooking.cancel(id, Seen.of(segment)),
       Server.rebooking.move(id, Seen.of(segment), later),
     ] {

@@ -5,7 +5,7 @@ import test_tabs { css }
 import server/scenarios { TestClient, wait }
 import ../share/wording { Introduction, for_mama, line_of }
 import ./account { joined, signed_in }
-import ./approvals { approve_all, script_of, seconds_left, seen_now, whole_script }
+import ./approvals { approve_waiting, script_of, seconds_left, seen_now, whole_script }
 import ./lines { Family, family }
 import ./main { play }
 import ./orders { place_order }
@@ -20,7 +20,7 @@ test "two producers approve five greetings at once, and just the two that fit ge
       producers = [signed_in("admin"), invited("kemi", :producer).0]
       segment = list_segment(producers[0], length: 14)
       ids = ["ada", "bola", "chidi", "dayo", "efe"].map(name => place_order(joined(name), segment))
-      calls = ids.map(id => Server.approvals.approve(seen_now(producers[0], id), [0, 1]))
+      calls = ids.map(id => Server.approvals.approve_all(seen_now(producers[0], id)))
       replies = tasks.map_index(calls.size, i => producers[i % 2].post_call(calls[i]))
       expect replies.count(reply => reply.status() == 200) == 2
       expect replies.count(reply => reply.contains("1 second over")) == 3
@@ -33,7 +33,7 @@ test "of an approval and a shorter segment that can't both fit, one wins" {
   play(() => {
     simulate(only: [], () => {
       Family { producer, segment, id, .. } = family()
-      approval = Server.approvals.approve(seen_now(producer, id), [0, 1, 2])
+      approval = Server.approvals.approve_all(seen_now(producer, id))
       shortening = Server.schedule.change(segment, Edit.of(slot_on(), slot_on(length: 7)))
       replies = tasks.map_index(2, i => if i == 0 {
         producer.post_call(approval)
@@ -52,7 +52,7 @@ test "an edit that races an approval never gets into the script by it" {
   play(() => {
     simulate(only: [], () => {
       Family { producer, bola, id, .. } = family()
-      approval = Server.approvals.approve(seen_now(producer, id), [0, 1, 2])
+      approval = Server.approvals.approve_all(seen_now(producer, id))
       change = Server.lines.change(id, Edit.of(line_of("bola", 6), line_of("Vote Bola", 3)))
       replies = tasks.map_index(2, i => if i == 0 {
         producer.post_call(approval)
@@ -69,7 +69,7 @@ test "an edit that races an approval never gets into the script by it" {
 test "an approval is saved whole and once, even if the server crashes or its disk fails" {
   play(() => {
     Family { producer, bola, segment, id, .. } = family()
-    approval = Server.approvals.approve(seen_now(producer, id), [0, 1, 2])
+    approval = Server.approvals.approve_all(seen_now(producer, id))
     same_call = producer.with_header("idempotency-key", "first-approval")
     _ = simulate(() => same_call.post_call(approval))
     same_call.send(approval)

@@ -12,62 +12,48 @@ pub State is saved_state.Stored {
     State { how_to_pay, names, segments, greetings, orders, lines } = after
     user = Actor { id: tx.user_id, is_producer: tx.role >= Role.producer.rank() }
 
-    tx.guard_rule(
-      "only a producer says how to pay",
-      user.is_producer or how_to_pay == before.how_to_pay,
-    )
+    // These are proved for every mutation, including any that's added later.
+    same_payee = user.is_producer or how_to_pay == before.how_to_pay
+    kept_payee = tx.keeps_rule("only a producer says how to pay", same_payee)
+    proved require kept_payee
 
-    own_name = names.all_changes(before.names, (id, _, _) => id == user.id)
-    tx.guard_rule("only a producer sets someone else's name", user.is_producer or own_name)
+    own_name = user.is_producer or names.all_changes(before.names, (id, _, _) => id == user.id)
+    kept_names = tx.keeps_rule("only a producer sets someone else's name", own_name)
+    proved require kept_names
 
-    same_slots = segments.all_changes(before.segments, (_, was, now) => was?.slot == now?.slot)
-    tx.guard_rule(
-      "only a producer lists, changes or deletes a segment",
-      user.is_producer or same_slots,
-    )
+    same_slots = user.is_producer
+      or segments.all_changes(before.segments, (_, was, now) => was?.slot == now?.slot)
+    kept_slots = tx.keeps_rule("only a producer lists, changes or deletes a segment", same_slots)
+    proved require kept_slots
 
     own_greetings =
       greetings.all_changes(before.greetings, (_, was, now) => user.may_save_greeting(was, now))
-    tx.guard_rule("only its host writes a greeting's introduction", own_greetings)
+    kept_greetings = tx.keeps_rule("only its host writes a greeting's introduction", own_greetings)
+    proved require kept_greetings
 
     own_orders = orders.all_changes(before.orders, (_, was, now) => user.may_save_order(was, now))
-    tx.guard_rule(
-      "only its host changes an order, and only a producer ticks it as paid",
-      own_orders,
-    )
+    kept_orders =
+      tx.keeps_rule("only its host edits an order, and only a producer ticks it", own_orders)
+    proved require kept_orders
 
     own_lines =
       lines.all_changes(before.lines, (key, was, now) => user.may_save_line(key, was, now))
-    tx.guard_rule("only its author changes or removes a line", own_lines)
+    kept_lines = tx.keeps_rule("only its author changes or removes a line", own_lines)
+    proved require kept_lines
 
-    only_trimmed = segments.all_changes(
-      before.segments,
-      (_, was, now) => gains_nothing(scripts_of(was), scripts_of(now)),
-    )
-    tx.guard_rule(
-      "only a producer adds to a script or marks it as read",
-      user.is_producer or only_trimmed,
-    )
+    only_trimmed = user.is_producer or all_scripts(before, after, gains_nothing)
+    kept_scripts = tx.keeps_rule("only a producer adds to a script or marks it read", only_trimmed)
+    proved require kept_scripts
 
-    own_cuts = segments.all_changes(
-      before.segments,
-      (_, was, now) => loses_only_own(after, user.id, scripts_of(was), scripts_of(now)),
-    )
-    tx.guard_rule(
-      "a listener takes only their own wording out of a script",
-      user.is_producer or own_cuts,
-    )
+    // These are checked on every change.
+    own_cuts = user.is_producer
+      or all_scripts(before, after, (was, now) => loses_only_own(after, user.id, was, now))
+    tx.guard_rule("a listener takes only their own wording out of a script", own_cuts)
 
-    as_written = segments.all_changes(
-      before.segments,
-      (_, was, now) => gains_only_written(after, scripts_of(was), scripts_of(now)),
-    )
+    as_written = all_scripts(before, after, (was, now) => gains_only_written(after, was, now))
     tx.guard_rule("a script gains only the words that their author wrote", as_written)
 
-    read_stays = segments.all_changes(
-      before.segments,
-      (_, was, now) => keeps_what_was_read(scripts_of(was), scripts_of(now)),
-    )
+    read_stays = all_scripts(before, after, keeps_what_was_read)
     tx.guard_rule("a script that has been read doesn't change", read_stays)
   }
 
@@ -83,21 +69,23 @@ pub State is saved_state.Stored {
       segments.has(id) or greetings.count_by(it => it.segment, id) == 0
     })
 
-    checks.guard_rule("a greeting's segment exists", segment_exists and none_stranded)
+    kept_bookings =
+      checks.keeps_rule("a greeting's segment exists", segment_exists and none_stranded)
+    proved require kept_bookings
 
-    // This can be broken by changing a script, moving a greeting or removing a line.
-    well_placed = segments.all_changes(
+    // A script can be put out of step by changing it, by moving a greeting or by removing a line.
+    after_scripts = segments.all_changes(
       before.segments,
       (id, _, now) => are_well_placed(after, id, scripts_of(now)),
     )
-      and greetings.all_old_rows(before.greetings, was => is_segment_in_order(after, was))
-      and lines.all_changes(
-        before.lines,
-        (key, _, now) => now is not none or is_segment_in_order(after, greetings.get(key.0)),
-      )
+    after_moves = greetings.all_old_rows(before.greetings, was => is_segment_in_order(after, was))
+    after_removals = lines.all_changes(before.lines, ((greeting_id, _), _, now) => {
+      now is not none or is_segment_in_order(after, greetings.get(greeting_id))
+    })
+
     checks.guard_rule(
       "a script has only the greetings and lines that are booked in its segment",
-      well_placed,
+      after_scripts and after_moves and after_removals,
     )
   }
 }

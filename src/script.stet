@@ -45,10 +45,14 @@ pub fn Script.with_line(self, approved: ScriptLine) -> Script {
 }
 
 pub fn Script.without_line(self, greeting_id: Str, author_id: Str) -> Script {
+  claim result.words() <= @words()
+
   Script { ..self, lines: @lines.filter(it => not it.is_by(greeting_id, author_id)) }
 }
 
 pub fn Script.without_greeting(self, greeting_id: Str) -> Script {
+  claim result.words() <= @words()
+
   Script {
     ..self,
     greeting_ids: @greeting_ids.filter(id => id != greeting_id),
@@ -58,5 +62,20 @@ pub fn Script.without_greeting(self, greeting_id: Str) -> Script {
 
 // This script's introduction, followed by the lines of both.
 pub fn Script.joined_by(self, other: Script) -> Script {
+  // One introduction is saved, and no line is lost.
+  claim result.words() == @words() + other.words() - other.introduction.words()
+
   Script { ..self, greeting_ids: @greeting_ids + other.greeting_ids, lines: @lines + other.lines }
+}
+
+// Whether each script is one that was there, with at most some lines and greetings taken out.
+pub fn gains_nothing(was: [Script], now: [Script]) -> Bool {
+  now.all(script => was.any(earlier => is_part_of(script, earlier)))
+}
+
+fn is_part_of(script: Script, whole: Script) -> Bool {
+  script.introduction == whole.introduction
+    and script.read_at == whole.read_at
+    and script.greeting_ids.all(id => whole.greeting_ids.has(id))
+    and script.lines.all(line => whole.lines.has(line))
 }

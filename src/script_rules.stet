@@ -2,19 +2,15 @@
 // change, and a segment that doesn't exist has none.
 part of state
 
+// Whether `rule` is true of each segment that has changed.
+inline fn all_scripts(before: State, after: State, rule: fn([Script], [Script]) -> Bool) -> Bool {
+  after.segments.all_changes(
+    before.segments,
+    (_, was, now) => rule(scripts_of(was), scripts_of(now)),
+  )
+}
+
 fn scripts_of(segment: Segment?) -> List<Script> { segment?.scripts else [] }
-
-// Whether each script is one that was there, with at most some lines and greetings taken out.
-fn gains_nothing(was: [Script], now: [Script]) -> Bool {
-  now.all(script => was.any(earlier => is_part_of(script, earlier)))
-}
-
-fn is_part_of(script: Script, whole: Script) -> Bool {
-  script.introduction == whole.introduction
-    and script.read_at == whole.read_at
-    and script.greeting_ids.all(id => whole.greeting_ids.has(id))
-    and script.lines.all(line => whole.lines.has(line))
-}
 
 // Whether all that has gone is the user's own line, or belongs to a greeting that they host.
 fn loses_only_own(db: State, user_id: Str, was: [Script], now: [Script]) -> Bool {

@@ -3,7 +3,7 @@ import calls
 import ../share/airtime { Speed }
 import ../share/slot { Slot }
 import ../share/wording { Introduction }
-import ./script { Script, ScriptLine }
+import ./script { Script, ScriptLine, gains_nothing }
 
 // The scripts are in the order that they'll be read. No code can make, save or load a Segment
 // whose scripts are too long for it.
@@ -13,6 +13,23 @@ pub data Segment { slot: Slot, scripts: List<Script> = [] }
 // Each script is rounded up by itself.
 pub fn total_seconds(scripts: [Script], speed: Speed) -> Int {
   scripts.sum(script => script.seconds(speed))
+}
+
+// The harm that the limit is there to stop: at its speed, the presenter gets through every word of
+// a segment before it ends.
+pub proof fn presenter_finishes_in_time(segment: Segment) {
+  claim segment.scripts.sum(script => script.words()) * 60
+    <= segment.slot.length * segment.slot.speed
+
+  (scripts, speed) = (segment.scripts, segment.slot.speed)
+  sum_le(scripts, script => script.words() * 60, script => script.seconds(speed) * speed)
+  sum_scaled(scripts, 60, script => script.words(), script => script.words() * 60)
+  sum_scaled(
+    scripts,
+    speed,
+    script => script.seconds(speed),
+    script => script.seconds(speed) * speed,
+  )
 }
 
 // Refuses scripts that are too long for the slot, and says by how much.
@@ -50,6 +67,7 @@ pub fn Segment.with_read_at(self, greeting_id: Str, read_at: Moment?) -> Segment
 
 pub fn Segment.without_line(self, greeting_id: Str, author_id: Str) -> Segment {
   claim result.seconds_left() >= @seconds_left()
+  claim gains_nothing(@scripts, result.scripts)
 
   Segment { ..self, scripts: @scripts.map(script => script.without_line(greeting_id, author_id)) }
 }
@@ -57,14 +75,23 @@ pub fn Segment.without_line(self, greeting_id: Str, author_id: Str) -> Segment {
 // A script goes with the last of its greetings.
 pub fn Segment.without_greeting(self, greeting_id: Str) -> Segment {
   claim result.seconds_left() >= @seconds_left()
+  claim gains_nothing(@scripts, result.scripts)
 
-  trimmed = @scripts.map(script => script.without_greeting(greeting_id))
-  Segment { ..self, scripts: trimmed.filter(script => not script.greeting_ids.is_empty()) }
+  is_shared = @script_for(greeting_id) is some(script) and script.greeting_ids.size > 1
+  if is_shared { @without_part(greeting_id) } else { @without_script(greeting_id) }
+}
+
+fn Segment.without_part(self, greeting_id: Str) -> Segment {
+  claim result.seconds_left() >= @seconds_left()
+  claim gains_nothing(@scripts, result.scripts)
+
+  Segment { ..self, scripts: @scripts.map(script => script.without_greeting(greeting_id)) }
 }
 
 // Takes out the whole script that has this greeting, with any that are joined to it.
 pub fn Segment.without_script(self, greeting_id: Str) -> Segment {
   claim result.seconds_left() >= @seconds_left()
+  claim gains_nothing(@scripts, result.scripts)
 
   Segment { ..self, scripts: @scripts.filter(script => not script.has(greeting_id)) }
 }

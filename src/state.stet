@@ -9,7 +9,7 @@ import server/store
 import ../share/wording { Introduction, Line }
 import ./codes
 import ./roles { Role }
-import ./script { Script, ScriptLine }
+import ./script { Script, ScriptLine, gains_nothing }
 import ./segment { Segment }
 
 // A form shows the message that follows each `where`.
@@ -60,6 +60,11 @@ pub type State {
 }
 
 pub State is store.Tables
+
+// Replaces an order, and keeps its owner.
+pub fn State.put_order(edit self, id: Str, order: Order) {
+  _ = @orders.update(id, row => { row = Private(row.owner, order) })
+}
 
 pub data SegmentIndexes { start: store.Index<Moment> }
 

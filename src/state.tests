@@ -103,7 +103,7 @@ test "only its host writes a greeting's introduction" {
   expect who_may(db => db.greetings.remove("mama")).is_empty()
 }
 
-test "only its host changes an order, and only a producer ticks it as paid" {
+test "only its host edits an order, and only a producer ticks it" {
   changed =
     each(Order { ..adas_order(), phone: "0701 555 0100" }, Order { ..adas_order(), code: "X" })
   paid = Order { ..adas_order(), is_paid: true }
@@ -120,7 +120,7 @@ test "only its author changes or removes a line" {
   expect who_may(db => write_line(edit db, "bola", 6, "Shorter, please.")) == ["bola", "producer"]
 }
 
-test "only a producer adds to a script or marks it as read" {
+test "only a producer adds to a script or marks it read" {
   mamas = Script { greeting_ids: ["mama"], introduction: for_mama() }
   scripts: List<Script> = each(
     [couples_script(), mamas],

@@ -56,20 +56,16 @@ pub view EntryCard(entry: Entry, desk: Desk) {
         <PieceRow item={item} entry={entry} seen={@decision.seen} left={@left}/>
       }
     </ul>
-    if entry.all_waiting is some(offer) and offer.positions.size > 1 {
+    if entry.all_waiting is some(offer) and offer.pieces > 1 {
       <div class="row buttons">
         <Cost added={offer.added_seconds} left={@left}/>
         <button
           class="primary"
           aria-label="Approve all for {entry.introduction.celebrant}"
           disabled={offer.added_seconds > @left}
-          on.click={await Server.approvals.approve(@decision.seen, offer.positions)}
+          on.click={await Server.approvals.approve_all(@decision.seen)}
         >
-          if offer.positions.size == 2 {
-            "Approve both"
-          } else {
-            "Approve all {offer.positions.size}"
-          }
+          if offer.pieces == 2 { "Approve both" } else { "Approve all {offer.pieces}" }
         </button>
       </div>
     }
@@ -99,7 +95,7 @@ view PieceRow(item: Item, entry: Entry, seen: Seen<Submission>, left: Int) {
             class="small"
             aria-label="Approve {@name}"
             disabled={item.added_seconds > left}
-            on.click={await Server.approvals.approve(seen, [item.position])}
+            on.click={await Server.approvals.approve(seen, item.position)}
           >
             "Approve"
           </button>

@@ -8,9 +8,11 @@ import ../../src/greetings { Celebration, Relative }
 import ../../src/orders
 
 pub view CodeCard(celebration: Celebration, code: Text) {
-  var origin = window.location.origin
+  var origin = ""
   live link = "{@origin}/join/{code}"
   live invitation = "I've ordered a radio greeting for {celebration.introduction.celebrant}. Add your names and a line here: {@link}"
+
+  task find_origin { @origin = window.location.origin }
 
   fn copy_link() {
     if await Clipboard.write(@link) {

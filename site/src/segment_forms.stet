@@ -9,7 +9,7 @@ import ../../src/schedule
 import ./layout { Field }
 
 pub view NewSegment(suggestion: Slot, on.close) {
-  var draft = Draft.of(suggestion)
+  var draft = Draft<Slot>.blank().preset((edit slot) => slot.set(suggestion))
 
   <dialog.Dialog aria-label="New segment" on.close={on.close()}>
     <h2>"New segment"</h2>
