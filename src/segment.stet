@@ -23,13 +23,6 @@ pub proof fn presenter_finishes_in_time(segment: Segment) {
 
   (scripts, speed) = (segment.scripts, segment.slot.speed)
   sum_le(scripts, script => script.words() * 60, script => script.seconds(speed) * speed)
-  sum_scaled(scripts, 60, script => script.words(), script => script.words() * 60)
-  sum_scaled(
-    scripts,
-    speed,
-    script => script.seconds(speed),
-    script => script.seconds(speed) * speed,
-  )
 }
 
 // Refuses scripts that are too long for the slot, and says by how much.
