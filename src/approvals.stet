@@ -16,9 +16,9 @@ pub type Wording = introduction(Introduction) | line(author_id: Text, line: Line
 // Something that a listener has written, and where it stands.
 pub data Piece { wording: Wording, review: Review }
 
-// All that a decision depends on. If any of it has changed since the producer saw it, they have to
-// look again, so nobody can slip in other words while Approve is being pressed.
-// The pieces are the greeting's introduction, and then its lines.
+// A greeting's introduction and then its lines, which is all that a decision depends on. If any of
+// it has changed since the producer saw it, they have to look again. So nobody can slip in other
+// words while Approve is being pressed.
 pub data Submission { greeting_id: Text, segment_id: Text?, pieces: List<Piece> }
 
 pub fn Submission.of(db: State, staff: Staff, booking: Booking) -> Submission {
@@ -37,7 +37,6 @@ pub fn Submission.of(db: State, staff: Staff, booking: Booking) -> Submission {
 // The pieces that wait for the producer. Lines can't be approved while a new greeting's
 // introduction is back with its host.
 pub fn Submission.waiting(self, booking: Booking) -> List<Piece> {
-  if booking.why_finished() is not none { return [] }
   if booking.script is none and @pieces[0].review is :sent_back(_) { return [] }
   @pieces.filter(piece => piece.review is :waiting | :edit_waiting)
 }

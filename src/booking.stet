@@ -65,12 +65,14 @@ pub fn Booking.check_open(self, now: Moment) {
 // the script has exactly those words.
 
 // An introduction is `shared` if the greeting has been joined to another, which leads the script.
-pub type Review = waiting | edit_waiting | sent_back(note: Text) | approved | shared
+// Wording is `left_out` if the greeting was read or canceled without it.
+pub type Review = waiting | edit_waiting | sent_back(note: Text) | approved | shared | left_out
 
-fn review<T: Equal>(written: T, in_script: T?, note: Note?) -> Review {
+fn Booking.review<T: Equal>(self, written: T, in_script: T?, note: Note?) -> Review {
   claim (result is :approved) == (in_script is some(approved) and approved == written)
 
   if in_script is some(approved) and approved == written { return :approved }
+  if @why_finished() is not none { return :left_out }
   if note is some(reason) { return :sent_back(reason) }
   if in_script is none { :waiting } else { :edit_waiting }
 }
@@ -79,11 +81,11 @@ pub fn Booking.is_joined(self) -> Bool { @script is some(script) and not script.
 
 pub fn Booking.introduction_review(self, order: Order) -> Review {
   if @is_joined() { return :shared }
-  review(@introduction, @script?.introduction, order.note)
+  @review(@introduction, @script?.introduction, order.note)
 }
 
 pub fn Booking.approved_line(self, author_id: Str) -> Line? { @script?.line_by(@id, author_id) }
 
 pub fn Booking.line_review(self, author_id: Str, written: WrittenLine) -> Review {
-  review(written.line, @approved_line(author_id), written.note)
+  @review(written.line, @approved_line(author_id), written.note)
 }

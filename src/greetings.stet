@@ -27,9 +27,8 @@ export query mine(user: User, db: State, now: Now) -> List<Summary> {
     slot: booking.listing?.slot,
     stage: booking.stage(now),
     is_host: booking.host_id == user.id,
-    is_sent_back: booking.why_finished() is none
-      and (own_line(db, user, booking)?.review is some(:sent_back(_))
-        or own_order(db, user, booking)?.review is some(:sent_back(_))),
+    is_sent_back: own_line(db, user, booking)?.review is some(:sent_back(_))
+      or own_order(db, user, booking)?.review is some(:sent_back(_)),
   })
 }
 

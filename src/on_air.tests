@@ -7,6 +7,7 @@ import ./lines { Family, family, reword }
 import ./main { play }
 import ./orders { place_order }
 import ./rebooking
+import ./studio
 
 with scenarios
 
@@ -71,6 +72,8 @@ test "nobody can change a script that has been read, even after a restart" {
     expect send_piece_back(producer, id, 0, "No.") fails e and e.message == read
     expect ada.send(Server.on_air.mark_unread(segment, id)) fails e and e.kind is :forbidden
     expect script_of(ada, id) == whole_script
+    expect bola.send(Server.greetings.one(id)).line?.review is some(:left_out)
+    expect producer.send(Server.studio.from_today())[0].to_review == 0
   })
 }
 

@@ -20,6 +20,7 @@ test "a host cancels, which frees the seconds and closes the greeting" with test
     tab.click("Cancel the greeting")
     canceled = "This greeting has been canceled."
     expect tab.is_visible(canceled) and not tab.is_visible("More for Mama Ngozi")
+    expect tab.texts(css("#own-line .badge")) == ["Not used"]
     expect seconds_left(producer, segment) == 60
     expect bola.open_tab("/greetings").texts(css(".cards .badge")) == ["Canceled"]
 

@@ -17,6 +17,7 @@ pub view ReviewBadge(review: Review) {
     :edit_waiting => <span class="badge warning">"Edit waiting for approval"</span>
     :sent_back(_) => <span class="badge danger">"Sent back"</span>
     :approved => <span class="badge success">"In the script"</span>
+    :left_out => <span class="badge">"Not used"</span>
     :shared => <span class="badge">"Shared with another order"</span>
   }
 }

@@ -79,7 +79,7 @@ view PieceRow(item: Item, entry: Entry, seen: Seen<Submission>, left: Int) {
   live name = "{@title} for {entry.introduction.celebrant}"
   var is_sending_back = false
 
-  <li class.settled={@review is :approved | :shared}>
+  <li class.settled={@review is :approved | :shared | :left_out}>
     <div class="row buttons">
       <h4 class="eyebrow">{@title}</h4>
       <ReviewBadge review={@review}/>

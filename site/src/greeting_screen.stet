@@ -120,7 +120,7 @@ view Wording(title: Str, review: Review, children: view(), ...div) {
       :shared => <p class="muted hint">
         "Someone else ordered for this celebration too, so one introduction is read for you both."
       </p>
-      :waiting | :approved => {}
+      :waiting | :approved | :left_out => {}
     }
     children()
   </div>
