@@ -7,7 +7,8 @@ import ./greetings
 import ./lines { Family, family, reword }
 import ./main { play }
 import ./orders { place_order }
-import ./schedule { slot_on }
+import ./rebooking
+import ./schedule { list_segment, slot_on }
 
 with scenarios
 
@@ -144,6 +145,19 @@ test "sending back takes out approved wording, but leaves what an edit would hav
     expect ada.send(Server.greetings.one(id)).line?.review is some(:waiting)
     send_piece_back(producer, id, 0, "Which town?")
     expect script_of(ada, id).is_empty()
+  })
+}
+
+test "lines don't wait on a sent-back introduction, whose note goes if it's approved after all" {
+  play(() => {
+    Family { producer, ada, segment, id, .. } = family()
+    send_piece_back(producer, id, 0, "Which town?")
+    expect entry_for(producer, id).all_waiting is none
+    approve_piece(producer, id, 0)
+    expect entry_for(producer, id).all_waiting?.pieces == 2
+
+    ada.send(Server.rebooking.move(id, Seen.of(segment), list_segment(producer, day: 3)))
+    expect ada.send(Server.greetings.one(id)).order?.review is some(:waiting)
   })
 }
 

@@ -32,7 +32,10 @@ test "the desk shows what each approval costs, and then the running order" {
     expect tab.texts(css("#running-order .script p"))[2..] == whole_script
     expect tab.attribute(css(".blocks .wedding"), "style") == "width: 15%;"
     expect tab.attribute(css(".blocks .birthday"), "style") == "width: 20%;"
-    expect ada.open_tab("/").texts(css(".meter p")) == ["26 seconds left of 0:40"]
+
+    front_page = ada.open_tab("/")
+    expect front_page.texts(css(".meter p")) == ["26 seconds left of 0:40"]
+    expect front_page.attribute(css(".track span"), "style") == "width: 35%;"
   })
 }
 
@@ -134,5 +137,19 @@ test "the studio counts the greetings that wait in each segment" {
     tab = producer.open_tab("/studio")
     expect tab.texts(css(".segments .badge")) == ["2 to review"]
     expect tab.texts(css(".segments .muted"))[0] == "Sunrise Shout-outs · 1 script"
+  })
+}
+
+test "a relative is warned only when their line needs more seconds than are left" {
+  play(() => {
+    Family { producer, bola, id, .. } = family(length: 10)
+    approve_waiting(producer, id)
+    tab = bola.open_tab("/greetings/{id}")
+    tab.click("Edit your line")
+    tab.type("Your message", line_of("bola", 11).message)
+    expect tab.texts(css("form .timing")) == ["11 words · adds 2 seconds"]
+    expect tab.count(css("form .alert")) == 0
+    tab.type("Your message", line_of("bola", 12).message)
+    expect tab.has_text(css("form .alert"), "more than the segment has left")
   })
 }

@@ -96,3 +96,16 @@ test "neither a relative nor a producer can edit the introduction" {
     }
   })
 }
+
+test "a card says whose order it is, and whether the reader has something to change" {
+  play(() => {
+    Family { producer, ada, bola, id, .. } = family()
+    approve_waiting(producer, id)
+    send_piece_back(producer, id, 2, "Shorter, please.")
+    (when, details) = ("Tuesday 2 March 2027, 6:45 am", css(".cards p, .cards .badge"))
+    expect ada.open_tab("/greetings").texts(details)
+      == [when, "Birthday · you ordered it", "Ready for air"]
+    expect bola.open_tab("/greetings").texts(details)
+      == [when, "Birthday · you added a line", "Ready for air", "Needs a change"]
+  })
+}
