@@ -31,7 +31,11 @@ pub fn Script.words(self) -> Int {
   @introduction.words() + @lines.sum(it => Int(it.line.words()))
 }
 
-pub fn Script.seconds(self, speed: Speed) -> Int { airtime.seconds_for(@words(), speed) }
+pub fn Script.seconds(self, speed: Speed) -> Int {
+  claim (result - 1) * speed < @words() * 60 <= result * speed
+
+  airtime.seconds_for(@words(), speed)
+}
 
 // A line that's approved again keeps its place.
 pub fn Script.with_line(self, approved: ScriptLine) -> Script {

@@ -27,7 +27,7 @@ pub proof fn presenter_finishes_in_time(segment: Segment) {
 
 // Refuses scripts that are too long for the slot, and says by how much.
 pub fn Segment.fitting(slot: Slot, scripts: [Script]) -> Segment {
-  claim succeeds == (total_seconds(scripts, slot.speed) <= slot.length)
+  claim succeeds == (scripts.sum(script => script.seconds(slot.speed)) <= slot.length)
   claim if succeeds { result.slot == slot and result.scripts == scripts }
 
   over = total_seconds(scripts, slot.speed) - slot.length
