@@ -24,7 +24,7 @@ The brief doesn't settle these. Each says what the app does today.
 | A listener with a greeting's code | Its introduction, segment and script, and who ordered it | Adds one line, with their names |
 | A relative, who has added a line | The same, who else has added one, and their own line with the producer's note on it | Edits or removes their own line |
 | The host, who ordered it | The same, and its code, phone number and payment, and the note on its introduction | Edits the introduction and their own line, changes the code, moves or cancels the greeting |
-| A producer | Every greeting, line and order, and everyone's email address | Rule 6. Approves wording or sends it back, joins greetings, orders the scripts, moves or cancels a greeting, invites or disables a listener |
+| A producer | Every greeting, line, phone number and payment, and everyone's email address. Not the codes | Rule 6. Approves wording or sends it back, joins greetings, orders the scripts, moves or cancels a greeting, invites or disables a listener |
 | An admin | As a producer | As a producer, and gives out roles |
 
 ## Other rules
@@ -40,4 +40,5 @@ The brief doesn't settle these. Each says what the app does today.
 - Only greetings for the same occasion in the same segment can be joined. They keep their own hosts, codes and payments, and share the first one's introduction. If that one leaves, its introduction stays until the next one's is approved.
 - A canceled greeting stays on its family's list and on the list of orders, with its tick for payment, and can't be brought back.
 - Changing a code stops the old one. Relatives who have added a line keep it.
+- A greeting that isn't marked as read by midnight shows as not read, and can still be marked or moved.
 - A producer can mark a script as read early, as for a recorded show, and can undo the mark.

@@ -43,6 +43,7 @@ form > .hint { margin-block: 0 }
 .welcome .sunrise > p { font-size: 1.15rem }
 .welcome .sunrise > .station { display: flex; gap: 0.5rem; align-items: center; font-weight: 600; color: var(--sun) }
 
+/* The front page */
 .days { display: grid; gap: 1rem; grid-template-columns: repeat(auto-fill, minmax(min(100%, 19rem), 1fr)); align-items: start }
 .day { display: grid; margin: 0; padding: 0; overflow: hidden }
 .day h3 { padding: 0.7rem 1.25rem; font: 700 1.1rem var(--font-heading); color: var(--primary-text); background: var(--selected) }
@@ -64,6 +65,7 @@ form footer .start { margin-inline-end: auto }
 .cover:not(.button) { font-weight: 600; color: inherit; text-decoration: none }
 .cover::after { content: ""; position: absolute; inset: 0 }
 
+/* Airtime, and the list of segments */
 .meter { display: grid; gap: 0.35rem; font-size: 0.875rem; font-variant-numeric: tabular-nums }
 .track { display: flex; height: 0.5rem; overflow: hidden; border-radius: 1rem; background: var(--accent) }
 .track > * { background: var(--success-mark); transition: width 0.3s }
@@ -71,6 +73,7 @@ form footer .start { margin-inline-end: auto }
 
 .segments { display: grid; gap: 0.6rem; margin-bottom: 0; padding: 0; list-style: none }
 .segments > li { display: grid; grid-template-columns: auto 1fr 15rem; gap: 0.75rem 1rem; align-items: center; margin: 0; padding: 0.8rem 1rem }
+.segments .cover { margin-inline-end: 0.6rem }
 .calendar { display: grid; justify-items: center; width: 3.2rem; padding: 0.35rem 0; border-radius: var(--radius); line-height: 1.15; color: var(--primary-text); background: var(--selected) }
 .calendar small { color: inherit; text-transform: uppercase }
 .calendar strong { font-size: 1.3rem }
@@ -82,6 +85,7 @@ form footer .start { margin-inline-end: auto }
 .follows > button { width: 100%; min-height: 2.75rem; font-size: 1rem }
 .eyebrow { font: 600 0.75rem var(--font-sans); letter-spacing: 0.07em; text-transform: uppercase; color: var(--muted-foreground) }
 
+/* Occasions */
 .occasions { display: grid; grid-template-columns: 1fr 1fr; gap: 1rem; padding: 0; border: 0 }
 .occasions label { display: flex; gap: 0.6rem; align-items: center; padding: 0.8rem 1rem; border: 1px solid var(--input); border-radius: var(--radius); cursor: pointer }
 .occasions label:has(:checked) { border-color: var(--ring); color: var(--primary-text); background: var(--selected) }
@@ -107,6 +111,7 @@ form footer .start { margin-inline-end: auto }
 .timing { font-size: 0.875rem; font-variant-numeric: tabular-nums; color: var(--muted-foreground) }
 h1, .cover, .alert { overflow-wrap: anywhere }
 
+/* Codes and family */
 .buttons { --gap: 0.5rem }
 .buttons:empty { display: none }
 .code-form { display: grid; grid-template-columns: minmax(0, 1fr) auto; gap: 0.5rem; align-items: end; max-width: 24rem; margin-top: 0.5rem; padding: 0.75rem; border-radius: var(--radius); color: var(--foreground); background: var(--card) }
@@ -121,9 +126,9 @@ h1, .cover, .alert { overflow-wrap: anywhere }
 .people .name { flex: 1; min-width: 0; overflow-wrap: anywhere }
 .people .status { font-size: 0.875rem }
 
-.segments .cover { margin-inline-end: 0.6rem }
 .grows { flex: 1 1 9rem; min-width: 0; overflow-wrap: anywhere }
 
+/* The producer's desk */
 .airtime { display: grid; margin-bottom: 1.75rem; gap: 0.6rem }
 .airtime .row { align-items: baseline }
 .airtime .left strong { margin-inline-end: 0.15rem; font-size: 1.6rem; font-variant-numeric: tabular-nums }
@@ -152,6 +157,7 @@ h1, .cover, .alert { overflow-wrap: anywhere }
 
 .suggestion { display: flex; gap: 0.6rem; align-items: center; padding: 0.6rem 0.8rem; border-radius: var(--radius); font-size: 0.875rem; color: var(--primary-text); background: var(--selected) }
 
+/* On air */
 .on-air { min-height: 100dvh; color: var(--foreground); background: var(--background) }
 .on-air > header { position: sticky; top: 0; z-index: 1; display: flex; flex-wrap: wrap; gap: 0.5rem 1rem; align-items: center; padding: 0.75rem 1.25rem; border-bottom: 1px solid var(--border); background: var(--background) }
 .on-air h1 { font-size: 1.25rem }
@@ -173,11 +179,13 @@ h1, .cover, .alert { overflow-wrap: anywhere }
   .cue .script { font-size: 16pt }
 }
 
+/* Payment */
 .instructions { white-space: pre-line; overflow-wrap: anywhere }
 div.hint > p + p { margin-top: 0.5rem }
 .paid { display: flex; gap: 0.4rem; align-items: center; color: var(--muted-foreground) }
 .paid:has(:checked) { color: var(--success) }
 
+/* Signing in */
 .sign-in { width: 100%; max-width: 24rem; margin-inline: auto }
 .signed-out { visibility: hidden }
 .sign-in-again { width: 26rem; border: 0; background: none; box-shadow: none }
