@@ -15,9 +15,12 @@ h1 { font-size: 2rem }
 h2 { font: 700 1.4rem/1.25 var(--font-heading) }
 .brand svg { color: var(--sun) }
 .short-form { max-width: 30rem }
+.problem { max-width: 36rem; margin: 2rem auto; padding-inline: 0.5rem }
+.problem .banner.sunrise { --size: 2.5rem; margin-bottom: 0 }
+.problem .banner h1 { font-size: 1.7rem }
 
 /* These space their parts with a gap, so the look's margins would double it. */
-:is(.sunrise, .script, .day, .meter, .entry, .entry .grows, .suggestion, .airtime, .pieces > li, .on-air > header, .cue, .hint) > * { margin-block: 0 }
+:is(.sunrise, .script, .day, .meter, .entry, .entry .grows, .suggestion, .airtime, .pieces > li, .on-air > header, .cue, .hint) > :where(:not(dialog)) { margin-block: 0 }
 form > .hint { margin-block: 0 }
 
 /* The sun comes up in the corner of a green sky. */
@@ -34,7 +37,7 @@ form > .hint { margin-block: 0 }
 }
 .sunrise h1 { color: inherit; line-height: 1.1 }
 .sunrise > p { max-width: 32rem; color: #dff3e7 }
-.banner { display: grid; margin-bottom: 2rem; gap: 0.75rem; padding: 2.25rem; border-radius: calc(var(--radius) * 1.5) }
+.banner.sunrise { display: grid; margin-bottom: 2rem; gap: 0.75rem; padding: 2.25rem; border-radius: calc(var(--radius) * 1.5) }
 .banner h1 { font-size: 2.5rem }
 
 .welcome { display: grid; grid-template-columns: 1.2fr 1fr; align-items: center; min-height: 100dvh }
@@ -196,7 +199,7 @@ fieldset[name=code] { display: contents }
 
 @media (max-width: 52rem) {
   h1, .banner h1 { font-size: 1.7rem }
-  .banner { --size: 2.5rem; padding: 1.25rem 1.25rem 2.75rem }
+  .banner.sunrise { --size: 2.5rem; padding: 1.25rem 1.25rem 2.75rem }
   .welcome { grid-template-columns: 1fr; align-content: start; gap: 1.5rem; padding-bottom: 2rem }
   .welcome .sunrise { --size: 3rem; padding: 2rem 1.5rem 3.5rem }
   .welcome h1 { font-size: 2.2rem }

@@ -26,10 +26,10 @@ view ErrorPage(error: CallError) at else in Layout {
   if error.kind is :signed_out and not Server.session_ended {
     <Welcome/>
   } else {
-    <main class="flow narrow">
+    <div class="stack problem">
       <div class="sunrise banner"><h1>"Nothing on this frequency"</h1></div>
       <p class="alert">{error.message}</p>
       <a class="button" href="/">"Go to the front page"</a>
-    </main>
+    </div>
   }
 }
