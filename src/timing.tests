@@ -1,0 +1,113 @@
+// Greetings as people type them on their phones, from the form to the approved script.
+import test_tabs { css }
+import server/scenarios { TestClient }
+import ../share/wording { Introduction, Line, Message }
+import ./account { joined, signed_in }
+import ./approvals { approve_waiting, script_of, seconds_left }
+import ./lines { code_of, reword }
+import ./main { play }
+import ./orders { Request }
+import ./schedule { slot_on }
+import ./greetings
+
+with scenarios, test_tabs
+
+// At 60 words a minute, a word takes a second.
+fn segment_of(producer: TestClient, length: Int, speed: Int = 60) -> Text {
+  producer.send(Server.schedule.add(slot_on(length: length, speed: speed), 1))
+}
+
+// This has 6 words before the message.
+fn for_obi(message: Message) -> Request {
+  Request {
+    introduction: Introduction { celebrant: "Obi" },
+    line: Line { names: "Ada", message },
+    phone: "0803 555 0142",
+  }
+}
+
+test "words that are run together with signs and emoji each take their time" {
+  play(() => {
+    (producer, ada) = (signed_in("admin"), joined("ada"))
+    wedding = Request {
+      introduction: Introduction { occasion: :wedding, celebrant: "Mr&Mrs Okafor" },
+      line: Line { names: "Mum&Dad", message: "Congrats🎉God bless you(both)" },
+      phone: "0803 555 0142",
+    }
+
+    expect ada.send(Server.orders.place(segment_of(producer, 12), wedding)) fails e
+      and e.message.starts_with("This needs 17 seconds, and that segment has 12 left.")
+    segment = segment_of(producer, 17)
+    approve_waiting(producer, ada.send(Server.orders.place(segment, wedding)))
+    expect seconds_left(producer, segment) == 0
+  })
+}
+
+test "emoji take no time and stay in the script, but an edit can't hide a word among them" {
+  play(() => {
+    (producer, ada) = (signed_in("admin"), joined("ada"))
+    segment = segment_of(producer, 8)
+    id = ada.send(Server.orders.place(segment, for_obi("Long life 🎂 🎉 ❤️")))
+    approve_waiting(producer, id)
+    expect seconds_left(producer, segment) == 0
+    approved = ada.open_tab("/greetings/{id}").texts(css("#script .script p"))
+    expect approved == ["Happy birthday to Obi!", "From Ada: Long life 🎂 🎉 ❤️"]
+
+    reword(ada, id, Line { names: "Ada", message: "Long❤️life🙏🏾amen" })
+    expect approve_waiting(producer, id) fails e
+      and e.message == "The scripts would run 1 second over the segment."
+    expect script_of(ada, id) == approved
+  })
+}
+
+test "a name or a message of only signs and emoji is refused, as a blank one is" {
+  play(() => {
+    ada = joined("ada")
+    tab = ada.open_tab("/order/{segment_of(signed_in("admin"), 60)}")
+    tab.type("Whose birthday is it?", "Obi")
+    tab.type("Who is it from?", "Ada")
+    tab.type("Your message", "Long life")
+    tab.type("Your phone number", "0803 555 0142")
+    (field, typed, refusal) = each(
+      ("Your message", "🎂🎉", "Enter a message of up to 300 characters."),
+      ("Who is it from?", "(❤️)", "Enter a name, in up to 120 characters."),
+      ("Whose birthday is it?", "(❤️)", "Enter a name, in up to 120 characters."),
+    )
+
+    tab.type(field, typed)
+    tab.click("Order this greeting")
+    expect tab.is_visible(refusal) and ada.send(Server.greetings.mine()).is_empty()
+  })
+}
+
+test "tone marks and apostrophes don't part words, and a number is one" {
+  play(() => {
+    (producer, ada) = (signed_in("admin"), joined("ada"))
+    request = for_obi("Ẹ kú ọjọ́ ìbí, God’s grace, mother-in-law, 70th")
+    id = ada.send(Server.orders.place(segment_of(producer, 60), request))
+    approve_waiting(producer, id)
+    expect ada.send(Server.greetings.one(id)).celebration.reading?.words == 16
+  })
+}
+
+test "the previews, as a host and a relative type, agree with the approved script" {
+  play(() => {
+    (producer, ada) = (signed_in("admin"), joined("ada"))
+    tab = ada.open_tab("/order/{segment_of(producer, 60, speed: 150)}")
+    tab.type("Whose birthday is it?", "Obi")
+    tab.type("Who is it from?", "Tunde+Bisi")
+    tab.type("Your message", `say"well"done`)
+    tab.type("Your phone number", "0803 555 0142")
+    expect tab.texts(css(".timing")) == ["11 words · 5 seconds"]
+    tab.click("Order this greeting")
+    id = copy ada.send(Server.greetings.mine())[0].id
+    approve_waiting(producer, id)
+    tab.reload()
+    expect tab.texts(css("#script .timing")) == ["11 words · 5 seconds"]
+
+    relative = joined("bola").open_tab("/join/{code_of(ada, id)}")
+    relative.type("Who is it from?", "Mum&Dad")
+    relative.type("Your message", "Long❤️life🙏🏾amen 🎂")
+    expect relative.texts(css("form .timing")) == ["7 words · adds 3 seconds"]
+  })
+}
