@@ -11,3 +11,119 @@ expect word_count("Tunde,Bisi/Kemi") == 3
 expect word_count("mother-in-law") == 3
 expect word_count("God's grace — always…") == 3
 expect word_count("Ẹ kú ọjọ́\u{a0}ìbí") == 4
+
+// ## Any wording
+// These build text from parts whose count is known, so they don't rely on how the code counts.
+
+// Each is one word.
+const words: List<Text> = [
+  "a",
+  "Obi",
+  "7",
+  "70th",
+  "1½",
+  "God's",
+  "God’s",
+  "rock'n’roll",
+  "Ẹ",
+  "ọjọ\u{301}",
+  "o\u{323}jo\u{323}\u{301}’s",
+  "ƙauna",
+  "مُبَارَك",
+  "٧٠",
+  "می\u{200c}خواهم",
+  "बधाई",
+  "любовь",
+  "生日快乐",
+  "birth\u{ad}day",
+]
+
+// Each parts words, and takes this many to read.
+const signs: List<(Text, Int)> = [
+  ("&", 1),
+  ("+", 1),
+  (" ", 0),
+  ("\n", 0),
+  ("\u{a0}", 0),
+  ("\u{200b}", 0),
+  (",", 0),
+  ("-", 0),
+  ("_", 0),
+  ("(", 0),
+  ("\"", 0),
+  ("”", 0),
+  ("''", 0),
+  ("*", 0),
+  ("₦", 0),
+  ("🎂", 0),
+  ("➕", 0),
+  ("❤\u{fe0f}", 0),
+  ("🙏🏾", 0),
+  ("🏾", 0),
+  ("🇳🇬", 0),
+  ("👩🏾\u{200d}❤\u{fe0f}\u{200d}👨🏿", 0),
+  ("🏴\u{e0067}\u{e0062}\u{e0065}\u{e006e}\u{e0067}\u{e007f}", 0),
+  ("7\u{fe0f}\u{20e3}", 0),
+  ("0\u{20e3}", 0),
+  ("#\u{fe0f}\u{20e3}", 0),
+  ("ℹ\u{fe0f}", 0),
+]
+
+// A word, or none, and the sign after it.
+pub data Typed { word: u8?, sign: u8 }
+
+// Returns the text, with `padding` on both sides of each sign, and how many words it has.
+pub fn typed_out(parts: [Typed], padding: Str) -> (Text, Int) {
+  var text = "", count = 0
+  for part in parts {
+    if part.word is some(n) {
+      text.add(words[Int(n) % words.size])
+      count += 1
+    }
+
+    (sign, spoken) = signs[Int(part.sign) % signs.size]
+    text.add("{padding}{sign}{padding}")
+    count += spoken
+  }
+
+  (text, count)
+}
+
+test "wording has the words that it was built from, with or without spaces" (parts: List<Typed>) {
+  (text, count) = typed_out(parts, each("", " "))
+  expect word_count(text) == count
+}
+
+test "each sign parts each pair of words, and is read only if it's & or +" {
+  for (sign, spoken) in signs {
+    expect word_count(sign) == spoken
+    for first in words {
+      for second in words { expect word_count("{first}{sign}{second}") == 2 + spoken }
+    }
+  }
+}
+
+// Every character that has a property in Unicode's tables.
+fn characters(property: Str) -> List<Char> {
+  ranges = unicode.property_ranges(property) else panic("not a property")
+  var found = List<Char>()
+  for range in ranges.chunks(2) {
+    for code in range[0]..=range[1] { found.push(Char.of(u32(code)) else panic("a surrogate")) }
+  }
+
+  found
+}
+
+test "every other sign, emoji and space in Unicode parts words and takes no time" {
+  for c in characters(each("Punctuation", "Symbol", "Extended_Pictographic", "White_Space")) {
+    if c is '&' | '+' | '\'' | '’' { continue }
+    expect word_count("{c}") == 0 and word_count("{c}\u{fe0f}") == 0
+    expect word_count("Mum{c}Dad") == 2
+  }
+}
+
+test "every accent and tone mark belongs to its letter, and isn't a word by itself" {
+  for c in characters("Mark") {
+    expect word_count("o{c}’s{c}a") == 1 and word_count("{c}") == 0
+  }
+}

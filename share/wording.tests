@@ -1,3 +1,5 @@
+import ./airtime { Typed, typed_out }
+
 // 5 words, so 2.5 seconds at the tests' usual speed.
 pub fn for_mama() -> Introduction { Introduction { celebrant: "Mama Ngozi" } }
 
@@ -34,6 +36,23 @@ test "an introduction reads its town and its detail, but not its hint" {
 test "a name or a message needs a word in it" {
   blank: Text = each("", " ", "\u{a0}", "...")
   expect Names.of(blank) is none and Message.of(blank) is none
+}
+
+// Five of the longest parts fit in the 120 characters of a name.
+type FewTyped = List<Typed> where it.size <= 5
+
+test "every part of the wording is timed by its words alone" (parts: FewTyped) {
+  (text, count) = typed_out(parts, each("", " "))
+  expect (Names.of(text) is none) == (count == 0) and (Message.of(text) is none) == (count == 0)
+
+  // A town brings the word "in" with it.
+  phrase = Phrase.of(text) else panic("too long")
+  expect Introduction { ..for_mama(), town: phrase }.words() == 5 + count + min(count, 1)
+  expect Introduction { ..for_mama(), detail: phrase }.words() == 5 + count
+  if Names.of(text) is some(names) and Message.of(text) is some(message) {
+    expect Introduction { celebrant: names }.words() == 3 + count
+    expect Line { names, message }.words() == 1 + 2 * count
+  }
 }
 
 fn look_alike(first: Names, second: Names) -> Bool {
