@@ -7,6 +7,7 @@ The brief doesn't settle these. Each says what the app does today.
 - **Does a greeting have to be paid for before it's approved?** No. The app takes no money. The producer ticks an order as paid, sees that tick when approving, and decides.
 - **Is there one reading speed?** Each segment has its own, since presenters change. A new segment starts with the speed of the one that was added last.
 - **Who decides that two separate orders are for the same celebration?** The producer. The app only points out names that look alike, since two people can share a name.
+- **Is "1,000" or "10:30" one word?** Each is two, since any sign parts words. "1000" is one.
 
 ## Rules that must always hold
 1. A segment's scripts never take longer than the segment. Each script counts its introduction once, and is rounded up to whole seconds.
@@ -15,7 +16,8 @@ The brief doesn't settle these. Each says what the app does today.
 4. A greeting is in one script at most, in the segment that it's booked in. A canceled greeting or a removed line is in none.
 5. A script that's marked as read doesn't change.
 6. Only a producer can list, change or delete a segment, mark a script as read, tick an order as paid, or say how to pay.
-7. Each person sees only what this table gives them.
+7. Each person sees only what the table below gives them.
+8. Putting spaces around a sign or an emoji that parts words, or around "&" or "+", never changes a script's seconds.
 
 | Who | Sees | Does |
 |-|-|-|
@@ -31,7 +33,11 @@ The brief doesn't settle these. Each says what the app does today.
 - All times are Nigerian (WAT), wherever the reader is.
 - A segment lasts from 1 second to 3 hours, and is read at 60 to 300 words a minute. It can't be listed for, or moved to, a time that has passed.
 - A segment can't be shortened or slowed so far that its scripts wouldn't fit, and can't be deleted while it has greetings.
-- Words are counted between spaces and punctuation, so "mother-in-law" is three. A hint on how to say a name isn't read out, and takes no time.
+- A word is a run of letters and digits, in any alphabet, with their accents and tone marks. An apostrophe between two letters, straight or curled either way, doesn't part a word. Nor does an invisible joiner or a soft hyphen.
+- "&" and "+" are one word each. Any other sign, and any emoji, parts words as a space does and takes no time, so "mother-in-law" is three. A digit on a key, such as 7️⃣, is an emoji.
+- A name or a message with no word in it is refused, as a blank one is.
+- A script shows the wording as it was typed. A town with no word in it, such as a flag, is shown without "in". A town, a detail or a hint that's only dashes, dots or the like is left out.
+- A hint on how to say a name isn't read out, and takes no time.
 - Only approval takes up airtime. An order is refused if it wouldn't fit in the seconds that are left, but it doesn't hold them. Nobody can order the same occasion and name twice in one segment.
 - Orders, new lines and edits close when the segment starts. Removing a line, moving and canceling stay open until the script is read.
 - The host's own line can be edited but not removed. They cancel the greeting instead.

@@ -12,6 +12,19 @@ expect word_count("mother-in-law") == 3
 expect word_count("God's grace — always…") == 3
 expect word_count("Ẹ kú ọjọ́\u{a0}ìbí") == 4
 
+// An apostrophe joins only letters, and a sign parts a number as it does any word.
+test word_count {
+  "'tis the Okafors' day" => 4
+  "70's"                  => 2
+  "class'99"              => 2
+  "Sa‘id says ‘amen’"     => 3
+  "God' s"                => 2
+  "1,000"                 => 2
+  "7️⃣0️⃣"                  => 0
+  "\u{3164}\u{200d}"      => 0
+  "Mum\u{feff}Dad"        => 2
+}
+
 // ## Any wording
 // These build text from parts whose count is known, so they don't rely on how the code counts.
 
@@ -116,7 +129,7 @@ fn characters(property: Str) -> List<Char> {
 
 test "every other sign, emoji and space in Unicode parts words and takes no time" {
   for c in characters(each("Punctuation", "Symbol", "Extended_Pictographic", "White_Space")) {
-    if c is '&' | '+' | '\'' | '’' { continue }
+    if c is '&' | '+' | '\'' | '’' | '‘' { continue }
     expect word_count("{c}") == 0 and word_count("{c}\u{fe0f}") == 0
     expect word_count("Mum{c}Dad") == 2
   }

@@ -16,6 +16,16 @@ pub type Message = Text
 
 pub type Phrase = Text where it.char_count() <= 120, "Keep this to 120 characters."
 
+// People leave a phrase out by typing a dash or some dots, as well as by leaving it blank.
+pub fn is_filled_in(phrase: Str) -> Bool {
+  phrase.chars.any(c => not c.is_space() and not is_filler(c))
+}
+
+fn is_filler(c: Char) -> Bool {
+  c is ',' | '.' | ';' | ':' | '!' | '?' | '/' | '_' | '-' | '–' | '—' | '…' | '\u{200b}'
+    | '\u{feff}'
+}
+
 // What opens a script, however many people add a line to it. The phrases may be blank.
 pub data Introduction {
   occasion: Occasion = :birthday,
@@ -27,8 +37,9 @@ pub data Introduction {
 
 pub fn Introduction.text(self) -> Text {
   var text = "{@occasion.opening} {unicode.trim(@celebrant)}"
-  if word_count(@town) > 0 { text.add(" in {unicode.trim(@town)}") }
-  if word_count(@detail) > 0 { text.add(", {unicode.trim(@detail)}") }
+  if word_count(@town) > 0 { text.add(" in") }  // A flag, say, is shown with nothing to read.
+  if is_filled_in(@town) { text.add(" {unicode.trim(@town)}") }
+  if is_filled_in(@detail) { text.add(", {unicode.trim(@detail)}") }
   if not text.ends_with("!") { text.add("!") }
   text
 }

@@ -33,8 +33,14 @@ test "an introduction reads its town and its detail, but not its hint" {
   expect Introduction { ..for_mama(), town: " ", detail: "\u{a0}" }.text() == for_mama().text()
 }
 
+test "a town or a detail with no word in it is shown as typed, unless it's a dash or some dots" {
+  festive = Introduction { ..for_mama(), town: "🇳🇬", detail: "🎂 :)" }
+  expect festive.text() == "Happy birthday to Mama Ngozi 🇳🇬, 🎂 :)!" and festive.words() == 5
+  expect Introduction { ..for_mama(), town: " - ", detail: "..." }.text() == for_mama().text()
+}
+
 test "a name or a message needs a word in it" {
-  blank: Text = each("", " ", "\u{a0}", "...")
+  blank: Text = each("", " ", "\u{a0}", "...", "🎂🎉", "(❤️)", "’")
   expect Names.of(blank) is none and Message.of(blank) is none
 }
 

@@ -60,6 +60,18 @@ test "emoji take no time and stay in the script, but an edit can't hide a word a
   })
 }
 
+test "the preview shows a town, a detail and a hint that are only emoji" {
+  play(() => {
+    tab = joined("ada").open_tab("/order/{segment_of(signed_in("admin"), 60)}")
+    tab.type("Whose birthday is it?", "Obi")
+    tab.type("Town (optional)", "🇳🇬")
+    tab.type("A few words about them (optional)", "👑")
+    tab.type("How to say the name (optional)", "🎶")
+    expect tab.texts(css(".script > *")) == ["Happy birthday to Obi 🇳🇬, 👑!", "Say it: 🎶"]
+    expect tab.texts(css(".timing")) == ["4 words · 4 seconds"]
+  })
+}
+
 test "a name or a message of only signs and emoji is refused, as a blank one is" {
   play(() => {
     ada = joined("ada")

@@ -1,6 +1,5 @@
 // A script, set out as the presenter reads it.
-import ../../share/airtime { word_count }
-import ../../share/wording { Introduction, Line }
+import ../../share/wording { Introduction, Line, is_filled_in }
 
 pub view ScriptText(introduction: Introduction, lines: List<Line>) {
   <div class="script">
@@ -11,7 +10,7 @@ pub view ScriptText(introduction: Introduction, lines: List<Line>) {
 }
 
 pub view Pronunciation(introduction: Introduction) {
-  if word_count(introduction.pronunciation) > 0 {
+  if is_filled_in(introduction.pronunciation) {
     <small class="say">"Say it: {introduction.pronunciation}"</small>
   }
 }
