@@ -20,8 +20,13 @@ pub fn seconds_for(words: Int, speed: Speed) -> Int {
 // A word is a run of letters and digits, or a sign that's read aloud. Any other sign, and any
 // emoji, parts words as a space does.
 pub fn word_count(text: Str) -> Size {
+  claim result == words_from(:between_words, utf8_chars(text))
+
   var place = Place.between_words, count = 0
   for c in text.chars {
+    invariant count + words_from(place, utf8_chars(_rest))
+      == words_from(:between_words, utf8_chars(text))
+
     (next, added) = step(place, kind_of(c))
     place = next
     count += added
@@ -68,4 +73,70 @@ table step(place: Place, kind: Kind) -> (Place, Int) {
   :after_digit                        | :keycap             => (:between_words, 0)
   _                                   | :mark or :keycap    => (place, 0)
   _                                   | :apostrophe or :gap => (:between_words, 0)
+}
+
+// ## Spaces around a sign
+
+// Wherever a sign or an emoji stands, putting spaces around it doesn't change the count.
+pub proof fn spaces_change_nothing(tight: Str, spaced: Str, before: Str, sign: Str, after: Str) {
+  require is_sign(utf8_chars(sign))
+  require tight == "{before}{sign}{after}" and spaced == "{before} {sign} {after}"
+  claim word_count(spaced) == word_count(tight)
+
+  spacing_from(:between_words, utf8_chars(before), utf8_chars(sign), utf8_chars(after))
+}
+
+// An emoji may be several code points, as ❤️, 🙏🏾 and 7️⃣ are.
+spec fn is_sign(codes: [Int]) -> Bool {
+  if codes.size == 0 { return false }
+  match kind_at(codes[0]) {
+    :gap | :spoken_sign => is_silent(codes[1..])
+    :digit => codes[1..] == [0x20e3] or codes[1..] == [0xfe0f, 0x20e3]
+    else => false
+  }
+}
+
+spec fn is_silent(codes: [Int]) -> Bool {
+  every code in codes { kind_at(code) is :gap | :mark | :keycap }
+}
+
+spec fn kind_at(code: Int) -> Kind {
+  if 0 <= code <= 0x10ffff and Char.of(u32(code)) is some(c) { kind_of(c) } else { :gap }
+}
+
+// How many words the rest of a text adds.
+spec fn words_from(place: Place, codes: [Int]) -> Int {
+  if codes.size == 0 { return 0 }
+  (next, added) = step(place, kind_at(codes[0]))
+  added + words_from(next, codes[1..])
+}
+
+proof fn spacing_from(place: Place, before: [Int], sign: [Int], after: [Int]) {
+  require is_sign(sign)
+  claim words_from(place, before + ([32] + (sign + ([32] + after))))
+    == words_from(place, before + (sign + after))
+
+  if before.size > 0 {
+    spacing_from(step(place, kind_at(before[0])).0, before[1..], sign, after)
+  } else {
+    // The sign ends any word that's under way, so a space on either side has none to end.
+    sign_ends_word(place, sign, after)
+    sign_ends_word(:between_words, sign, [32] + after)
+  }
+}
+
+proof fn sign_ends_word(place: Place, sign: [Int], after: [Int]) {
+  require is_sign(sign)
+
+  spec spoken = if kind_at(sign[0]) is :spoken_sign { 1 } else { 0 }
+  claim words_from(place, sign + after) == spoken + words_from(:between_words, after)
+
+  if kind_at(sign[0]) is not :digit { silence_adds_nothing(sign[1..], after) }
+}
+
+proof fn silence_adds_nothing(silence: [Int], after: [Int]) {
+  require is_silent(silence)
+  claim words_from(:between_words, silence + after) == words_from(:between_words, after)
+
+  if silence.size > 0 { silence_adds_nothing(silence[1..], after) }
 }
