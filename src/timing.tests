@@ -92,6 +92,16 @@ test "a name or a message of only signs and emoji is refused, as a blank one is"
   })
 }
 
+test "the server refuses a message with no word in it, even if the form is skipped" {
+  play(() => {
+    (ada, segment) = (joined("ada"), segment_of(signed_in("admin"), 60))
+    request = `{"introduction":{"celebrant":"Obi"},"line":{"names":"Ada","message":"🎂🎉"},"phone":"0803 555 0142"}`
+    reply = ada.with_header("idempotency-key", "by-hand")
+      .post("/_calls/orders/place", "\{\"segment_id\":\"{segment}\",\"request\":{request}}")
+    expect reply.status() == 400 and reply.text_at("field") == "request.line.message"
+  })
+}
+
 test "tone marks and apostrophes don't part words, and a number is one" {
   play(() => {
     (producer, ada) = (signed_in("admin"), joined("ada"))
