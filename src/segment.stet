@@ -1,4 +1,6 @@
 // A segment of the show that's set aside for greetings, and the scripts that will be read in it.
+part segment_spec
+
 import calls
 import ../share/airtime { Speed }
 import ../share/slot { Slot }
@@ -59,32 +61,67 @@ pub fn Segment.with_read_at(self, greeting_id: Str, read_at: Moment?) -> Segment
 // None of these can be refused, since they never add time.
 
 pub fn Segment.without_line(self, greeting_id: Str, author_id: Str) -> Segment {
-  claim result.seconds_left() >= @seconds_left()
+  claim result.slot == @slot and result.seconds_left() >= @seconds_left()
   claim gains_nothing(@scripts, result.scripts)
+  claim result.scripts == @scripts.map(script => less_line(script, greeting_id, author_id))
+
+  // The harms: that the line is read out all the same, or that someone else's is lost.
+  claim every line: ScriptLine {
+    is_read_out(result.scripts, line)
+      == (is_read_out(@scripts, line)
+        and (line.greeting_id != greeting_id or line.author_id != author_id))
+  }
 
   Segment { ..self, scripts: @scripts.map(script => script.without_line(greeting_id, author_id)) }
 }
 
 // A script goes with the last of its greetings.
 pub fn Segment.without_greeting(self, greeting_id: Str) -> Segment {
-  claim result.seconds_left() >= @seconds_left()
+  claim result.slot == @slot and result.seconds_left() >= @seconds_left()
   claim gains_nothing(@scripts, result.scripts)
+  claim result.scripts == @scripts
+    .map(script => less_greeting(script, greeting_id))
+    .filter(script => script.greeting_ids.size > 0)
 
-  is_shared = @script_for(greeting_id) is some(script) and script.greeting_ids.size > 1
-  if is_shared { @without_part(greeting_id) } else { @without_script(greeting_id) }
+  // The harms: that any of it is read out all the same, or that another family loses anything.
+  claim every script in result.scripts {
+    not script.greeting_ids.has(greeting_id)
+      and every line in script.lines { line.greeting_id != greeting_id }
+  }
+
+  claim every was in @scripts {
+    every id in was.greeting_ids {
+      id == greeting_id or any now in result.scripts {
+        now.greeting_ids.has(id)
+          and now.introduction == was.introduction
+          and every line in was.lines { line.greeting_id == greeting_id or now.lines.has(line) }
+      }
+    }
+  }
+
+  trimmed = @without_part(greeting_id)
+  prove gains_nothing(@scripts, trimmed.scripts)
+  trimmed.without_empty_scripts()
 }
 
 fn Segment.without_part(self, greeting_id: Str) -> Segment {
-  claim result.seconds_left() >= @seconds_left()
-  claim gains_nothing(@scripts, result.scripts)
+  claim result.slot == @slot and result.seconds_taken() <= @seconds_taken()
+  claim result.scripts == @scripts.map(script => less_greeting(script, greeting_id))
 
   Segment { ..self, scripts: @scripts.map(script => script.without_greeting(greeting_id)) }
 }
 
+fn Segment.without_empty_scripts(self) -> Segment {
+  claim result.slot == @slot and result.seconds_taken() <= @seconds_taken()
+
+  Segment { ..self, scripts: @scripts.filter(script => script.greeting_ids.size > 0) }
+}
+
 // Takes out the whole script that has this greeting, with any that are joined to it.
 pub fn Segment.without_script(self, greeting_id: Str) -> Segment {
-  claim result.seconds_left() >= @seconds_left()
+  claim result.slot == @slot and result.seconds_left() >= @seconds_left()
   claim gains_nothing(@scripts, result.scripts)
+  claim result.scripts == @scripts.filter(script => not script.greeting_ids.has(greeting_id))
 
   Segment { ..self, scripts: @scripts.filter(script => not script.has(greeting_id)) }
 }

@@ -43,6 +43,15 @@ test "taking out a line or a greeting gives its seconds back" {
   expect full.without_greeting("mama").scripts == [two_scripts()[1]]
 }
 
+test "a greeting that leaves a joined script takes only its own lines, and the last takes it all" {
+  shared = Segment.fitting(slot_on(), joined(two_scripts(), "couple", "mama"))
+  expect shared.without_greeting("couple").scripts == [two_scripts()[0]]
+  expect shared.without_greeting("mama").scripts
+    == [Script { ..two_scripts()[1], introduction: for_mama() }]
+  expect shared.without_greeting("mama").without_greeting("couple").scripts.is_empty()
+  expect shared.without_greeting("another") == shared
+}
+
 test "a script's count is that of the words that are read out" {
   script = copy two_scripts()[0]
   read_out = "{script.introduction.text()} {script.lines.map(it => it.line.text()).join(" ")}"
