@@ -39,13 +39,12 @@ pub fn Script.seconds(self, speed: Speed) -> Int {
 
 // A line that's approved again keeps its place.
 pub fn Script.with_line(self, approved: ScriptLine) -> Script {
-  var script = copy self
-  match @lines.find_where(it => it.is_by(approved.greeting_id, approved.author_id)) {
-    some(at) => script.lines[at] = approved
-    none => script.lines.push(approved)
+  (greeting_id, author_id) = (approved.greeting_id, approved.author_id)
+  if not @lines.any(it => it.is_by(greeting_id, author_id)) {
+    return Script { ..self, lines: @lines + [approved] }
   }
 
-  script
+  Script { ..self, lines: @lines.map(it => if it.is_by(greeting_id, author_id) { approved } else { it }) }
 }
 
 pub fn Script.without_line(self, greeting_id: Str, author_id: Str) -> Script {

@@ -135,6 +135,19 @@ pub fn with_introduction(
   greeting_id: Str,
   introduction: Introduction,
 ) -> List<Script> {
+  claim if every script in scripts { not script.greeting_ids.has(greeting_id) } {
+    result
+      == scripts + [Script { greeting_ids: [greeting_id], introduction, lines: [], read_at: none }]
+  } else {
+    result.size == scripts.size and every i, was in scripts {
+      result[i]
+        == if was.greeting_ids.get(0) == greeting_id { Script { ..was, introduction } } else { was }
+    }
+  }
+
+  // The harm: that a line comes or goes with it.
+  claim every line: ScriptLine { is_read_out(result, line) == is_read_out(scripts, line) }
+
   if not scripts.any(script => script.has(greeting_id)) {
     return scripts + [Script { greeting_ids: [greeting_id], introduction }]
   }
@@ -143,11 +156,39 @@ pub fn with_introduction(
 }
 
 pub fn with_line(scripts: [Script], approved: ScriptLine) -> List<Script> {
+  claim result.size == scripts.size and every i, was in scripts {
+    if was.greeting_ids.has(approved.greeting_id) {
+      is_with_line(was, result[i], approved)
+    } else {
+      result[i] == was
+    }
+  }
+
+  // The harm: that anyone else's line comes or goes with it.
+  claim every line: ScriptLine {
+    place_of(line) == place_of(approved) or is_read_out(result, line) == is_read_out(scripts, line)
+  }
+
   scripts.map(it => if it.has(approved.greeting_id) { it.with_line(approved) } else { it })
 }
 
 // Moves a greeting, with any script that it has, into the script that has `leader_id`.
 pub fn joined(scripts: [Script], greeting_id: Str, leader_id: Str) -> List<Script> {
+  spec rest = scripts.filter(script => not script.greeting_ids.has(greeting_id))
+  spec moved = scripts.first_where(script => script.greeting_ids.has(greeting_id))
+  claim result.size == rest.size and every i, was in rest {
+    if was.greeting_ids.has(leader_id) {
+      is_joined_by(was, result[i], greeting_id, moved)
+    } else {
+      result[i] == was
+    }
+  }
+
+  // The harm: that a line comes or goes with it.
+  claim if are_apart(scripts) and any script in rest { script.greeting_ids.has(leader_id) } {
+    every line: ScriptLine { is_read_out(result, line) == is_read_out(scripts, line) }
+  }
+
   own = scripts.first_where(it => it.has(greeting_id))
   others = scripts.filter(it => not it.has(greeting_id))
   others.map(it => {

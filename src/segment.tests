@@ -36,6 +36,16 @@ test "wording that's approved again replaces the old, in its place" {
   expect scripts[1] == two_scripts()[1]
 }
 
+test "a joined greeting's line goes in the shared script, and only the leader's introduction does" {
+  shared = joined(two_scripts(), "couple", "mama")
+  expect shared.size == 1 and shared[0].greeting_ids == ["mama", "couple"]
+  expect with_introduction(shared, "couple", for_the_couple()) == shared
+
+  // Bola has a line in Mama's greeting too, which this doesn't replace.
+  second = approved_line("couple", "bola", 3)
+  expect with_line(shared, second) == [Script { ..shared[0], lines: shared[0].lines + [second] }]
+}
+
 test "taking out a line or a greeting gives its seconds back" {
   full = Segment.fitting(slot_on(length: 14), two_scripts())
   expect full.without_line("mama", "bola").seconds_left() == 3

@@ -20,3 +20,37 @@ spec fn less_greeting(script: Script, greeting_id: Str) -> Script {
 spec fn is_read_out(scripts: [Script], line: ScriptLine) -> Bool {
   any script in scripts { script.lines.has(line) }
 }
+
+// Whose line it is, and in which greeting.
+spec fn place_of(line: ScriptLine) -> (Text, Text) { (line.greeting_id, line.author_id) }
+
+// The line takes the place of its author's earlier one, or else goes last.
+spec fn is_with_line(was: Script, now: Script, approved: ScriptLine) -> Bool {
+  is_first = every line in was.lines { place_of(line) != place_of(approved) }
+  now == Script { ..was, lines: now.lines }
+    and if is_first {
+      now.lines == was.lines + [approved]
+    } else {
+      now.lines.size == was.lines.size and every i, line in was.lines {
+        now.lines[i] == if place_of(line) == place_of(approved) { approved } else { line }
+      }
+    }
+}
+
+// `moved` is the script that the greeting had, if any. Its introduction is all that's dropped.
+spec fn is_joined_by(was: Script, now: Script, greeting_id: Str, moved: Script?) -> Bool {
+  now.introduction == was.introduction and now.read_at == was.read_at and match moved {
+    some(other) => now.greeting_ids == was.greeting_ids + other.greeting_ids
+      and now.lines == was.lines + other.lines
+    none => now.greeting_ids == was.greeting_ids + [greeting_id] and now.lines == was.lines
+  }
+}
+
+// No two scripts have the same greeting.
+pub spec fn are_apart(scripts: [Script]) -> Bool {
+  every j in 0..scripts.size {
+    every i in 0..j {
+      every id in scripts[i].greeting_ids { not scripts[j].greeting_ids.has(id) }
+    }
+  }
+}
