@@ -1,4 +1,6 @@
 // Approving wording, and sending it back.
+part approvals_spec
+
 import calls { Seen }
 import server/backend { Staff, User }
 import server/private_rows { Private }
@@ -22,10 +24,18 @@ pub data Piece { wording: Wording, review: Review }
 pub data Submission { greeting_id: Text, segment_id: Text?, pieces: List<Piece> }
 
 pub fn Submission.of(db: State, staff: Staff, booking: Booking) -> Submission {
+  claim if succeeds {
+    result.greeting_id == booking.id and result.segment_id == booking.listing?.id
+  }
+
+  claim if succeeds { are_as_written(db, booking, result.pieces) }
+
   user = User.of_staff(staff)
   review = booking.introduction_review(access.order(db, user, booking.id))
   var pieces: List<Piece> = [Piece { wording: :introduction(booking.introduction), review }]
   for author_id in access.authors(db, booking) {
+    invariant are_as_written(db, booking, pieces)
+
     written = access.line(db, user, booking.id, author_id) else panic("producers see every line")
     wording: Wording = :line(author_id, written.line)
     pieces.push(Piece { wording, review: booking.line_review(author_id, written) })
@@ -52,8 +62,15 @@ fn Submission.piece_at(self, position: Int) -> Piece {
 
 // The scripts as they would be with these pieces approved. They may be too long.
 pub fn with_pieces(scripts: [Script], greeting_id: Str, pieces: [Piece]) -> List<Script> {
+  claim gains_just(scripts, result, greeting_id, pieces)
+  spec can_go_in = can_all_go_in(scripts, greeting_id, pieces)
+  claim if can_go_in { are_in_script(result, greeting_id, pieces) }
+
   var proposed: List<Script> = copy scripts
-  for piece in pieces {
+  for at, piece in pieces {
+    invariant gains_just(scripts, proposed, greeting_id, pieces)
+    invariant if can_go_in { are_in_script(proposed, greeting_id, pieces[..at]) }
+
     proposed = match piece.wording {
       :introduction(introduction) => with_introduction(proposed, greeting_id, introduction)
       :line(author_id, line) => with_line(proposed, ScriptLine { greeting_id, author_id, line })
@@ -65,6 +82,10 @@ pub fn with_pieces(scripts: [Script], greeting_id: Str, pieces: [Piece]) -> List
 
 // This works on a piece that was sent back too, if the producer changes their mind.
 export mutation approve(staff: Staff, edit db: State, seen: Seen<Submission>, position: Int) {
+  claim if succeeds {
+    approves_just(old db, db, seen.value, [seen.value.pieces[position]])
+  }
+
   booking = unchanged_booking(db, staff, seen)
   piece = seen.value.piece_at(position)
   put_in(edit db, staff, booking, [piece])
@@ -73,6 +94,10 @@ export mutation approve(staff: Staff, edit db: State, seen: Seen<Submission>, po
 
 // Approves every piece that's waiting, or none of them if they don't fit.
 export mutation approve_all(staff: Staff, edit db: State, seen: Seen<Submission>) {
+  claim if succeeds {
+    approves_just(old db, db, seen.value, seen.value.pieces.filter(is_waiting))
+  }
+
   booking = unchanged_booking(db, staff, seen)
   put_in(edit db, staff, booking, seen.value.waiting(booking))
 }

@@ -95,6 +95,23 @@ test "words that have changed since the producer saw them aren't approved" {
   })
 }
 
+test "a submission with made-up words, or a line that has been removed, isn't approved" {
+  play(() => {
+    Family { producer, ada, bola, id, .. } = family()
+    approve_piece(producer, id, 0)
+    var submission = copy entry_for(producer, id).submission
+    if each(true, false) {
+      submission.pieces[2].wording = :line("bola", line_of("Vote Bola", 3))
+    } else {
+      bola.send(Server.lines.remove(id, Seen.of(line_of("bola", 6))))
+    }
+
+    expect producer.send(Server.approvals.approve(Seen.of(submission), 2)) fails e
+      and e.code == "changed_elsewhere"
+    expect script_of(ada, id) == whole_script[..1]
+  })
+}
+
 test "wording that doesn't fit is refused whole, and so is a longer edit" {
   play(() => {
     Family { producer, ada, bola, segment, id, .. } = family(length: 13)

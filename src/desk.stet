@@ -59,6 +59,13 @@ export query open(staff: Staff, db: State, id: Text) -> Desk {
 }
 
 fn entry(db: State, staff: Staff, segment: Segment, booking: Booking) -> Entry {
+  // Approve sends back the submission and a position, so each item has to show that very piece.
+  claim if succeeds {
+    result.items.size == result.submission.pieces.size and every at, shown in result.items {
+      shown.position == at and shows(shown, result.submission.pieces[at])
+    }
+  }
+
   order = access.order(db, User.of_staff(staff), booking.id)
   submission = Submission.of(db, staff, booking)
   waiting = submission.waiting(booking)
@@ -85,6 +92,8 @@ fn entry(db: State, staff: Staff, segment: Segment, booking: Booking) -> Entry {
 }
 
 fn item(db: State, segment: Segment, booking: Booking, piece: Piece, position: Int) -> Item {
+  claim result.position == position and shows(result, piece)
+
   (author_id, text, in_script): (Text, Text, Text?) = match piece.wording {
     :introduction(written) => ("", written.text(), booking.script?.introduction.text())
     :line(id, written) => (id, written.text(), booking.approved_line(id)?.text())
@@ -99,6 +108,13 @@ fn item(db: State, segment: Segment, booking: Booking, piece: Piece, position: I
     in_script,
     position,
     added_seconds: added_seconds(segment, booking, [piece]),
+  }
+}
+
+spec fn shows(shown: Item, piece: Piece) -> Bool {
+  shown.piece == piece and match piece.wording {
+    :introduction(written) => shown.text == written.text()
+    :line(_, written) => shown.text == written.text()
   }
 }
 

@@ -134,3 +134,8 @@ fn inside<T>(row: Private<T>) -> read T {
 
   row.read(private_rows.read_as(row.owner)) else panic("an owner can read their own row")
 }
+
+// For claims, which can't give anything away.
+pub spec fn State.written_line(self, greeting_id: Str, author_id: Str) -> Line? {
+  inside(try @lines.row((greeting_id, author_id))).line
+}

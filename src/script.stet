@@ -44,7 +44,10 @@ pub fn Script.with_line(self, approved: ScriptLine) -> Script {
     return Script { ..self, lines: @lines + [approved] }
   }
 
-  Script { ..self, lines: @lines.map(it => if it.is_by(greeting_id, author_id) { approved } else { it }) }
+  Script {
+    ..self,
+    lines: @lines.map(it => if it.is_by(greeting_id, author_id) { approved } else { it }),
+  }
 }
 
 pub fn Script.without_line(self, greeting_id: Str, author_id: Str) -> Script {
