@@ -112,6 +112,8 @@ pub fn bookings_in(db: State, staff: Staff, segment_id: Str) -> List<Booking> {
 
 // This takes only the greeting's own script from its segment.
 fn booking_of(db: State, id: Str) -> Booking {
+  claim if succeeds { result.id == id and result.is_current(db) }
+
   greeting = db.greetings.get(id) else panic("no greeting is ever removed")
   segment_id = greeting.segment_id else return Booking(id, greeting, none, none)
   booked = find_segment(db, segment_id)

@@ -8,7 +8,9 @@ import ../share/wording { Introduction, Line }
 import ./access
 import ./booking { Booking, Review }
 import ./script { Script, ScriptLine }
-import ./segment { Segment, with_introduction, with_line }
+import ./segment {
+  Segment, are_well_formed, is_read_out, is_scripted, with_introduction, with_line,
+}
 import ./state { Order, State, WrittenLine }
 
 pub type Note = state.Note
@@ -63,12 +65,24 @@ fn Submission.piece_at(self, position: Int) -> Piece {
 // The scripts as they would be with these pieces approved. They may be too long.
 pub fn with_pieces(scripts: [Script], greeting_id: Str, pieces: [Piece]) -> List<Script> {
   claim gains_just(scripts, result, greeting_id, pieces)
+  claim if are_well_formed(scripts) { are_well_formed(result) }
+  claim every id: Text {
+    if is_scripted(result, id) { id == greeting_id or is_scripted(scripts, id) }
+  }
+
+  claim every line: ScriptLine {
+    if is_read_out(result, line) {
+      is_read_out(scripts, line) or has_line(pieces, greeting_id, line)
+    }
+  }
+
   spec can_go_in = can_all_go_in(scripts, greeting_id, pieces)
   claim if can_go_in { are_in_script(result, greeting_id, pieces) }
 
   var proposed: List<Script> = copy scripts
   for at, piece in pieces {
     invariant gains_just(scripts, proposed, greeting_id, pieces)
+    invariant if are_well_formed(scripts) { are_well_formed(proposed) }
     invariant if can_go_in { are_in_script(proposed, greeting_id, pieces[..at]) }
 
     proposed = match piece.wording {
@@ -83,7 +97,9 @@ pub fn with_pieces(scripts: [Script], greeting_id: Str, pieces: [Piece]) -> List
 // This works on a piece that was sent back too, if the producer changes their mind.
 export mutation approve(staff: Staff, edit db: State, seen: Seen<Submission>, position: Int) {
   claim if succeeds {
-    approves_just(old db, db, seen.value, [seen.value.pieces[position]])
+    approves_just(old db, db, seen.value.greeting_id, seen.value.segment_id, [
+      seen.value.pieces[position],
+    ])
   }
 
   booking = unchanged_booking(db, staff, seen)
@@ -95,7 +111,13 @@ export mutation approve(staff: Staff, edit db: State, seen: Seen<Submission>, po
 // Approves every piece that's waiting, or none of them if they don't fit.
 export mutation approve_all(staff: Staff, edit db: State, seen: Seen<Submission>) {
   claim if succeeds {
-    approves_just(old db, db, seen.value, seen.value.pieces.filter(is_waiting))
+    approves_just(
+      old db,
+      db,
+      seen.value.greeting_id,
+      seen.value.segment_id,
+      seen.value.pieces.filter(is_waiting),
+    )
   }
 
   booking = unchanged_booking(db, staff, seen)
@@ -120,6 +142,14 @@ export mutation send_back(
 
 // Returns the greeting, if it's as the producer saw it and hasn't been read or canceled.
 pub fn unchanged_booking(db: State, staff: Staff, seen: Seen<Submission>) -> Booking {
+  claim if succeeds {
+    result.is_current(db)
+      and result.id == seen.value.greeting_id
+      and result.listing is some(listing)
+      and listing.id == seen.value.segment_id
+      and are_as_written(db, result, seen.value.pieces)
+  }
+
   booking = access.booking(db, User.of_staff(staff), seen.value.greeting_id, :see)
   _ = booking.unfinished_in()
   seen.check_unchanged(Submission.of(db, staff, booking))
@@ -127,6 +157,14 @@ pub fn unchanged_booking(db: State, staff: Staff, seen: Seen<Submission>) -> Boo
 }
 
 fn put_in(edit db: State, staff: Staff, booking: Booking, pieces: [Piece]) {
+  proved require booking.is_current(db) and can_be_approved(db, booking, pieces)
+  claim if succeeds {
+    approves_just(old db, db, booking.id, booking.listing?.id, pieces)
+  }
+
+  claim identical(db, State { ..old db, segments: db.segments })
+  claim if succeeds and (old db).is_valid() { db.is_valid() }
+
   segment_id = booking.unfinished_in()
   Segment { slot, scripts } = access.segment(db, staff, segment_id)
   proposed = with_pieces(scripts, booking.id, pieces)
@@ -149,6 +187,9 @@ fn take_out(edit db: State, staff: Staff, booking: Booking, wording: Wording) {
 }
 
 fn set_note(edit db: State, staff: Staff, booking: Booking, wording: Wording, note: Note?) {
+  claim identical(db, State { ..old db, orders: db.orders, lines: db.lines })
+  claim db.differs_only_in_notes(old db)
+
   user = User.of_staff(staff)
   match wording {
     :introduction(_) =>

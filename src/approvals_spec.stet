@@ -4,14 +4,20 @@ part of approvals
 spec fn is_waiting(piece: Piece) -> Bool { piece.review is :waiting | :edit_waiting }
 
 // The segments differ only by these pieces of the greeting that the producer saw.
-spec fn approves_just(before: State, after: State, seen: Submission, pieces: [Piece]) -> Bool {
-  segment_id = seen.segment_id else return false
+spec fn approves_just(
+  before: State,
+  after: State,
+  greeting_id: Str,
+  booked_in: Text?,
+  pieces: [Piece],
+) -> Bool {
+  segment_id = booked_in else return false
   was = before.segments.row(segment_id) else return false
   now = after.segments.row(segment_id) else return false
   after.segments.differs_only_at(before.segments, segment_id)
     and now.slot == was.slot
-    and gains_just(was.scripts, now.scripts, seen.greeting_id, pieces)
-    and are_in_script(now.scripts, seen.greeting_id, pieces)
+    and gains_just(was.scripts, now.scripts, greeting_id, pieces)
+    and are_in_script(now.scripts, greeting_id, pieces)
 }
 
 // Only the greeting's own script differs, and only by these pieces. If it had none, it may have
@@ -111,4 +117,15 @@ spec fn are_as_written(db: State, booking: Booking, pieces: [Piece]) -> Bool {
     and every i in 1..pieces.size {
       pieces[i].wording is :line(author_id, line) and db.written_line(booking.id, author_id) == line
     }
+}
+
+// Each is as its author last saved it. An introduction comes first, and isn't a shared one.
+spec fn can_be_approved(db: State, booking: Booking, pieces: [Piece]) -> Bool {
+  every i, piece in pieces {
+    match piece.wording {
+      :introduction(introduction) =>
+        i == 0 and introduction == booking.introduction and not booking.is_joined()
+      :line(author_id, line) => db.written_line(booking.id, author_id) == line
+    }
+  }
 }

@@ -4,7 +4,7 @@ import ../share/lagos
 import ../share/wording { Introduction, Line }
 import ./access { Listing }
 import ./script { Script }
-import ./state { Greeting, Note, Order, WrittenLine }
+import ./state { Greeting, Note, Order, State, WrittenLine }
 
 // `listing` is none if it's canceled, and `script` is none until it's approved.
 pub data Booking {
@@ -17,6 +17,17 @@ pub data Booking {
 
 pub fn Booking.new(id: Str, greeting: Greeting, listing: Listing?, script: Script?) -> Booking {
   Booking { id, host_id: greeting.host_id, introduction: greeting.introduction, listing, script }
+}
+
+// It's what the store has now.
+pub spec fn Booking.is_current(self, db: State) -> Bool {
+  greeting = db.greetings.row(@id) else return false
+  greeting == Greeting { host_id: @host_id, segment_id: @listing?.id, introduction: @introduction }
+    and match @listing {
+      some(listing) => db.segments.row(listing.id) is some(segment)
+        and @script == segment.scripts.first_where(script => script.greeting_ids.has(@id))
+      none => @script is none
+    }
 }
 
 pub type Stage = waiting | approved | read(at: Moment) | missed | canceled

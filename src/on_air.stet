@@ -9,16 +9,9 @@ import ./state { State }
 // A script goes by the id of any of its greetings. With no `before`, it goes last.
 export mutation reorder(staff: Staff, edit db: State, segment_id: Text, id: Text, before: Text?) {
   saved = access.segment(db, staff, segment_id)
-  var scripts = copy saved.scripts
-  moved = scripts.remove(position_of(saved, id))
-  if before is some(next) and moved.has(next) { return }
-  to = if before is some(next) {
-    position_of(Segment { ..saved, scripts }, next)
-  } else {
-    scripts.size
-  }
-
-  scripts.insert(to, moved)
+  from = position_of(saved, id)
+  gap = if before is some(next) { position_of(saved, next) } else { saved.scripts.size }
+  scripts = segment.reordered(saved.scripts, from, if gap > from { gap - 1 } else { gap })
   db.segments.put(segment_id, Segment.fitting(saved.slot, scripts))
 }
 

@@ -55,10 +55,14 @@ pub State is saved_state.Stored {
 
     read_stays = all_scripts(before, after, keeps_what_was_read)
     tx.guard_rule("a script that has been read doesn't change", read_stays)
+
+    if not tx.skips_proof {
+      proved require if before.is_valid() { after.is_valid() }
+    }
   }
 
   fn invariants(before: State, after: State, edit checks: saved_state.Checks) {
-    State { segments, greetings, lines, .. } = after
+    State { segments, greetings, .. } = after
 
     segment_exists = greetings.all_new_values(
       before.greetings,
@@ -73,20 +77,12 @@ pub State is saved_state.Stored {
       checks.keeps_rule("a greeting's segment exists", segment_exists and none_stranded)
     proved require kept_bookings
 
-    // A script can be put out of step by changing it, by moving a greeting or by removing a line.
-    after_scripts = segments.all_changes(
-      before.segments,
-      (id, _, now) => are_well_placed(after, id, scripts_of(now)),
-    )
-    after_moves = greetings.all_old_rows(before.greetings, was => is_segment_in_order(after, was))
-    after_removals = lines.all_changes(before.lines, ((greeting_id, _), _, now) => {
-      now is not none or is_segment_in_order(after, greetings.get(greeting_id))
-    })
-
+    // This passes exactly if the state is still valid, which `rules` proves of every mutation.
     checks.guard_rule(
       "a script has only the greetings and lines that are booked in its segment",
-      after_scripts and after_moves and after_removals,
+      are_scripts_in_place(before, after),
     )
+    proved require if before.is_valid() and checks.have_passed() { after.is_valid() }
   }
 }
 
@@ -133,9 +129,4 @@ fn inside<T>(row: Private<T>) -> read T {
   from row
 
   row.read(private_rows.read_as(row.owner)) else panic("an owner can read their own row")
-}
-
-// For claims, which can't give anything away.
-pub spec fn State.written_line(self, greeting_id: Str, author_id: Str) -> Line? {
-  inside(try @lines.row((greeting_id, author_id))).line
 }

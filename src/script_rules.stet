@@ -58,24 +58,35 @@ fn keeps_what_was_read(was: [Script], now: [Script]) -> Bool {
   )
 }
 
-// Whether each script's greetings are booked in this segment and in no other script, and each of
-// its lines is one that they still have.
-fn are_well_placed(db: State, segment_id: Str, scripts: [Script]) -> Bool {
-  ids = scripts.flat_map(script => script.greeting_ids)
-  Set.of(ids).size == ids.size
-    and ids.all(id => db.greetings.get(id)?.segment_id == segment_id)
-    and scripts.all(script => {
-      not script.greeting_ids.is_empty()
-        and script.lines.all(
-          it => script.has(it.greeting_id) and db.lines.has((it.greeting_id, it.author_id))
-        )
+// A script can be put out of step by changing it, by moving a greeting or by removing a line.
+fn are_scripts_in_place(before: State, after: State) -> Bool {
+  claim if after.is_valid() { result }
+  claim if result and before.segments.size() == 0 { after.is_valid() }
+
+  State { segments, greetings, lines, .. } = after
+
+  // At a start, `before` is empty. A proof can follow a walk of every row, but not of the changes.
+  if before.segments.size() == 0 {
+    return segments.all().keys().all(id => is_in_order(after, id))
+  }
+
+  segments.all_changes(before.segments, (id, _, _) => is_in_order(after, id))
+    and greetings.all_old_rows(before.greetings, was => is_in_order(after, was.segment_id))
+    and lines.all_changes(before.lines, ((greeting_id, _), _, now) => {
+      now is not none or is_in_order(after, greetings.get(greeting_id)?.segment_id)
     })
 }
 
-// Asks that of the segment that a greeting is in, if it's in one.
-fn is_segment_in_order(db: State, greeting: Greeting?) -> Bool {
-  segment_id = greeting?.segment_id else return true
-  are_well_placed(db, segment_id, scripts_of(db.segments.get(segment_id)))
+// A canceled greeting has no segment, and a deleted segment has no scripts.
+fn is_in_order(db: State, segment_id: Str?) -> Bool {
+  claim result == if segment_id is some(id) { db.is_valid_at(id) }
+
+  id = segment_id else return true
+  Segment { scripts, .. } = db.segments.get(id) else return true
+  segment.is_each_part_in_one_place(scripts) and scripts.all(script => {
+    script.greeting_ids.all(it => db.greetings.get(it)?.segment_id == id)
+      and script.lines.all(it => db.lines.has((it.greeting_id, it.author_id)))
+  })
 }
 
 fn has_greeting(scripts: [Script], id: Str) -> Bool { scripts.any(script => script.has(id)) }

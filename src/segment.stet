@@ -1,5 +1,5 @@
 // A segment of the show that's set aside for greetings, and the scripts that will be read in it.
-part segment_spec
+part segment_spec, well_formed
 
 import calls
 import ../share/airtime { Speed }
@@ -53,6 +53,8 @@ pub fn Segment.script_for(self, greeting_id: Str) -> Script? {
 }
 
 pub fn Segment.with_read_at(self, greeting_id: Str, read_at: Moment?) -> Segment {
+  claim if are_well_formed(@scripts) { are_well_formed(result.scripts) }
+
   scripts = @scripts.map(it => if it.has(greeting_id) { Script { ..it, read_at } } else { it })
   Segment { ..self, scripts }
 }
@@ -63,6 +65,7 @@ pub fn Segment.with_read_at(self, greeting_id: Str, read_at: Moment?) -> Segment
 pub fn Segment.without_line(self, greeting_id: Str, author_id: Str) -> Segment {
   claim result.slot == @slot and result.seconds_left() >= @seconds_left()
   claim gains_nothing(@scripts, result.scripts)
+  claim if are_well_formed(@scripts) { are_well_formed(result.scripts) }
   claim result.scripts == @scripts.map(script => less_line(script, greeting_id, author_id))
 
   // The harms: that the line is read out all the same, or that someone else's is lost.
@@ -72,6 +75,7 @@ pub fn Segment.without_line(self, greeting_id: Str, author_id: Str) -> Segment {
         and (line.greeting_id != greeting_id or line.author_id != author_id))
   }
 
+  proof less_line_is_well_formed(@scripts, greeting_id, author_id)
   Segment { ..self, scripts: @scripts.map(script => script.without_line(greeting_id, author_id)) }
 }
 
@@ -79,14 +83,20 @@ pub fn Segment.without_line(self, greeting_id: Str, author_id: Str) -> Segment {
 pub fn Segment.without_greeting(self, greeting_id: Str) -> Segment {
   claim result.slot == @slot and result.seconds_left() >= @seconds_left()
   claim gains_nothing(@scripts, result.scripts)
+  claim if are_well_formed(@scripts) { are_well_formed(result.scripts) }
   claim result.scripts == @scripts
     .map(script => less_greeting(script, greeting_id))
     .filter(script => script.greeting_ids.size > 0)
 
   // The harms: that any of it is read out all the same, or that another family loses anything.
-  claim every script in result.scripts {
-    not script.greeting_ids.has(greeting_id)
-      and every line in script.lines { line.greeting_id != greeting_id }
+  claim every id: Text {
+    is_scripted(result.scripts, id) == (is_scripted(@scripts, id) and id != greeting_id)
+  }
+
+  claim every line: ScriptLine {
+    if is_read_out(result.scripts, line) {
+      is_read_out(@scripts, line) and line.greeting_id != greeting_id
+    }
   }
 
   claim every was in @scripts {
@@ -101,6 +111,7 @@ pub fn Segment.without_greeting(self, greeting_id: Str) -> Segment {
 
   trimmed = @without_part(greeting_id)
   prove gains_nothing(@scripts, trimmed.scripts)
+  proof less_greeting_is_well_formed(@scripts, trimmed.scripts, greeting_id)
   trimmed.without_empty_scripts()
 }
 
@@ -121,6 +132,7 @@ fn Segment.without_empty_scripts(self) -> Segment {
 pub fn Segment.without_script(self, greeting_id: Str) -> Segment {
   claim result.slot == @slot and result.seconds_left() >= @seconds_left()
   claim gains_nothing(@scripts, result.scripts)
+  claim if are_well_formed(@scripts) { are_well_formed(result.scripts) }
   claim result.scripts == @scripts.filter(script => not script.greeting_ids.has(greeting_id))
 
   Segment { ..self, scripts: @scripts.filter(script => not script.has(greeting_id)) }
@@ -135,6 +147,7 @@ pub fn with_introduction(
   greeting_id: Str,
   introduction: Introduction,
 ) -> List<Script> {
+  claim if are_well_formed(scripts) { are_well_formed(result) }
   claim if every script in scripts { not script.greeting_ids.has(greeting_id) } {
     result
       == scripts + [Script { greeting_ids: [greeting_id], introduction, lines: [], read_at: none }]
@@ -156,6 +169,7 @@ pub fn with_introduction(
 }
 
 pub fn with_line(scripts: [Script], approved: ScriptLine) -> List<Script> {
+  claim if are_well_formed(scripts) { are_well_formed(result) }
   claim result.size == scripts.size and every i, was in scripts {
     if was.greeting_ids.has(approved.greeting_id) {
       is_with_line(was, result[i], approved)
@@ -174,6 +188,7 @@ pub fn with_line(scripts: [Script], approved: ScriptLine) -> List<Script> {
 
 // Moves a greeting, with any script that it has, into the script that has `leader_id`.
 pub fn joined(scripts: [Script], greeting_id: Str, leader_id: Str) -> List<Script> {
+  claim if are_well_formed(scripts) { are_well_formed(result) }
   spec rest = scripts.filter(script => not script.greeting_ids.has(greeting_id))
   spec moved = scripts.first_where(script => script.greeting_ids.has(greeting_id))
   claim result.size == rest.size and every i, was in rest {
@@ -184,15 +199,31 @@ pub fn joined(scripts: [Script], greeting_id: Str, leader_id: Str) -> List<Scrip
     }
   }
 
-  // The harm: that a line comes or goes with it.
-  claim if are_apart(scripts) and any script in rest { script.greeting_ids.has(leader_id) } {
-    every line: ScriptLine { is_read_out(result, line) == is_read_out(scripts, line) }
+  // The harm: that a line or another greeting comes or goes with it.
+  claim if are_apart(scripts) and is_scripted(rest, leader_id) {
+    (every line: ScriptLine { is_read_out(result, line) == is_read_out(scripts, line) })
+      and every id: Text {
+        is_scripted(result, id) == (id == greeting_id or is_scripted(scripts, id))
+      }
   }
 
   own = scripts.first_where(it => it.has(greeting_id))
   others = scripts.filter(it => not it.has(greeting_id))
+  prove if are_apart(scripts) { are_apart(others) }
+  proof join_is_well_formed(scripts, others, own, greeting_id)
   others.map(it => {
     if not it.has(leader_id) { return it }
     it.joined_by(own else Script { greeting_ids: [greeting_id], introduction: it.introduction })
   })
+}
+
+// Moves the script at `from` so that it's at `to`.
+pub fn reordered(scripts: [Script], from: Int, to: Int) -> List<Script> {
+  require 0 <= from < scripts.size and 0 <= to < scripts.size
+  claim is_permutation(result, scripts) and result[to] == scripts[from]
+  claim if are_well_formed(scripts) { are_well_formed(result) }
+
+  var moved: List<Script> = copy scripts
+  moved.insert(to, moved.remove(from))
+  moved
 }

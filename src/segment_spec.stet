@@ -17,7 +17,11 @@ spec fn less_greeting(script: Script, greeting_id: Str) -> Script {
   }
 }
 
-spec fn is_read_out(scripts: [Script], line: ScriptLine) -> Bool {
+pub spec fn is_scripted(scripts: [Script], greeting_id: Str) -> Bool {
+  any script in scripts { script.greeting_ids.has(greeting_id) }
+}
+
+pub spec fn is_read_out(scripts: [Script], line: ScriptLine) -> Bool {
   any script in scripts { script.lines.has(line) }
 }
 
@@ -43,14 +47,5 @@ spec fn is_joined_by(was: Script, now: Script, greeting_id: Str, moved: Script?)
     some(other) => now.greeting_ids == was.greeting_ids + other.greeting_ids
       and now.lines == was.lines + other.lines
     none => now.greeting_ids == was.greeting_ids + [greeting_id] and now.lines == was.lines
-  }
-}
-
-// No two scripts have the same greeting.
-pub spec fn are_apart(scripts: [Script]) -> Bool {
-  every j in 0..scripts.size {
-    every i in 0..j {
-      every id in scripts[i].greeting_ids { not scripts[j].greeting_ids.has(id) }
-    }
   }
 }

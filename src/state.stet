@@ -1,6 +1,6 @@
 // What the server saves. Rows are held in memory, and each change is synced to a log on disk before
 // the reply is sent. rules.stet has what every change must follow.
-part rules, script_rules
+part rules, script_rules, state_spec
 
 import server/members
 import server/private_rows { Private }
@@ -10,7 +10,7 @@ import ../share/wording { Introduction, Line }
 import ./codes
 import ./roles { Role }
 import ./script { Script, ScriptLine, gains_nothing }
-import ./segment { Segment }
+import ./segment { Segment, are_well_formed, is_read_out, is_scripted }
 
 // A form shows the message that follows each `where`.
 pub type UserName = Text

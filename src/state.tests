@@ -170,6 +170,36 @@ test "a script has only the greetings and lines that are booked in its segment" 
   }).is_empty()
 }
 
+// Each of these has only wording that was approved before, so no other rule would refuse it.
+fn misshapen_scripts() -> List<List<Script>> {
+  script = couples_script()
+  [
+    [Script { ..script, greeting_ids: ["couple", "couple"] }],
+    [Script { ..script, lines: script.lines + [script.lines[1]] }],
+    [script, Script { ..script, lines: [] }],
+  ]
+}
+
+test "nobody can have a greeting or a line read twice" {
+  for scripts in misshapen_scripts() {
+    expect who_may(db => set_scripts(edit db, scripts)).is_empty()
+  }
+}
+
+test "a server doesn't start on scripts that are out of place" {
+  expect are_scripts_in_place(State {}, sample_state())
+
+  no_greeting = Script { greeting_ids: [], introduction: for_mama() }
+  stray_line = Script { ..couples_script(), lines: [approved_line("mama", "ada", 4)] }
+  unwritten = Script { ..couples_script(), lines: [approved_line("couple", "chidi", 4)] }
+  for scripts in misshapen_scripts()
+      + [[no_greeting], [stray_line], [unwritten], [aired_script()]] {
+    var stored = sample_state()
+    set_scripts(edit stored, scripts)
+    expect not are_scripts_in_place(State {}, stored)
+  }
+}
+
 test "only a producer says how to pay" {
   expect who_may(db => { db.how_to_pay = "Pay me." }) == ["producer"]
 }

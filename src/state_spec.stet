@@ -1,0 +1,49 @@
+// What claims about the saved data are written in. None of this is built.
+part of state
+
+// Rule 4 in NOTES.md. The proofs of the other rules about scripts rest on this.
+pub spec fn State.is_valid(self) -> Bool {
+  every id: Text { @is_valid_at(id) }
+}
+
+spec fn State.is_valid_at(self, segment_id: Str) -> Bool {
+  segment = @segments.row(segment_id) else return true
+  are_well_formed(segment.scripts) and are_booked(self, segment_id, segment.scripts)
+}
+
+pub proof fn new_state_is_valid() { claim State {}.is_valid() }
+
+// Each script's greetings are booked in this segment, and each of its lines is one that they still
+// have.
+spec fn are_booked(db: State, segment_id: Str, scripts: [Script]) -> Bool {
+  (every id: Text {
+    if is_scripted(scripts, id) { db.greetings.row(id)?.segment_id == segment_id }
+  })
+    and every line: ScriptLine {
+      if is_read_out(scripts, line) {
+        db.greetings.row(line.greeting_id)?.segment_id == segment_id
+          and db.lines.row((line.greeting_id, line.author_id)) is not none
+      }
+    }
+}
+
+// A line as its author last saved it.
+pub spec fn State.written_line(self, greeting_id: Str, author_id: Str) -> Line? {
+  inside(try @lines.row((greeting_id, author_id))).line
+}
+
+// Whether the orders and lines are the same as in `was`, apart from the producer's notes.
+pub spec fn State.differs_only_in_notes(self, was: State) -> Bool {
+  (every id: Text {
+    match (was.orders.row(id), @orders.row(id)) {
+      (some(earlier), some(row)) => row.owner == earlier.owner
+        and inside(row) == Order { ..inside(earlier), note: inside(row).note }
+      (earlier, row) => earlier is none and row is none
+    }
+  })
+    and every key: LineKey {
+      @lines.row(key) == was.lines.row(key)
+        or (@lines.row(key)?.owner == key.1
+          and @written_line(key.0, key.1) == was.written_line(key.0, key.1))
+    }
+}
