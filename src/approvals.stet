@@ -9,9 +9,10 @@ import ./access
 import ./booking { Booking, Review }
 import ./script { Script, ScriptLine }
 import ./segment {
-  Segment, are_well_formed, is_read_out, is_scripted, with_introduction, with_line,
+  Segment, are_well_formed, is_open, is_read_out, is_scripted, keeps_read_scripts,
+  with_introduction, with_line,
 }
-import ./state { Order, State, WrittenLine }
+import ./state { Order, State, WrittenLine, adds_only_written }
 
 pub type Note = state.Note
 
@@ -164,10 +165,18 @@ fn put_in(edit db: State, staff: Staff, booking: Booking, pieces: [Piece]) {
 
   claim identical(db, State { ..old db, segments: db.segments })
   claim if succeeds and (old db).is_valid() { db.is_valid() }
+  claim if succeeds and (old db).is_valid() {
+    booking.listing is some(listing)
+      and (old db).segments.row(listing.id) is some(was)
+      and db.segments.row(listing.id) is some(now)
+      and adds_only_written(db, was.scripts, now.scripts)
+      and keeps_read_scripts(was.scripts, now.scripts)
+  }
 
   segment_id = booking.unfinished_in()
   Segment { slot, scripts } = access.segment(db, staff, segment_id)
   proposed = with_pieces(scripts, booking.id, pieces)
+  proof approval_keeps_rules(db, booking, pieces, scripts, proposed)
   if not proposed.any(script => script.has(booking.id)) {
     fail calls.invalid("Approve the introduction first.")
   }

@@ -129,3 +129,17 @@ spec fn can_be_approved(db: State, booking: Booking, pieces: [Piece]) -> Bool {
     }
   }
 }
+
+proof fn approval_keeps_rules(
+  db: State,
+  booking: Booking,
+  pieces: [Piece],
+  was: [Script],
+  now: [Script],
+) {
+  require can_be_approved(db, booking, pieces) and gains_just(was, now, booking.id, pieces)
+  require db.greetings.row(booking.id)?.introduction == booking.introduction
+  claim if is_open(was, booking.id) {
+    adds_only_written(db, was, now) and keeps_read_scripts(was, now)
+  }
+}

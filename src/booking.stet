@@ -4,6 +4,7 @@ import ../share/lagos
 import ../share/wording { Introduction, Line }
 import ./access { Listing }
 import ./script { Script }
+import ./segment { are_well_formed, is_open }
 import ./state { Greeting, Note, Order, State, WrittenLine }
 
 // `listing` is none if it's canceled, and `script` is none until it's approved.
@@ -19,13 +20,16 @@ pub fn Booking.new(id: Str, greeting: Greeting, listing: Listing?, script: Scrip
   Booking { id, host_id: greeting.host_id, introduction: greeting.introduction, listing, script }
 }
 
-// It's what the store has now.
+// It's what the store has now. So if its script hasn't been read, it's in no other that has.
 pub spec fn Booking.is_current(self, db: State) -> Bool {
   greeting = db.greetings.row(@id) else return false
   greeting == Greeting { host_id: @host_id, segment_id: @listing?.id, introduction: @introduction }
     and match @listing {
       some(listing) => db.segments.row(listing.id) is some(segment)
         and @script == segment.scripts.first_where(script => script.greeting_ids.has(@id))
+        and if are_well_formed(segment.scripts) and @script?.read_at is none {
+          is_open(segment.scripts, @id)
+        }
       none => @script is none
     }
 }

@@ -3,7 +3,7 @@ import calls { Seen }
 import server/backend { Staff, Tx }
 import ./access
 import ./greetings { Reading }
-import ./segment { Segment }
+import ./segment { Segment, are_well_formed, is_open }
 import ./state { State }
 
 // A script goes by the id of any of its greetings. With no `before`, it goes last.
@@ -36,6 +36,12 @@ export mutation mark_unread(staff: Staff, edit db: State, segment_id: Text, id: 
 }
 
 fn position_of(segment: Segment, id: Str) -> Int {
+  claim if succeeds
+      and are_well_formed(segment.scripts)
+      and segment.scripts[result].read_at is none {
+    is_open(segment.scripts, id)
+  }
+
   segment.scripts.find_where(script => script.has(id))
     else fail calls.invalid("That script is no longer in this segment.")
 }

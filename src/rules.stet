@@ -45,7 +45,7 @@ pub State is saved_state.Stored {
     kept_scripts = tx.keeps_rule("only a producer adds to a script or marks it read", only_trimmed)
     proved require kept_scripts
 
-    // These are checked on every change.
+    // The rest are proved for every mutation too, from any state that's valid.
     own_cuts = user.is_producer
       or all_scripts(before, after, (was, now) => loses_only_own(after, user.id, was, now))
     tx.guard_rule("a listener takes only their own wording out of a script", own_cuts)
@@ -56,8 +56,12 @@ pub State is saved_state.Stored {
     read_stays = all_scripts(before, after, keeps_what_was_read)
     tx.guard_rule("a script that has been read doesn't change", read_stays)
 
+    // Only the tests that break a rule on purpose skip these.
     if not tx.skips_proof {
       proved require if before.is_valid() { after.is_valid() }
+      proved require if before.is_valid() { own_cuts }
+      proved require if before.is_valid() { as_written }
+      proved require if before.is_valid() { read_stays }
     }
   }
 

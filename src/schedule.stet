@@ -5,7 +5,7 @@ import server/backend { Now, Staff, Tx, User }
 import ../share/lagos
 import ../share/slot { ShowDay, Slot }
 import ./access { Listing }
-import ./segment { Segment }
+import ./segment { Segment, is_scripted }
 import ./state { State }
 
 export query coming(_: User, db: State, now: Now) -> List<Listing> {
@@ -32,6 +32,11 @@ export mutation add(_: Staff, edit db: State, edit tx: Tx, slot: Slot, mornings:
   check_is_ahead(slot, tx.now)
   ids = List.filled_by(mornings, _ => tx.new_id())
   for later, id in ids {
+    invariant every key: Text {
+      db.segments.row(key) == (old db).segments.row(key)
+        or ((old db).segments.row(key) is none and db.segments.row(key)?.scripts.size == 0)
+    }
+
     db.segments.insert(id, Segment { slot: Slot { ..slot, day: day_after(slot.day, later) } })
   }
 
@@ -53,9 +58,20 @@ export mutation change(
 }
 
 export mutation delete(staff: Staff, edit db: State, id: Text, seen: Seen<Slot>) {
+  // The harm: that a script is lost with it.
+  claim if succeeds and (old db).is_valid() { (old db).segments.row(id)?.scripts.size == 0 }
+
   seen.check_unchanged(access.segment(db, staff, id).slot)
   if db.greetings.count_by(it => it.segment, id) > 0 {
     fail calls.invalid("This segment has greetings. Move or cancel them first.")
+  }
+
+  // A script's first greeting would have been counted.
+  prove if db.is_valid()
+      and db.segments.row(id) is some(segment)
+      and segment.scripts.get(0) is some(script) {
+    is_scripted(segment.scripts, script.greeting_ids[0])
+      and db.greetings.row(script.greeting_ids[0])?.segment_id == id
   }
 
   db.segments.remove(id)

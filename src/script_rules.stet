@@ -14,6 +14,8 @@ fn scripts_of(segment: Segment?) -> List<Script> { segment?.scripts else [] }
 
 // Whether all that has gone is the user's own line, or belongs to a greeting that they host.
 fn loses_only_own(db: State, user_id: Str, was: [Script], now: [Script]) -> Bool {
+  claim if takes_only_own(db, user_id, was, now) { result }
+
   was.all(earlier => {
     earlier.greeting_ids.all(
       id => has_greeting(now, id) or db.greetings.get(id)?.host_id == user_id
@@ -26,6 +28,8 @@ fn loses_only_own(db: State, user_id: Str, was: [Script], now: [Script]) -> Bool
 
 // Whether any wording that's new is just what its author has saved.
 fn gains_only_written(db: State, was: [Script], now: [Script]) -> Bool {
+  claim if adds_no_wording(was, now) or adds_only_written(db, was, now) { result }
+
   now.all(script => {
     (keeps_introduction(was, script) or has_leaders_introduction(db, script))
       and script.lines.all(line => has_line(was, line) or is_as_written(db, line))
@@ -51,6 +55,8 @@ fn is_as_written(db: State, approved: ScriptLine) -> Bool {
 
 // The mark itself may be undone.
 fn keeps_what_was_read(was: [Script], now: [Script]) -> Bool {
+  claim if keeps_read_scripts(was, now) { result }
+
   was.all(
     earlier => earlier.read_at is none
       or now.has(earlier)

@@ -49,11 +49,18 @@ pub fn Segment.seconds_left(self) -> Int {
 }
 
 pub fn Segment.script_for(self, greeting_id: Str) -> Script? {
+  claim if are_well_formed(@scripts) and result?.read_at is none { is_open(@scripts, greeting_id) }
+
   @scripts.first_where(script => script.has(greeting_id))
 }
 
 pub fn Segment.with_read_at(self, greeting_id: Str, read_at: Moment?) -> Segment {
-  claim if are_well_formed(@scripts) { are_well_formed(result.scripts) }
+  claim is_rearranged(@scripts, result.scripts)
+  claim if is_open(@scripts, greeting_id) { keeps_read_scripts(@scripts, result.scripts) }
+  claim result.slot == @slot and result.scripts.size == @scripts.size and every i, was in @scripts {
+    result.scripts[i]
+      == if was.greeting_ids.has(greeting_id) { Script { ..was, read_at } } else { was }
+  }
 
   scripts = @scripts.map(it => if it.has(greeting_id) { Script { ..it, read_at } } else { it })
   Segment { ..self, scripts }
@@ -64,11 +71,12 @@ pub fn Segment.with_read_at(self, greeting_id: Str, read_at: Moment?) -> Segment
 
 pub fn Segment.without_line(self, greeting_id: Str, author_id: Str) -> Segment {
   claim result.slot == @slot and result.seconds_left() >= @seconds_left()
-  claim gains_nothing(@scripts, result.scripts)
-  claim if are_well_formed(@scripts) { are_well_formed(result.scripts) }
+  claim gains_nothing(@scripts, result.scripts) and is_rearranged(@scripts, result.scripts)
+  claim if is_open(@scripts, greeting_id) { keeps_read_scripts(@scripts, result.scripts) }
   claim result.scripts == @scripts.map(script => less_line(script, greeting_id, author_id))
 
-  // The harms: that the line is read out all the same, or that someone else's is lost.
+  // The harms: that the line is read out all the same, or that someone else's wording is lost.
+  claim every id: Text { is_scripted(result.scripts, id) == is_scripted(@scripts, id) }
   claim every line: ScriptLine {
     is_read_out(result.scripts, line)
       == (is_read_out(@scripts, line)
@@ -82,8 +90,8 @@ pub fn Segment.without_line(self, greeting_id: Str, author_id: Str) -> Segment {
 // A script goes with the last of its greetings.
 pub fn Segment.without_greeting(self, greeting_id: Str) -> Segment {
   claim result.slot == @slot and result.seconds_left() >= @seconds_left()
-  claim gains_nothing(@scripts, result.scripts)
-  claim if are_well_formed(@scripts) { are_well_formed(result.scripts) }
+  claim gains_nothing(@scripts, result.scripts) and is_rearranged(@scripts, result.scripts)
+  claim if is_open(@scripts, greeting_id) { keeps_read_scripts(@scripts, result.scripts) }
   claim result.scripts == @scripts
     .map(script => less_greeting(script, greeting_id))
     .filter(script => script.greeting_ids.size > 0)
@@ -96,6 +104,8 @@ pub fn Segment.without_greeting(self, greeting_id: Str) -> Segment {
   claim every line: ScriptLine {
     if is_read_out(result.scripts, line) {
       is_read_out(@scripts, line) and line.greeting_id != greeting_id
+    } else if are_well_formed(@scripts) {
+      not is_read_out(@scripts, line) or line.greeting_id == greeting_id
     }
   }
 
@@ -131,8 +141,8 @@ fn Segment.without_empty_scripts(self) -> Segment {
 // Takes out the whole script that has this greeting, with any that are joined to it.
 pub fn Segment.without_script(self, greeting_id: Str) -> Segment {
   claim result.slot == @slot and result.seconds_left() >= @seconds_left()
-  claim gains_nothing(@scripts, result.scripts)
-  claim if are_well_formed(@scripts) { are_well_formed(result.scripts) }
+  claim gains_nothing(@scripts, result.scripts) and is_rearranged(@scripts, result.scripts)
+  claim if is_open(@scripts, greeting_id) { keeps_read_scripts(@scripts, result.scripts) }
   claim result.scripts == @scripts.filter(script => not script.greeting_ids.has(greeting_id))
 
   Segment { ..self, scripts: @scripts.filter(script => not script.has(greeting_id)) }
@@ -188,7 +198,11 @@ pub fn with_line(scripts: [Script], approved: ScriptLine) -> List<Script> {
 
 // Moves a greeting, with any script that it has, into the script that has `leader_id`.
 pub fn joined(scripts: [Script], greeting_id: Str, leader_id: Str) -> List<Script> {
-  claim if are_well_formed(scripts) { are_well_formed(result) }
+  claim is_rearranged(scripts, result)
+  claim if is_open(scripts, greeting_id) and is_open(scripts, leader_id) {
+    keeps_read_scripts(scripts, result)
+  }
+
   spec rest = scripts.filter(script => not script.greeting_ids.has(greeting_id))
   spec moved = scripts.first_where(script => script.greeting_ids.has(greeting_id))
   claim result.size == rest.size and every i, was in rest {
@@ -221,7 +235,8 @@ pub fn joined(scripts: [Script], greeting_id: Str, leader_id: Str) -> List<Scrip
 pub fn reordered(scripts: [Script], from: Int, to: Int) -> List<Script> {
   require 0 <= from < scripts.size and 0 <= to < scripts.size
   claim is_permutation(result, scripts) and result[to] == scripts[from]
-  claim if are_well_formed(scripts) { are_well_formed(result) }
+  claim keeps_read_scripts(scripts, result)
+  claim is_rearranged(scripts, result)
 
   var moved: List<Script> = copy scripts
   moved.insert(to, moved.remove(from))

@@ -49,3 +49,34 @@ spec fn is_joined_by(was: Script, now: Script, greeting_id: Str, moved: Script?)
     none => now.greeting_ids == was.greeting_ids + [greeting_id] and now.lines == was.lines
   }
 }
+
+// What rules.stet asks of an edit that approves nothing.
+spec fn is_rearranged(was: [Script], now: [Script]) -> Bool {
+  if are_well_formed(was) { are_well_formed(now) and adds_no_wording(was, now) }
+}
+
+// Each script's first greeting already had that introduction, and each line was there.
+pub spec fn adds_no_wording(was: [Script], now: [Script]) -> Bool {
+  every script in now {
+    had_introduction(was, script) and every line in script.lines { is_read_out(was, line) }
+  }
+}
+
+pub spec fn had_introduction(was: [Script], script: Script) -> Bool {
+  leader_id = script.greeting_ids.get(0) else return false
+  any earlier in was {
+    earlier.introduction == script.introduction and earlier.greeting_ids.has(leader_id)
+  }
+}
+
+// Each script that had been read is still there, just as it was.
+pub spec fn keeps_read_scripts(was: [Script], now: [Script]) -> Bool {
+  every script in was { script.read_at is none or now.has(script) }
+}
+
+// The scripts are well formed, and this greeting's, if it has one, hasn't been read.
+pub spec fn is_open(scripts: [Script], greeting_id: Str) -> Bool {
+  are_well_formed(scripts) and every script in scripts {
+    script.read_at is none or not script.greeting_ids.has(greeting_id)
+  }
+}

@@ -10,7 +10,10 @@ import ../share/wording { Introduction, Line }
 import ./codes
 import ./roles { Role }
 import ./script { Script, ScriptLine, gains_nothing }
-import ./segment { Segment, are_well_formed, is_read_out, is_scripted }
+import ./segment {
+  Segment, adds_no_wording, are_well_formed, had_introduction, is_read_out, is_scripted,
+  keeps_read_scripts,
+}
 
 // A form shows the message that follows each `where`.
 pub type UserName = Text

@@ -27,6 +27,34 @@ spec fn are_booked(db: State, segment_id: Str, scripts: [Script]) -> Bool {
     }
 }
 
+// All that has gone is the user's own line, or belongs to a greeting that they host.
+spec fn takes_only_own(db: State, user_id: Str, was: [Script], now: [Script]) -> Bool {
+  (every id: Text {
+    if is_scripted(was, id) {
+      is_scripted(now, id) or db.greetings.row(id)?.host_id == user_id
+    }
+  })
+    and every line: ScriptLine {
+      if is_read_out(was, line) {
+        is_read_out(now, line)
+          or line.author_id == user_id
+          or not is_scripted(now, line.greeting_id)
+      }
+    }
+}
+
+// Any wording that's new is just what its author has saved.
+pub spec fn adds_only_written(db: State, was: [Script], now: [Script]) -> Bool {
+  every script in now {
+    (had_introduction(was, script)
+        or (script.greeting_ids.get(0) is some(id)
+          and db.greetings.row(id)?.introduction == script.introduction))
+      and every line in script.lines {
+        is_read_out(was, line) or db.written_line(line.greeting_id, line.author_id) == line.line
+      }
+  }
+}
+
 // A line as its author last saved it.
 pub spec fn State.written_line(self, greeting_id: Str, author_id: Str) -> Line? {
   inside(try @lines.row((greeting_id, author_id))).line
