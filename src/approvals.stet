@@ -12,7 +12,7 @@ import ./segment {
   Segment, are_well_formed, is_open, is_read_out, is_scripted, keeps_read_scripts,
   with_introduction, with_line,
 }
-import ./state { Order, State, WrittenLine, adds_only_written }
+import ./state { Order, State, WrittenLine, adds_only_written, edits_segment }
 
 pub type Note = state.Note
 
@@ -135,6 +135,15 @@ export mutation send_back(
   note: Note,
   drops_earlier: Bool = false,
 ) {
+  spec id = seen.value.greeting_id
+  claim if succeeds and seen.value.pieces.get(position) is some(shown) {
+    if shown.review is :approved or drops_earlier {
+      edits_segment(old db, db, id, it => less_wording(it, id, shown.wording))
+    } else {
+      identical(db.segments, (old db).segments)
+    }
+  }
+
   booking = unchanged_booking(db, staff, seen)
   piece = seen.value.piece_at(position)
   set_note(edit db, staff, booking, piece.wording, note)

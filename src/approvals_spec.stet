@@ -143,3 +143,11 @@ proof fn approval_keeps_rules(
     adds_only_written(db, was, now) and keeps_read_scripts(was, now)
   }
 }
+
+spec fn less_wording(segment: Segment, greeting_id: Str, wording: Wording) -> Segment {
+  if wording is :line(author_id, _) {
+    segment.without_line(greeting_id, author_id)
+  } else {
+    segment.without_script(greeting_id)
+  }
+}

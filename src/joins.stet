@@ -5,13 +5,15 @@ import ../share/wording { Introduction }
 import ./access
 import ./approvals { Submission }
 import ./segment { Segment }
-import ./state { State }
+import ./state { State, approves_nothing, edits_segment }
 
 // A script to join, by the id of the greeting that leads it.
 pub data Target { id: Text, introduction: Introduction }
 
 // Any lines that the greeting has had approved go with it, and the rest still wait.
 export mutation join(staff: Staff, edit db: State, seen: Seen<Submission>, into: Seen<Target>) {
+  claim if succeeds { approves_nothing(old db, db) }
+
   booking = approvals.unchanged_booking(db, staff, seen)
   segment_id = booking.unfinished_in()
   leader = access.booking(db, User.of_staff(staff), into.value.id, :see)
@@ -32,6 +34,9 @@ export mutation join(staff: Staff, edit db: State, seen: Seen<Submission>, into:
 
 // Undoes a join. The greeting then waits for approval as a script of its own.
 export mutation separate(staff: Staff, edit db: State, seen: Seen<Submission>) {
+  spec id = seen.value.greeting_id
+  claim if succeeds { edits_segment(old db, db, id, it => it.without_greeting(id)) }
+
   booking = approvals.unchanged_booking(db, staff, seen)
   if not booking.is_joined() { fail calls.invalid("That greeting isn't joined to another.") }
   _ = db.segments.update(booking.unfinished_in(), it => { it = it.without_greeting(booking.id) })

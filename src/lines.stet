@@ -6,7 +6,7 @@ import server/private_rows { Private }
 import ../share/wording { Line }
 import ./access
 import ./greetings { Celebration }
-import ./state { State, WrittenLine }
+import ./state { State, WrittenLine, edits_segment }
 
 pub data Invitation { celebration: Celebration, has_added: Bool }
 
@@ -47,6 +47,10 @@ export mutation change(
 }
 
 export mutation remove(user: User, edit db: State, id: Text, seen: Seen<Line>) {
+  claim if succeeds {
+    edits_segment(old db, db, id, it => it.without_line(id, user.id))
+  }
+
   booking = access.booking(db, user, id, :remove_line)
   segment_id = booking.unfinished_in()
   seen.check_unchanged(access.own_line(db, user, id).line)

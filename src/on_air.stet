@@ -4,10 +4,12 @@ import server/backend { Staff, Tx }
 import ./access
 import ./greetings { Reading }
 import ./segment { Segment, are_well_formed, is_open }
-import ./state { State }
+import ./state { State, approves_nothing }
 
 // A script goes by the id of any of its greetings. With no `before`, it goes last.
 export mutation reorder(staff: Staff, edit db: State, segment_id: Text, id: Text, before: Text?) {
+  claim if succeeds { approves_nothing(old db, db) }
+
   saved = access.segment(db, staff, segment_id)
   from = position_of(saved, id)
   gap = if before is some(next) { position_of(saved, next) } else { saved.scripts.size }
@@ -24,6 +26,8 @@ export mutation mark_read(
   id: Text,
   seen: Seen<Reading>,
 ) {
+  claim if succeeds { approves_nothing(old db, db) }
+
   saved = access.segment(db, staff, segment_id)
   script = saved.scripts[position_of(saved, id)]
   if script.read_at is not none { return }
@@ -32,6 +36,8 @@ export mutation mark_read(
 }
 
 export mutation mark_unread(staff: Staff, edit db: State, segment_id: Text, id: Text) {
+  claim if succeeds { approves_nothing(old db, db) }
+
   db.segments.put(segment_id, access.segment(db, staff, segment_id).with_read_at(id, none))
 }
 

@@ -2,7 +2,7 @@
 import calls { Seen }
 import server/backend { Tx, User }
 import ./access
-import ./state { State }
+import ./state { State, edits_segment }
 
 // `from` is the id of the segment that the person saw it in. The wording waits for approval again,
 // since that's what takes airtime in the new segment.
@@ -14,6 +14,8 @@ export mutation move(
   from: Seen<Text>,
   to: Text,
 ) {
+  claim if succeeds { edits_segment(old db, db, id, it => it.without_greeting(id)) }
+
   segment_id = seen_segment(db, user, id, from)
   if to == segment_id { fail calls.invalid("It's already in that segment.") }
   rebook(edit db, id, segment_id, access.open_listing(db, to, tx.now).id)
@@ -21,6 +23,8 @@ export mutation move(
 
 // The rows stay, so that the family can see what happened and the station what was paid.
 export mutation cancel(user: User, edit db: State, id: Text, from: Seen<Text>) {
+  claim if succeeds { edits_segment(old db, db, id, it => it.without_greeting(id)) }
+
   rebook(edit db, id, seen_segment(db, user, id, from), none)
 }
 

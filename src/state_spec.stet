@@ -55,6 +55,30 @@ pub spec fn adds_only_written(db: State, was: [Script], now: [Script]) -> Bool {
   }
 }
 
+// The segment that the greeting was in has had this edit, and no other segment has had any.
+pub spec fn edits_segment(
+  before: State,
+  after: State,
+  greeting_id: Str,
+  edited: fn(Segment) -> Segment,
+) -> Bool {
+  id = before.greetings.row(greeting_id)?.segment_id else return false
+  was = before.segments.row(id) else return false
+  after.segments.differs_only_at(before.segments, id) and after.segments.row(id) == edited(was)
+}
+
+// No segment has any wording that it didn't have.
+pub spec fn approves_nothing(before: State, after: State) -> Bool {
+  if before.is_valid() {
+    every id: Text {
+      if after.segments.row(id) is some(now) {
+        now.scripts.size == 0
+          or (before.segments.row(id) is some(was) and adds_no_wording(was.scripts, now.scripts))
+      }
+    }
+  }
+}
+
 // A line as its author last saved it.
 pub spec fn State.written_line(self, greeting_id: Str, author_id: Str) -> Line? {
   inside(try @lines.row((greeting_id, author_id))).line
