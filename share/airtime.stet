@@ -86,6 +86,38 @@ pub proof fn spaces_change_nothing(tight: Str, spaced: Str, before: Str, sign: S
   spacing_from(:between_words, utf8_chars(before), utf8_chars(sign), utf8_chars(after))
 }
 
+// `spaced` is `tight`, or is that with spaces put around one of its signs or emoji.
+pub spec fn is_spaced(tight: Str, spaced: Str) -> Bool {
+  spaced == tight
+    or any parts: (Text, Text, Text) { is_spaced_at(tight, spaced, parts.0, parts.1, parts.2) }
+}
+
+spec fn is_spaced_at(tight: Str, spaced: Str, before: Str, sign: Str, after: Str) -> Bool {
+  is_sign(utf8_chars(sign))
+    and tight == "{before}{sign}{after}"
+    and spaced == "{before} {sign} {after}"
+}
+
+// A claim that assumes `is_spaced` would say nothing if this weren't true of any real wording.
+pub proof fn some_are_spaced() {
+  claim is_spaced("Mum&Dad", "Mum & Dad") and is_spaced("Obi🎂", "Obi 🎂 ")
+
+  prove is_spaced_at("Mum&Dad", "Mum & Dad", "Mum", "&", "Dad")
+  prove is_spaced_at("Obi🎂", "Obi 🎂 ", "Obi", "🎂", "")
+}
+
+pub proof fn spaced_words(tight: Str, spaced: Str) {
+  claim if is_spaced(tight, spaced) { words_in(spaced) == words_in(tight) }
+
+  prove every parts: (Text, Text, Text) {
+    if is_spaced_at(tight, spaced, parts.0, parts.1, parts.2) {
+      words_in(spaced) == words_in(tight)
+    }
+  } by {
+    spacing_from(:between_words, utf8_chars(parts.0), utf8_chars(parts.1), utf8_chars(parts.2))
+  }
+}
+
 // An emoji may be several code points, as ❤️, 🙏🏾 and 7️⃣ are.
 spec fn is_sign(codes: [Int]) -> Bool {
   if codes.size == 0 { return false }
@@ -139,4 +171,39 @@ proof fn silence_adds_nothing(silence: [Int], after: [Int]) {
   claim words_from(:between_words, silence + after) == words_from(:between_words, after)
 
   if silence.size > 0 { silence_adds_nothing(silence[1..], after) }
+}
+
+// ## Putting texts together
+
+// What `word_count` returns.
+pub spec fn words_in(text: [u8]) -> Int { words_from(:between_words, utf8_chars(text)) }
+
+// No word runs across a space, a comma, a colon or an exclamation mark.
+pub proof fn words_add_up(first: [u8], separator: u8, rest: [u8]) {
+  require is_utf8(first) and separator is ' ' | ',' | ':' | '!'
+  claim words_in(first + [separator] + rest) == words_in(first) + words_in(rest)
+
+  utf8_chars_join(first, [separator] + rest)
+  utf8_chars_join([separator], rest)
+  gap_parts(:between_words, utf8_chars(first), separator, utf8_chars(rest))
+}
+
+proof fn gap_parts(place: Place, before: [Int], gap: Int, after: [Int]) {
+  require kind_at(gap) is :gap
+  claim words_from(place, before + ([gap] + after))
+    == words_from(place, before) + words_from(:between_words, after)
+
+  if before.size > 0 {
+    gap_parts(step(place, kind_at(before[0])).0, before[1..], gap, after)
+  }
+}
+
+pub spec fn is_gap(c: Char) -> Bool { kind_of(c) is :gap }
+
+pub proof fn last_gap_adds_nothing(first: [u8], last: [u8], gap: Char) {
+  require is_utf8(first) and utf8_chars(last) == [Int(gap)] and is_gap(gap)
+  claim words_in(first + last) == words_in(first)
+
+  utf8_chars_join(first, last)
+  gap_parts(:between_words, utf8_chars(first), Int(gap), [])
 }

@@ -117,7 +117,7 @@ test "each sign parts each pair of words, and is read only if it's & or +" {
 }
 
 // Every character that has a property in Unicode's tables.
-fn characters(property: Str) -> List<Char> {
+pub fn characters(property: Str) -> List<Char> {
   ranges = unicode.property_ranges(property) else panic("not a property")
   var found = List<Char>()
   for range in ranges.chunks(2) {

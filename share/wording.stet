@@ -1,7 +1,8 @@
 // What listeners write, and the sentences that the presenter reads from it.
 import text_search
 import unicode
-import ./airtime { word_count }
+import ./airtime { word_count, words_add_up, words_in }
+import ./blanks { is_filled_in, trim }
 
 pub table Occasion | label: Str | opening: Str {
   birthday         | "Birthday" | "Happy birthday to"
@@ -16,16 +17,6 @@ pub type Message = Text
 
 pub type Phrase = Text where it.char_count() <= 120, "Keep this to 120 characters."
 
-// People leave a phrase out by typing a dash or some dots, as well as by leaving it blank.
-pub fn is_filled_in(phrase: Str) -> Bool {
-  phrase.chars.any(c => not c.is_space() and not is_filler(c))
-}
-
-fn is_filler(c: Char) -> Bool {
-  c is ',' | '.' | ';' | ':' | '!' | '?' | '/' | '_' | '-' | '–' | '—' | '…' | '\u{200b}'
-    | '\u{feff}'
-}
-
 // What opens a script, however many people add a line to it. The phrases may be blank.
 pub data Introduction {
   occasion: Occasion = :birthday,
@@ -36,15 +27,33 @@ pub data Introduction {
 }
 
 pub fn Introduction.text(self) -> Text {
-  var text = "{@occasion.opening} {unicode.trim(@celebrant)}"
+  claim words_in(result) == @typed_words()
+
+  var text = "{@occasion.opening} {trim(@celebrant)}"
+  proof words_add_up(@occasion.opening, ' ', trim(@celebrant))
+  proof words_add_up(text, ' ', "in")
   if word_count(@town) > 0 { text.add(" in") }  // A flag, say, is shown with nothing to read.
-  if is_filled_in(@town) { text.add(" {unicode.trim(@town)}") }
-  if is_filled_in(@detail) { text.add(", {unicode.trim(@detail)}") }
+  proof words_add_up(text, ' ', trim(@town))
+  if is_filled_in(@town) { text.add(" {trim(@town)}") }
+  proof words_add_up(text, ',', " {trim(@detail)}")
+  proof words_add_up("", ' ', trim(@detail))
+  if is_filled_in(@detail) { text.add(", {trim(@detail)}") }
+  proof words_add_up(text, '!', "")
   if not text.ends_with("!") { text.add("!") }
   text
 }
 
-pub fn Introduction.words(self) -> Size { word_count(@text()) }
+pub fn Introduction.words(self) -> Size {
+  claim result == @typed_words()
+
+  word_count(@text())
+}
+
+// Putting the sentence together loses no word, runs none into the next, and reads out no hint.
+pub spec fn Introduction.typed_words(self) -> Int {
+  town = if words_in(@town) > 0 { words_in("in") + words_in(@town) } else { 0 }
+  words_in(@occasion.opening) + words_in(@celebrant) + town + words_in(@detail)
+}
 
 // Whether two orders might be for the same celebration, since every name in one is in the other.
 // It's only a hint for the producer.
@@ -70,8 +79,28 @@ fn proper_names(celebrant: Str) -> List<Text> {
 // One person's part of a script. `names` may be a whole household.
 pub data Line { names: Names, message: Message }
 
-pub fn Line.lead_in(self) -> Text { "From {unicode.trim(@names)}:" }
+pub fn Line.lead_in(self) -> Text {
+  claim words_in(result) == words_in("From") + words_in(@names)
 
-pub fn Line.text(self) -> Text { "{@lead_in()} {unicode.trim(@message)}" }
+  proof words_add_up("From", ' ', trim(@names))
+  proof words_add_up("From {trim(@names)}", ':', "")
+  "From {trim(@names)}:"
+}
 
-pub fn Line.words(self) -> Size { word_count(@text()) }
+pub fn Line.text(self) -> Text {
+  claim words_in(result) == @typed_words()
+
+  (lead_in, message) = (@lead_in(), trim(@message))
+  proof words_add_up(lead_in, ' ', message)
+  "{lead_in} {message}"
+}
+
+pub fn Line.words(self) -> Size {
+  claim result == @typed_words()
+
+  word_count(@text())
+}
+
+pub spec fn Line.typed_words(self) -> Int {
+  words_in("From") + words_in(@names) + words_in(@message)
+}

@@ -1,7 +1,7 @@
 // The script for one celebration. It holds approved wording and nothing else. What its authors
 // have written since is kept apart, in the tables of greetings and lines.
 import ../share/airtime
-import ../share/airtime { Speed }
+import ../share/airtime { Speed, is_spaced, spaced_words }
 import ../share/wording { Introduction, Line }
 
 pub data ScriptLine { greeting_id: Text, author_id: Text, line: Line }
@@ -28,6 +28,8 @@ pub fn Script.line_by(self, greeting_id: Str, author_id: Str) -> Line? {
 }
 
 pub fn Script.words(self) -> Int {
+  claim result == @introduction.typed_words() + @lines.sum(it => it.line.typed_words())
+
   @introduction.words() + @lines.sum(it => Int(it.line.words()))
 }
 
@@ -84,4 +86,34 @@ fn is_part_of(script: Script, whole: Script) -> Bool {
     and script.read_at == whole.read_at
     and script.greeting_ids.all(id => whole.greeting_ids.has(id))
     and script.lines.all(line => whole.lines.has(line))
+}
+
+// ## Spaces around a sign
+
+// Putting spaces around a sign or an emoji, in any or all of what was typed, never changes a
+// script's seconds.
+pub proof fn spaces_change_no_seconds(tight: Script, spaced: Script, speed: Speed) {
+  (a, b) = (tight.introduction, spaced.introduction)
+
+  require a.occasion == b.occasion and is_spaced(a.celebrant, b.celebrant)
+  require is_spaced(a.town, b.town) and is_spaced(a.detail, b.detail)
+  require tight.lines.size == spaced.lines.size
+  require every i, it in tight.lines {
+    is_spaced(it.line.names, spaced.lines[i].line.names)
+      and is_spaced(it.line.message, spaced.lines[i].line.message)
+  }
+
+  claim spaced.seconds(speed) == tight.seconds(speed)
+
+  spaced_words(a.celebrant, b.celebrant)
+  spaced_words(a.town, b.town)
+  spaced_words(a.detail, b.detail)
+  prove every i in 0..tight.lines.size {
+    tight.lines[i].line.typed_words() == spaced.lines[i].line.typed_words()
+  } by {
+    spaced_words(tight.lines[i].line.names, spaced.lines[i].line.names)
+    spaced_words(tight.lines[i].line.message, spaced.lines[i].line.message)
+  }
+
+  prove tight.words() == spaced.words()
 }

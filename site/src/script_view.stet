@@ -1,5 +1,6 @@
 // A script, set out as the presenter reads it.
-import ../../share/wording { Introduction, Line, is_filled_in }
+import ../../share/blanks { is_filled_in }
+import ../../share/wording { Introduction, Line }
 
 pub view ScriptText(introduction: Introduction, lines: List<Line>) {
   <div class="script">
