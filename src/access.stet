@@ -8,7 +8,7 @@ import ./booking { Booking }
 import ./codes
 import ./roles { Role }
 import ./segment { Segment }
-import ./state { Greeting, Order, State, WrittenLine }
+import ./state { Greeting, LineKey, Order, State, WrittenLine }
 
 pub fn is_producer(user: User) -> Bool { user.role >= Role.producer.rank() }
 
@@ -98,8 +98,7 @@ fn no_such_greeting() -> calls.CallError {
 
 // The greetings in which the user has a line, as every host does. The newest come first.
 pub fn own_bookings(db: State, user: User) -> List<Booking> {
-  keys = db.lines.all_with_key(it => it.author, user.id).reversed().keys()
-  keys.map(((id, _)) => booking_of(db, id))
+  keys_by(db, user.id).reversed().map(((id, _)) => booking_of(db, id))
 }
 
 // The greetings that are booked in a segment, oldest first.
@@ -116,7 +115,7 @@ fn booking_of(db: State, id: Str) -> Booking {
 
   greeting = db.greetings.get(id) else panic("no greeting is ever removed")
   segment_id = greeting.segment_id else return Booking(id, greeting, none, none)
-  booked = find_segment(db, segment_id)
+  booked = db.segments.get(segment_id) else panic("a greeting's segment exists")
   Booking(id, greeting, Listing(segment_id, booked), booked.script_for(id))
 }
 
@@ -160,6 +159,23 @@ pub fn own_line(db: State, user: User, greeting_id: Str) -> WrittenLine {
 
 // The ids of those who have a line in a greeting, beginning with its host.
 pub fn authors(db: State, booking: Booking) -> List<Text> {
-  ids = db.lines.all().under(booking.id).keys().map(((_, author_id)) => author_id)
+  ids = keys_under(db, booking.id).map(((_, author_id)) => author_id)
   ids.sorted_by(id => id != booking.host_id)
+}
+
+// The claims on these two tell privacy.stet that neither depends on what a line says.
+pub fn keys_under(db: State, greeting_id: Str) -> List<LineKey> {
+  claim result.strictly_sorted((a, b) => a < b)
+  claim every key: LineKey {
+    result.has(key) == (key.0 == greeting_id and db.lines.row(key) is not none)
+  }
+
+  db.lines.all().under(greeting_id).keys()
+}
+
+pub fn keys_by(db: State, author_id: Str) -> List<LineKey> {
+  claim result.strictly_sorted((a, b) => a < b)
+  claim every key: LineKey { result.has(key) == (db.lines.row(key)?.owner == author_id) }
+
+  db.lines.all_with_key(it => it.author, author_id).keys()
 }

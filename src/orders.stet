@@ -18,9 +18,9 @@ export mutation place(_: User, segment_id: Text, request: Request) -> After<NewO
   After(NewOrder { segment_id, request, code: codes.random() })
 }
 
-data NewOrder { segment_id: Text, request: Request, code: Text }
+pub data NewOrder { segment_id: Text, request: Request, code: Text }
 
-NewOrder is backend.Change {
+pub NewOrder is backend.Change {
   fn save(self, user: User, edit db: State, edit tx: Tx) -> Text {
     Request { introduction, line, phone } = @request
     check_room(access.open_listing(db, @segment_id, tx.now), introduction.words() + line.words())
@@ -85,9 +85,9 @@ export mutation renew_code(_: User, id: Text) -> After<NewCode, ()> {
   After(NewCode { id, code: codes.random() })
 }
 
-data NewCode { id: Text, code: Text }
+pub data NewCode { id: Text, code: Text }
 
-NewCode is backend.Change {
+pub NewCode is backend.Change {
   fn save(self, user: User, edit db: State, edit tx: Tx) {
     access.booking(db, user, @id, :edit_order).check_open(tx.now)
     db.put_order(@id, Order { ..access.own_order(db, user, @id), code: @code })

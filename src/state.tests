@@ -6,7 +6,7 @@ import ./segment { approved_line }
 
 // Ada has ordered a greeting in the early segment, and Bola has added a line to it. Dayo's
 // greeting there has a script, with lines from Dayo and Bola. Ada's in the late segment was read.
-fn sample_state() -> State {
+pub fn sample_state() -> State {
   var sample = State {}
   sample.segments.insert("spare", Segment { slot: slot_on() })
   sample.greetings.insert("mama", adas_greeting())
@@ -28,7 +28,7 @@ fn sample_state() -> State {
   sample
 }
 
-fn couples_script() -> Script {
+pub fn couples_script() -> Script {
   lines = [approved_line("couple", "dayo", 4), approved_line("couple", "bola", 4)]
   Script { greeting_ids: ["couple"], introduction: for_the_couple(), lines }
 }
@@ -41,11 +41,11 @@ fn set_scripts(edit db: State, scripts: [Script], segment_id: Str = "early") {
   db.segments.put(segment_id, Segment { slot: slot_on(), scripts })
 }
 
-fn adas_greeting() -> Greeting {
+pub fn adas_greeting() -> Greeting {
   Greeting { host_id: "ada", segment_id: "early", introduction: for_mama() }
 }
 
-fn adas_order() -> Order {
+pub fn adas_order() -> Order {
   Order { phone: "0803 555 0142", code: "K7QM3-XPA29", placed_at: Moment.epoch() }
 }
 
