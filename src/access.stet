@@ -8,7 +8,7 @@ import ./booking { Booking }
 import ./codes
 import ./roles { Role }
 import ./segment { Segment }
-import ./state { Greeting, LineKey, Order, State, WrittenLine }
+import ./state { Greeting, LineKey, Note, Order, Phone, State, WrittenLine }
 
 pub fn is_producer(user: User) -> Bool { user.role >= Role.producer.rank() }
 
@@ -121,8 +121,8 @@ fn booking_of(db: State, id: Str) -> Booking {
 
 // ## Orders and lines
 
-// The only way to look inside an order or a line, as main.stet claims.
-pub fn open<T>(user: User, row: Private<T>) -> read T? {
+// The only way to look inside an order or a line. main.stet lists the functions that may use it.
+fn open<T>(user: User, row: Private<T>) -> read T? {
   from row
 
   claim (result is not none) == (row.owner == user.id or user.role >= Role.producer.rank())
@@ -130,19 +130,33 @@ pub fn open<T>(user: User, row: Private<T>) -> read T? {
   row.read(private_rows.read_as(if is_producer(user) { row.owner } else { user.id }))
 }
 
-pub fn order(db: State, user: User, id: Str) -> Order {
+// All of an order but its code, which not even a producer may see.
+pub data OrderFacts { phone: Phone, is_paid: Bool, note: Note? }
+
+pub fn order(db: State, user: User, id: Str) -> OrderFacts {
   row = db.orders.get(id) else fail no_such_greeting()
-  open(user, row) else fail no_such_greeting()
+  saved = open(user, row) else fail no_such_greeting()
+  OrderFacts { phone: saved.phone, is_paid: saved.is_paid, note: saved.note }
 }
 
-// For a change that not even a producer may make.
+// The only way to get a code, or to make a change that not even a producer may make.
 pub fn own_order(db: State, user: User, id: Str) -> Order {
-  if db.orders.get(id)?.owner != user.id { fail no_such_greeting() }
-  order(db, user, id)
+  claim succeeds == (db.orders.row(id)?.owner == user.id)
+
+  row = db.orders.get(id) else fail no_such_greeting()
+  if row.owner != user.id { fail no_such_greeting() }
+  open(user, row) else panic("an owner can open their own row")
+}
+
+// Saves the parts of an order that are a producer's to change, and shows them none of the rest.
+pub fn mark_order(edit db: State, staff: Staff, id: Str, is_paid: Bool, note: Note?) {
+  row = db.orders.get(id) else fail no_such_greeting()
+  saved = open(User.of_staff(staff), row) else fail no_such_greeting()
+  db.put_order(id, Order { ..saved, is_paid, note })
 }
 
 // Newest first, with each one's id and greeting.
-pub fn all_orders(db: State, staff: Staff) -> List<(Text, Greeting, Order)> {
+pub fn all_orders(db: State, staff: Staff) -> List<(Text, Greeting, OrderFacts)> {
   rows = db.greetings.all().reversed().to_list()
   rows.map(((id, greeting)) => (id, greeting, order(db, User.of_staff(staff), id)))
 }

@@ -12,7 +12,7 @@ import ./segment {
   Segment, are_well_formed, is_open, is_read_out, is_scripted, keeps_read_scripts,
   with_introduction, with_line,
 }
-import ./state { Order, State, WrittenLine, adds_only_written, edits_segment }
+import ./state { State, WrittenLine, adds_only_written, edits_segment }
 
 pub type Note = state.Note
 
@@ -34,7 +34,7 @@ pub fn Submission.of(db: State, staff: Staff, booking: Booking) -> Submission {
   claim if succeeds { are_as_written(db, booking, result.pieces) }
 
   user = User.of_staff(staff)
-  review = booking.introduction_review(access.order(db, user, booking.id))
+  review = booking.introduction_review(access.order(db, user, booking.id).note)
   var pieces: List<Piece> = [Piece { wording: :introduction(booking.introduction), review }]
   for author_id in access.authors(db, booking) {
     invariant are_as_written(db, booking, pieces)
@@ -210,8 +210,10 @@ fn set_note(edit db: State, staff: Staff, booking: Booking, wording: Wording, no
 
   user = User.of_staff(staff)
   match wording {
-    :introduction(_) =>
-      db.put_order(booking.id, Order { ..access.order(db, user, booking.id), note })
+    :introduction(_) => {
+      is_paid = access.order(db, user, booking.id).is_paid
+      access.mark_order(edit db, staff, booking.id, is_paid, note)
+    }
     :line(author_id, _) => {
       written =
         access.line(db, user, booking.id, author_id) else panic("the submission has this line")

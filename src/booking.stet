@@ -5,7 +5,7 @@ import ../share/wording { Introduction, Line }
 import ./access { Listing }
 import ./script { Script }
 import ./segment { are_well_formed, is_open }
-import ./state { Greeting, Note, Order, State, WrittenLine }
+import ./state { Greeting, Note, State, WrittenLine }
 
 // `listing` is none if it's canceled, and `script` is none until it's approved.
 pub data Booking {
@@ -94,9 +94,9 @@ fn Booking.review<T: Equal>(self, written: T, in_script: T?, note: Note?) -> Rev
 
 pub fn Booking.is_joined(self) -> Bool { @script is some(script) and not script.is_led_by(@id) }
 
-pub fn Booking.introduction_review(self, order: Order) -> Review {
+pub fn Booking.introduction_review(self, note: Note?) -> Review {
   if @is_joined() { return :shared }
-  @review(@introduction, @script?.introduction, order.note)
+  @review(@introduction, @script?.introduction, note)
 }
 
 pub fn Booking.approved_line(self, author_id: Str) -> Line? { @script?.line_by(@id, author_id) }

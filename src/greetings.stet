@@ -113,7 +113,7 @@ fn own_line(db: State, user: User, booking: Booking) -> OwnLine? {
 
 fn own_order(db: State, user: User, booking: Booking) -> OwnOrder? {
   if booking.host_id != user.id { return none }
-  order = access.order(db, user, booking.id)
-  review = booking.introduction_review(order)
+  order = access.own_order(db, user, booking.id)
+  review = booking.introduction_review(order.note)
   OwnOrder { code: order.code, phone: order.phone, is_paid: order.is_paid, review }
 }

@@ -21,6 +21,9 @@ import ./state { database }
 // Only access.open and the rules can look inside a saved order or line. This doesn't cover a copy.
 claim never uses private_rows.read_as except [access.open, state.State.rules]
 
+// Of these, only own_order returns a code, so no reply can show one to a producer.
+claim never uses access.open except [access.line, access.order, access.own_order, access.mark_order]
+
 fn main() {
   system.private_file_modes()  // so that this machine's other users can't read what it saves
   host = settings.host("HOST") else "127.0.0.1"

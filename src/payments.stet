@@ -9,7 +9,7 @@ import ../share/slot { Slot }
 import ./access
 import ./account
 import ./booking { Stage }
-import ./state { Order, State }
+import ./state { State }
 
 pub type Instructions = state.Instructions
 
@@ -22,7 +22,8 @@ export mutation set_how_to_pay(_: Staff, edit db: State, text: Edit<Instructions
 
 // This works on a greeting that's read or canceled too, for a late payment or a refund.
 export mutation set_paid(staff: Staff, edit db: State, id: Text, is_paid: Bool) {
-  db.put_order(id, Order { ..access.order(db, User.of_staff(staff), id), is_paid })
+  note = access.order(db, User.of_staff(staff), id).note
+  access.mark_order(edit db, staff, id, is_paid, note)
 }
 
 pub data OrderRow {

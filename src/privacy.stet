@@ -2,7 +2,7 @@
 // something that they may not see, and shows that it gets the same reply or refusal in both.
 // Nothing calls this code. Add a proof for each new export that a listener can call.
 import calls { Edit, Seen }
-import server/backend { Tx, User }
+import server/backend { Staff, Tx, User }
 import server/private_rows { Private }
 import ../share/wording { Line }
 import ./access
@@ -15,7 +15,7 @@ import ./payments
 import ./rebooking
 import ./schedule
 import ./segment { Segment }
-import ./state { Greeting, LineKey, Order, State, WrittenLine }
+import ./state { Greeting, LineKey, Note, Order, State, WrittenLine }
 
 // What the other world has in place of one row.
 pub type Secret =
@@ -81,6 +81,10 @@ fn opened_by(db: State, code: Str) -> Text? {
 
 type Outcome<T, E> = replied(T) | refused(E)
 
+inline fn caught<T, E>(call: fn() -> T fails E) -> Outcome<T, E> {
+  :replied(call() catch refusal { return :refused(refusal) })
+}
+
 // Any saved data, any caller, any time and any secret.
 pub data Trial { db: State, user: User, tx: Tx, secret: Secret }
 
@@ -97,7 +101,7 @@ inline fn Trial.outcome<T, E>(
   var db = copy world, tx = copy @tx
 
   // allow(lost-edit): a mutation is only tried, to see its reply.
-  :replied(call(edit db, edit tx) catch refusal { return :refused(refusal) })
+  caught(() => call(edit db, edit tx))
 }
 
 inline fn Trial.is_hidden<T, E>(
@@ -223,4 +227,47 @@ pub fn Trial.cancel(self, id: Text, from: Seen<Text>) -> ProofOnly<Bool> fails n
   claim result
 
   @is_hidden(id, (db, _) => rebooking.cancel(@user, edit db, id, from))
+}
+
+// ## Codes
+// main.stet leaves just two ways for a producer's call to open someone else's order.
+
+// What one of them returns doesn't depend on the code.
+pub fn code_is_not_shown(
+  edit db: State,
+  user: User,
+  id: Text,
+  order: Order,
+  code: Text,
+  host_id: Text,
+) -> ProofOnly<Bool> fails nothing {
+  claim result
+
+  db.orders.put(id, Private(host_id, order))
+  ours = caught(() => access.order(db, user, id))
+  db.orders.put(id, Private(host_id, Order { ..order, code }))
+  theirs = caught(() => access.order(db, user, id))
+  proof_only(identical(ours, theirs))
+}
+
+// The other doesn't refuse because of the code, or copy it to where it would be shown.
+pub fn code_is_not_copied(
+  edit db: State,
+  staff: Staff,
+  id: Text,
+  order: Order,
+  host_id: Text,
+  is_paid: Bool,
+  note: Note?,
+) -> ProofOnly<Bool> fails nothing {
+  claim result
+
+  db.orders.put(id, Private(host_id, order))
+  spec earlier = db
+  access.mark_order(edit db, staff, id, is_paid, note) catch _ { return proof_only(staff.role < 1) }
+  proof_only(
+    identical(db.orders.row(id), some(Private(host_id, Order { ..order, is_paid, note })))
+      and db.orders.differs_only_at(earlier.orders, id)
+      and identical(db, State { ..earlier, orders: db.orders })
+  )
 }
