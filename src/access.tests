@@ -1,10 +1,11 @@
 import calls { Edit, Seen }
+import extra/data_table { Query }
 import server/access_test { Customer }
-import server/scenarios { anonymous }
+import server/scenarios { TestClient, anonymous, checkpoint }
 import server/two_worlds
 import ../share/wording { Introduction, for_mama, for_the_couple, line_of }
-import ./account { joined, signed_in }
-import ./approvals { approve_waiting }
+import ./account { joined, mailed_code, signed_in }
+import ./approvals { approve_waiting, seen_now }
 import ./lines { Family, code_of, family }
 import ./main { play }
 import ./orders { Particulars, place_order, request_from }
@@ -12,6 +13,10 @@ import ./people { invited }
 import ./schedule { list_segment }
 import ./rebooking
 import ./greetings
+import ./reset
+import ./payments
+import ./desk
+import ./on_air
 
 // This fails if a user can see or change what's another's, or use what's only for staff. It finds
 // each export by itself. What the app is meant to share is listed here.
@@ -31,6 +36,16 @@ test "each route keeps users apart" with scenarios {
   ])
 }
 
+// two_worlds can't make up arguments for these, so an outsider sends them in the scene. It compares
+// each reply with the other world's.
+fn try_other_writes(outsider: TestClient, new_name: Str = "zainab") {
+  since = checkpoint()
+  signed_in("admin").send(Server.people.invite(new_name, "{new_name}@example.com", :listener))
+  outsider.send(Server.reset.set_password(mailed_code(new_name, since), "a-password"))
+  expect outsider.send(Server.payments.set_how_to_pay(Edit.of("", "Pay me."))) fails e
+    and e.kind is :forbidden | :signed_out
+}
+
 // The test above lets a `:shared` route send anything. This one plays a scene twice, changing only
 // a secret, and fails if any route then sends an outsider something different.
 test "only producers can tell what a listener's email address is" with scenarios {
@@ -43,14 +58,26 @@ test "only producers can tell what a listener's email address is" with scenarios
       () => admin.post_call(Server.people.invite("Ann", "ann@example.com", :listener)),
       () => admin.post_call(Server.people.invite("Ann", "amy@example.com", :listener)),
     )
+
+    for i, outsider in [bo, anonymous()] {
+      try_other_writes(outsider, "zainab{i}")
+      _ = outsider.post_call(Server.lines.add("AAAAA-AAAAA", line_of("ann", 4)))
+      _ = outsider.post_call(
+        Server.orders.change("none", Edit.of(adas_particulars(), adas_particulars()))
+      )
+    }
   })
+}
+
+fn adas_particulars() -> Particulars {
+  Particulars { introduction: for_mama(), phone: "0803 555 0142" }
 }
 
 test "a relative can't tell the host's phone number" with scenarios {
   set_time_limit(5m)
   two_worlds.run(play, worlds => {
     Family { ada, bola, id, .. } = family()
-    was = Particulars { introduction: for_mama(), phone: "0803 555 0142" }
+    was = adas_particulars()
     _ = worlds.secretly(owner: ada, outsiders: [bola], () => {
       ada.post_call(Server.orders.change(id, Edit.of(was, Particulars {
         ..was,
@@ -59,17 +86,28 @@ test "a relative can't tell the host's phone number" with scenarios {
     })
 
     expect bola.send(Server.orders.change(id, Edit.of(was, was))) fails e and e.kind is :forbidden
+    try_other_writes(bola)
   })
 }
 
 test "the host can't tell what a relative has written until it's approved" with scenarios {
   set_time_limit(5m)
   two_worlds.run(play, worlds => {
-    Family { producer, ada, bola, id, .. } = family()
+    Family { producer, ada, bola, segment, id, code } = family()
+    later = list_segment(producer, day: 3)
     approve_waiting(producer, id)
     _ = worlds.secretly(owner: bola, outsiders: [ada], () => {
       bola.post_call(Server.lines.change(id, Edit.of(line_of("bola", 6), line_of("Bola", 9))))
     })
+
+    // She guesses at his words, and then moves the greeting, which takes them out of the script.
+    guess = line_of("Bola", 9)
+    expect ada.send(Server.lines.add(code, guess)) fails e and e.kind is :invalid
+    expect ada.send(Server.lines.change(id, Edit.of(guess, guess))) fails e
+      and e.code == "changed_elsewhere"
+    try_other_writes(ada)
+    ada.send(Server.rebooking.move(id, Seen.of(segment), later))
+    ada.send(Server.rebooking.cancel(place_order(ada, later, for_the_couple()), Seen.of(later)))
   })
 }
 
@@ -89,6 +127,43 @@ test "someone without the code can't tell who a greeting is for" with scenarios 
     )
     approve_waiting(producer, ada.send(Server.greetings.mine())[0].id)
     _ = place_order(ngozi, segment, for_mama())
+    for i, outsider in [ngozi, anonymous()] { try_other_writes(outsider, "zainab{i}") }
+  })
+}
+
+// two_worlds hands outsiders whatever the owner is sent, and a code works for whoever has it. So
+// this looks for the code in the replies instead.
+test "a producer is never sent a greeting's code" with scenarios {
+  play(() => {
+    Family { producer, segment, id, code, .. } = family()
+    approve_waiting(producer, id)
+    replies = [
+      producer.post_call(Server.greetings.one(id)),
+      producer.post_call(Server.desk.open(segment)),
+      producer.post_call(Server.payments.orders(Query {})),
+    ]
+
+    for reply in replies {
+      expect reply.contains("Mama Ngozi") and not reply.contains(code)
+    }
+  })
+}
+
+test "a relative can't tell whether the host has paid, or what the producer told them"
+    with scenarios {
+  set_time_limit(5m)
+  is_payment = each(true, false)
+  two_worlds.run(play, worlds => {
+    Family { producer, bola, segment, id, .. } = family()
+    seen = seen_now(producer, id)
+    _ = worlds.secretly(owner: producer, outsiders: [bola], () => if is_payment {
+      producer.post_call(Server.payments.set_paid(id, true))
+    } else {
+      producer.post_call(Server.approvals.send_back(seen, 0, "Which town?"))
+    })
+
+    try_other_writes(bola)
+    expect bola.send(Server.on_air.reorder(segment, id, none)) fails e and e.kind is :forbidden
   })
 }
 
@@ -113,6 +188,12 @@ fn set_up_users(name: Str) -> Customer {
     (invited("clerk-{name}", :producer), invited("left-{name}", :producer))
   (relative, segment) = (joined("kin-{name}"), list_segment(clerk))
   (first, second) = (place_order(user, segment), place_order(user, segment, for_the_couple()))
+  was = Particulars { introduction: for_the_couple(), phone: "0803 555 0142" }
+  _ = user.send(Server.orders.change(second, Edit.of(was, Particulars {
+    ..was,
+    phone: "0701 222 3333",
+  })))
+
   line = line_of("kin-{name}", 4)
   _ = relative.send(Server.lines.add(code_of(user, first), line))
   _ = relative.send(Server.lines.add(code_of(user, second), line))
