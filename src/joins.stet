@@ -24,8 +24,13 @@ export mutation join(staff: Staff, edit db: State, seen: Seen<Submission>, into:
   target = leader.script else fail calls.invalid("That greeting has no script to join.")
   into.check_unchanged(Target { id: leader.id, introduction: target.introduction })
   if target.has(booking.id) { fail calls.invalid("Those greetings are joined already.") }
-  if target.introduction.occasion != booking.introduction.occasion {
-    fail calls.invalid("A birthday and a wedding can't share an introduction.")
+
+  // Any greetings that share its script go with it, and a host may have changed the occasion since.
+  for id in booking.script?.greeting_ids else [booking.id] {
+    moved = access.booking(db, User.of_staff(staff), id, :see)
+    if moved.introduction.occasion != target.introduction.occasion {
+      fail calls.invalid("A birthday and a wedding can't share an introduction.")
+    }
   }
 
   Segment { slot, scripts } = access.segment(db, staff, segment_id)

@@ -1,3 +1,4 @@
+import calls { Edit }
 import test_tabs { css }
 import server/scenarios { TestClient, wait }
 import ../share/wording { for_mama, for_the_couple }
@@ -5,7 +6,7 @@ import ./account { joined }
 import ./approvals { approve_waiting, script_of, seconds_left, seen_now, whole_script }
 import ./lines { Family, family }
 import ./main { play }
-import ./orders { place_order }
+import ./orders { Particulars, place_order }
 import ./rebooking
 import ./schedule { list_segment }
 
@@ -93,5 +94,33 @@ test "a join needs another script for the same occasion in the same segment" {
       and e.message.contains("shares another's introduction")
     expect bola.send(Server.joins.separate(seen_now(producer, second))) fails e
       and e.kind is :forbidden
+  })
+}
+
+test "a birthday isn't carried into a wedding's script by the greeting that it's joined to"
+    with test_tabs {
+  play(() => {
+    Family { producer, ada, bola, segment, id, .. } = family()
+    (second, couple) =
+      (place_order(bola, segment), place_order(joined("dayo"), segment, for_the_couple()))
+    for greeting in [id[..], second, couple] { approve_waiting(producer, greeting) }
+    join_to_mama(producer, second, id)
+    was = Particulars { introduction: for_mama(), phone: "0803 555 0142" }
+    _ = ada.send(Server.orders.change(id, Edit.of(was, Particulars {
+      ..was,
+      introduction: for_the_couple(),
+    })))
+
+    wedding = Seen.of(Target { id: couple, introduction: for_the_couple() })
+    expect producer.send(Server.joins.join(seen_now(producer, id), wedding)) fails e
+      and e.message == "A birthday and a wedding can't share an introduction."
+    expect script_of(bola, second)[0] == "Happy birthday to Mama Ngozi!"
+    tab = producer.open_tab("/studio/{segment}")
+    expect tab.is_visible("To review (1)") and tab.count(css(".suggestion")) == 0
+
+    producer.send(Server.joins.separate(seen_now(producer, second)))
+    tab.reload()
+    tab.click("Join to Femi and Zainab")
+    expect script_of(ada, id)[0] == "Happy married life to Femi and Zainab!"
   })
 }

@@ -9,10 +9,12 @@ import ../../src/joins { Target }
 // The scripts that the server would let this greeting join.
 pub fn join_choices(desk: Desk, entry: Entry) -> List<ListedScript> {
   if entry.is_read { return [] }
+  ids = desk.scripts.first_where(it => it.greeting_ids.has(entry.id))?.greeting_ids else [entry.id]
+  moved = desk.entries.filter(it => ids.has(it.id))
   desk.scripts.filter(script => {
     script.read_at is none
       and not script.greeting_ids.has(entry.id)
-      and script.reading.introduction.occasion == entry.introduction.occasion
+      and moved.all(it => it.introduction.occasion == script.reading.introduction.occasion)
   })
 }
 
