@@ -4,15 +4,15 @@ import server/backend { Staff, User }
 import ../share/wording { Introduction }
 import ./access
 import ./approvals { Submission }
-import ./segment { Segment }
-import ./state { State, approves_nothing, edits_segment }
+import ./segment { Segment, is_scripted }
+import ./state { State, keeps_wording, edits_segment }
 
 // A script to join, by the id of the greeting that leads it.
 pub data Target { id: Text, introduction: Introduction }
 
 // Any lines that the greeting has had approved go with it, and the rest still wait.
 export mutation join(staff: Staff, edit db: State, seen: Seen<Submission>, into: Seen<Target>) {
-  claim if succeeds { approves_nothing(old db, db) }
+  claim if succeeds { keeps_wording(old db, db) }
 
   booking = approvals.unchanged_booking(db, staff, seen)
   segment_id = booking.unfinished_in()
@@ -34,6 +34,8 @@ export mutation join(staff: Staff, edit db: State, seen: Seen<Submission>, into:
   }
 
   Segment { slot, scripts } = access.segment(db, staff, segment_id)
+  prove scripts.has(target) and target.greeting_ids.has(leader.id)
+  prove is_scripted(scripts.filter(it => not it.greeting_ids.has(booking.id)), leader.id)
   db.segments.put(segment_id, Segment.fitting(slot, segment.joined(scripts, booking.id, leader.id)))
 }
 

@@ -4,11 +4,11 @@ import server/backend { Staff, Tx }
 import ./access
 import ./greetings { Reading }
 import ./segment { Segment, are_well_formed, is_open }
-import ./state { State, approves_nothing }
+import ./state { State, keeps_wording }
 
 // A script goes by the id of any of its greetings. With no `before`, it goes last.
 export mutation reorder(staff: Staff, edit db: State, segment_id: Text, id: Text, before: Text?) {
-  claim if succeeds { approves_nothing(old db, db) }
+  claim if succeeds { keeps_wording(old db, db) }
 
   saved = access.segment(db, staff, segment_id)
   from = position_of(saved, id)
@@ -26,7 +26,7 @@ export mutation mark_read(
   id: Text,
   seen: Seen<Reading>,
 ) {
-  claim if succeeds { approves_nothing(old db, db) }
+  claim if succeeds { keeps_wording(old db, db) }
 
   saved = access.segment(db, staff, segment_id)
   script = saved.scripts[position_of(saved, id)]
@@ -36,7 +36,7 @@ export mutation mark_read(
 }
 
 export mutation mark_unread(staff: Staff, edit db: State, segment_id: Text, id: Text) {
-  claim if succeeds { approves_nothing(old db, db) }
+  claim if succeeds { keeps_wording(old db, db) }
 
   db.segments.put(segment_id, access.segment(db, staff, segment_id).with_read_at(id, none))
 }

@@ -6,7 +6,7 @@ import ../share/lagos
 import ../share/slot { ShowDay, Slot }
 import ./access { Listing }
 import ./segment { Segment, is_scripted }
-import ./state { State, approves_nothing }
+import ./state { State, keeps_wording }
 
 export query coming(_: User, db: State, now: Now) -> List<Listing> {
   access.coming_segments(db, now)
@@ -50,7 +50,7 @@ export mutation change(
   id: Text,
   slot: Edit<Slot>,
 ) -> Slot {
-  claim if succeeds { approves_nothing(old db, db) }
+  claim if succeeds { keeps_wording(old db, db) }
 
   saved = access.segment(db, staff, id)
   changed = slot.over(saved.slot)

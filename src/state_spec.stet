@@ -67,16 +67,26 @@ pub spec fn edits_segment(
   after.segments.differs_only_at(before.segments, id) and after.segments.row(id) == edited(was)
 }
 
-// No segment has any wording that it didn't have.
-pub spec fn approves_nothing(before: State, after: State) -> Bool {
+// No segment has gained any wording, or lost a greeting or a line.
+pub spec fn keeps_wording(before: State, after: State) -> Bool {
   if before.is_valid() {
-    every id: Text {
-      if after.segments.row(id) is some(now) {
-        now.scripts.size == 0
-          or (before.segments.row(id) is some(was) and adds_no_wording(was.scripts, now.scripts))
+    every segment_id: Text {
+      match (before.segments.row(segment_id), after.segments.row(segment_id)) {
+        (some(was), some(now)) =>
+          adds_no_wording(was.scripts, now.scripts) and loses_nothing(was.scripts, now.scripts)
+        (was, now) => was is none and now is none
       }
     }
   }
+}
+
+spec fn loses_nothing(was: [Script], now: [Script]) -> Bool {
+  (every id: Text {
+    if is_scripted(was, id) { is_scripted(now, id) }
+  })
+    and every line: ScriptLine {
+      if is_read_out(was, line) { is_read_out(now, line) }
+    }
 }
 
 // A line as its author last saved it.
