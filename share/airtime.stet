@@ -183,8 +183,6 @@ pub proof fn words_add_up(first: [u8], separator: u8, rest: [u8]) {
   require is_utf8(first) and separator is ' ' | ',' | ':' | '!'
   claim words_in(first + [separator] + rest) == words_in(first) + words_in(rest)
 
-  utf8_chars_join(first, [separator] + rest)
-  utf8_chars_join([separator], rest)
   gap_parts(:between_words, utf8_chars(first), separator, utf8_chars(rest))
 }
 
@@ -204,6 +202,5 @@ pub proof fn last_gap_adds_nothing(first: [u8], last: [u8], gap: Char) {
   require is_utf8(first) and utf8_chars(last) == [Int(gap)] and is_gap(gap)
   claim words_in(first + last) == words_in(first)
 
-  utf8_chars_join(first, last)
   gap_parts(:between_words, utf8_chars(first), Int(gap), [])
 }

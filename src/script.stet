@@ -105,6 +105,7 @@ pub proof fn spaces_change_no_seconds(tight: Script, spaced: Script, speed: Spee
 
   claim spaced.seconds(speed) == tight.seconds(speed)
 
+  // Each field keeps its count, and a script's words are the sum of its fields'.
   spaced_words(a.celebrant, b.celebrant)
   spaced_words(a.town, b.town)
   spaced_words(a.detail, b.detail)
@@ -114,6 +115,4 @@ pub proof fn spaces_change_no_seconds(tight: Script, spaced: Script, speed: Spee
     spaced_words(tight.lines[i].line.names, spaced.lines[i].line.names)
     spaced_words(tight.lines[i].line.message, spaced.lines[i].line.message)
   }
-
-  prove tight.words() == spaced.words()
 }

@@ -77,10 +77,6 @@ proof fn less_greeting_is_well_formed(was: [Script], trimmed: [Script], greeting
   if are_well_formed(was) {
     prove are_apart(trimmed)
     prove every script in was {
-      script.greeting_ids.filter(id => id != greeting_id).all_distinct(id => id)
-    }
-
-    prove every script in was {
       script.lines.filter(it => it.greeting_id != greeting_id).all_distinct(place_of)
     }
 
@@ -102,7 +98,6 @@ proof fn join_is_well_formed(scripts: [Script], others: [Script], own: Script?, 
   }
 
   if are_well_formed(scripts) and own is some(moved) {
-    prove is_well_formed(moved)
     prove every it in others { is_well_formed(it) and have_none_in_common(it, moved) }
   }
 }
