@@ -21,11 +21,13 @@ pub fn seconds_for(words: Int, speed: Speed) -> Int {
 // emoji, parts words as a space does.
 pub fn word_count(text: Str) -> Size {
   claim result == words_from(:between_words, utf8_chars(text))
+  claim result <= text.char_count()
 
   var place = Place.between_words, count = 0
   for c in text.chars {
     invariant count + words_from(place, utf8_chars(_rest))
       == words_from(:between_words, utf8_chars(text))
+    invariant count + _rest.char_count() <= text.char_count()
 
     (next, added) = step(place, kind_of(c))
     place = next

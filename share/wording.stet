@@ -43,10 +43,13 @@ pub fn Introduction.text(self) -> Text {
   text
 }
 
+// The claims here and on `text` say that this is the count of the sentence, without building it.
 pub fn Introduction.words(self) -> Size {
   claim result == @typed_words()
 
-  word_count(@text())
+  town = word_count(@town)
+  fixed = word_count(@occasion.opening) + if town > 0 { word_count("in") } else { 0 }
+  fixed + word_count(@celebrant) + town + word_count(@detail)
 }
 
 // Putting the sentence together loses no word, runs none into the next, and reads out no hint.
@@ -98,7 +101,7 @@ pub fn Line.text(self) -> Text {
 pub fn Line.words(self) -> Size {
   claim result == @typed_words()
 
-  word_count(@text())
+  word_count("From") + word_count(@names) + word_count(@message)
 }
 
 pub spec fn Line.typed_words(self) -> Int {

@@ -55,6 +55,8 @@ test "every part of the wording is timed by its words alone" (parts: FewTyped) {
   phrase = Phrase.of(text) else panic("too long")
   expect Introduction { ..for_mama(), town: phrase }.words() == 5 + count + min(count, 1)
   expect Introduction { ..for_mama(), detail: phrase }.words() == 5 + count
+  full = Introduction { ..for_mama(), town: phrase, detail: phrase, pronunciation: phrase }
+  expect full.words() == word_count(full.text())
   if Names.of(text) is some(names) and Message.of(text) is some(message) {
     expect Introduction { celebrant: names }.words() == 3 + count
     expect Line { names, message }.words() == 1 + 2 * count
