@@ -8,12 +8,13 @@ The brief doesn't settle these. Each says what the app does today.
 - **Is there one reading speed?** Each segment has its own, since presenters change. A new segment starts with the speed of the one that was added last.
 - **Who decides that two separate orders are for the same celebration?** The producer. The app only points out names that look alike, since two people can share a name.
 - **Is "1,000" or "10:30" one word?** Each is two, since any sign parts words. "1000" is one.
+- **May a joined greeting's occasion be edited afterward?** Yes. The occasions are only compared at the join. If the first host then changes theirs and the producer approves it, the others share that introduction until they're separated.
 
 ## Rules that must always hold
 1. A segment's scripts never take longer than the segment. Each script counts its introduction once, and is rounded up to whole seconds.
 2. Only a producer can put wording in a script, and it's exactly the wording that its author wrote and the producer saw. So an edit isn't in the script until it's approved again.
 3. Only its author can change or remove a line. Only the listener who ordered a greeting can change its introduction, its phone number or its code.
-4. A greeting is in one script at most, in the segment that it's booked in. A canceled greeting or a removed line is in none.
+4. A greeting is in one script at most, in the segment that it's booked in, and none of its lines is there twice. A canceled greeting or a removed line is in none.
 5. A script that's marked as read doesn't change.
 6. Only a producer can list, change or delete a segment, mark a script as read, tick an order as paid, or say how to pay.
 7. Each person sees only what the table below gives them.
@@ -43,7 +44,7 @@ The brief doesn't settle these. Each says what the app does today.
 - The host's own line can be edited but not removed. They cancel the greeting instead.
 - Wording that's sent back comes with a note, and waits again once its author saves it. If the script had that wording, it's taken out. If it's an edit, the producer chooses whether the earlier wording goes too.
 - A greeting that's moved to another segment has to be approved again there.
-- Only greetings for the same occasion in the same segment can be joined. They keep their own hosts, codes and payments, and share the first one's introduction. If that one leaves, its introduction stays until the next one's is approved.
+- Only greetings for the same occasion in the same segment can be joined. A greeting takes along any that share its script, so those have to be for that occasion too. They keep their own hosts, codes and payments, and share the first one's introduction. If that one leaves, its introduction stays until the next one's is approved.
 - A canceled greeting stays on its family's list and on the list of orders, with its tick for payment, and can't be brought back.
 - Changing a code stops the old one. Relatives who have added a line keep it.
 - A greeting that isn't marked as read by midnight shows as not read, and can still be marked or moved.

@@ -5,7 +5,7 @@ import ../share/wording { Introduction }
 import ./access
 import ./approvals { Submission }
 import ./segment { Segment, is_scripted }
-import ./state { State, keeps_wording, edits_segment }
+import ./state { State, edits_segment, keeps_wording }
 
 // A script to join, by the id of the greeting that leads it.
 pub data Target { id: Text, introduction: Introduction }

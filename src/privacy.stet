@@ -41,7 +41,7 @@ fn with_secret(db: State, user_id: Str, given: Str, secret: Secret) -> State? {
       if author == user_id { return none }
       other.lines.put(key, Private(author, line))
     }
-    // Another family's introduction, host and segment, and whether their greeting exists at all.
+    // Another family's introduction, host and segment.
     :greeting(id, greeting) => {
       if greeting.host_id == user_id or is_in_family(db, user_id, given, id) { return none }
       other.greetings.put(id, greeting)
