@@ -122,6 +122,7 @@ pub fn Segment.without_greeting(self, greeting_id: Str) -> Segment {
   trimmed = @without_part(greeting_id)
   prove gains_nothing(@scripts, trimmed.scripts)
   proof less_greeting_is_well_formed(@scripts, trimmed.scripts, greeting_id)
+  proof less_greeting_keeps_other_lines(@scripts, trimmed.scripts, greeting_id)
   trimmed.without_empty_scripts()
 }
 

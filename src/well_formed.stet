@@ -84,6 +84,25 @@ proof fn less_greeting_is_well_formed(was: [Script], trimmed: [Script], greeting
   }
 }
 
+// A line's own greeting keeps its script from being dropped.
+proof fn less_greeting_keeps_other_lines(was: [Script], trimmed: [Script], greeting_id: Str) {
+  require trimmed == was.map(script => less_greeting(script, greeting_id))
+  claim every line: ScriptLine {
+    if are_well_formed(was) and is_read_out(was, line) and line.greeting_id != greeting_id {
+      is_read_out(trimmed.filter(script => script.greeting_ids.size > 0), line)
+    }
+  }
+
+  if are_well_formed(was) {
+    prove every i, script in was {
+      every line in script.lines {
+        line.greeting_id == greeting_id
+          or (trimmed[i].lines.has(line) and trimmed[i].greeting_ids.has(line.greeting_id))
+      }
+    }
+  }
+}
+
 proof fn join_is_well_formed(scripts: [Script], others: [Script], own: Script?, greeting_id: Str) {
   require own == scripts.first_where(it => it.greeting_ids.has(greeting_id))
   require others == scripts.filter(it => not it.greeting_ids.has(greeting_id))
