@@ -1,12 +1,13 @@
-import calls { Edit }
 import test_tabs { css }
 import server/scenarios { TestClient, wait }
 import ../share/wording { for_mama, for_the_couple }
 import ./account { joined }
-import ./approvals { approve_waiting, script_of, seconds_left, seen_now, whole_script }
+import ./approvals {
+  approve_piece, approve_waiting, script_of, seconds_left, seen_now, whole_script,
+}
 import ./lines { Family, family }
 import ./main { play }
-import ./orders { Particulars, place_order }
+import ./orders { place_order, reword_introduction }
 import ./rebooking
 import ./schedule { list_segment }
 
@@ -105,11 +106,7 @@ test "a birthday isn't carried into a wedding's script by the greeting that it's
       (place_order(bola, segment), place_order(joined("dayo"), segment, for_the_couple()))
     for greeting in [id[..], second, couple] { approve_waiting(producer, greeting) }
     join_to_mama(producer, second, id)
-    was = Particulars { introduction: for_mama(), phone: "0803 555 0142" }
-    _ = ada.send(Server.orders.change(id, Edit.of(was, Particulars {
-      ..was,
-      introduction: for_the_couple(),
-    })))
+    reword_introduction(ada, id, for_the_couple())
 
     wedding = Seen.of(Target { id: couple, introduction: for_the_couple() })
     expect producer.send(Server.joins.join(seen_now(producer, id), wedding)) fails e
@@ -121,6 +118,32 @@ test "a birthday isn't carried into a wedding's script by the greeting that it's
     producer.send(Server.joins.separate(seen_now(producer, second)))
     tab.reload()
     tab.click("Join to Femi and Zainab")
+    expect script_of(ada, id)[0] == "Happy married life to Femi and Zainab!"
+  })
+}
+
+test "approving the first host's edit doesn't turn the others' birthday into a wedding" {
+  play(() => {
+    Family { producer, ada, segment, id, .. } = family()
+    chidi = joined("chidi")
+    second = place_order(chidi, segment, for_mrs_eze())
+    for greeting in [id[..], second] { approve_waiting(producer, greeting) }
+    join_to_mama(producer, second, id)
+    reword_introduction(ada, id, for_the_couple())
+
+    refusal =
+      "A birthday and a wedding can't share an introduction. Separate the other orders first."
+    expect approve_piece(producer, id, 0) fails e and e.message == refusal
+    expect approve_waiting(producer, id) fails e and e.message == refusal
+    expect script_of(chidi, second) == whole_script + ["From chidi: joy joy"]
+
+    // An edit for the same occasion is still approved, and so is this one once they're parted.
+    reword_introduction(ada, id, for_mrs_eze())
+    approve_waiting(producer, id)
+    expect script_of(chidi, second)[0] == "Happy birthday to Mrs Ngọzi Eze!"
+    reword_introduction(ada, id, for_the_couple())
+    producer.send(Server.joins.separate(seen_now(producer, second)))
+    approve_waiting(producer, id)
     expect script_of(ada, id)[0] == "Happy married life to Femi and Zainab!"
   })
 }

@@ -23,6 +23,13 @@ pub fn place_order(
   )
 }
 
+pub fn reword_introduction(host: TestClient, id: Str, introduction: Introduction) {
+  details = host.send(Server.greetings.one(id))
+  phone = details.order?.phone else panic("they aren't the host")
+  was = Particulars { introduction: details.celebration.introduction, phone }
+  _ = host.send(Server.orders.change(id, Edit.of(was, Particulars { introduction, phone })))
+}
+
 test "an order waits for approval, and holds no airtime meanwhile" {
   play(() => {
     (ada, segment) = (joined("ada"), list_segment(signed_in("admin")))
