@@ -53,6 +53,9 @@ pub State is saved_state.Stored {
     as_written = all_scripts(before, after, (was, now) => gains_only_written(after, was, now))
     tx.guard_rule("a script gains only the words that their author wrote", as_written)
 
+    own_occasions = all_scripts(before, after, (was, now) => keeps_occasions(after, was, now))
+    tx.guard_rule("a greeting is only put under an introduction for its occasion", own_occasions)
+
     read_stays = all_scripts(before, after, keeps_what_was_read)
     tx.guard_rule("a script that has been read doesn't change", read_stays)
 
@@ -61,6 +64,7 @@ pub State is saved_state.Stored {
       proved require if before.is_valid() { after.is_valid() }
       proved require if before.is_valid() { own_cuts }
       proved require if before.is_valid() { as_written }
+      proved require if before.is_valid() { own_occasions }
       proved require if before.is_valid() { read_stays }
     }
   }

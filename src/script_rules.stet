@@ -53,6 +53,18 @@ fn is_as_written(db: State, approved: ScriptLine) -> Bool {
   inside(row).line == approved.line
 }
 
+// Whether each greeting is read under the occasion that its host has saved. While their edit of it
+// waits, the greeting may stay under the one that it had.
+fn keeps_occasions(db: State, was: [Script], now: [Script]) -> Bool {
+  claim if gains_nothing(was, now) or suits_occasions(db, was, now) { result }
+
+  now.all(script => script.greeting_ids.all(id => {
+    occasion = script.introduction.occasion
+    db.greetings.get(id)?.introduction.occasion == occasion
+      or was.any(earlier => earlier.introduction.occasion == occasion and earlier.has(id))
+  }))
+}
+
 // The mark itself may be undone.
 fn keeps_what_was_read(was: [Script], now: [Script]) -> Bool {
   claim if keeps_read_scripts(was, now) { result }

@@ -5,7 +5,8 @@ import ./schedule { slot_on }
 import ./segment { approved_line }
 
 // Ada has ordered a greeting in the early segment, and Bola has added a line to it. Dayo's
-// greeting there has a script, with lines from Dayo and Bola. Ada's in the late segment was read.
+// greeting there has a script, with lines from Dayo and Bola, and Efe has ordered for the same
+// wedding. Ada's in the late segment was read.
 pub fn sample_state() -> State {
   var sample = State {}
   sample.segments.insert("spare", Segment { slot: slot_on() })
@@ -16,6 +17,12 @@ pub fn sample_state() -> State {
 
   sample.greetings.insert("couple", Greeting {
     host_id: "dayo",
+    segment_id: "early",
+    introduction: for_the_couple(),
+  })
+
+  sample.greetings.insert("cousins", Greeting {
+    host_id: "efe",
     segment_id: "early",
     introduction: for_the_couple(),
   })
@@ -124,7 +131,7 @@ test "only a producer adds to a script or marks it read" {
   mamas = Script { greeting_ids: ["mama"], introduction: for_mama() }
   scripts: List<Script> = each(
     [couples_script(), mamas],
-    [Script { ..couples_script(), greeting_ids: ["couple", "mama"] }],
+    [Script { ..couples_script(), greeting_ids: ["couple", "cousins"] }],
     [Script { ..couples_script(), read_at: Moment.epoch() }],
   )
   expect who_may(db => set_scripts(edit db, scripts)) == ["producer"]
@@ -153,6 +160,11 @@ test "a script gains only the words that their author wrote" {
   })
 
   expect who_may(db => set_scripts(edit db, [forged])).is_empty()
+}
+
+test "a greeting is only put under an introduction for its occasion" {
+  with_birthday = Script { ..couples_script(), greeting_ids: ["couple", "mama"] }
+  expect who_may(db => set_scripts(edit db, [with_birthday])).is_empty()
 }
 
 test "a script that has been read doesn't change" {

@@ -55,6 +55,19 @@ pub spec fn adds_only_written(db: State, was: [Script], now: [Script]) -> Bool {
   }
 }
 
+// No greeting has been put under an introduction for an occasion that its host didn't ask for.
+pub spec fn suits_occasions(db: State, was: [Script], now: [Script]) -> Bool {
+  every script in now {
+    every id in script.greeting_ids {
+      db.greetings.row(id)?.introduction.occasion == script.introduction.occasion
+        or any earlier in was {
+          earlier.introduction.occasion == script.introduction.occasion
+            and earlier.greeting_ids.has(id)
+        }
+    }
+  }
+}
+
 // The segment that the greeting was in has had this edit, and no other segment has had any.
 pub spec fn edits_segment(
   before: State,
