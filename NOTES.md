@@ -8,7 +8,6 @@ The brief doesn't settle these. Each says what the app does today.
 - **Is there one reading speed?** Each segment has its own, since presenters change. A new segment starts with the speed of the one that was added last.
 - **Who decides that two separate orders are for the same celebration?** The producer. The app only points out names that look alike, since two people can share a name.
 - **Is "1,000" or "10:30" one word?** Each is two, since any sign parts words. "1000" is one.
-- **May a joined greeting's occasion be edited afterward?** Yes. The occasions are only compared at the join. If the first host then changes theirs and the producer approves it, the others share that introduction until they're separated.
 
 ## Rules that must always hold
 1. A segment's scripts never take longer than the segment. Each script counts its introduction once, and is rounded up to whole seconds.
@@ -19,6 +18,7 @@ The brief doesn't settle these. Each says what the app does today.
 6. Only a producer can list, change or delete a segment, mark a script as read, tick an order as paid, or say how to pay.
 7. Each person sees only what the table below gives them.
 8. Putting spaces around a sign or an emoji that parts words, or around "&" or "+", never changes a script's seconds.
+9. A greeting is only put under an introduction for its own occasion. So an edit that changes a shared script's occasion can't be approved until the others are separated.
 
 | Who | Sees | Does |
 |-|-|-|

@@ -12,7 +12,7 @@ import ./segment {
   Segment, are_well_formed, is_open, is_read_out, is_scripted, keeps_read_scripts,
   with_introduction, with_line,
 }
-import ./state { State, WrittenLine, adds_only_written, edits_segment }
+import ./state { State, WrittenLine, adds_only_written, edits_segment, suits_occasions }
 
 pub type Note = state.Note
 
@@ -179,6 +179,7 @@ fn put_in(edit db: State, staff: Staff, booking: Booking, pieces: [Piece]) {
       and (old db).segments.row(listing.id) is some(was)
       and db.segments.row(listing.id) is some(now)
       and adds_only_written(db, was.scripts, now.scripts)
+      and suits_occasions(db, was.scripts, now.scripts)
       and keeps_read_scripts(was.scripts, now.scripts)
   }
 
@@ -190,7 +191,20 @@ fn put_in(edit db: State, staff: Staff, booking: Booking, pieces: [Piece]) {
     fail calls.invalid("Approve the introduction first.")
   }
 
+  if scripts.any(script => changes_shared_occasion(script, booking.id, pieces)) {
+    fail calls.invalid(
+      "A birthday and a wedding can't share an introduction. Separate the other orders first."
+    )
+  }
+
+  proof approval_suits_occasions(db, booking, pieces, scripts, proposed)
   db.segments.put(segment_id, Segment.fitting(slot, proposed))
+}
+
+fn changes_shared_occasion(script: Script, greeting_id: Str, pieces: [Piece]) -> Bool {
+  script.has(greeting_id) and script.greeting_ids.size > 1 and pieces.any(piece => {
+    piece.wording is :introduction(edited) and edited.occasion != script.introduction.occasion
+  })
 }
 
 fn take_out(edit db: State, staff: Staff, booking: Booking, wording: Wording) {

@@ -144,6 +144,25 @@ proof fn approval_keeps_rules(
   }
 }
 
+proof fn approval_suits_occasions(
+  db: State,
+  booking: Booking,
+  pieces: [Piece],
+  was: [Script],
+  now: [Script],
+) {
+  require can_be_approved(db, booking, pieces) and gains_just(was, now, booking.id, pieces)
+  require db.greetings.row(booking.id)?.introduction == booking.introduction
+  require every script in was { not changes_shared_occasion(script, booking.id, pieces) }
+  claim suits_occasions(db, was, now)
+
+  prove every i, earlier in was {
+    now[i].greeting_ids == earlier.greeting_ids
+      and (now[i].introduction.occasion == earlier.introduction.occasion
+        or (now[i].introduction == booking.introduction and earlier.greeting_ids == [booking.id]))
+  }
+}
+
 spec fn less_wording(segment: Segment, greeting_id: Str, wording: Wording) -> Segment {
   if wording is :line(author_id, _) {
     segment.without_line(greeting_id, author_id)

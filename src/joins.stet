@@ -5,7 +5,7 @@ import ../share/wording { Introduction }
 import ./access
 import ./approvals { Submission }
 import ./segment { Segment, is_scripted }
-import ./state { State, edits_segment, keeps_wording }
+import ./state { State, edits_segment, keeps_wording, suits_occasions }
 
 // A script to join, by the id of the greeting that leads it.
 pub data Target { id: Text, introduction: Introduction }
@@ -13,6 +13,13 @@ pub data Target { id: Text, introduction: Introduction }
 // Any lines that the greeting has had approved go with it, and the rest still wait.
 export mutation join(staff: Staff, edit db: State, seen: Seen<Submission>, into: Seen<Target>) {
   claim if succeeds { keeps_wording(old db, db) }
+  claim if succeeds and (old db).is_valid() {
+    seen.value.segment_id is some(id)
+      and db.segments.differs_only_at((old db).segments, id)
+      and (old db).segments.row(id) is some(was)
+      and db.segments.row(id) is some(now)
+      and suits_occasions(db, was.scripts, now.scripts)
+  }
 
   booking = approvals.unchanged_booking(db, staff, seen)
   segment_id = booking.unfinished_in()
@@ -26,7 +33,12 @@ export mutation join(staff: Staff, edit db: State, seen: Seen<Submission>, into:
   if target.has(booking.id) { fail calls.invalid("Those greetings are joined already.") }
 
   // Any greetings that share its script go with it, and a host may have changed the occasion since.
-  for id in booking.script?.greeting_ids else [booking.id] {
+  moved_ids = booking.script?.greeting_ids else [booking.id]
+  for at, id in moved_ids {
+    invariant every earlier in moved_ids[..at] {
+      db.greetings.row(earlier)?.introduction.occasion == target.introduction.occasion
+    }
+
     moved = access.booking(db, User.of_staff(staff), id, :see)
     if moved.introduction.occasion != target.introduction.occasion {
       fail calls.invalid("A birthday and a wedding can't share an introduction.")
@@ -36,7 +48,9 @@ export mutation join(staff: Staff, edit db: State, seen: Seen<Submission>, into:
   Segment { slot, scripts } = access.segment(db, staff, segment_id)
   prove scripts.has(target) and target.greeting_ids.has(leader.id)
   prove is_scripted(scripts.filter(it => not it.greeting_ids.has(booking.id)), leader.id)
-  db.segments.put(segment_id, Segment.fitting(slot, segment.joined(scripts, booking.id, leader.id)))
+  proposed = segment.joined(scripts, booking.id, leader.id)
+  prove if db.is_valid() { suits_occasions(db, scripts, proposed) }
+  db.segments.put(segment_id, Segment.fitting(slot, proposed))
 }
 
 // Undoes a join. The greeting then waits for approval as a script of its own.
