@@ -3,7 +3,7 @@ import server/scenarios { TestClient, wait }
 import ../share/wording { for_mama, for_the_couple }
 import ./account { joined }
 import ./approvals {
-  approve_piece, approve_waiting, script_of, seconds_left, seen_now, whole_script,
+  approve_piece, approve_waiting, entry_for, script_of, seconds_left, seen_now, whole_script,
 }
 import ./lines { Family, family }
 import ./main { play }
@@ -145,5 +145,33 @@ test "approving the first host's edit doesn't turn the others' birthday into a w
     producer.send(Server.joins.separate(seen_now(producer, second)))
     approve_waiting(producer, id)
     expect script_of(ada, id)[0] == "Happy married life to Femi and Zainab!"
+  })
+}
+
+test "a host whose introduction isn't read is told so, and can still change their phone number"
+    with test_tabs {
+  play(() => {
+    Family { producer, segment, id, .. } = family()
+    chidi = joined("chidi")
+    second = place_order(chidi, segment, for_mrs_eze())
+    for greeting in [id[..], second] { approve_waiting(producer, greeting) }
+    join_to_mama(producer, second, id)
+
+    for_papa = Introduction { celebrant: "Papa Emeka" }
+    expect reword_introduction(chidi, second, for_papa) fails e
+      and e.message.ends_with("To change it, ask the station to separate them.")
+
+    tab = chidi.open_tab("/greetings/{second}")
+    expect not tab.is_visible("Edit the introduction")
+    tab.click("Change your phone number")
+    expect not tab.is_visible("Whose birthday is it?")
+    tab.type("Your phone number", "0701 222 3333")
+    tab.click("Save")
+    expect entry_for(producer, second).phone == "0701 222 3333"
+
+    producer.send(Server.joins.separate(seen_now(producer, second)))
+    reword_introduction(chidi, second, for_papa)
+    approve_waiting(producer, second)
+    expect script_of(chidi, second)[0] == "Happy birthday to Papa Emeka!"
   })
 }
