@@ -75,6 +75,14 @@ export mutation change(
   booking.check_open(tx.now)
   order = access.own_order(db, user, id)
   edited = particulars.over(Particulars { introduction: booking.introduction, phone: order.phone })
+
+  // Nobody would be asked to approve it, and the host would think that it was going to be read.
+  if booking.is_joined() and edited.introduction != booking.introduction {
+    fail calls.invalid(
+      "This greeting shares another order's introduction. To change it, ask the station to separate them."
+    )
+  }
+
   _ = db.greetings.update(id, greeting => { greeting.introduction = edited.introduction })
   db.put_order(id, Order { ..order, phone: edited.phone, note: none })
   edited

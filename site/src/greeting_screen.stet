@@ -69,7 +69,9 @@ view IntroductionCard(celebration: Celebration, order: OwnOrder) {
       <ScriptText introduction={celebration.introduction} lines={[]}/>
       <div class="row buttons">
         if celebration.why_closed is none {
-          <button class="small" on.click={@is_editing = true}>"Edit the introduction"</button>
+          <button class="small" on.click={@is_editing = true}>
+            if order.review is :shared { "Change your phone number" } else { "Edit the introduction" }
+          </button>
         }
       </div>
     }
@@ -118,7 +120,7 @@ view Wording(title: Str, review: Review, children: view(), ...div) {
       :sent_back(note) => <p class="alert danger">"The producer says: {note}"</p>
       :edit_waiting => <p class="muted hint">"The script keeps your earlier wording meanwhile."</p>
       :shared => <p class="muted hint">
-        "Someone else ordered for this celebration too, so one introduction is read for you both."
+        "Someone else ordered for this celebration too, so one introduction is read for you both. If that's a mistake, ask the station to separate them."
       </p>
       :waiting | :approved | :left_out => {}
     }

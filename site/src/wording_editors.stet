@@ -26,6 +26,9 @@ pub view LineEditor(celebration: Celebration, own: OwnLine, on.close) {
 pub view IntroductionEditor(celebration: Celebration, order: OwnOrder, on.close) {
   var draft = Draft.of(Particulars { introduction: celebration.introduction, phone: order.phone })
 
+  // This doesn't follow a join that comes while the form is open, which would hide what's typed.
+  var is_shared = order.review is :shared
+
   <form
     edits={edit @draft}
     key={celebration.id}
@@ -34,15 +37,17 @@ pub view IntroductionEditor(celebration: Celebration, order: OwnOrder, on.close)
       on.close()
     }
   >
-    <IntroductionFields introduction={edit @draft.introduction}/>
+    if not @is_shared { <IntroductionFields introduction={edit @draft.introduction}/> }
     <PhoneField phone={edit @draft.phone}/>
-    <Buttons on.cancel={on.close()}/>
+    <Buttons needs_approval={not @is_shared} on.cancel={on.close()}/>
   </form>
 }
 
-view Buttons(on.cancel) {
+view Buttons(needs_approval: Bool = true, on.cancel) {
   <footer>
     <button type="button" on.click={on.cancel()}>"Cancel"</button>
-    <button class="primary">"Send for approval"</button>
+    <button class="primary">
+      if needs_approval { "Send for approval" } else { "Save" }
+    </button>
   </footer>
 }
