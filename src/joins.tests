@@ -175,3 +175,20 @@ test "a host whose introduction isn't read is told so, and can still change thei
     expect script_of(chidi, second)[0] == "Happy birthday to Papa Emeka!"
   })
 }
+
+test "the desk says whose orders a decision on a shared introduction reaches" with test_tabs {
+  play(() => {
+    Family { producer, ada, segment, id, .. } = family()
+    second = place_order(joined("chidi"), segment, for_mrs_eze())
+    for greeting in [id[..], second] { approve_waiting(producer, greeting) }
+    join_to_mama(producer, second, id)
+    reword_introduction(ada, id, Introduction { celebrant: "Papa Emeka" })
+
+    tab = producer.open_tab("/studio/{segment}")
+    shared = "This introduction is also read for chidi's order for Mrs Ngọzi Eze."
+    expect tab.texts(css(".entry .alert")) == [shared]
+    tab.click("Send back the introduction for Papa Emeka")
+    expect tab.texts(css("dialog .alert")) == [shared]
+    expect tab.is_visible("Take that out too, with the whole script")
+  })
+}
