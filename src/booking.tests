@@ -1,10 +1,11 @@
 // Random runs of the real server, in which three hosts edit their greetings while the producer
 // approves, joins and parts them. Unlike script.tests, these follow the wording and not its length.
 import calls { Seen }
-import server/scenarios { TestClient }
+import test_tabs { css }
+import server/scenarios { TestClient, wait }
 import ../share/wording { Names, Occasion, line_of }
 import ./account { joined, signed_in }
-import ./approvals { approve_waiting, entry_for, script_of, seen_now, send_piece_back }
+import ./approvals { approve_waiting, entry_for, script_of, seen_now }
 import ./greetings
 import ./joins { Target }
 import ./lines { reword }
@@ -18,20 +19,22 @@ type Step =
   | edit_introduction(Which, Occasion)
   | edit_line(Which)
   | approve(Which)
-  | send_back_introduction(Which)
+  | send_back_introduction(Which, drops_earlier: Bool)
   | join(Which, Which)
   | separate(Which)
 
-data Show { producer: TestClient, hosts: List<TestClient>, ids: List<Text> }
+const host_names = ["ada", "chidi", "dayo"]
+
+data Show { producer: TestClient, segment: Text, hosts: List<TestClient>, ids: List<Text> }
 
 // Chidi's greeting begins in Ada's script, and Dayo's in one of its own.
 fn open_show() -> Show {
   producer = signed_in("admin")
   segment = list_segment(producer)
-  hosts = ["ada", "chidi", "dayo"].map(name => joined(name))
+  hosts = host_names.map(name => joined(name))
   ids = hosts.map(host => place_order(host, segment))
   for id in ids { approve_waiting(producer, id) }
-  show = Show { producer, hosts, ids }
+  show = Show { producer, segment, hosts, ids }
   show.run(:join(1, 0), "")
   show
 }
@@ -49,7 +52,9 @@ fn Show.run(self, step: Step, name: Str) {
       expect @is_waiting(g, line_of(name, 4).text())
     }
     :approve(g) => @producer.send(Server.approvals.approve_all(seen_now(@producer, @ids[g])))
-    :send_back_introduction(g) => send_piece_back(@producer, @ids[g], 0, "Which town?")
+    :send_back_introduction(g, drops_earlier) => @producer.send(
+      Server.approvals.send_back(seen_now(@producer, @ids[g]), 0, "Which town?", drops_earlier)
+    )
     :join(g, into) => {
       reading = @producer.send(Server.greetings.one(@ids[into])).celebration.reading else return
       target = Seen.of(Target { id: @ids[into], introduction: reading.introduction })
@@ -72,6 +77,29 @@ test "every edit that's accepted waits for the producer" (steps: [Step; 16]) wit
     show = open_show()
     for number, step in steps {
       show.run(step, "Name{number}") catch e { expect e.kind is :invalid }
+    }
+  })
+}
+
+// The introduction that each greeting is read under.
+fn Show.openings(self) -> List<Text?> { @ids.map(id => script_of(@producer, id).first()) }
+
+test "a decision changes another order's introduction only if its card names that order" (
+  steps: [Step; 8],
+) with scenarios, test_tabs {
+  set_time_limit(5m)
+  play(() => {
+    show = open_show()
+    desk = show.producer.open_tab("/studio/{show.segment}?tray=every")
+    for number, step in steps {
+      wait(2s)
+      (cards, before) = (desk.texts(css(".entry")), show.openings())
+      show.run(step, "Name{number}") catch e { expect e.kind is :invalid }
+      if step is :approve(g) | :send_back_introduction(g, _) {
+        for other, opening in show.openings() {
+          expect opening == before[other] or cards[g].contains(host_names[other])
+        }
+      }
     }
   })
 }
