@@ -45,6 +45,7 @@ The brief doesn't settle these. Each says what the app does today.
 - Wording that's sent back comes with a note, and waits again once its author saves it. If the script had that wording, it's taken out. If it's an edit, the producer chooses whether the earlier wording goes too.
 - A greeting that's moved to another segment has to be approved again there.
 - Only greetings for the same occasion in the same segment can be joined. A greeting takes along any that share its script, so those have to be for that occasion too. They keep their own hosts, codes and payments, and share the first one's introduction. If that one leaves, its introduction stays until the next one's is approved.
+- The first order's card names the others that share its introduction, since approving an edit of it or taking it out does the same for them.
 - While a greeting follows another's introduction, its host can change their phone number and their line, but not their own introduction, which isn't read. They ask the station to separate it first.
 - A canceled greeting stays on its family's list and on the list of orders, with its tick for payment, and can't be brought back.
 - Changing a code stops the old one. Relatives who have added a line keep it.

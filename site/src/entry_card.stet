@@ -7,7 +7,7 @@ import ../../src/approvals { Submission }
 import ../../src/desk { Desk, Entry, Item }
 import ../../src/joins
 import ./badges { ReviewBadge }
-import ./joining { JoinDialog, JoinSuggestion, join_choices }
+import ./joining { JoinDialog, JoinSuggestion, SharedWith, followers_of, join_choices }
 import ./meter { seconds }
 import ./payment_views { PaidBox }
 import ./rebooking_menu { RebookingMenu }
@@ -19,6 +19,7 @@ pub view EntryCard(entry: Entry, desk: Desk) {
   live occasion = entry.introduction.occasion
   live left = desk.listing.seconds_left
   live decision = calls.deciding_on(entry.submission)
+  live followers = followers_of(desk, entry)
   var is_joining = false
 
   <article class="card entry" aria-label={entry.introduction.celebrant}>
@@ -53,7 +54,7 @@ pub view EntryCard(entry: Entry, desk: Desk) {
     }
     <ul class="pieces">
       for item in entry.items {
-        <PieceRow item={item} entry={entry} seen={@decision.seen} left={@left}/>
+        <PieceRow item={item} entry={entry} followers={@followers} seen={@decision.seen} left={@left}/>
       }
     </ul>
     if entry.all_waiting is some(offer) and offer.pieces > 1 {
@@ -72,7 +73,7 @@ pub view EntryCard(entry: Entry, desk: Desk) {
   </article>
 }
 
-view PieceRow(item: Item, entry: Entry, seen: Seen<Submission>, left: Int) {
+view PieceRow(item: Item, entry: Entry, followers: List<Entry>, seen: Seen<Submission>, left: Int) {
   live review = item.piece.review
   live is_line = item.piece.wording is :line(_, _)
   live title = if @is_line { "{item.author}'s line" } else { "the introduction" }
@@ -85,6 +86,7 @@ view PieceRow(item: Item, entry: Entry, seen: Seen<Submission>, left: Int) {
       <ReviewBadge review={@review}/>
     </div>
     <PieceText item={item}/>
+    if not @is_line { <SharedWith followers={followers}/> }
     if @review is :sent_back(note) { <p class="muted hint">"Your note: {note}"</p> }
     if not entry.is_read and @review is not :shared {
       <div class="row buttons actions">
@@ -112,7 +114,7 @@ view PieceRow(item: Item, entry: Entry, seen: Seen<Submission>, left: Int) {
       </div>
     }
     if @is_sending_back {
-      <SendBackDialog item={item} seen={seen} on.close={@is_sending_back = false}/>
+      <SendBackDialog item={item} followers={followers} seen={seen} on.close={@is_sending_back = false}/>
     }
   </li>
 }

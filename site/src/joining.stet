@@ -18,6 +18,21 @@ pub fn join_choices(desk: Desk, entry: Entry) -> List<ListedScript> {
   })
 }
 
+// The other orders that are read under this one's introduction.
+pub fn followers_of(desk: Desk, entry: Entry) -> List<Entry> {
+  script = desk.scripts.first_where(it => it.id == entry.id) else return []
+  desk.entries.filter(it => it.id != entry.id and script.greeting_ids.has(it.id))
+}
+
+// Approving an introduction, or taking it out, does the same for each of these.
+pub view SharedWith(followers: List<Entry>) {
+  live orders = followers.map(it => "{it.host}'s order for {it.introduction.celebrant}")
+
+  if not @orders.is_empty() {
+    <p class="alert">"This introduction is also read for {@orders.join(", and ")}."</p>
+  }
+}
+
 // Points out a script whose name looks like this greeting's.
 pub view JoinSuggestion(desk: Desk, entry: Entry, seen: Seen<Submission>) {
   live alike = join_choices(desk, entry)
