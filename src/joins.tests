@@ -5,7 +5,7 @@ import ./account { joined }
 import ./approvals {
   approve_piece, approve_waiting, entry_for, script_of, seconds_left, seen_now, whole_script,
 }
-import ./lines { Family, family }
+import ./lines { Family, code_of, family }
 import ./main { play }
 import ./orders { place_order, reword_introduction }
 import ./rebooking
@@ -190,5 +190,18 @@ test "the desk says whose orders a decision on a shared introduction reaches" wi
     tab.click("Send back the introduction for Papa Emeka")
     expect tab.texts(css("dialog .alert")) == [shared]
     expect tab.is_visible("Take that out too, with the whole script")
+  })
+}
+
+test "a joined greeting's relative is told the introduction that their line will follow"
+    with test_tabs {
+  play(() => {
+    Family { producer, segment, id, .. } = family()
+    chidi = joined("chidi")
+    second = place_order(chidi, segment, Introduction { ..for_mrs_eze(), detail: "who is seventy" })
+    approve_waiting(producer, id)
+    join_to_mama(producer, second, id)
+    tab = joined("efe").open_tab("/join/{code_of(chidi, second)}")
+    expect tab.has_text(css("form"), "It follows “Happy birthday to Mama Ngozi!”")
   })
 }
