@@ -8,7 +8,7 @@ import ./account { joined, signed_in }
 import ./approvals { approve_waiting, entry_for, script_of, seen_now }
 import ./greetings
 import ./joins { Target }
-import ./lines { reword }
+import ./lines { code_of, reword }
 import ./main { play }
 import ./orders { place_order, reword_introduction }
 import ./schedule { list_segment }
@@ -100,6 +100,24 @@ test "a decision changes another order's introduction only if its card names tha
           expect opening == before[other] or cards[g].contains(host_names[other])
         }
       }
+    }
+  })
+}
+
+test "the form for a new line quotes the script's introduction, or else the host's" (
+  steps: [Step; 4],
+) with scenarios, test_tabs {
+  set_time_limit(5m)
+  play(() => {
+    (show, relative) = (open_show(), joined("efe"))
+    for number, step in steps {
+      show.run(step, "Name{number}") catch e { expect e.kind is :invalid }
+    }
+
+    for g, opening in show.openings() {
+      quoted = opening else entry_for(show.producer, show.ids[g]).introduction.text()
+      form = relative.open_tab("/join/{code_of(show.hosts[g], show.ids[g])}")
+      expect form.has_text(css("form"), "It follows “{quoted}”")
     }
   })
 }
