@@ -31,6 +31,7 @@ view JoinScreen(code: Text) at "/join/{code}" in Shell {
 
 view NewLineForm(code: Text, celebration: Celebration) {
   var draft = Draft<Line>.blank()
+  live opening = celebration.reading?.introduction else celebration.introduction
 
   <form
     class="card"
@@ -43,7 +44,7 @@ view NewLineForm(code: Text, celebration: Celebration) {
   >
     <h2>"Add your line"</h2>
     <p class="muted">
-      "It follows “{celebration.introduction.text()}”, so go straight to your wishes."
+      "It follows “{@opening.text()}”, so go straight to your wishes."
     </p>
     <LineFields line={edit @draft}/>
     <LineCost celebration={celebration} line={@draft.value()}/>
