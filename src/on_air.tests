@@ -1,6 +1,7 @@
 import test_tabs { css }
 import server/scenarios { TestClient, becomes_true, kill, start, wait }
 import ../share/wording { Introduction, for_the_couple, line_of }
+import ./account { joined }
 import ./approvals { approve_waiting, approve_piece, script_of, send_piece_back, whole_script }
 import ./desk
 import ./lines { Family, family, reword }
@@ -106,5 +107,16 @@ test "a producer puts the scripts in order" with test_tabs {
     expect tab.texts(css("#running-order .timing"))
       == ["At 0:00 · 6 seconds", "At 0:06 · 5 seconds", "At 0:11 · 8 seconds"]
     expect producer.send(Server.desk.open(segment)).scripts.map(it => it.id) == [couple, chief, id]
+  })
+}
+
+test "orders that nobody has approved aren't sent to the on-air screen" with test_tabs {
+  play(() => {
+    Family { producer, segment, id, .. } = family()
+    approve_waiting(producer, id)
+    _ = place_order(joined("mallam"), segment, Introduction { celebrant: "Junk" })
+    tab = producer.open_tab("/studio/{segment}/on-air")
+    expect tab.texts(css(".script p")) == whole_script
+    expect tab.received_text().contains("Mama Ngozi") and not tab.received_text().contains("Junk")
   })
 }
