@@ -1,12 +1,12 @@
 import test_tabs { css }
 import server/scenarios { TestClient, becomes_true, kill, start, wait }
-import ../share/wording { Introduction, for_the_couple, line_of }
+import ../share/wording { Introduction, Names, for_the_couple, line_of }
 import ./account { joined }
 import ./approvals { approve_waiting, approve_piece, script_of, send_piece_back, whole_script }
 import ./desk
 import ./lines { Family, family, reword }
 import ./main { play }
-import ./orders { place_order }
+import ./orders { place_order, reword_introduction }
 import ./rebooking
 import ./studio
 
@@ -118,5 +118,29 @@ test "orders that nobody has approved aren't sent to the on-air screen" with tes
     tab = producer.open_tab("/studio/{segment}/on-air")
     expect tab.texts(css(".script p")) == whole_script
     expect tab.received_text().contains("Mama Ngozi") and not tab.received_text().contains("Junk")
+  })
+}
+
+type Writing = order | add_line | edit_line | edit_introduction
+
+test "nothing that listeners write adds to what the on-air screen loads" (steps: [Writing; 4])
+    with test_tabs {
+  set_time_limit(5m)
+  play(() => {
+    Family { producer, ada, bola, segment, id, code } = family()
+    approve_waiting(producer, id)
+    address = "/studio/{segment}/on-air"
+    before = producer.open_tab(address, browser: "before").received_text().size
+    for number, step in steps {
+      name = Names.of("Somebody{number}") else panic("not a name")
+      match step {
+        :order => _ = place_order(bola, segment, Introduction { celebrant: name })
+        :add_line => _ = joined(name).send(Server.lines.add(code, line_of(name, 9)))
+        :edit_line => reword(bola, id, line_of(name, 9))
+        :edit_introduction => reword_introduction(ada, id, Introduction { celebrant: name })
+      }
+    }
+
+    expect producer.open_tab(address, browser: "after").received_text().size == before
   })
 }
