@@ -5,7 +5,7 @@ import ./access { Listing }
 import ./account
 import ./approvals { Piece, Submission }
 import ./booking { Booking }
-import ./greetings { Reading }
+import ./on_air { ListedScript, listed_scripts }
 import ./segment { Segment, total_seconds }
 import ./state { State }
 
@@ -38,9 +38,6 @@ pub data Entry {
   all_waiting: Offer?,
 }
 
-// `id` is that of the greeting which leads it.
-pub data ListedScript { key id: Text, greeting_ids: List<Text>, reading: Reading, read_at: Moment? }
-
 pub data Desk { listing: Listing, scripts: List<ListedScript>, entries: List<Entry> }
 
 // The greetings come in the order that they were placed.
@@ -48,12 +45,7 @@ export query open(staff: Staff, db: State, id: Text) -> Desk {
   segment = access.segment(db, staff, id)
   Desk {
     listing: Listing(id, segment),
-    scripts: segment.scripts.map(script => ListedScript {
-      id: script.greeting_ids[0],
-      greeting_ids: script.greeting_ids,
-      reading: Reading(script, segment.slot.speed),
-      read_at: script.read_at,
-    }),
+    scripts: listed_scripts(segment),
     entries: access.bookings_in(db, staff, id).map(booking => entry(db, staff, segment, booking)),
   }
 }

@@ -1,10 +1,31 @@
-// Putting a segment's scripts in order, and marking them as read.
+// A segment's running order: showing it, changing it, and marking its scripts as read.
 import calls { Seen }
 import server/backend { Staff, Tx }
+import ../share/slot { Slot }
 import ./access
 import ./greetings { Reading }
 import ./segment { Segment, are_well_formed, is_open }
 import ./state { State, keeps_wording }
+
+// `id` is that of the greeting which leads it.
+pub data ListedScript { key id: Text, greeting_ids: List<Text>, reading: Reading, read_at: Moment? }
+
+pub fn listed_scripts(segment: Segment) -> List<ListedScript> {
+  segment.scripts.map(script => ListedScript {
+    id: script.greeting_ids[0],
+    greeting_ids: script.greeting_ids,
+    reading: Reading(script, segment.slot.speed),
+    read_at: script.read_at,
+  })
+}
+
+pub data CueSheet { slot: Slot, scripts: List<ListedScript> }
+
+// This has only approved wording, so no number of orders can slow the presenter's screen.
+export query cue_sheet(staff: Staff, db: State, id: Text) -> CueSheet {
+  saved = access.segment(db, staff, id)
+  CueSheet { slot: saved.slot, scripts: listed_scripts(saved) }
+}
 
 // A script goes by the id of any of its greetings. With no `before`, it goes last.
 export mutation reorder(staff: Staff, edit db: State, segment_id: Text, id: Text, before: Text?) {

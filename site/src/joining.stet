@@ -3,8 +3,9 @@ import calls { Seen }
 import icons { Icon }
 import widgets/dialog
 import ../../src/approvals { Submission }
-import ../../src/desk { Desk, Entry, ListedScript }
+import ../../src/desk { Desk, Entry }
 import ../../src/joins { Target }
+import ../../src/on_air { ListedScript }
 
 // The scripts that the server would let this greeting join.
 pub fn join_choices(desk: Desk, entry: Entry) -> List<ListedScript> {

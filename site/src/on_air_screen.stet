@@ -5,16 +5,15 @@ import widgets/dialog
 import ../../share/airtime
 import ../../share/lagos
 import ../../share/slot { Slot }
-import ../../src/desk { ListedScript }
-import ../../src/on_air
+import ../../src/on_air { ListedScript }
 import ./layout { Layout }
 import ./meter { seconds }
 import ./script_view { ScriptText }
 
 view OnAirScreen(id: Text) at "/studio/{id}/on-air" in Layout {
-  live desk = await Server.desk.open(id)
-  live slot = @desk.listing.slot
-  live unread = @desk.scripts.filter(script => script.read_at is none)
+  live sheet = await Server.on_air.cue_sheet(id)
+  live slot = @sheet.slot
+  live unread = @sheet.scripts.filter(script => script.read_at is none)
 
   task live { await Server.follow_changes() }
 
@@ -29,17 +28,17 @@ view OnAirScreen(id: Text) at "/studio/{id}/on-air" in Layout {
       </hgroup>
       <p class="to-go" role="status">
         <strong>{airtime.clock(@unread.sum(script => script.reading.seconds))}</strong>
-        " to go · {@desk.scripts.size - @unread.size} of {@desk.scripts.size} read"
+        " to go · {@sheet.scripts.size - @unread.size} of {@sheet.scripts.size} read"
       </p>
       <button class="ghost wide-only" on.click={Window.print()}>
         <Icon name={icons.printer}/>"Print"
       </button>
     </header>
     <main>
-      if @desk.scripts.is_empty() {
+      if @sheet.scripts.is_empty() {
         <p class="empty">"No script has been approved for this segment."</p>
       }
-      for position, script in @desk.scripts {
+      for position, script in @sheet.scripts {
         <Cue
           script={script}
           number={position + 1}

@@ -1,9 +1,9 @@
 // A segment's scripts, as a bar of airtime and as a list.
 import extra/sortable { Sortable }
 import ../../share/airtime
-import ../../src/desk { Desk, ListedScript }
+import ../../src/desk { Desk }
 import ../../src/greetings { Reading }
-import ../../src/on_air
+import ../../src/on_air { ListedScript }
 import ./meter { seconds, share_of }
 import ./script_view { ScriptText }
 
