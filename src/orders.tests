@@ -1,8 +1,11 @@
+import calls { Seen }
 import server/scenarios { TestClient, kill, start, wait }
-import ../share/wording { for_mama, for_the_couple, line_of }
+import ../share/wording { Names, for_mama, for_the_couple, line_of }
 import ./account { joined, signed_in }
 import ./greetings
+import ./lines { code_of }
 import ./main { play }
+import ./rebooking
 import ./schedule { list_segment }
 
 with scenarios
@@ -77,5 +80,27 @@ test "a stranger can't tell a greeting from one that doesn't exist" {
     expect mallam.send(Server.greetings.one(each(id, "no-such-id"))) fails e
       and e.kind is :not_found
     expect mallam.send(Server.greetings.mine()).is_empty()
+  })
+}
+
+test "one account can place 100 orders in a day and no more, even if it cancels them" {
+  set_time_limit(2m)
+  play(() => {
+    (ada, segment) = (joined("ada"), list_segment(signed_in("admin"), day: 5))
+    for number in 0..100 {
+      celebrant = Names.of("Pupil {number}") else panic("not a name")
+      id = place_order(ada, segment, Introduction { celebrant })
+      if number % 2 == 0 { ada.send(Server.rebooking.cancel(id, Seen.of(segment))) }
+    }
+
+    wait(23h)
+    expect place_order(ada, segment) fails e
+      and e.message == "You've ordered 100 greetings in the last 24 hours. Try again tomorrow."
+
+    // Nobody else is held up, and adding a line isn't an order.
+    bola = joined("bola")
+    _ = ada.send(Server.lines.add(code_of(bola, place_order(bola, segment)), line_of("ada", 4)))
+    wait(61m)
+    _ = place_order(ada, segment)
   })
 }
