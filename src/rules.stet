@@ -45,7 +45,7 @@ pub State is saved_state.Stored {
     kept_scripts = tx.keeps_rule("only a producer adds to a script or marks it read", only_trimmed)
     proved require kept_scripts
 
-    // The rest are proved for every mutation too, from any state that's valid.
+    // These are proved for every mutation too, from any state that's valid.
     own_cuts = user.is_producer
       or all_scripts(before, after, (was, now) => loses_only_own(after, user.id, was, now))
     tx.guard_rule("a listener takes only their own wording out of a script", own_cuts)
@@ -58,6 +58,13 @@ pub State is saved_state.Stored {
 
     read_stays = all_scripts(before, after, keeps_what_was_read)
     tx.guard_rule("a script that has been read doesn't change", read_stays)
+
+    // This one is only checked.
+    not_flooded = orders.all_changes(before.orders, (_, was, _) => {
+      was is not none or orders_since(after, user.id, tx.now - 24h) <= max_daily_orders
+    })
+
+    tx.guard_rule("nobody places more than a day's orders", not_flooded)
 
     // Only the tests that break a rule on purpose skip these.
     if not tx.skips_proof {
@@ -130,6 +137,13 @@ fn Actor.may_save_line(
     and was is some(previous)
     and now is some(saved)
     and inside(saved).line == inside(previous).line
+}
+
+// A host has a line in each greeting that they've ordered, even a canceled one.
+fn orders_since(db: State, host_id: Str, since: Moment) -> Int {
+  db.lines.all_with_key(it => it.author, host_id).keys().count(((id, _)) => {
+    db.orders.get(id) is some(row) and row.owner == host_id and inside(row).placed_at > since
+  })
 }
 
 // The claim in main.stet lets only the rules call this.

@@ -42,6 +42,9 @@ pub data Order {
   note: Note? = none,
 }
 
+// Anyone may join and an order is free, so without this one account could bury the desk.
+pub const max_daily_orders = 100
+
 // A line as its author last wrote it, approved or not.
 pub data WrittenLine { line: Line, added_at: Moment, note: Note? = none }
 

@@ -120,6 +120,18 @@ test "only its host edits an order, and only a producer ticks it" {
   expect who_may(db => db.orders.put("mama", Private("bola", adas_order()))).is_empty()
 }
 
+test "nobody places more than a day's orders" {
+  count = each(100, 101)
+  is_saved = is_allowed("efe", db => {
+    for number in 0..count {
+      db.orders.insert("new{number}", Private("efe", Order { ..adas_order(), code: "{number}" }))
+      write_line(edit db, "efe", 4, greeting_id: "new{number}")
+    }
+  })
+
+  expect is_saved == (count == 100)
+}
+
 test "only its author changes or removes a line" {
   expect who_may(db => write_line(edit db, "bola", 9)) == ["bola"]
   expect who_may(db => db.lines.remove(("mama", "bola"))) == ["bola"]
