@@ -54,7 +54,13 @@ pub view EntryCard(entry: Entry, desk: Desk) {
     }
     <ul class="pieces">
       for item in entry.items {
-        <PieceRow item={item} entry={entry} followers={@followers} seen={@decision.seen} left={@left}/>
+        <PieceRow
+          item={item}
+          entry={entry}
+          followers={@followers}
+          seen={@decision.seen}
+          left={@left}
+        />
       }
     </ul>
     if entry.all_waiting is some(offer) and offer.pieces > 1 {
@@ -114,7 +120,12 @@ view PieceRow(item: Item, entry: Entry, followers: List<Entry>, seen: Seen<Submi
       </div>
     }
     if @is_sending_back {
-      <SendBackDialog item={item} followers={followers} seen={seen} on.close={@is_sending_back = false}/>
+      <SendBackDialog
+        item={item}
+        followers={followers}
+        seen={seen}
+        on.close={@is_sending_back = false}
+      />
     }
   </li>
 }

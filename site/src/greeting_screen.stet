@@ -70,7 +70,11 @@ view IntroductionCard(celebration: Celebration, order: OwnOrder) {
       <div class="row buttons">
         if celebration.why_closed is none {
           <button class="small" on.click={@is_editing = true}>
-            if order.review is :shared { "Change your phone number" } else { "Edit the introduction" }
+            if order.review is :shared {
+              "Change your phone number"
+            } else {
+              "Edit the introduction"
+            }
           </button>
         }
       </div>

@@ -43,9 +43,7 @@ view NewLineForm(code: Text, celebration: Celebration) {
     }
   >
     <h2>"Add your line"</h2>
-    <p class="muted">
-      "It follows “{@opening.text()}”, so go straight to your wishes."
-    </p>
+    <p class="muted">"It follows “{@opening.text()}”, so go straight to your wishes."</p>
     <LineFields line={edit @draft}/>
     <LineCost celebration={celebration} line={@draft.value()}/>
     <button class="primary">"Send to the producer"</button>

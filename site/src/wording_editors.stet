@@ -37,7 +37,9 @@ pub view IntroductionEditor(celebration: Celebration, order: OwnOrder, on.close)
       on.close()
     }
   >
-    if not @is_shared { <IntroductionFields introduction={edit @draft.introduction}/> }
+    if not @is_shared {
+      <IntroductionFields introduction={edit @draft.introduction}/>
+    }
     <PhoneField phone={edit @draft.phone}/>
     <Buttons needs_approval={not @is_shared} on.cancel={on.close()}/>
   </form>
