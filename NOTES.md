@@ -40,6 +40,7 @@ The brief doesn't settle these. Each says what the app does today.
 - A script shows the wording as it was typed. A town with no word in it, such as a flag, is shown without "in". A town, a detail or a hint that's only dashes, dots or the like is left out.
 - A hint on how to say a name isn't read out, and takes no time.
 - Only approval takes up airtime. An order is refused if it wouldn't fit in the seconds that are left, but it doesn't hold them. Nobody can order the same occasion and name twice in one segment.
+- One account can place 100 orders in any 24 hours, counting those that it cancels.
 - Orders, new lines and edits close when the segment starts. Removing a line, moving and canceling stay open until the script is read.
 - The host's own line can be edited but not removed. They cancel the greeting instead.
 - Wording that's sent back comes with a note, and waits again once its author saves it. If the script had that wording, it's taken out. If it's an edit, the producer chooses whether the earlier wording goes too.

@@ -148,6 +148,11 @@ pub fn own_order(db: State, user: User, id: Str) -> Order {
   open(user, row) else panic("an owner can open their own row")
 }
 
+// For each greeting that the user has a line in, when they ordered it, or none if someone else did.
+pub fn order_times(db: State, user: User) -> List<Moment?> {
+  keys_by(db, user.id).map(key => own_order(db, user, key.0).placed_at catch _ { return none })
+}
+
 // Saves the parts of an order that are a producer's to change, and shows them none of the rest.
 pub fn mark_order(edit db: State, staff: Staff, id: Str, is_paid: Bool, note: Note?) {
   row = db.orders.get(id) else fail no_such_greeting()

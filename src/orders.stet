@@ -7,7 +7,7 @@ import ../share/airtime
 import ../share/wording { Introduction, Line }
 import ./access { Listing }
 import ./codes
-import ./state { Greeting, Order, State, WrittenLine }
+import ./state { Greeting, Order, State, WrittenLine, max_daily_orders }
 
 pub type Phone = state.Phone
 
@@ -25,6 +25,7 @@ pub NewOrder is backend.Change {
     Request { introduction, line, phone } = @request
     check_room(access.open_listing(db, @segment_id, tx.now), introduction.words() + line.words())
     check_not_ordered(db, user, @segment_id, introduction)
+    check_daily_limit(db, user, tx.now)
 
     id = tx.new_id()
     db.greetings.insert(id, Greeting { host_id: user.id, segment_id: @segment_id, introduction })
@@ -57,6 +58,16 @@ fn check_not_ordered(db: State, user: User, segment_id: Str, introduction: Intro
 
   if is_repeat {
     fail calls.invalid("You've already ordered that greeting for this segment.")
+  }
+}
+
+// A canceled order counts, since it's kept.
+fn check_daily_limit(db: State, user: User, now: Moment) {
+  if access.order_times(db, user).count(it => it is some(at) and at > now - 24h)
+      >= max_daily_orders {
+    fail calls.invalid(
+      "You've ordered {max_daily_orders} greetings in the last 24 hours. Try again tomorrow."
+    )
   }
 }
 

@@ -201,6 +201,12 @@ pub fn Trial.remove_line(self, id: Text, seen: Seen<Line>) -> ProofOnly<Bool> fa
 pub fn Trial.place_order(self, order: NewOrder) -> ProofOnly<Bool> fails nothing {
   claim result
 
+  other = @other_world("") else return proof_only(true)
+  (own, own_there) = (access.keys_by(@db, @user.id), access.keys_by(other, @user.id))
+  proof same_members_sorted(own, own_there, (a, b) => a < b)
+  (times, times_there) = (access.order_times(@db, @user), access.order_times(other, @user))
+  prove every i in 0..own.size { identical(times[i], times_there[i]) }
+  prove identical(times, times_there)
   @is_hidden_from_walk("", (db, tx) => order.save(@user, edit db, edit tx))
 }
 
