@@ -1,10 +1,11 @@
 import calls { Seen }
 import test_tabs { css }
-import server/scenarios { becomes_true, wait }
+import extra/data_table { Query }
+import server/scenarios { TestClient, becomes_true, wait }
 import ../share/wording { for_the_couple, line_of }
 import ./lines { Family, family }
 import ./main { play }
-import ./orders { Request }
+import ./orders { Phone, Request }
 import ./rebooking
 
 with scenarios
@@ -61,6 +62,23 @@ test "the table finds an order by phone or by payment, even a canceled one" with
     wait(2s)
     expect tab.texts(css("tbody td:first-child")) == ["Mama Ngozi"]
       and tab.is_checked("Paid for Mama Ngozi")
+  })
+}
+
+fn order_with_phone(host: TestClient, segment_id: Str, phone: Phone) -> Text {
+  request = Request { introduction: for_the_couple(), line: line_of("bola", 4), phone }
+  host.send(Server.orders.place(segment_id, request))
+}
+
+fn found_by(producer: TestClient, search: Str) -> List<Text> {
+  producer.send(Server.payments.orders(Query { search })).rows.map(row => row.id)
+}
+
+test "a payment's phone number finds an order that was typed with dashes and +234" {
+  play(() => {
+    Family { producer, bola, segment, .. } = family()
+    id = order_with_phone(bola, segment, "+234 701-222-3333")
+    expect found_by(producer, "07012223333") == [id]
   })
 }
 
