@@ -82,6 +82,43 @@ test "a payment's phone number finds an order that was typed with dashes and +23
   })
 }
 
+table Prefix    | typed: Str {
+  national      | "0"
+  international | "+234"
+  no_plus       | "234"
+  dialed_abroad | "00234"
+  both          | "+234 (0)"
+}
+
+table Separator | typed: Str {
+  nothing       | ""
+  space         | " "
+  dash          | "-"
+  dot           | "."
+  no_break      | "\u{a0}"
+}
+
+fn spelled(spelling: (Prefix, Separator), last_four: Str) -> Phone {
+  (prefix, separator) = spelling
+  groups: List<Text> = ["701", "222", last_four]
+  Phone.of("{prefix.typed}{groups.join(separator.typed)}") else panic("not a phone number")
+}
+
+test "any spelling of a number finds any other, and no other number" (
+  typed: (Prefix, Separator),
+  searched: (Prefix, Separator),
+) {
+  set_time_limit(5m)
+  play(() => {
+    Family { producer, bola, segment, .. } = family()
+    id = order_with_phone(bola, segment, spelled(typed, "3333"))
+    expect found_by(producer, spelled(searched, "3333")) == [id]
+    expect found_by(producer, "Zainab {spelled(searched, "3333")}") == [id]
+    expect found_by(producer, spelled(searched, "3334")).is_empty()
+    expect found_by(producer, "Ngozi {spelled(searched, "3333")}").is_empty()
+  })
+}
+
 test "a host can't tick their own order, or redirect payments" {
   play(() => {
     Family { ada, id, .. } = family()
