@@ -49,6 +49,7 @@ The brief doesn't settle these. Each says what the app does today.
 - The first order's card names the others that share its introduction, since approving an edit of it or taking it out does the same for them.
 - While a greeting follows another's introduction, its host can change their phone number and their line, but not their own introduction, which isn't read. They ask the station to separate it first.
 - A canceled greeting stays on its family's list and on the list of orders, with its tick for payment, and can't be brought back.
+- In Payments, a phone number finds its order however either is spaced or punctuated, and whether it begins with 0 or with +234.
 - Changing a code stops the old one. Relatives who have added a line keep it.
 - A greeting that isn't marked as read by midnight shows as not read, and can still be marked or moved.
 - A producer can mark a script as read early, as for a recorded show, and can undo the mark.

@@ -46,8 +46,10 @@ export query orders(staff: Staff, db: State, now: Now, query: Query) -> ServerPa
   for (id, greeting, order) in access.all_orders(db, staff) {
     if not ticks.is_empty() and not ticks.has("{order.is_paid}") { continue }
     host = account.name_of(db, greeting.host_id)
-    searched = "{greeting.introduction.celebrant} {host} {order.phone.replace(" ", "")}"
-    if words.all(word => text_search.contains(searched, word)) { found.push(id) }
+    searched = "{greeting.introduction.celebrant} {host} {order.phone}"
+    if words.all(word => text_search.contains(searched, word) or is_in_number(order.phone, word)) {
+      found.push(id)
+    }
   }
 
   page = query.page_of(found)
@@ -57,6 +59,17 @@ export query orders(staff: Staff, db: State, now: Now, query: Query) -> ServerPa
     query,
   }
 }
+
+// Only the digits count. A bank or a caller may begin a number with 0, +234, 00234 or +234 (0).
+fn is_in_number(phone: Str, word: Str) -> Bool {
+  if not word.bytes.all(byte => byte is '0'..='9' | '+' | '-' | '.' | '(' | ')') { return false }
+  (digits, wanted) = (digits_of(phone), digits_of(word))
+  var national = digits[..]
+  for prefix in ["00", "234", "0"] { national = national.strip_prefix(prefix) else national }
+  wanted != "" and "{digits} 00234{national} 002340{national}".contains(wanted)
+}
+
+fn digits_of(text: Str) -> Text { text.bytes.filter(byte => byte.is_digit()).utf8_lossy() }
 
 fn order_row(db: State, user: User, id: Str, now: Moment) -> OrderRow {
   (booking, order) = (access.booking(db, user, id, :see), access.order(db, user, id))
