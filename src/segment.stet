@@ -44,6 +44,7 @@ pub fn Segment.fitting(slot: Slot, scripts: [Script]) -> Segment {
 
 pub fn Segment.seconds_left(self) -> Int {
   claim result >= 0
+  claim result + @seconds_taken() == @slot.length
 
   @slot.length - total_seconds(@scripts, @slot.speed)
 }
