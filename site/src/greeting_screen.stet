@@ -122,7 +122,7 @@ view Wording(title: Str, review: Review, children: view(), ...div) {
     <div class="row"><h2 class="eyebrow">{title}</h2><ReviewBadge review={review}/></div>
     match review {
       :sent_back(note) => <p class="alert danger">"The producer says: {note}"</p>
-      :edit_waiting => <p class="muted hint">"The script keeps your earlier wording meanwhile."</p>
+      :edit_waiting => <p class="muted hint">"The script keeps its earlier wording meanwhile."</p>
       :shared => <p class="muted hint">
         "Someone else ordered for this celebration too, so one introduction is read for you both. If that's a mistake, ask the station to separate them."
       </p>
