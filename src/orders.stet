@@ -63,8 +63,8 @@ fn check_not_ordered(db: State, user: User, segment_id: Str, introduction: Intro
 
 // A canceled order counts, since it's kept.
 fn check_daily_limit(db: State, user: User, now: Moment) {
-  if access.order_times(db, user).count(it => it is some(at) and at > now - 24h)
-      >= max_daily_orders {
+  recent = access.order_times(db, user).count(it => it is some(at) and at > now - 24h)
+  if recent >= max_daily_orders {
     fail calls.invalid(
       "You've ordered {max_daily_orders} greetings in the last 24 hours. Try again tomorrow."
     )

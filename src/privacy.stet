@@ -201,6 +201,7 @@ pub fn Trial.remove_line(self, id: Text, seen: Seen<Line>) -> ProofOnly<Bool> fa
 pub fn Trial.place_order(self, order: NewOrder) -> ProofOnly<Bool> fails nothing {
   claim result
 
+  // The limit on a day's orders counts the same ones in both worlds.
   other = @other_world("") else return proof_only(true)
   (own, own_there) = (access.keys_by(@db, @user.id), access.keys_by(other, @user.id))
   proof same_members_sorted(own, own_there, (a, b) => a < b)
