@@ -3,6 +3,12 @@
 ## Open questions
 The brief doesn't settle these. Each says what the app does today.
 
+- **Should a host's introduction be read after they cancel?** If others are joined to it, it is, until the next one's is approved. So "my dear wife" can go on air for a husband who has canceled. Taking it out at once would cost the others their seconds.
+- **Is a joined greeting "read" if none of its own words were?** Yes. It shows as "Ready for air" from the join, and as "Read on air" with its script, even if its line was never approved. It can't be moved after that. It could instead stay open until one of its lines is in the script.
+- **May a host move a greeting once its segment has started?** Yes, until it's marked as read, and it keeps its tick for payment. So one that was read but not yet marked can be put up for a second morning, where it needs approval again. Such moves could be left to producers.
+- **Should a move be checked as an order is?** It isn't. A host can give up approved seconds for a segment that has no room, or where they've ordered the same greeting. The menu shows each segment's seconds left. Refusing would also stop a move that only fits by being joined.
+- **May two segments overlap?** Yes, so a producer who adds the same morning twice sells its seconds twice. It could be refused, unless the station has two frequencies.
+- **Is 100 orders a day enough for one account?** It's there so that one stranger can't bury the desk, and it applies to producers too. Someone with many email addresses has 100 for each, and only closing sign-up (share/joining.stet) stops that.
 - **What is read while an edit waits?** The wording that was approved before stays in the script, so fixing a typo can't lose a family its airtime. To get a line out at once, its author removes it.
 - **Does a greeting have to be paid for before it's approved?** No. The app takes no money. The producer ticks an order as paid, sees that tick when approving, and decides.
 - **Is there one reading speed?** Each segment has its own, since presenters change. A new segment starts with the speed of the one that was added last.
@@ -13,7 +19,7 @@ The brief doesn't settle these. Each says what the app does today.
 1. A segment's scripts never take longer than the segment. Each script counts its introduction once, and is rounded up to whole seconds.
 2. Only a producer can put wording in a script, and it's exactly the wording that its author wrote and the producer saw. So an edit isn't in the script until it's approved again.
 3. Only its author can change or remove a line. Only the listener who ordered a greeting can change its introduction, its phone number or its code.
-4. A greeting is in one script at most, in the segment that it's booked in, and none of its lines is there twice. A canceled greeting or a removed line is in none.
+4. A greeting is in one script at most, in the segment that it's booked in, and none of its lines is there twice. A canceled greeting or a removed line is in none, apart from an introduction that others share.
 5. A script that's marked as read doesn't change.
 6. Only a producer can list, change or delete a segment, mark a script as read, tick an order as paid, or say how to pay.
 7. Each person sees only what the table below gives them.
@@ -39,7 +45,7 @@ The brief doesn't settle these. Each says what the app does today.
 - A name or a message with no word in it is refused, as a blank one is.
 - A script shows the wording as it was typed. A town with no word in it, such as a flag, is shown without "in". A town, a detail or a hint that's only dashes, dots or the like is left out.
 - A hint on how to say a name isn't read out, and takes no time.
-- Only approval takes up airtime. An order is refused if it wouldn't fit in the seconds that are left, but it doesn't hold them. Nobody can order the same occasion and name twice in one segment.
+- Only approval takes up airtime. An order is refused if it wouldn't fit in the seconds that are left, but it doesn't hold them. So is a second order from one host for the same occasion and name in a segment. A move or an edit is checked for neither.
 - One account can place 100 orders in any 24 hours, counting those that it cancels.
 - Orders, new lines and edits close when the segment starts. Removing a line, moving and canceling stay open until the script is read.
 - The host's own line can be edited but not removed. They cancel the greeting instead.
