@@ -44,9 +44,13 @@ pub fn Segment.fitting(slot: Slot, scripts: [Script]) -> Segment {
 
 pub fn Segment.seconds_left(self) -> Int {
   claim result >= 0
-  claim result + @seconds_taken() == @slot.length
 
   @slot.length - total_seconds(@scripts, @slot.speed)
+}
+
+// Otherwise the claims that compare the seconds left would all pass if there were never any.
+pub proof fn no_second_goes_missing(segment: Segment) {
+  claim segment.seconds_left() + segment.seconds_taken() == segment.slot.length
 }
 
 pub fn Segment.script_for(self, greeting_id: Str) -> Script? {
