@@ -8,12 +8,6 @@ The brief doesn't settle these. Each says what the app does today.
 - **May a host move a greeting once its segment has started?** Yes, until it's marked as read, and it keeps its tick for payment. So one that was read but not yet marked can be put up for a second morning, where it needs approval again. Such moves could be left to producers.
 - **Should a move be checked as an order is?** It isn't. A host can give up approved seconds for a segment that has no room, or where they've ordered the same greeting. The menu shows each segment's seconds left. Refusing would also stop a move that only fits by being joined.
 - **May two segments overlap?** Yes, so a producer who adds the same morning twice sells its seconds twice. It could be refused, unless the station has two frequencies.
-- **Is 100 orders a day enough for one account?** It's there so that one stranger can't bury the desk, and it applies to producers too. Someone with many email addresses has 100 for each, and only closing sign-up (share/joining.stet) stops that.
-- **What is read while an edit waits?** The wording that was approved before stays in the script, so fixing a typo can't lose a family its airtime. To get a line out at once, its author removes it.
-- **Does a greeting have to be paid for before it's approved?** No. The app takes no money. The producer ticks an order as paid, sees that tick when approving, and decides.
-- **Is there one reading speed?** Each segment has its own, since presenters change. A new segment starts with the speed of the one that was added last.
-- **Who decides that two separate orders are for the same celebration?** The producer. The app only points out names that look alike, since two people can share a name.
-- **Is "1,000" or "10:30" one word?** Each is two, since any sign parts words. "1000" is one.
 
 ## Rules that must always hold
 1. A segment's scripts never take longer than the segment. Each script counts its introduction once, and is rounded up to whole seconds.
@@ -39,18 +33,22 @@ The brief doesn't settle these. Each says what the app does today.
 ## Other rules
 - All times are Nigerian (WAT), wherever the reader is.
 - A segment lasts from 1 second to 3 hours, and is read at 60 to 300 words a minute. It can't be listed for, or moved to, a time that has passed.
+- Each segment has its own reading speed, since presenters change. A new one starts with the speed of the one that was added last.
 - A segment can't be shortened or slowed so far that its scripts wouldn't fit, and can't be deleted while it has greetings.
 - A word is a run of letters and digits, in any alphabet, with their accents and tone marks. An apostrophe between two letters, straight or curled either way, doesn't part a word. Nor does an invisible joiner or a soft hyphen.
-- "&" and "+" are one word each. Any other sign, and any emoji, parts words as a space does and takes no time, so "mother-in-law" is three. A digit on a key, such as 7️⃣, is an emoji.
+- "&" and "+" are one word each. Any other sign, and any emoji, parts words as a space does and takes no time, so "mother-in-law" is three, and "1,000" and "10:30" are two each. A digit on a key, such as 7️⃣, is an emoji.
 - A name or a message with no word in it is refused, as a blank one is.
 - A script shows the wording as it was typed. A town with no word in it, such as a flag, is shown without "in". A town, a detail or a hint that's only dashes, dots or the like is left out.
 - A hint on how to say a name isn't read out, and takes no time.
 - Only approval takes up airtime. An order is refused if it wouldn't fit in the seconds that are left, but it doesn't hold them. So is a second order from one host for the same occasion and name in a segment. A move or an edit is checked for neither.
-- One account can place 100 orders in any 24 hours, counting those that it cancels.
+- One account can place 100 orders in any 24 hours, counting those that it cancels. That goes for producers too.
+- Approval needs no payment. The producer sees an order's tick when approving, and decides.
+- While an edit waits, the wording that was approved before stays in the script. To get a line out at once, its author removes it.
 - Orders, new lines and edits close when the segment starts. Removing a line, moving and canceling stay open until the script is read.
 - The host's own line can be edited but not removed. They cancel the greeting instead.
 - Wording that's sent back comes with a note, and waits again once its author saves it. If the script had that wording, it's taken out. If it's an edit, the producer chooses whether the earlier wording goes too.
 - A greeting that's moved to another segment has to be approved again there.
+- Only a producer joins orders. The app just points out names that look alike, since two people can share a name.
 - Only greetings for the same occasion in the same segment can be joined. A greeting takes along any that share its script, so those have to be for that occasion too. They keep their own hosts, codes and payments, and share the first one's introduction. If that one leaves, its introduction stays until the next one's is approved.
 - The first order's card names the others that share its introduction, since approving an edit of it or taking it out does the same for them.
 - While a greeting follows another's introduction, its host can change their phone number and their line, but not their own introduction, which isn't read. They ask the station to separate it first.
