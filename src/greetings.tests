@@ -1,6 +1,6 @@
 import calls { Edit }
 import test_tabs { css }
-import server/scenarios
+import server/scenarios { TestClient }
 import ../share/wording { for_mama, for_the_couple }
 import ./account { joined, signed_in }
 import ./approvals { approve_waiting, send_piece_back, whole_script }
@@ -10,6 +10,14 @@ import ./orders { Particulars, place_order }
 import ./schedule { list_segment }
 
 with scenarios, test_tabs
+
+// The badge at the top of a greeting's page.
+pub fn stage_shown(reader: TestClient, id: Str) -> Text {
+  tab = reader.open_tab("/greetings/{id}")
+  shown = tab.texts(css(".celebration .badge")).join(" ")
+  tab.close()
+  shown
+}
 
 test "a listener chooses a segment, sees the script as they type, and orders it" {
   play(() => {

@@ -16,7 +16,7 @@ with scenarios
 // 6 words. With a line of 4, that's 5 seconds as a script of its own.
 fn for_mrs_eze() -> Introduction { Introduction { celebrant: "Mrs Ngọzi Eze" } }
 
-fn join_to_mama(producer: TestClient, id: Str, mamas_id: Str) {
+pub fn join_to_mama(producer: TestClient, id: Str, mamas_id: Str) {
   target = Seen.of(Target { id: mamas_id, introduction: for_mama() })
   producer.send(Server.joins.join(seen_now(producer, id), target))
 }

@@ -1,13 +1,16 @@
 import test_tabs { css }
 import server/scenarios { TestClient, becomes_true, kill, start, wait }
 import ../share/wording { Introduction, Names, for_the_couple, line_of }
-import ./account { joined }
+import ./account { joined, signed_in }
 import ./approvals { approve_waiting, approve_piece, script_of, send_piece_back, whole_script }
 import ./desk
+import ./greetings { stage_shown }
+import ./joins { join_to_mama }
 import ./lines { Family, family, reword }
 import ./main { play }
-import ./orders { place_order, reword_introduction }
+import ./orders { new_host, place_order, reword_introduction }
 import ./rebooking
+import ./schedule { list_slow_segment }
 import ./studio
 
 with scenarios
@@ -87,6 +90,105 @@ test "a script that has gained a line since it was shown isn't marked as read" {
     approve_waiting(producer, id)
     expect producer.send(Server.on_air.mark_read(segment, id, seen)) fails e
       and e.code == "changed_elsewhere"
+  })
+}
+
+// Ada's order is approved. Bola's is joined to it, with his line waiting.
+pub data JoinedOrders {
+  producer: TestClient,
+  segment: Text,
+  ada: TestClient,
+  adas: Text,
+  bola: TestClient,
+  bolas: Text,
+}
+
+pub fn joined_orders() -> JoinedOrders {
+  producer = signed_in("admin")
+  segment = list_slow_segment(producer)
+  ((ada, adas), (bola, bolas)) = (new_host("Ada", segment), new_host("Bola", segment))
+  approve_waiting(producer, adas)
+  join_to_mama(producer, bolas, adas)
+  JoinedOrders { producer, segment, ada, adas, bola, bolas }
+}
+
+test "a joined greeting with no line in the script isn't read with it, and can be moved"
+    with test_tabs {
+  play(() => {
+    JoinedOrders { producer, segment, ada, adas, bola, bolas } = joined_orders()
+    expect stage_shown(bola, bolas) == "Not approved yet"
+
+    // A script goes by the id of any of its greetings.
+    marked = if each(true, false) { adas } else { bolas }
+    producer.send(Server.on_air.mark_read(segment, marked, reading_now(producer, adas)))
+    expect stage_shown(ada, adas) == "Read on air"
+    expect stage_shown(bola, bolas) == "Not approved yet"
+
+    bola.send(Server.rebooking.move(bolas, Seen.of(segment), list_slow_segment(producer, day: 3)))
+    expect script_of(ada, adas) == ["Happy birthday to Mama Ngozi!", "From Ada: Long life"]
+    expect reading_now(producer, adas).value.seconds == 9
+  })
+}
+
+test "a joined greeting with a line in the script is read with it" with test_tabs {
+  play(() => {
+    JoinedOrders { producer, segment, ada, adas, bola, bolas } = joined_orders()
+    approve_waiting(producer, bolas)
+    expect stage_shown(bola, bolas) == "Ready for air"
+    producer.send(Server.on_air.mark_read(segment, adas, reading_now(producer, adas)))
+
+    later = list_slow_segment(producer, day: 3)
+    for (host, id) in [(ada, adas), (bola, bolas)] {
+      expect stage_shown(host, id) == "Read on air"
+      expect host.send(Server.greetings.one(id)).celebration.reading?.seconds == 13
+      for mover in [host, producer] {
+        expect mover.send(Server.rebooking.move(id, Seen.of(segment), later)) fails e
+          and e.message == "This greeting has already been read on air."
+      }
+    }
+  })
+}
+
+test "undoing a mark doesn't join again the greeting that it separated" {
+  play(() => {
+    JoinedOrders { producer, segment, adas, bola, bolas, .. } = joined_orders()
+    producer.send(Server.on_air.mark_read(segment, adas, reading_now(producer, adas)))
+    producer.send(Server.on_air.mark_unread(segment, adas))
+    expect script_of(bola, bolas).is_empty()
+    approve_waiting(producer, bolas)
+    expect script_of(bola, bolas) == ["Happy birthday to Mama Ngozi!", "From Bola: Long life"]
+  })
+}
+
+test "a greeting isn't read by an introduction that a canceled one left to it" with test_tabs {
+  play(() => {
+    JoinedOrders { producer, segment, ada, adas, bola, bolas } = joined_orders()
+    (chidi, chidis) = new_host("Chidi", segment)
+    has_line = each(true, false)
+    join_to_mama(producer, chidis, adas)
+    if has_line { approve_waiting(producer, chidis) }
+    ada.send(Server.rebooking.cancel(adas, Seen.of(segment)))
+    expect stage_shown(bola, bolas) == "Not approved yet"
+
+    wait(21h)
+    tab = producer.open_tab("/studio/{segment}/on-air")
+    tab.click("Mark Mama Ngozi as read")
+    expect stage_shown(bola, bolas) == "Not approved yet" and script_of(bola, bolas).is_empty()
+    expect stage_shown(chidi, chidis) == if has_line { "Read on air" } else { "Not approved yet" }
+    expect tab.texts(css(".to-go"))
+      == [if has_line { "0:00 to go · 1 of 1 read" } else { "0:00 to go · 0 of 0 read" }]
+  })
+}
+
+test "a greeting that's left with another's introduction is ready once its own is approved"
+    with test_tabs {
+  play(() => {
+    JoinedOrders { producer, segment, ada, adas, bola, bolas } = joined_orders()
+    ada.send(Server.rebooking.cancel(adas, Seen.of(segment)))
+    reword_introduction(bola, bolas, Introduction { celebrant: "Mrs Eze" })
+    expect stage_shown(bola, bolas) == "Not approved yet"
+    approve_piece(producer, bolas, 0)
+    expect stage_shown(bola, bolas) == "Ready for air"
   })
 }
 

@@ -26,6 +26,14 @@ pub fn place_order(
   )
 }
 
+// Someone who has just joined, and ordered "Long life" for Mama, which is 9 words.
+pub fn new_host(name: Names, segment_id: Str) -> (TestClient, Text) {
+  host = joined(name.lower_ascii())
+  request = Request { ..request_from(name), line: Line { names: name, message: "Long life" } }
+  id = host.send(Server.orders.place(segment_id, request))
+  (host, id)
+}
+
 pub fn reword_introduction(host: TestClient, id: Str, introduction: Introduction) {
   details = host.send(Server.greetings.one(id))
   phone = details.order?.phone else panic("they aren't the host")

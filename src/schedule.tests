@@ -23,6 +23,16 @@ pub fn list_segment(producer: TestClient, day: Int = 2, length: Int = 60) -> Tex
   producer.send(Server.schedule.add(slot_on(day, length: length), 1))
 }
 
+// A segment in which each word takes a second.
+pub fn list_slow_segment(
+  producer: TestClient,
+  day: Int = 2,
+  at: Str = "07:00",
+  length: Int = 60,
+) -> Text {
+  producer.send(Server.schedule.add(slot_on(day, at, length, speed: 60), 1))
+}
+
 test "a listener sees the segments that haven't started, soonest first" with scenarios, test_tabs {
   play(() => {
     (producer, ada) = (signed_in("admin"), joined("ada"))
