@@ -59,6 +59,9 @@ pub State is saved_state.Stored {
     read_stays = all_scripts(before, after, keeps_what_was_read)
     tx.guard_rule("a script that has been read doesn't change", read_stays)
 
+    all_heard = all_scripts(before, after, reads_each_follower)
+    tx.guard_rule("a joined greeting is only read with a line of its own", all_heard)
+
     // This one is only checked.
     not_flooded = orders.all_changes(before.orders, (_, was, _) => {
       was is not none or orders_since(after, user.id, tx.now - 24h) <= max_daily_orders
@@ -73,6 +76,7 @@ pub State is saved_state.Stored {
       proved require if before.is_valid() { as_written }
       proved require if before.is_valid() { own_occasions }
       proved require if before.is_valid() { read_stays }
+      proved require if before.is_valid() { all_heard }
     }
   }
 

@@ -5,6 +5,7 @@ import server/scenarios { TestClient }
 import ../share/wording { for_mama, line_of }
 import ./account { joined, signed_in }
 import ./approvals { approve_piece, seconds_left, seen_now, send_piece_back }
+import ./booking { Stage }
 import ./greetings
 import ./joins { Target }
 import ./lines { code_of, current_line, reword }
@@ -31,13 +32,16 @@ type Step =
   | retime(Seconds, WordsAMinute)
 
 // `written` and `approved` are the words in Bola's line. Greetings with the same `script` share
-// one.
+// one, which has the introduction of the one that `opens` it, unless that has left.
 data Plain {
   script: Int? = none,
+  opens: Bool = false,
   written: Int? = none,
   approved: Int? = none,
   is_canceled: Bool = false,
 }
+
+fn Plain.is_heard(self) -> Bool { @opens or @approved is not none }
 
 data Model { greetings: List<Plain>, read: List<Int> = [], length: Int = 16, speed: Int = 120 }
 
@@ -61,16 +65,25 @@ fn Model.is_open(self, which: Which) -> Bool {
   not @greetings[which].is_canceled and not @read.any(script => @greetings[which].script == script)
 }
 
+fn Model.shows(self, which: Which, stage: Stage) -> Bool {
+  if @greetings[which].is_canceled { return stage is :canceled }
+  if not @greetings[which].is_heard() { return stage is :waiting }
+  if @is_open(which) { stage is :approved } else { stage is :read(_) }
+}
+
 // Returns none if the step should be refused. `fresh` is a number that no script has had.
 fn Model.after(self, step: Step, fresh: Int) -> Model? {
   var next = copy self
   match step {
     :write(g, words) if @is_open(g) => next.greetings[g].written = words
     :remove_line(g) if @is_open(g) and @greetings[g].written is not none => {
-      next.greetings[g] = Plain { script: @greetings[g].script }
+      next.greetings[g] = Plain { ..@greetings[g], written: none, approved: none }
     }
-    :approve_introduction(g) if @is_open(g) =>
-      next.greetings[g].script = @greetings[g].script else fresh
+    :approve_introduction(g) if @is_open(g) => {
+      if @greetings[g].script is none {
+        next.greetings[g] = Plain { ..@greetings[g], script: fresh, opens: true }
+      }
+    }
     :approve_line(g) if @is_open(g) and @greetings[g].script is not none =>
       next.greetings[g].approved = try @greetings[g].written
     :take_out_line(g) if @is_open(g) and @greetings[g].written is not none =>
@@ -80,12 +93,18 @@ fn Model.after(self, step: Step, fresh: Int) -> Model? {
       target = try @greetings[into].script
       for i, other in @greetings {
         if i == g or (other.script is not none and other.script == @greetings[g].script) {
-          next.greetings[i].script = target
+          next.greetings[i] = Plain { ..other, script: target, opens: false }
         }
       }
     }
     :cancel(g) if @is_open(g) => next.greetings[g] = Plain { is_canceled: true }
-    :mark_read(g) => next.read.push(try @greetings[g].script)
+    :mark_read(g) => {
+      script = try @greetings[g].script
+      next.read.push(script)
+      for i, other in @greetings {
+        if other.script == script and not other.is_heard() { next.greetings[i].script = none }
+      }
+    }
     :retime(length, speed) => next = Model { ..self, length, speed }
     else => return none
   }
@@ -146,19 +165,25 @@ fn open_station() -> Station {
   Station { producer, bola: joined("bola"), segment, ids, codes }
 }
 
-test "the server agrees with a plain model" (steps: [Step; 24]) with scenarios {
+// Few runs would reach a join by chance, so some begin with one.
+const joining: List<Step> = [:approve_introduction(0), :join(1, 0), :write(2, 3), :join(2, 0)]
+
+test "the server agrees with a plain model" (steps: [Step; 24], begins_joined: Bool)
+    with scenarios {
   set_time_limit(5m)
   play(() => {
     station = open_station()
     var model = Model { greetings: List.filled(3, Plain {}) }
-    for number, step in steps {
+    for number, step in joining[..if begins_joined { joining.size } else { 0 }] + steps {
       expected = model.after(step, number)
       is_refused = station.run(step, model) fails e and e.kind is :invalid | :not_found
       expect is_refused == (expected is none)
       model = expected else model
       expect seconds_left(station.producer, station.segment) == model.seconds_left()
       for which, plain in model.greetings {
-        expect station.reading(which)?.words == plain.script.map(script => model.words(script))
+        shown = station.producer.send(Server.greetings.one(station.ids[which])).celebration
+        expect shown.reading?.words == plain.script.map(script => model.words(script))
+        expect model.shows(which, shown.stage)
       }
     }
   })

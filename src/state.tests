@@ -185,6 +185,16 @@ test "a script that has been read doesn't change" {
   expect who_may(db => set_scripts(edit db, [unmarked], "late")) == ["producer"]
 }
 
+test "a joined greeting is only read with a line of its own" {
+  shared = Script {
+    ..couples_script(),
+    greeting_ids: ["couple", "cousins"],
+    read_at: Moment.epoch(),
+  }
+
+  expect who_may(db => set_scripts(edit db, [shared])).is_empty()
+}
+
 test "a script has only the greetings and lines that are booked in its segment" {
   expect who_may(db => set_scripts(edit db, [couples_script(), couples_script()])).is_empty()
   expect who_may(db => set_scripts(edit db, [couples_script()], "spare")).is_empty()
