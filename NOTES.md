@@ -4,7 +4,6 @@
 The brief doesn't settle these. Each says what the app does today.
 
 - **Should a host's introduction be read after they cancel?** If others are joined to it, it is, until the next one's is approved. So "my dear wife" can go on air for a husband who has canceled. Taking it out at once would cost the others their seconds.
-- **Is a joined greeting "read" if none of its own words were?** Yes. It shows as "Ready for air" from the join, and as "Read on air" with its script, even if its line was never approved. It can't be moved after that. It could instead stay open until one of its lines is in the script.
 - **May a host move a greeting once its segment has started?** Yes, until it's marked as read, and it keeps its tick for payment. So one that was read but not yet marked can be put up for a second morning, where it needs approval again. Such moves could be left to producers.
 - **Should a move be checked as an order is?** It isn't. A host can give up approved seconds for a segment that has no room, or where they've ordered the same greeting. The menu shows each segment's seconds left. Refusing would also stop a move that only fits by being joined.
 - **May two segments overlap?** Yes, so a producer who adds the same morning twice sells its seconds twice. It could be refused, unless the station has two frequencies.
@@ -19,6 +18,7 @@ The brief doesn't settle these. Each says what the app does today.
 7. Each person sees only what the table below gives them.
 8. Putting spaces around a sign or an emoji that parts words, or around "&" or "+", never changes a script's seconds.
 9. A greeting is only put under an introduction for its own occasion. So an edit that changes a shared script's occasion can't be approved until the others are separated.
+10. A joined greeting never becomes "Read on air" unless a line of its own was in the script.
 
 | Who | Sees | Does |
 |-|-|-|
@@ -50,6 +50,9 @@ The brief doesn't settle these. Each says what the app does today.
 - A greeting that's moved to another segment has to be approved again there.
 - Only a producer joins orders. The app just points out names that look alike, since two people can share a name.
 - Only greetings for the same occasion in the same segment can be joined. A greeting takes along any that share its script, so those have to be for that occasion too. They keep their own hosts, codes and payments, and share the first one's introduction. If that one leaves, its introduction stays until the next one's is approved.
+- A greeting that follows another's introduction shows "Not approved yet" while none of its lines is in the script. That includes one whose first order has left, until its own introduction is approved.
+- Marking a script as read first separates any such greeting, which is then like one that was never approved. If that leaves no greeting, the script goes. Undoing the mark joins nothing again.
+- A script that was marked before rule 10 stays as it is, and its greetings still show "Read on air". Undoing the mark frees them.
 - The first order's card names the others that share its introduction, since approving an edit of it or taking it out does the same for them.
 - While a greeting follows another's introduction, its host can change their phone number and their line, but not their own introduction, which isn't read. They ask the station to separate it first.
 - A canceled greeting stays on its family's list and on the list of orders, with its tick for payment, and can't be brought back.

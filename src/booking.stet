@@ -4,7 +4,7 @@ import ../share/lagos
 import ../share/wording { Introduction, Line }
 import ./access { Listing }
 import ./script { Script }
-import ./segment { are_well_formed, is_open }
+import ./segment { are_well_formed, is_heard_in, is_open }
 import ./state { Greeting, Note, State, WrittenLine }
 
 // `listing` is none if it's canceled, and `script` is none until it's approved.
@@ -38,10 +38,13 @@ pub type Stage = waiting | approved | read(at: Moment) | missed | canceled
 
 // It only counts as missed the next day, since the producer may mark it after the show.
 pub fn Booking.stage(self, now: Moment) -> Stage {
+  // The harm: that a family is told it's ready, when nobody would hear a word of theirs.
+  claim if result is :approved { @script is some(script) and is_heard_in(script, @id) }
+
   listing = @listing else return :canceled
   if @script?.read_at is some(at) { return :read(at) }
   if listing.slot.day < lagos.date(now) { return :missed }
-  if @script is none { :waiting } else { :approved }
+  if @script?.has_words_of(@id) == true { :approved } else { :waiting }
 }
 
 // Returns why nothing about it can change any more, or none if it can.

@@ -47,19 +47,24 @@ export mutation mark_read(
   id: Text,
   seen: Seen<Reading>,
 ) {
-  claim if succeeds { keeps_wording(old db, db) }
+  claim if succeeds {
+    identical(db, old db)
+      or (db.segments.differs_only_at((old db).segments, segment_id)
+        and (old db).segments.row(segment_id) is some(was)
+        and db.segments.row(segment_id) == was.with_mark(id, tx.now))
+  }
 
   saved = access.segment(db, staff, segment_id)
   script = saved.scripts[position_of(saved, id)]
   if script.read_at is not none { return }
   seen.check_unchanged(Reading(script, saved.slot.speed))
-  db.segments.put(segment_id, saved.with_read_at(id, tx.now))
+  db.segments.put(segment_id, saved.with_mark(id, tx.now))
 }
 
 export mutation mark_unread(staff: Staff, edit db: State, segment_id: Text, id: Text) {
   claim if succeeds { keeps_wording(old db, db) }
 
-  db.segments.put(segment_id, access.segment(db, staff, segment_id).with_read_at(id, none))
+  db.segments.put(segment_id, access.segment(db, staff, segment_id).without_mark(id))
 }
 
 fn position_of(segment: Segment, id: Str) -> Int {

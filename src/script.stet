@@ -11,17 +11,24 @@ pub fn ScriptLine.is_by(self, greeting_id: Str, author_id: Str) -> Bool {
 }
 
 // There are several `greeting_ids` once the producer has joined separate orders. The first leads
-// the script, which means that only its introduction can be approved.
+// the script, which means that only its introduction can be approved. If it leaves, the next one
+// leads, and the introduction `is_inherited` until that one's is approved.
 pub data Script {
   greeting_ids: List<Text>,
   introduction: Introduction,
   lines: List<ScriptLine> = [],
   read_at: Moment? = none,
+  is_inherited: Bool = false,
 }
 
 pub fn Script.has(self, greeting_id: Str) -> Bool { @greeting_ids.has(greeting_id) }
 
 pub fn Script.is_led_by(self, greeting_id: Str) -> Bool { @greeting_ids.first() == greeting_id }
+
+// Whether a listener would hear any of this greeting, and not just someone else's introduction.
+pub fn Script.has_words_of(self, greeting_id: Str) -> Bool {
+  (@is_led_by(greeting_id) and not @is_inherited) or @lines.any(it => it.greeting_id == greeting_id)
+}
 
 pub fn Script.line_by(self, greeting_id: Str, author_id: Str) -> Line? {
   @lines.first_where(it => it.is_by(greeting_id, author_id))?.line
@@ -65,7 +72,15 @@ pub fn Script.without_greeting(self, greeting_id: Str) -> Script {
     ..self,
     greeting_ids: @greeting_ids.filter(id => id != greeting_id),
     lines: @lines.filter(it => it.greeting_id != greeting_id),
+    is_inherited: @is_inherited or @is_led_by(greeting_id),
   }
+}
+
+// Any greeting that had no words in it is separated, so that it can be read another time.
+pub fn Script.marked_read(self, at: Moment) -> Script {
+  claim result.words() == @words()
+
+  Script { ..self, greeting_ids: @greeting_ids.filter(id => @has_words_of(id)), read_at: at }
 }
 
 // This script's introduction, followed by the lines of both.

@@ -79,11 +79,13 @@ fn keeps_what_was_read(was: [Script], now: [Script]) -> Bool {
 // Whether each greeting that follows another's introduction has a line in its script, if that has
 // just been marked as read. Scripts that an earlier release marked may have one that doesn't.
 fn reads_each_follower(was: [Script], now: [Script]) -> Bool {
-  now.all(
-    script => script.read_at is none or was.has(script) or script.greeting_ids.all(id => {
-      script.greeting_ids.first() == id or script.lines.any(line => line.greeting_id == id)
-    })
-  )
+  claim result == marks_only_heard(was, now)
+
+  now.all(script => {
+    script.read_at is none
+      or was.has(script)
+      or script.greeting_ids.all(id => script.has_words_of(id))
+  })
 }
 
 // A script can be put out of step by changing it, by moving a greeting or by removing a line.

@@ -59,15 +59,41 @@ pub fn Segment.script_for(self, greeting_id: Str) -> Script? {
   @scripts.first_where(script => script.has(greeting_id))
 }
 
-pub fn Segment.with_read_at(self, greeting_id: Str, read_at: Moment?) -> Segment {
+// Marks a script as read. One that's only an inherited introduction has no greeting left, and goes.
+pub fn Segment.with_mark(self, greeting_id: Str, at: Moment) -> Segment {
+  claim result.slot == @slot and is_rearranged(@scripts, result.scripts)
+  claim moves_no_greeting(@scripts, result.scripts)
+  claim if is_open(@scripts, greeting_id) { keeps_read_scripts(@scripts, result.scripts) }
+  claim result.scripts == @scripts
+    .map(script => after_mark(script, greeting_id, at))
+    .filter(script => script.greeting_ids.size > 0)
+
+  // The harm: that a line is lost, or a greeting that was heard.
+  claim if are_well_formed(@scripts) { keeps_what_is_heard(@scripts, result.scripts) }
+
+  marked = @with_marked_script(greeting_id, at)
+  proof mark_keeps_rules(@scripts, marked.scripts, greeting_id, at)
+  marked.without_empty_scripts()
+}
+
+fn Segment.with_marked_script(self, greeting_id: Str, at: Moment) -> Segment {
+  claim result.slot == @slot
+  claim result.scripts == @scripts.map(script => after_mark(script, greeting_id, at))
+
+  scripts = @scripts.map(it => if it.has(greeting_id) { it.marked_read(at) } else { it })
+  Segment { ..self, scripts }
+}
+
+pub fn Segment.without_mark(self, greeting_id: Str) -> Segment {
   claim is_rearranged(@scripts, result.scripts)
   claim if is_open(@scripts, greeting_id) { keeps_read_scripts(@scripts, result.scripts) }
   claim result.slot == @slot and result.scripts.size == @scripts.size and every i, was in @scripts {
     result.scripts[i]
-      == if was.greeting_ids.has(greeting_id) { Script { ..was, read_at } } else { was }
+      == if was.greeting_ids.has(greeting_id) { Script { ..was, read_at: none } } else { was }
   }
 
-  scripts = @scripts.map(it => if it.has(greeting_id) { Script { ..it, read_at } } else { it })
+  scripts =
+    @scripts.map(it => if it.has(greeting_id) { Script { ..it, read_at: none } } else { it })
   Segment { ..self, scripts }
 }
 
@@ -128,6 +154,7 @@ pub fn Segment.without_greeting(self, greeting_id: Str) -> Segment {
   prove gains_nothing(@scripts, trimmed.scripts)
   proof less_greeting_is_well_formed(@scripts, trimmed.scripts, greeting_id)
   proof less_greeting_keeps_other_lines(@scripts, trimmed.scripts, greeting_id)
+  proof less_greeting_keeps_read_scripts(@scripts, trimmed.scripts, greeting_id)
   trimmed.without_empty_scripts()
 }
 
@@ -170,7 +197,11 @@ pub fn with_introduction(
   } else {
     result.size == scripts.size and every i, was in scripts {
       result[i]
-        == if was.greeting_ids.get(0) == greeting_id { Script { ..was, introduction } } else { was }
+        == if was.greeting_ids.get(0) == greeting_id {
+          Script { ..was, introduction, is_inherited: false }
+        } else {
+          was
+        }
     }
   }
 
@@ -181,7 +212,11 @@ pub fn with_introduction(
     return scripts + [Script { greeting_ids: [greeting_id], introduction }]
   }
 
-  scripts.map(it => if it.is_led_by(greeting_id) { Script { ..it, introduction } } else { it })
+  scripts.map(it => if it.is_led_by(greeting_id) {
+    Script { ..it, introduction, is_inherited: false }
+  } else {
+    it
+  })
 }
 
 pub fn with_line(scripts: [Script], approved: ScriptLine) -> List<Script> {

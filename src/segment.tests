@@ -57,7 +57,7 @@ test "a greeting that leaves a joined script takes only its own lines, and the l
   shared = Segment.fitting(slot_on(), joined(two_scripts(), "couple", "mama"))
   expect shared.without_greeting("couple").scripts == [two_scripts()[0]]
   expect shared.without_greeting("mama").scripts
-    == [Script { ..two_scripts()[1], introduction: for_mama() }]
+    == [Script { ..two_scripts()[1], introduction: for_mama(), is_inherited: true }]
   expect shared.without_greeting("mama").without_greeting("couple").scripts.is_empty()
   expect shared.without_greeting("another") == shared
 }

@@ -14,7 +14,21 @@ spec fn less_greeting(script: Script, greeting_id: Str) -> Script {
     ..script,
     greeting_ids: script.greeting_ids.filter(id => id != greeting_id),
     lines: script.lines.filter(it => it.greeting_id != greeting_id),
+    is_inherited: script.is_inherited or script.greeting_ids.get(0) == greeting_id,
   }
+}
+
+// The script has this greeting's own introduction, or one of its lines.
+pub spec fn is_heard_in(script: Script, greeting_id: Str) -> Bool {
+  (script.greeting_ids.get(0) == greeting_id and not script.is_inherited)
+    or any line in script.lines { line.greeting_id == greeting_id }
+}
+
+// The script as it is once this greeting's has been marked as read.
+spec fn after_mark(script: Script, greeting_id: Str, at: Moment) -> Script {
+  if not script.greeting_ids.has(greeting_id) { return script }
+  greeting_ids = script.greeting_ids.filter(id => is_heard_in(script, id))
+  Script { ..script, greeting_ids, read_at: at }
 }
 
 pub spec fn is_scripted(scripts: [Script], greeting_id: Str) -> Bool {
@@ -43,7 +57,7 @@ spec fn is_with_line(was: Script, now: Script, approved: ScriptLine) -> Bool {
 
 // `moved` is the script that the greeting had, if any. Its introduction is all that's dropped.
 spec fn is_joined_by(was: Script, now: Script, greeting_id: Str, moved: Script?) -> Bool {
-  now.introduction == was.introduction and now.read_at == was.read_at and match moved {
+  now == Script { ..was, greeting_ids: now.greeting_ids, lines: now.lines } and match moved {
     some(other) => now.greeting_ids == was.greeting_ids + other.greeting_ids
       and now.lines == was.lines + other.lines
     none => now.greeting_ids == was.greeting_ids + [greeting_id] and now.lines == was.lines
@@ -69,9 +83,36 @@ pub spec fn had_introduction(was: [Script], script: Script) -> Bool {
   }
 }
 
-// Each script that had been read is still there, just as it was.
+// Each script that had been read is still there, just as it was. Any that's newly marked has
+// something of each of its greetings.
 pub spec fn keeps_read_scripts(was: [Script], now: [Script]) -> Bool {
-  every script in was { script.read_at is none or now.has(script) }
+  (every script in was { script.read_at is none or now.has(script) }) and marks_only_heard(was, now)
+}
+
+pub spec fn marks_only_heard(was: [Script], now: [Script]) -> Bool {
+  every script in now {
+    script.read_at is none
+      or was.has(script)
+      or every id in script.greeting_ids { is_heard_in(script, id) }
+  }
+}
+
+spec fn keeps_what_is_heard(was: [Script], now: [Script]) -> Bool {
+  every script in was {
+    (every line in script.lines { is_read_out(now, line) }) and every id in script.greeting_ids {
+      if is_heard_in(script, id) { is_scripted(now, id) }
+    }
+  }
+}
+
+// Each script's greetings were together under its introduction before.
+spec fn moves_no_greeting(was: [Script], now: [Script]) -> Bool {
+  every script in now {
+    any earlier in was {
+      earlier.introduction == script.introduction
+        and every id in script.greeting_ids { earlier.greeting_ids.has(id) }
+    }
+  }
 }
 
 // The scripts are well formed, and this greeting's, if it has one, hasn't been read.

@@ -12,7 +12,7 @@ import ./roles { Role }
 import ./script { Script, ScriptLine, gains_nothing }
 import ./segment {
   Segment, adds_no_wording, are_well_formed, had_introduction, is_read_out, is_scripted,
-  keeps_read_scripts,
+  keeps_read_scripts, marks_only_heard,
 }
 
 // A form shows the message that follows each `where`.

@@ -186,13 +186,18 @@ test "a script that has been read doesn't change" {
 }
 
 test "a joined greeting is only read with a line of its own" {
-  shared = Script {
-    ..couples_script(),
-    greeting_ids: ["couple", "cousins"],
-    read_at: Moment.epoch(),
-  }
+  marked = Script { ..couples_script(), read_at: Moment.epoch() }
+  unheard = each(
+    Script { ..marked, greeting_ids: ["couple", "cousins"] },
+    Script { ..marked, lines: [], is_inherited: true },
+  )
 
-  expect who_may(db => set_scripts(edit db, [shared])).is_empty()
+  expect who_may(db => set_scripts(edit db, [unheard])).is_empty()
+}
+
+test "a script that was marked before that rule stays as it is" {
+  was = Script { ..aired_script(), greeting_ids: ["aired", "mama"] }
+  expect reads_each_follower([was], [was, couples_script()])
 }
 
 test "a script has only the greetings and lines that are booked in its segment" {

@@ -103,6 +103,60 @@ proof fn less_greeting_keeps_other_lines(was: [Script], trimmed: [Script], greet
   }
 }
 
+proof fn less_greeting_keeps_read_scripts(was: [Script], trimmed: [Script], greeting_id: Str) {
+  require trimmed == was.map(script => less_greeting(script, greeting_id))
+  claim if is_open(was, greeting_id) {
+    keeps_read_scripts(was, trimmed.filter(script => script.greeting_ids.size > 0))
+  }
+
+  if is_open(was, greeting_id) {
+    prove every i, script in was { script.read_at is none or trimmed[i] == script }
+    prove every script in trimmed { script.read_at is none or was.has(script) }
+  }
+}
+
+proof fn mark_is_whole(was: Script, greeting_id: Str, at: Moment) {
+  spec now = after_mark(was, greeting_id, at)
+  claim every id: Text {
+    now.greeting_ids.has(id)
+      == (was.greeting_ids.has(id)
+        and (is_heard_in(was, id) or not was.greeting_ids.has(greeting_id)))
+  }
+
+  claim if is_well_formed(was) { now.greeting_ids.size == 0 or is_well_formed(now) }
+  claim if was.greeting_ids.has(greeting_id) {
+    every id in now.greeting_ids { is_heard_in(now, id) }
+  }
+}
+
+proof fn mark_keeps_rules(was: [Script], marked: [Script], greeting_id: Str, at: Moment) {
+  require marked == was.map(script => after_mark(script, greeting_id, at))
+
+  spec now = marked.filter(script => script.greeting_ids.size > 0)
+  claim moves_no_greeting(was, now)
+  claim if are_well_formed(was) { are_well_formed(now) }
+  claim if are_well_formed(was) { adds_no_wording(was, now) }
+  claim if are_well_formed(was) { keeps_what_is_heard(was, now) }
+  claim if is_open(was, greeting_id) { keeps_read_scripts(was, now) }
+
+  prove every i, script in was {
+    marked[i].introduction == script.introduction
+      and marked[i].lines == script.lines
+      and (every id in marked[i].greeting_ids { script.greeting_ids.has(id) })
+      and (every id in script.greeting_ids {
+        if is_heard_in(script, id) { marked[i].greeting_ids.has(id) }
+      })
+      and (marked[i] == script or every id in marked[i].greeting_ids { is_heard_in(marked[i], id) })
+      and if is_well_formed(script) {
+        marked[i].greeting_ids.size == 0 or is_well_formed(marked[i])
+      }
+  } by {
+    mark_is_whole(script, greeting_id, at)
+  }
+
+  if are_well_formed(was) { prove are_apart(marked) }
+}
+
 proof fn join_is_well_formed(scripts: [Script], others: [Script], own: Script?, greeting_id: Str) {
   require own == scripts.first_where(it => it.greeting_ids.has(greeting_id))
   require others == scripts.filter(it => not it.greeting_ids.has(greeting_id))
