@@ -124,3 +124,53 @@ test "a segment that has a greeting can't be deleted" with scenarios {
       and e.message == "This segment has greetings. Move or cancel them first."
   })
 }
+
+fn overlap_with(when: Str) -> Text { "That would overlap the segment on {when}." }
+
+test "a segment can start as another ends, but not before, even past midnight" with scenarios {
+  play(() => {
+    producer = signed_in("admin")
+    _ = list_slow_segment(producer, length: 180)
+    seven = overlap_with("Tuesday 2 March 2027, 7:00 am")
+    expect list_slow_segment(producer, at: "07:02") fails e and e.message == seven
+    _ = list_slow_segment(producer, at: "07:03")
+    early = list_slow_segment(producer, at: "06:59")
+    longer = Edit.of(slot_on(2, "06:59", 60, 60), slot_on(2, "06:59", 61, 60))
+    expect producer.send(Server.schedule.change(early, longer)) fails e and e.message == seven
+
+    _ = list_slow_segment(producer, at: "23:59", length: 120)
+    expect list_slow_segment(producer, day: 3, at: "00:00") fails e
+      and e.message == overlap_with("Tuesday 2 March 2027, 11:59 pm")
+  })
+}
+
+test "a segment of the greatest length is in the way until its last second" with scenarios {
+  play(() => {
+    producer = signed_in("admin")
+    _ = list_slow_segment(producer, length: 10_800)
+    expect list_slow_segment(producer, at: "09:59:59") fails e
+      and e.message == overlap_with("Tuesday 2 March 2027, 7:00 am")
+    _ = list_slow_segment(producer, at: "10:00")
+  })
+}
+
+test "mornings are added all or none, and the form suggests the first free day"
+    with scenarios, test_tabs {
+  play(() => {
+    producer = signed_in("admin")
+    _ = list_slow_segment(producer, day: 4)
+    tab = producer.open_tab("/studio")
+    tab.click("New segment")
+    expect tab.value("Day") == "2027-03-02"
+    tab.type("Mornings in a row", "5")
+    tab.click("Add")
+    expect tab.is_visible(overlap_with("Thursday 4 March 2027, 7:00 am"))
+    expect producer.send(Server.schedule.coming()).size == 1
+
+    tab.type("Mornings in a row", "2")
+    tab.click("Add")
+    expect producer.send(Server.schedule.coming()).map(it => it.slot.day.day) == [2, 3, 4]
+    tab.click("New segment")
+    expect tab.value("Day") == "2027-03-05"
+  })
+}
