@@ -14,6 +14,21 @@ pub data Slot { name: SlotName, day: ShowDay, time: time.TimeOfDay, length: Leng
 
 pub fn Slot.start(self) -> Moment { lagos.moment(@day, @time) }
 
+pub fn Slot.end(self) -> Moment { @start() + Duration.from_seconds(@length) }
+
+// One may start as the other ends.
+pub fn Slot.overlaps(self, other: Slot) -> Bool {
+  claim result == share_airtime(self, other)
+
+  @start() < other.end() and other.start() < @end()
+}
+
+// Both are on air when the later one starts.
+pub spec fn share_airtime(a: Slot, b: Slot) -> Bool {
+  (first, second) = (a.start().micros(), b.start().micros())
+  max(first, second) < min(first + a.length * 1_000_000, second + b.length * 1_000_000)
+}
+
 pub fn Slot.has_started(self, now: Moment) -> Bool { now >= @start() }
 
 // Such as "Monday 1 March 2027, 6:45 am".

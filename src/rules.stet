@@ -45,6 +45,9 @@ pub State is saved_state.Stored {
     kept_scripts = tx.keeps_rule("only a producer adds to a script or marks it read", only_trimmed)
     proved require kept_scripts
 
+    // This isn't an invariant, since an earlier release let segments overlap.
+    tx.guard_rule("no change makes two segments overlap", keeps_segments_apart(before, after))
+
     // These are proved for every mutation too, from any state that's valid.
     own_cuts = user.is_producer
       or all_scripts(before, after, (was, now) => loses_only_own(after, user.id, was, now))
@@ -71,6 +74,7 @@ pub State is saved_state.Stored {
 
     // Only the tests that break a rule on purpose skip these.
     if not tx.skips_proof {
+      proved require adds_no_overlap(before, after)
       proved require if before.is_valid() { after.is_valid() }
       proved require if before.is_valid() { own_cuts }
       proved require if before.is_valid() { as_written }
@@ -141,6 +145,21 @@ fn Actor.may_save_line(
     and was is some(previous)
     and now is some(saved)
     and inside(saved).line == inside(previous).line
+}
+
+// Whether each segment that has a new slot overlaps only those that it did before.
+fn keeps_segments_apart(before: State, after: State) -> Bool {
+  claim if adds_no_overlap(before, after) { result }
+
+  after.segments.all_changes(before.segments, (id, was, now) => {
+    slot = now?.slot else return true
+    was?.slot == slot or after.overlapping(slot).all(other_id => {
+      other_id == id
+        or (was is some(earlier)
+          and before.segments.get(other_id) is some(other)
+          and earlier.slot.overlaps(other.slot))
+    })
+  })
 }
 
 // A host has a line in each greeting that they've ordered, even a canceled one.

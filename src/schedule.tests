@@ -174,3 +174,74 @@ test "mornings are added all or none, and the form suggests the first free day"
     expect tab.value("Day") == "2027-03-05"
   })
 }
+
+// These are around midnight, and a minute apart so that they often touch.
+table Hour | at: Str {
+  two_to   | "23:58"
+  one_to   | "23:59"
+  midnight | "00:00"
+  one_past | "00:01"
+}
+
+table Span  | seconds: Int {
+  minute    | 60
+  just_over | 61
+  longer    | 180
+}
+
+type March = Int where 2 <= it <= 5
+type Few = Int where 1 <= it <= 3
+data Wanted { day: March, hour: Hour, span: Span }
+type Planning = add(Wanted, mornings: Few) | change(which: Few, Wanted)
+
+// Each second that it's on air, counted from the start of March.
+fn seconds_of(slot: Slot) -> List<Int> {
+  first = slot.day.day * 86_400 + slot.time.ms_since_midnight() / 1000
+  List.filled_by(slot.length, passed => first + passed)
+}
+
+fn first_in_the_way(listed: [Listing], wanted: [Slot]) -> Slot? {
+  seconds = Set.of(wanted.flat_map(slot => seconds_of(slot)))
+  taken = listed.map(it => it.slot).filter(slot => seconds_of(slot).any(it => seconds.has(it)))
+  taken.min_by(slot => seconds_of(slot)[0])
+}
+
+test "a slot is refused or not suggested exactly if one of its seconds is taken" (
+  steps: [Planning; 10],
+) with scenarios {
+  set_time_limit(5m)
+  play(() => {
+    producer = signed_in("admin")
+    for step in steps {
+      listed = producer.send(Server.schedule.coming())
+      var others = copy listed, wanted = List<Slot>()
+      reply = match step {
+        :add(it, mornings) => {
+          wanted = List.filled_by(mornings, i => slot_on(it.day + i, it.hour.at, it.span.seconds))
+          producer.post_call(Server.schedule.add(wanted[0], mornings))
+        }
+        :change(which, it) => {
+          if which > listed.size { continue }
+          was = others.remove(which - 1)
+          wanted = [slot_on(it.day, it.hour.at, it.span.seconds)]
+          producer.post_call(Server.schedule.change(was.id, Edit.of(was.slot, wanted[0])))
+        }
+      }
+
+      now_listed = producer.send(Server.schedule.coming())
+      if first_in_the_way(others, wanted) is some(slot) {
+        expect reply.contains(overlap_with(slot.when())) and now_listed == listed
+      } else {
+        expect now_listed.map(it => it.slot)
+          == (others.map(it => it.slot) + wanted).sorted_by(slot => slot.start())
+      }
+
+      suggested = producer.send(Server.schedule.suggestion())
+      for day in 2..=suggested.day.day {
+        is_free =
+          first_in_the_way(now_listed, [Slot { ..suggested, day: slot_on(day).day }]) is none
+        expect is_free == (day == suggested.day.day)
+      }
+    }
+  })
+}

@@ -6,6 +6,7 @@ import server/members
 import server/private_rows { Private }
 import server/saved_state
 import server/store
+import ../share/slot { Slot, share_airtime }
 import ../share/wording { Introduction, Line }
 import ./codes
 import ./roles { Role }
@@ -70,6 +71,28 @@ pub State is store.Tables
 // Replaces an order, and keeps its owner.
 pub fn State.put_order(edit self, id: Str, order: Order) {
   _ = @orders.update(id, row => { row = Private(row.owner, order) })
+}
+
+// The ids of the segments that are on air during any of this slot, earliest first.
+pub fn State.overlapping(self, slot: Slot) -> List<Text> {
+  claim every id: Text {
+    result.has(id) == (@segments.row(id) is some(segment) and share_airtime(segment.slot, slot))
+  }
+
+  // No segment is longer than 3 hours. If that changes, the claim won't be proved.
+  near = @segments.all_by(it => it.start).after(slot.start() - 3h).before(slot.end()).keys()
+  prove every id: Text {
+    if @segments.row(id) is some(segment)
+        and slot.start() - 3h < segment.slot.start() < slot.end() {
+      near.has(id)
+    }
+  }
+
+  prove every other: Slot {
+    if share_airtime(other, slot) { slot.start() - 3h < other.start() < slot.end() }
+  }
+
+  near.filter(id => @segments.get(id) is some(segment) and segment.slot.overlaps(slot))
 }
 
 pub data SegmentIndexes { start: store.Index<Moment> }

@@ -89,9 +89,21 @@ test "only a producer sets someone else's name" {
 }
 
 test "only a producer lists, changes or deletes a segment" {
-  (id, longer) = (each("spare", "new"), Segment { slot: slot_on(length: 90) })
+  (id, longer) = (each("spare", "new"), Segment { slot: slot_on(3, length: 90) })
   expect who_may(db => db.segments.put(id, longer)) == ["producer"]
   expect who_may(db => db.segments.remove("spare")) == ["producer"]
+}
+
+// The sample's segments are all at the same time, as an earlier release allowed.
+test "no change makes two segments overlap" {
+  expect who_may(db => db.segments.put("new", Segment { slot: slot_on(at: "06:45:59") })).is_empty()
+  expect who_may(db => db.segments.put("new", Segment { slot: slot_on(at: "06:46") }))
+    == ["producer"]
+  expect who_may(db => db.segments.put("spare", Segment { slot: slot_on(length: 30) }))
+    == ["producer"]
+  expect who_may(db => {
+    for id in ["spare", "new"] { db.segments.put(id, Segment { slot: slot_on(3) }) }
+  }).is_empty()
 }
 
 test "a greeting's segment exists" {

@@ -102,6 +102,22 @@ spec fn loses_nothing(was: [Script], now: [Script]) -> Bool {
     }
 }
 
+spec fn State.sells_twice(self, a: Str, b: Str) -> Bool {
+  a != b
+    and @segments.row(a) is some(first)
+    and @segments.row(b) is some(second)
+    and share_airtime(first.slot, second.slot)
+}
+
+// Any two segments that overlap did so before.
+pub spec fn adds_no_overlap(before: State, after: State) -> Bool {
+  every a: Text {
+    every b: Text {
+      if after.sells_twice(a, b) { before.sells_twice(a, b) }
+    }
+  }
+}
+
 // A line as its author last saved it.
 pub spec fn State.written_line(self, greeting_id: Str, author_id: Str) -> Line? {
   inside(try @lines.row((greeting_id, author_id))).line
