@@ -6,7 +6,6 @@ The brief doesn't settle these. Each says what the app does today.
 - **Should a host's introduction be read after they cancel?** If others are joined to it, it is, until the next one's is approved. So "my dear wife" can go on air for a husband who has canceled. Taking it out at once would cost the others their seconds.
 - **May a host move a greeting once its segment has started?** Yes, until it's marked as read, and it keeps its tick for payment. So one that was read but not yet marked can be put up for a second morning, where it needs approval again. Such moves could be left to producers.
 - **Should a move be checked as an order is?** It isn't. A host can give up approved seconds for a segment that has no room, or where they've ordered the same greeting. The menu shows each segment's seconds left. Refusing would also stop a move that only fits by being joined.
-- **May two segments overlap?** Yes, so a producer who adds the same morning twice sells its seconds twice. It could be refused, unless the station has two frequencies.
 
 ## Rules that must always hold
 1. A segment's scripts never take longer than the segment. Each script counts its introduction once, and is rounded up to whole seconds.
@@ -19,6 +18,7 @@ The brief doesn't settle these. Each says what the app does today.
 8. Putting spaces around a sign or an emoji that parts words, or around "&" or "+", never changes a script's seconds.
 9. A greeting is only put under an introduction for its own occasion. So an edit that changes a shared script's occasion can't be approved until the others are separated.
 10. A joined greeting never becomes "Read on air" unless a line of its own was in the script.
+11. No addition or change makes two segments overlap that didn't before.
 
 | Who | Sees | Does |
 |-|-|-|
@@ -33,6 +33,9 @@ The brief doesn't settle these. Each says what the app does today.
 ## Other rules
 - All times are Nigerian (WAT), wherever the reader is.
 - A segment lasts from 1 second to 3 hours, and is read at 60 to 300 words a minute. It can't be listed for, or moved to, a time that has passed.
+- A segment lasts from its start for its length, even past midnight, and another may start as it ends. Adding, moving or lengthening one is refused if it would then overlap another, and the refusal names the earliest. Several mornings are added all or none.
+- Segments that overlap already still work, and can be renamed, shortened or given another speed. One can only be moved or lengthened to where it overlaps nothing.
+- The form for a new segment suggests the one that was added last, on the first day from tomorrow where it would overlap nothing.
 - Each segment has its own reading speed, since presenters change. A new one starts with the speed of the one that was added last.
 - A segment can't be shortened or slowed so far that its scripts wouldn't fit, and can't be deleted while it has greetings.
 - A word is a run of letters and digits, in any alphabet, with their accents and tone marks. An apostrophe between two letters, straight or curled either way, doesn't part a word. Nor does an invisible joiner or a soft hyphen.

@@ -186,7 +186,8 @@ fn set_up_users(name: Str) -> Customer {
   expect signed_out.post("/_calls/sign_out", "").status() == 204
   ((clerk, _), (leaver, leaver_id)) =
     (invited("clerk-{name}", :producer), invited("left-{name}", :producer))
-  (relative, segment) = (joined("kin-{name}"), list_segment(clerk))
+  day = clerk.send(Server.schedule.suggestion()).day.day
+  (relative, segment) = (joined("kin-{name}"), list_segment(clerk, day: day))
   (first, second) = (place_order(user, segment), place_order(user, segment, for_the_couple()))
   was = Particulars { introduction: for_the_couple(), phone: "0803 555 0142" }
   _ = user.send(Server.orders.change(second, Edit.of(was, Particulars {
@@ -198,7 +199,7 @@ fn set_up_users(name: Str) -> Customer {
   _ = relative.send(Server.lines.add(code_of(user, first), line))
   _ = relative.send(Server.lines.add(code_of(user, second), line))
   relative.send(Server.lines.remove(second, Seen.of(line)))
-  user.send(Server.rebooking.move(second, Seen.of(segment), list_segment(clerk, day: 3)))
+  user.send(Server.rebooking.move(second, Seen.of(segment), list_segment(clerk, day: day + 1)))
   Customer {
     people: [user, relative],
     staff: [copy admin, copy clerk],  // They may see every user's data.

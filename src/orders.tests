@@ -54,7 +54,7 @@ test "an order waits for approval, and holds no airtime meanwhile" {
 test "an order is refused if it can't fit, is too late or is a repeat" {
   play(() => {
     (ada, producer) = (joined("ada"), signed_in("admin"))
-    expect place_order(ada, list_segment(producer, length: 4)) fails e
+    expect place_order(ada, list_segment(producer, day: 3, length: 4)) fails e
       and e.message.starts_with("This needs 5 seconds, and that segment has 4 left.")
     expect place_order(ada, "no-such-segment") fails e and e.kind is :not_found
 

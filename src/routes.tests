@@ -48,6 +48,19 @@ test "of an approval and a shorter segment that can't both fit, one wins" {
   })
 }
 
+test "two producers list the same mornings at once, and one of them gets them all" {
+  play(() => {
+    simulate(only: [], () => {
+      producers = [signed_in("admin"), invited("kemi", :producer).0]
+      replies =
+        tasks.map_index(2, i => producers[i].post_call(Server.schedule.add(slot_on(2 + i), 3)))
+      expect replies.count(reply => reply.status() == 200) == 1
+      expect replies.count(reply => reply.contains("would overlap")) == 1
+      expect producers[0].send(Server.schedule.coming()).size == 3
+    })
+  })
+}
+
 test "an edit that races an approval never gets into the script by it" {
   play(() => {
     simulate(only: [], () => {

@@ -6,7 +6,7 @@ import ../share/lagos
 import ../share/slot { ShowDay, Slot }
 import ./access { Listing }
 import ./segment { Segment, is_scripted }
-import ./state { State, keeps_wording }
+import ./state { State, adds_no_overlap, keeps_wording }
 
 export query coming(_: User, db: State, now: Now) -> List<Listing> {
   access.coming_segments(db, now)
@@ -16,18 +16,20 @@ export query one(_: User, db: State, now: Now, id: Text) -> Listing {
   access.open_listing(db, id, now)
 }
 
-// What the form for a new segment starts with, which is the last one that was added, tomorrow.
+// What the form for a new segment starts with, which is the last one that was added, on the first
+// day from tomorrow that has room for it.
 export query suggestion(_: Staff, db: State, now: Now) -> Slot {
   day = day_after(lagos.date(now), 1)
-  if db.segments.all().reversed().limit(1).values() is [last] { return Slot { ..last.slot, day } }
-
   seven = time.TimeOfDay { hour: 7, minute: 0, second: 0, ms: 0 }
-  Slot { name: "Morning Greetings", day, time: seven, length: 180, speed: 150 }
+  var slot = Slot { name: "Morning Greetings", day, time: seven, length: 180, speed: 150 }
+  if db.segments.all().reversed().limit(1).values() is [last] { slot = Slot { ..last.slot, day } }
+  while not db.overlapping(slot).is_empty() { slot.day = day_after(slot.day, 1) }
+  slot
 }
 
 pub type Mornings = Int where 1 <= it <= 31, "Enter from 1 to 31 mornings."
 
-// Lists the segment on so many days in a row, and returns the first one's id.
+// Lists the segment on so many days in a row, or on none of them, and returns the first one's id.
 export mutation add(_: Staff, edit db: State, edit tx: Tx, slot: Slot, mornings: Mornings) -> Text {
   check_is_ahead(slot, tx.now)
   ids = List.filled_by(mornings, _ => tx.new_id())
@@ -37,7 +39,11 @@ export mutation add(_: Staff, edit db: State, edit tx: Tx, slot: Slot, mornings:
         or ((old db).segments.row(key) is none and db.segments.row(key)?.scripts.size == 0)
     }
 
-    db.segments.insert(id, Segment { slot: Slot { ..slot, day: day_after(slot.day, later) } })
+    invariant adds_no_overlap(old db, db)
+
+    morning = Slot { ..slot, day: day_after(slot.day, later) }
+    check_is_free(db, id, morning)
+    db.segments.insert(id, Segment { slot: morning })
   }
 
   ids[0]
@@ -54,7 +60,7 @@ export mutation change(
 
   saved = access.segment(db, staff, id)
   changed = slot.over(saved.slot)
-  if changed.start() != saved.slot.start() { check_is_ahead(changed, tx.now) }
+  check_change(db, id, saved.slot, changed, tx.now)
   db.segments.put(id, Segment.fitting(changed, saved.scripts))
   changed
 }
@@ -79,10 +85,24 @@ export mutation delete(staff: Staff, edit db: State, id: Text, seen: Seen<Slot>)
   db.segments.remove(id)
 }
 
+// An earlier release let segments overlap, and those can still be shortened or renamed.
+fn check_change(db: State, id: Str, saved: Slot, changed: Slot, now: Moment) {
+  is_moved = changed.start() != saved.start()
+  if is_moved { check_is_ahead(changed, now) }
+  if is_moved or changed.length > saved.length { check_is_free(db, id, changed) }
+}
+
 fn check_is_ahead(slot: Slot, now: Moment) {
   if slot.has_started(now) {
     fail calls.invalid("That time has already passed in Nigeria.")
   }
+}
+
+// `id` is the segment that wants this slot.
+fn check_is_free(db: State, id: Str, slot: Slot) {
+  other_id = db.overlapping(slot).first_where(it => it != id) else return
+  other = db.segments.get(other_id) else panic("only a saved segment can be in the way")
+  fail calls.invalid("That would overlap the segment on {other.slot.when()}.")
 }
 
 fn day_after(day: time.Date, days: Int) -> ShowDay {

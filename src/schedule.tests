@@ -5,6 +5,7 @@ import server/scenarios { TestClient, wait }
 import ./account { joined, signed_in }
 import ./main { play }
 import ./orders { place_order }
+import ./state { sample_state }
 import ./studio
 
 // At 120 words a minute, a word takes half a second, which keeps the tests' sums easy.
@@ -173,6 +174,19 @@ test "mornings are added all or none, and the form suggests the first free day"
     tab.click("New segment")
     expect tab.value("Day") == "2027-03-05"
   })
+}
+
+// The sample's segments are all at the same time, as an earlier release allowed.
+test "a segment that overlaps already can change, unless it's moved or lengthened into another" {
+  (db, was, now) = (sample_state(), slot_on(), Moment.epoch())
+  for kept in [Slot { ..was, name: "Dawn" }, slot_on(length: 59), slot_on(speed: 90), slot_on(3)] {
+    check_change(db, "spare", was, kept, now)
+  }
+
+  for refused in [slot_on(length: 61), slot_on(at: "06:45:30", length: 10)] {
+    expect check_change(db, "spare", was, refused, now) fails e
+      and e.message == overlap_with("Tuesday 2 March 2027, 6:45 am")
+  }
 }
 
 // These are around midnight, and a minute apart so that they often touch.

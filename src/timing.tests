@@ -13,8 +13,8 @@ import ./greetings
 with scenarios, test_tabs
 
 // At 60 words a minute, a word takes a second.
-fn segment_of(producer: TestClient, length: Int, speed: Int = 60) -> Text {
-  producer.send(Server.schedule.add(slot_on(length: length, speed: speed), 1))
+fn segment_of(producer: TestClient, length: Int, speed: Int = 60, day: Int = 2) -> Text {
+  producer.send(Server.schedule.add(slot_on(day, length: length, speed: speed), 1))
 }
 
 // This has 6 words before the message.
@@ -37,7 +37,7 @@ test "words that are run together with signs and emoji each take their time" {
 
     expect ada.send(Server.orders.place(segment_of(producer, 12), wedding)) fails e
       and e.message.starts_with("This needs 17 seconds, and that segment has 12 left.")
-    segment = segment_of(producer, 17)
+    segment = segment_of(producer, 17, day: 3)
     approve_waiting(producer, ada.send(Server.orders.place(segment, wedding)))
     expect seconds_left(producer, segment) == 0
   })
