@@ -1,12 +1,14 @@
 import test_tabs { css }
-import server/scenarios { wait }
+import server/scenarios { TestClient, wait }
 import ../share/wording { line_of }
-import ./account { joined }
+import ./account { joined, signed_in }
 import ./approvals { approve_waiting, script_of, seconds_left, seen_now, whole_script }
-import ./greetings
+import ./greetings { stage_shown }
 import ./lines { Family, family, reword }
 import ./main { play }
-import ./schedule { list_segment }
+import ./on_air { JoinedOrders, joined_orders }
+import ./orders { new_host }
+import ./schedule { list_segment, list_slow_segment }
 
 with scenarios
 
@@ -86,5 +88,50 @@ test "a relative can't move or cancel a greeting" with test_tabs {
       and e.kind is :forbidden
     expect bola.send(Server.rebooking.cancel(id, Seen.of(segment))) fails e
       and e.message == "Only the host or a producer can do that."
+  })
+}
+
+fn move_as(mover: TestClient, id: Str, from: Text, to: Str) {
+  mover.send(Server.rebooking.move(id, Seen.of(from), to))
+}
+
+const ask_the_station = "Its segment has started, so ask the station to move it."
+
+test "during the show, only a producer moves a greeting that's ready for air" with test_tabs {
+  play(() => {
+    producer = signed_in("admin")
+    (tuesday, friday) = (list_slow_segment(producer), list_slow_segment(producer, day: 5))
+    (ada, adas) = new_host("Ada", tuesday)
+    ((bola, bolas), (_, chidis)) = (new_host("Bola", tuesday), new_host("Chidi", tuesday))
+    for id in [adas, chidis] { approve_waiting(producer, id) }
+
+    wait(21h + 1m)
+    tab = ada.open_tab("/greetings/{adas}")
+    tab.click("More for Mama Ngozi")
+    tab.click("Move to another segment…")
+    tab.click("Move it")
+    expect tab.is_visible(ask_the_station)
+    tab.close()
+    move_as(bola, bolas, tuesday, friday)
+    move_as(producer, chidis, tuesday, friday)
+    expect producer.open_tab("/studio/{tuesday}/on-air").texts(css(".script p"))
+      == ["Happy birthday to Mama Ngozi!", "From Ada: Long life"]
+
+    wait(16h + 55m)
+    expect move_as(ada, adas, tuesday, friday) fails e and e.message == ask_the_station
+    wait(5m)
+    expect stage_shown(ada, adas) == "Not read"
+    move_as(ada, adas, tuesday, friday)
+  })
+}
+
+test "during the show, a host can still cancel, or move a joined greeting that has no line in it" {
+  play(() => {
+    JoinedOrders { producer, segment, ada, adas, bola, bolas } = joined_orders()
+    friday = list_slow_segment(producer, day: 5)
+    wait(21h + 1m)
+    move_as(bola, bolas, segment, friday)
+    ada.send(Server.rebooking.cancel(adas, Seen.of(segment)))
+    expect seconds_left(producer, segment) == 60
   })
 }
