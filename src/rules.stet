@@ -45,6 +45,15 @@ pub State is saved_state.Stored {
     kept_scripts = tx.keeps_rule("only a producer adds to a script or marks it read", only_trimmed)
     proved require kept_scripts
 
+    stays_on_air = user.is_producer or greetings.all_changes(before.greetings, (id, was, now) => {
+      now?.segment_id is none
+        or now?.segment_id == was?.segment_id
+        or not is_on_air(before, id, tx.now)
+    })
+
+    kept_on_air = tx.keeps_rule("only a producer moves a greeting that's on air", stays_on_air)
+    proved require kept_on_air
+
     // This isn't an invariant, since an earlier release let segments overlap.
     tx.guard_rule("no change makes two segments overlap", keeps_segments_apart(before, after))
 
@@ -145,6 +154,15 @@ fn Actor.may_save_line(
     and was is some(previous)
     and now is some(saved)
     and inside(saved).line == inside(previous).line
+}
+
+// Whether the greeting has words in a segment that started earlier today.
+fn is_on_air(db: State, id: Str, now: Moment) -> Bool {
+  segment_id = db.greetings.get(id)?.segment_id else return false
+  segment = db.segments.get(segment_id) else return false
+  segment.slot.start() <= now
+    and lagos.date(now) <= segment.slot.day
+    and segment.script_for(id)?.has_words_of(id) == true
 }
 
 // Whether each segment that has a new slot overlaps only those that it did before.

@@ -6,6 +6,7 @@ import server/members
 import server/private_rows { Private }
 import server/saved_state
 import server/store
+import ../share/lagos
 import ../share/slot { Slot, share_airtime }
 import ../share/wording { Introduction, Line }
 import ./codes

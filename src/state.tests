@@ -68,16 +68,16 @@ fn write_line(
 }
 
 // Returns which of Ada, Bola, Dayo and the producer may make this edit.
-fn who_may(make_edit: fn(edit State)) -> List<Text> {
+fn who_may(make_edit: fn(edit State), at: Moment = Moment.epoch()) -> List<Text> {
   everyone: List<Text> = ["ada", "bola", "dayo", "producer"]
-  everyone.filter(user_id => is_allowed(user_id, make_edit))
+  everyone.filter(user_id => is_allowed(user_id, make_edit, at))
 }
 
 // Returns whether the rules let this user make this edit. The user "producer" has that role.
-fn is_allowed(user_id: Str, make_edit: fn(edit State)) -> Bool {
+fn is_allowed(user_id: Str, make_edit: fn(edit State), at: Moment = Moment.epoch()) -> Bool {
   before = sample_state()
   role: Role = if user_id == "producer" { :producer } else { :listener }
-  var after = copy before, tx = saved_state.fake_tx(user_id, Moment.epoch(), role.rank())
+  var after = copy before, tx = saved_state.fake_tx(user_id, at, role.rank())
   make_edit(edit after)
   saved_state.run_rules(before, after, edit tx)
   tx.broken_rule is none
@@ -120,6 +120,23 @@ test "only its host writes a greeting's introduction" {
   expect who_may(db => db.greetings.put("mama", moved)) == ["ada", "producer"]
   expect who_may(db => db.greetings.put("mama", Greeting { ..moved, host_id: "bola" })).is_empty()
   expect who_may(db => db.greetings.remove("mama")).is_empty()
+}
+
+fn rebook_couple(edit db: State, to: Text?) {
+  set_scripts(edit db, [])
+  _ = db.greetings.update("couple", greeting => { greeting.segment_id = to })
+}
+
+test "only a producer moves a greeting that's on air" {
+  (start, midnight) = (slot_on().start(), slot_on(3, "00:00").start())
+  for at in [start, midnight - 1ms] {
+    expect who_may(db => rebook_couple(edit db, "spare"), at) == ["producer"]
+    expect who_may(db => rebook_couple(edit db, none), at) == ["dayo", "producer"]
+  }
+
+  for at in [start - 1ms, midnight] {
+    expect who_may(db => rebook_couple(edit db, "spare"), at) == ["dayo", "producer"]
+  }
 }
 
 test "only its host edits an order, and only a producer ticks it" {
