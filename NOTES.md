@@ -4,7 +4,6 @@
 The brief doesn't settle these. Each says what the app does today.
 
 - **Should a host's introduction be read after they cancel?** If others are joined to it, it is, until the next one's is approved. So "my dear wife" can go on air for a husband who has canceled. Taking it out at once would cost the others their seconds.
-- **May a host move a greeting once its segment has started?** Yes, until it's marked as read, and it keeps its tick for payment. So one that was read but not yet marked can be put up for a second morning, where it needs approval again. Such moves could be left to producers.
 - **Should a move be checked as an order is?** It isn't. A host can give up approved seconds for a segment that has no room, or where they've ordered the same greeting. The menu shows each segment's seconds left. Refusing would also stop a move that only fits by being joined.
 
 ## Rules that must always hold
@@ -48,6 +47,7 @@ The brief doesn't settle these. Each says what the app does today.
 - Approval needs no payment. The producer sees an order's tick when approving, and decides.
 - While an edit waits, the wording that was approved before stays in the script. To get a line out at once, its author removes it.
 - Orders, new lines and edits close when the segment starts. Removing a line, moving and canceling stay open until the script is read.
+- Once its segment has started, only a producer can move a greeting that shows "Ready for air", and its host is told to ask the station. They can still cancel it, and can move it once it shows "Not read".
 - The host's own line can be edited but not removed. They cancel the greeting instead.
 - Wording that's sent back comes with a note, and waits again once its author saves it. If the script had that wording, it's taken out. If it's an edit, the producer chooses whether the earlier wording goes too.
 - A greeting that's moved to another segment has to be approved again there.

@@ -47,6 +47,10 @@ pub fn Booking.stage(self, now: Moment) -> Stage {
   if @script?.has_words_of(@id) == true { :approved } else { :waiting }
 }
 
+pub fn Booking.has_started(self, now: Moment) -> Bool {
+  @listing is some(listing) and listing.slot.has_started(now)
+}
+
 // Returns why nothing about it can change any more, or none if it can.
 pub fn Booking.why_finished(self) -> Str? {
   if @listing is none { return "This greeting has been canceled." }
@@ -67,7 +71,7 @@ pub fn Booking.why_closed(self, now: Moment) -> Str? {
     return "Its day has passed, and it wasn't marked as read. The host or a producer can move it to another segment."
   }
 
-  if @listing is some(listing) and listing.slot.has_started(now) {
+  if @has_started(now) {
     return "The segment has started, so it's too late to change the wording."
   }
 

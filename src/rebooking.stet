@@ -18,7 +18,9 @@ export mutation move(
 
   segment_id = seen_segment(db, user, id, from)
   if to == segment_id { fail calls.invalid("It's already in that segment.") }
-  rebook(edit db, id, segment_id, access.open_listing(db, to, tx.now).id)
+  listing = access.open_listing(db, to, tx.now)
+  if not access.is_producer(user) { check_hosts_move(db, user, id, tx.now) }
+  rebook(edit db, id, segment_id, listing.id)
 }
 
 // The rows stay, so that the family can see what happened and the station what was paid.
@@ -32,6 +34,15 @@ fn seen_segment(db: State, user: User, id: Str, from: Seen<Text>) -> Text {
   segment_id = access.booking(db, user, id, :rebook).unfinished_in()
   from.check_unchanged(segment_id)
   segment_id
+}
+
+fn check_hosts_move(db: State, host: User, id: Str, now: Moment) {
+  booking = access.booking(db, host, id, :rebook)
+
+  // It may have been read and not yet marked, and would then be read twice for one payment.
+  if booking.stage(now) is :approved and booking.has_started(now) {
+    fail calls.invalid("Its segment has started, so ask the station to move it.")
+  }
 }
 
 fn rebook(edit db: State, id: Str, from: Str, to: Text?) {

@@ -114,8 +114,9 @@ test "during the show, only a producer moves a greeting that's ready for air" wi
     tab.close()
     move_as(bola, bolas, tuesday, friday)
     move_as(producer, chidis, tuesday, friday)
-    expect producer.open_tab("/studio/{tuesday}/on-air").texts(css(".script p"))
-      == ["Happy birthday to Mama Ngozi!", "From Ada: Long life"]
+    cues = producer.open_tab("/studio/{tuesday}/on-air")
+    expect cues.texts(css(".script p")) == ["Happy birthday to Mama Ngozi!", "From Ada: Long life"]
+    cues.close()
 
     wait(16h + 55m)
     expect move_as(ada, adas, tuesday, friday) fails e and e.message == ask_the_station
