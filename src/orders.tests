@@ -105,6 +105,12 @@ test "one account can place 100 orders in a day and no more, even if it cancels 
     expect place_order(ada, segment) fails e
       and e.message == "You've ordered 100 greetings in the last 24 hours. Try again tomorrow."
 
+    // A move isn't an order.
+    kept = copy ada.send(Server.greetings.mine())[0].id
+    ada.send(
+      Server.rebooking.move(kept, Seen.of(segment), list_segment(signed_in("admin"), day: 6))
+    )
+
     // Nobody else is held up, and adding a line isn't an order.
     bola = joined("bola")
     _ = ada.send(Server.lines.add(code_of(bola, place_order(bola, segment)), line_of("ada", 4)))

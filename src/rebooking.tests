@@ -1,13 +1,13 @@
 import test_tabs { css }
 import server/scenarios { TestClient, wait }
-import ../share/wording { line_of }
+import ../share/wording { Introduction, Line, line_of }
 import ./account { joined, signed_in }
 import ./approvals { approve_waiting, script_of, seconds_left, seen_now, whole_script }
 import ./greetings { stage_shown }
-import ./lines { Family, family, reword }
+import ./lines { Family, code_of, family, reword }
 import ./main { play }
-import ./on_air { JoinedOrders, joined_orders }
-import ./orders { new_host }
+import ./on_air { JoinedOrders, joined_orders, reading_now }
+import ./orders { new_host, place_order }
 import ./schedule { list_segment, list_slow_segment }
 
 with scenarios
@@ -134,5 +134,43 @@ test "during the show, a host can still cancel, or move a joined greeting that h
     move_as(bola, bolas, segment, friday)
     ada.send(Server.rebooking.cancel(adas, Seen.of(segment)))
     expect seconds_left(producer, segment) == 60
+  })
+}
+
+test "a host's move needs room and can't be a repeat, but a producer's isn't checked" {
+  play(() => {
+    producer = signed_in("admin")
+    tuesday = list_slow_segment(producer)
+    (ada, id) = new_host("Ada", tuesday)
+    _ = joined("bola")
+      .send(Server.lines.add(code_of(ada, id), Line { names: "Bola", message: "Long life" }))
+    approve_waiting(producer, id)
+
+    eight_left = list_slow_segment(producer, day: 3, length: 17)
+    approve_waiting(producer, new_host("Chidi", eight_left).1)
+    expect move_as(ada, id, tuesday, eight_left) fails e
+      and e.message.starts_with("This needs 9 seconds, and that segment has 8 left.")
+
+    ordered = list_slow_segment(producer, day: 4)
+    _ = place_order(ada, ordered, Introduction { celebrant: "mama NGOZI" })
+    expect move_as(ada, id, tuesday, ordered) fails e
+      and e.message == "You've already ordered that greeting for this segment."
+    expect reading_now(producer, id).value.seconds == 13 and seconds_left(producer, tuesday) == 47
+
+    nine_left = list_slow_segment(producer, day: 5, length: 9)
+    move_as(ada, id, tuesday, nine_left)
+    move_as(producer, id, nine_left, eight_left)
+    move_as(producer, id, eight_left, ordered)
+  })
+}
+
+test "a producer's move of their own greeting isn't checked either" {
+  play(() => {
+    producer = signed_in("admin")
+    (tuesday, tiny) = (list_slow_segment(producer), list_slow_segment(producer, day: 3, length: 1))
+    id = place_order(producer, tuesday)
+    approve_waiting(producer, id)
+    wait(21h + 1m)
+    move_as(producer, id, tuesday, tiny)
   })
 }
