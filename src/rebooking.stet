@@ -2,6 +2,7 @@
 import calls { Seen }
 import server/backend { Tx, User }
 import ./access
+import ./roles { Role }
 import ./state { State, edits_segment }
 
 // `from` is the id of the segment that the person saw it in. The wording waits for approval again,
@@ -15,6 +16,10 @@ export mutation move(
   to: Text,
 ) {
   claim if succeeds { edits_segment(old db, db, id, it => it.without_greeting(id)) }
+  claim if fails { identical(db, old db) }
+
+  // The harm: that a host gives up their seconds for a segment that can't take their own words.
+  claim if succeeds and user.role < Role.producer.rank() { fits_alone(old db, id, to) }
 
   segment_id = seen_segment(db, user, id, from)
   if to == segment_id { fail calls.invalid("It's already in that segment.") }
@@ -48,4 +53,13 @@ fn check_hosts_move(db: State, host: User, id: Str, now: Moment) {
 fn rebook(edit db: State, id: Str, from: Str, to: Text?) {
   _ = db.segments.update(from, segment => { segment = segment.without_greeting(id) })
   _ = db.greetings.update(id, greeting => { greeting.segment_id = to })
+}
+
+// The presenter could read its introduction and its host's line in the seconds that are left.
+spec fn fits_alone(db: State, id: Str, segment_id: Str) -> Bool {
+  greeting = db.greetings.row(id) else return false
+  line = db.written_line(id, greeting.host_id) else return false
+  segment = db.segments.row(segment_id) else return false
+  (greeting.introduction.typed_words() + line.typed_words()) * 60
+    <= segment.seconds_left() * segment.slot.speed
 }

@@ -1,14 +1,16 @@
+import calls { Edit }
 import test_tabs { css }
 import server/scenarios { TestClient, wait }
-import ../share/wording { Introduction, Line, line_of }
+import ../share/wording { Introduction, Line, Names, Occasion, line_of }
 import ./account { joined, signed_in }
 import ./approvals { approve_waiting, script_of, seconds_left, seen_now, whole_script }
+import ./desk
 import ./greetings { stage_shown }
 import ./lines { Family, code_of, family, reword }
 import ./main { play }
 import ./on_air { JoinedOrders, joined_orders, reading_now }
-import ./orders { new_host, place_order }
-import ./schedule { list_segment, list_slow_segment }
+import ./orders { Request, new_host, place_order, request_from, reword_introduction }
+import ./schedule { list_segment, list_slow_segment, slot_on }
 
 with scenarios
 
@@ -172,5 +174,64 @@ test "a producer's move of their own greeting isn't checked either" {
     approve_waiting(producer, id)
     wait(21h + 1m)
     move_as(producer, id, tuesday, tiny)
+  })
+}
+
+table Celebrant | written: Names {
+  mama          | "Mama Ngozi"
+  shouted       | "mama NGOZI"
+  chief         | "Chief Sir Obi"
+}
+
+data Celebrating { occasion: Occasion, celebrant: Celebrant }
+
+fn Celebrating.introduction(self) -> Introduction {
+  Introduction { occasion: @occasion, celebrant: @celebrant.written }
+}
+
+type Words = Int where 3 <= it <= 9
+type Seconds = Int where 8 <= it <= 16
+type Whose = own | canceled | relatives
+
+// Ada's edits wait, so what she last saved isn't what's approved. The segments' speeds differ too.
+test "a host's move is refused just as the same order is, and then changes nothing" (
+  edited: Celebrating,
+  words: Words,
+  length: Seconds,
+  rival: Celebrating,
+  whose: Whose,
+) {
+  set_time_limit(5m)
+  play(() => {
+    Family { producer, ada, bola, segment, id, .. } = family()
+    approve_waiting(producer, id)
+    request = Request { ..request_from("ada", edited.introduction()), line: line_of("ada", words) }
+    reword_introduction(ada, id, request.introduction)
+    reword(ada, id, request.line)
+
+    to = list_slow_segment(producer, day: 3)
+    rivals = place_order(if whose is :relatives { bola } else { ada }, to, rival.introduction())
+    match whose {
+      :own => {}
+      :canceled => ada.send(Server.rebooking.cancel(rivals, Seen.of(to)))
+      :relatives => _ = ada.send(Server.lines.add(code_of(bola, rivals), request.line))
+    }
+
+    _ = producer.send(
+      Server.schedule.change(
+        to,
+        Edit.of(slot_on(3, "07:00", 60, 60), slot_on(3, "07:00", length, 60)),
+      )
+    )
+
+    before = producer.send(Server.desk.open(segment))
+    move_as(ada, id, segment, to) catch refusal {
+      expect ada.send(Server.orders.place(to, request)) fails e and e.message == refusal.message
+      expect producer.send(Server.desk.open(segment)) == before
+      return
+    }
+
+    ada.send(Server.rebooking.cancel(id, Seen.of(to)))
+    _ = ada.send(Server.orders.place(to, request))
   })
 }
