@@ -4,7 +4,6 @@
 The brief doesn't settle these. Each says what the app does today.
 
 - **Should a host's introduction be read after they cancel?** If others are joined to it, it is, until the next one's is approved. So "my dear wife" can go on air for a husband who has canceled. Taking it out at once would cost the others their seconds.
-- **Should a move be checked as an order is?** It isn't. A host can give up approved seconds for a segment that has no room, or where they've ordered the same greeting. The menu shows each segment's seconds left. Refusing would also stop a move that only fits by being joined.
 
 ## Rules that must always hold
 1. A segment's scripts never take longer than the segment. Each script counts its introduction once, and is rounded up to whole seconds.
@@ -18,6 +17,7 @@ The brief doesn't settle these. Each says what the app does today.
 9. A greeting is only put under an introduction for its own occasion. So an edit that changes a shared script's occasion can't be approved until the others are separated.
 10. A joined greeting never becomes "Read on air" unless a line of its own was in the script.
 11. No addition or change makes two segments overlap that didn't before.
+12. A move that's refused changes nothing, so the greeting keeps its approval and its seconds.
 
 | Who | Sees | Does |
 |-|-|-|
@@ -42,8 +42,9 @@ The brief doesn't settle these. Each says what the app does today.
 - A name or a message with no word in it is refused, as a blank one is.
 - A script shows the wording as it was typed. A town with no word in it, such as a flag, is shown without "in". A town, a detail or a hint that's only dashes, dots or the like is left out.
 - A hint on how to say a name isn't read out, and takes no time.
-- Only approval takes up airtime. An order is refused if it wouldn't fit in the seconds that are left, but it doesn't hold them. So is a second order from one host for the same occasion and name in a segment. A move or an edit is checked for neither.
-- One account can place 100 orders in any 24 hours, counting those that it cancels. That goes for producers too.
+- Only approval takes up airtime. An order is refused if it wouldn't fit in the seconds that are left, but it doesn't hold them. So is a second order from one host for the same occasion and name in a segment.
+- A host's move is checked for both, on the introduction and their own line as last saved. A producer's move, even of their own greeting, is checked for neither, and nor is an edit.
+- One account can place 100 orders in any 24 hours, counting those that it cancels. That goes for producers too. A move doesn't count.
 - Approval needs no payment. The producer sees an order's tick when approving, and decides.
 - While an edit waits, the wording that was approved before stays in the script. To get a line out at once, its author removes it.
 - Orders, new lines and edits close when the segment starts. Removing a line, moving and canceling stay open until the script is read.

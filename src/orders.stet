@@ -23,8 +23,7 @@ pub data NewOrder { segment_id: Text, request: Request, code: Text }
 pub NewOrder is backend.Change {
   fn save(self, user: User, edit db: State, edit tx: Tx) -> Text {
     Request { introduction, line, phone } = @request
-    check_room(access.open_listing(db, @segment_id, tx.now), introduction.words() + line.words())
-    check_not_ordered(db, user, @segment_id, introduction)
+    check_suits(db, user, access.open_listing(db, @segment_id, tx.now), introduction, line)
     check_daily_limit(db, user, tx.now)
 
     id = tx.new_id()
@@ -33,6 +32,18 @@ pub NewOrder is backend.Change {
     db.lines.insert((id, user.id), Private(user.id, WrittenLine { line, added_at: tx.now }))
     id
   }
+}
+
+// What a host's choice of segment has to pass, whether they're ordering a greeting or moving it.
+pub fn check_suits(
+  db: State,
+  host: User,
+  listing: Listing,
+  introduction: Introduction,
+  line: Line,
+) {
+  check_room(listing, introduction.words() + line.words())
+  check_not_ordered(db, host, listing.id, introduction)
 }
 
 // An order holds no airtime until it's approved. This only keeps someone from paying for a greeting

@@ -227,7 +227,7 @@ pub fn Trial.renew_code(self, renewal: NewCode) -> ProofOnly<Bool> fails nothing
 pub fn Trial.move(self, id: Text, from: Seen<Text>, to: Text) -> ProofOnly<Bool> fails nothing {
   claim result
 
-  @is_hidden(id, (db, tx) => rebooking.move(@user, edit db, edit tx, id, from, to))
+  @is_hidden_from_walk(id, (db, tx) => rebooking.move(@user, edit db, edit tx, id, from, to))
 }
 
 pub fn Trial.cancel(self, id: Text, from: Seen<Text>) -> ProofOnly<Bool> fails nothing {

@@ -1,7 +1,8 @@
 // Moving a greeting to another segment, and canceling it. Its host or a producer may do either.
 import calls { Seen }
 import server/backend { Tx, User }
-import ./access
+import ./access { Listing }
+import ./orders
 import ./roles { Role }
 import ./state { State, edits_segment }
 
@@ -24,7 +25,7 @@ export mutation move(
   segment_id = seen_segment(db, user, id, from)
   if to == segment_id { fail calls.invalid("It's already in that segment.") }
   listing = access.open_listing(db, to, tx.now)
-  if not access.is_producer(user) { check_hosts_move(db, user, id, tx.now) }
+  if not access.is_producer(user) { check_hosts_move(db, user, id, listing, tx.now) }
   rebook(edit db, id, segment_id, listing.id)
 }
 
@@ -41,13 +42,16 @@ fn seen_segment(db: State, user: User, id: Str, from: Seen<Text>) -> Text {
   segment_id
 }
 
-fn check_hosts_move(db: State, host: User, id: Str, now: Moment) {
+// A producer's move gets none of these checks, since they may mean to join it to another script.
+fn check_hosts_move(db: State, host: User, id: Str, to: Listing, now: Moment) {
   booking = access.booking(db, host, id, :rebook)
 
   // It may have been read and not yet marked, and would then be read twice for one payment.
   if booking.stage(now) is :approved and booking.has_started(now) {
     fail calls.invalid("Its segment has started, so ask the station to move it.")
   }
+
+  orders.check_suits(db, host, to, booking.introduction, access.own_line(db, host, id).line)
 }
 
 fn rebook(edit db: State, id: Str, from: Str, to: Text?) {
