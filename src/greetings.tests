@@ -7,7 +7,7 @@ import ./approvals { approve_waiting, send_piece_back, whole_script }
 import ./lines { Family, family }
 import ./main { play }
 import ./orders { Particulars, place_order }
-import ./schedule { list_segment }
+import ./schedule { list_segment, list_slow_segment }
 
 with scenarios, test_tabs
 
@@ -58,6 +58,40 @@ test "a greeting that's too long is warned of, and then refused with its words k
     tab.click("Order this greeting")
     expect tab.has_text(css("form"), "This needs 6 seconds, and that segment has 4 left.")
     expect tab.value("Your message") == "Long life and health"
+  })
+}
+
+const typed_order: List<(Text, Text)> = [
+  ("Whose birthday is it?", "Mama Ngozi"),
+  ("How to say the name (optional)", "n-GAW-zee"),
+  ("Who is it from?", "Ada"),
+  ("Your message", "Long life"),
+  ("Your phone number", "0803 555 0142"),
+]
+
+const wednesday_choice = "Wednesday 3 March 2027, 6:45 am (60 seconds left)"
+
+test "after a refusal, another segment is chosen on the form, and the preview follows it" {
+  play(() => {
+    (producer, ada) = (signed_in("admin"), joined("ada"))
+    (short, roomy) = (list_slow_segment(producer, length: 4), list_segment(producer, day: 3))
+    tab = ada.open_tab("/order/{short}")
+    for (field, text) in typed_order { tab.type(field, text) }
+    expect tab.texts(css(".timing")) == ["9 words · 9 seconds"]
+    tab.click("Order this greeting")
+    expect tab.has_text(css("form"), "This needs 9 seconds, and that segment has 4 left.")
+
+    expect tab.texts(css("option"))
+      == ["Tuesday 2 March 2027, 7:00 am (4 seconds left)", wednesday_choice]
+    tab.type("Segment", wednesday_choice)
+    for (field, text) in typed_order { expect tab.value(field) == text }
+    expect tab.texts(css(".timing")) == ["9 words · 5 seconds"]
+    expect tab.texts(css(".meter p")) == ["60 seconds left of 1:00"]
+    expect tab.count(css("form .alert")) == 0 and not tab.has_text(css("form"), "This needs")
+
+    tab.click("Order this greeting")
+    id = copy ada.send(Server.greetings.mine())[0].id
+    expect ada.send(Server.greetings.one(id)).celebration.listing?.id == roomy
   })
 }
 
