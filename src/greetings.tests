@@ -1,13 +1,13 @@
-import calls { Edit }
+import calls { Edit, Seen }
 import test_tabs { css }
-import server/scenarios { TestClient }
+import server/scenarios { TestClient, wait }
 import ../share/wording { for_mama, for_the_couple }
 import ./account { joined, signed_in }
 import ./approvals { approve_waiting, send_piece_back, whole_script }
 import ./lines { Family, family }
 import ./main { play }
 import ./orders { Particulars, place_order }
-import ./schedule { list_segment, list_slow_segment }
+import ./schedule { list_segment, list_slow_segment, slot_on }
 
 with scenarios, test_tabs
 
@@ -92,6 +92,46 @@ test "after a refusal, another segment is chosen on the form, and the preview fo
     tab.click("Order this greeting")
     id = copy ada.send(Server.greetings.mine())[0].id
     expect ada.send(Server.greetings.one(id)).celebration.listing?.id == roomy
+  })
+}
+
+table Mishap | refusal: Str {
+  shortened  | "This needs 5 seconds, and that segment has 4 left."
+  repeated   | "You've already ordered that greeting for this segment."
+  started    | "That segment has started, so it takes no more greetings."
+  deleted    | "That segment has been deleted."
+}
+
+test "whatever is wrong with its segment, a typed order can be placed in another" {
+  play(() => {
+    (producer, ada, soon) = (signed_in("admin"), joined("ada"), slot_on(1, "10:05"))
+    first = producer.send(Server.schedule.add(soon, 1))
+    second = list_segment(producer, day: 3)
+    tab = ada.open_tab("/order/{first}")
+    for (field, text) in typed_order { tab.type(field, text) }
+
+    mishap: Mishap = each(:shortened, :repeated, :started, :deleted)
+    match mishap {
+      :shortened =>
+        _ = producer.send(Server.schedule.change(first, Edit.of(soon, Slot { ..soon, length: 4 })))
+      :repeated => _ = place_order(ada, first)
+      :started => wait(5m)
+      :deleted => producer.send(Server.schedule.delete(first, Seen.of(soon)))
+    }
+
+    // Any change makes the page load its segments again.
+    _ = list_segment(producer, day: 4)
+    wait(5s)
+    tab.click("Order this greeting")
+    expect tab.has_text(css("form"), mishap.refusal)
+    tab.type("Segment", wednesday_choice)
+    tab.click("Order this greeting")
+
+    placed = ada.send(Server.greetings.one(ada.send(Server.greetings.mine())[0].id))
+    expect placed.celebration.listing?.id == second
+    expect placed.celebration.introduction
+      == Introduction { ..for_mama(), pronunciation: "n-GAW-zee" }
+    expect placed.line?.line == Line { names: "Ada", message: "Long life" }
   })
 }
 
