@@ -44,6 +44,7 @@ The brief doesn't settle these. Each says what the app does today.
 - A hint on how to say a name isn't read out, and takes no time.
 - Only approval takes up airtime. An order is refused if it wouldn't fit in the seconds that are left, but it doesn't hold them. So is a second order from one host for the same occasion and name in a segment.
 - A host's move is checked for both, on the introduction and their own line as last saved. A producer's move, even of their own greeting, is checked for neither, and nor is an edit.
+- The order form offers every coming segment, with its seconds left. What's typed stays when another is chosen, and also if the chosen one starts or is deleted.
 - One account can place 100 orders in any 24 hours, counting those that it cancels. That goes for producers too. A move doesn't count.
 - Approval needs no payment. The producer sees an order's tick when approving, and decides.
 - While an edit waits, the wording that was approved before stays in the script. To get a line out at once, its author removes it.

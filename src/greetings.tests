@@ -95,6 +95,28 @@ test "after a refusal, another segment is chosen on the form, and the preview fo
   })
 }
 
+test "after a refusal, a shorter order is placed in the same segment" {
+  play(() => {
+    tab = joined("ada").open_tab("/order/{list_segment(signed_in("admin"), length: 4)}")
+    for (field, text) in typed_order { tab.type(field, text) }
+    tab.click("Order this greeting")
+    tab.type("Your message", "Joy")
+    tab.click("Order this greeting")
+    expect tab.texts(css("h1")) == ["Mama Ngozi"]
+  })
+}
+
+test "a link to a segment that has started says so, and offers the others" {
+  play(() => {
+    (producer, ada) = (signed_in("admin"), joined("ada"))
+    (tuesday, _) = (list_segment(producer), list_segment(producer, day: 3))
+    wait(21h)
+    tab = ada.open_tab("/order/{tuesday}")
+    expect tab.is_visible(Mishap.started.refusal)
+    expect tab.texts(css("option")) == ["Choose another segment", wednesday_choice]
+  })
+}
+
 table Mishap | refusal: Str {
   shortened  | "This needs 5 seconds, and that segment has 4 left."
   repeated   | "You've already ordered that greeting for this segment."
@@ -125,6 +147,7 @@ test "whatever is wrong with its segment, a typed order can be placed in another
     tab.click("Order this greeting")
     expect tab.has_text(css("form"), mishap.refusal)
     tab.type("Segment", wednesday_choice)
+    expect not tab.screen().contains(mishap.refusal)
     tab.click("Order this greeting")
 
     placed = ada.send(Server.greetings.one(ada.send(Server.greetings.mine())[0].id))

@@ -23,7 +23,18 @@ pub data NewOrder { segment_id: Text, request: Request, code: Text }
 pub NewOrder is backend.Change {
   fn save(self, user: User, edit db: State, edit tx: Tx) -> Text {
     Request { introduction, line, phone } = @request
-    check_suits(db, user, access.open_listing(db, @segment_id, tx.now), introduction, line)
+
+    // The form shows these refusals at its choice of segment, until another is chosen.
+    check_suits(
+      db,
+      user,
+      access.open_listing(db, @segment_id, tx.now),
+      introduction,
+      line,
+    ) catch refusal {
+      fail calls.CallError { ..refusal, field: "segment_id" }
+    }
+
     check_daily_limit(db, user, tx.now)
 
     id = tx.new_id()

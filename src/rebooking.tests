@@ -139,7 +139,8 @@ test "during the show, a host can still cancel, or move a joined greeting that h
   })
 }
 
-test "a host's move needs room and can't be a repeat, but a producer's isn't checked" {
+test "a host's move needs room and can't be a repeat, but a producer's isn't checked"
+    with test_tabs {
   play(() => {
     producer = signed_in("admin")
     tuesday = list_slow_segment(producer)
@@ -150,8 +151,13 @@ test "a host's move needs room and can't be a repeat, but a producer's isn't che
 
     eight_left = list_slow_segment(producer, day: 3, length: 17)
     approve_waiting(producer, new_host("Chidi", eight_left).1)
-    expect move_as(ada, id, tuesday, eight_left) fails e
-      and e.message.starts_with("This needs 9 seconds, and that segment has 8 left.")
+    tab = ada.open_tab("/greetings/{id}")
+    tab.click("More for Mama Ngozi")
+    tab.click("Move to another segment…")
+    tab.click("Move it")
+    expect tab.is_visible(
+      "This needs 9 seconds, and that segment has 8 left. Shorten it, or choose another segment."
+    )
 
     ordered = list_slow_segment(producer, day: 4)
     _ = place_order(ada, ordered, Introduction { celebrant: "mama NGOZI" })

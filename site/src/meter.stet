@@ -20,6 +20,13 @@ pub view Meter(listing: Listing, title: Str? = none) {
   </div>
 }
 
+// For a select in which a segment is chosen.
+pub view SegmentOptions(listings: List<Listing>) {
+  for listing in listings {
+    <option value={listing.id}>"{listing.slot.when()} ({seconds(listing.seconds_left)} left)"</option>
+  }
+}
+
 // As a percentage.
 pub fn share_of(part: Int, whole: airtime.Length) -> F64 { F64(part) * 100.0 / F64(whole) }
 

@@ -8,21 +8,24 @@ import ../../src/orders { Request }
 import ../../src/payments
 import ../../src/schedule
 import ./layout { Shell }
-import ./meter { Meter, seconds }
+import ./meter { Meter, SegmentOptions, seconds }
 import ./payment_views { HowToPay }
 import ./script_view { ScriptText }
 import ./wording_fields { IntroductionFields, LineFields, PhoneField }
 
+// No awaited query names the segment, or the form would be lost when that one starts or is deleted.
 view OrderScreen(segment_id: Text) at "/order/{segment_id}" in Shell {
-  live listing = await Server.schedule.one(segment_id)
+  live coming = await Server.schedule.coming()
   live how_to_pay = await Server.payments.how_to_pay()
+  var chosen_id = segment_id
+  live listing = @coming.first_where(it => it.id == @chosen_id)
   var draft = Draft<Request>.blank()
 
   <title>"Write your greeting"</title>
   <header>
     <hgroup>
       <h1>"Write your greeting"</h1>
-      <p>"{@listing.slot.when()} · {@listing.slot.name}"</p>
+      if @listing is some(listing) { <p>"{listing.slot.when()} · {listing.slot.name}"</p> }
     </hgroup>
   </header>
   <form
@@ -30,7 +33,7 @@ view OrderScreen(segment_id: Text) at "/order/{segment_id}" in Shell {
     edits={edit @draft}
     key={segment_id}
     on.submit={
-      id = await Server.orders.place(segment_id, form)
+      id = await Server.orders.place(form)
       router.replace("/greetings/{id}")
     }
   >
@@ -42,11 +45,22 @@ view OrderScreen(segment_id: Text) at "/order/{segment_id}" in Shell {
       <PhoneField phone={edit @draft.phone}/>
     </div>
     <div class="stack follows">
-      <Preview
-        listing={@listing}
-        introduction={@draft.introduction.value()}
-        line={@draft.line.value()}
-      />
+      <label>
+        "Segment"
+        <select name="segment_id" value={edit @chosen_id}>
+          if @listing is none { <option value={@chosen_id}>"Choose another segment"</option> }
+          <SegmentOptions listings={@coming}/>
+        </select>
+      </label>
+      if @listing is some(listing) {
+        <Preview
+          listing={listing}
+          introduction={@draft.introduction.value()}
+          line={@draft.line.value()}
+        />
+      } else {
+        <WhyClosed segment_id={@chosen_id}/>
+      }
       <button class="primary">"Order this greeting"</button>
       <div class="muted hint">
         <p>
@@ -56,6 +70,12 @@ view OrderScreen(segment_id: Text) at "/order/{segment_id}" in Shell {
       </div>
     </div>
   </form>
+}
+
+view WhyClosed(segment_id: Text) {
+  live asked = Server.schedule.one(segment_id)
+
+  if @asked.failure is some(refusal) { <p class="alert warning">{refusal.message}</p> }
 }
 
 view Preview(listing: Listing, introduction: Introduction?, line: Line?) {

@@ -5,7 +5,7 @@ import widgets/dialog
 import widgets/menus
 import ../../src/rebooking
 import ../../src/schedule
-import ./meter { seconds }
+import ./meter { SegmentOptions }
 
 // `children` are any other items.
 pub view RebookingMenu(id: Text, celebrant: Text, segment_id: Text, children: view()) {
@@ -57,11 +57,7 @@ view MoveDialog(id: Text, segment_id: Text, from: Seen<Text>, on.close) {
         <label>
           "New segment"
           <select name="to" required>
-            for listing in @choices {
-              <option value={listing.id}>
-                "{listing.slot.when()} ({seconds(listing.seconds_left)} left)"
-              </option>
-            }
+            <SegmentOptions listings={@choices}/>
           </select>
         </label>
         <p class="muted hint">"Every line goes with it, and has to be approved again there."</p>
