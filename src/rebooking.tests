@@ -241,3 +241,20 @@ test "a host's move is refused just as the same order is, and then changes nothi
     _ = ada.send(Server.orders.place(to, request))
   })
 }
+
+const shared_warning =
+  "If other orders share its introduction, that stays in their script until another is approved."
+
+test "a host who cancels is told first that a shared introduction stays" with test_tabs {
+  play(() => {
+    JoinedOrders { producer, ada, adas, bola, bolas, .. } = joined_orders()
+    approve_waiting(producer, bolas)
+    tab = ada.open_tab("/greetings/{adas}")
+    tab.click("More for Mama Ngozi")
+    tab.click("Cancel this greeting…")
+    expect tab.has_text(css("dialog"), shared_warning)
+    tab.click("Cancel the greeting")
+    expect script_of(bola, bolas) == ["Happy birthday to Mama Ngozi!", "From Bola: Long life"]
+    expect reading_now(producer, bolas).value.seconds == 9
+  })
+}
