@@ -258,3 +258,19 @@ test "a host who cancels is told first that a shared introduction stays" with te
     expect reading_now(producer, bolas).value.seconds == 9
   })
 }
+
+test "whoever cancels or moves a greeting is told of what it leaves behind" with test_tabs {
+  play(() => {
+    Family { producer, ada, segment, id, .. } = family()
+    _ = list_segment(producer, day: 3)
+    tab = if each(true, false) {
+      ada.open_tab("/greetings/{id}")
+    } else {
+      producer.open_tab("/studio/{segment}")
+    }
+
+    tab.click("More for Mama Ngozi")
+    tab.click(each("Cancel this greeting…", "Move to another segment…"))
+    expect tab.has_text(css("dialog"), shared_warning)
+  })
+}
