@@ -1,9 +1,9 @@
 # Notes
 
 ## Open questions
-The brief doesn't settle these. Each says what the app does today.
+The brief doesn't settle this. It says what the app does today.
 
-- **Should a host's introduction be read after they cancel?** If others are joined to it, it is, until the next one's is approved. So "my dear wife" can go on air for a husband who has canceled. Taking it out at once would cost the others their seconds.
+- **Should "Not read" wait for a segment that runs past midnight?** It doesn't. So a greeting in one that starts at 11:59 pm shows "Not read" a minute later, and its host can then move it while the segment is still on air. It could wait until the segment has ended.
 
 ## Rules that must always hold
 1. A segment's scripts never take longer than the segment. Each script counts its introduction once, and is rounded up to whole seconds.
@@ -54,7 +54,7 @@ The brief doesn't settle these. Each says what the app does today.
 - Wording that's sent back comes with a note, and waits again once its author saves it. If the script had that wording, it's taken out. If it's an edit, the producer chooses whether the earlier wording goes too.
 - A greeting that's moved to another segment has to be approved again there.
 - Only a producer joins orders. The app just points out names that look alike, since two people can share a name.
-- Only greetings for the same occasion in the same segment can be joined. A greeting takes along any that share its script, so those have to be for that occasion too. They keep their own hosts, codes and payments, and share the first one's introduction. If that one leaves, its introduction stays until the next one's is approved.
+- Only greetings for the same occasion in the same segment can be joined. A greeting takes along any that share its script, so those have to be for that occasion too. They keep their own hosts, codes and payments, and share the first one's introduction. If that one leaves, its introduction stays until the next one's is approved, and whoever cancels or moves a greeting is told so first.
 - A greeting that follows another's introduction shows "Not approved yet" while none of its lines is in the script. That includes one whose first order has left, until its own introduction is approved.
 - Marking a script as read first separates any such greeting, which is then like one that was never approved. If that leaves no greeting, the script goes. Undoing the mark joins nothing again.
 - A script that was marked before rule 10 stays as it is, and its greetings still show "Read on air". Undoing the mark frees them.

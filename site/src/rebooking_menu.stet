@@ -7,6 +7,9 @@ import ../../src/rebooking
 import ../../src/schedule
 import ./meter { SegmentOptions }
 
+// This is always said, since a producer may join an order to it while the question is open.
+const what_stays = "If other orders share its introduction, that stays in their script until another is approved."
+
 // `children` are any other items.
 pub view RebookingMenu(id: Text, celebrant: Text, segment_id: Text, children: view()) {
   var is_moving = false
@@ -15,7 +18,7 @@ pub view RebookingMenu(id: Text, celebrant: Text, segment_id: Text, children: vi
   fn cancel() {
     is_sure = await dialog.confirm(
       "Cancel the greeting for {celebrant}?",
-      detail: "Nobody's line will be read, and this can't be undone. Any refund is up to the station.",
+      detail: "None of its lines will be read, and this can't be undone. {what_stays} Any refund is up to the station.",
       accept: "Cancel the greeting",
       decline: "Keep it",
       is_destructive: true,
@@ -60,7 +63,7 @@ view MoveDialog(id: Text, segment_id: Text, from: Seen<Text>, on.close) {
             <SegmentOptions listings={@choices}/>
           </select>
         </label>
-        <p class="muted hint">"Every line goes with it, and has to be approved again there."</p>
+        <p class="muted hint">"Every line goes with it, and has to be approved again there. {what_stays}"</p>
       }
       <footer>
         <button type="button" on.click={on.close()}>"Cancel"</button>
