@@ -25,13 +25,10 @@ pub NewOrder is backend.Change {
     Request { introduction, line, phone } = @request
 
     // The form shows these refusals at its choice of segment, until another is chosen.
-    check_suits(
-      db,
-      user,
-      access.open_listing(db, @segment_id, tx.now),
-      introduction,
-      line,
-    ) catch refusal {
+    {
+      listing = access.open_listing(db, @segment_id, tx.now)
+      check_suits(db, user, listing, introduction, line)
+    } catch refusal {
       fail calls.CallError { ..refusal, field: "segment_id" }
     }
 

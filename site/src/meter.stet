@@ -23,7 +23,9 @@ pub view Meter(listing: Listing, title: Str? = none) {
 // For a select in which a segment is chosen.
 pub view SegmentOptions(listings: List<Listing>) {
   for listing in listings {
-    <option value={listing.id}>"{listing.slot.when()} ({seconds(listing.seconds_left)} left)"</option>
+    <option value={listing.id}>
+      "{listing.slot.when()} ({seconds(listing.seconds_left)} left)"
+    </option>
   }
 }
 

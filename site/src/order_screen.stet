@@ -48,7 +48,9 @@ view OrderScreen(segment_id: Text) at "/order/{segment_id}" in Shell {
       <label>
         "Segment"
         <select name="segment_id" value={edit @chosen_id}>
-          if @listing is none { <option value={@chosen_id}>"Choose another segment"</option> }
+          if @listing is none {
+            <option value={@chosen_id}>"Choose another segment"</option>
+          }
           <SegmentOptions listings={@coming}/>
         </select>
       </label>

@@ -8,7 +8,8 @@ import ../../src/schedule
 import ./meter { SegmentOptions }
 
 // This is always said, since a producer may join an order to it while the question is open.
-const what_stays = "If other orders share its introduction, that stays in their script until another is approved."
+const what_stays =
+  "If other orders share its introduction, that stays in their script until another is approved."
 
 // `children` are any other items.
 pub view RebookingMenu(id: Text, celebrant: Text, segment_id: Text, children: view()) {
@@ -63,7 +64,9 @@ view MoveDialog(id: Text, segment_id: Text, from: Seen<Text>, on.close) {
             <SegmentOptions listings={@choices}/>
           </select>
         </label>
-        <p class="muted hint">"Every line goes with it, and has to be approved again there. {what_stays}"</p>
+        <p class="muted hint">
+          "Every line goes with it, and has to be approved again there. {what_stays}"
+        </p>
       }
       <footer>
         <button type="button" on.click={on.close()}>"Cancel"</button>
