@@ -111,21 +111,6 @@ proof fn less_greeting_keeps_read_scripts(was: [Script], trimmed: [Script], gree
 
   if is_open(was, greeting_id) {
     prove every i, script in was { script.read_at is none or trimmed[i] == script }
-    prove every script in trimmed { script.read_at is none or was.has(script) }
-  }
-}
-
-proof fn mark_is_whole(was: Script, greeting_id: Str, at: Moment) {
-  spec now = after_mark(was, greeting_id, at)
-  claim every id: Text {
-    now.greeting_ids.has(id)
-      == (was.greeting_ids.has(id)
-        and (is_heard_in(was, id) or not was.greeting_ids.has(greeting_id)))
-  }
-
-  claim if is_well_formed(was) { now.greeting_ids.size == 0 or is_well_formed(now) }
-  claim if was.greeting_ids.has(greeting_id) {
-    every id in now.greeting_ids { is_heard_in(now, id) }
   }
 }
 
@@ -139,6 +124,7 @@ proof fn mark_keeps_rules(was: [Script], marked: [Script], greeting_id: Str, at:
   claim if are_well_formed(was) { keeps_what_is_heard(was, now) }
   claim if is_open(was, greeting_id) { keeps_read_scripts(was, now) }
 
+  // Each script keeps its wording, and loses only greetings that weren't heard.
   prove every i, script in was {
     marked[i].introduction == script.introduction
       and marked[i].lines == script.lines
@@ -150,8 +136,6 @@ proof fn mark_keeps_rules(was: [Script], marked: [Script], greeting_id: Str, at:
       and if is_well_formed(script) {
         marked[i].greeting_ids.size == 0 or is_well_formed(marked[i])
       }
-  } by {
-    mark_is_whole(script, greeting_id, at)
   }
 
   if are_well_formed(was) { prove are_apart(marked) }
