@@ -55,7 +55,7 @@ The brief doesn't settle this. It says what the app does today.
 - A greeting that's moved to another segment has to be approved again there.
 - Only a producer joins orders. The app just points out names that look alike, since two people can share a name.
 - Only greetings for the same occasion in the same segment can be joined. A greeting takes along any that share its script, so those have to be for that occasion too. They keep their own hosts, codes and payments, and share the first one's introduction. If that one leaves, its introduction stays until the next one's is approved, and whoever cancels or moves a greeting is told so first.
-- A greeting that follows another's introduction shows "Not approved yet" while none of its lines is in the script. That includes one whose first order has left, until its own introduction is approved.
+- A greeting that follows another's introduction shows "Not approved yet" while none of its lines is in the script. That includes one whose first order has left, until its own introduction is approved. If the first order left before rule 10, nothing recorded that, so the next one counts as having its own.
 - Marking a script as read first separates any such greeting, which is then like one that was never approved. If that leaves no greeting, the script goes. Undoing the mark joins nothing again.
 - A script that was marked before rule 10 stays as it is, and its greetings still show "Read on air". Undoing the mark frees them.
 - The first order's card names the others that share its introduction, since approving an edit of it or taking it out does the same for them.
