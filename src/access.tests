@@ -62,6 +62,7 @@ test "only producers can tell what a listener's email address is" with scenarios
     for i, outsider in [bo, anonymous()] {
       try_other_writes(outsider, "zainab{i}")
       _ = outsider.post_call(Server.lines.add("AAAAA-AAAAA", line_of("ann", 4)))
+      _ = outsider.post_call(Server.lines.remove("none", Seen.of(line_of("ann", 4))))
       _ = outsider.post_call(
         Server.orders.change("none", Edit.of(adas_particulars(), adas_particulars()))
       )
