@@ -1,9 +1,10 @@
 # Notes
 
 ## Open questions
-The brief doesn't settle this. It says what the app does today.
+The brief and the tickets don't settle these. Each says what the app does today.
 
-- **Should "Not read" wait for a segment that runs past midnight?** It doesn't. So a greeting in one that starts at 11:59 pm shows "Not read" a minute later, and its host can then move it while the segment is still on air. It could wait until the segment has ended.
+- **Should a segment priced at ₦0 have a limit on holds?** It has none, since nobody has money to pay there. So one listener can hold all of it, and every earlier segment is one until it's given a price. A greeting that's ordered there also stays free if it's moved to a priced one.
+- **Should a host's move need room for wording that's longer than its booking?** It only needs room for the booking. So a greeting that was lowered after a join can move to where its booking can't be raised to cover an introduction of its own.
 
 ## Rules that must always hold
 1. A segment's scripts never take longer than the segment. Each script counts its introduction once, and is rounded up to whole seconds.
@@ -18,15 +19,18 @@ The brief doesn't settle this. It says what the app does today.
 10. A joined greeting never becomes "Read on air" unless a line of its own was in the script.
 11. No addition or change makes two segments overlap that didn't before.
 12. A move that's refused changes nothing, so the greeting keeps its approval and its seconds.
+13. The seconds held in a segment never exceed its length.
+14. A greeting never has more words approved than booked, and wording that fits its booking is never refused for lack of airtime.
+15. A greeting's cost changes only when its host or a producer changes its booking.
 
 | Who | Sees | Does |
 |-|-|-|
 | A visitor | The sign-in form | Joins as a listener |
-| A listener | Coming segments, and the seconds left in each | Orders a greeting |
-| A listener with a greeting's code | Its introduction, segment and script, and who ordered it | Adds one line, with their names |
+| A listener | Coming segments, with the price and the free seconds of each | Orders a greeting |
+| A listener with a greeting's code | Its introduction, segment and script, its words booked and to spare, and who ordered it | Adds one line, with their names |
 | A relative, who has added a line | The same, who else has added one, and their own line with the producer's note on it | Edits or removes their own line |
-| The host, who ordered it | The same, and its code, phone number and payment, and the note on its introduction | Edits the introduction and their own line, changes the code, moves or cancels the greeting |
-| A producer | Every greeting, line, phone number and payment, and everyone's email address. Not the codes | Rule 6. Approves wording or sends it back, joins greetings, orders the scripts, moves or cancels a greeting, invites or disables a listener |
+| The host, who ordered it | The same, and its code, phone number, cost and payment, and the note on its introduction | Edits the introduction and their own line, changes the code or the booking, moves or cancels the greeting |
+| A producer | Every greeting, line, phone number and payment, and everyone's email address. Not the codes | Rule 6. Approves wording or sends it back, joins greetings, orders the scripts, changes a booking, moves or cancels a greeting, invites or disables a listener |
 | An admin | As a producer | As a producer, and gives out roles |
 
 ## Other rules
@@ -35,17 +39,28 @@ The brief doesn't settle this. It says what the app does today.
 - A segment lasts from its start for its length, even past midnight, and another may start as it ends. Adding, moving or lengthening one is refused if it would then overlap another, and the refusal names the earliest. Several mornings are added all or none.
 - Segments that overlap already still work, and can be renamed, shortened or given another speed. One can only be moved or lengthened to where it overlaps nothing.
 - The form for a new segment suggests the one that was added last, on the first day from tomorrow where it would overlap nothing.
-- Each segment has its own reading speed, since presenters change. A new one starts with the speed of the one that was added last.
-- A segment can't be shortened or slowed so far that its scripts wouldn't fit, and can't be deleted while it has greetings.
+- Each segment has its own reading speed, since presenters change, and its own price per word, in whole naira from 0 to 10,000. A new one starts with the speed and price of the one that was added last.
+- A segment can't be shortened or slowed so far that its holds wouldn't fit, and can't be deleted while it has greetings.
 - A word is a run of letters and digits, in any alphabet, with their accents and tone marks. An apostrophe between two letters, straight or curled either way, doesn't part a word. Nor does an invisible joiner or a soft hyphen.
 - "&" and "+" are one word each. Any other sign, and any emoji, parts words as a space does and takes no time, so "mother-in-law" is three, and "1,000" and "10:30" are two each. A digit on a key, such as 7️⃣, is an emoji.
 - A name or a message with no word in it is refused, as a blank one is.
 - A script shows the wording as it was typed. A town with no word in it, such as a flag, is shown without "in". A town, a detail or a hint that's only dashes, dots or the like is left out.
 - A hint on how to say a name isn't read out, and takes no time.
-- Only approval takes up airtime. An order is refused if it wouldn't fit in the seconds that are left, but it doesn't hold them. So is a second order from one host for the same occasion and name in a segment.
-- A host's move is checked for both, on the introduction and their own line as last saved. A producer's move, even of their own greeting, is checked for neither, and nor is an edit.
-- The order form offers every coming segment, with its seconds left. What's typed stays when another is chosen, and also if the chosen one starts or is deleted.
+- An order books a whole number of words, which is at least what its introduction and its host's line need. The form suggests that number until another is typed. A listener can book up to 150, and a producer more.
+- A booking holds the seconds that its words take at the segment's speed, rounded up, until it's canceled or moved, even once it's read. Approved wording that no booking covers holds its own seconds, rounded up once for each script.
+- Seconds that nothing holds are free, and those that no script takes are left. Listeners see only the free ones, and producers see both.
+- An order, a larger booking or anyone's move is refused if the holds wouldn't fit, and the refusal says by how many seconds. A booking moves with its greeting.
+- A second order from one host for the same occasion and name in a segment is refused, and so is a host's move that would make one. A producer's move, even of their own greeting, isn't checked for that, and nor is an edit.
+- A greeting's approved words are those of its own lines in the script, and of the introduction if that's its own. An introduction that's left behind counts against nobody's booking. An approval that would go beyond the booking is refused, and the refusal says by how many words.
+- Longer wording can be saved, and the form warns its author. The warning counts what's approved and an introduction that has to be approved first, but never someone else's waiting line.
+- A host can change a booking until the segment starts, and a producer until the script is read. Nobody can once it's read, even early, or canceled. It can't go below the approved words, or below one. A listener can lower any booking of theirs, but not raise it beyond 150. Joining or separating changes no booking.
+- A greeting costs its booked words times the price that its segment had when the order arrived, wherever it moves.
+- Ticking "Paid" records the cost on the producer's screen, even if that has just changed, and unticking clears it. While the cost differs from that, the box is empty beside "₦400 to pay" or "₦300 overpaid", and ticking it settles the difference.
+- Payments lists an order as unpaid if it has money to pay, or isn't ticked at all, even if it costs nothing.
+- A greeting from before bookings has no booking and no cost, and holds only its approved wording. An approval of it needs free seconds. So does its host's move, for the introduction and their own line as last saved, but not a producer's.
+- The order form offers every coming segment, with its free seconds. What's typed stays when another is chosen, and also if the chosen one starts or is deleted.
 - One account can place 100 orders in any 24 hours, counting those that it cancels. That goes for producers too. A move doesn't count.
+- A listener with money to pay on three greetings that they ordered, in segments that haven't started, can't order another. A producer can, and a move isn't refused for it.
 - Approval needs no payment. The producer sees an order's tick when approving, and decides.
 - While an edit waits, the wording that was approved before stays in the script. To get a line out at once, its author removes it.
 - Orders, new lines and edits close when the segment starts. Removing a line, moving and canceling stay open until the script is read.
@@ -60,8 +75,8 @@ The brief doesn't settle this. It says what the app does today.
 - A script that was marked before rule 10 stays as it is, and its greetings still show "Read on air". Undoing the mark frees them.
 - The first order's card names the others that share its introduction, since approving an edit of it or taking it out does the same for them.
 - While a greeting follows another's introduction, its host can change their phone number and their line, but not their own introduction, which isn't read. They ask the station to separate it first.
-- A canceled greeting stays on its family's list and on the list of orders, with its tick for payment, and can't be brought back.
+- A canceled greeting stays on its family's list and on the list of orders, with its cost and its tick for payment, and can't be brought back.
 - In Payments, a phone number finds its order however either is spaced or punctuated, and whether it begins with 0 or with +234.
 - Changing a code stops the old one. Relatives who have added a line keep it.
-- A greeting that isn't marked as read by midnight shows as not read, and can still be marked or moved.
+- A greeting that isn't marked as read by midnight shows as not read, even if its segment is still on air, and can still be marked or moved.
 - A producer can mark a script as read early, as for a recorded show, and can undo the mark.
