@@ -2,6 +2,7 @@
 import time
 import ./airtime { Length, Speed }
 import ./lagos
+import ./money { Price }
 
 pub type SlotName = Text
   where not it.is_blank() and it.char_count() <= 60, "Enter a name of up to 60 characters."
@@ -10,7 +11,7 @@ pub type SlotName = Text
 pub type ShowDay = time.Date where 2000 <= it.year <= 2999, "Check the year."
 
 // `day` and `time` are Nigerian.
-pub data Slot { name: SlotName, day: ShowDay, time: time.TimeOfDay, length: Length, speed: Speed }
+pub data Slot { name: SlotName, day: ShowDay, time: time.TimeOfDay, length: Length, speed: Speed, price: Price = 0 }
 
 pub fn Slot.start(self) -> Moment { lagos.moment(@day, @time) }
 

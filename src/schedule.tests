@@ -82,6 +82,26 @@ test "a producer lists a segment for three mornings, and the next form starts fr
   })
 }
 
+test "a price is in whole naira up to 10,000, and the next form suggests it"
+    with scenarios, test_tabs {
+  play(() => {
+    tab = signed_in("admin").open_tab("/studio")
+    tab.click("New segment")
+    expect tab.value("Price per word (₦)") == "0"
+    for price in ["-1", "99.5", "10001", ""] {
+      tab.type("Price per word (₦)", price)
+      tab.click("Add")
+      expect tab.count(css(".field-error")) == 1 and tab.count(css(".segments a")) == 0
+    }
+
+    tab.type("Price per word (₦)", "10000")
+    tab.click("Add")
+    tab.click("New segment")
+    expect tab.value("Price per word (₦)") == "10000"
+    expect joined("ada").open_tab("/").is_visible("Morning Greetings · ₦10,000 a word")
+  })
+}
+
 test "a producer changes a segment, and then deletes it" with scenarios, test_tabs {
   play(() => {
     producer = signed_in("admin")
@@ -92,9 +112,10 @@ test "a producer changes a segment, and then deletes it" with scenarios, test_ta
     expect tab.is_visible("That time has already passed in Nigeria.")
     tab.type("Day", "2027-03-05")
     tab.type("Words a minute", "140")
+    tab.type("Price per word (₦)", "50")
     tab.click("Save")
     expect tab.texts(css("hgroup > *"))
-      == ["Friday 5 March 2027, 6:45 am", "Sunrise Shout-outs · 140 words a minute"]
+      == ["Friday 5 March 2027, 6:45 am", "Sunrise Shout-outs · 140 words a minute · ₦50 a word"]
     tab.click("Change timing")
     tab.click("Delete segment")
     tab.click("Delete")

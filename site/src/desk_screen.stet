@@ -1,6 +1,7 @@
 // Where a producer works on one segment: the greetings on one side, and the scripts on the other.
 import icons { Icon }
 import widgets/tabs
+import ../../share/money { naira }
 import ../../src/desk { Desk, Entry }
 import ./entry_card { EntryCard }
 import ./layout { Shell }
@@ -28,7 +29,7 @@ view DeskScreen(id: Text, edit tray: Tray = :to_review) at "/studio/{id}" in She
 
   <title>{@slot.when()}</title>
   <header>
-    <hgroup><h1>{@slot.when()}</h1><p>"{@slot.name} · {@slot.speed} words a minute"</p></hgroup>
+    <hgroup><h1>{@slot.when()}</h1><p>"{@slot.name} · {@slot.speed} words a minute · {naira(@slot.price)} a word"</p></hgroup>
     <button class="ghost" on.click={@is_editing = true}>
       <Icon name={icons.timer}/>"Change timing"
     </button>

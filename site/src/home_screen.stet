@@ -1,6 +1,7 @@
 // The front page, where a listener chooses a segment.
 import router
 import ../../share/lagos
+import ../../share/money { naira }
 import ../../src/access { Listing }
 import ../../src/lines
 import ../../src/schedule
@@ -60,7 +61,7 @@ view SegmentChoice(listing: Listing) {
     <div class="row">
       <div>
         <strong class="time">{lagos.clock_text(listing.slot.time)}</strong>
-        <p class="muted">{listing.slot.name}</p>
+        <p class="muted">"{listing.slot.name} · {naira(listing.slot.price)} a word"</p>
       </div>
       if listing.seconds_left > 0 {
         <a

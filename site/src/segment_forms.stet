@@ -71,6 +71,7 @@ view SlotFields(edit slot: Draft<Slot>) {
     <Field label="Starts (WAT)" type="time" value={edit @slot.time} required/>
     <Field label="Length in seconds" type="number" value={edit @slot.length} required/>
     <Field label="Words a minute" type="number" value={edit @slot.speed} required/>
+    <Field label="Price per word (₦)" type="number" value={edit @slot.price} required/>
   </div>
   <p class="muted hint">
     "Most presenters read 130 to 170 words a minute."
