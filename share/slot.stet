@@ -11,7 +11,14 @@ pub type SlotName = Text
 pub type ShowDay = time.Date where 2000 <= it.year <= 2999, "Check the year."
 
 // `day` and `time` are Nigerian.
-pub data Slot { name: SlotName, day: ShowDay, time: time.TimeOfDay, length: Length, speed: Speed, price: Price = 0 }
+pub data Slot {
+  name: SlotName,
+  day: ShowDay,
+  time: time.TimeOfDay,
+  length: Length,
+  speed: Speed,
+  price: Price = 0,
+}
 
 pub fn Slot.start(self) -> Moment { lagos.moment(@day, @time) }
 

@@ -184,7 +184,7 @@ fn put_in(edit db: State, staff: Staff, booking: Booking, pieces: [Piece]) {
   }
 
   segment_id = booking.unfinished_in()
-  Segment { slot, scripts } = access.segment(db, staff, segment_id)
+  Segment { slot, scripts, holds } = access.segment(db, staff, segment_id)
   proposed = with_pieces(scripts, booking.id, pieces)
   proof approval_keeps_rules(db, booking, pieces, scripts, proposed)
   if not proposed.any(script => script.has(booking.id)) {
@@ -198,7 +198,7 @@ fn put_in(edit db: State, staff: Staff, booking: Booking, pieces: [Piece]) {
   }
 
   proof approval_suits_occasions(db, booking, pieces, scripts, proposed)
-  db.segments.put(segment_id, Segment.fitting(slot, proposed))
+  db.segments.put(segment_id, Segment.fitting(slot, proposed, holds))
 }
 
 fn changes_shared_occasion(script: Script, greeting_id: Str, pieces: [Piece]) -> Bool {

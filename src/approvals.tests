@@ -118,7 +118,7 @@ test "wording that doesn't fit is refused whole, and so is a longer edit" {
     couple = place_order(ada, segment, for_the_couple())
     approve_waiting(producer, id)
     expect approve_waiting(producer, couple) fails e
-      and e.message == "The scripts would run 1 second over the segment."
+      and e.message == "The holds would run 1 second over the segment."
     expect script_of(ada, couple).is_empty()
 
     reword(bola, id, line_of("bola", 18))
@@ -137,7 +137,7 @@ test "a segment can't be shortened or slowed below its scripts" {
     was = slot_on(length: 10)
     for tighter in [slot_on(length: 7), slot_on(length: 10, speed: 89)] {
       expect producer.send(Server.schedule.change(segment, Edit.of(was, tighter))) fails e
-        and e.message == "The scripts would run 1 second over the segment."
+        and e.message == "The holds would run 1 second over the segment."
     }
 
     _ = producer.send(Server.schedule.change(segment, Edit.of(was, slot_on(length: 10, speed: 90))))

@@ -25,9 +25,13 @@ pub fn Script.has(self, greeting_id: Str) -> Bool { @greeting_ids.has(greeting_i
 
 pub fn Script.is_led_by(self, greeting_id: Str) -> Bool { @greeting_ids.first() == greeting_id }
 
+pub fn Script.has_introduction_of(self, greeting_id: Str) -> Bool {
+  @is_led_by(greeting_id) and not @is_inherited
+}
+
 // Whether a listener would hear any of this greeting, and not just someone else's introduction.
 pub fn Script.has_words_of(self, greeting_id: Str) -> Bool {
-  (@is_led_by(greeting_id) and not @is_inherited) or @lines.any(it => it.greeting_id == greeting_id)
+  @has_introduction_of(greeting_id) or @lines.any(it => it.greeting_id == greeting_id)
 }
 
 pub fn Script.line_by(self, greeting_id: Str, author_id: Str) -> Line? {
@@ -38,6 +42,12 @@ pub fn Script.words(self) -> Int {
   claim result == @introduction.typed_words() + @lines.sum(it => it.line.typed_words())
 
   @introduction.words() + @lines.sum(it => Int(it.line.words()))
+}
+
+// The words that count against this greeting's booking.
+pub fn Script.words_of(self, greeting_id: Str) -> Int {
+  opening = if @has_introduction_of(greeting_id) { @introduction.words() } else { 0 }
+  opening + @lines.sum(it => if it.greeting_id == greeting_id { Int(it.line.words()) } else { 0 })
 }
 
 pub fn Script.seconds(self, speed: Speed) -> Int {

@@ -1,16 +1,18 @@
 // A segment of the show that's set aside for greetings, and the scripts that will be read in it.
-part segment_spec, well_formed
+part holds, segment_spec, well_formed
 
 import calls
-import ../share/airtime { Speed }
+import ../share/airtime { BookedWords, Speed, seconds_for }
 import ../share/slot { Slot }
 import ../share/wording { Introduction }
 import ./script { Script, ScriptLine, gains_nothing }
 
 // The scripts are in the order that they'll be read. No code can make, save or load a Segment
-// whose scripts are too long for it.
-pub data Segment { slot: Slot, scripts: List<Script> = [] }
+// whose scripts or holds are too long for it, or in which a greeting goes beyond its booking.
+pub data Segment { slot: Slot, scripts: List<Script> = [], holds: Holds = Map() }
   where total_seconds(scripts, slot.speed) <= slot.length
+    and held_seconds(scripts, holds, slot.speed) <= slot.length
+    and words_over(scripts, holds) is none
 
 // Each script is rounded up by itself.
 pub fn total_seconds(scripts: [Script], speed: Speed) -> Int {
@@ -27,19 +29,30 @@ pub proof fn presenter_finishes_in_time(segment: Segment) {
   sum_le(scripts, script => script.words() * 60, script => script.seconds(speed) * speed)
 }
 
-// Refuses scripts that are too long for the slot, and says by how much.
-pub fn Segment.fitting(slot: Slot, scripts: [Script]) -> Segment {
-  claim succeeds == (scripts.sum(script => script.seconds(slot.speed)) <= slot.length)
-  claim if succeeds { result.slot == slot and result.scripts == scripts }
+// Refuses wording that's too long for its booking, or holds that are too long for the slot, and
+// says by how much.
+pub fn Segment.fitting(slot: Slot, scripts: [Script], holds: Holds) -> Segment {
+  claim succeeds
+    == (scripts.sum(script => script.seconds(slot.speed)) <= slot.length
+      and held_seconds(scripts, holds, slot.speed) <= slot.length
+      and words_over(scripts, holds) is none)
+  claim if succeeds {
+    result.slot == slot and result.scripts == scripts and identical(result.holds, holds)
+  }
 
-  over = total_seconds(scripts, slot.speed) - slot.length
+  if words_over(scripts, holds) is some(words) {
+    fail calls.invalid("That would be {words.with_noun("word", "words")} over the booking.")
+  }
+
+  needed = max(held_seconds(scripts, holds, slot.speed), total_seconds(scripts, slot.speed))
+  over = needed - slot.length
   if over > 0 {
     fail calls.invalid(
-      "The scripts would run {over.with_noun("second", "seconds")} over the segment."
+      "The holds would run {over.with_noun("second", "seconds")} over the segment."
     )
   }
 
-  Segment { slot, scripts }
+  Segment { slot, scripts, holds }
 }
 
 pub fn Segment.seconds_left(self) -> Int {
@@ -115,7 +128,10 @@ pub fn Segment.without_line(self, greeting_id: Str, author_id: Str) -> Segment {
   }
 
   proof less_line_is_well_formed(@scripts, greeting_id, author_id)
-  Segment { ..self, scripts: @scripts.map(script => script.without_line(greeting_id, author_id)) }
+  Segment {
+    ..copy self,
+    scripts: @scripts.map(script => script.without_line(greeting_id, author_id)),
+  }
 }
 
 // A script goes with the last of its greetings.
@@ -162,7 +178,7 @@ fn Segment.without_part(self, greeting_id: Str) -> Segment {
   claim result.slot == @slot and result.seconds_taken() <= @seconds_taken()
   claim result.scripts == @scripts.map(script => less_greeting(script, greeting_id))
 
-  Segment { ..self, scripts: @scripts.map(script => script.without_greeting(greeting_id)) }
+  Segment { ..copy self, scripts: @scripts.map(script => script.without_greeting(greeting_id)) }
 }
 
 fn Segment.without_empty_scripts(self) -> Segment {

@@ -17,15 +17,15 @@ pub fn two_scripts() -> List<Script> {
 
 test "an introduction counts once, and each script is rounded up by itself" {
   expect two_scripts().map(script => script.seconds(120)) == [8, 6]
-  expect Segment.fitting(slot_on(length: 20), two_scripts()).seconds_left() == 6
+  expect Segment.fitting(slot_on(length: 20), two_scripts(), Map()).seconds_left() == 6
 }
 
 test "scripts may fill a segment to the second, and no more" {
-  expect Segment.fitting(slot_on(length: 14), two_scripts()).seconds_left() == 0
-  expect Segment.fitting(slot_on(length: 13), two_scripts()) fails e
-    and e.message == "The scripts would run 1 second over the segment."
-  expect Segment.fitting(slot_on(length: 14, speed: 100), two_scripts()) fails e
-    and e.message == "The scripts would run 2 seconds over the segment."
+  expect Segment.fitting(slot_on(length: 14), two_scripts(), Map()).seconds_left() == 0
+  expect Segment.fitting(slot_on(length: 13), two_scripts(), Map()) fails e
+    and e.message == "The holds would run 1 second over the segment."
+  expect Segment.fitting(slot_on(length: 14, speed: 100), two_scripts(), Map()) fails e
+    and e.message == "The holds would run 2 seconds over the segment."
 }
 
 test "wording that's approved again replaces the old, in its place" {
@@ -47,14 +47,14 @@ test "a joined greeting's line goes in the shared script, and only the leader's 
 }
 
 test "taking out a line or a greeting gives its seconds back" {
-  full = Segment.fitting(slot_on(length: 14), two_scripts())
+  full = Segment.fitting(slot_on(length: 14), two_scripts(), Map())
   expect full.without_line("mama", "bola").seconds_left() == 3
   expect full.without_line("couple", "bola") == full
   expect full.without_greeting("mama").scripts == [two_scripts()[1]]
 }
 
 test "a greeting that leaves a joined script takes only its own lines, and the last takes it all" {
-  shared = Segment.fitting(slot_on(), joined(two_scripts(), "couple", "mama"))
+  shared = Segment.fitting(slot_on(), joined(two_scripts(), "couple", "mama"), Map())
   expect shared.without_greeting("couple").scripts == [two_scripts()[0]]
   expect shared.without_greeting("mama").scripts
     == [Script { ..two_scripts()[1], introduction: for_mama(), is_inherited: true }]
@@ -67,4 +67,44 @@ test "a script's count is that of the words that are read out" {
   read_out = "{script.introduction.text()} {script.lines.map(it => it.line.text()).join(" ")}"
   expect read_out == "Happy birthday to Mama Ngozi! From ada: joy joy From bola: joy joy joy joy"
   expect script.words() == airtime.word_count(read_out)
+}
+
+// ## Holds
+
+fn booked(mamas: BookedWords, couples: BookedWords) -> Holds {
+  Map.of_pairs([("mama", mamas), ("couple", couples)])
+}
+
+test "each booking holds its own seconds, approved or not, and they may fill the segment" {
+  scripts = if each(true, false) { two_scripts() } else { [] }
+  expect Segment.fitting(slot_on(length: 20), scripts, booked(21, 11)).seconds_free() == 3
+  expect Segment.fitting(slot_on(length: 17), scripts, booked(21, 11)).seconds_free() == 0
+  expect Segment.fitting(slot_on(length: 16), scripts, booked(21, 11)) fails e
+    and e.message == "The holds would run 1 second over the segment."
+}
+
+test "a greeting's words can't go beyond its booking, and a shared introduction is the first one's" {
+  expect Segment.fitting(slot_on(), two_scripts(), booked(15, 9)) fails e
+    and e.message == "That would be 2 words over the booking."
+
+  shared = joined(two_scripts(), "couple", "mama")
+  expect Segment.fitting(slot_on(), shared, booked(15, 4)).seconds_free() == 50
+  expect Segment.fitting(slot_on(), shared, booked(14, 11)) fails e
+    and e.message == "That would be 1 word over the booking."
+}
+
+test "wording that no booking covers is rounded up once for each script" {
+  expect Segment.fitting(slot_on(), two_scripts(), Map()).seconds_free() == 46
+  shared = Segment.fitting(slot_on(), joined(two_scripts(), "couple", "mama"), Map())
+  expect shared.seconds_free() == 50
+  expect shared.with_hold("couple", 5).seconds_free() == 49
+}
+
+test "a greeting can leave a full segment, where the introduction that it leaves holds its own" {
+  shared = joined(two_scripts(), "couple", "mama")
+  full = Segment.fitting(slot_on(length: 10), shared, booked(15, 4))
+  left = full.without_booking("mama")
+  expect full.seconds_free() == 0 and left.seconds_free() == 5
+  expect left.scripts[0].words_of("couple") == 4
+  expect left.without_booking("couple").seconds_free() == 10
 }

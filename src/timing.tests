@@ -55,7 +55,7 @@ test "emoji take no time and stay in the script, but an edit can't hide a word a
 
     reword(ada, id, Line { names: "Ada", message: "Long❤️life🙏🏾amen" })
     expect approve_waiting(producer, id) fails e
-      and e.message == "The scripts would run 1 second over the segment."
+      and e.message == "The holds would run 1 second over the segment."
     expect script_of(ada, id) == approved
   })
 }

@@ -29,7 +29,10 @@ view DeskScreen(id: Text, edit tray: Tray = :to_review) at "/studio/{id}" in She
 
   <title>{@slot.when()}</title>
   <header>
-    <hgroup><h1>{@slot.when()}</h1><p>"{@slot.name} · {@slot.speed} words a minute · {naira(@slot.price)} a word"</p></hgroup>
+    <hgroup>
+      <h1>{@slot.when()}</h1>
+      <p>"{@slot.name} · {@slot.speed} words a minute · {naira(@slot.price)} a word"</p>
+    </hgroup>
     <button class="ghost" on.click={@is_editing = true}>
       <Icon name={icons.timer}/>"Change timing"
     </button>
