@@ -15,10 +15,10 @@ pub fn is_producer(user: User) -> Bool { user.role >= Role.producer.rank() }
 // ## Segments
 
 // All that a listener may know of a segment.
-pub data Listing { key id: Text, slot: Slot, seconds_left: Int }
+pub data Listing { key id: Text, slot: Slot, seconds_free: Int }
 
 pub fn Listing.new(id: Str, segment: Segment) -> Listing {
-  Listing { id, slot: segment.slot, seconds_left: segment.seconds_left() }
+  Listing { id, slot: segment.slot, seconds_free: segment.seconds_free() }
 }
 
 // The segments that haven't started, soonest first.

@@ -112,7 +112,7 @@ test "the host can't tell what a relative has written until it's approved" with 
   })
 }
 
-// The seconds that are left are public, so the two greetings are the same length. Outsiders try
+// The seconds that are free are public, so the two greetings are the same length. Outsiders try
 // whatever the owner has been sent, so the owner is the producer, who is never sent the code.
 test "someone without the code can't tell who a greeting is for" with scenarios {
   set_time_limit(5m)

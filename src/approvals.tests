@@ -49,7 +49,11 @@ pub fn script_of(reader: TestClient, id: Str) -> List<Text> {
 }
 
 pub fn seconds_left(producer: TestClient, segment_id: Str) -> Int {
-  producer.send(Server.desk.open(segment_id)).listing.seconds_left
+  producer.send(Server.desk.open(segment_id)).seconds_left
+}
+
+pub fn seconds_free(producer: TestClient, segment_id: Str) -> Int {
+  producer.send(Server.desk.open(segment_id)).listing.seconds_free
 }
 
 pub const whole_script: List<Text> = [

@@ -38,13 +38,19 @@ pub data Entry {
   all_waiting: Offer?,
 }
 
-pub data Desk { listing: Listing, scripts: List<ListedScript>, entries: List<Entry> }
+pub data Desk {
+  listing: Listing,
+  seconds_left: Int,
+  scripts: List<ListedScript>,
+  entries: List<Entry>,
+}
 
 // The greetings come in the order that they were placed.
 export query open(staff: Staff, db: State, id: Text) -> Desk {
   segment = access.segment(db, staff, id)
   Desk {
     listing: Listing(id, segment),
+    seconds_left: segment.seconds_left(),
     scripts: listed_scripts(segment),
     entries: access.bookings_in(db, staff, id).map(booking => entry(db, staff, segment, booking)),
   }

@@ -25,8 +25,12 @@ test "the desk shows what each approval costs, and then the running order" {
     wait(1s)
     tab.click("Approve all for Mama Ngozi")
     expect tab.is_visible("Nothing is waiting for you.")
-    expect tab.texts(css(".airtime p"))
-      == ["26 seconds left", "0:14 of 0:40 is filled", "Sharing introductions saves 3 seconds."]
+    expect tab.texts(css(".airtime p")) == [
+      "26 seconds free",
+      "26 seconds left",
+      "0:14 of 0:40 is filled",
+      "Sharing introductions saves 3 seconds.",
+    ]
     expect tab.texts(css("#running-order .timing"))
       == ["At 0:00 · 6 seconds", "At 0:06 · 8 seconds"]
     expect tab.texts(css("#running-order .script p"))[2..] == whole_script
@@ -34,7 +38,7 @@ test "the desk shows what each approval costs, and then the running order" {
     expect tab.attribute(css(".blocks .birthday"), "style") == "width: 20%;"
 
     front_page = ada.open_tab("/")
-    expect front_page.texts(css(".meter p")) == ["26 seconds left of 0:40"]
+    expect front_page.texts(css(".meter p")) == ["26 seconds free of 0:40"]
     expect front_page.attribute(css(".track span"), "style") == "width: 35%;"
   })
 }
@@ -150,6 +154,6 @@ test "a relative is warned only when their line needs more seconds than are left
     expect tab.texts(css("form .timing")) == ["11 words · adds 2 seconds"]
     expect tab.count(css("form .alert")) == 0
     tab.type("Your message", line_of("bola", 12).message)
-    expect tab.has_text(css("form .alert"), "more than the segment has left")
+    expect tab.has_text(css("form .alert"), "more than the segment has free")
   })
 }

@@ -56,7 +56,10 @@ test "a greeting that's too long is warned of, and then refused with its words k
     tab.type("Your phone number", "0803 555 0142")
     expect tab.is_visible("That's 2 seconds too long for this segment.")
     tab.click("Order this greeting")
-    expect tab.has_text(css("form"), "This needs 6 seconds, and that segment has 4 left.")
+    expect tab.has_text(
+      css("form"),
+      "This needs 6 seconds, and that segment has 4 free. That's 2 too few.",
+    )
     expect tab.value("Your message") == "Long life and health"
   })
 }
@@ -69,7 +72,7 @@ const typed_order: List<(Text, Text)> = [
   ("Your phone number", "0803 555 0142"),
 ]
 
-const wednesday_choice = "Wednesday 3 March 2027, 6:45 am (60 seconds left)"
+const wednesday_choice = "Wednesday 3 March 2027, 6:45 am (60 seconds free)"
 
 test "after a refusal, another segment is chosen on the form, and the preview follows it" {
   play(() => {
@@ -79,14 +82,17 @@ test "after a refusal, another segment is chosen on the form, and the preview fo
     for (field, text) in typed_order { tab.type(field, text) }
     expect tab.texts(css(".timing")) == ["9 words · 9 seconds"]
     tab.click("Order this greeting")
-    expect tab.has_text(css("form"), "This needs 9 seconds, and that segment has 4 left.")
+    expect tab.has_text(
+      css("form"),
+      "This needs 9 seconds, and that segment has 4 free. That's 5 too few.",
+    )
 
     expect tab.texts(css("option"))
-      == ["Tuesday 2 March 2027, 7:00 am (4 seconds left)", wednesday_choice]
+      == ["Tuesday 2 March 2027, 7:00 am (4 seconds free)", wednesday_choice]
     tab.type("Segment", wednesday_choice)
     for (field, text) in typed_order { expect tab.value(field) == text }
     expect tab.texts(css(".timing")) == ["9 words · 5 seconds"]
-    expect tab.texts(css(".meter p")) == ["60 seconds left of 1:00"]
+    expect tab.texts(css(".meter p")) == ["60 seconds free of 1:00"]
     expect tab.count(css("form .alert")) == 0 and not tab.has_text(css("form"), "This needs")
 
     tab.click("Order this greeting")
@@ -118,7 +124,7 @@ test "a link to a segment that has started says so, and offers the others" {
 }
 
 table Mishap | refusal: Str {
-  shortened  | "This needs 5 seconds, and that segment has 4 left."
+  shortened  | "This needs 5 seconds, and that segment has 4 free. That's 1 too few."
   repeated   | "You've already ordered that greeting for this segment."
   started    | "That segment has started, so it takes no more greetings."
   deleted    | "That segment has been deleted."

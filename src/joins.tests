@@ -36,8 +36,12 @@ test "the desk suggests a join, which fits a greeting that had no room alone" wi
     expect script_of(ada, id) == whole_script + ["From chidi: joy joy"]
 
     // Apart, the three lines would take 5, 6 and 5 seconds, each with Mama's introduction.
-    expect tab.texts(css(".airtime p"))
-      == ["0 seconds left", "0:10 of 0:10 is filled", "Sharing introductions saves 6 seconds."]
+    expect tab.texts(css(".airtime p")) == [
+      "0 seconds free",
+      "0 seconds left",
+      "0:10 of 0:10 is filled",
+      "Sharing introductions saves 6 seconds.",
+    ]
     expect chidi.open_tab("/greetings/{second}").is_visible("Shared with another order")
   })
 }

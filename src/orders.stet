@@ -58,9 +58,10 @@ pub fn check_suits(
 // that already can't fit.
 fn check_room(listing: Listing, words: Int) {
   needed = airtime.seconds_for(words, listing.slot.speed)
-  if needed > listing.seconds_left {
+  over = needed - listing.seconds_free
+  if over > 0 {
     fail calls.invalid(
-      "This needs {needed} seconds, and that segment has {listing.seconds_left} left. Shorten it, or choose another segment."
+      "This needs {needed.with_noun("second", "seconds")}, and that segment has {listing.seconds_free} free. That's {over} too few. Shorten it, or choose another segment."
     )
   }
 }

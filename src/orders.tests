@@ -46,7 +46,7 @@ test "an order waits for approval, and holds no airtime meanwhile" {
     (ada, segment) = (joined("ada"), list_segment(signed_in("admin")))
     details = ada.send(Server.greetings.one(place_order(ada, segment)))
     expect details.celebration.stage is :waiting and details.celebration.reading is none
-    expect details.celebration.listing?.seconds_left == 60
+    expect details.celebration.listing?.seconds_free == 60
     expect details.line?.line == line_of("ada", 4) and details.order?.is_paid == false
   })
 }
@@ -55,7 +55,9 @@ test "an order is refused if it can't fit, is too late or is a repeat" {
   play(() => {
     (ada, producer) = (joined("ada"), signed_in("admin"))
     expect place_order(ada, list_segment(producer, day: 3, length: 4)) fails e
-      and e.message.starts_with("This needs 5 seconds, and that segment has 4 left.")
+      and e.message.starts_with(
+        "This needs 5 seconds, and that segment has 4 free. That's 1 too few."
+      )
     expect place_order(ada, "no-such-segment") fails e and e.kind is :not_found
 
     segment = list_segment(producer, length: 6)

@@ -46,10 +46,10 @@ fn with_secret(db: State, user_id: Str, given: Str, secret: Secret) -> State? {
       if greeting.host_id == user_id or is_in_family(db, user_id, given, id) { return none }
       other.greetings.put(id, greeting)
     }
-    // Other families' scripts, apart from the seconds that they take between them.
+    // Other families' scripts and holds, apart from the seconds that they leave free.
     :scripts(id, segment) => {
       saved = try db.segments.get(id)
-      if segment.slot != saved.slot or segment.seconds_left() != saved.seconds_left() {
+      if segment.slot != saved.slot or segment.seconds_free() != saved.seconds_free() {
         return none
       }
 

@@ -59,11 +59,11 @@ fn rebook(edit db: State, id: Str, from: Str, to: Text?) {
   _ = db.greetings.update(id, greeting => { greeting.segment_id = to })
 }
 
-// The presenter could read its introduction and its host's line in the seconds that are left.
+// The presenter could read its introduction and its host's line in the seconds that are free.
 spec fn fits_alone(db: State, id: Str, segment_id: Str) -> Bool {
   greeting = db.greetings.row(id) else return false
   line = db.written_line(id, greeting.host_id) else return false
   segment = db.segments.row(segment_id) else return false
   (greeting.introduction.typed_words() + line.typed_words()) * 60
-    <= segment.seconds_left() * segment.slot.speed
+    <= segment.seconds_free() * segment.slot.speed
 }

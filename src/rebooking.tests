@@ -53,7 +53,7 @@ test "a producer moves a missed greeting, which is approved again in its new seg
     tab = producer.open_tab("/studio/{segment}?tray=every")
     tab.click("More for Mama Ngozi")
     tab.click("Move to another segment…")
-    expect tab.texts(css("option")) == ["Friday 5 March 2027, 6:45 am (30 seconds left)"]
+    expect tab.texts(css("option")) == ["Friday 5 March 2027, 6:45 am (30 seconds free)"]
     tab.click("Move it")
     expect tab.is_visible("Nobody has ordered for this segment yet.")
     expect seconds_left(producer, segment) == 60 and script_of(bola, id).is_empty()
@@ -156,7 +156,7 @@ test "a host's move needs room and can't be a repeat, but a producer's isn't che
     tab.click("Move to another segment…")
     tab.click("Move it")
     expect tab.is_visible(
-      "This needs 9 seconds, and that segment has 8 left. Shorten it, or choose another segment."
+      "This needs 9 seconds, and that segment has 8 free. That's 1 too few. Shorten it, or choose another segment."
     )
 
     ordered = list_slow_segment(producer, day: 4)

@@ -76,7 +76,7 @@ test "a producer lists a segment for three mornings, and the next form starts fr
       "Wednesday 3 March 2027, 7:00 am",
       "Thursday 4 March 2027, 7:00 am",
     ]
-    expect tab.texts(css(".meter p")) == List.filled(3, "95 seconds left of 1:35")
+    expect tab.texts(css(".meter p")) == List.filled(3, "95 seconds free of 1:35 · 95 left")
     tab.click("New segment")
     expect tab.value("Words a minute") == "132"
   })

@@ -6,7 +6,7 @@ import ./approvals { Submission }
 import ./segment { Segment }
 import ./state { State }
 
-pub data Overview { listing: Listing, scripts: Int, read: Int, to_review: Int }
+pub data Overview { listing: Listing, seconds_left: Int, scripts: Int, read: Int, to_review: Int }
 
 // `next` is the cursor for the following page, if there is one.
 pub data OverviewPage { segments: List<Overview>, next: Text? }
@@ -14,6 +14,7 @@ pub data OverviewPage { segments: List<Overview>, next: Text? }
 fn overview(db: State, staff: Staff, id: Str, segment: Segment) -> Overview {
   Overview {
     listing: Listing(id, segment),
+    seconds_left: segment.seconds_left(),
     scripts: segment.scripts.size,
     read: segment.scripts.count(script => script.read_at is not none),
     to_review: access.bookings_in(db, staff, id).count(booking => {

@@ -36,7 +36,9 @@ test "words that are run together with signs and emoji each take their time" {
     }
 
     expect ada.send(Server.orders.place(segment_of(producer, 12), wedding)) fails e
-      and e.message.starts_with("This needs 17 seconds, and that segment has 12 left.")
+      and e.message.starts_with(
+        "This needs 17 seconds, and that segment has 12 free. That's 5 too few."
+      )
     segment = segment_of(producer, 17, day: 3)
     approve_waiting(producer, ada.send(Server.orders.place(segment, wedding)))
     expect seconds_left(producer, segment) == 0

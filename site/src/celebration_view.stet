@@ -56,9 +56,9 @@ pub view LineCost(celebration: Celebration, line: Line?, in_place_of: Line? = no
     <p class="timing" role="status">
       "{typed.words()} words · {if added < 0 { "saves" } else { "adds" }} {seconds(added.abs())}"
     </p>
-    if added > listing.seconds_left {
+    if added > listing.seconds_free {
       <p class="alert warning">
-        "That's more than the segment has left. A shorter line is likelier to be approved."
+        "That's more than the segment has free. A shorter line is likelier to be approved."
       </p>
     }
   }

@@ -17,7 +17,7 @@ import ./wording_fields { OccasionIcon }
 
 pub view EntryCard(entry: Entry, desk: Desk) {
   live occasion = entry.introduction.occasion
-  live left = desk.listing.seconds_left
+  live left = desk.listing.seconds_free
   live decision = calls.deciding_on(entry.submission)
   live followers = followers_of(desk, entry)
   var is_joining = false

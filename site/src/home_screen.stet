@@ -63,7 +63,7 @@ view SegmentChoice(listing: Listing) {
         <strong class="time">{lagos.clock_text(listing.slot.time)}</strong>
         <p class="muted">"{listing.slot.name} · {naira(listing.slot.price)} a word"</p>
       </div>
-      if listing.seconds_left > 0 {
+      if listing.seconds_free > 0 {
         <a
           class="button primary cover end"
           href="/order/{listing.id}"

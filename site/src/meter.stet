@@ -1,21 +1,23 @@
-// How much of a segment's airtime is left.
+// How much of a segment's airtime is free.
 import ../../share/airtime
 import ../../src/access { Listing }
 
-pub view Meter(listing: Listing, title: Str? = none) {
+// Only producers are sent the seconds that the scripts have `left`.
+pub view Meter(listing: Listing, title: Str? = none, left: Int? = none) {
   live length = listing.slot.length
-  live used = @length - listing.seconds_left
+  live used = @length - listing.seconds_free
 
-  <div class="meter" class.tight={listing.seconds_left * 5 < @length}>
+  <div class="meter" class.tight={listing.seconds_free * 5 < @length}>
     if title is some(text) { <h3 class="eyebrow">{text}</h3> }
     <div class="track" aria-hidden="true">
       <span style.width="{share_of(@used, @length)}%"></span>
     </div>
     <p>
       <strong>
-        if listing.seconds_left == 0 { "Full" } else { "{seconds(listing.seconds_left)} left" }
+        if listing.seconds_free == 0 { "Full" } else { "{seconds(listing.seconds_free)} free" }
       </strong>
       <span class="muted">" of {airtime.clock(@length)}"</span>
+      if left is some(count) { <span class="muted">" · {count} left"</span> }
     </p>
   </div>
 }
@@ -24,7 +26,7 @@ pub view Meter(listing: Listing, title: Str? = none) {
 pub view SegmentOptions(listings: List<Listing>) {
   for listing in listings {
     <option value={listing.id}>
-      "{listing.slot.when()} ({seconds(listing.seconds_left)} left)"
+      "{listing.slot.when()} ({seconds(listing.seconds_free)} free)"
     </option>
   }
 }

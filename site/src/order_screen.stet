@@ -93,9 +93,9 @@ view Preview(listing: Listing, introduction: Introduction?, line: Line?) {
       <p class="muted">"Say who it's for, and the script will appear here."</p>
     }
     <Meter listing={listing} title="The segment so far"/>
-    if @needed > listing.seconds_left {
+    if @needed > listing.seconds_free {
       <p class="alert warning">
-        "That's {seconds(@needed - listing.seconds_left)} too long for this segment."
+        "That's {seconds(@needed - listing.seconds_free)} too long for this segment."
       </p>
     }
   </div>

@@ -9,11 +9,15 @@ import ./script_view { ScriptText }
 
 pub view AirtimeBar(desk: Desk) {
   live length = desk.listing.slot.length
-  live left = desk.listing.seconds_left
+  live free = desk.listing.seconds_free
+  live left = desk.seconds_left
   live saved = desk.scripts.sum(script => seconds_saved(script.reading, desk.listing.slot.speed))
 
   <div class="card airtime">
     <div class="row">
+      <p class="left" class.warning={@free * 5 < @length}>
+        <strong>{seconds(@free)}</strong>" free"
+      </p>
       <p class="left" class.warning={@left * 5 < @length}>
         <strong>{seconds(@left)}</strong>" left"
       </p>

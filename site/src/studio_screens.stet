@@ -63,6 +63,6 @@ view SegmentRow(segment: Overview) {
         if segment.read > 0 { ", {segment.read} read" }
       </p>
     </div>
-    <Meter listing={segment.listing}/>
+    <Meter listing={segment.listing} left={segment.seconds_left}/>
   </li>
 }
