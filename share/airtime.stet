@@ -9,6 +9,9 @@ pub type Speed = Int where 60 <= it <= 300, "Enter from 60 to 300 words a minute
 // The longest segment has room for this many at the highest speed.
 pub type BookedWords = Int where 1 <= it <= 54_000, "Enter from 1 to 54,000 words."
 
+// Only a producer can book more.
+pub const max_listener_words = 150
+
 // Such as "2:05", as a studio's clock shows it.
 pub fn clock(seconds: Int) -> Text { "{seconds / 60}:{(seconds % 60).zero_pad(2)}" }
 

@@ -3,6 +3,7 @@
 import calls
 import server/backend { Staff, User }
 import server/private_rows { Private }
+import ../share/airtime { max_listener_words }
 import ../share/slot { Slot }
 import ./booking { Booking }
 import ./codes
@@ -11,6 +12,15 @@ import ./segment { Segment }
 import ./state { Greeting, LineKey, Note, Order, Phone, State, WrittenLine }
 
 pub fn is_producer(user: User) -> Bool { user.role >= Role.producer.rank() }
+
+pub fn check_may_book(user: User, words: Int) {
+  if words > max_listener_words and not is_producer(user) {
+    fail calls.invalid(
+      "You can book up to {max_listener_words} words. For more, ask the station.",
+      field: "words",
+    )
+  }
+}
 
 // ## Segments
 

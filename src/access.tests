@@ -123,8 +123,8 @@ test "someone without the code can't tell who a greeting is for" with scenarios 
     _ = worlds.secretly_either(
       owner: producer,
       outsiders: [ngozi, anonymous()],
-      () => ada.post_call(Server.orders.place(segment, request_from("ada", for_mama()))),
-      () => ada.post_call(Server.orders.place(segment, request_from("ada", for_papa))),
+      () => ada.post_call(Server.orders.place(segment, request_from("ada", for_mama()), 9)),
+      () => ada.post_call(Server.orders.place(segment, request_from("ada", for_papa), 9)),
     )
     approve_waiting(producer, ada.send(Server.greetings.mine())[0].id)
     _ = place_order(ngozi, segment, for_mama())

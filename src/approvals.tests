@@ -116,13 +116,14 @@ test "a submission with made-up words, or a line that has been removed, isn't ap
   })
 }
 
-test "wording that doesn't fit is refused whole, and so is a longer edit" {
+test "wording that doesn't fit its booking is refused whole, and so is a longer edit" {
   play(() => {
-    Family { producer, ada, bola, segment, id, .. } = family(length: 13)
+    Family { producer, ada, bola, segment, id, .. } = family(length: 19, words: 26)
     couple = place_order(ada, segment, for_the_couple())
+    reword(ada, couple, line_of("ada", 5))
     approve_waiting(producer, id)
     expect approve_waiting(producer, couple) fails e
-      and e.message == "The holds would run 1 second over the segment."
+      and e.message == "That would be 1 word over the booking."
     expect script_of(ada, couple).is_empty()
 
     reword(bola, id, line_of("bola", 18))
@@ -130,7 +131,7 @@ test "wording that doesn't fit is refused whole, and so is a longer edit" {
     expect script_of(ada, id) == whole_script
     reword(bola, id, line_of("bola", 17))
     approve_waiting(producer, id)
-    expect seconds_left(producer, segment) == 0
+    expect seconds_left(producer, segment) == 6 and seconds_free(producer, segment) == 0
   })
 }
 

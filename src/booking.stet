@@ -1,5 +1,6 @@
 // A greeting with its place in the show, and how far it has got.
 import calls
+import ../share/airtime { BookedWords }
 import ../share/lagos
 import ../share/wording { Introduction, Line }
 import ./access { Listing }
@@ -12,18 +13,31 @@ pub data Booking {
   id: Text,
   host_id: Text,
   introduction: Introduction,
+  booked_words: BookedWords?,
   listing: Listing?,
   script: Script?,
 }
 
 pub fn Booking.new(id: Str, greeting: Greeting, listing: Listing?, script: Script?) -> Booking {
-  Booking { id, host_id: greeting.host_id, introduction: greeting.introduction, listing, script }
+  Booking {
+    id,
+    host_id: greeting.host_id,
+    introduction: greeting.introduction,
+    booked_words: greeting.booked_words,
+    listing,
+    script,
+  }
 }
 
 // It's what the store has now. So if its script hasn't been read, it's in no other that has.
 pub spec fn Booking.is_current(self, db: State) -> Bool {
   greeting = db.greetings.row(@id) else return false
-  greeting == Greeting { host_id: @host_id, segment_id: @listing?.id, introduction: @introduction }
+  greeting == Greeting {
+    host_id: @host_id,
+    segment_id: @listing?.id,
+    introduction: @introduction,
+    booked_words: @booked_words,
+  }
     and match @listing {
       some(listing) => db.segments.row(listing.id) is some(segment)
         and @script == segment.scripts.first_where(script => script.greeting_ids.has(@id))

@@ -6,11 +6,16 @@ import ./account
 import ./approvals { Piece, Submission }
 import ./booking { Booking }
 import ./on_air { ListedScript, listed_scripts }
-import ./segment { Segment, total_seconds }
+import ./segment { Segment, total_seconds, unbooked_seconds, words_over }
 import ./state { State }
 
-// What approving some pieces would take from the segment. It's negative for a shorter edit.
-pub data Offer { pieces: Int, added_seconds: Int }
+// What approving some pieces would do. `added_seconds` is negative for a shorter edit.
+pub data Effect { added_seconds: Int, excess: Excess? }
+
+// A greeting has to fit its booking, or if it has none, the seconds that are free.
+pub type Excess = words(Int) | seconds(Int)
+
+pub data Offer { pieces: Int, effect: Effect }
 
 // `in_script` is the text that's approved in this piece's place, if any is.
 pub data Item {
@@ -20,7 +25,7 @@ pub data Item {
   text: Text,
   in_script: Text?,
   position: Int,
-  added_seconds: Int,
+  effect: Effect,
 }
 
 // One greeting. Its `items` are the introduction, whose `author_id` is "", and then the lines.
@@ -84,7 +89,7 @@ fn entry(db: State, staff: Staff, segment: Segment, booking: Booking) -> Entry {
     all_waiting: if waiting.is_empty() {
       none
     } else {
-      Offer { pieces: waiting.size, added_seconds: added_seconds(segment, booking, waiting) }
+      Offer { pieces: waiting.size, effect: effect(segment, booking, waiting) }
     },
   }
 }
@@ -105,7 +110,7 @@ fn item(db: State, segment: Segment, booking: Booking, piece: Piece, position: I
     text,
     in_script,
     position,
-    added_seconds: added_seconds(segment, booking, [piece]),
+    effect: effect(segment, booking, [piece]),
   }
 }
 
@@ -117,8 +122,16 @@ spec fn shows(shown: Item, piece: Piece) -> Bool {
 }
 
 // Only the greeting's own script changes, so the others aren't timed again.
-fn added_seconds(segment: Segment, booking: Booking, pieces: [Piece]) -> Int {
+fn effect(segment: Segment, booking: Booking, pieces: [Piece]) -> Effect {
+  (holds, speed) = (segment.holds, segment.slot.speed)
   own = segment.scripts.filter(script => script.has(booking.id))
   proposed = approvals.with_pieces(own, booking.id, pieces)
-  total_seconds(proposed, segment.slot.speed) - total_seconds(own, segment.slot.speed)
+  added_seconds = total_seconds(proposed, speed) - total_seconds(own, speed)
+  if words_over(proposed, holds) is some(words) {
+    return Effect { added_seconds, excess: :words(words) }
+  }
+
+  free = booking.listing?.seconds_free else panic("a greeting on the desk has a segment")
+  over = unbooked_seconds(proposed, holds, speed) - unbooked_seconds(own, holds, speed) - free
+  Effect { added_seconds, excess: if over > 0 { :seconds(over) } else { none } }
 }

@@ -45,9 +45,9 @@ test "the desk shows what each approval costs, and then the running order" {
 
 test "wording that doesn't fit can't be approved, and the desk says by how much" {
   play(() => {
-    Family { producer, segment, .. } = family(length: 6)
+    Family { producer, segment, .. } = family(words: 13)
     tab = producer.open_tab("/studio/{segment}")
-    expect tab.is_visible("Adds 8 seconds, 2 too many")
+    expect tab.is_visible("Adds 8 seconds, 2 words over the booking")
       and tab.is_disabled("Approve all for Mama Ngozi")
     expect tab.is_enabled("Approve the introduction for Mama Ngozi")
   })

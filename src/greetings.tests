@@ -177,7 +177,7 @@ test "a listener's list has their own greetings, newest first" {
 
 test "a host's edit of the introduction waits for approval, and answers a note" {
   play(() => {
-    Family { producer, ada, id, .. } = family()
+    Family { producer, ada, id, .. } = family(words: 17)
     approve_waiting(producer, id)
     for town in ["Enugo", "Enugu"] {
       tab = ada.open_tab("/greetings/{id}")

@@ -43,7 +43,7 @@ pub fn Segment.seconds_free(self) -> Int {
 pub fn Segment.with_hold(self, greeting_id: Str, words: BookedWords) -> Segment {
   var holds = copy @holds
   holds[greeting_id] = words
-  Segment { ..self, holds }
+  Segment { ..copy self, holds }
 }
 
 // For a greeting that's canceled or moved. Its hold goes first, since there may be no room for both
@@ -51,5 +51,5 @@ pub fn Segment.with_hold(self, greeting_id: Str, words: BookedWords) -> Segment 
 pub fn Segment.without_booking(self, greeting_id: Str) -> Segment {
   var holds = copy @holds
   holds.swap_remove(greeting_id)
-  Segment { ..self, holds }.without_greeting(greeting_id)
+  Segment { ..copy self, holds }.without_greeting(greeting_id)
 }

@@ -21,14 +21,16 @@ pub fn join_to_mama(producer: TestClient, id: Str, mamas_id: Str) {
   producer.send(Server.joins.join(seen_now(producer, id), target))
 }
 
-test "the desk suggests a join, which fits a greeting that had no room alone" with test_tabs {
+test "the desk suggests a join, which fits wording that was too long for its booking"
+    with test_tabs {
   play(() => {
-    Family { producer, ada, segment, id, .. } = family(length: 10)
+    Family { producer, ada, segment, id, .. } = family(length: 13)
     chidi = joined("chidi")
     second = place_order(chidi, segment, for_mrs_eze())
+    reword_introduction(chidi, second, Introduction { ..for_mrs_eze(), detail: "who is seventy" })
     approve_waiting(producer, id)
     tab = producer.open_tab("/studio/{segment}")
-    expect tab.is_visible("Adds 5 seconds, 3 too many")
+    expect tab.is_visible("Adds 7 seconds, 3 words over the booking")
     tab.click("Join to Mama Ngozi")
     wait(1s)
     expect script_of(chidi, second) == whole_script
@@ -38,8 +40,8 @@ test "the desk suggests a join, which fits a greeting that had no room alone" wi
     // Apart, the three lines would take 5, 6 and 5 seconds, each with Mama's introduction.
     expect tab.texts(css(".airtime p")) == [
       "0 seconds free",
-      "0 seconds left",
-      "0:10 of 0:10 is filled",
+      "3 seconds left",
+      "0:10 of 0:13 is filled",
       "Sharing introductions saves 6 seconds.",
     ]
     expect chidi.open_tab("/greetings/{second}").is_visible("Shared with another order")
@@ -128,7 +130,7 @@ test "a birthday isn't carried into a wedding's script by the greeting that it's
 
 test "approving the first host's edit doesn't turn the others' birthday into a wedding" {
   play(() => {
-    Family { producer, ada, segment, id, .. } = family()
+    Family { producer, ada, segment, id, .. } = family(words: 17)
     chidi = joined("chidi")
     second = place_order(chidi, segment, for_mrs_eze())
     for greeting in [id[..], second] { approve_waiting(producer, greeting) }

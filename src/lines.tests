@@ -1,5 +1,6 @@
 import test_tabs { css, open_tab }
 import server/scenarios { TestClient, wait }
+import ../share/airtime { BookedWords }
 import ../share/wording { line_of }
 import ./account { join_by_form, joined, signed_in }
 import ./main { play }
@@ -9,7 +10,7 @@ import ./schedule { list_segment }
 with scenarios
 
 // Ada has ordered Mama's greeting for tomorrow, with a line of 4 words. Bola has added one of 6.
-// Nothing is approved yet.
+// With the introduction that's 15, and nothing is approved yet.
 pub data Family {
   producer: TestClient,
   ada: TestClient,
@@ -19,10 +20,10 @@ pub data Family {
   code: Text,
 }
 
-pub fn family(length: Int = 60) -> Family {
+pub fn family(length: Int = 60, words: BookedWords = 15) -> Family {
   (producer, ada, bola) = (signed_in("admin"), joined("ada"), joined("bola"))
   segment = list_segment(producer, length: length)
-  id = place_order(ada, segment)
+  id = place_order(ada, segment, words: words)
   code = code_of(ada, id)
   _ = bola.send(Server.lines.add(code, line_of("bola", 6)))
   Family { producer, ada, bola, segment, id, code }

@@ -4,6 +4,7 @@ import unicode
 import server/backend { After, Tx, User }
 import server/private_rows { Private }
 import ../share/airtime
+import ../share/airtime { BookedWords }
 import ../share/wording { Introduction, Line }
 import ./access { Listing }
 import ./codes
@@ -14,20 +15,27 @@ pub type Phone = state.Phone
 pub data Request { introduction: Introduction, line: Line, phone: Phone }
 
 // Returns the greeting's id. A transaction can't draw a random code, so that's done first.
-export mutation place(_: User, segment_id: Text, request: Request) -> After<NewOrder, Text> {
-  After(NewOrder { segment_id, request, code: codes.random() })
+export mutation place(
+  _: User,
+  segment_id: Text,
+  request: Request,
+  words: BookedWords,
+) -> After<NewOrder, Text> {
+  After(NewOrder { segment_id, request, words, code: codes.random() })
 }
 
-pub data NewOrder { segment_id: Text, request: Request, code: Text }
+pub data NewOrder { segment_id: Text, request: Request, words: BookedWords, code: Text }
 
 pub NewOrder is backend.Change {
   fn save(self, user: User, edit db: State, edit tx: Tx) -> Text {
     Request { introduction, line, phone } = @request
+    check_covers(@words, introduction, line)
+    access.check_may_book(user, @words)
 
     // The form shows these refusals at its choice of segment, until another is chosen.
     {
       listing = access.open_listing(db, @segment_id, tx.now)
-      check_suits(db, user, listing, introduction, line)
+      check_suits(db, user, listing, introduction, @words)
     } catch refusal {
       fail calls.CallError { ..refusal, field: "segment_id" }
     }
@@ -35,10 +43,24 @@ pub NewOrder is backend.Change {
     check_daily_limit(db, user, tx.now)
 
     id = tx.new_id()
-    db.greetings.insert(id, Greeting { host_id: user.id, segment_id: @segment_id, introduction })
+    db.greetings.insert(id, Greeting {
+      host_id: user.id,
+      segment_id: @segment_id,
+      introduction,
+      booked_words: @words,
+    })
+
+    _ = db.segments.update(@segment_id, segment => { segment = segment.with_hold(id, @words) })
     db.orders.insert(id, Private(user.id, Order { phone, code: @code, placed_at: tx.now }))
     db.lines.insert((id, user.id), Private(user.id, WrittenLine { line, added_at: tx.now }))
     id
+  }
+}
+
+fn check_covers(words: Int, introduction: Introduction, line: Line) {
+  needed = introduction.words() + line.words()
+  if words < needed {
+    fail calls.invalid("Your introduction and line need {needed} words.", field: "words")
   }
 }
 
@@ -48,15 +70,13 @@ pub fn check_suits(
   host: User,
   listing: Listing,
   introduction: Introduction,
-  line: Line,
+  words: Int,
 ) {
-  check_room(listing, introduction.words() + line.words())
+  check_room(listing, words)
   check_not_ordered(db, host, listing.id, introduction)
 }
 
-// An order holds no airtime until it's approved. This only keeps someone from paying for a greeting
-// that already can't fit.
-fn check_room(listing: Listing, words: Int) {
+pub fn check_room(listing: Listing, words: Int) {
   needed = airtime.seconds_for(words, listing.slot.speed)
   over = needed - listing.seconds_free
   if over > 0 {

@@ -15,22 +15,37 @@ pub fn request_from(name: Str, introduction: Introduction = for_mama()) -> Reque
   Request { introduction, line: line_of(name, 4), phone: "0803 555 0142" }
 }
 
-// Returns the greeting's id.
+// Returns the greeting's id. Without `words`, this books just those that the request needs.
+pub fn send_order(
+  host: TestClient,
+  segment_id: Str,
+  request: Request,
+  words: BookedWords? = none,
+) -> Text {
+  needed =
+    BookedWords.of(request.introduction.words() + request.line.words()) else panic("too long")
+  host.send(Server.orders.place(segment_id, request, words else needed))
+}
+
 pub fn place_order(
   host: TestClient,
   segment_id: Str,
   introduction: Introduction = for_mama(),
+  words: BookedWords? = none,
 ) -> Text {
-  host.send(
-    Server.orders.place(segment_id, request_from(host.send(Server.account.my_name()), introduction))
+  send_order(
+    host,
+    segment_id,
+    request_from(host.send(Server.account.my_name()), introduction),
+    words,
   )
 }
 
 // Someone who has just joined, and ordered "Long life" for Mama, which is 9 words.
-pub fn new_host(name: Names, segment_id: Str) -> (TestClient, Text) {
+pub fn new_host(name: Names, segment_id: Str, words: BookedWords = 9) -> (TestClient, Text) {
   host = joined(name.lower_ascii())
   request = Request { ..request_from(name), line: Line { names: name, message: "Long life" } }
-  id = host.send(Server.orders.place(segment_id, request))
+  id = send_order(host, segment_id, request, words)
   (host, id)
 }
 
@@ -41,12 +56,12 @@ pub fn reword_introduction(host: TestClient, id: Str, introduction: Introduction
   _ = host.send(Server.orders.change(id, Edit.of(was, Particulars { introduction, phone })))
 }
 
-test "an order waits for approval, and holds no airtime meanwhile" {
+test "an order waits for approval, and holds its seconds meanwhile" {
   play(() => {
     (ada, segment) = (joined("ada"), list_segment(signed_in("admin")))
     details = ada.send(Server.greetings.one(place_order(ada, segment)))
     expect details.celebration.stage is :waiting and details.celebration.reading is none
-    expect details.celebration.listing?.seconds_free == 60
+    expect details.celebration.listing?.seconds_free == 55
     expect details.line?.line == line_of("ada", 4) and details.order?.is_paid == false
   })
 }
@@ -60,7 +75,7 @@ test "an order is refused if it can't fit, is too late or is a repeat" {
       )
     expect place_order(ada, "no-such-segment") fails e and e.kind is :not_found
 
-    segment = list_segment(producer, length: 6)
+    segment = list_segment(producer, length: 10)
     _ = place_order(ada, segment)
     expect place_order(ada, segment, Introduction { celebrant: "mama NGOZI " }) fails e
       and e.message == "You've already ordered that greeting for this segment."
@@ -76,10 +91,10 @@ test "an order is placed once, even if it's sent again after the server is kille
   play(() => {
     (ada, segment) = (joined("ada"), list_segment(signed_in("admin")))
     same_call = ada.with_header("idempotency-key", "first-order")
-    id = same_call.send(Server.orders.place(segment, request_from("ada")))
+    id = same_call.send(Server.orders.place(segment, request_from("ada"), 9))
     kill()
     start([])
-    expect same_call.send(Server.orders.place(segment, request_from("ada"))) == id
+    expect same_call.send(Server.orders.place(segment, request_from("ada"), 9)) == id
     expect ada.send(Server.greetings.mine()).map(it => it.id) == [id]
   })
 }
@@ -96,7 +111,7 @@ test "a stranger can't tell a greeting from one that doesn't exist" {
 test "one account can place 100 orders in a day and no more, even if it cancels them" {
   set_time_limit(2m)
   play(() => {
-    (ada, segment) = (joined("ada"), list_segment(signed_in("admin"), day: 5))
+    (ada, segment) = (joined("ada"), list_segment(signed_in("admin"), day: 5, length: 300))
     for number in 0..100 {
       celebrant = Names.of("Pupil {number}") else panic("not a name")
       id = place_order(ada, segment, Introduction { celebrant })

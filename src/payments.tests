@@ -5,7 +5,7 @@ import server/scenarios { TestClient, becomes_true, wait }
 import ../share/wording { for_the_couple, line_of }
 import ./lines { Family, family }
 import ./main { play }
-import ./orders { Phone, Request }
+import ./orders { Phone, Request, send_order }
 import ./rebooking
 
 with scenarios
@@ -36,7 +36,7 @@ test "the table finds an order by phone or by payment, even a canceled one" with
       phone: "0701 222 3333",
     }
 
-    _ = bola.send(Server.orders.place(segment, request))
+    _ = send_order(bola, segment, request)
     ada.send(Server.rebooking.cancel(id, Seen.of(segment)))
 
     tab = producer.open_tab("/payments")
@@ -67,7 +67,7 @@ test "the table finds an order by phone or by payment, even a canceled one" with
 
 fn order_with_phone(host: TestClient, segment_id: Str, phone: Phone) -> Text {
   request = Request { introduction: for_the_couple(), line: line_of("bola", 4), phone }
-  host.send(Server.orders.place(segment_id, request))
+  send_order(host, segment_id, request)
 }
 
 fn found_by(producer: TestClient, search: Str) -> List<Text> {

@@ -2,12 +2,13 @@
 import calls { Seen }
 import server/backend { Tx, User }
 import ./access { Listing }
+import ./booking { Booking }
 import ./orders
 import ./roles { Role }
 import ./state { State, edits_segment }
 
-// `from` is the id of the segment that the person saw it in. The wording waits for approval again,
-// since that's what takes airtime in the new segment.
+// `from` is the id of the segment that the person saw it in. The booking goes with it, and the
+// wording waits for approval again.
 export mutation move(
   user: User,
   edit db: State,
@@ -16,22 +17,31 @@ export mutation move(
   from: Seen<Text>,
   to: Text,
 ) {
-  claim if succeeds { edits_segment(old db, db, id, it => it.without_greeting(id)) }
+  claim if succeeds { moves_booking(old db, db, id, to) }
   claim if fails { identical(db, old db) }
 
-  // The harm: that a host gives up their seconds for a segment that can't take their own words.
-  claim if succeeds and user.role < Role.producer.rank() { fits_alone(old db, id, to) }
+  // The harm: that a family gives up its seconds for a segment that has no room for it.
+  claim if succeeds { has_room(old db, id, to, user.role >= Role.producer.rank()) }
 
   segment_id = seen_segment(db, user, id, from)
   if to == segment_id { fail calls.invalid("It's already in that segment.") }
   listing = access.open_listing(db, to, tx.now)
-  if not access.is_producer(user) { check_hosts_move(db, user, id, listing, tx.now) }
-  rebook(edit db, id, segment_id, listing.id)
+  booking = access.booking(db, user, id, :rebook)
+  if not access.is_producer(user) {
+    check_hosts_move(db, user, booking, listing, tx.now)
+  } else if booking.booked_words is some(words) {
+    orders.check_room(listing, words)
+  }
+
+  rebook(edit db, id, segment_id, to)
+  if booking.booked_words is some(words) {
+    _ = db.segments.update(to, segment => { segment = segment.with_hold(id, words) })
+  }
 }
 
 // The rows stay, so that the family can see what happened and the station what was paid.
 export mutation cancel(user: User, edit db: State, id: Text, from: Seen<Text>) {
-  claim if succeeds { edits_segment(old db, db, id, it => it.without_greeting(id)) }
+  claim if succeeds { edits_segment(old db, db, id, it => it.without_booking(id)) }
 
   rebook(edit db, id, seen_segment(db, user, id, from), none)
 }
@@ -42,28 +52,46 @@ fn seen_segment(db: State, user: User, id: Str, from: Seen<Text>) -> Text {
   segment_id
 }
 
-// A producer's move gets none of these checks, since they may mean to join it to another script.
-fn check_hosts_move(db: State, host: User, id: Str, to: Listing, now: Moment) {
-  booking = access.booking(db, host, id, :rebook)
-
+// A producer's move only needs room for the booking, since they may mean to join it to a script.
+fn check_hosts_move(db: State, host: User, booking: Booking, to: Listing, now: Moment) {
   // It may have been read and not yet marked, and would then be read twice for one payment.
   if booking.stage(now) is :approved and booking.has_started(now) {
     fail calls.invalid("Its segment has started, so ask the station to move it.")
   }
 
-  orders.check_suits(db, host, to, booking.introduction, access.own_line(db, host, id).line)
+  line = access.own_line(db, host, booking.id).line
+  words: Int = booking.booked_words else (booking.introduction.words() + line.words())
+  orders.check_suits(db, host, to, booking.introduction, words)
 }
 
 fn rebook(edit db: State, id: Str, from: Str, to: Text?) {
-  _ = db.segments.update(from, segment => { segment = segment.without_greeting(id) })
+  _ = db.segments.update(from, segment => { segment = segment.without_booking(id) })
   _ = db.greetings.update(id, greeting => { greeting.segment_id = to })
 }
 
-// The presenter could read its introduction and its host's line in the seconds that are free.
-spec fn fits_alone(db: State, id: Str, segment_id: Str) -> Bool {
+// Its segment has lost the greeting, the other has gained just its hold, and the rest are the same.
+spec fn moves_booking(before: State, after: State, id: Str, to: Str) -> Bool {
+  greeting = before.greetings.row(id) else return false
+  every key: Text {
+    after.segments.row(key) == before.segments.row(key).map(was => {
+      if key == greeting.segment_id { return was.without_booking(id) }
+      if key == to and greeting.booked_words is some(words) {
+        was.with_hold(id, words)
+      } else {
+        was
+      }
+    })
+  }
+}
+
+// The presenter could read its booked words in the seconds that are free. If it has no booking,
+// that goes for its introduction and its host's line, unless a producer is moving it.
+spec fn has_room(db: State, id: Str, segment_id: Str, is_producer: Bool) -> Bool {
   greeting = db.greetings.row(id) else return false
-  line = db.written_line(id, greeting.host_id) else return false
   segment = db.segments.row(segment_id) else return false
-  (greeting.introduction.typed_words() + line.typed_words()) * 60
-    <= segment.seconds_free() * segment.slot.speed
+  room = segment.seconds_free() * segment.slot.speed
+  if greeting.booked_words is some(words) { return words * 60 <= room }
+  is_producer
+    or (db.written_line(id, greeting.host_id) is some(line)
+      and (greeting.introduction.typed_words() + line.typed_words()) * 60 <= room)
 }

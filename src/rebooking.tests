@@ -3,13 +3,15 @@ import test_tabs { css }
 import server/scenarios { TestClient, wait }
 import ../share/wording { Introduction, Line, Names, Occasion, line_of }
 import ./account { joined, signed_in }
-import ./approvals { approve_waiting, script_of, seconds_left, seen_now, whole_script }
+import ./approvals {
+  approve_waiting, script_of, seconds_free, seconds_left, seen_now, whole_script,
+}
 import ./desk
 import ./greetings { stage_shown }
 import ./lines { Family, code_of, family, reword }
 import ./main { play }
 import ./on_air { JoinedOrders, joined_orders, reading_now }
-import ./orders { Request, new_host, place_order, request_from, reword_introduction }
+import ./orders { Request, new_host, place_order, request_from, reword_introduction, send_order }
 import ./schedule { list_segment, list_slow_segment, slot_on }
 
 with scenarios
@@ -139,25 +141,24 @@ test "during the show, a host can still cancel, or move a joined greeting that h
   })
 }
 
-test "a host's move needs room and can't be a repeat, but a producer's isn't checked"
-    with test_tabs {
+test "anyone's move needs room for the booking, and a host's can't be a repeat" with test_tabs {
   play(() => {
     producer = signed_in("admin")
     tuesday = list_slow_segment(producer)
-    (ada, id) = new_host("Ada", tuesday)
+    (ada, id) = new_host("Ada", tuesday, words: 13)
     _ = joined("bola")
       .send(Server.lines.add(code_of(ada, id), Line { names: "Bola", message: "Long life" }))
     approve_waiting(producer, id)
 
-    eight_left = list_slow_segment(producer, day: 3, length: 17)
-    approve_waiting(producer, new_host("Chidi", eight_left).1)
+    twelve_free = list_slow_segment(producer, day: 3, length: 21)
+    _ = new_host("Chidi", twelve_free)
     tab = ada.open_tab("/greetings/{id}")
     tab.click("More for Mama Ngozi")
     tab.click("Move to another segment…")
     tab.click("Move it")
-    expect tab.is_visible(
-      "This needs 9 seconds, and that segment has 8 free. That's 1 too few. Shorten it, or choose another segment."
-    )
+    no_room = "This needs 13 seconds, and that segment has 12 free. That's 1 too few. Shorten it, or choose another segment."
+    expect tab.is_visible(no_room)
+    expect move_as(producer, id, tuesday, twelve_free) fails e and e.message == no_room
 
     ordered = list_slow_segment(producer, day: 4)
     _ = place_order(ada, ordered, Introduction { celebrant: "mama NGOZI" })
@@ -165,21 +166,23 @@ test "a host's move needs room and can't be a repeat, but a producer's isn't che
       and e.message == "You've already ordered that greeting for this segment."
     expect reading_now(producer, id).value.seconds == 13 and seconds_left(producer, tuesday) == 47
 
-    nine_left = list_slow_segment(producer, day: 5, length: 9)
-    move_as(ada, id, tuesday, nine_left)
-    move_as(producer, id, nine_left, eight_left)
-    move_as(producer, id, eight_left, ordered)
+    thirteen_free = list_slow_segment(producer, day: 5, length: 13)
+    move_as(ada, id, tuesday, thirteen_free)
+    move_as(producer, id, thirteen_free, ordered)
+    expect seconds_free(producer, thirteen_free) == 13 and seconds_free(producer, ordered) == 38
   })
 }
 
-test "a producer's move of their own greeting isn't checked either" {
+test "a producer's move of their own greeting is only checked for room too" {
   play(() => {
     producer = signed_in("admin")
-    (tuesday, tiny) = (list_slow_segment(producer), list_slow_segment(producer, day: 3, length: 1))
-    id = place_order(producer, tuesday)
+    (tuesday, wednesday) = (list_slow_segment(producer), list_slow_segment(producer, day: 3))
+    (id, _) = (place_order(producer, tuesday), place_order(producer, wednesday))
     approve_waiting(producer, id)
     wait(21h + 1m)
-    move_as(producer, id, tuesday, tiny)
+    expect move_as(producer, id, tuesday, list_slow_segment(producer, day: 4, length: 8)) fails e
+      and e.message.contains("That's 1 too few.")
+    move_as(producer, id, tuesday, wednesday)
   })
 }
 
@@ -196,7 +199,7 @@ fn Celebrating.introduction(self) -> Introduction {
 }
 
 type Words = Int where 3 <= it <= 9
-type Seconds = Int where 8 <= it <= 16
+type Seconds = Int where 12 <= it <= 28
 type Whose = own | canceled | relatives
 
 // Ada's edits wait, so what she last saved isn't what's approved. The segments' speeds differ too.
@@ -209,7 +212,7 @@ test "a host's move is refused just as the same order is, and then changes nothi
 ) {
   set_time_limit(5m)
   play(() => {
-    Family { producer, ada, bola, segment, id, .. } = family()
+    Family { producer, ada, bola, segment, id, .. } = family(words: 16)
     approve_waiting(producer, id)
     request = Request { ..request_from("ada", edited.introduction()), line: line_of("ada", words) }
     reword_introduction(ada, id, request.introduction)
@@ -232,13 +235,13 @@ test "a host's move is refused just as the same order is, and then changes nothi
 
     before = producer.send(Server.desk.open(segment))
     move_as(ada, id, segment, to) catch refusal {
-      expect ada.send(Server.orders.place(to, request)) fails e and e.message == refusal.message
+      expect send_order(ada, to, request, 16) fails e and e.message == refusal.message
       expect producer.send(Server.desk.open(segment)) == before
       return
     }
 
     ada.send(Server.rebooking.cancel(id, Seen.of(to)))
-    _ = ada.send(Server.orders.place(to, request))
+    _ = send_order(ada, to, request, 16)
   })
 }
 

@@ -5,45 +5,47 @@ import test_tabs { css }
 import server/scenarios { TestClient, wait }
 import ../share/wording { Introduction, for_mama, line_of }
 import ./account { joined, signed_in }
-import ./approvals { approve_waiting, script_of, seconds_left, seen_now, whole_script }
+import ./approvals {
+  approve_waiting, script_of, seconds_free, seconds_left, seen_now, whole_script,
+}
 import ./lines { Family, family }
 import ./main { play }
-import ./orders { place_order }
+import ./orders { request_from }
 import ./people { invited }
 import ./schedule { list_segment, slot_on }
 
 with scenarios
 
-test "two producers approve five greetings at once, and just the two that fit get in" {
+test "five listeners order at once, and just the two that fit get in" {
   play(() => {
     simulate(only: [], () => {
-      producers = [signed_in("admin"), invited("kemi", :producer).0]
-      segment = list_segment(producers[0], length: 14)
-      ids = ["ada", "bola", "chidi", "dayo", "efe"].map(name => place_order(joined(name), segment))
-      calls = ids.map(id => Server.approvals.approve_all(seen_now(producers[0], id)))
-      replies = tasks.map_index(calls.size, i => producers[i % 2].post_call(calls[i]))
+      producer = signed_in("admin")
+      segment = list_segment(producer, length: 14)
+      hosts = ["ada", "bola", "chidi", "dayo", "efe"].map(name => joined(name))
+      order = Server.orders.place(segment, request_from("us"), 9)
+      replies = tasks.map_index(hosts.size, i => hosts[i].post_call(order))
       expect replies.count(reply => reply.status() == 200) == 2
-      expect replies.count(reply => reply.contains("1 second over")) == 3
-      expect seconds_left(producers[0], segment) == 4
+      expect replies.count(reply => reply.contains("That's 1 too few.")) == 3
+      expect seconds_free(producer, segment) == 4
     })
   })
 }
 
-test "of an approval and a shorter segment that can't both fit, one wins" {
+test "of an order and a shorter segment that can't both fit, one wins" {
   play(() => {
     simulate(only: [], () => {
-      Family { producer, segment, id, .. } = family()
-      approval = Server.approvals.approve_all(seen_now(producer, id))
+      (producer, ada) = (signed_in("admin"), joined("ada"))
+      segment = list_segment(producer)
       shortening = Server.schedule.change(segment, Edit.of(slot_on(), slot_on(length: 7)))
       replies = tasks.map_index(2, i => if i == 0 {
-        producer.post_call(approval)
+        ada.post_call(Server.orders.place(segment, request_from("ada"), 15))
       } else {
         producer.post_call(shortening)
       })
 
-      is_approved = replies[0].status() == 200
-      expect is_approved != (replies[1].status() == 200)
-      expect seconds_left(producer, segment) == if is_approved { 52 } else { 7 }
+      is_ordered = replies[0].status() == 200
+      expect is_ordered != (replies[1].status() == 200)
+      expect seconds_free(producer, segment) == if is_ordered { 52 } else { 7 }
     })
   })
 }

@@ -4,7 +4,7 @@ import calls { Edit, Seen }
 import server/scenarios { TestClient }
 import ../share/wording { for_mama, line_of }
 import ./account { joined, signed_in }
-import ./approvals { approve_piece, seconds_left, seen_now, send_piece_back }
+import ./approvals { approve_piece, seconds_free, seconds_left, seen_now, send_piece_back }
 import ./booking { Stage }
 import ./greetings
 import ./joins { Target }
@@ -34,6 +34,7 @@ type Step =
 // `written` and `approved` are the words in Bola's line. Greetings with the same `script` share
 // one, which has the introduction of the one that `opens` it, unless that has left.
 data Plain {
+  booked: Int?,
   script: Int? = none,
   opens: Bool = false,
   written: Int? = none,
@@ -43,6 +44,10 @@ data Plain {
 
 fn Plain.is_heard(self) -> Bool { @opens or @approved is not none }
 
+fn Plain.own_words(self) -> Int {
+  (if @opens { 5 } else { 0 }) + (@approved else 0)
+}
+
 data Model { greetings: List<Plain>, read: List<Int> = [], length: Int = 16, speed: Int = 120 }
 
 // The introduction has 5 words.
@@ -50,15 +55,26 @@ fn Model.words(self, script: Int) -> Int {
   5 + @greetings.filter(it => it.script == script).sum(it => it.approved else 0)
 }
 
+fn Model.seconds(self, words: Int) -> Int {
+  var seconds = 0
+  while seconds * @speed < words * 60 { seconds += 1 }
+  seconds
+}
+
 fn Model.seconds_left(self) -> Int {
   var left = @length
+  for script in Set.of(@greetings.filter_map(it => it.script)) { left -= @seconds(@words(script)) }
+  left
+}
+
+fn Model.seconds_free(self) -> Int {
+  var free = @length - @greetings.sum(it => @seconds(it.booked else 0))
   for script in Set.of(@greetings.filter_map(it => it.script)) {
-    var seconds = 0
-    while seconds * @speed < @words(script) * 60 { seconds += 1 }
-    left -= seconds
+    covered = @greetings.filter(it => it.script == script and it.booked is not none)
+    free -= @seconds(@words(script) - covered.sum(it => it.own_words()))
   }
 
-  left
+  free
 }
 
 fn Model.is_open(self, which: Which) -> Bool {
@@ -97,7 +113,7 @@ fn Model.after(self, step: Step, fresh: Int) -> Model? {
         }
       }
     }
-    :cancel(g) if @is_open(g) => next.greetings[g] = Plain { is_canceled: true }
+    :cancel(g) if @is_open(g) => next.greetings[g] = Plain { booked: none, is_canceled: true }
     :mark_read(g) => {
       script = try @greetings[g].script
       next.read.push(script)
@@ -109,7 +125,8 @@ fn Model.after(self, step: Step, fresh: Int) -> Model? {
     else => return none
   }
 
-  if next.seconds_left() >= 0 { next } else { none }
+  is_within_bookings = next.greetings.all(it => it.own_words() <= (it.booked else it.own_words()))
+  if is_within_bookings and next.seconds_free() >= 0 { next } else { none }
 }
 
 data Station {
@@ -160,7 +177,7 @@ fn open_station() -> Station {
   producer = signed_in("admin")
   segment = list_segment(producer, length: 16)
   hosts = ["ada", "chidi", "dayo"].map(name => joined(name))
-  ids = hosts.map(host => place_order(host, segment))
+  ids = hosts.map(host => place_order(host, segment, words: 10))
   codes = List.filled_by(3, i => code_of(hosts[i], ids[i]))
   Station { producer, bola: joined("bola"), segment, ids, codes }
 }
@@ -173,13 +190,14 @@ test "the server agrees with a plain model" (steps: [Step; 24], begins_joined: B
   set_time_limit(5m)
   play(() => {
     station = open_station()
-    var model = Model { greetings: List.filled(3, Plain {}) }
+    var model = Model { greetings: List.filled(3, Plain { booked: 10 }) }
     for number, step in joining[..if begins_joined { joining.size } else { 0 }] + steps {
       expected = model.after(step, number)
       is_refused = station.run(step, model) fails e and e.kind is :invalid | :not_found
       expect is_refused == (expected is none)
       model = expected else model
       expect seconds_left(station.producer, station.segment) == model.seconds_left()
+      expect seconds_free(station.producer, station.segment) == model.seconds_free()
       for which, plain in model.greetings {
         shown = station.producer.send(Server.greetings.one(station.ids[which])).celebration
         expect shown.reading?.words == plain.script.map(script => model.words(script))

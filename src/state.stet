@@ -6,6 +6,7 @@ import server/members
 import server/private_rows { Private }
 import server/saved_state
 import server/store
+import ../share/airtime { BookedWords }
 import ../share/lagos
 import ../share/slot { Slot, share_airtime }
 import ../share/wording { Introduction, Line }
@@ -32,8 +33,14 @@ pub type Note = Text
 pub type Instructions = Text where it.char_count() <= 600, "Keep this to 600 characters."
 
 // What the whole family may see. `introduction` is as the host last wrote it, approved or not, and
-// `segment_id` is none once the greeting is canceled.
-pub data Greeting { host_id: Text, segment_id: Text?, introduction: Introduction }
+// `segment_id` is none once the greeting is canceled. One from before bookings has no
+// `booked_words`. The others' are in their segment's holds too, until they're canceled.
+pub data Greeting {
+  host_id: Text,
+  segment_id: Text?,
+  introduction: Introduction,
+  booked_words: BookedWords? = none,
+}
 
 // What's between a greeting's host and the station. `note` is about the introduction.
 pub data Order {

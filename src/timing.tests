@@ -6,7 +6,7 @@ import ./account { joined, signed_in }
 import ./approvals { approve_waiting, script_of, seconds_left }
 import ./lines { code_of, reword }
 import ./main { play }
-import ./orders { Request }
+import ./orders { Request, send_order }
 import ./schedule { slot_on }
 import ./greetings
 
@@ -35,12 +35,12 @@ test "words that are run together with signs and emoji each take their time" {
       phone: "0803 555 0142",
     }
 
-    expect ada.send(Server.orders.place(segment_of(producer, 12), wedding)) fails e
+    expect send_order(ada, segment_of(producer, 12), wedding) fails e
       and e.message.starts_with(
         "This needs 17 seconds, and that segment has 12 free. That's 5 too few."
       )
     segment = segment_of(producer, 17, day: 3)
-    approve_waiting(producer, ada.send(Server.orders.place(segment, wedding)))
+    approve_waiting(producer, send_order(ada, segment, wedding))
     expect seconds_left(producer, segment) == 0
   })
 }
@@ -49,7 +49,7 @@ test "emoji take no time and stay in the script, but an edit can't hide a word a
   play(() => {
     (producer, ada) = (signed_in("admin"), joined("ada"))
     segment = segment_of(producer, 8)
-    id = ada.send(Server.orders.place(segment, for_obi("Long life 🎂 🎉 ❤️")))
+    id = send_order(ada, segment, for_obi("Long life 🎂 🎉 ❤️"))
     approve_waiting(producer, id)
     expect seconds_left(producer, segment) == 0
     approved = ada.open_tab("/greetings/{id}").texts(css("#script .script p"))
@@ -57,7 +57,7 @@ test "emoji take no time and stay in the script, but an edit can't hide a word a
 
     reword(ada, id, Line { names: "Ada", message: "Long❤️life🙏🏾amen" })
     expect approve_waiting(producer, id) fails e
-      and e.message == "The holds would run 1 second over the segment."
+      and e.message == "That would be 1 word over the booking."
     expect script_of(ada, id) == approved
   })
 }
@@ -98,8 +98,10 @@ test "the server refuses a message with no word in it, even if the form is skipp
   play(() => {
     (ada, segment) = (joined("ada"), segment_of(signed_in("admin"), 60))
     request = `{"introduction":{"celebrant":"Obi"},"line":{"names":"Ada","message":"🎂🎉"},"phone":"0803 555 0142"}`
-    reply = ada.with_header("idempotency-key", "by-hand")
-      .post("/_calls/orders/place", "\{\"segment_id\":\"{segment}\",\"request\":{request}}")
+    reply = ada.with_header("idempotency-key", "by-hand").post(
+      "/_calls/orders/place",
+      "\{\"segment_id\":\"{segment}\",\"request\":{request},\"words\":9}",
+    )
     expect reply.status() == 400 and reply.text_at("field") == "request.line.message"
   })
 }
@@ -108,7 +110,7 @@ test "tone marks and apostrophes don't part words, and a number is one" {
   play(() => {
     (producer, ada) = (signed_in("admin"), joined("ada"))
     request = for_obi("Ẹ kú ọjọ́ ìbí, God’s grace, mother-in-law, 70th")
-    id = ada.send(Server.orders.place(segment_of(producer, 60), request))
+    id = send_order(ada, segment_of(producer, 60), request)
     approve_waiting(producer, id)
     expect ada.send(Server.greetings.one(id)).celebration.reading?.words == 16
   })

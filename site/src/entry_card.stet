@@ -4,11 +4,11 @@ import extra/diff_view
 import extra/prose_diff
 import widgets/menus
 import ../../src/approvals { Submission }
-import ../../src/desk { Desk, Entry, Item }
+import ../../src/desk { Desk, Effect, Entry, Item }
 import ../../src/joins
 import ./badges { ReviewBadge }
 import ./joining { JoinDialog, JoinSuggestion, SharedWith, followers_of, join_choices }
-import ./meter { seconds }
+import ./meter { seconds, words }
 import ./payment_views { PaidBox }
 import ./rebooking_menu { RebookingMenu }
 import ./script_view { Pronunciation }
@@ -17,7 +17,6 @@ import ./wording_fields { OccasionIcon }
 
 pub view EntryCard(entry: Entry, desk: Desk) {
   live occasion = entry.introduction.occasion
-  live left = desk.listing.seconds_free
   live decision = calls.deciding_on(entry.submission)
   live followers = followers_of(desk, entry)
   var is_joining = false
@@ -54,22 +53,16 @@ pub view EntryCard(entry: Entry, desk: Desk) {
     }
     <ul class="pieces">
       for item in entry.items {
-        <PieceRow
-          item={item}
-          entry={entry}
-          followers={@followers}
-          seen={@decision.seen}
-          left={@left}
-        />
+        <PieceRow item={item} entry={entry} followers={@followers} seen={@decision.seen}/>
       }
     </ul>
     if entry.all_waiting is some(offer) and offer.pieces > 1 {
       <div class="row buttons">
-        <Cost added={offer.added_seconds} left={@left}/>
+        <Cost effect={offer.effect}/>
         <button
           class="primary"
           aria-label="Approve all for {entry.introduction.celebrant}"
-          disabled={offer.added_seconds > @left}
+          disabled={offer.effect.excess is not none}
           on.click={await Server.approvals.approve_all(@decision.seen)}
         >
           if offer.pieces == 2 { "Approve both" } else { "Approve all {offer.pieces}" }
@@ -79,7 +72,7 @@ pub view EntryCard(entry: Entry, desk: Desk) {
   </article>
 }
 
-view PieceRow(item: Item, entry: Entry, followers: List<Entry>, seen: Seen<Submission>, left: Int) {
+view PieceRow(item: Item, entry: Entry, followers: List<Entry>, seen: Seen<Submission>) {
   live review = item.piece.review
   live is_line = item.piece.wording is :line(_, _)
   live title = if @is_line { "{item.author}'s line" } else { "the introduction" }
@@ -98,11 +91,11 @@ view PieceRow(item: Item, entry: Entry, followers: List<Entry>, seen: Seen<Submi
       <div class="row buttons actions">
         // A line has no script to go in until the introduction is approved.
         if @review is not :approved and (entry.has_script or not @is_line) {
-          <Cost added={item.added_seconds} left={left}/>
+          <Cost effect={item.effect}/>
           <button
             class="small"
             aria-label="Approve {@name}"
-            disabled={item.added_seconds > left}
+            disabled={item.effect.excess is not none}
             on.click={await Server.approvals.approve(seen, item.position)}
           >
             "Approve"
@@ -150,9 +143,15 @@ view PieceText(item: Item) {
   </div>
 }
 
-view Cost(added: Int, left: Int) {
-  <span class="cost timing" class.danger={added > left}>
-    "{if added < 0 { "Saves" } else { "Adds" }} {seconds(added.abs())}"
-    if added > left { ", {added - left} too many" }
+view Cost(effect: Effect) {
+  live added = effect.added_seconds
+
+  <span class="cost timing" class.danger={effect.excess is not none}>
+    "{if @added < 0 { "Saves" } else { "Adds" }} {seconds(@added.abs())}"
+    match effect.excess {
+      some(:words(over)) => ", {words(over)} over the booking"
+      some(:seconds(over)) => ", {over} too many"
+      none => {}
+    }
   </span>
 }

@@ -35,3 +35,5 @@ pub view SegmentOptions(listings: List<Listing>) {
 pub fn share_of(part: Int, whole: airtime.Length) -> F64 { F64(part) * 100.0 / F64(whole) }
 
 pub fn seconds(count: Int) -> Text { count.with_noun("second", "seconds") }
+
+pub fn words(count: Int) -> Text { count.with_noun("word", "words") }

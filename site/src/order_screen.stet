@@ -2,11 +2,13 @@
 import editing { Draft }
 import router
 import ../../share/airtime
+import ../../share/airtime { BookedWords }
 import ../../share/wording { Introduction, Line }
 import ../../src/access { Listing }
 import ../../src/orders { Request }
 import ../../src/payments
 import ../../src/schedule
+import ./booking_views { Hold }
 import ./layout { Shell }
 import ./meter { Meter, SegmentOptions, seconds }
 import ./payment_views { HowToPay }
@@ -20,6 +22,13 @@ view OrderScreen(segment_id: Text) at "/order/{segment_id}" in Shell {
   var chosen_id = segment_id
   live listing = @coming.first_where(it => it.id == @chosen_id)
   var draft = Draft<Request>.blank()
+  live needed =
+    (@draft.introduction.value()?.words() else 0) + (@draft.line.value()?.words() else 0)
+  live suggested = if @needed > 0 { "{@needed}" } else { "" }
+
+  // The field follows the suggestion until something is typed in it.
+  var typed: Text? = none
+  live booked = BookedWords.of((@typed else @suggested).trim().to_int() else 0)
 
   <title>"Write your greeting"</title>
   <header>
@@ -43,6 +52,26 @@ view OrderScreen(segment_id: Text) at "/order/{segment_id}" in Shell {
       <h2>"Your line"</h2>
       <LineFields line={edit @draft.line}/>
       <PhoneField phone={edit @draft.phone}/>
+      <h2>"Your booking"</h2>
+      <div>
+        <label>
+          "Words to book"
+          <input
+            name="words"
+            inputmode="numeric"
+            value={@suggested}
+            on.input={@typed = value}
+            required
+          />
+        </label>
+        <small class="muted">
+          if @needed > 0 { "Your own wording needs {@needed}. " }
+          "Leave some words for relatives, since their lines come out of your booking too."
+        </small>
+      </div>
+      if @listing is some(listing) and @booked is some(count) {
+        <Hold count={count} speed={listing.slot.speed} room={listing.seconds_free}/>
+      }
     </div>
     <div class="stack follows">
       <label>
@@ -65,9 +94,7 @@ view OrderScreen(segment_id: Text) at "/order/{segment_id}" in Shell {
       }
       <button class="primary">"Order this greeting"</button>
       <div class="muted hint">
-        <p>
-          "Your seconds are held once the producer approves the wording. You pay the station separately."
-        </p>
+        <p>"Your seconds are held as soon as you order. You pay the station separately."</p>
         <HowToPay text={@how_to_pay}/>
       </div>
     </div>
@@ -93,10 +120,5 @@ view Preview(listing: Listing, introduction: Introduction?, line: Line?) {
       <p class="muted">"Say who it's for, and the script will appear here."</p>
     }
     <Meter listing={listing} title="The segment so far"/>
-    if @needed > listing.seconds_free {
-      <p class="alert warning">
-        "That's {seconds(@needed - listing.seconds_free)} too long for this segment."
-      </p>
-    }
   </div>
 }
