@@ -112,6 +112,8 @@ form footer .start { margin-inline-end: auto }
 .script .line b { color: var(--primary-text) }
 .paper .meter { padding-top: 0.9rem; border-top: 1px solid var(--border) }
 .timing { font-size: 0.875rem; font-variant-numeric: tabular-nums; color: var(--muted-foreground) }
+.allowance, .hold { font-variant-numeric: tabular-nums }
+.hold { font-weight: 600 }
 h1, .cover, .alert { overflow-wrap: anywhere }
 
 /* Codes and family */

@@ -48,6 +48,27 @@ pub spec fn Booking.is_current(self, db: State) -> Bool {
     }
 }
 
+// ## Words
+
+pub fn Booking.approved_words(self) -> Int { @script?.words_of(@id) else 0 }
+
+// `in_introduction` is how many of the approved words are an introduction of its own.
+pub data Allowance { booked: BookedWords, spare: Int, in_introduction: Int }
+
+// A greeting from before bookings has none.
+pub fn Booking.allowance(self) -> Allowance? {
+  booked = try @booked_words
+  in_introduction = if @script is some(script) and script.has_introduction_of(@id) {
+    script.introduction.words()
+  } else {
+    0
+  }
+
+  Allowance { booked, spare: booked - @approved_words(), in_introduction }
+}
+
+// ## Stages
+
 pub type Stage = waiting | approved | read(at: Moment) | missed | canceled
 
 // It only counts as missed the next day, since the producer may mark it after the show.

@@ -4,7 +4,7 @@ import ../share/wording { Introduction }
 import ./access { Listing }
 import ./account
 import ./approvals { Piece, Submission }
-import ./booking { Booking }
+import ./booking { Allowance, Booking }
 import ./on_air { ListedScript, listed_scripts }
 import ./segment { Segment, total_seconds, unbooked_seconds, words_over }
 import ./state { State }
@@ -34,6 +34,7 @@ pub data Entry {
   introduction: Introduction,
   host: Text,
   phone: Text,
+  allowance: Allowance?,
   is_paid: Bool,
   has_script: Bool,
   is_joined: Bool,
@@ -77,6 +78,7 @@ fn entry(db: State, staff: Staff, segment: Segment, booking: Booking) -> Entry {
     introduction: booking.introduction,
     host: account.name_of(db, booking.host_id),
     phone: order.phone,
+    allowance: booking.allowance(),
     is_paid: order.is_paid,
     has_script: booking.script is not none,
     is_joined: booking.is_joined(),

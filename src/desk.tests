@@ -144,9 +144,9 @@ test "the studio counts the greetings that wait in each segment" {
   })
 }
 
-test "a relative is warned only when their line needs more seconds than are left" {
+test "a relative is warned only when their line needs more words than are spare" {
   play(() => {
-    Family { producer, bola, id, .. } = family(length: 10)
+    Family { producer, bola, id, .. } = family(length: 10, words: 20)
     approve_waiting(producer, id)
     tab = bola.open_tab("/greetings/{id}")
     tab.click("Edit your line")
@@ -154,6 +154,6 @@ test "a relative is warned only when their line needs more seconds than are left
     expect tab.texts(css("form .timing")) == ["11 words · adds 2 seconds"]
     expect tab.count(css("form .alert")) == 0
     tab.type("Your message", line_of("bola", 12).message)
-    expect tab.has_text(css("form .alert"), "more than the segment has free")
+    expect tab.has_text(css("form .alert"), "That's 1 word over the booking.")
   })
 }

@@ -5,7 +5,7 @@ import ../share/slot { Slot }
 import ../share/wording { Introduction, Line }
 import ./access { Listing }
 import ./account
-import ./booking { Booking, Review, Stage }
+import ./booking { Allowance, Booking, Review, Stage }
 import ./orders { Phone }
 import ./script { Script }
 import ./state { State }
@@ -55,6 +55,7 @@ pub data Celebration {
   introduction: Introduction,
   listing: Listing?,
   reading: Reading?,
+  allowance: Allowance?,
   stage: Stage,
   why_closed: Text?,
 }
@@ -66,6 +67,7 @@ pub fn Celebration.of(db: State, booking: Booking, now: Moment) -> Celebration {
     introduction: booking.introduction,
     listing: booking.listing,
     reading: reading_of(booking),
+    allowance: booking.allowance(),
     stage: booking.stage(now),
     why_closed: booking.why_closed(now),
   }

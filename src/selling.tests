@@ -8,10 +8,13 @@ import ../share/slot { Slot }
 import ./account { joined, signed_in }
 import ./approvals { approve_waiting, script_of, seconds_free, seconds_left }
 import ./greetings
+import ./joins { join_to_mama }
+import ./lines { code_of }
 import ./main { play }
 import ./orders { new_host, place_order }
 import ./rebooking
 import ./schedule { slot_on }
+import ../share/wording
 
 with scenarios, test_tabs
 
@@ -109,5 +112,67 @@ test "a booking moves with its greeting, and holds its seconds at the new speed"
     expect seconds_free(producer, fast) == 0 and seconds_free(producer, first) == 60
     ada.send(Server.rebooking.cancel(id, Seen.of(fast)))
     expect seconds_free(producer, fast) == 10
+  })
+}
+
+fn long_life(names: wording.Names) -> wording.Line { wording.Line { names, message: "Long life" } }
+
+// The words booked and to spare, as this page shows them.
+fn allowances(reader: TestClient, address: Str) -> List<Text> {
+  tab = reader.open_tab(address)
+  shown = tab.texts(css(".allowance"))
+  tab.close()
+  shown
+}
+
+test "the family, anyone with the code and the desk see the words booked and to spare" {
+  play(() => {
+    (producer, bola) = (signed_in("admin"), joined("bola"))
+    segment = on_sale(producer)
+    (ada, id) = new_host("Ada", segment, words: 14)
+    expect allowances(ada, "/greetings/{id}") == ["14 words booked · 14 to spare"]
+    approve_waiting(producer, id)
+    _ = bola.send(Server.lines.add(code_of(ada, id), long_life("Bola")))
+    for (reader, address) in [
+      (ada, "/greetings/{id}"),
+      (bola, "/greetings/{id}"),
+      (joined("chidi"), "/join/{code_of(ada, id)}"),
+      (producer, "/studio/{segment}"),
+    ] {
+      expect allowances(reader, address) == ["14 words booked · 5 to spare"]
+    }
+  })
+}
+
+test "a new line's warning counts the introduction, unless that's another order's" {
+  play(() => {
+    (producer, chidi) = (signed_in("admin"), joined("chidi"))
+    segment = on_sale(producer)
+    ((_, adas), (bola, bolas)) = (new_host("Ada", segment), new_host("Bola", segment))
+    is_joined = each(true, false)
+    approve_waiting(producer, adas)
+    if is_joined { join_to_mama(producer, bolas, adas) }
+
+    form = chidi.open_tab("/join/{code_of(bola, bolas)}")
+    form.type("Who is it from?", "Chidi")
+    form.type("Your message", "Long life and good health to you, Mama")
+    expect form.has_text(css("form .alert"), if is_joined { "1 word over" } else { "6 words over" })
+  })
+}
+
+test "a host is warned of an introduction that leaves no room for their line, and can save it" {
+  play(() => {
+    producer = signed_in("admin")
+    (ada, id) = new_host("Ada", on_sale(producer), words: 10)
+    if each(true, false) { approve_waiting(producer, id) }
+    tab = ada.open_tab("/greetings/{id}")
+    tab.click("Edit the introduction")
+    tab.type("Whose birthday is it?", "Mama Ngozi Eze")
+    expect tab.count(css("form .alert")) == 0
+    tab.type("Town (optional)", "Enugu")
+    expect tab.has_text(css("form .alert"), "That's 2 words over the booking.")
+    tab.click("Send for approval")
+    expect approve_waiting(producer, id) fails e
+      and e.message == "That would be 2 words over the booking."
   })
 }

@@ -3,6 +3,7 @@ import ../../share/airtime
 import ../../share/wording { Line }
 import ../../src/greetings { Celebration }
 import ./badges { StageBadge }
+import ./booking_views { LengthWarning, WordsBooked }
 import ./meter { Meter, seconds }
 import ./script_view { ScriptText }
 import ./wording_fields { OccasionIcon }
@@ -39,6 +40,9 @@ pub view ScriptCard(celebration: Celebration) {
         "Nothing is approved yet. Wording appears here as the producer approves it."
       </p>
     }
+    if celebration.allowance is some(allowance) and celebration.stage is not :canceled {
+      <WordsBooked allowance={allowance}/>
+    }
     if celebration.why_closed is none and celebration.listing is some(listing) {
       <Meter listing={listing} title="The whole segment"/>
     }
@@ -56,7 +60,9 @@ pub view LineCost(celebration: Celebration, line: Line?, in_place_of: Line? = no
     <p class="timing" role="status">
       "{typed.words()} words · {if added < 0 { "saves" } else { "adds" }} {seconds(added.abs())}"
     </p>
-    if added > listing.seconds_free {
+    if celebration.allowance is some(allowance) {
+      <LengthWarning allowance={allowance} added={after - (celebration.reading?.words else 0)}/>
+    } else if added > listing.seconds_free {
       <p class="alert warning">
         "That's more than the segment has free. A shorter line is likelier to be approved."
       </p>

@@ -7,6 +7,7 @@ import ../../src/approvals { Submission }
 import ../../src/desk { Desk, Effect, Entry, Item }
 import ../../src/joins
 import ./badges { ReviewBadge }
+import ./booking_views { WordsBooked }
 import ./joining { JoinDialog, JoinSuggestion, SharedWith, followers_of, join_choices }
 import ./meter { seconds, words }
 import ./payment_views { PaidBox }
@@ -45,6 +46,7 @@ pub view EntryCard(entry: Entry, desk: Desk) {
         </RebookingMenu>
       }
     </div>
+    if entry.allowance is some(allowance) { <WordsBooked allowance={allowance}/> }
     if not entry.is_joined {
       <JoinSuggestion desk={desk} entry={entry} seen={@decision.seen}/>
     }

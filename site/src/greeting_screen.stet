@@ -37,7 +37,7 @@ view GreetingScreen(id: Text) at "/greetings/{id}" in Shell {
     <div class="stack">
       <ScriptCard celebration={@celebration}/>
       if @details.order is some(order) {
-        <IntroductionCard celebration={@celebration} order={order}/>
+        <IntroductionCard celebration={@celebration} order={order} own={@details.line}/>
       }
       if @details.line is some(own) {
         <OwnLineCard
@@ -59,12 +59,17 @@ view GreetingScreen(id: Text) at "/greetings/{id}" in Shell {
   </div>
 }
 
-view IntroductionCard(celebration: Celebration, order: OwnOrder) {
+view IntroductionCard(celebration: Celebration, order: OwnOrder, own: OwnLine?) {
   var is_editing = false
 
   <Wording id="introduction" title="Your introduction" review={order.review}>
     if @is_editing {
-      <IntroductionEditor celebration={celebration} order={order} on.close={@is_editing = false}/>
+      <IntroductionEditor
+        celebration={celebration}
+        order={order}
+        own={own}
+        on.close={@is_editing = false}
+      />
     } else {
       <ScriptText introduction={celebration.introduction} lines={[]}/>
       <div class="row buttons">

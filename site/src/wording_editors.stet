@@ -3,6 +3,7 @@ import editing { Draft }
 import ../../src/greetings { Celebration, OwnLine, OwnOrder }
 import ../../src/lines
 import ../../src/orders { Particulars }
+import ./booking_views { LengthWarning }
 import ./celebration_view { LineCost }
 import ./wording_fields { IntroductionFields, LineFields, PhoneField }
 
@@ -23,11 +24,14 @@ pub view LineEditor(celebration: Celebration, own: OwnLine, on.close) {
   </form>
 }
 
-pub view IntroductionEditor(celebration: Celebration, order: OwnOrder, on.close) {
+pub view IntroductionEditor(celebration: Celebration, order: OwnOrder, own: OwnLine?, on.close) {
   var draft = Draft.of(Particulars { introduction: celebration.introduction, phone: order.phone })
 
   // This doesn't follow a join that comes while the form is open, which would hide what's typed.
   var is_shared = order.review is :shared
+
+  // The host's line needs room too, if it isn't in the script yet.
+  live waiting_words = if own is some(it) and it.approved is none { it.line.words() } else { 0 }
 
   <form
     edits={edit @draft}
@@ -39,6 +43,14 @@ pub view IntroductionEditor(celebration: Celebration, order: OwnOrder, on.close)
   >
     if not @is_shared {
       <IntroductionFields introduction={edit @draft.introduction}/>
+      if celebration.allowance is some(allowance)
+          and @draft.introduction.value() is some(typed)
+          and typed != celebration.reading?.introduction {
+        <LengthWarning
+          allowance={allowance}
+          added={typed.words() - allowance.in_introduction + @waiting_words}
+        />
+      }
     }
     <PhoneField phone={edit @draft.phone}/>
     <Buttons needs_approval={not @is_shared} on.cancel={on.close()}/>
