@@ -110,7 +110,7 @@ form footer .start { margin-inline-end: auto }
 .script .opening { font-size: 1.2em; font-weight: 700; line-height: 1.3 }
 .script .say { justify-self: start; padding: 0.1em 0.6em; border-radius: 1em; font: italic 0.75em var(--font-sans); color: var(--muted-foreground); background: var(--secondary) }
 .script .line b { color: var(--primary-text) }
-.paper .meter { padding-top: 0.9rem; border-top: 1px solid var(--border) }
+.paper :is(.meter, .booked) { padding-top: 0.9rem; border-top: 1px solid var(--border) }
 .timing { font-size: 0.875rem; font-variant-numeric: tabular-nums; color: var(--muted-foreground) }
 .allowance, .hold { font-variant-numeric: tabular-nums }
 .hold { font-weight: 600 }

@@ -13,8 +13,9 @@ import ./state { Greeting, LineKey, Note, Order, Phone, State, WrittenLine }
 
 pub fn is_producer(user: User) -> Bool { user.role >= Role.producer.rank() }
 
-pub fn check_may_book(user: User, words: Int) {
-  if words > max_listener_words and not is_producer(user) {
+// A listener may lower a larger booking that a producer has made for them.
+pub fn check_may_book(user: User, words: Int, already_booked: Int = 0) {
+  if words > max(max_listener_words, already_booked) and not is_producer(user) {
     fail calls.invalid(
       "You can book up to {max_listener_words} words. For more, ask the station.",
       field: "words",
@@ -55,7 +56,8 @@ fn find_segment(db: State, id: Str) -> Segment {
 
 // ## Greetings
 
-// `remove_line` is about the user's own line, and to `rebook` is to move or cancel.
+// `remove_line` is about the user's own line, and to `rebook` is to move, cancel or change the
+// words.
 pub type Action = see | edit_order | remove_line | rebook
 
 // What someone is to one greeting.

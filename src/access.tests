@@ -11,7 +11,7 @@ import ./main { play }
 import ./orders { Particulars, place_order, request_from }
 import ./people { invited }
 import ./schedule { list_segment }
-import ./rebooking
+import ./rebooking { book }
 import ./greetings
 import ./reset
 import ./payments
@@ -107,6 +107,7 @@ test "the host can't tell what a relative has written until it's approved" with 
     expect ada.send(Server.lines.change(id, Edit.of(guess, guess))) fails e
       and e.code == "changed_elsewhere"
     try_other_writes(ada)
+    book(ada, id, 16)
     ada.send(Server.rebooking.move(id, Seen.of(segment), later))
     ada.send(Server.rebooking.cancel(place_order(ada, later, for_the_couple()), Seen.of(later)))
   })

@@ -4,6 +4,7 @@
 import calls { Edit, Seen }
 import server/backend { Staff, Tx, User }
 import server/private_rows { Private }
+import ../share/airtime { BookedWords }
 import ../share/wording { Line }
 import ./access
 import ./account
@@ -234,6 +235,13 @@ pub fn Trial.cancel(self, id: Text, from: Seen<Text>) -> ProofOnly<Bool> fails n
   claim result
 
   @is_hidden(id, (db, _) => rebooking.cancel(@user, edit db, id, from))
+}
+
+pub fn Trial.change_words(self, id: Text, words: Edit<BookedWords>) -> ProofOnly<Bool>
+    fails nothing {
+  claim result
+
+  @is_hidden(id, (db, tx) => rebooking.change_words(@user, edit db, edit tx, id, words))
 }
 
 // ## Codes

@@ -1,6 +1,8 @@
-// Moving a greeting to another segment, and canceling it. Its host or a producer may do either.
-import calls { Seen }
+// Moving a greeting, canceling it and changing its booked words. Its host or a producer may do
+// each.
+import calls { Edit, Seen }
 import server/backend { Tx, User }
+import ../share/airtime { BookedWords, seconds_for }
 import ./access { Listing }
 import ./booking { Booking }
 import ./orders
@@ -44,6 +46,48 @@ export mutation cancel(user: User, edit db: State, id: Text, from: Seen<Text>) {
   claim if succeeds { edits_segment(old db, db, id, it => it.without_booking(id)) }
 
   rebook(edit db, id, seen_segment(db, user, id, from), none)
+}
+
+export mutation change_words(
+  user: User,
+  edit db: State,
+  edit tx: Tx,
+  id: Text,
+  words: Edit<BookedWords>,
+) -> BookedWords {
+  claim if succeeds {
+    edits_segment(old db, db, id, it => it.with_hold(id, result))
+  }
+
+  booking = access.booking(db, user, id, :rebook)
+  segment_id = booking.unfinished_in()
+  booked = booking.booked_words
+    else fail calls.invalid("This greeting was ordered before bookings, so it has none to change.")
+  if booking.has_started(tx.now) and not access.is_producer(user) {
+    fail calls.invalid("Its segment has started, so ask the station to change the booking.")
+  }
+
+  wanted = words.over(booked)
+  access.check_may_book(user, wanted, already_booked: booked)
+  check_new_words(booking, booked, wanted)
+  _ = db.segments.update(segment_id, segment => { segment = segment.with_hold(id, wanted) })
+  _ = db.greetings.update(id, greeting => { greeting.booked_words = wanted })
+  wanted
+}
+
+fn check_new_words(booking: Booking, booked: Int, wanted: Int) {
+  approved = booking.approved_words()
+  if wanted < approved {
+    fail calls.invalid("It has {approved} words approved, so the booking can't go below that.")
+  }
+
+  Listing { slot, seconds_free, .. } = booking.listing else panic("it isn't canceled")
+  over = seconds_for(wanted, slot.speed) - seconds_for(booked, slot.speed) - seconds_free
+  if over > 0 {
+    fail calls.invalid(
+      "That needs {over.with_noun("second", "seconds")} more than the segment has free."
+    )
+  }
 }
 
 fn seen_segment(db: State, user: User, id: Str, from: Seen<Text>) -> Text {

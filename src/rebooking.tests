@@ -1,6 +1,7 @@
 import calls { Edit }
 import test_tabs { css }
 import server/scenarios { TestClient, wait }
+import ../share/airtime { BookedWords }
 import ../share/wording { Introduction, Line, Names, Occasion, line_of }
 import ./account { joined, signed_in }
 import ./approvals {
@@ -95,7 +96,12 @@ test "a relative can't move or cancel a greeting" with test_tabs {
   })
 }
 
-fn move_as(mover: TestClient, id: Str, from: Text, to: Str) {
+pub fn book(user: TestClient, id: Str, words: BookedWords) {
+  booked = user.send(Server.greetings.one(id)).celebration.allowance?.booked else words
+  _ = user.send(Server.rebooking.change_words(id, Edit.of(booked, words)))
+}
+
+pub fn move_as(mover: TestClient, id: Str, from: Text, to: Str) {
   mover.send(Server.rebooking.move(id, Seen.of(from), to))
 }
 

@@ -12,6 +12,7 @@ import ./lines { Family, family }
 import ./main { play }
 import ./orders { request_from }
 import ./people { invited }
+import ./rebooking
 import ./schedule { list_segment, slot_on }
 
 with scenarios
@@ -46,6 +47,24 @@ test "of an order and a shorter segment that can't both fit, one wins" {
       is_ordered = replies[0].status() == 200
       expect is_ordered != (replies[1].status() == 200)
       expect seconds_free(producer, segment) == if is_ordered { 52 } else { 7 }
+    })
+  })
+}
+
+test "of an approval and a lower booking that can't both stand, one wins" {
+  play(() => {
+    simulate(only: [], () => {
+      Family { producer, ada, segment, id, .. } = family()
+      approval = Server.approvals.approve_all(seen_now(producer, id))
+      replies = tasks.map_index(2, i => if i == 0 {
+        producer.post_call(approval)
+      } else {
+        ada.post_call(Server.rebooking.change_words(id, Edit.of(15, 14)))
+      })
+
+      is_approved = replies[0].status() == 200
+      expect is_approved != (replies[1].status() == 200)
+      expect seconds_free(producer, segment) == if is_approved { 52 } else { 53 }
     })
   })
 }

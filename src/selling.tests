@@ -2,17 +2,18 @@
 // a word takes a second unless a test gives another speed.
 import calls { Edit, Seen }
 import test_tabs { BrowserTab, css }
-import server/scenarios { TestClient }
+import server/scenarios { TestClient, wait }
 import ../share/money { Price }
 import ../share/slot { Slot }
 import ./account { joined, signed_in }
-import ./approvals { approve_waiting, script_of, seconds_free, seconds_left }
+import ./approvals { approve_piece, approve_waiting, script_of, seconds_free, seconds_left }
 import ./greetings
 import ./joins { join_to_mama }
 import ./lines { code_of }
 import ./main { play }
-import ./orders { new_host, place_order }
-import ./rebooking
+import ./orders { new_host, place_order, reword_introduction }
+import ./on_air { reading_now }
+import ./rebooking { book, move_as }
 import ./schedule { slot_on }
 import ../share/wording
 
@@ -102,13 +103,13 @@ test "a booking moves with its greeting, and holds its seconds at the new speed"
     (ada, id) = new_host("Ada", first, words: 20)
     approve_waiting(producer, id)
     for mover in [ada, producer] {
-      expect mover.send(Server.rebooking.move(id, Seen.of(first), short)) fails e
+      expect move_as(mover, id, first, short) fails e
         and e.message.starts_with("This needs 20 seconds, and that segment has 19 free.")
       expect script_of(ada, id) == ["Happy birthday to Mama Ngozi!", "From Ada: Long life"]
     }
 
     fast = on_sale(producer, priced(4, length: 10, speed: 120))
-    ada.send(Server.rebooking.move(id, Seen.of(first), fast))
+    move_as(ada, id, first, fast)
     expect seconds_free(producer, fast) == 0 and seconds_free(producer, first) == 60
     ada.send(Server.rebooking.cancel(id, Seen.of(fast)))
     expect seconds_free(producer, fast) == 10
@@ -174,5 +175,148 @@ test "a host is warned of an introduction that leaves no room for their line, an
     tab.click("Send for approval")
     expect approve_waiting(producer, id) fails e
       and e.message == "That would be 2 words over the booking."
+  })
+}
+
+// ## Changing a booking
+
+test "a line that's over the booking can be sent, and is approved once the host raises that" {
+  play(() => {
+    (producer, bola, chidi) = (signed_in("admin"), joined("bola"), joined("chidi"))
+    segment = on_sale(producer)
+    (ada, id) = new_host("Ada", segment, words: 13)
+    approve_waiting(producer, id)
+    expect allowances(ada, "/greetings/{id}") == ["13 words booked · 4 to spare"]
+    _ = bola.send(Server.lines.add(code_of(ada, id), long_life("Bola")))
+    approve_waiting(producer, id)
+
+    form = chidi.open_tab("/join/{code_of(ada, id)}")
+    form.type("Who is it from?", "Chidi")
+    form.type("Your message", "Long life")
+    expect form.has_text(css("form .alert"), "That's 4 words over the booking.")
+    form.click("Send to the producer")
+    expect approve_waiting(producer, id) fails e
+      and e.message == "That would be 4 words over the booking."
+    expect seconds_free(producer, segment) == 47
+    expect not form.is_visible("Change the booking")
+    expect book(chidi, id, 17) fails e and e.kind is :forbidden
+
+    tab = ada.open_tab("/greetings/{id}")
+    tab.click("Change the booking")
+    tab.type("Words to book", "12")
+    tab.click("Save")
+    expect tab.is_visible("It has 13 words approved, so the booking can't go below that.")
+    tab.type("Words to book", "17")
+    tab.click("Save")
+    approve_waiting(producer, id)
+    expect reading_now(producer, id).value.seconds == 17 and seconds_free(producer, segment) == 43
+  })
+}
+
+test "holds are rounded up one by one, which limits a raise and a change of timing" {
+  play(() => {
+    (producer, was) = (signed_in("admin"), priced(length: 10, speed: 150))
+    segment = on_sale(producer, was)
+    ((ada, id), _) = (new_host("Ada", segment, words: 11), new_host("Bola", segment, words: 11))
+    expect seconds_free(producer, segment) == 0
+    book(ada, id, 12)
+    expect book(ada, id, 13) fails e
+      and e.message == "That needs 1 second more than the segment has free."
+    for tighter in [Slot { ..was, length: 9 }, Slot { ..was, speed: 140 }] {
+      expect producer.send(Server.schedule.change(segment, Edit.of(was, tighter))) fails e
+        and e.message == "The holds would run 1 second over the segment."
+    }
+
+    _ = producer.send(Server.schedule.change(segment, Edit.of(was, Slot { ..was, speed: 144 })))
+  })
+}
+
+test "a joined booking can be lowered, and an introduction that's left behind is nobody's" {
+  play(() => {
+    producer = signed_in("admin")
+    segment = on_sale(producer, priced(length: 30))
+    ((ada, adas), (bola, bolas)) = (new_host("Ada", segment), new_host("Bola", segment))
+    approve_waiting(producer, adas)
+    join_to_mama(producer, bolas, adas)
+    approve_waiting(producer, bolas)
+    expect reading_now(producer, bolas).value.seconds == 13
+      and seconds_free(producer, segment) == 12
+    expect allowances(bola, "/greetings/{bolas}") == ["9 words booked · 5 to spare"]
+
+    book(producer, bolas, 4)
+    expect seconds_free(producer, segment) == 17
+    ada.send(Server.rebooking.cancel(adas, Seen.of(segment)))
+    expect script_of(bola, bolas) == ["Happy birthday to Mama Ngozi!", "From Bola: Long life"]
+    expect reading_now(producer, bolas).value.seconds == 9 and seconds_free(producer, segment) == 21
+
+    reword_introduction(bola, bolas, wording.Introduction { celebrant: "Mama Ngozi Eze" })
+    book(bola, bolas, 9)
+    expect approve_piece(producer, bolas, 0) fails e
+      and e.message == "That would be 1 word over the booking."
+    book(bola, bolas, 10)
+    approve_piece(producer, bolas, 0)
+    expect seconds_free(producer, segment) == 20
+  })
+}
+
+test "a producer raises a booking beyond 150, which its host can then only lower" {
+  play(() => {
+    producer = signed_in("admin")
+    segment = on_sale(producer, priced(length: 180))
+    (ada, id) = new_host("Ada", segment, words: 150)
+    desk = producer.open_tab("/studio/{segment}")
+    desk.click("More for Mama Ngozi")
+    desk.click("Change the booking…")
+    desk.type("Words to book", "181")
+    expect desk.is_visible("That's 1 second too long for this segment.")
+    desk.click("Save")
+    expect desk.is_visible("That needs 1 second more than the segment has free.")
+    desk.type("Words to book", "180")
+    desk.click("Save")
+    expect desk.texts(css(".allowance")) == ["180 words booked · 180 to spare"]
+
+    book(ada, id, 170)
+    tab = ada.open_tab("/greetings/{id}")
+    tab.click("Change the booking")
+    for (words, refusal) in [
+      ("171", "You can book up to 150 words. For more, ask the station."),
+      ("0", "Enter from 1 to 54,000 words."),
+    ] {
+      tab.type("Words to book", words)
+      tab.click("Save")
+      expect tab.is_visible(refusal)
+    }
+
+    book(ada, id, 1)
+    expect seconds_free(producer, segment) == 179
+  })
+}
+
+test "a host changes a booking until the segment starts, and a producer until it's read" {
+  play(() => {
+    producer = signed_in("admin")
+    segment = on_sale(producer)
+    ((ada, id), (bola, bolas)) = (new_host("Ada", segment), new_host("Bola", segment))
+    bola.send(Server.rebooking.cancel(bolas, Seen.of(segment)))
+    for user in [bola, producer] {
+      expect book(user, bolas, 10) fails e and e.message == "This greeting has been canceled."
+    }
+
+    approve_waiting(producer, id)
+    if each(true, false) {
+      wait(21h)
+      expect not ada.open_tab("/greetings/{id}").is_visible("Change the booking")
+      expect book(ada, id, 10) fails e
+        and e.message == "Its segment has started, so ask the station to change the booking."
+    }
+
+    book(producer, id, 11)
+    producer.send(Server.on_air.mark_read(segment, id, reading_now(producer, id)))
+    for user in [ada, producer] {
+      expect book(user, id, 10) fails e
+        and e.message == "This greeting has already been read on air."
+    }
+
+    expect seconds_free(producer, segment) == 49
   })
 }

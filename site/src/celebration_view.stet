@@ -25,7 +25,8 @@ pub view CelebrationHeader(celebration: Celebration, children: view()) {
   </header>
 }
 
-pub view ScriptCard(celebration: Celebration) {
+// `children` go beside the words that are booked.
+pub view ScriptCard(celebration: Celebration, children: view()) {
   <div class="card stack paper" id="script">
     <h2 class="eyebrow">
       if celebration.stage is :read(_) { "As it was read" } else { "The script" }
@@ -41,7 +42,10 @@ pub view ScriptCard(celebration: Celebration) {
       </p>
     }
     if celebration.allowance is some(allowance) and celebration.stage is not :canceled {
-      <WordsBooked allowance={allowance}/>
+      <div class="row booked">
+        <WordsBooked allowance={allowance}/>
+        children()
+      </div>
     }
     if celebration.why_closed is none and celebration.listing is some(listing) {
       <Meter listing={listing} title="The whole segment"/>

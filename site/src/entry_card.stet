@@ -7,7 +7,7 @@ import ../../src/approvals { Submission }
 import ../../src/desk { Desk, Effect, Entry, Item }
 import ../../src/joins
 import ./badges { ReviewBadge }
-import ./booking_views { WordsBooked }
+import ./booking_views { BookingEditor, WordsBooked }
 import ./joining { JoinDialog, JoinSuggestion, SharedWith, followers_of, join_choices }
 import ./meter { seconds, words }
 import ./payment_views { PaidBox }
@@ -21,6 +21,7 @@ pub view EntryCard(entry: Entry, desk: Desk) {
   live decision = calls.deciding_on(entry.submission)
   live followers = followers_of(desk, entry)
   var is_joining = false
+  var is_changing_words = false
 
   <article class="card entry" aria-label={entry.introduction.celebrant}>
     <div class="row">
@@ -43,10 +44,25 @@ pub view EntryCard(entry: Entry, desk: Desk) {
           } else if not join_choices(desk, entry).is_empty() {
             <menus.MenuItem on.click={@is_joining = true}>"Join to another script…"</menus.MenuItem>
           }
+          if entry.allowance is not none {
+            <menus.MenuItem on.click={@is_changing_words = true}>
+              "Change the booking…"
+            </menus.MenuItem>
+          }
         </RebookingMenu>
       }
     </div>
-    if entry.allowance is some(allowance) { <WordsBooked allowance={allowance}/> }
+    if entry.allowance is some(allowance) {
+      <WordsBooked allowance={allowance}/>
+      if @is_changing_words {
+        <BookingEditor
+          id={entry.id}
+          allowance={allowance}
+          listing={desk.listing}
+          on.close={@is_changing_words = false}
+        />
+      }
+    }
     if not entry.is_joined {
       <JoinSuggestion desk={desk} entry={entry} seen={@decision.seen}/>
     }

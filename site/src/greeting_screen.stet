@@ -7,6 +7,7 @@ import ../../src/greetings { Celebration, OwnLine, OwnOrder }
 import ../../src/lines
 import ../../src/payments
 import ./badges { ReviewBadge }
+import ./booking_views { BookingEditor }
 import ./celebration_view { CelebrationHeader, ScriptCard }
 import ./family_cards { CodeCard, FamilyCard }
 import ./layout { Shell }
@@ -35,7 +36,9 @@ view GreetingScreen(id: Text) at "/greetings/{id}" in Shell {
   if @celebration.why_closed is some(reason) { <p class="alert">{reason}</p> }
   <div class="two-up greeting">
     <div class="stack">
-      <ScriptCard celebration={@celebration}/>
+      <ScriptCard celebration={@celebration}>
+        if @details.order is not none { <ChangeBooking celebration={@celebration}/> }
+      </ScriptCard>
       if @details.order is some(order) {
         <IntroductionCard celebration={@celebration} order={order} own={@details.line}/>
       }
@@ -57,6 +60,24 @@ view GreetingScreen(id: Text) at "/greetings/{id}" in Shell {
       }
     </div>
   </div>
+}
+
+view ChangeBooking(celebration: Celebration) {
+  var is_editing = false
+
+  if celebration.why_closed is none {
+    <button class="small end" on.click={@is_editing = true}>"Change the booking"</button>
+  }
+  if @is_editing
+      and celebration.allowance is some(allowance)
+      and celebration.listing is some(listing) {
+    <BookingEditor
+      id={celebration.id}
+      allowance={allowance}
+      listing={listing}
+      on.close={@is_editing = false}
+    />
+  }
 }
 
 view IntroductionCard(celebration: Celebration, order: OwnOrder, own: OwnLine?) {
