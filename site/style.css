@@ -187,6 +187,9 @@ h1, .cover, .alert { overflow-wrap: anywhere }
 /* Payment */
 .instructions { white-space: pre-line; overflow-wrap: anywhere }
 div.hint > p + p { margin-top: 0.5rem }
+.bill { --gap: 0.3rem 0.6rem }
+.price { font-variant-numeric: tabular-nums }
+#payment .price strong { font-size: 1.3rem }
 .paid { display: flex; gap: 0.4rem; align-items: center; color: var(--muted-foreground) }
 .paid:has(:checked) { color: var(--success) }
 

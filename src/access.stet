@@ -3,7 +3,8 @@
 import calls
 import server/backend { Staff, User }
 import server/private_rows { Private }
-import ../share/airtime { max_listener_words }
+import ../share/airtime { BookedWords, max_listener_words }
+import ../share/money { Amount, Bill, Price }
 import ../share/slot { Slot }
 import ./booking { Booking }
 import ./codes
@@ -143,12 +144,25 @@ fn open<T>(user: User, row: Private<T>) -> read T? {
 }
 
 // All of an order but its code, which not even a producer may see.
-pub data OrderFacts { phone: Phone, is_paid: Bool, note: Note? }
+pub data OrderFacts { phone: Phone, price: Price, is_paid: Bool, amount_paid: Amount, note: Note? }
+
+pub fn OrderFacts.bill(self, booked_words: BookedWords?) -> Bill {
+  claim result.cost == booked_words.map(words => words * @price)
+
+  cost: Amount? = if booked_words is some(words) { words * @price } else { none }
+  Bill { price: @price, cost, paid: if @is_paid { @amount_paid } else { none } }
+}
 
 pub fn order(db: State, user: User, id: Str) -> OrderFacts {
   row = db.orders.get(id) else fail no_such_greeting()
   saved = open(user, row) else fail no_such_greeting()
-  OrderFacts { phone: saved.phone, is_paid: saved.is_paid, note: saved.note }
+  OrderFacts {
+    phone: saved.phone,
+    price: saved.price,
+    is_paid: saved.is_paid,
+    amount_paid: saved.amount_paid,
+    note: saved.note,
+  }
 }
 
 // The only way to get a code, or to make a change that not even a producer may make.
@@ -166,10 +180,17 @@ pub fn order_times(db: State, user: User) -> List<Moment?> {
 }
 
 // Saves the parts of an order that are a producer's to change, and shows them none of the rest.
-pub fn mark_order(edit db: State, staff: Staff, id: Str, is_paid: Bool, note: Note?) {
+pub fn mark_order(
+  edit db: State,
+  staff: Staff,
+  id: Str,
+  is_paid: Bool,
+  amount_paid: Amount,
+  note: Note?,
+) {
   row = db.orders.get(id) else fail no_such_greeting()
   saved = open(User.of_staff(staff), row) else fail no_such_greeting()
-  db.put_order(id, Order { ..saved, is_paid, note })
+  db.put_order(id, Order { ..saved, is_paid, amount_paid, note })
 }
 
 // Newest first, with each one's id and greeting.

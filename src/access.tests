@@ -159,7 +159,7 @@ test "a relative can't tell whether the host has paid, or what the producer told
     Family { producer, bola, segment, id, .. } = family()
     seen = seen_now(producer, id)
     _ = worlds.secretly(owner: producer, outsiders: [bola], () => if is_payment {
-      producer.post_call(Server.payments.set_paid(id, true))
+      producer.post_call(Server.payments.set_paid(id, true, 1500))
     } else {
       producer.post_call(Server.approvals.send_back(seen, 0, "Which town?"))
     })

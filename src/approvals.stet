@@ -225,8 +225,8 @@ fn set_note(edit db: State, staff: Staff, booking: Booking, wording: Wording, no
   user = User.of_staff(staff)
   match wording {
     :introduction(_) => {
-      is_paid = access.order(db, user, booking.id).is_paid
-      access.mark_order(edit db, staff, booking.id, is_paid, note)
+      order = access.order(db, user, booking.id)
+      access.mark_order(edit db, staff, booking.id, order.is_paid, order.amount_paid, note)
     }
     :line(author_id, _) => {
       written =

@@ -1,5 +1,6 @@
 // All that a producer works on in one segment.
 import server/backend { Staff, User }
+import ../share/money { Bill }
 import ../share/wording { Introduction }
 import ./access { Listing }
 import ./account
@@ -35,7 +36,7 @@ pub data Entry {
   host: Text,
   phone: Text,
   allowance: Allowance?,
-  is_paid: Bool,
+  bill: Bill,
   has_script: Bool,
   is_joined: Bool,
   is_read: Bool,
@@ -79,7 +80,7 @@ fn entry(db: State, staff: Staff, segment: Segment, booking: Booking) -> Entry {
     host: account.name_of(db, booking.host_id),
     phone: order.phone,
     allowance: booking.allowance(),
-    is_paid: order.is_paid,
+    bill: order.bill(booking.booked_words),
     has_script: booking.script is not none,
     is_joined: booking.is_joined(),
     is_read: booking.script?.read_at is not none,

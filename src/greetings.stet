@@ -1,6 +1,7 @@
 // What a family sees of its greetings.
 import server/backend { Now, User }
 import ../share/airtime { Speed }
+import ../share/money { Bill }
 import ../share/slot { Slot }
 import ../share/wording { Introduction, Line }
 import ./access { Listing }
@@ -80,7 +81,7 @@ pub data OwnLine { line: Line, approved: Line?, review: Review }
 pub data Relative { name: Text, is_in_script: Bool }
 
 // `review` is of the introduction.
-pub data OwnOrder { code: Text, phone: Phone, is_paid: Bool, review: Review }
+pub data OwnOrder { code: Text, phone: Phone, bill: Bill, review: Review }
 
 pub data Details {
   celebration: Celebration,
@@ -117,5 +118,6 @@ fn own_order(db: State, user: User, booking: Booking) -> OwnOrder? {
   if booking.host_id != user.id { return none }
   order = access.own_order(db, user, booking.id)
   review = booking.introduction_review(order.note)
-  OwnOrder { code: order.code, phone: order.phone, is_paid: order.is_paid, review }
+  bill = access.order(db, user, booking.id).bill(booking.booked_words)
+  OwnOrder { code: order.code, phone: order.phone, bill, review }
 }

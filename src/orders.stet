@@ -33,9 +33,10 @@ pub NewOrder is backend.Change {
     access.check_may_book(user, @words)
 
     // The form shows these refusals at its choice of segment, until another is chosen.
-    {
+    price = {
       listing = access.open_listing(db, @segment_id, tx.now)
       check_suits(db, user, listing, introduction, @words)
+      listing.slot.price
     } catch refusal {
       fail calls.CallError { ..refusal, field: "segment_id" }
     }
@@ -51,7 +52,7 @@ pub NewOrder is backend.Change {
     })
 
     _ = db.segments.update(@segment_id, segment => { segment = segment.with_hold(id, @words) })
-    db.orders.insert(id, Private(user.id, Order { phone, code: @code, placed_at: tx.now }))
+    db.orders.insert(id, Private(user.id, Order { phone, code: @code, placed_at: tx.now, price }))
     db.lines.insert((id, user.id), Private(user.id, WrittenLine { line, added_at: tx.now }))
     id
   }

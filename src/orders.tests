@@ -62,7 +62,7 @@ test "an order waits for approval, and holds its seconds meanwhile" {
     details = ada.send(Server.greetings.one(place_order(ada, segment)))
     expect details.celebration.stage is :waiting and details.celebration.reading is none
     expect details.celebration.listing?.seconds_free == 55
-    expect details.line?.line == line_of("ada", 4) and details.order?.is_paid == false
+    expect details.line?.line == line_of("ada", 4) and details.order?.bill.is_paid() == false
   })
 }
 

@@ -1,10 +1,11 @@
-// The app takes no money. It tells listeners how to pay, and keeps a tick for each order that's
-// paid.
+// The app takes no money. It tells listeners how to pay, and keeps a tick and an amount for each
+// order that's paid.
 import calls { Edit }
 import fields
 import text_search
 import extra/data_table { Query, ServerPage }
 import server/backend { Now, Staff, User }
+import ../share/money { Amount, Bill }
 import ../share/slot { Slot }
 import ./access
 import ./account
@@ -20,10 +21,12 @@ export mutation set_how_to_pay(_: Staff, edit db: State, text: Edit<Instructions
   db.how_to_pay
 }
 
-// This works on a greeting that's read or canceled too, for a late payment or a refund.
-export mutation set_paid(staff: Staff, edit db: State, id: Text, is_paid: Bool) {
+// This works on a greeting that's read or canceled too, for a late payment or a refund. `cost` is
+// the one that the producer saw, so if the booking has changed since, the difference is still
+// shown.
+export mutation set_paid(staff: Staff, edit db: State, id: Text, is_paid: Bool, cost: Amount) {
   note = access.order(db, User.of_staff(staff), id).note
-  access.mark_order(edit db, staff, id, is_paid, note)
+  access.mark_order(edit db, staff, id, is_paid, if is_paid { cost } else { 0 }, note)
 }
 
 pub data OrderRow {
@@ -34,6 +37,7 @@ pub data OrderRow {
   slot: Slot?,
   segment_id: Text?,
   stage: Stage,
+  bill: Bill,
   is_paid: Bool,
 }
 
@@ -44,7 +48,8 @@ export query orders(staff: Staff, db: State, now: Now, query: Query) -> ServerPa
   (words, ticks) = (query.search_words(), query.filter_values("is_paid"))
   var found = List<Text>()
   for (id, greeting, order) in access.all_orders(db, staff) {
-    if not ticks.is_empty() and not ticks.has("{order.is_paid}") { continue }
+    is_paid = order.bill(greeting.booked_words).is_paid()
+    if not ticks.is_empty() and not ticks.has("{is_paid}") { continue }
     host = account.name_of(db, greeting.host_id)
     searched = "{greeting.introduction.celebrant} {host} {order.phone}"
     if words.all(word => text_search.contains(searched, word) or is_in_number(order.phone, word)) {
@@ -73,6 +78,7 @@ fn digits_of(text: Str) -> Text { text.bytes.filter(byte => byte.is_digit()).utf
 
 fn order_row(db: State, user: User, id: Str, now: Moment) -> OrderRow {
   (booking, order) = (access.booking(db, user, id, :see), access.order(db, user, id))
+  bill = order.bill(booking.booked_words)
   OrderRow {
     id,
     celebrant: booking.introduction.celebrant,
@@ -81,6 +87,7 @@ fn order_row(db: State, user: User, id: Str, now: Moment) -> OrderRow {
     slot: booking.listing?.slot,
     segment_id: booking.listing?.id,
     stage: booking.stage(now),
-    is_paid: order.is_paid,
+    bill,
+    is_paid: bill.is_paid(),
   }
 }

@@ -16,7 +16,7 @@ test "a host is told how to pay, and then that they have" with test_tabs {
     (office, phone) = (producer.open_tab("/payments"), ada.open_tab("/greetings/{id}"))
     expect phone.is_visible("Ask the station how to pay.")
     office.click("Say how to pay")
-    office.type("Your price, and where to pay it", "₦2,000 at the front desk.")
+    office.type("Where and how to pay", "₦2,000 at the front desk.")
     office.click("Save")
     expect becomes_true(5s, () => phone.is_visible("₦2,000 at the front desk."))
     expect ada.open_tab("/order/{segment}").is_visible("₦2,000 at the front desk.")
@@ -46,13 +46,13 @@ test "the table finds an order by phone or by payment, even a canceled one" with
       "0701 222 3333",
       "Tuesday 2 March 2027, 6:45 am",
       "Not approved yet",
-      "Paid",
+      "₦0 Paid",
       "Mama Ngozi",
       "ada",
       "0803 555 0142",
       "",
       "Canceled",
-      "Paid",
+      "₦0 Paid",
     ]
     tab.click("Paid for Mama Ngozi")
     tab.visit("/payments?filter=is_paid:false")
@@ -122,7 +122,7 @@ test "any spelling of a number finds any other, and no other number" (
 test "a host can't tick their own order, or redirect payments" {
   play(() => {
     Family { ada, id, .. } = family()
-    expect ada.send(Server.payments.set_paid(id, true)) fails e and e.kind is :forbidden
+    expect ada.send(Server.payments.set_paid(id, true, 0)) fails e and e.kind is :forbidden
     expect ada.send(Server.payments.set_how_to_pay(Edit.of("", "Pay Ada."))) fails e
       and e.kind is :forbidden
   })

@@ -5,6 +5,7 @@ import calls { Edit, Seen }
 import server/backend { Staff, Tx, User }
 import server/private_rows { Private }
 import ../share/airtime { BookedWords }
+import ../share/money { Amount }
 import ../share/wording { Line }
 import ./access
 import ./account
@@ -273,15 +274,22 @@ pub fn code_is_not_copied(
   order: Order,
   host_id: Text,
   is_paid: Bool,
+  amount_paid: Amount,
   note: Note?,
 ) -> ProofOnly<Bool> fails nothing {
   claim result
 
   db.orders.put(id, Private(host_id, order))
   spec earlier = db
-  access.mark_order(edit db, staff, id, is_paid, note) catch _ { return proof_only(staff.role < 1) }
+  access.mark_order(edit db, staff, id, is_paid, amount_paid, note) catch _ {
+    return proof_only(staff.role < 1)
+  }
+
   proof_only(
-    identical(db.orders.row(id), some(Private(host_id, Order { ..order, is_paid, note })))
+    identical(
+      db.orders.row(id),
+      some(Private(host_id, Order { ..order, is_paid, amount_paid, note })),
+    )
       and db.orders.differs_only_at(earlier.orders, id)
       and identical(db, State { ..earlier, orders: db.orders })
   )

@@ -3,19 +3,22 @@
 import calls { Edit, Seen }
 import test_tabs { BrowserTab, css }
 import server/scenarios { TestClient, wait }
-import ../share/money { Price }
+import ../share/money { Bill, Price }
 import ../share/slot { Slot }
+import ../share/wording { Introduction, Line, Names }
 import ./account { joined, signed_in }
-import ./approvals { approve_piece, approve_waiting, script_of, seconds_free, seconds_left }
+import ./approvals {
+  approve_piece, approve_waiting, script_of, seconds_free, seconds_left, send_piece_back,
+}
 import ./greetings
 import ./joins { join_to_mama }
 import ./lines { code_of }
 import ./main { play }
 import ./orders { new_host, place_order, reword_introduction }
 import ./on_air { reading_now }
+import ./payments
 import ./rebooking { book, move_as }
 import ./schedule { slot_on }
-import ../share/wording
 
 with scenarios, test_tabs
 
@@ -46,7 +49,7 @@ test "an order holds its seconds at once, so a segment isn't sold beyond its len
     expect form.value("Words to book") == "9"
     expect form.has_text(css("form"), "Leave some words for relatives")
     form.type("Words to book", "20")
-    expect form.texts(css(".hold")) == ["Holds 20 seconds"]
+    expect form.texts(css(".hold")) == ["Holds 20 seconds · costs ₦2,000"]
     form.click("Order this greeting")
     expect bola.open_tab("/").texts(css(".meter p")) == ["10 seconds free of 0:30"]
     desk = producer.open_tab("/studio/{segment}")
@@ -72,7 +75,8 @@ test "the form's suggestion follows the wording until a number is typed" {
   play(() => {
     form = order_form(joined("ada"), "Ada", on_sale(signed_in("admin"), priced(speed: 150)))
     form.type("Town (optional)", "Enugu")
-    expect form.value("Words to book") == "11" and form.texts(css(".hold")) == ["Holds 5 seconds"]
+    expect form.value("Words to book") == "11"
+      and form.texts(css(".hold")) == ["Holds 5 seconds · costs ₦1,100"]
     form.type("Words to book", "30")
     if each(true, false) {
       form.reload()
@@ -80,7 +84,8 @@ test "the form's suggestion follows the wording until a number is typed" {
       form.type("Your message", "Long life and health")
     }
 
-    expect form.value("Words to book") == "30" and form.texts(css(".hold")) == ["Holds 12 seconds"]
+    expect form.value("Words to book") == "30"
+      and form.texts(css(".hold")) == ["Holds 12 seconds · costs ₦3,000"]
   })
 }
 
@@ -116,7 +121,7 @@ test "a booking moves with its greeting, and holds its seconds at the new speed"
   })
 }
 
-fn long_life(names: wording.Names) -> wording.Line { wording.Line { names, message: "Long life" } }
+fn long_life(names: Names) -> Line { Line { names, message: "Long life" } }
 
 // The words booked and to spare, as this page shows them.
 fn allowances(reader: TestClient, address: Str) -> List<Text> {
@@ -244,12 +249,13 @@ test "a joined booking can be lowered, and an introduction that's left behind is
     expect allowances(bola, "/greetings/{bolas}") == ["9 words booked · 5 to spare"]
 
     book(producer, bolas, 4)
-    expect seconds_free(producer, segment) == 17
+    expect seconds_free(producer, segment) == 17 and bill_of(bola, bolas).cost == 400
     ada.send(Server.rebooking.cancel(adas, Seen.of(segment)))
     expect script_of(bola, bolas) == ["Happy birthday to Mama Ngozi!", "From Bola: Long life"]
     expect reading_now(producer, bolas).value.seconds == 9 and seconds_free(producer, segment) == 21
+    expect bill_of(bola, bolas).cost == 400
 
-    reword_introduction(bola, bolas, wording.Introduction { celebrant: "Mama Ngozi Eze" })
+    reword_introduction(bola, bolas, Introduction { celebrant: "Mama Ngozi Eze" })
     book(bola, bolas, 9)
     expect approve_piece(producer, bolas, 0) fails e
       and e.message == "That would be 1 word over the booking."
@@ -318,5 +324,91 @@ test "a host changes a booking until the segment starts, and a producer until it
     }
 
     expect seconds_free(producer, segment) == 49
+  })
+}
+
+// ## Cost
+
+fn bill_of(host: TestClient, id: Str) -> Bill {
+  host.send(Server.greetings.one(id)).order?.bill else panic("they aren't the host")
+}
+
+fn payment_shown(reader: TestClient, address: Str) -> List<Text> {
+  tab = reader.open_tab(address)
+  shown = tab.texts(css("#payment .badge, .bill .badge, .price"))
+  tab.close()
+  shown
+}
+
+test "a greeting keeps its price, and a tick records the cost until it's ticked again" {
+  play(() => {
+    (producer, bola) = (signed_in("admin"), joined("bola"))
+    segment = on_sale(producer)
+    (ada, id) = new_host("Ada", segment)
+    _ = bola.send(Server.lines.add(code_of(ada, id), long_life("Bola")))
+    own = "/greetings/{id}"
+    (paid, unpaid) = ("/payments?filter=is_paid:true", "/payments?filter=is_paid:false")
+    expect payment_shown(ada, own) == ["Not paid yet", "₦900 at ₦100 a word"]
+    desk = producer.open_tab("/studio/{segment}")
+    desk.click("Paid for Mama Ngozi")
+    _ = producer.send(Server.schedule.change(segment, Edit.of(priced(), priced(price: 200))))
+    expect payment_shown(ada, own) == ["Paid", "₦900 at ₦100 a word"]
+
+    tab = ada.open_tab(own)
+    tab.click("Change the booking")
+    tab.type("Words to book", "13")
+    expect tab.texts(css(".hold")) == ["Holds 13 seconds · costs ₦1,300"]
+    tab.click("Save")
+    expect payment_shown(ada, own) == ["₦400 to pay", "₦1,300 at ₦100 a word"]
+    for address in [unpaid, "/studio/{segment}"] {
+      expect payment_shown(producer, address) == ["₦1,300", "₦400 to pay"]
+    }
+
+    expect payment_shown(producer, paid).is_empty()
+    producer.open_tab(unpaid).click("Paid for Mama Ngozi")
+    expect payment_shown(producer, paid) == ["₦1,300"]
+      and payment_shown(producer, unpaid).is_empty()
+
+    book(ada, id, 10)
+    move_as(ada, id, segment, on_sale(producer, priced(3, price: 500)))
+    expect payment_shown(ada, own) == ["₦300 overpaid", "₦1,000 at ₦100 a word"]
+    expect payment_shown(producer, paid) == ["₦1,000", "₦300 overpaid"]
+    expect payment_shown(bola, own).is_empty()
+    expect ada.post_call(Server.greetings.one(id)).contains("paid")
+    expect not bola.post_call(Server.greetings.one(id)).contains("paid")
+
+    office = producer.open_tab("/payments")
+    office.click("Paid for Mama Ngozi")
+    expect bill_of(ada, id).paid == 1000
+    office.click("Paid for Mama Ngozi")
+    expect bill_of(ada, id).paid is none
+  })
+}
+
+test "a tick that a raise overtakes records only the cost that the producer saw" {
+  play(() => {
+    producer = signed_in("admin")
+    (ada, id) = new_host("Ada", on_sale(producer))
+    office = producer.open_tab("/payments")
+    office.set_network(:late_request(2s))
+    office.click("Paid for Mama Ngozi")
+    book(ada, id, 50)
+    wait(10s)
+    expect bill_of(ada, id) == Bill { price: 100, cost: 5000, paid: 900 }
+  })
+}
+
+test "what was paid outlasts a note, an edit and canceling, after which nobody is asked to pay" {
+  play(() => {
+    producer = signed_in("admin")
+    segment = on_sale(producer)
+    (ada, id) = new_host("Ada", segment)
+    producer.send(Server.payments.set_paid(id, true, 900))
+    book(ada, id, 10)
+    send_piece_back(producer, id, 0, "Which town?")
+    reword_introduction(ada, id, Introduction { celebrant: "Mama" })
+    ada.send(Server.rebooking.cancel(id, Seen.of(segment)))
+    expect bill_of(ada, id) == Bill { price: 100, cost: 1000, paid: 900 }
+    expect not ada.open_tab("/greetings/{id}").is_visible("Ask the station how to pay.")
   })
 }

@@ -8,6 +8,7 @@ import server/saved_state
 import server/store
 import ../share/airtime { BookedWords }
 import ../share/lagos
+import ../share/money { Amount, Price }
 import ../share/slot { Slot, share_airtime }
 import ../share/wording { Introduction, Line }
 import ./codes
@@ -42,13 +43,16 @@ pub data Greeting {
   booked_words: BookedWords? = none,
 }
 
-// What's between a greeting's host and the station. `note` is about the introduction.
+// What's between a greeting's host and the station. `note` is about the introduction. `price` is
+// the segment's when it was ordered, and `amount_paid` is the cost that its tick recorded.
 pub data Order {
   phone: Phone,
   code: Text,
   placed_at: Moment,
   is_paid: Bool = false,
   note: Note? = none,
+  price: Price = 0,
+  amount_paid: Amount = 0,
 }
 
 // Anyone may join and an order is free, so without this one account could bury the desk.

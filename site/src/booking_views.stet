@@ -1,8 +1,9 @@
-// The words that a family books, and the seconds that they hold.
+// The words that a family books, with their seconds and their cost.
 import editing { Draft }
 import widgets/dialog
 import ../../share/airtime
 import ../../share/airtime { BookedWords, Speed }
+import ../../share/money { Price, naira }
 import ../../src/access { Listing }
 import ../../src/booking { Allowance }
 import ../../src/rebooking
@@ -25,16 +26,16 @@ pub view LengthWarning(allowance: Allowance, added: Int) {
 }
 
 // What a booking of so many words would take. `room` is the most seconds that it could hold.
-pub view Hold(count: BookedWords, speed: Speed, room: Int) {
+pub view Hold(count: BookedWords, speed: Speed, price: Price, room: Int) {
   live held = airtime.seconds_for(count, speed)
 
-  <p class="hold" role="status">"Holds {seconds(@held)}"</p>
+  <p class="hold" role="status">"Holds {seconds(@held)} · costs {naira(count * price)}"</p>
   if @held > room {
     <p class="alert warning">"That's {seconds(@held - room)} too long for this segment."</p>
   }
 }
 
-pub view BookingEditor(id: Text, allowance: Allowance, listing: Listing, on.close) {
+pub view BookingEditor(id: Text, allowance: Allowance, price: Price, listing: Listing, on.close) {
   var draft = Draft.of(allowance.booked)
   live speed = listing.slot.speed
   live room = listing.seconds_free + airtime.seconds_for(allowance.booked, @speed)
@@ -53,7 +54,9 @@ pub view BookingEditor(id: Text, allowance: Allowance, listing: Listing, on.clos
       <p class="muted hint">
         "It has {words(allowance.booked - allowance.spare)} approved, and the segment has {seconds(listing.seconds_free)} free."
       </p>
-      if @draft.value() is some(count) { <Hold count={count} speed={@speed} room={@room}/> }
+      if @draft.value() is some(count) {
+        <Hold count={count} speed={@speed} price={price} room={@room}/>
+      }
       <footer>
         <button type="button" on.click={on.close()}>"Cancel"</button>
         <button class="primary">"Save"</button>

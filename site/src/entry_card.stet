@@ -30,7 +30,7 @@ pub view EntryCard(entry: Entry, desk: Desk) {
         <h3>{entry.introduction.celebrant}</h3>
         <p class="muted hint">"{@occasion.label} · {entry.host}, {entry.phone}"</p>
       </div>
-      <PaidBox id={entry.id} celebrant={entry.introduction.celebrant} is_paid={entry.is_paid}/>
+      <PaidBox id={entry.id} celebrant={entry.introduction.celebrant} bill={entry.bill}/>
       if not entry.is_read {
         <RebookingMenu
           id={entry.id}
@@ -58,6 +58,7 @@ pub view EntryCard(entry: Entry, desk: Desk) {
         <BookingEditor
           id={entry.id}
           allowance={allowance}
+          price={entry.bill.price}
           listing={desk.listing}
           on.close={@is_changing_words = false}
         />

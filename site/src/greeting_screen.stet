@@ -2,6 +2,7 @@
 import calls
 import router
 import widgets/dialog
+import ../../share/money { Price }
 import ../../src/booking { Review }
 import ../../src/greetings { Celebration, OwnLine, OwnOrder }
 import ../../src/lines
@@ -20,6 +21,7 @@ view GreetingScreen(id: Text) at "/greetings/{id}" in Shell {
   live details = await Server.greetings.one(id)
   live how_to_pay = await Server.payments.how_to_pay()
   live celebration = @details.celebration
+  live is_canceled = @celebration.stage is :canceled
 
   <title>{@celebration.introduction.celebrant}</title>
   <CelebrationHeader celebration={@celebration}>
@@ -37,7 +39,9 @@ view GreetingScreen(id: Text) at "/greetings/{id}" in Shell {
   <div class="two-up greeting">
     <div class="stack">
       <ScriptCard celebration={@celebration}>
-        if @details.order is not none { <ChangeBooking celebration={@celebration}/> }
+        if @details.order is some(order) {
+          <ChangeBooking celebration={@celebration} price={order.bill.price}/>
+        }
       </ScriptCard>
       if @details.order is some(order) {
         <IntroductionCard celebration={@celebration} order={order} own={@details.line}/>
@@ -55,14 +59,15 @@ view GreetingScreen(id: Text) at "/greetings/{id}" in Shell {
         <CodeCard celebration={@celebration} code={order.code}/>
       }
       <FamilyCard family={@details.family}/>
-      if @details.order is some(order) and (order.is_paid or @celebration.stage is not :canceled) {
-        <PaymentCard order={order} how_to_pay={@how_to_pay}/>
+      if @details.order is some(order)
+          and (not @is_canceled or order.bill.cost is not none or order.bill.is_paid()) {
+        <PaymentCard order={order} how_to_pay={@how_to_pay} is_canceled={@is_canceled}/>
       }
     </div>
   </div>
 }
 
-view ChangeBooking(celebration: Celebration) {
+view ChangeBooking(celebration: Celebration, price: Price) {
   var is_editing = false
 
   if celebration.why_closed is none {
@@ -74,6 +79,7 @@ view ChangeBooking(celebration: Celebration) {
     <BookingEditor
       id={celebration.id}
       allowance={allowance}
+      price={price}
       listing={listing}
       on.close={@is_editing = false}
     />

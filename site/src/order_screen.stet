@@ -70,7 +70,12 @@ view OrderScreen(segment_id: Text) at "/order/{segment_id}" in Shell {
         </small>
       </div>
       if @listing is some(listing) and @booked is some(count) {
-        <Hold count={count} speed={listing.slot.speed} room={listing.seconds_free}/>
+        <Hold
+          count={count}
+          speed={listing.slot.speed}
+          price={listing.slot.price}
+          room={listing.seconds_free}
+        />
       }
     </div>
     <div class="stack follows">

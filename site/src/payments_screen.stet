@@ -86,6 +86,6 @@ view OrderCell(order: OrderRow, field: Text) {
       <a href="/studio/{id}?tray=every">{slot.when()}</a>
     }
     "stage" => <StageBadge stage={order.stage}/>
-    else => <PaidBox id={order.id} celebrant={order.celebrant} is_paid={order.is_paid}/>
+    else => <PaidBox id={order.id} celebrant={order.celebrant} bill={order.bill}/>
   }
 }
