@@ -179,6 +179,12 @@ pub fn order_times(db: State, user: User) -> List<Moment?> {
   keys_by(db, user.id).map(key => own_order(db, user, key.0).placed_at catch _ { return none })
 }
 
+// Whether the user ordered this greeting and has money to pay for it.
+pub fn owes_for(db: State, user: User, booking: Booking) -> Bool {
+  if booking.host_id != user.id { return false }
+  order(db, user, booking.id).bill(booking.booked_words).to_pay() > 0
+}
+
 // Saves the parts of an order that are a producer's to change, and shows them none of the rest.
 pub fn mark_order(
   edit db: State,

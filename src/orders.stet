@@ -42,6 +42,7 @@ pub NewOrder is backend.Change {
     }
 
     check_daily_limit(db, user, tx.now)
+    if not access.is_producer(user) { check_unpaid_limit(db, user, tx.now) }
 
     id = tx.new_id()
     db.greetings.insert(id, Greeting {
@@ -108,6 +109,23 @@ fn check_daily_limit(db: State, user: User, now: Moment) {
   if recent >= max_daily_orders {
     fail calls.invalid(
       "You've ordered {max_daily_orders} greetings in the last 24 hours. Try again tomorrow."
+    )
+  }
+}
+
+const max_unpaid = 3
+
+// Holds don't lapse, so without this a listener could hold every morning and never pay.
+fn check_unpaid_limit(db: State, user: User, now: Moment) {
+  var unpaid = 0
+  for booking in access.own_bookings(db, user) {
+    is_coming = booking.listing is not none and not booking.has_started(now)
+    if is_coming and access.owes_for(db, user, booking) { unpaid += 1 }
+  }
+
+  if unpaid >= max_unpaid {
+    fail calls.invalid(
+      "You have money to pay on {unpaid} greetings in coming segments. Pay the station, or cancel, before you order another."
     )
   }
 }

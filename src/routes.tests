@@ -3,6 +3,7 @@ import calls { Edit, Seen }
 import tasks
 import test_tabs { css }
 import server/scenarios { TestClient, wait }
+import ../share/slot { Slot }
 import ../share/wording { Introduction, for_mama, line_of }
 import ./account { joined, signed_in }
 import ./approvals {
@@ -65,6 +66,20 @@ test "of an approval and a lower booking that can't both stand, one wins" {
       is_approved = replies[0].status() == 200
       expect is_approved != (replies[1].status() == 200)
       expect seconds_free(producer, segment) == if is_approved { 52 } else { 53 }
+    })
+  })
+}
+
+test "a listener who sends five orders at once has three to pay for" {
+  play(() => {
+    simulate(only: [], () => {
+      (producer, ada) = (signed_in("admin"), joined("ada"))
+      _ = producer.send(Server.schedule.add(Slot { ..slot_on(), price: 100 }, 5))
+      orders = ada.send(Server.schedule.coming())
+        .map(listing => Server.orders.place(listing.id, request_from("ada"), 9))
+      replies = tasks.map_index(orders.size, i => ada.post_call(orders[i]))
+      expect replies.count(reply => reply.status() == 200) == 3
+      expect replies.count(reply => reply.contains("money to pay")) == 2
     })
   })
 }

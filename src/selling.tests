@@ -412,3 +412,66 @@ test "what was paid outlasts a note, an edit and canceling, after which nobody i
     expect not ada.open_tab("/greetings/{id}").is_visible("Ask the station how to pay.")
   })
 }
+
+// ## Unpaid orders
+
+// Returns the ids of their orders for Tuesday, Wednesday and Thursday.
+fn order_three(host: TestClient, segments: [Text]) -> List<Text> {
+  segments[..3].map(segment => place_order(host, segment))
+}
+
+fn four_mornings(producer: TestClient) -> List<Text> {
+  List.filled_by(4, i => on_sale(producer, priced(2 + i, length: 180)))
+}
+
+const three_unpaid = "You have money to pay on 3 greetings in coming segments."
+
+type Relief = paid | overpaid | canceled | started
+
+test "a listener with money to pay on three coming greetings can't order another" {
+  play(() => {
+    (producer, ada) = (signed_in("admin"), joined("ada"))
+    segments = four_mornings(producer)
+    first = copy order_three(ada, segments)[0]
+    form = order_form(ada, "Ada", segments[3])
+    form.click("Order this greeting")
+    expect form.has_text(css("form"), three_unpaid)
+    form.close()
+
+    relief: Relief = each(:paid, :overpaid, :canceled, :started)
+    match relief {
+      :paid => producer.send(Server.payments.set_paid(first, true, 900))
+      :overpaid => producer.send(Server.payments.set_paid(first, true, 1000))
+      :canceled => ada.send(Server.rebooking.cancel(first, Seen.of(segments[0])))
+      :started => wait(21h)
+    }
+
+    expect place_order(ada, segments[3], words: 151) fails e and e.field == "words"
+    _ = place_order(ada, segments[3], words: 150)
+  })
+}
+
+test "a raise after a tick is money to pay, and one greeting can still be moved" {
+  play(() => {
+    (producer, ada) = (signed_in("admin"), joined("ada"))
+    segments = four_mornings(producer)
+    ids = order_three(ada, segments)
+    producer.send(Server.payments.set_paid(ids[0], true, 900))
+    book(ada, ids[0], 10)
+    expect place_order(ada, segments[3]) fails e and e.message.starts_with(three_unpaid)
+    move_as(ada, ids[0], segments[0], segments[3])
+  })
+}
+
+test "the limit leaves out producers, other people's orders and greetings that cost nothing" {
+  play(() => {
+    (producer, ada) = (signed_in("admin"), joined("ada"))
+    segments = four_mornings(producer)
+    for id in order_three(producer, segments) {
+      _ = ada.send(Server.lines.add(code_of(producer, id), long_life("Ada")))
+    }
+
+    _ = order_three(ada, List.filled_by(3, i => on_sale(producer, priced(6 + i, price: 0))))
+    for host in [producer, ada] { _ = place_order(host, segments[3]) }
+  })
+}
