@@ -1,0 +1,2 @@
+
+3601059782 15888 27 2 4966
