@@ -1,22 +1,26 @@
 // Random runs of the real server, compared after each step with a plain model of the brief. Three
-// hosts order for the same birthday in a tight segment, and Bola adds lines to their greetings.
+// hosts order for the same birthday in a tight segment, and Bola adds lines to their greetings. In
+// some runs, one or two of the orders are from before bookings.
 import calls { Edit, Seen }
 import server/scenarios { TestClient }
 import ../share/wording { for_mama, line_of }
 import ./account { joined, signed_in }
 import ./approvals { approve_piece, seconds_free, seconds_left, seen_now, send_piece_back }
 import ./booking { Stage }
+import ./desk
+import ./earlier { Earlier, play_earlier }
 import ./greetings
 import ./joins { Target }
 import ./lines { code_of, current_line, reword }
-import ./main { play }
 import ./on_air
 import ./orders { place_order }
-import ./rebooking
-import ./schedule { list_segment, slot_on }
+import ./rebooking { book }
+import ./schedule { slot_on }
 
 type Which = Int where 0 <= it <= 2
 type Words = Int where 3 <= it <= 14
+type Booked = Int where 1 <= it <= 20
+type EarlierOrders = Int where 0 <= it <= 2
 type Seconds = Int where 5 <= it <= 30
 type WordsAMinute = Int where 60 <= it <= 200
 
@@ -27,15 +31,19 @@ type Step =
   | approve_line(Which)
   | take_out_line(Which)
   | join(Which, Which)
+  | separate(Which)
+  | book(Which, Booked)
   | cancel(Which)
   | mark_read(Which)
   | retime(Seconds, WordsAMinute)
 
 // `written` and `approved` are the words in Bola's line. Greetings with the same `script` share
-// one, which has the introduction of the one that `opens` it, unless that has left.
+// one, which has the introduction of the one that `opens` it, unless that has left. `place` puts
+// them in order. One that's canceled, or is from before bookings, has nothing `booked`.
 data Plain {
   booked: Int?,
   script: Int? = none,
+  place: Int = 0,
   opens: Bool = false,
   written: Int? = none,
   approved: Int? = none,
@@ -81,6 +89,13 @@ fn Model.is_open(self, which: Which) -> Bool {
   not @greetings[which].is_canceled and not @read.any(script => @greetings[which].script == script)
 }
 
+fn Model.ahead_of(self, which: Int) -> Int {
+  own = @greetings[which]
+  @greetings.count(it => it.script == own.script and it.place < own.place)
+}
+
+fn Model.leads(self, which: Which) -> Bool { @ahead_of(which) == 0 }
+
 fn Model.shows(self, which: Which, stage: Stage) -> Bool {
   if @greetings[which].is_canceled { return stage is :canceled }
   if not @greetings[which].is_heard() { return stage is :waiting }
@@ -97,7 +112,11 @@ fn Model.after(self, step: Step, fresh: Int) -> Model? {
     }
     :approve_introduction(g) if @is_open(g) => {
       if @greetings[g].script is none {
-        next.greetings[g] = Plain { ..@greetings[g], script: fresh, opens: true }
+        next.greetings[g] = Plain { ..@greetings[g], script: fresh, opens: true, place: fresh }
+      } else if @leads(g) {
+        next.greetings[g].opens = true
+      } else {
+        return none
       }
     }
     :approve_line(g) if @is_open(g) and @greetings[g].script is not none =>
@@ -109,10 +128,25 @@ fn Model.after(self, step: Step, fresh: Int) -> Model? {
       target = try @greetings[into].script
       for i, other in @greetings {
         if i == g or (other.script is not none and other.script == @greetings[g].script) {
-          next.greetings[i] = Plain { ..other, script: target, opens: false }
+          next.greetings[i] = Plain {
+            ..other,
+            script: target,
+            opens: false,
+            place: (fresh + 1) * 1000 + @ahead_of(i),
+          }
         }
       }
     }
+    :separate(g)
+      if @is_open(g)
+        and @greetings[g].script is not none
+        and not @leads(g) => next.greetings[g] = Plain {
+          ..@greetings[g],
+          script: none,
+          approved: none,
+        }
+    :book(g, words) if @is_open(g) and @greetings[g].booked is not none =>
+      next.greetings[g].booked = words
     :cancel(g) if @is_open(g) => next.greetings[g] = Plain { booked: none, is_canceled: true }
     :mark_read(g) => {
       script = try @greetings[g].script
@@ -145,8 +179,6 @@ fn Station.run(self, step: Step, model: Model) {
     :remove_line(g) => @bola.send(
       Server.lines.remove(@ids[g], Seen.of(line_of("bola", model.greetings[g].written else 3)))
     )
-    // Approving it again would change nothing, and isn't offered.
-    :approve_introduction(g) if model.is_open(g) and model.greetings[g].script is not none => {}
     :approve_introduction(g) => approve_piece(@producer, @ids[g], 0)
     :approve_line(g) => approve_piece(@producer, @ids[g], 2)
     :take_out_line(g) =>
@@ -155,15 +187,17 @@ fn Station.run(self, step: Step, model: Model) {
       target = Seen.of(Target { id: @ids[into], introduction: for_mama() })
       @producer.send(Server.joins.join(seen_now(@producer, @ids[g]), target))
     }
+    :separate(g) => @producer.send(Server.joins.separate(seen_now(@producer, @ids[g])))
+    :book(g, words) => book(@producer, @ids[g], words)
     :cancel(g) => @producer.send(Server.rebooking.cancel(@ids[g], Seen.of(@segment)))
     :mark_read(g) => {
       reading = @reading(g) else fail calls.invalid("There's no script to mark.")
       @producer.send(Server.on_air.mark_read(@segment, @ids[g], Seen.of(reading)))
     }
     :retime(length, speed) => {
-      was = slot_on(length: model.length, speed: model.speed)
+      was = slot_on(3, length: model.length, speed: model.speed)
       _ = @producer.send(
-        Server.schedule.change(@segment, Edit.of(was, slot_on(length: length, speed: speed)))
+        Server.schedule.change(@segment, Edit.of(was, slot_on(3, length: length, speed: speed)))
       )
     }
   }
@@ -173,24 +207,36 @@ fn Station.reading(self, which: Int) -> greetings.Reading? {
   @producer.send(Server.greetings.one(@ids[which])).celebration.reading
 }
 
-fn open_station() -> Station {
-  producer = signed_in("admin")
-  segment = list_segment(producer, length: 16)
-  hosts = ["ada", "chidi", "dayo"].map(name => joined(name))
-  ids = hosts.map(host => place_order(host, segment, words: 10))
+// Ada and Dayo have earlier orders here. The first `unbooked` of those stay, and the rest are new.
+fn open_station(earlier: Earlier, unbooked: EarlierOrders) -> Station {
+  Earlier { producer, wednesday, .. } = earlier
+  hosts = [signed_in("ada"), signed_in("dayo"), joined("chidi")]
+  var ids = producer.send(Server.desk.open(wednesday)).entries.map(it => it.id)
+  for id in ids[unbooked..] {
+    producer.send(Server.rebooking.cancel(id, Seen.of(wednesday)))
+  }
+
+  ids.truncate(unbooked)
+  for host in hosts[unbooked..] { ids.push(place_order(host, wednesday, words: 10)) }
   codes = List.filled_by(3, i => code_of(hosts[i], ids[i]))
-  Station { producer, bola: joined("bola"), segment, ids, codes }
+  Station { producer, bola: signed_in("bola"), segment: wednesday, ids, codes }
 }
 
 // Few runs would reach a join by chance, so some begin with one.
 const joining: List<Step> = [:approve_introduction(0), :join(1, 0), :write(2, 3), :join(2, 0)]
 
-test "the server agrees with a plain model" (steps: [Step; 24], begins_joined: Bool)
-    with scenarios {
+test "the server agrees with a plain model" (
+  steps: [Step; 24],
+  begins_joined: Bool,
+  unbooked: EarlierOrders,
+) with scenarios {
   set_time_limit(5m)
-  play(() => {
-    station = open_station()
-    var model = Model { greetings: List.filled(3, Plain { booked: 10 }) }
+  play_earlier(earlier => {
+    station = open_station(earlier, unbooked)
+    var model = Model {
+      greetings: List.filled_by(3, i => Plain { booked: if i < unbooked { none } else { 10 } }),
+    }
+
     for number, step in joining[..if begins_joined { joining.size } else { 0 }] + steps {
       expected = model.after(step, number)
       is_refused = station.run(step, model) fails e and e.kind is :invalid | :not_found
@@ -202,6 +248,9 @@ test "the server agrees with a plain model" (steps: [Step; 24], begins_joined: B
         shown = station.producer.send(Server.greetings.one(station.ids[which])).celebration
         expect shown.reading?.words == plain.script.map(script => model.words(script))
         expect model.shows(which, shown.stage)
+        if not plain.is_canceled {
+          expect shown.allowance?.spare == plain.booked.map(words => words - plain.own_words())
+        }
       }
     }
   })
