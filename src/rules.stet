@@ -1,5 +1,5 @@
 // The rules that run after every change, whichever mutation, job or sign-up made it. If one is
-// broken, nothing is saved. state.tests breaks each on purpose. The rule about airtime is on the
+// broken, nothing is saved. state.tests breaks each on purpose. The rules about airtime are on the
 // type Segment.
 part of state
 
@@ -35,6 +35,21 @@ pub State is saved_state.Stored {
     kept_orders =
       tx.keeps_rule("only its host edits an order, and only a producer ticks it", own_orders)
     proved require kept_orders
+
+    same_prices = orders.all_changes(before.orders, (_, was, now) => {
+      was is none or was.map(row => inside(row).price) == now.map(row => inside(row).price)
+    })
+
+    kept_prices = tx.keeps_rule("an order keeps its price", same_prices)
+    proved require kept_prices
+
+    open_bookings = greetings.all_changes(
+      before.greetings,
+      (id, _, now) => user.may_book(before, id, now, tx.now),
+    )
+    kept_words =
+      tx.keeps_rule("a booking only changes while it's open, within its limit", open_bookings)
+    proved require kept_words
 
     own_lines =
       lines.all_changes(before.lines, (key, was, now) => user.may_save_line(key, was, now))
@@ -85,6 +100,7 @@ pub State is saved_state.Stored {
     if not tx.skips_proof {
       proved require adds_no_overlap(before, after)
       proved require if before.is_valid() { after.is_valid() }
+      proved require if before.holds_each_booking() { after.holds_each_booking() }
       proved require if before.is_valid() { own_cuts }
       proved require if before.is_valid() { as_written }
       proved require if before.is_valid() { own_occasions }
@@ -109,6 +125,11 @@ pub State is saved_state.Stored {
       checks.keeps_rule("a greeting's segment exists", segment_exists and none_stranded)
     proved require kept_bookings
 
+    checks.guard_rule(
+      "a segment holds just its greetings' bookings",
+      are_holds_in_place(before, after),
+    )
+
     // This passes exactly if the state is still valid, which `rules` proves of every mutation.
     checks.guard_rule(
       "a script has only the greetings and lines that are booked in its segment",
@@ -122,7 +143,8 @@ pub State is saved_state.Stored {
 // added, and `now` is none for one that's being removed.
 data Actor { id: Text, is_producer: Bool }
 
-// A producer may move or cancel a greeting. Nobody removes one, or takes it over.
+// A producer may move or cancel a greeting, or change its words. Nobody removes one, or takes it
+// over.
 fn Actor.may_save_greeting(self, was: Greeting?, now: Greeting?) -> Bool {
   saved = now else return false
   previous = was else return saved.host_id == @id
@@ -132,12 +154,14 @@ fn Actor.may_save_greeting(self, was: Greeting?, now: Greeting?) -> Bool {
 
 fn Actor.may_save_order(self, was: Private<Order>?, now: Private<Order>?) -> Bool {
   saved = now else return false
-  previous = was else return saved.owner == @id and not inside(saved).is_paid
+  previous = was
+    else return saved.owner == @id and not inside(saved).is_paid and inside(saved).amount_paid == 0
   (old_order, order) = (inside(previous), inside(saved))
   saved.owner == previous.owner
     and (saved.owner == @id
       or (@is_producer and order.phone == old_order.phone and order.code == old_order.code))
-    and (@is_producer or order.is_paid == old_order.is_paid)
+    and (@is_producer
+      or (order.is_paid == old_order.is_paid and order.amount_paid == old_order.amount_paid))
 }
 
 // All that a producer can change in someone else's line is the note on it.

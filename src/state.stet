@@ -1,12 +1,12 @@
 // What the server saves. Rows are held in memory, and each change is synced to a log on disk before
 // the reply is sent. rules.stet has what every change must follow.
-part rules, script_rules, state_spec
+part booking_rules, rules, script_rules, state_spec
 
 import server/members
 import server/private_rows { Private }
 import server/saved_state
 import server/store
-import ../share/airtime { BookedWords }
+import ../share/airtime { BookedWords, max_listener_words }
 import ../share/lagos
 import ../share/money { Amount, Price }
 import ../share/slot { Slot, share_airtime }

@@ -6,7 +6,7 @@ import ./segment { approved_line }
 
 // Ada has ordered a greeting in the early segment, and Bola has added a line to it. Dayo's
 // greeting there has a script, with lines from Dayo and Bola, and Efe has ordered for the same
-// wedding. Ada's in the late segment was read.
+// wedding. Ada's in the late segment was read. Only Ada's in the booked segment has a booking.
 pub fn sample_state() -> State {
   var sample = State {}
   sample.segments.insert("spare", Segment { slot: slot_on() })
@@ -32,7 +32,16 @@ pub fn sample_state() -> State {
 
   sample.greetings.insert("aired", Greeting { ..adas_greeting(), segment_id: "late" })
   set_scripts(edit sample, [aired_script()], "late")
+
+  sample.segments.insert("booked", Segment { slot: slot_on(speed: 300) })
+  put_booked(edit sample, "long", 160)
   sample
+}
+
+// Saves a greeting of Ada's, and its hold.
+fn put_booked(edit db: State, id: Str, words: BookedWords, segment_id: Str = "booked") {
+  db.greetings.put(id, Greeting { ..adas_greeting(), segment_id, booked_words: words })
+  _ = db.segments.update(segment_id, segment => { segment = segment.with_hold(id, words) })
 }
 
 pub fn couples_script() -> Script {
@@ -116,7 +125,7 @@ test "only its host writes a greeting's introduction" {
   reworded = Greeting { ..adas_greeting(), introduction: for_the_couple() }
   moved = Greeting { ..adas_greeting(), segment_id: "spare" }
   expect who_may(db => db.greetings.put("mama", reworded)) == ["ada"]
-  expect who_may(db => db.greetings.put("new", reworded)) == ["ada"]
+  expect who_may(db => put_booked(edit db, "new", 9)) == ["ada"]
   expect who_may(db => db.greetings.put("mama", moved)) == ["ada", "producer"]
   expect who_may(db => db.greetings.put("mama", Greeting { ..moved, host_id: "bola" })).is_empty()
   expect who_may(db => db.greetings.remove("mama")).is_empty()
@@ -147,6 +156,81 @@ test "only its host edits an order, and only a producer ticks it" {
   expect who_may(db => db.orders.put("mama", Private("ada", paid))) == ["producer"]
   expect who_may(db => db.orders.put("new", Private("ada", Order { ..paid, code: "Y" }))).is_empty()
   expect who_may(db => db.orders.put("mama", Private("bola", adas_order()))).is_empty()
+}
+
+test "an order keeps its price, and only a producer records what was paid" {
+  expect who_may(db => db.put_order("mama", Order { ..adas_order(), price: 1 })).is_empty()
+  expect who_may(db => db.put_order("mama", Order { ..adas_order(), amount_paid: 900 }))
+    == ["producer"]
+  prepaid = Order { ..adas_order(), code: "Y", amount_paid: 900 }
+  expect who_may(db => db.orders.put("new", Private("ada", prepaid))).is_empty()
+}
+
+test "only its host or a producer changes a booking, and a listener raises none beyond 150" {
+  expect who_may(db => put_booked(edit db, "long", 159)) == ["ada", "producer"]
+  expect who_may(db => put_booked(edit db, "long", 161)) == ["producer"]
+  expect who_may(db => put_booked(edit db, "long", 159), slot_on().start()) == ["producer"]
+  for words in [150, 151] {
+    expect is_allowed("ada", db => {
+      take_hold(edit db, none)
+      put_booked(edit db, "new", words)
+    }) == (words == 150)
+  }
+}
+
+// Moves or cancels the booked greeting, and holds nothing for it.
+fn take_hold(edit db: State, to: Text?) {
+  _ = db.segments.update("booked", segment => { segment = segment.without_booking("long") })
+  _ = db.greetings.update("long", greeting => { greeting.segment_id = to })
+}
+
+test "a move or a cancellation changes no booking" {
+  expect who_may(db => take_hold(edit db, none)) == ["ada", "producer"]
+  is_moved = each(true, false)
+  expect who_may(db => {
+    take_hold(edit db, none)
+    if is_moved { put_booked(edit db, "long", 9, "spare") }
+    _ = db.greetings.update("long", greeting => { greeting.booked_words = 9 })
+  }).is_empty()
+}
+
+test "a new greeting has a booking, and an earlier one never gets any" {
+  expect who_may(db => db.greetings.put("new", adas_greeting())).is_empty()
+  expect who_may(db => put_booked(edit db, "mama", 9, "early")).is_empty()
+}
+
+test "a booking that has been read doesn't change" {
+  var db = sample_state()
+  put_booked(edit db, "aired", 9, "late")
+  lowered = Greeting { ..adas_greeting(), segment_id: "late", booked_words: 8 }
+  expect not Actor { id: "producer", is_producer: true }.may_book(
+    db,
+    "aired",
+    lowered,
+    Moment.epoch(),
+  )
+}
+
+test "a segment holds just its greetings' bookings" {
+  expect who_may(db => take_hold(edit db, "spare")).is_empty()
+  expect who_may(db => {
+    _ = db.greetings.update("long", it => { it.booked_words = 9 })
+  }).is_empty()
+
+  expect who_may(db => {
+    _ = db.greetings.update("long", it => { it.segment_id = none })
+  }).is_empty()
+
+  wrong_holds: List<List<(Text, BookedWords)>> = [[], [("long", 9)], [("long", 160), ("mama", 9)]]
+  for pairs in wrong_holds {
+    segment = Segment { slot: slot_on(speed: 300), holds: Map.of_pairs(pairs) }
+    var stored = sample_state()
+    stored.segments.put("booked", segment)
+    expect who_may(db => db.segments.put("booked", segment)).is_empty()
+    expect not are_holds_in_place(State {}, stored)
+  }
+
+  expect are_holds_in_place(State {}, sample_state())
 }
 
 test "nobody places more than a day's orders" {

@@ -13,6 +13,26 @@ spec fn State.is_valid_at(self, segment_id: Str) -> Bool {
 
 pub proof fn new_state_is_valid() { claim State {}.is_valid() }
 
+// Each booking that isn't canceled is held in its greeting's segment, and nothing else is held.
+pub spec fn State.holds_each_booking(self) -> Bool {
+  (every id: Text {
+    if @greetings.row(id) is some(greeting)
+        and greeting.segment_id is some(segment_id)
+        and greeting.booked_words is some(words) {
+      @segments.row(segment_id) is some(segment) and segment.holds.get(id) == words
+    }
+  })
+    and every segment_id: Text {
+      every id: Text {
+        if @segments.row(segment_id) is some(segment) and segment.holds.get(id) is some(words) {
+          @greetings.row(id)?.segment_id == segment_id and @greetings.row(id)?.booked_words == words
+        }
+      }
+    }
+}
+
+pub proof fn new_state_holds_each_booking() { claim State {}.holds_each_booking() }
+
 // Each script's greetings are booked in this segment, and each of its lines is one that they still
 // have.
 spec fn are_booked(db: State, segment_id: Str, scripts: [Script]) -> Bool {

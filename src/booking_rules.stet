@@ -1,0 +1,41 @@
+// What rules.stet asks of the words that greetings book.
+part of state
+
+// Every new greeting has a booking, and an earlier one never gets any. A move or a cancellation
+// leaves the words alone, so with the order's price fixed, nothing else can change a cost.
+fn Actor.may_book(self, db: State, id: Str, greeting: Greeting?, at: Moment) -> Bool {
+  saved = greeting else return true
+  previous = db.greetings.get(id)
+    else return saved.booked_words is some(words) and (@is_producer or words <= max_listener_words)
+  if saved.booked_words == previous.booked_words { return true }
+
+  (some(booked), some(wanted)) = (previous.booked_words, saved.booked_words) else return false
+  segment_id = previous.segment_id else return false
+  segment = db.segments.get(segment_id) else return false
+  saved.segment_id == segment_id
+    and segment.script_for(id)?.read_at is none
+    and (@is_producer or (at < segment.slot.start() and wanted <= max(booked, max_listener_words)))
+}
+
+// A hold can be put out of step by changing its segment, or by changing its greeting.
+fn are_holds_in_place(before: State, after: State) -> Bool {
+  claim if after.holds_each_booking() { result }
+
+  after.segments.all_changes(before.segments, (segment_id, was, now) => {
+    ids = (was?.holds.keys() else []) + (now?.holds.keys() else [])
+    ids.all(id => now?.holds.get(id) == words_booked(after, id, segment_id))
+  })
+    and after.greetings.all_changes(before.greetings, (id, was, now) => {
+      is_held(after, id, was?.segment_id) and is_held(after, id, now?.segment_id)
+    })
+}
+
+fn is_held(db: State, id: Str, booked_in: Str?) -> Bool {
+  segment_id = booked_in else return true
+  db.segments.get(segment_id)?.holds.get(id) == words_booked(db, id, segment_id)
+}
+
+fn words_booked(db: State, id: Str, segment_id: Str) -> BookedWords? {
+  greeting = try db.greetings.get(id)
+  if greeting.segment_id == segment_id { greeting.booked_words } else { none }
+}
