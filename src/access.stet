@@ -146,6 +146,11 @@ fn open<T>(user: User, row: Private<T>) -> read T? {
 // All of an order but its code, which not even a producer may see.
 pub data OrderFacts { phone: Phone, price: Price, is_paid: Bool, amount_paid: Amount, note: Note? }
 
+pub fn OrderFacts.of(saved: Order) -> OrderFacts {
+  Order { phone, price, is_paid, amount_paid, note, .. } = saved
+  OrderFacts { phone, price, is_paid, amount_paid, note }
+}
+
 pub fn OrderFacts.bill(self, booked_words: BookedWords?) -> Bill {
   claim result.cost == booked_words.map(words => words * @price)
 
@@ -155,14 +160,7 @@ pub fn OrderFacts.bill(self, booked_words: BookedWords?) -> Bill {
 
 pub fn order(db: State, user: User, id: Str) -> OrderFacts {
   row = db.orders.get(id) else fail no_such_greeting()
-  saved = open(user, row) else fail no_such_greeting()
-  OrderFacts {
-    phone: saved.phone,
-    price: saved.price,
-    is_paid: saved.is_paid,
-    amount_paid: saved.amount_paid,
-    note: saved.note,
-  }
+  OrderFacts.of(open(user, row) else fail no_such_greeting())
 }
 
 // The only way to get a code, or to make a change that not even a producer may make.
@@ -179,10 +177,18 @@ pub fn order_times(db: State, user: User) -> List<Moment?> {
   keys_by(db, user.id).map(key => own_order(db, user, key.0).placed_at catch _ { return none })
 }
 
-// Whether the user ordered this greeting and has money to pay for it.
-pub fn owes_for(db: State, user: User, booking: Booking) -> Bool {
-  if booking.host_id != user.id { return false }
-  order(db, user, booking.id).bill(booking.booked_words).to_pay() > 0
+// For each greeting that the user has a line in, whether it's their order, in a segment that hasn't
+// started, with money to pay.
+pub fn coming_debts(db: State, user: User, now: Moment) -> List<Bool> {
+  own_bookings(db, user).map(booking => {
+    is_coming = booking.listing is not none and not booking.has_started(now)
+    is_coming and booking.host_id == user.id and owes_for(db, user, booking)
+  })
+}
+
+fn owes_for(db: State, user: User, booking: Booking) -> Bool {
+  facts = order(db, user, booking.id) catch _ { panic("a host owns their greeting's order") }
+  facts.bill(booking.booked_words).to_pay() > 0
 }
 
 // Saves the parts of an order that are a producer's to change, and shows them none of the rest.

@@ -9,7 +9,7 @@ import ./access
 import ./booking { Booking, Review }
 import ./script { Script, ScriptLine }
 import ./segment {
-  Segment, are_well_formed, is_open, is_read_out, is_scripted, keeps_read_scripts,
+  Segment, are_well_formed, is_open, is_read_out, is_scripted, keeps_read_scripts, rewords_only,
   with_introduction, with_line,
 }
 import ./state { State, WrittenLine, adds_only_written, edits_segment, suits_occasions }
@@ -66,6 +66,7 @@ fn Submission.piece_at(self, position: Int) -> Piece {
 // The scripts as they would be with these pieces approved. They may be too long.
 pub fn with_pieces(scripts: [Script], greeting_id: Str, pieces: [Piece]) -> List<Script> {
   claim gains_just(scripts, result, greeting_id, pieces)
+  claim rewords_only(scripts, result, greeting_id)
   claim if are_well_formed(scripts) { are_well_formed(result) }
   claim every id: Text {
     if is_scripted(result, id) { id == greeting_id or is_scripted(scripts, id) }
@@ -83,6 +84,7 @@ pub fn with_pieces(scripts: [Script], greeting_id: Str, pieces: [Piece]) -> List
   var proposed: List<Script> = copy scripts
   for at, piece in pieces {
     invariant gains_just(scripts, proposed, greeting_id, pieces)
+    invariant rewords_only(scripts, proposed, greeting_id)
     invariant if are_well_formed(scripts) { are_well_formed(proposed) }
     invariant if can_go_in { are_in_script(proposed, greeting_id, pieces[..at]) }
 
@@ -184,7 +186,8 @@ fn put_in(edit db: State, staff: Staff, booking: Booking, pieces: [Piece]) {
   }
 
   segment_id = booking.unfinished_in()
-  Segment { slot, scripts, holds } = access.segment(db, staff, segment_id)
+  saved = access.segment(db, staff, segment_id)
+  scripts = saved.scripts
   proposed = with_pieces(scripts, booking.id, pieces)
   proof approval_keeps_rules(db, booking, pieces, scripts, proposed)
   if not proposed.any(script => script.has(booking.id)) {
@@ -198,7 +201,7 @@ fn put_in(edit db: State, staff: Staff, booking: Booking, pieces: [Piece]) {
   }
 
   proof approval_suits_occasions(db, booking, pieces, scripts, proposed)
-  db.segments.put(segment_id, Segment.fitting(slot, proposed, holds))
+  db.segments.put(segment_id, saved.with_approved(booking.id, proposed))
 }
 
 fn changes_shared_occasion(script: Script, greeting_id: Str, pieces: [Piece]) -> Bool {

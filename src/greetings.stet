@@ -4,7 +4,7 @@ import ../share/airtime { Speed }
 import ../share/money { Bill }
 import ../share/slot { Slot }
 import ../share/wording { Introduction, Line }
-import ./access { Listing }
+import ./access { Listing, OrderFacts }
 import ./account
 import ./booking { Allowance, Booking, Review, Stage }
 import ./orders { Phone }
@@ -118,6 +118,6 @@ fn own_order(db: State, user: User, booking: Booking) -> OwnOrder? {
   if booking.host_id != user.id { return none }
   order = access.own_order(db, user, booking.id)
   review = booking.introduction_review(order.note)
-  bill = access.order(db, user, booking.id).bill(booking.booked_words)
+  bill = OrderFacts.of(order).bill(booking.booked_words)
   OwnOrder { code: order.code, phone: order.phone, bill, review }
 }

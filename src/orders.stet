@@ -28,6 +28,14 @@ pub data NewOrder { segment_id: Text, request: Request, words: BookedWords, code
 
 pub NewOrder is backend.Change {
   fn save(self, user: User, edit db: State, edit tx: Tx) -> Text {
+    claim if succeeds {
+      db.greetings.row(result)?.booked_words == @words
+        and @words >= @request.introduction.typed_words() + @request.line.typed_words()
+        and (old db).segments.row(@segment_id) is some(was)
+        and db.price_of(result) == was.slot.price
+        and @words * 60 <= was.seconds_free() * was.slot.speed
+    }
+
     Request { introduction, line, phone } = @request
     check_covers(@words, introduction, line)
     access.check_may_book(user, @words)
@@ -79,6 +87,8 @@ pub fn check_suits(
 }
 
 pub fn check_room(listing: Listing, words: Int) {
+  claim succeeds == (words * 60 <= listing.seconds_free * listing.slot.speed)
+
   needed = airtime.seconds_for(words, listing.slot.speed)
   over = needed - listing.seconds_free
   if over > 0 {
@@ -117,12 +127,7 @@ const max_unpaid = 3
 
 // Holds don't lapse, so without this a listener could hold every morning and never pay.
 fn check_unpaid_limit(db: State, user: User, now: Moment) {
-  var unpaid = 0
-  for booking in access.own_bookings(db, user) {
-    is_coming = booking.listing is not none and not booking.has_started(now)
-    if is_coming and access.owes_for(db, user, booking) { unpaid += 1 }
-  }
-
+  unpaid = access.coming_debts(db, user, now).count(is_debt => is_debt)
   if unpaid >= max_unpaid {
     fail calls.invalid(
       "You have money to pay on {unpaid} greetings in coming segments. Pay the station, or cancel, before you order another."

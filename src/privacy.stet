@@ -210,6 +210,14 @@ pub fn Trial.place_order(self, order: NewOrder) -> ProofOnly<Bool> fails nothing
   (times, times_there) = (access.order_times(@db, @user), access.order_times(other, @user))
   prove every i in 0..own.size { identical(times[i], times_there[i]) }
   prove identical(times, times_there)
+
+  // So does the limit on unpaid ones.
+  (booked, booked_there) = (access.own_bookings(@db, @user), access.own_bookings(other, @user))
+  prove identical(booked, booked_there)
+  debts = access.coming_debts(@db, @user, @tx.now)
+  debts_there = access.coming_debts(other, @user, @tx.now)
+  prove every i in 0..own.size { debts[i] == debts_there[i] }
+  prove identical(debts, debts_there)
   @is_hidden_from_walk("", (db, tx) => order.save(@user, edit db, edit tx))
 }
 

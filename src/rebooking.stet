@@ -57,6 +57,7 @@ export mutation change_words(
 ) -> BookedWords {
   claim if succeeds {
     edits_segment(old db, db, id, it => it.with_hold(id, result))
+      and db.greetings.row(id)?.booked_words == result
   }
 
   booking = access.booking(db, user, id, :rebook)

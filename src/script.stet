@@ -3,6 +3,7 @@
 import ../share/airtime
 import ../share/airtime { Speed, is_spaced, spaced_words }
 import ../share/wording { Introduction, Line }
+import ./segment { own_words }
 
 pub data ScriptLine { greeting_id: Text, author_id: Text, line: Line }
 
@@ -46,6 +47,8 @@ pub fn Script.words(self) -> Int {
 
 // The words that count against this greeting's booking.
 pub fn Script.words_of(self, greeting_id: Str) -> Int {
+  claim result == own_words(self, greeting_id)
+
   opening = if @has_introduction_of(greeting_id) { @introduction.words() } else { 0 }
   opening + @lines.sum(it => if it.greeting_id == greeting_id { Int(it.line.words()) } else { 0 })
 }

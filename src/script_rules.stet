@@ -56,7 +56,9 @@ fn is_as_written(db: State, approved: ScriptLine) -> Bool {
 // Whether each greeting is read under the occasion that its host has saved. While their edit of it
 // waits, the greeting may stay under the one that it had.
 fn keeps_occasions(db: State, was: [Script], now: [Script]) -> Bool {
-  claim if gains_nothing(was, now) or suits_occasions(db, was, now) { result }
+  claim if gains_nothing(was, now) or moves_no_greeting(was, now) or suits_occasions(db, was, now) {
+    result
+  }
 
   now.all(script => script.greeting_ids.all(id => {
     occasion = script.introduction.occasion
@@ -67,7 +69,7 @@ fn keeps_occasions(db: State, was: [Script], now: [Script]) -> Bool {
 
 // The mark itself may be undone.
 fn keeps_what_was_read(was: [Script], now: [Script]) -> Bool {
-  claim if keeps_read_scripts(was, now) { result }
+  claim if keeps_read_scripts(was, now) or only_unmarks(was, now) { result }
 
   was.all(
     earlier => earlier.read_at is none

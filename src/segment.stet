@@ -1,5 +1,5 @@
 // A segment of the show that's set aside for greetings, and the scripts that will be read in it.
-part holds, segment_spec, well_formed
+part holds, holds_spec, segment_spec, well_formed
 
 import calls
 import ../share/airtime { BookedWords, Speed, seconds_for }
@@ -16,6 +16,8 @@ pub data Segment { slot: Slot, scripts: List<Script> = [], holds: Holds = Map() 
 
 // Each script is rounded up by itself.
 pub fn total_seconds(scripts: [Script], speed: Speed) -> Int {
+  claim result == time_taken(scripts, speed)
+
   scripts.sum(script => script.seconds(speed))
 }
 
@@ -34,8 +36,8 @@ pub proof fn presenter_finishes_in_time(segment: Segment) {
 pub fn Segment.fitting(slot: Slot, scripts: [Script], holds: Holds) -> Segment {
   claim succeeds
     == (scripts.sum(script => script.seconds(slot.speed)) <= slot.length
-      and held_seconds(scripts, holds, slot.speed) <= slot.length
-      and words_over(scripts, holds) is none)
+      and time_held(scripts, holds, slot.speed) <= slot.length
+      and are_within_bookings(scripts, holds))
   claim if succeeds {
     result.slot == slot and result.scripts == scripts and identical(result.holds, holds)
   }
@@ -98,6 +100,7 @@ fn Segment.with_marked_script(self, greeting_id: Str, at: Moment) -> Segment {
 }
 
 pub fn Segment.without_mark(self, greeting_id: Str) -> Segment {
+  claim moves_no_greeting(@scripts, result.scripts) and only_unmarks(@scripts, result.scripts)
   claim is_rearranged(@scripts, result.scripts)
   claim if is_open(@scripts, greeting_id) { keeps_read_scripts(@scripts, result.scripts) }
   claim result.slot == @slot and result.scripts.size == @scripts.size and every i, was in @scripts {
@@ -128,6 +131,10 @@ pub fn Segment.without_line(self, greeting_id: Str, author_id: Str) -> Segment {
   }
 
   proof less_line_is_well_formed(@scripts, greeting_id, author_id)
+  prove every it in @scripts {
+    it.without_line(greeting_id, author_id).seconds(@slot.speed) <= it.seconds(@slot.speed)
+  }
+
   Segment {
     ..copy self,
     scripts: @scripts.map(script => script.without_line(greeting_id, author_id)),
@@ -142,6 +149,7 @@ pub fn Segment.without_greeting(self, greeting_id: Str) -> Segment {
   claim result.scripts == @scripts
     .map(script => less_greeting(script, greeting_id))
     .filter(script => script.greeting_ids.size > 0)
+  claim identical(result.holds, @holds)
 
   // The harms: that any of it is read out all the same, or that another family loses anything.
   claim every id: Text {
@@ -176,7 +184,12 @@ pub fn Segment.without_greeting(self, greeting_id: Str) -> Segment {
 
 fn Segment.without_part(self, greeting_id: Str) -> Segment {
   claim result.slot == @slot and result.seconds_taken() <= @seconds_taken()
+  claim identical(result.holds, @holds)
   claim result.scripts == @scripts.map(script => less_greeting(script, greeting_id))
+
+  prove every it in @scripts {
+    it.without_greeting(greeting_id).seconds(@slot.speed) <= it.seconds(@slot.speed)
+  }
 
   Segment { ..copy self, scripts: @scripts.map(script => script.without_greeting(greeting_id)) }
 }
@@ -194,6 +207,12 @@ pub fn Segment.without_script(self, greeting_id: Str) -> Segment {
   claim if is_open(@scripts, greeting_id) { keeps_read_scripts(@scripts, result.scripts) }
   claim result.scripts == @scripts.filter(script => not script.greeting_ids.has(greeting_id))
 
+  proof sum_le(
+    @scripts,
+    it => if not it.has(greeting_id) { it.seconds(@slot.speed) } else { 0 },
+    it => it.seconds(@slot.speed),
+  )
+  proof filter_sum(@scripts, it => not it.has(greeting_id), it => it.seconds(@slot.speed))
   Segment { ..self, scripts: @scripts.filter(script => not script.has(greeting_id)) }
 }
 
@@ -292,7 +311,7 @@ pub fn joined(scripts: [Script], greeting_id: Str, leader_id: Str) -> List<Scrip
 pub fn reordered(scripts: [Script], from: Int, to: Int) -> List<Script> {
   require 0 <= from < scripts.size and 0 <= to < scripts.size
   claim is_permutation(result, scripts) and result[to] == scripts[from]
-  claim keeps_read_scripts(scripts, result)
+  claim keeps_read_scripts(scripts, result) and moves_no_greeting(scripts, result)
   claim is_rearranged(scripts, result)
 
   var moved: List<Script> = copy scripts

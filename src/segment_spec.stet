@@ -89,6 +89,13 @@ pub spec fn keeps_read_scripts(was: [Script], now: [Script]) -> Bool {
   (every script in was { script.read_at is none or now.has(script) }) and marks_only_heard(was, now)
 }
 
+// Each script is still there, with or without its mark.
+pub spec fn only_unmarks(was: [Script], now: [Script]) -> Bool {
+  every script in was {
+    now.has(script) or now.has(Script { ..script, read_at: none })
+  }
+}
+
 pub spec fn marks_only_heard(was: [Script], now: [Script]) -> Bool {
   every script in now {
     script.read_at is none
@@ -106,7 +113,7 @@ spec fn keeps_what_is_heard(was: [Script], now: [Script]) -> Bool {
 }
 
 // Each script's greetings were together under its introduction before.
-spec fn moves_no_greeting(was: [Script], now: [Script]) -> Bool {
+pub spec fn moves_no_greeting(was: [Script], now: [Script]) -> Bool {
   every script in now {
     any earlier in was {
       earlier.introduction == script.introduction

@@ -16,7 +16,7 @@ import ./roles { Role }
 import ./script { Script, ScriptLine, gains_nothing }
 import ./segment {
   Segment, adds_no_wording, are_well_formed, had_introduction, is_read_out, is_scripted,
-  keeps_read_scripts, marks_only_heard,
+  keeps_read_scripts, marks_only_heard, moves_no_greeting, only_unmarks, own_words,
 }
 
 // A form shows the message that follows each `where`.

@@ -33,6 +33,18 @@ pub spec fn State.holds_each_booking(self) -> Bool {
 
 pub proof fn new_state_holds_each_booking() { claim State {}.holds_each_booking() }
 
+// Rule 14 in NOTES.md. A segment only knows its own holds, and this is about what the family
+// booked.
+pub proof fn nothing_is_approved_beyond_a_booking(db: State, id: Text, segment_id: Text) {
+  require db.is_valid() and db.holds_each_booking()
+  claim if db.greetings.row(id)?.booked_words is some(booked)
+      and db.segments.row(segment_id) is some(segment) {
+    every script in segment.scripts {
+      if script.greeting_ids.has(id) { own_words(script, id) <= booked }
+    }
+  }
+}
+
 // Each script's greetings are booked in this segment, and each of its lines is one that they still
 // have.
 spec fn are_booked(db: State, segment_id: Str, scripts: [Script]) -> Bool {
@@ -142,6 +154,8 @@ pub spec fn adds_no_overlap(before: State, after: State) -> Bool {
 pub spec fn State.written_line(self, greeting_id: Str, author_id: Str) -> Line? {
   inside(try @lines.row((greeting_id, author_id))).line
 }
+
+pub spec fn State.price_of(self, id: Str) -> Price? { inside(try @orders.row(id)).price }
 
 // Whether the orders and lines are the same as in `was`, apart from the producer's notes.
 pub spec fn State.differs_only_in_notes(self, was: State) -> Bool {
