@@ -2,12 +2,12 @@
 // change, and a segment that doesn't exist has none.
 part of state
 
-// Whether `rule` is true of each segment that has changed.
+// Whether `rule` is true of each segment whose scripts have changed. An order changes only the
+// holds.
 inline fn all_scripts(before: State, after: State, rule: fn([Script], [Script]) -> Bool) -> Bool {
-  after.segments.all_changes(
-    before.segments,
-    (_, was, now) => rule(scripts_of(was), scripts_of(now)),
-  )
+  after.segments.all_changes(before.segments, (_, was, now) => {
+    scripts_of(was) == scripts_of(now) or rule(scripts_of(was), scripts_of(now))
+  })
 }
 
 fn scripts_of(segment: Segment?) -> List<Script> { segment?.scripts else [] }

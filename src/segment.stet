@@ -131,10 +131,6 @@ pub fn Segment.without_line(self, greeting_id: Str, author_id: Str) -> Segment {
   }
 
   proof less_line_is_well_formed(@scripts, greeting_id, author_id)
-  prove every it in @scripts {
-    it.without_line(greeting_id, author_id).seconds(@slot.speed) <= it.seconds(@slot.speed)
-  }
-
   Segment {
     ..copy self,
     scripts: @scripts.map(script => script.without_line(greeting_id, author_id)),
@@ -186,10 +182,6 @@ fn Segment.without_part(self, greeting_id: Str) -> Segment {
   claim result.slot == @slot and result.seconds_taken() <= @seconds_taken()
   claim identical(result.holds, @holds)
   claim result.scripts == @scripts.map(script => less_greeting(script, greeting_id))
-
-  prove every it in @scripts {
-    it.without_greeting(greeting_id).seconds(@slot.speed) <= it.seconds(@slot.speed)
-  }
 
   Segment { ..copy self, scripts: @scripts.map(script => script.without_greeting(greeting_id)) }
 }
