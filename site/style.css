@@ -135,7 +135,7 @@ h1, .cover, .alert { overflow-wrap: anywhere }
 
 /* The producer's desk */
 .airtime { display: grid; margin-bottom: 1.75rem; gap: 0.6rem }
-.airtime .row { align-items: baseline }
+.airtime .row { column-gap: 1.75rem; align-items: baseline }
 .airtime .left strong { margin-inline-end: 0.15rem; font-size: 1.6rem; font-variant-numeric: tabular-nums }
 .blocks { display: flex; height: 2rem; overflow: hidden; border-radius: 0.5rem; background: repeating-linear-gradient(-45deg, var(--secondary) 0 6px, var(--muted) 6px 12px) }
 .blocks > span { box-shadow: inset -2px 0 var(--card); transition: width 0.3s }

@@ -52,7 +52,26 @@ view OrderScreen(segment_id: Text) at "/order/{segment_id}" in Shell {
       <h2>"Your line"</h2>
       <LineFields line={edit @draft.line}/>
       <PhoneField phone={edit @draft.phone}/>
-      <h2>"Your booking"</h2>
+    </div>
+    <div class="stack follows">
+      <label>
+        "Segment"
+        <select name="segment_id" value={edit @chosen_id}>
+          if @listing is none {
+            <option value={@chosen_id}>"Choose another segment"</option>
+          }
+          <SegmentOptions listings={@coming}/>
+        </select>
+      </label>
+      if @listing is some(listing) {
+        <Preview
+          listing={listing}
+          introduction={@draft.introduction.value()}
+          line={@draft.line.value()}
+        />
+      } else {
+        <WhyClosed segment_id={@chosen_id}/>
+      }
       <div>
         <label>
           "Words to book"
@@ -76,26 +95,6 @@ view OrderScreen(segment_id: Text) at "/order/{segment_id}" in Shell {
           price={listing.slot.price}
           room={listing.seconds_free}
         />
-      }
-    </div>
-    <div class="stack follows">
-      <label>
-        "Segment"
-        <select name="segment_id" value={edit @chosen_id}>
-          if @listing is none {
-            <option value={@chosen_id}>"Choose another segment"</option>
-          }
-          <SegmentOptions listings={@coming}/>
-        </select>
-      </label>
-      if @listing is some(listing) {
-        <Preview
-          listing={listing}
-          introduction={@draft.introduction.value()}
-          line={@draft.line.value()}
-        />
-      } else {
-        <WhyClosed segment_id={@chosen_id}/>
       }
       <button class="primary">"Order this greeting"</button>
       <div class="muted hint">

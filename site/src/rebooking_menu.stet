@@ -65,7 +65,7 @@ view MoveDialog(id: Text, segment_id: Text, from: Seen<Text>, on.close) {
           </select>
         </label>
         <p class="muted hint">
-          "Its booking and every line go with it, and the wording has to be approved again there. {what_stays}"
+          "Every line and any booking go with it, and the wording has to be approved again there. {what_stays}"
         </p>
       }
       <footer>
