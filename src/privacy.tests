@@ -46,3 +46,9 @@ test "a script is kept from all but its family, but the seconds that it takes ar
   expect kept_from(:scripts("early", swapped), "couple") == ["ada", "stranger"]
   expect kept_from(:scripts("early", shorter)).is_empty()
 }
+
+test "what another family has booked is kept from them, but the seconds that it holds aren't" {
+  saved = sample_state().segments.get("booked") else panic("it's in the sample")
+  expect kept_from(:scripts("booked", saved.with_hold("long", 156))).has("stranger")
+  expect kept_from(:scripts("booked", saved.with_hold("long", 155))).is_empty()
+}
