@@ -3,11 +3,11 @@
 ## Open questions
 The brief and the tickets don't settle these. Each says what the app does today.
 
-- **Should a segment priced at ₦0 have a limit on holds?** It has none, since nobody has money to pay there. So one listener can hold all of it, and every earlier segment is one until it's given a price. A greeting that's ordered there also stays free if it's moved to a priced one.
-- **Should a host's move need room for wording that's longer than its booking?** It only needs room for the booking. So a greeting that was lowered after a join can move to where its booking can't be raised to cover an introduction of its own.
+- **May a sponsor's message run beyond its segment?** It may not, since it's a script, and rule 1 counts it. So it leaves fewer seconds to sell, and is refused in a segment that's sold out until a producer lengthens that.
+- **Should a host be able to raise a ₦0 booking that's in a segment with a price?** They can, up to 150 words, and it stays free. That happens once a producer moves it there, or gives its segment a price.
 
 ## Rules that must always hold
-1. A segment's scripts never take longer than the segment. Each script counts its introduction once, and is rounded up to whole seconds.
+1. A segment's scripts, with its sponsor's message, never take longer than the segment. Each script counts its introduction once, and is rounded up to whole seconds.
 2. Only a producer can put wording in a script, and it's exactly the wording that its author wrote and the producer saw. So an edit isn't in the script until it's approved again.
 3. Only its author can change or remove a line. Only the listener who ordered a greeting can change its introduction, its phone number or its code.
 4. A greeting is in one script at most, in the segment that it's booked in, and none of its lines is there twice. A canceled greeting or a removed line is in none, apart from an introduction that others share.
@@ -19,9 +19,11 @@ The brief and the tickets don't settle these. Each says what the app does today.
 10. A joined greeting never becomes "Read on air" unless a line of its own was in the script.
 11. No addition or change makes two segments overlap that didn't before.
 12. A move that's refused changes nothing, so the greeting keeps its approval and its seconds.
-13. The seconds held in a segment never exceed its length.
+13. The seconds held in a segment, with those of its sponsor's message, never exceed its length.
 14. A greeting never has more words approved than booked, and wording that fits its booking is never refused for lack of airtime.
 15. A greeting's cost changes only when its host or a producer changes its booking.
+16. Only a producer sets, changes or removes a sponsor's message.
+17. Doing so changes no greeting's wording, approval, booking or cost.
 
 | Who | Sees | Does |
 |-|-|-|
@@ -30,7 +32,7 @@ The brief and the tickets don't settle these. Each says what the app does today.
 | A listener with a greeting's code | Its introduction, segment and script, its words booked and to spare, and who ordered it | Adds one line, with their names |
 | A relative, who has added a line | The same, who else has added one, and their own line with the producer's note on it | Edits or removes their own line |
 | The host, who ordered it | The same, and its code, phone number, cost and payment, and the note on its introduction | Edits the introduction and their own line, changes the code or the booking, moves or cancels the greeting |
-| A producer | Every greeting, line, phone number and payment, and everyone's email address. Not the codes | Rule 6. Approves wording or sends it back, joins greetings, orders the scripts, changes a booking, moves or cancels a greeting, invites or disables a listener |
+| A producer | Every greeting, line, phone number, payment and sponsor's message, and everyone's email address. Not the codes | Rules 6 and 16. Approves wording or sends it back, joins greetings, orders the scripts, changes a booking, moves or cancels a greeting, invites or disables a listener |
 | An admin | As a producer | As a producer, and gives out roles |
 
 ## Other rules
@@ -39,8 +41,11 @@ The brief and the tickets don't settle these. Each says what the app does today.
 - A segment lasts from its start for its length, even past midnight, and another may start as it ends. Adding, moving or lengthening one is refused if it would then overlap another, and the refusal names the earliest. Several mornings are added all or none.
 - Segments that overlap already still work, and can be renamed, shortened or given another speed. One can only be moved or lengthened to where it overlaps nothing.
 - The form for a new segment suggests the one that was added last, on the first day from tomorrow where it would overlap nothing.
-- Each segment has its own reading speed, since presenters change, and its own price per word, in whole naira from 0 to 10,000. A new one starts with the speed and price of the one that was added last.
-- A segment can't be shortened or slowed so far that its holds wouldn't fit, and can't be deleted while it has greetings.
+- Each segment has its own reading speed, since presenters change, and its own price per word, in whole naira from 0 to 10,000. A new one starts with the speed, the price and the sponsor's message of the one that was added last.
+- A segment can't be shortened or slowed so far that its holds and its sponsor's message wouldn't fit, and can't be deleted while it has greetings.
+- A sponsor's message has up to 300 characters. A blank one means none, and any other has to have a word in it. Several mornings each get their own copy. It can be changed at any time, even on air.
+- The message holds its own seconds, rounded up, which are neither free nor left. One that needs more than are free, counting those of the message that it replaces, is refused, and the refusal says by how many.
+- The running order and the on-air screen show the message last, as typed. It needs no approval, and can't be reordered, joined or marked as read. So its seconds always count in the time to go, but it isn't in the counts of scripts and of those read. No listener is sent it, and no family pays for it.
 - A word is a run of letters and digits, in any alphabet, with their accents and tone marks. An apostrophe between two letters, straight or curled either way, doesn't part a word. Nor does an invisible joiner or a soft hyphen.
 - "&" and "+" are one word each. Any other sign, and any emoji, parts words as a space does and takes no time, so "mother-in-law" is three, and "1,000" and "10:30" are two each. A digit on a key, such as 7️⃣, is an emoji.
 - A name or a message with no word in it is refused, as a blank one is.
@@ -50,9 +55,11 @@ The brief and the tickets don't settle these. Each says what the app does today.
 - A booking holds the seconds that its words take at the segment's speed, rounded up, until it's canceled or moved, even once it's read. Approved wording that no booking covers holds its own seconds, rounded up once for each script.
 - Seconds that nothing holds are free, and those that no script takes are left. Listeners see only the free ones, and producers see both.
 - An order, a larger booking or anyone's move is refused if the holds wouldn't fit, and the refusal says by how many seconds. A booking moves with its greeting.
+- A host's move also needs free seconds for their introduction and own line as last saved, if that's longer than the booking. It then holds only its booking. A producer's move needs room only for the booking.
+- Only a producer can move a booking that's priced at ₦0 to a segment with a price, even from another that has one, and its host is told to ask the station. That doesn't apply to a greeting from before bookings.
 - A second order from one host for the same occasion and name in a segment is refused, and so is a host's move that would make one. A producer's move, even of their own greeting, isn't checked for that, and nor is an edit.
 - A greeting's approved words are those of its own lines in the script, and of the introduction if that's its own. An introduction that's left behind counts against nobody's booking. An approval that would go beyond the booking is refused, and the refusal says by how many words.
-- Longer wording can be saved, and the form warns its author. The warning counts what's approved and an introduction that has to be approved first, but never someone else's waiting line.
+- Longer wording can be saved, and the form warns its author. Their greeting's page keeps the warning for as long as it's true, even if the wording is sent back, until the greeting is read or canceled. The warning counts what's approved and an introduction that has to be approved first, but never someone else's waiting line.
 - A host can change a booking until the segment starts, and a producer until the script is read. Nobody can once it's read, even early, or canceled. It can't go below the approved words, or below one. A listener can lower any booking of theirs, but not raise it beyond 150. Joining or separating changes no booking.
 - A greeting costs its booked words times the price that its segment had when the order arrived, wherever it moves.
 - Ticking "Paid" records the cost on the producer's screen, even if that has just changed, and unticking clears it. While the cost differs from that, the box is empty beside "₦400 to pay" or "₦300 overpaid", and ticking it settles the difference.
@@ -60,7 +67,7 @@ The brief and the tickets don't settle these. Each says what the app does today.
 - A greeting from before bookings has no booking and no cost, and holds only its approved wording. An approval of it needs free seconds. So does its host's move, for the introduction and their own line as last saved, but not a producer's.
 - The order form offers every coming segment, with its free seconds. What's typed stays when another is chosen, and also if the chosen one starts or is deleted.
 - One account can place 100 orders in any 24 hours, counting those that it cancels. That goes for producers too. A move doesn't count.
-- A listener with money to pay on three greetings that they ordered, in segments that haven't started, can't order another. A producer can, and a move isn't refused for it.
+- A listener with money to pay on three greetings that they ordered, in segments that haven't started, can't order another. A producer can, and a move isn't refused for it. A ₦0 booking has nothing to pay, so there's no limit on holding those.
 - Approval needs no payment. The producer sees an order's tick when approving, and decides.
 - While an edit waits, the wording that was approved before stays in the script. To get a line out at once, its author removes it.
 - Orders, new lines and edits close when the segment starts. Removing a line, moving and canceling stay open until the script is read.
