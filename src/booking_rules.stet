@@ -17,6 +17,16 @@ fn Actor.may_book(self, db: State, id: Str, greeting: Greeting?, at: Moment) -> 
     and (@is_producer or (at < segment.slot.start() and wanted <= max(booked, max_listener_words)))
 }
 
+// Whether the greeting has a booking that's priced at ₦0, and this segment has a price.
+fn rides_free(db: State, id: Str, segment_id: Str?) -> Bool {
+  to = segment_id else return false
+  db.greetings.get(id)?.booked_words is not none
+    and db.orders.get(id) is some(row)
+    and inside(row).price == 0
+    and db.segments.get(to) is some(segment)
+    and segment.slot.price > 0
+}
+
 // A hold can be put out of step by changing its segment, or by changing its greeting.
 fn are_holds_in_place(before: State, after: State) -> Bool {
   claim if after.holds_each_booking() { result }

@@ -104,6 +104,14 @@ fn check_hosts_move(db: State, host: User, booking: Booking, to: Listing, now: M
     fail calls.invalid("Its segment has started, so ask the station to move it.")
   }
 
+  // A greeting keeps its price, so it would get for nothing the seconds that others pay for.
+  is_free = booking.booked_words is not none and access.order(db, host, booking.id).price == 0
+  if is_free and to.slot.price > 0 {
+    fail calls.invalid(
+      "This was booked at ₦0, and that segment has a price, so ask the station to move it."
+    )
+  }
+
   line = access.own_line(db, host, booking.id).line
   words: Int = booking.booked_words else (booking.introduction.words() + line.words())
   orders.check_suits(db, host, to, booking.introduction, words)

@@ -69,6 +69,14 @@ pub State is saved_state.Stored {
     kept_on_air = tx.keeps_rule("only a producer moves a greeting that's on air", stays_on_air)
     proved require kept_on_air
 
+    stays_free = user.is_producer or greetings.all_changes(before.greetings, (id, was, now) => {
+      now?.segment_id == was?.segment_id or not rides_free(before, id, now?.segment_id)
+    })
+
+    kept_free =
+      tx.keeps_rule("only a producer moves a free booking to a priced segment", stays_free)
+    proved require kept_free
+
     // This isn't an invariant, since an earlier release let segments overlap.
     tx.guard_rule("no change makes two segments overlap", keeps_segments_apart(before, after))
 

@@ -10,6 +10,7 @@ import ./account { joined, signed_in }
 import ./approvals {
   approve_piece, approve_waiting, script_of, seconds_free, seconds_left, send_piece_back,
 }
+import ./desk
 import ./greetings
 import ./joins { join_to_mama }
 import ./lines { code_of }
@@ -118,6 +119,46 @@ test "a booking moves with its greeting, and holds its seconds at the new speed"
     expect seconds_free(producer, fast) == 0 and seconds_free(producer, first) == 60
     ada.send(Server.rebooking.cancel(id, Seen.of(fast)))
     expect seconds_free(producer, fast) == 10
+  })
+}
+
+const booked_free =
+  "This was booked at ₦0, and that segment has a price, so ask the station to move it."
+
+test "only a producer moves a ₦0 booking to a segment with a price, where it's still free" {
+  play(() => {
+    producer = signed_in("admin")
+    (free, paid) = (on_sale(producer, priced(price: 0)), on_sale(producer, priced(3)))
+    (ada, id) = new_host("Ada", free)
+    approve_waiting(producer, id)
+    before = producer.send(Server.desk.open(free))
+    tab = ada.open_tab("/greetings/{id}")
+    tab.click("More for Mama Ngozi")
+    tab.click("Move to another segment…")
+    tab.click("Move it")
+    expect tab.is_visible(booked_free)
+    expect producer.send(Server.desk.open(free)) == before and seconds_free(producer, paid) == 60
+    tab.close()
+
+    also_free = on_sale(producer, priced(4, price: 0))
+    move_as(ada, id, free, also_free)
+    move_as(producer, id, also_free, paid)
+    expect bill_of(ada, id).cost == 0
+
+    // It's the booking's price that counts, and not that of the segment which it's in.
+    expect move_as(ada, id, paid, on_sale(producer, priced(5, price: 1))) fails e
+      and e.message == booked_free
+  })
+}
+
+test "a host can move a booking that has a price to a ₦0 segment, and back" {
+  play(() => {
+    producer = signed_in("admin")
+    (paid, free) = (on_sale(producer), on_sale(producer, priced(3, price: 0)))
+    (ada, id) = new_host("Ada", paid)
+    move_as(ada, id, paid, free)
+    move_as(ada, id, free, paid)
+    expect bill_of(ada, id).cost == 900
   })
 }
 

@@ -85,9 +85,14 @@ fn who_may(make_edit: fn(edit State), at: Moment = Moment.epoch()) -> List<Text>
 // Returns whether the rules let this user make this edit. The user "producer" has that role.
 fn is_allowed(user_id: Str, make_edit: fn(edit State), at: Moment = Moment.epoch()) -> Bool {
   before = sample_state()
-  role: Role = if user_id == "producer" { :producer } else { :listener }
-  var after = copy before, tx = saved_state.fake_tx(user_id, at, role.rank())
+  var after = copy before
   make_edit(edit after)
+  keeps_rules(user_id, before, after, at)
+}
+
+fn keeps_rules(user_id: Str, before: State, after: State, at: Moment = Moment.epoch()) -> Bool {
+  role: Role = if user_id == "producer" { :producer } else { :listener }
+  var tx = saved_state.fake_tx(user_id, at, role.rank())
   saved_state.run_rules(before, after, edit tx)
   tx.broken_rule is none
 }
@@ -192,6 +197,20 @@ test "a move or a cancellation changes no booking" {
     if is_moved { put_booked(edit db, "long", 9, "spare") }
     _ = db.greetings.update("long", greeting => { greeting.booked_words = 9 })
   }).is_empty()
+}
+
+test "only a producer moves a free booking to a priced segment" {
+  (own_price, price_there): (Price, Price) = (each(0, 100), each(0, 1))
+  var before = sample_state()
+  before.orders.put("long", Private("ada", Order { ..adas_order(), code: "Y", price: own_price }))
+  before.segments.put("spare", Segment { slot: Slot { ..slot_on(speed: 300), price: price_there } })
+
+  var moved = copy before, earlier_moved = copy before
+  take_hold(edit moved, "spare")
+  put_booked(edit moved, "long", 160, "spare")
+  earlier_moved.greetings.put("mama", Greeting { ..adas_greeting(), segment_id: "spare" })
+  expect keeps_rules("ada", before, moved) == (own_price > 0 or price_there == 0)
+  expect keeps_rules("producer", before, moved) and keeps_rules("ada", before, earlier_moved)
 }
 
 test "a new greeting has a booking, and an earlier one never gets any" {
