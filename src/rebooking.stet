@@ -113,7 +113,7 @@ fn check_hosts_move(db: State, host: User, booking: Booking, to: Listing, now: M
   }
 
   line = access.own_line(db, host, booking.id).line
-  words: Int = booking.booked_words else (booking.introduction.words() + line.words())
+  words = max(booking.introduction.words() + line.words(), booking.booked_words else 0)
   orders.check_suits(db, host, to, booking.introduction, words)
 }
 
@@ -137,13 +137,13 @@ spec fn moves_booking(before: State, after: State, id: Str, to: Str) -> Bool {
   }
 }
 
-// The presenter could read its booked words in the seconds that are free. If it has no booking,
-// that goes for its introduction and its host's line, unless a producer is moving it.
+// The presenter could read any booked words in the seconds that are free. That goes for its
+// introduction and its host's line too, unless a producer is moving it.
 spec fn has_room(db: State, id: Str, segment_id: Str, is_producer: Bool) -> Bool {
   greeting = db.greetings.row(id) else return false
   segment = db.segments.row(segment_id) else return false
   room = segment.seconds_free() * segment.slot.speed
-  if greeting.booked_words is some(words) { return words * 60 <= room }
+  if greeting.booked_words is some(words) and words * 60 > room { return false }
   is_producer
     or (db.written_line(id, greeting.host_id) is some(line)
       and (greeting.introduction.typed_words() + line.typed_words()) * 60 <= room)

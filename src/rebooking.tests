@@ -204,11 +204,12 @@ fn Celebrating.introduction(self) -> Introduction {
   Introduction { occasion: @occasion, celebrant: @celebrant.written }
 }
 
-type Words = Int where 3 <= it <= 9
-type Seconds = Int where 12 <= it <= 28
+type Words = Int where 3 <= it <= 16
+type Seconds = Int where 12 <= it <= 35
 type Whose = own | canceled | relatives
 
-// Ada's edits wait, so what she last saved isn't what's approved. The segments' speeds differ too.
+// Ada's edits wait, so what she last saved isn't what's approved, and may be over her booking. The
+// segments' speeds differ too.
 test "a host's move is refused just as the same order is, and then changes nothing" (
   edited: Celebrating,
   words: Words,
@@ -239,15 +240,17 @@ test "a host's move is refused just as the same order is, and then changes nothi
       )
     )
 
+    // An order has to book at least the words that it has.
+    ordered: BookedWords? = if request.introduction.words() + words < 16 { 16 } else { none }
     before = producer.send(Server.desk.open(segment))
     move_as(ada, id, segment, to) catch refusal {
-      expect send_order(ada, to, request, 16) fails e and e.message == refusal.message
+      expect send_order(ada, to, request, ordered) fails e and e.message == refusal.message
       expect producer.send(Server.desk.open(segment)) == before
       return
     }
 
     ada.send(Server.rebooking.cancel(id, Seen.of(to)))
-    _ = send_order(ada, to, request, 16)
+    _ = send_order(ada, to, request, ordered)
   })
 }
 

@@ -306,6 +306,29 @@ test "a joined booking can be lowered, and an introduction that's left behind is
   })
 }
 
+test "a host's move needs room for wording that's longer than its booking, but holds only that" {
+  play(() => {
+    producer = signed_in("admin")
+    segment = on_sale(producer, priced(length: 600))
+    ((_, adas), (bola, bolas)) = (new_host("Ada", segment), new_host("Bola", segment))
+    approve_waiting(producer, adas)
+    join_to_mama(producer, bolas, adas)
+    approve_waiting(producer, bolas)
+    book(bola, bolas, 4)
+
+    expect move_as(bola, bolas, segment, on_sale(producer, priced(3, length: 8))) fails e
+      and e.message.starts_with("This needs 9 seconds, and that segment has 8 free.")
+    expect script_of(bola, bolas).last() == "From Bola: Long life"
+
+    (nine, four) =
+      (on_sale(producer, priced(4, length: 9)), on_sale(producer, priced(5, length: 4)))
+    move_as(bola, bolas, segment, nine)
+    expect seconds_free(producer, nine) == 5
+    move_as(producer, bolas, nine, four)
+    expect seconds_free(producer, four) == 0
+  })
+}
+
 test "a producer raises a booking beyond 150, which its host can then only lower" {
   play(() => {
     producer = signed_in("admin")
