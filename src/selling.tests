@@ -2,7 +2,7 @@
 // a word takes a second unless a test gives another speed.
 import calls { Edit, Seen }
 import test_tabs { BrowserTab, css }
-import server/scenarios { TestClient, wait }
+import server/scenarios { TestClient, becomes_true, wait }
 import ../share/money { Bill, Price }
 import ../share/slot { Slot }
 import ../share/wording { Introduction, Line, Names }
@@ -13,7 +13,7 @@ import ./approvals {
 import ./desk
 import ./greetings
 import ./joins { join_to_mama }
-import ./lines { code_of }
+import ./lines { code_of, reword }
 import ./main { play }
 import ./orders { new_host, place_order, reword_introduction }
 import ./on_air { reading_now }
@@ -221,6 +221,89 @@ test "a host is warned of an introduction that leaves no room for their line, an
     tab.click("Send for approval")
     expect approve_waiting(producer, id) fails e
       and e.message == "That would be 2 words over the booking."
+  })
+}
+
+// The warnings under their introduction and their line, once those are saved.
+fn warnings(author: TestClient, id: Str) -> (List<Text>, List<Text>) {
+  tab = author.open_tab("/greetings/{id}")
+  shown =
+    (tab.texts(css("#introduction .alert.warning")), tab.texts(css("#own-line .alert.warning")))
+  tab.close()
+  shown
+}
+
+fn over_by(words: Str) -> List<Text> {
+  [
+    "That's {words} over the booking. It can't be approved until it's shorter or more words are booked.",
+  ]
+}
+
+test "a saved line's warning stays until the booking is raised, and only its author sees it" {
+  play(() => {
+    (producer, bola) = (signed_in("admin"), joined("bola"))
+    (ada, id) = new_host("Ada", on_sale(producer, priced(length: 600)))
+    approve_waiting(producer, id)
+    _ = bola.send(Server.lines.add(code_of(ada, id), long_life("Bola")))
+    expect warnings(bola, id) == ([], over_by("4 words")) and warnings(ada, id) == ([], [])
+    book(ada, id, 12)
+    expect warnings(bola, id) == ([], over_by("1 word"))
+
+    tab = bola.open_tab("/greetings/{id}")
+    book(ada, id, 13)
+    expect becomes_true(5s, () => tab.count(css(".alert")) == 0)
+    expect tab.is_visible("Waiting for approval")
+  })
+}
+
+test "a saved line's warning comes when another line takes the spare words" {
+  play(() => {
+    (producer, bola) = (signed_in("admin"), joined("bola"))
+    (ada, id) = new_host("Ada", on_sale(producer), words: 13)
+    approve_waiting(producer, id)
+    _ = bola.send(Server.lines.add(code_of(ada, id), long_life("Bola")))
+    reword(ada, id, long_life("Ada and Obi"))
+    expect warnings(bola, id) == ([], []) and warnings(ada, id) == ([], [])
+    approve_piece(producer, id, 2)
+    expect warnings(bola, id) == ([], []) and warnings(ada, id) == ([], over_by("2 words"))
+  })
+}
+
+test "a saved introduction's warning outlasts a note, and goes if the greeting is read or canceled" {
+  play(() => {
+    producer = signed_in("admin")
+    segment = on_sale(producer)
+    (ada, id) = new_host("Ada", segment)
+    is_approved = each(true, false)
+    if is_approved { approve_waiting(producer, id) }
+    reword_introduction(ada, id, Introduction { celebrant: "Mama Ngozi", town: "Enugu" })
+
+    // A line that isn't in the script has to follow that introduction.
+    both = (over_by("2 words"), if is_approved { [] } else { over_by("2 words") })
+    expect warnings(ada, id) == both
+    send_piece_back(producer, id, 0, "Too long.")
+    expect warnings(ada, id) == both
+    if is_approved {
+      producer.send(Server.on_air.mark_read(segment, id, reading_now(producer, id)))
+    } else {
+      ada.send(Server.rebooking.cancel(id, Seen.of(segment)))
+    }
+
+    expect warnings(ada, id) == ([], [])
+  })
+}
+
+test "a joined host isn't warned of their own introduction, which isn't read" {
+  play(() => {
+    producer = signed_in("admin")
+    segment = on_sale(producer)
+    ((_, adas), (bola, bolas)) = (new_host("Ada", segment), new_host("Bola", segment))
+    reword_introduction(bola, bolas, Introduction { celebrant: "Mrs Eze" })
+    book(bola, bolas, 4)
+    expect warnings(bola, bolas) == (over_by("5 words"), over_by("5 words"))
+    approve_waiting(producer, adas)
+    join_to_mama(producer, bolas, adas)
+    expect warnings(bola, bolas) == ([], [])
   })
 }
 

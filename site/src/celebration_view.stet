@@ -3,7 +3,7 @@ import ../../share/airtime
 import ../../share/wording { Line }
 import ../../src/greetings { Celebration }
 import ./badges { StageBadge }
-import ./booking_views { LengthWarning, WordsBooked }
+import ./booking_views { LineWarning, WordsBooked }
 import ./meter { Meter, seconds }
 import ./script_view { ScriptText }
 import ./wording_fields { OccasionIcon }
@@ -64,8 +64,8 @@ pub view LineCost(celebration: Celebration, line: Line?, in_place_of: Line? = no
     <p class="timing" role="status">
       "{typed.words()} words · {if added < 0 { "saves" } else { "adds" }} {seconds(added.abs())}"
     </p>
-    if celebration.allowance is some(allowance) {
-      <LengthWarning allowance={allowance} added={after - (celebration.reading?.words else 0)}/>
+    if celebration.allowance is not none {
+      <LineWarning celebration={celebration} line={typed} in_place_of={in_place_of}/>
     } else if added > listing.seconds_free {
       <p class="alert warning">
         "That's more than the segment has free. A shorter line is likelier to be approved."

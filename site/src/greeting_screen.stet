@@ -8,7 +8,7 @@ import ../../src/greetings { Celebration, OwnLine, OwnOrder }
 import ../../src/lines
 import ../../src/payments
 import ./badges { ReviewBadge }
-import ./booking_views { BookingEditor }
+import ./booking_views { BookingEditor, IntroductionWarning, LineWarning }
 import ./celebration_view { CelebrationHeader, ScriptCard }
 import ./family_cards { CodeCard, FamilyCard }
 import ./layout { Shell }
@@ -99,6 +99,14 @@ view IntroductionCard(celebration: Celebration, order: OwnOrder, own: OwnLine?) 
       />
     } else {
       <ScriptText introduction={celebration.introduction} lines={[]}/>
+      if needs_approval(order.review) {
+        <IntroductionWarning
+          celebration={celebration}
+          introduction={celebration.introduction}
+          own={own}
+          is_saved={true}
+        />
+      }
       <div class="row buttons">
         if celebration.why_closed is none {
           <button class="small" on.click={@is_editing = true}>
@@ -136,6 +144,14 @@ view OwnLineCard(celebration: Celebration, own: OwnLine, may_remove: Bool) {
       <LineEditor celebration={celebration} own={own} on.close={@is_editing = false}/>
     } else {
       <div class="script"><LineText line={own.line}/></div>
+      if needs_approval(own.review) {
+        <LineWarning
+          celebration={celebration}
+          line={own.line}
+          in_place_of={own.approved}
+          is_saved={true}
+        />
+      }
       <div class="row buttons">
         if celebration.why_closed is none {
           <button class="small" on.click={@is_editing = true}>"Edit your line"</button>
@@ -147,6 +163,8 @@ view OwnLineCard(celebration: Celebration, own: OwnLine, may_remove: Bool) {
     }
   </Wording>
 }
+
+fn needs_approval(review: Review) -> Bool { review is :waiting | :edit_waiting | :sent_back(_) }
 
 // Something that the user wrote, and what the producer has made of it.
 view Wording(title: Str, review: Review, children: view(), ...div) {

@@ -3,7 +3,7 @@ import editing { Draft }
 import ../../src/greetings { Celebration, OwnLine, OwnOrder }
 import ../../src/lines
 import ../../src/orders { Particulars }
-import ./booking_views { LengthWarning }
+import ./booking_views { IntroductionWarning }
 import ./celebration_view { LineCost }
 import ./wording_fields { IntroductionFields, LineFields, PhoneField }
 
@@ -30,9 +30,6 @@ pub view IntroductionEditor(celebration: Celebration, order: OwnOrder, own: OwnL
   // This doesn't follow a join that comes while the form is open, which would hide what's typed.
   var is_shared = order.review is :shared
 
-  // The host's line needs room too, if it isn't in the script yet.
-  live waiting_words = if own is some(it) and it.approved is none { it.line.words() } else { 0 }
-
   <form
     edits={edit @draft}
     key={celebration.id}
@@ -43,13 +40,8 @@ pub view IntroductionEditor(celebration: Celebration, order: OwnOrder, own: OwnL
   >
     if not @is_shared {
       <IntroductionFields introduction={edit @draft.introduction}/>
-      if celebration.allowance is some(allowance)
-          and @draft.introduction.value() is some(typed)
-          and typed != celebration.reading?.introduction {
-        <LengthWarning
-          allowance={allowance}
-          added={typed.words() - allowance.in_introduction + @waiting_words}
-        />
+      if @draft.introduction.value() is some(typed) {
+        <IntroductionWarning celebration={celebration} introduction={typed} own={own}/>
       }
     }
     <PhoneField phone={edit @draft.phone}/>
