@@ -42,9 +42,10 @@ pub fn words_over(scripts: [Script], holds: Holds) -> Int? {
 }
 
 pub fn Segment.seconds_free(self) -> Int {
-  claim result >= 0 and result == @slot.length - time_held(@scripts, @holds, @slot.speed)
+  claim result >= 0
+    and result == @slot.length - time_held(@scripts, @holds, @slot.speed) - @sponsors_time()
 
-  @slot.length - held_seconds(@scripts, @holds, @slot.speed)
+  time_for_greetings(@slot, @sponsor_message) - held_seconds(@scripts, @holds, @slot.speed)
 }
 
 // `proposed` is the scripts with some of one greeting's wording approved.
@@ -60,7 +61,7 @@ pub fn Segment.with_approved(self, greeting_id: Str, proposed: [Script]) -> Segm
   }
 
   proof booked_wording_fits(self, proposed, greeting_id)
-  Segment.fitting(@slot, proposed, @holds)
+  Segment.fitting(@slot, proposed, @holds, @sponsor_message)
 }
 
 // The caller has to check that there's room, and that the words cover any that are approved.

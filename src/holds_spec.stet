@@ -87,13 +87,14 @@ spec fn keeps_other_lines(was: [ScriptLine], now: [ScriptLine], greeting_id: Str
 
 // ## Harms
 
-// Airtime isn't sold twice: at its speed, the presenter could read every booked word, and all the
-// wording that no booking covers, before the segment ends.
+// Airtime isn't sold twice: at its speed, the presenter could read every booked word, all the
+// wording that no booking covers and the sponsor's message, before the segment ends.
 pub proof fn every_booked_word_has_time(segment: Segment) {
   (scripts, holds, speed) = (segment.scripts, segment.holds, segment.slot.speed)
-  claim (holds.values().sum(words => Int(words)) + scripts.sum(it => uncovered_words(it, holds)))
-      * 60
-    <= (segment.slot.length - segment.seconds_free()) * speed
+  claim (
+    holds.values().sum(words => Int(words)) + scripts.sum(it => uncovered_words(it, holds))
+      + words_in(segment.sponsor_message)
+  ) * 60 <= (segment.slot.length - segment.seconds_free()) * speed
 
   sum_le(holds.values(), words => words * 60, words => time_for(words, speed) * speed)
   sum_le(

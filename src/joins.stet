@@ -45,12 +45,12 @@ export mutation join(staff: Staff, edit db: State, seen: Seen<Submission>, into:
     }
   }
 
-  Segment { slot, scripts, holds } = access.segment(db, staff, segment_id)
+  Segment { slot, scripts, holds, sponsor_message } = access.segment(db, staff, segment_id)
   prove scripts.has(target) and target.greeting_ids.has(leader.id)
   prove is_scripted(scripts.filter(it => not it.greeting_ids.has(booking.id)), leader.id)
   proposed = segment.joined(scripts, booking.id, leader.id)
   prove if db.is_valid() { suits_occasions(db, scripts, proposed) }
-  db.segments.put(segment_id, Segment.fitting(slot, proposed, holds))
+  db.segments.put(segment_id, Segment.fitting(slot, proposed, holds, sponsor_message))
 }
 
 // Undoes a join. The greeting then waits for approval as a script of its own.

@@ -2,17 +2,30 @@
 part holds, holds_spec, segment_spec, well_formed
 
 import calls
-import ../share/airtime { BookedWords, Speed, seconds_for }
+import ../share/airtime { BookedWords, Speed, seconds_for, word_count, words_in }
 import ../share/slot { Slot }
+import ../share/sponsor { SponsorMessage, sponsor_seconds }
 import ../share/wording { Introduction }
 import ./script { Script, ScriptLine, gains_nothing }
 
-// The scripts are in the order that they'll be read. No code can make, save or load a Segment
-// whose scripts or holds are too long for it, or in which a greeting goes beyond its booking.
-pub data Segment { slot: Slot, scripts: List<Script> = [], holds: Holds = Map() }
-  where total_seconds(scripts, slot.speed) <= slot.length
-    and held_seconds(scripts, holds, slot.speed) <= slot.length
+// The scripts are in the order that they'll be read, and the sponsor's message follows them. That
+// isn't in the slot, which listeners are sent. No code can make, save or load a Segment whose
+// scripts or holds leave too little time for it, or in which a greeting goes beyond its booking.
+pub data Segment {
+  slot: Slot,
+  scripts: List<Script> = [],
+  holds: Holds = Map(),
+  sponsor_message: SponsorMessage = "",
+}
+  where total_seconds(scripts, slot.speed) <= time_for_greetings(slot, sponsor_message)
+    and held_seconds(scripts, holds, slot.speed) <= time_for_greetings(slot, sponsor_message)
     and words_over(scripts, holds) is none
+
+fn time_for_greetings(slot: Slot, sponsor_message: Str) -> Int {
+  claim result == slot.length - time_for(words_in(sponsor_message), slot.speed)
+
+  slot.length - sponsor_seconds(sponsor_message, slot.speed)
+}
 
 // Each script is rounded up by itself.
 pub fn total_seconds(scripts: [Script], speed: Speed) -> Int {
@@ -22,9 +35,9 @@ pub fn total_seconds(scripts: [Script], speed: Speed) -> Int {
 }
 
 // The harm that the limit is there to stop: at its speed, the presenter gets through every word of
-// a segment before it ends.
+// a segment before it ends, including the sponsor's.
 pub proof fn presenter_finishes_in_time(segment: Segment) {
-  claim segment.scripts.sum(script => script.words()) * 60
+  claim (segment.scripts.sum(script => script.words()) + words_in(segment.sponsor_message)) * 60
     <= segment.slot.length * segment.slot.speed
 
   (scripts, speed) = (segment.scripts, segment.slot.speed)
@@ -33,13 +46,22 @@ pub proof fn presenter_finishes_in_time(segment: Segment) {
 
 // Refuses wording that's too long for its booking, or holds that are too long for the slot, and
 // says by how much.
-pub fn Segment.fitting(slot: Slot, scripts: [Script], holds: Holds) -> Segment {
+pub fn Segment.fitting(
+  slot: Slot,
+  scripts: [Script],
+  holds: Holds,
+  sponsor_message: SponsorMessage,
+) -> Segment {
+  spec room = slot.length - time_for(words_in(sponsor_message), slot.speed)
   claim succeeds
-    == (scripts.sum(script => script.seconds(slot.speed)) <= slot.length
-      and time_held(scripts, holds, slot.speed) <= slot.length
+    == (scripts.sum(script => script.seconds(slot.speed)) <= room
+      and time_held(scripts, holds, slot.speed) <= room
       and are_within_bookings(scripts, holds))
   claim if succeeds {
-    result.slot == slot and result.scripts == scripts and identical(result.holds, holds)
+    result.slot == slot
+      and result.scripts == scripts
+      and identical(result.holds, holds)
+      and result.sponsor_message == sponsor_message
   }
 
   if words_over(scripts, holds) is some(words) {
@@ -47,25 +69,56 @@ pub fn Segment.fitting(slot: Slot, scripts: [Script], holds: Holds) -> Segment {
   }
 
   needed = max(held_seconds(scripts, holds, slot.speed), total_seconds(scripts, slot.speed))
-  over = needed - slot.length
+  over = needed - time_for_greetings(slot, sponsor_message)
   if over > 0 {
+    subject = if sponsor_message == "" {
+      "The holds"
+    } else {
+      "The holds and the sponsor's message"
+    }
+
     fail calls.invalid(
-      "The holds would run {over.with_noun("second", "seconds")} over the segment."
+      "{subject} would run {over.with_noun("second", "seconds")} over the segment."
     )
   }
 
-  Segment { slot, scripts, holds }
+  Segment { slot, scripts, holds, sponsor_message }
+}
+
+// The message may take the free seconds, and those of the one that it replaces.
+pub fn Segment.with_sponsor_message(self, message: SponsorMessage) -> Segment {
+  claim if succeeds {
+    identical(result, Segment { ..self, sponsor_message: result.sponsor_message })
+      and result.sponsor_message == if words_in(message) > 0 { message[..] } else { "" }
+  }
+
+  claim if are_well_formed(@scripts) {
+    succeeds
+      == (words_in(message) * 60
+        <= (@slot.length - time_held(@scripts, @holds, @slot.speed)) * @slot.speed)
+  }
+
+  needed = sponsor_seconds(message, @slot.speed)
+  room = @seconds_free() + sponsor_seconds(@sponsor_message, @slot.speed)
+  if needed > room {
+    fail calls.invalid(
+      "The sponsor's message needs {needed.with_noun("second", "seconds")}, and the segment has {room} for it. That's {needed - room} too few."
+    )
+  }
+
+  Segment { ..copy self, sponsor_message: if word_count(message) > 0 { message } else { "" } }
 }
 
 pub fn Segment.seconds_left(self) -> Int {
   claim result >= 0
 
-  @slot.length - total_seconds(@scripts, @slot.speed)
+  time_for_greetings(@slot, @sponsor_message) - total_seconds(@scripts, @slot.speed)
 }
 
 // Otherwise the claims that compare the seconds left would all pass if there were never any.
 pub proof fn no_second_goes_missing(segment: Segment) {
-  claim segment.seconds_left() + segment.seconds_taken() == segment.slot.length
+  claim segment.seconds_left() + segment.seconds_taken() + segment.sponsors_time()
+    == segment.slot.length
 }
 
 pub fn Segment.script_for(self, greeting_id: Str) -> Script? {

@@ -17,14 +17,14 @@ pub fn two_scripts() -> List<Script> {
 
 test "an introduction counts once, and each script is rounded up by itself" {
   expect two_scripts().map(script => script.seconds(120)) == [8, 6]
-  expect Segment.fitting(slot_on(length: 20), two_scripts(), Map()).seconds_left() == 6
+  expect Segment.fitting(slot_on(length: 20), two_scripts(), Map(), "").seconds_left() == 6
 }
 
 test "scripts may fill a segment to the second, and no more" {
-  expect Segment.fitting(slot_on(length: 14), two_scripts(), Map()).seconds_left() == 0
-  expect Segment.fitting(slot_on(length: 13), two_scripts(), Map()) fails e
+  expect Segment.fitting(slot_on(length: 14), two_scripts(), Map(), "").seconds_left() == 0
+  expect Segment.fitting(slot_on(length: 13), two_scripts(), Map(), "") fails e
     and e.message == "The holds would run 1 second over the segment."
-  expect Segment.fitting(slot_on(length: 14, speed: 100), two_scripts(), Map()) fails e
+  expect Segment.fitting(slot_on(length: 14, speed: 100), two_scripts(), Map(), "") fails e
     and e.message == "The holds would run 2 seconds over the segment."
 }
 
@@ -47,14 +47,14 @@ test "a joined greeting's line goes in the shared script, and only the leader's 
 }
 
 test "taking out a line or a greeting gives its seconds back" {
-  full = Segment.fitting(slot_on(length: 14), two_scripts(), Map())
+  full = Segment.fitting(slot_on(length: 14), two_scripts(), Map(), "")
   expect full.without_line("mama", "bola").seconds_left() == 3
   expect full.without_line("couple", "bola") == full
   expect full.without_greeting("mama").scripts == [two_scripts()[1]]
 }
 
 test "a greeting that leaves a joined script takes only its own lines, and the last takes it all" {
-  shared = Segment.fitting(slot_on(), joined(two_scripts(), "couple", "mama"), Map())
+  shared = Segment.fitting(slot_on(), joined(two_scripts(), "couple", "mama"), Map(), "")
   expect shared.without_greeting("couple").scripts == [two_scripts()[0]]
   expect shared.without_greeting("mama").scripts
     == [Script { ..two_scripts()[1], introduction: for_mama(), is_inherited: true }]
@@ -77,34 +77,56 @@ fn booked(mamas: BookedWords, couples: BookedWords) -> Holds {
 
 test "each booking holds its own seconds, approved or not, and they may fill the segment" {
   scripts = if each(true, false) { two_scripts() } else { [] }
-  expect Segment.fitting(slot_on(length: 20), scripts, booked(21, 11)).seconds_free() == 3
-  expect Segment.fitting(slot_on(length: 17), scripts, booked(21, 11)).seconds_free() == 0
-  expect Segment.fitting(slot_on(length: 16), scripts, booked(21, 11)) fails e
+  expect Segment.fitting(slot_on(length: 20), scripts, booked(21, 11), "").seconds_free() == 3
+  expect Segment.fitting(slot_on(length: 17), scripts, booked(21, 11), "").seconds_free() == 0
+  expect Segment.fitting(slot_on(length: 16), scripts, booked(21, 11), "") fails e
     and e.message == "The holds would run 1 second over the segment."
 }
 
 test "a greeting's words can't go beyond its booking, and a shared introduction is the first one's" {
-  expect Segment.fitting(slot_on(), two_scripts(), booked(15, 9)) fails e
+  expect Segment.fitting(slot_on(), two_scripts(), booked(15, 9), "") fails e
     and e.message == "That would be 2 words over the booking."
 
   shared = joined(two_scripts(), "couple", "mama")
-  expect Segment.fitting(slot_on(), shared, booked(15, 4)).seconds_free() == 50
-  expect Segment.fitting(slot_on(), shared, booked(14, 11)) fails e
+  expect Segment.fitting(slot_on(), shared, booked(15, 4), "").seconds_free() == 50
+  expect Segment.fitting(slot_on(), shared, booked(14, 11), "") fails e
     and e.message == "That would be 1 word over the booking."
 }
 
 test "wording that no booking covers is rounded up once for each script" {
-  expect Segment.fitting(slot_on(), two_scripts(), Map()).seconds_free() == 46
-  shared = Segment.fitting(slot_on(), joined(two_scripts(), "couple", "mama"), Map())
+  expect Segment.fitting(slot_on(), two_scripts(), Map(), "").seconds_free() == 46
+  shared = Segment.fitting(slot_on(), joined(two_scripts(), "couple", "mama"), Map(), "")
   expect shared.seconds_free() == 50
   expect shared.with_hold("couple", 5).seconds_free() == 49
 }
 
 test "a greeting can leave a full segment, where the introduction that it leaves holds its own" {
   shared = joined(two_scripts(), "couple", "mama")
-  full = Segment.fitting(slot_on(length: 10), shared, booked(15, 4))
+  full = Segment.fitting(slot_on(length: 10), shared, booked(15, 4), "")
   left = full.without_booking("mama")
   expect full.seconds_free() == 0 and left.seconds_free() == 5
   expect left.scripts[0].words_of("couple") == 4
   expect left.without_booking("couple").seconds_free() == 10
+}
+
+// ## The sponsor's message
+
+// This takes a second and a half.
+const zobo = "Drink Zobo Fresh"
+
+test "a sponsor's message is rounded up by itself, and its seconds are neither free nor left" {
+  plain = Segment.fitting(slot_on(length: 20), two_scripts(), booked(21, 11), "")
+  sponsored = plain.with_sponsor_message(zobo)
+  expect sponsored.seconds_free() == 1 and sponsored.seconds_left() == 4
+  expect sponsored.with_sponsor_message(each("", " \n")) == plain
+  expect Segment.fitting(slot_on(length: 18), two_scripts(), booked(21, 11), zobo) fails e
+    and e.message == "The holds and the sponsor's message would run 1 second over the segment."
+}
+
+test "a sponsor's message can take the seconds of the one before, but none that are booked" {
+  sponsored = Segment.fitting(slot_on(length: 20), [], booked(21, 11), zobo)
+  expect sponsored.with_sponsor_message("Brought to you by Golden Crust").seconds_free() == 0
+  expect sponsored.with_sponsor_message("Brought to you by Golden Crust Bread") fails e
+    and e.message
+      == "The sponsor's message needs 4 seconds, and the segment has 3 for it. That's 1 too few."
 }
