@@ -109,6 +109,7 @@ form footer .start { margin-inline-end: auto }
 .script { display: grid; gap: 0.5em; font: 1.1rem/1.45 var(--font-heading); overflow-wrap: anywhere }
 .script .opening { font-size: 1.2em; font-weight: 700; line-height: 1.3 }
 .script .say { justify-self: start; padding: 0.1em 0.6em; border-radius: 1em; font: italic 0.75em var(--font-sans); color: var(--muted-foreground); background: var(--secondary) }
+.script .as-typed { white-space: pre-wrap }
 .script .line b { color: var(--primary-text) }
 .paper :is(.meter, .booked) { padding-top: 0.9rem; border-top: 1px solid var(--border) }
 .timing { font-size: 0.875rem; font-variant-numeric: tabular-nums; color: var(--muted-foreground) }
@@ -141,6 +142,7 @@ h1, .cover, .alert { overflow-wrap: anywhere }
 .blocks > span { box-shadow: inset -2px 0 var(--card); transition: width 0.3s }
 .blocks > span, .position { display: grid; place-items: center; overflow: hidden; font-size: 0.8rem; font-weight: 700; color: #3d2900; background: var(--sun) }
 .blocks > .wedding, .position.wedding { color: #55082c; background: #ff9fc4 }
+.blocks > .sponsor { background: var(--success-mark) }
 .position { width: 1.5rem; height: 1.5rem; border-radius: 0.4rem }
 
 .entry { display: grid; gap: 0.75rem }
@@ -159,6 +161,8 @@ h1, .cover, .alert { overflow-wrap: anywhere }
 .listed-script { display: grid; flex: 1; gap: 0.5rem; min-width: 0; padding: 0.6rem 0.4rem 0.6rem 0 }
 .listed-script .row { --gap: 0.6rem }
 .listed-script .script { font-size: 0.95rem }
+.listed-script.sponsor { padding: 0.75rem 1rem }
+#running-order > button { align-self: start; justify-self: start }
 
 .suggestion { display: flex; gap: 0.6rem; align-items: center; padding: 0.6rem 0.8rem; border-radius: var(--radius); font-size: 0.875rem; color: var(--primary-text); background: var(--selected) }
 

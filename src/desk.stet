@@ -1,6 +1,7 @@
 // All that a producer works on in one segment.
 import server/backend { Staff, User }
 import ../share/money { Bill }
+import ../share/sponsor { SponsorMessage }
 import ../share/wording { Introduction }
 import ./access { Listing }
 import ./account
@@ -49,6 +50,7 @@ pub data Desk {
   listing: Listing,
   seconds_left: Int,
   scripts: List<ListedScript>,
+  sponsor_message: SponsorMessage,
   entries: List<Entry>,
 }
 
@@ -59,6 +61,7 @@ export query open(staff: Staff, db: State, id: Text) -> Desk {
     listing: Listing(id, segment),
     seconds_left: segment.seconds_left(),
     scripts: listed_scripts(segment),
+    sponsor_message: segment.sponsor_message,
     entries: access.bookings_in(db, staff, id).map(booking => entry(db, staff, segment, booking)),
   }
 }

@@ -26,6 +26,18 @@ pub State is saved_state.Stored {
     kept_slots = tx.keeps_rule("only a producer lists, changes or deletes a segment", same_slots)
     proved require kept_slots
 
+    same_messages = keeps_messages(before, after)
+    kept_messages = tx.keeps_rule(
+      "only a producer changes a sponsor's message",
+      user.is_producer or same_messages,
+    )
+    proved require kept_messages
+
+    // So no approval, join or change of timing can lose one, either.
+    by_itself = same_messages or changes_only_messages(before, after)
+    kept_rest = tx.keeps_rule("nothing else changes with a sponsor's message", by_itself)
+    proved require kept_rest
+
     own_greetings =
       greetings.all_changes(before.greetings, (_, was, now) => user.may_save_greeting(was, now))
     kept_greetings = tx.keeps_rule("only its host writes a greeting's introduction", own_greetings)

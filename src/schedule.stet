@@ -4,6 +4,7 @@ import time
 import server/backend { Now, Staff, Tx, User }
 import ../share/lagos
 import ../share/slot { ShowDay, Slot }
+import ../share/sponsor { SponsorMessage }
 import ./access { Listing }
 import ./segment { Segment, is_scripted }
 import ./state { State, adds_no_overlap, keeps_wording }
@@ -63,6 +64,26 @@ export mutation change(
   check_change(db, id, saved.slot, changed, tx.now)
   db.segments.put(id, Segment.fitting(changed, saved.scripts, saved.holds, saved.sponsor_message))
   changed
+}
+
+// This works on air too, since the presenter's screen follows it.
+export mutation set_sponsor_message(
+  staff: Staff,
+  edit db: State,
+  id: Text,
+  message: Edit<SponsorMessage>,
+) -> SponsorMessage {
+  claim if fails { identical(db, old db) }
+  claim if succeeds {
+    identical(db, State { ..old db, segments: db.segments })
+      and db.segments.differs_only_at((old db).segments, id)
+      and db.segments.row(id)?.sponsor_message == result
+  }
+
+  saved = access.segment(db, staff, id)
+  changed = saved.with_sponsor_message(message.over(saved.sponsor_message))
+  db.segments.put(id, changed)
+  changed.sponsor_message
 }
 
 export mutation delete(staff: Staff, edit db: State, id: Text, seen: Seen<Slot>) {

@@ -1,5 +1,6 @@
 // These tests break each rule in `State.rules` on purpose. The mutations never do, so nothing else
 // would notice if a rule were weakened or removed.
+import ../share/sponsor { SponsorMessage }
 import ../share/wording { for_mama, for_the_couple, line_of }
 import ./schedule { slot_on }
 import ./segment { approved_line }
@@ -106,6 +107,40 @@ test "only a producer lists, changes or deletes a segment" {
   (id, longer) = (each("spare", "new"), Segment { slot: slot_on(3, length: 90) })
   expect who_may(db => db.segments.put(id, longer)) == ["producer"]
   expect who_may(db => db.segments.remove("spare")) == ["producer"]
+}
+
+fn set_message(edit db: State, message: SponsorMessage) {
+  _ = db.segments.update("early", segment => {
+    segment = Segment { ..segment, sponsor_message: message }
+  })
+}
+
+test "only a producer sets, changes or removes a sponsor's message" {
+  (was, now): (SponsorMessage, SponsorMessage) = each(("", "Zobo"), ("Zobo", "Unity"), ("Zobo", ""))
+  var before = sample_state(), after = sample_state()
+  set_message(edit before, was)
+  set_message(edit after, now)
+  expect keeps_rules("producer", before, after) and not keeps_rules("dayo", before, after)
+}
+
+type Beside = wording | timing | booking | payment | note
+
+fn make_change(edit db: State, beside: Beside) {
+  match beside {
+    :wording => set_scripts(edit db, [])
+    :timing => db.segments.put("spare", Segment { slot: slot_on(length: 30) })
+    :booking => put_booked(edit db, "long", 159)
+    :payment => db.put_order("mama", Order { ..adas_order(), is_paid: true })
+    :note => write_line(edit db, "bola", 6, "Shorter, please.")
+  }
+}
+
+test "nothing else changes with a sponsor's message" (beside: Beside) {
+  expect is_allowed("producer", db => make_change(edit db, beside))
+  expect not is_allowed("producer", db => {
+    make_change(edit db, beside)
+    set_message(edit db, "Zobo")
+  })
 }
 
 // The sample's segments are all at the same time, as an earlier release allowed.

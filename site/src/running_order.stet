@@ -1,11 +1,13 @@
 // A segment's scripts, as a bar of airtime and as a list.
 import extra/sortable { Sortable }
 import ../../share/airtime
+import ../../share/sponsor { sponsor_seconds }
 import ../../src/desk { Desk }
 import ../../src/greetings { Reading }
 import ../../src/on_air { ListedScript }
 import ./meter { seconds, share_of }
 import ./script_view { ScriptText }
+import ./sponsor_views { SponsorEditor, SponsorText }
 
 pub view AirtimeBar(desk: Desk) {
   live length = desk.listing.slot.length
@@ -34,6 +36,10 @@ pub view AirtimeBar(desk: Desk) {
           "{position + 1}"
         </span>
       }
+      if desk.sponsor_message != "" {
+        taken = sponsor_seconds(desk.sponsor_message, desk.listing.slot.speed)
+        <span class="sponsor" style.width="{share_of(taken, @length)}%"></span>
+      }
     </div>
     if @saved > 0 {
       <p class="muted hint">"Sharing introductions saves {seconds(@saved)}."</p>
@@ -55,6 +61,7 @@ pub view RunningOrder(desk: Desk) {
     desk.scripts,
     Server.on_air.reorder.pending.map(it => (it.args.id, it.args.before)),
   )
+  var is_editing = false
 
   <div class="stack" id="running-order">
     <h2>"Running order"</h2>
@@ -72,6 +79,35 @@ pub view RunningOrder(desk: Desk) {
         view row(script) { <ScriptRow script={script} scripts={@scripts}/> }
       </Sortable>
     }
+    if desk.sponsor_message != "" { <SponsorRow desk={desk}/> }
+    <button class="small" on.click={@is_editing = true}>
+      if desk.sponsor_message == "" {
+        "Add a sponsor's message"
+      } else {
+        "Change the sponsor's message"
+      }
+    </button>
+  </div>
+  if @is_editing {
+    <SponsorEditor
+      segment_id={desk.listing.id}
+      message={desk.sponsor_message}
+      on.close={@is_editing = false}
+    />
+  }
+}
+
+// This is outside the list that's sorted, since it's always last.
+view SponsorRow(desk: Desk) {
+  live starts_at = desk.scripts.sum(it => it.reading.seconds)
+  live taken = sponsor_seconds(desk.sponsor_message, desk.listing.slot.speed)
+
+  <div class="card listed-script sponsor">
+    <div class="row">
+      <span class="badge primary">"Sponsor's message"</span>
+      <span class="timing">"At {airtime.clock(@starts_at)} · {seconds(@taken)}"</span>
+    </div>
+    <SponsorText message={desk.sponsor_message}/>
   </div>
 }
 

@@ -1,0 +1,127 @@
+// Sponsors' messages. Each order here has 9 words, and a word takes a second and costs ₦100.
+import calls { Edit }
+import test_tabs { BrowserTab, css }
+import server/scenarios { TestClient }
+import ../share/slot { Slot }
+import ../share/sponsor { SponsorMessage }
+import ./account { joined, signed_in }
+import ./approvals { approve_waiting, seconds_free, seconds_left }
+import ./desk
+import ./earlier { play_earlier }
+import ./main { play }
+import ./orders { new_host }
+import ./schedule { slot_on }
+
+with scenarios, test_tabs
+
+const zobo = "Drink Zobo Fresh"
+const adas_script: List<Text> = ["Happy birthday to Mama Ngozi!", "From Ada: Long life"]
+
+fn morning(day: Int = 2, length: Int = 600) -> Slot {
+  Slot { ..slot_on(day, "07:00", length, 60), price: 100 }
+}
+
+fn message_of(producer: TestClient, segment_id: Str) -> SponsorMessage {
+  producer.send(Server.desk.open(segment_id)).sponsor_message
+}
+
+pub fn set_message(producer: TestClient, segment_id: Str, message: SponsorMessage) {
+  change = Edit.of(message_of(producer, segment_id), message)
+  _ = producer.send(Server.schedule.set_sponsor_message(segment_id, change))
+}
+
+fn type_message(desk: BrowserTab, message: Str) {
+  if desk.count(css("dialog")) == 0 { desk.click(css("#running-order > button")) }
+  desk.type("Sponsor's message (optional)", message)
+  desk.click("Save")
+}
+
+test "a producer sets a message and blanks it, which changes nothing of a greeting" {
+  play(() => {
+    producer = signed_in("admin")
+    segment = producer.send(Server.schedule.add(morning(), 1))
+    (ada, id) = new_host("Ada", segment)
+    approve_waiting(producer, id)
+    before = producer.send(Server.desk.open(segment))
+    desk = producer.open_tab("/studio/{segment}")
+    expect desk.is_visible("Add a sponsor's message")
+    type_message(desk, zobo)
+    expect desk.texts(css("#running-order .script p")) == adas_script + [zobo]
+    expect desk.texts(css("#running-order .sponsor .row > *"))
+      == ["Sponsor's message", "At 0:09 · 3 seconds"]
+    expect desk.texts(css(".airtime .left")) == ["588 seconds free", "588 seconds left"]
+    after = producer.send(Server.desk.open(segment))
+    expect after.entries == before.entries and after.scripts == before.scripts
+
+    tab = ada.open_tab("/greetings/{id}")
+    expect tab.is_visible("Ready for air") and tab.is_visible("9 words · 9 seconds")
+    expect tab.texts(css(".price")) == ["₦900 at ₦100 a word"]
+    for address in ["/", "/greetings", "/order/{segment}"] { tab.visit(address) }
+    expect tab.received_text().contains("Mama Ngozi") and not tab.received_text().contains("Zobo")
+
+    type_message(desk, each("", " \n "))
+    expect desk.texts(css("#running-order .script p")) == adas_script
+    expect not desk.is_visible("Sponsor's message")
+    expect producer.send(Server.desk.open(segment)) == before
+  })
+}
+
+test "a message that's too long or has no word is refused, and so is a listener's" {
+  play(() => {
+    producer = signed_in("admin")
+    segment = producer.send(Server.schedule.add(morning(), 1))
+    (desk, longest) = (producer.open_tab("/studio/{segment}"), "Zobo! ".repeat(49) + "Fresh🎉")
+    type_message(desk, longest)
+    for (typed, refusal) in [
+      ("{longest}!", "Keep the sponsor's message to 300 characters."),
+      ("🎂🎉", "That has no word to read. Add one, or leave it blank."),
+    ] {
+      type_message(desk, typed)
+      expect desk.is_visible(refusal)
+    }
+
+    forged =
+      Server.schedule.set_sponsor_message(segment, Edit.of(message_of(producer, segment), zobo))
+    expect joined("ada").send(forged) fails e and e.kind is :forbidden
+    expect message_of(producer, segment) == longest
+  })
+}
+
+test "a segment that was saved before has no message, and can be given one" {
+  play_earlier(earlier => {
+    (producer, tuesday) = (earlier.producer, earlier.tuesday)
+    expect message_of(producer, tuesday) == "" and seconds_free(producer, tuesday) == 21
+
+    // This leaves too little for Bola's greeting, which has no booking.
+    set_message(producer, tuesday, "one two three four five six seven eight nine ten 11 12 13")
+    expect approve_waiting(producer, earlier.bolas) fails e
+      and e.message == "The holds and the sponsor's message would run 1 second over the segment."
+    expect producer.open_tab("/studio/{tuesday}").texts(css(".cost.danger"))
+      == ["Adds 9 seconds, 1 too many"]
+  })
+}
+
+test "a message never takes seconds that are booked, and its own can't be sold or cut" {
+  play(() => {
+    producer = signed_in("admin")
+    segment = producer.send(Server.schedule.add(morning(length: 20), 1))
+    (_, id) = new_host("Ada", segment)
+    set_message(producer, segment, zobo)
+    expect new_host("Bola", segment) fails e
+      and e.message.starts_with("This needs 9 seconds, and that segment has 8 free.")
+
+    desk = producer.open_tab("/studio/{segment}")
+    type_message(desk, "Zobo ".repeat(12))
+    expect desk.is_visible(
+      "The sponsor's message needs 12 seconds, and the segment has 11 for it. That's 1 too few."
+    )
+    expect message_of(producer, segment) == zobo
+    type_message(desk, "Zobo ".repeat(11))
+    approve_waiting(producer, id)
+    expect seconds_free(producer, segment) == 0 and seconds_left(producer, segment) == 0
+
+    shorter = Edit.of(morning(length: 20), morning(length: 19))
+    expect producer.send(Server.schedule.change(segment, shorter)) fails e
+      and e.message == "The holds and the sponsor's message would run 1 second over the segment."
+  })
+}
