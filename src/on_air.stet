@@ -2,6 +2,7 @@
 import calls { Seen }
 import server/backend { Staff, Tx }
 import ../share/slot { Slot }
+import ../share/sponsor { SponsorMessage }
 import ./access
 import ./greetings { Reading }
 import ./segment { Segment, are_well_formed, is_open }
@@ -19,12 +20,16 @@ pub fn listed_scripts(segment: Segment) -> List<ListedScript> {
   })
 }
 
-pub data CueSheet { slot: Slot, scripts: List<ListedScript> }
+pub data CueSheet { slot: Slot, scripts: List<ListedScript>, sponsor_message: SponsorMessage }
 
 // This has only approved wording, so no number of orders can slow the presenter's screen.
 export query cue_sheet(staff: Staff, db: State, id: Text) -> CueSheet {
   saved = access.segment(db, staff, id)
-  CueSheet { slot: saved.slot, scripts: listed_scripts(saved) }
+  CueSheet {
+    slot: saved.slot,
+    scripts: listed_scripts(saved),
+    sponsor_message: saved.sponsor_message,
+  }
 }
 
 // A script goes by the id of any of its greetings. With no `before`, it goes last.

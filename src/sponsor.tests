@@ -1,7 +1,7 @@
 // Sponsors' messages. Each order here has 9 words, and a word takes a second and costs ₦100.
 import calls { Edit }
 import test_tabs { BrowserTab, css }
-import server/scenarios { TestClient }
+import server/scenarios { TestClient, becomes_true, kill, start, wait }
 import ../share/slot { Slot }
 import ../share/sponsor { SponsorMessage }
 import ./account { joined, signed_in }
@@ -9,6 +9,7 @@ import ./approvals { approve_waiting, seconds_free, seconds_left }
 import ./desk
 import ./earlier { play_earlier }
 import ./main { play }
+import ./on_air { reading_now }
 import ./orders { new_host }
 import ./schedule { slot_on }
 
@@ -36,6 +37,66 @@ fn type_message(desk: BrowserTab, message: Str) {
   desk.click("Save")
 }
 
+// The sentences in the running order, which have to be those on the on-air screen.
+fn read_out(producer: TestClient, segment_id: Str) -> List<Text> {
+  tab = producer.open_tab("/studio/{segment_id}")
+  listed = tab.texts(css("#running-order .script p"))
+  tab.click("Go on air")
+  expect tab.texts(css(".script p")) == listed
+  tab.close()
+  listed
+}
+
+test "the presenter reads the message last, whatever is approved, reordered or marked" {
+  play(() => {
+    (producer, bread) = (signed_in("admin"), "Brought to you by Golden Crust Bread")
+    segment = producer.send(Server.schedule.add(morning(), 1))
+    set_message(producer, segment, "Brought to you by Golden Crust Bread")
+    cues = producer.open_tab("/studio/{segment}/on-air")
+    expect cues.texts(css("main :is(.badge, p)")) == ["Sponsor's message", "7 seconds", bread]
+    expect cues.count(css("main button")) == 0
+
+    ((_, adas), (_, bolas)) = (new_host("Ada", segment), new_host("Bola", segment))
+    for id in [adas, bolas] { approve_waiting(producer, id) }
+    bolas_script: List<Text> = ["Happy birthday to Mama Ngozi!", "From Bola: Long life"]
+    expect read_out(producer, segment) == adas_script + bolas_script + [bread]
+    producer.send(Server.on_air.reorder(segment, bolas, adas))
+    expect read_out(producer, segment) == bolas_script + adas_script + [bread]
+    cues.reload()
+    expect cues.texts(css(".to-go")) == ["0:25 to go · 0 of 2 read"]
+    expect cues.count(css(".sponsor.next")) == 0
+
+    for id in [bolas, adas] {
+      producer.send(Server.on_air.mark_read(segment, id, reading_now(producer, id)))
+    }
+
+    kill()
+    start([])
+    cues.reload()
+    expect cues.texts(css(".cue:last-child.next .script p")) == [bread]
+    expect cues.texts(css(".script p")) == [bread]
+    expect cues.texts(css(".to-go")) == ["0:07 to go · 2 of 2 read"]
+    expect producer.open_tab("/studio/{segment}").texts(css("#running-order .script p"))
+      == bolas_script + adas_script + [bread]
+  })
+}
+
+test "the on-air screen follows a message that's changed during the show" {
+  play(() => {
+    producer = signed_in("admin")
+    segment = producer.send(Server.schedule.add(morning(), 1))
+    wait(21h + 1m)
+    cues = producer.open_tab("/studio/{segment}/on-air")
+    set_message(producer, segment, "<b>Zobo</b> & chin-chin 🎉")
+    expect becomes_true(5s, () => cues.is_visible("<b>Zobo</b> & chin-chin 🎉"))
+    set_message(producer, segment, "")
+    expect becomes_true(
+      5s,
+      () => cues.texts(css("main > *")) == ["No script has been approved for this segment."],
+    )
+  })
+}
+
 test "a producer sets a message and blanks it, which changes nothing of a greeting" {
   play(() => {
     producer = signed_in("admin")
@@ -46,7 +107,7 @@ test "a producer sets a message and blanks it, which changes nothing of a greeti
     desk = producer.open_tab("/studio/{segment}")
     expect desk.is_visible("Add a sponsor's message")
     type_message(desk, zobo)
-    expect desk.texts(css("#running-order .script p")) == adas_script + [zobo]
+    expect read_out(producer, segment) == adas_script + [zobo]
     expect desk.texts(css("#running-order .sponsor .row > *"))
       == ["Sponsor's message", "At 0:09 · 3 seconds"]
     expect desk.texts(css(".airtime .left")) == ["588 seconds free", "588 seconds left"]
@@ -60,7 +121,7 @@ test "a producer sets a message and blanks it, which changes nothing of a greeti
     expect tab.received_text().contains("Mama Ngozi") and not tab.received_text().contains("Zobo")
 
     type_message(desk, each("", " \n "))
-    expect desk.texts(css("#running-order .script p")) == adas_script
+    expect read_out(producer, segment) == adas_script
     expect not desk.is_visible("Sponsor's message")
     expect producer.send(Server.desk.open(segment)) == before
   })

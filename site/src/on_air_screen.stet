@@ -5,15 +5,18 @@ import widgets/dialog
 import ../../share/airtime
 import ../../share/lagos
 import ../../share/slot { Slot }
+import ../../share/sponsor { sponsor_seconds }
 import ../../src/on_air { ListedScript }
 import ./layout { Layout }
 import ./meter { seconds }
 import ./script_view { ScriptText }
+import ./sponsor_views { SponsorText }
 
 view OnAirScreen(id: Text) at "/studio/{id}/on-air" in Layout {
   live sheet = await Server.on_air.cue_sheet(id)
   live slot = @sheet.slot
   live unread = @sheet.scripts.filter(script => script.read_at is none)
+  live sponsors_time = sponsor_seconds(@sheet.sponsor_message, @slot.speed)
 
   task live { await Server.follow_changes() }
 
@@ -27,7 +30,9 @@ view OnAirScreen(id: Text) at "/studio/{id}/on-air" in Layout {
         <h1>{@slot.name}</h1><p>"{@slot.when()} · {@slot.speed} words a minute"</p>
       </hgroup>
       <p class="to-go" role="status">
-        <strong>{airtime.clock(@unread.sum(script => script.reading.seconds))}</strong>
+        <strong>
+          {airtime.clock(@unread.sum(script => script.reading.seconds) + @sponsors_time)}
+        </strong>
         " to go · {@sheet.scripts.size - @unread.size} of {@sheet.scripts.size} read"
       </p>
       <button class="ghost wide-only" on.click={Window.print()}>
@@ -35,7 +40,7 @@ view OnAirScreen(id: Text) at "/studio/{id}/on-air" in Layout {
       </button>
     </header>
     <main>
-      if @sheet.scripts.is_empty() {
+      if @sheet.scripts.is_empty() and @sheet.sponsor_message == "" {
         <p class="empty">"No script has been approved for this segment."</p>
       }
       for position, script in @sheet.scripts {
@@ -46,6 +51,15 @@ view OnAirScreen(id: Text) at "/studio/{id}/on-air" in Layout {
           slot={@slot}
           is_next={@unread.first()?.id == script.id}
         />
+      }
+      if @sheet.sponsor_message != "" {
+        <article class="cue sponsor" class.next={@unread.is_empty()}>
+          <div class="row">
+            <span class="badge primary">"Sponsor's message"</span>
+            <p class="grows">{seconds(@sponsors_time)}</p>
+          </div>
+          <SponsorText message={@sheet.sponsor_message}/>
+        </article>
       }
     </main>
   </div>
