@@ -188,7 +188,7 @@ fn set_up_users(name: Str) -> Customer {
   expect signed_out.post("/_calls/sign_out", "").status() == 204
   ((clerk, _), (leaver, leaver_id)) =
     (invited("clerk-{name}", :producer), invited("left-{name}", :producer))
-  day = clerk.send(Server.schedule.suggestion()).day.day
+  day = clerk.send(Server.schedule.suggestion()).slot.day.day
   (relative, segment) = (joined("kin-{name}"), list_segment(clerk, day: day))
   (first, second) = (place_order(user, segment), place_order(user, segment, for_the_couple()))
   was = Particulars { introduction: for_the_couple(), phone: "0803 555 0142" }

@@ -17,21 +17,35 @@ export query one(_: User, db: State, now: Now, id: Text) -> Listing {
   access.open_listing(db, id, now)
 }
 
+pub data Suggestion { slot: Slot, sponsor_message: SponsorMessage }
+
 // What the form for a new segment starts with, which is the last one that was added, on the first
 // day from tomorrow that has room for it.
-export query suggestion(_: Staff, db: State, now: Now) -> Slot {
+export query suggestion(_: Staff, db: State, now: Now) -> Suggestion {
   day = day_after(lagos.date(now), 1)
   seven = time.TimeOfDay { hour: 7, minute: 0, second: 0, ms: 0 }
   var slot = Slot { name: "Morning Greetings", day, time: seven, length: 180, speed: 150 }
-  if db.segments.all().reversed().limit(1).values() is [last] { slot = Slot { ..last.slot, day } }
+  var sponsor_message: SponsorMessage = ""
+  if db.segments.all().reversed().limit(1).values() is [last] {
+    slot = Slot { ..last.slot, day }
+    sponsor_message = last.sponsor_message
+  }
+
   while not db.overlapping(slot).is_empty() { slot.day = day_after(slot.day, 1) }
-  slot
+  Suggestion { slot, sponsor_message }
 }
 
 pub type Mornings = Int where 1 <= it <= 31, "Enter from 1 to 31 mornings."
 
 // Lists the segment on so many days in a row, or on none of them, and returns the first one's id.
-export mutation add(_: Staff, edit db: State, edit tx: Tx, slot: Slot, mornings: Mornings) -> Text {
+export mutation add(
+  _: Staff,
+  edit db: State,
+  edit tx: Tx,
+  slot: Slot,
+  mornings: Mornings,
+  sponsor_message: SponsorMessage = "",
+) -> Text {
   check_is_ahead(slot, tx.now)
   ids = List.filled_by(mornings, _ => tx.new_id())
   for later, id in ids {
@@ -44,7 +58,7 @@ export mutation add(_: Staff, edit db: State, edit tx: Tx, slot: Slot, mornings:
 
     morning = Slot { ..slot, day: day_after(slot.day, later) }
     check_is_free(db, id, morning)
-    db.segments.insert(id, Segment { slot: morning })
+    db.segments.insert(id, Segment { slot: morning }.with_sponsor_message(sponsor_message))
   }
 
   ids[0]

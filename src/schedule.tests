@@ -271,7 +271,7 @@ test "a slot is refused or not suggested exactly if one of its seconds is taken"
           == (others.map(it => it.slot) + wanted).sorted_by(slot => slot.start())
       }
 
-      suggested = producer.send(Server.schedule.suggestion())
+      suggested = producer.send(Server.schedule.suggestion()).slot
       for day in 2..=suggested.day.day {
         is_free =
           first_in_the_way(now_listed, [Slot { ..suggested, day: slot_on(day).day }]) is none

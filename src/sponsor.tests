@@ -15,6 +15,7 @@ import ./schedule { slot_on }
 
 with scenarios, test_tabs
 
+const field = "Sponsor's message (optional)"
 const zobo = "Drink Zobo Fresh"
 const adas_script: List<Text> = ["Happy birthday to Mama Ngozi!", "From Ada: Long life"]
 
@@ -33,7 +34,7 @@ pub fn set_message(producer: TestClient, segment_id: Str, message: SponsorMessag
 
 fn type_message(desk: BrowserTab, message: Str) {
   if desk.count(css("dialog")) == 0 { desk.click(css("#running-order > button")) }
-  desk.type("Sponsor's message (optional)", message)
+  desk.type(field, message)
   desk.click("Save")
 }
 
@@ -50,8 +51,8 @@ fn read_out(producer: TestClient, segment_id: Str) -> List<Text> {
 test "the presenter reads the message last, whatever is approved, reordered or marked" {
   play(() => {
     (producer, bread) = (signed_in("admin"), "Brought to you by Golden Crust Bread")
-    segment = producer.send(Server.schedule.add(morning(), 1))
-    set_message(producer, segment, "Brought to you by Golden Crust Bread")
+    segment =
+      producer.send(Server.schedule.add(morning(), 1, "Brought to you by Golden Crust Bread"))
     cues = producer.open_tab("/studio/{segment}/on-air")
     expect cues.texts(css("main :is(.badge, p)")) == ["Sponsor's message", "7 seconds", bread]
     expect cues.count(css("main button")) == 0
@@ -124,6 +125,54 @@ test "a producer sets a message and blanks it, which changes nothing of a greeti
     expect read_out(producer, segment) == adas_script
     expect not desk.is_visible("Sponsor's message")
     expect producer.send(Server.desk.open(segment)) == before
+  })
+}
+
+fn all_messages(producer: TestClient) -> List<Text> {
+  producer.send(Server.schedule.coming()).map(it => Text(message_of(producer, it.id)))
+}
+
+test "several mornings each get their own message, and the next form suggests the last one's" {
+  play(() => {
+    producer = signed_in("admin")
+    tab = producer.open_tab("/studio")
+    tab.click("New segment")
+    expect tab.value(field) == ""
+    tab.type(field, zobo)
+    tab.type("Mornings in a row", "3")
+    tab.click("Add")
+    set_message(producer, producer.send(Server.schedule.coming())[1].id, "Bank with Unity")
+    expect all_messages(producer) == [zobo, "Bank with Unity", zobo]
+
+    tab.click("New segment")
+    expect tab.value(field) == zobo
+    tab.type(field, "")
+    tab.click("Add")
+    expect all_messages(producer) == [zobo, "Bank with Unity", zobo, ""]
+    tab.click("New segment")
+    expect tab.value(field) == ""
+  })
+}
+
+test "no morning is added with a message that's refused" {
+  play(() => {
+    producer = signed_in("admin")
+    tab = producer.open_tab("/studio")
+    tab.click("New segment")
+    tab.type("Length in seconds", "1")
+    tab.type("Mornings in a row", "3")
+    for (typed, refusal) in [
+      ("a".repeat(301), "Keep the sponsor's message to 300 characters."),
+      ("🎂🎉", "That has no word to read. Add one, or leave it blank."),
+      (
+        zobo,
+        "The sponsor's message needs 2 seconds, and the segment has 1 for it. That's 1 too few.",
+      ),
+    ] {
+      tab.type(field, typed)
+      tab.click("Add")
+      expect tab.is_visible(refusal) and all_messages(producer).is_empty()
+    }
   })
 }
 

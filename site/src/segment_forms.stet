@@ -5,11 +5,12 @@ import router
 import widgets/dialog
 import ../../share/slot { Slot }
 import ../../src/access { Listing }
-import ../../src/schedule
+import ../../src/schedule { Suggestion }
 import ./layout { Field }
+import ./sponsor_views { SponsorField }
 
-pub view NewSegment(suggestion: Slot, on.close) {
-  var draft = Draft<Slot>.blank().preset((edit slot) => slot.set(suggestion))
+pub view NewSegment(suggestion: Suggestion, on.close) {
+  var draft = Draft<Slot>.blank().preset((edit slot) => slot.set(suggestion.slot))
 
   <dialog.Dialog aria-label="New segment" on.close={on.close()}>
     <h2>"New segment"</h2>
@@ -22,6 +23,7 @@ pub view NewSegment(suggestion: Slot, on.close) {
       }
     >
       <SlotFields slot={edit @draft}/>
+      <SponsorField name="sponsor_message" value={suggestion.sponsor_message}/>
       <Field label="Mornings in a row" name="mornings" type="number" value="1" required/>
       <footer>
         <button type="button" on.click={on.close()}>"Cancel"</button>
