@@ -169,6 +169,37 @@ test "a relative can't tell whether the host has paid, or what the producer told
   })
 }
 
+// The seconds that are free are public, so the two messages are the same length.
+test "a listener can't tell what a sponsor's message says" with scenarios {
+  set_time_limit(5m)
+  two_worlds.run(play, worlds => {
+    Family { producer, ada, bola, segment, id, .. } = family()
+    later = list_segment(producer, day: 3)
+    approve_waiting(producer, id)
+    _ = worlds.secretly_either(
+      owner: producer,
+      outsiders: [ada, bola],
+      () => producer.post_call(
+        Server.schedule.set_sponsor_message(segment, Edit.of("", "Drink Zobo"))
+      ),
+      () => producer.post_call(
+        Server.schedule.set_sponsor_message(segment, Edit.of("", "Try Unity"))
+      ),
+    )
+
+    for i, outsider in [ada, bola] {
+      try_other_writes(outsider, "zainab{i}")
+      expect outsider.send(Server.on_air.reorder(segment, id, none)) fails e
+        and e.kind is :forbidden
+    }
+
+    expect bola.send(Server.rebooking.move(id, Seen.of(segment), later)) fails e
+      and e.kind is :forbidden
+    ada.send(Server.rebooking.move(id, Seen.of(segment), later))
+    ada.send(Server.rebooking.move(id, Seen.of(later), segment))
+  })
+}
+
 const only_for_producers = """
   /_calls/people/* /_calls/studio/* /_calls/desk/* /_calls/approvals/* /_calls/joins/*
   /_calls/on_air/* /_calls/payments/* /_calls/schedule/*
@@ -181,6 +212,11 @@ const only_for_admins = """
   /_calls/people/set_disabled
   """
 
+// The test lists mornings of its own between the two users, and those may fill the rest of March.
+fn list_suggested(producer: TestClient) -> Text {
+  producer.send(Server.schedule.add(producer.send(Server.schedule.suggestion()).slot, 1))
+}
+
 // This is called for each of two users, on one server. If the test can't make an export work, it
 // prints a line to add here, and a release waits for that.
 fn set_up_users(name: Str) -> Customer {
@@ -188,8 +224,7 @@ fn set_up_users(name: Str) -> Customer {
   expect signed_out.post("/_calls/sign_out", "").status() == 204
   ((clerk, _), (leaver, leaver_id)) =
     (invited("clerk-{name}", :producer), invited("left-{name}", :producer))
-  day = clerk.send(Server.schedule.suggestion()).slot.day.day
-  (relative, segment) = (joined("kin-{name}"), list_segment(clerk, day: day))
+  (relative, segment) = (joined("kin-{name}"), list_suggested(clerk))
   (first, second) = (place_order(user, segment), place_order(user, segment, for_the_couple()))
   was = Particulars { introduction: for_the_couple(), phone: "0803 555 0142" }
   _ = user.send(Server.orders.change(second, Edit.of(was, Particulars {
@@ -201,7 +236,7 @@ fn set_up_users(name: Str) -> Customer {
   _ = relative.send(Server.lines.add(code_of(user, first), line))
   _ = relative.send(Server.lines.add(code_of(user, second), line))
   relative.send(Server.lines.remove(second, Seen.of(line)))
-  user.send(Server.rebooking.move(second, Seen.of(segment), list_segment(clerk, day: day + 1)))
+  user.send(Server.rebooking.move(second, Seen.of(segment), list_suggested(clerk)))
   Customer {
     people: [user, relative],
     staff: [copy admin, copy clerk],  // They may see every user's data.

@@ -48,7 +48,8 @@ fn with_secret(db: State, user_id: Str, given: Str, secret: Secret) -> State? {
       if greeting.host_id == user_id or is_in_family(db, user_id, given, id) { return none }
       other.greetings.put(id, greeting)
     }
-    // Other families' scripts and holds, apart from the seconds that they leave free.
+    // Other families' scripts and holds, and the sponsor's message, apart from the seconds that
+    // they leave free.
     :scripts(id, segment) => {
       saved = try db.segments.get(id)
       if segment.slot != saved.slot or segment.seconds_free() != saved.seconds_free() {

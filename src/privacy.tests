@@ -52,3 +52,15 @@ test "what another family has booked is kept from them, but the seconds that it 
   expect kept_from(:scripts("booked", saved.with_hold("long", 156))).has("stranger")
   expect kept_from(:scripts("booked", saved.with_hold("long", 155))).is_empty()
 }
+
+test "a sponsor's message is kept from every listener, but the seconds that it takes aren't" {
+  var db = sample_state()
+  sponsored =
+    (db.segments.get("early") else panic("it's in the sample")).with_sponsor_message("Zobo")
+  db.segments.put("early", sponsored)
+  (same_time, longer) =
+    (sponsored.with_sponsor_message("Unity"), sponsored.with_sponsor_message("Bank with Unity"))
+  listener = each("ada", "dayo", "stranger")
+  expect with_secret(db, listener, "couple", :scripts("early", same_time)) is not none
+  expect with_secret(db, listener, "couple", :scripts("early", longer)) is none
+}

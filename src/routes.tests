@@ -52,6 +52,25 @@ test "of an order and a shorter segment that can't both fit, one wins" {
   })
 }
 
+test "of an order and a sponsor's message that can't both fit, one wins" {
+  play(() => {
+    simulate(only: [], () => {
+      (producer, ada) = (signed_in("admin"), joined("ada"))
+      segment = list_segment(producer, length: 9)
+      thanks = Server.schedule.set_sponsor_message(segment, Edit.of("", "Drink Zobo Fresh"))
+      replies = tasks.map_index(2, i => if i == 0 {
+        ada.post_call(Server.orders.place(segment, request_from("ada"), 15))
+      } else {
+        producer.post_call(thanks)
+      })
+
+      is_ordered = replies[0].status() == 200
+      expect is_ordered != (replies[1].status() == 200)
+      expect seconds_free(producer, segment) == if is_ordered { 1 } else { 7 }
+    })
+  })
+}
+
 test "of an approval and a lower booking that can't both stand, one wins" {
   play(() => {
     simulate(only: [], () => {

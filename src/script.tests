@@ -3,6 +3,7 @@
 // some runs, one or two of the orders are from before bookings.
 import calls { Edit, Seen }
 import server/scenarios { TestClient }
+import ../share/sponsor { SponsorMessage }
 import ../share/wording { for_mama, line_of }
 import ./account { joined, signed_in }
 import ./approvals { approve_piece, seconds_free, seconds_left, seen_now, send_piece_back }
@@ -16,11 +17,13 @@ import ./on_air
 import ./orders { place_order }
 import ./rebooking { book }
 import ./schedule { slot_on }
+import ./thanking { message_of, set_message }
 
 type Which = Int where 0 <= it <= 2
 type Words = Int where 3 <= it <= 14
 type Booked = Int where 1 <= it <= 20
 type EarlierOrders = Int where 0 <= it <= 2
+type SponsorsWords = Int where 0 <= it <= 7
 type Seconds = Int where 5 <= it <= 30
 type WordsAMinute = Int where 60 <= it <= 200
 
@@ -36,6 +39,7 @@ type Step =
   | cancel(Which)
   | mark_read(Which)
   | retime(Seconds, WordsAMinute)
+  | thank_sponsor(SponsorsWords)
 
 // `written` and `approved` are the words in Bola's line. Greetings with the same `script` share
 // one, which has the introduction of the one that `opens` it, unless that has left. `place` puts
@@ -56,7 +60,13 @@ fn Plain.own_words(self) -> Int {
   (if @opens { 5 } else { 0 }) + (@approved else 0)
 }
 
-data Model { greetings: List<Plain>, read: List<Int> = [], length: Int = 16, speed: Int = 120 }
+data Model {
+  greetings: List<Plain>,
+  read: List<Int> = [],
+  length: Int = 16,
+  speed: Int = 120,
+  sponsors_words: Int = 0,
+}
 
 // The introduction has 5 words.
 fn Model.words(self, script: Int) -> Int {
@@ -70,13 +80,13 @@ fn Model.seconds(self, words: Int) -> Int {
 }
 
 fn Model.seconds_left(self) -> Int {
-  var left = @length
+  var left = @length - @seconds(@sponsors_words)
   for script in Set.of(@greetings.filter_map(it => it.script)) { left -= @seconds(@words(script)) }
   left
 }
 
 fn Model.seconds_free(self) -> Int {
-  var free = @length - @greetings.sum(it => @seconds(it.booked else 0))
+  var free = @length - @seconds(@sponsors_words) - @greetings.sum(it => @seconds(it.booked else 0))
   for script in Set.of(@greetings.filter_map(it => it.script)) {
     covered = @greetings.filter(it => it.script == script and it.booked is not none)
     free -= @seconds(@words(script) - covered.sum(it => it.own_words()))
@@ -156,6 +166,7 @@ fn Model.after(self, step: Step, fresh: Int) -> Model? {
       }
     }
     :retime(length, speed) => next = Model { ..self, length, speed }
+    :thank_sponsor(words) => next.sponsors_words = words
     else => return none
   }
 
@@ -200,7 +211,12 @@ fn Station.run(self, step: Step, model: Model) {
         Server.schedule.change(@segment, Edit.of(was, slot_on(3, length: length, speed: speed)))
       )
     }
+    :thank_sponsor(words) => set_message(@producer, @segment, message_with(words))
   }
+}
+
+fn message_with(words: Int) -> SponsorMessage {
+  SponsorMessage.of("Zobo ".repeat(words)) else panic("too long")
 }
 
 fn Station.reading(self, which: Int) -> greetings.Reading? {
@@ -244,6 +260,7 @@ test "the server agrees with a plain model" (
       model = expected else model
       expect seconds_left(station.producer, station.segment) == model.seconds_left()
       expect seconds_free(station.producer, station.segment) == model.seconds_free()
+      expect message_of(station.producer, station.segment) == message_with(model.sponsors_words)
       for which, plain in model.greetings {
         shown = station.producer.send(Server.greetings.one(station.ids[which])).celebration
         expect shown.reading?.words == plain.script.map(script => model.words(script))

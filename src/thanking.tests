@@ -23,7 +23,7 @@ fn morning(day: Int = 2, length: Int = 600) -> Slot {
   Slot { ..slot_on(day, "07:00", length, 60), price: 100 }
 }
 
-fn message_of(producer: TestClient, segment_id: Str) -> SponsorMessage {
+pub fn message_of(producer: TestClient, segment_id: Str) -> SponsorMessage {
   producer.send(Server.desk.open(segment_id)).sponsor_message
 }
 
@@ -194,6 +194,15 @@ test "a message that's too long or has no word is refused, and so is a listener'
       Server.schedule.set_sponsor_message(segment, Edit.of(message_of(producer, segment), zobo))
     expect joined("ada").send(forged) fails e and e.kind is :forbidden
     expect message_of(producer, segment) == longest
+  })
+}
+
+test "a message isn't overwritten from a screen that hasn't shown it" {
+  play(() => {
+    producer = signed_in("admin")
+    segment = producer.send(Server.schedule.add(morning(), 1, zobo))
+    expect producer.send(Server.schedule.set_sponsor_message(segment, Edit.of("", "Unity"))) fails e
+      and e.code == "changed_elsewhere"
   })
 }
 
