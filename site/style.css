@@ -83,7 +83,7 @@ form footer .start { margin-inline-end: auto }
 
 /* A wide column and a narrow one, which stack on a phone. */
 .two-up { display: grid; grid-template-columns: minmax(0, 3fr) minmax(0, 2fr); gap: 1.5rem; align-items: start; max-width: none }
-.two-up > * { margin: 0 }
+.two-up > :where(:not(dialog)) { margin: 0 }
 .follows { position: sticky; top: 5rem }
 .follows > button { width: 100%; min-height: 2.75rem; font-size: 1rem }
 .eyebrow { font: 600 0.75rem var(--font-sans); letter-spacing: 0.07em; text-transform: uppercase; color: var(--muted-foreground) }
@@ -161,7 +161,7 @@ h1, .cover, .alert { overflow-wrap: anywhere }
 .listed-script { display: grid; flex: 1; gap: 0.5rem; min-width: 0; padding: 0.6rem 0.4rem 0.6rem 0 }
 .listed-script .row { --gap: 0.6rem }
 .listed-script .script { font-size: 0.95rem }
-.listed-script.sponsor { padding: 0.75rem 1rem }
+.listed-script.sponsor { padding: 0.75rem 1rem; border-radius: var(--radius) }
 #running-order > button { align-self: start; justify-self: start }
 
 .suggestion { display: flex; gap: 0.6rem; align-items: center; padding: 0.6rem 0.8rem; border-radius: var(--radius); font-size: 0.875rem; color: var(--primary-text); background: var(--selected) }
