@@ -10,8 +10,22 @@ pub type SponsorMessage = Text
 
 // It's rounded up by itself, as any script is.
 pub fn sponsor_seconds(message: Str, speed: Speed) -> Int {
-  claim (result - 1) * speed < words_in(message) * 60 <= result * speed
-  claim result >= 0
+  claim result == sponsors_time(message, speed) and result >= 0
 
   seconds_for(word_count(message), speed)
+}
+
+// Every proof about a segment meets this, and few of them need its arithmetic.
+pub spec fn sponsors_time(message: Str, speed: Speed) -> Int {
+  opaque
+
+  (words_in(message) * 60).ceil_div(speed)
+}
+
+// It's time enough for every word, and a second less wouldn't be.
+pub proof fn sponsors_time_is_exact(message: Str, speed: Speed) {
+  spec seconds = sponsors_time(message, speed)
+  claim (seconds - 1) * speed < words_in(message) * 60 <= seconds * speed
+
+  unfold sponsors_time(message, speed)
 }

@@ -105,6 +105,14 @@ export mutation approve(staff: Staff, edit db: State, seen: Seen<Submission>, po
     ])
   }
 
+  claim if succeeds and (old db).is_valid() {
+    every id: Text {
+      if (old db).segments.row(id) is some(was) and db.segments.row(id) is some(now) {
+        was.scripts == now.scripts or adds_only_written(db, was.scripts, now.scripts)
+      }
+    }
+  }
+
   booking = unchanged_booking(db, staff, seen)
   piece = seen.value.piece_at(position)
   put_in(edit db, staff, booking, [piece])

@@ -16,6 +16,7 @@ spec fn approves_just(
   now = after.segments.row(segment_id) else return false
   after.segments.differs_only_at(before.segments, segment_id)
     and now.slot == was.slot
+    and now.sponsor_message == was.sponsor_message
     and gains_just(was.scripts, now.scripts, greeting_id, pieces)
     and are_in_script(now.scripts, greeting_id, pieces)
 }

@@ -43,7 +43,7 @@ pub fn words_over(scripts: [Script], holds: Holds) -> Int? {
 
 pub fn Segment.seconds_free(self) -> Int {
   claim result >= 0
-    and result == @slot.length - time_held(@scripts, @holds, @slot.speed) - @sponsors_time()
+    and result == @slot.length - time_held(@scripts, @holds, @slot.speed) - @sponsored_time()
 
   time_for_greetings(@slot, @sponsor_message) - held_seconds(@scripts, @holds, @slot.speed)
 }
@@ -52,7 +52,10 @@ pub fn Segment.seconds_free(self) -> Int {
 pub fn Segment.with_approved(self, greeting_id: Str, proposed: [Script]) -> Segment {
   proved require rewords_only(@scripts, proposed, greeting_id)
   claim if succeeds {
-    result.slot == @slot and result.scripts == proposed and identical(result.holds, @holds)
+    result.slot == @slot
+      and result.scripts == proposed
+      and identical(result.holds, @holds)
+      and result.sponsor_message == @sponsor_message
   }
 
   // The harm: that a family has booked the words, and is told that there's no airtime for them.

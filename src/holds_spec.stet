@@ -102,6 +102,10 @@ pub proof fn every_booked_word_has_time(segment: Segment) {
     it => uncovered_words(it, holds) * 60,
     it => time_for(uncovered_words(it, holds), speed) * speed,
   )
+  sponsors_time_is_exact(segment.sponsor_message, speed)
+  prove holds.values().sum(words => Int(words)) * 60 <= time_booked(holds, speed) * speed
+  prove scripts.sum(it => uncovered_words(it, holds)) * 60
+    <= uncovered_time(scripts, holds, speed) * speed
 }
 
 // Every second that a script takes is held. So a free second is really empty, and an approval that

@@ -6,7 +6,7 @@ import server/private_rows { Private }
 import ../share/wording { Line }
 import ./access
 import ./greetings { Celebration }
-import ./state { State, WrittenLine, edits_segment }
+import ./state { State, WrittenLine, edits_segment, keeps_all_read }
 
 pub data Invitation { celebration: Celebration, has_added: Bool }
 
@@ -50,6 +50,8 @@ export mutation remove(user: User, edit db: State, id: Text, seen: Seen<Line>) {
   claim if succeeds {
     edits_segment(old db, db, id, it => it.without_line(id, user.id))
   }
+
+  claim if succeeds and (old db).is_valid() { db.is_valid() and keeps_all_read(old db, db) }
 
   booking = access.booking(db, user, id, :remove_line)
   segment_id = booking.unfinished_in()

@@ -33,6 +33,7 @@ pub NewOrder is backend.Change {
         and @words >= @request.introduction.typed_words() + @request.line.typed_words()
         and (old db).segments.row(@segment_id) is some(was)
         and db.price_of(result) == was.slot.price
+        and db.is_unpaid(result)
         and @words * 60 <= was.seconds_free() * was.slot.speed
     }
 

@@ -26,18 +26,6 @@ pub State is saved_state.Stored {
     kept_slots = tx.keeps_rule("only a producer lists, changes or deletes a segment", same_slots)
     proved require kept_slots
 
-    same_messages = keeps_messages(before, after)
-    kept_messages = tx.keeps_rule(
-      "only a producer changes a sponsor's message",
-      user.is_producer or same_messages,
-    )
-    proved require kept_messages
-
-    // So no approval, join or change of timing can lose one, either.
-    by_itself = same_messages or changes_only_messages(before, after)
-    kept_rest = tx.keeps_rule("nothing else changes with a sponsor's message", by_itself)
-    proved require kept_rest
-
     own_greetings =
       greetings.all_changes(before.greetings, (_, was, now) => user.may_save_greeting(was, now))
     kept_greetings = tx.keeps_rule("only its host writes a greeting's introduction", own_greetings)
@@ -81,14 +69,6 @@ pub State is saved_state.Stored {
     kept_on_air = tx.keeps_rule("only a producer moves a greeting that's on air", stays_on_air)
     proved require kept_on_air
 
-    stays_free = user.is_producer or greetings.all_changes(before.greetings, (id, was, now) => {
-      now?.segment_id == was?.segment_id or not rides_free(before, id, now?.segment_id)
-    })
-
-    kept_free =
-      tx.keeps_rule("only a producer moves a free booking to a priced segment", stays_free)
-    proved require kept_free
-
     // This isn't an invariant, since an earlier release let segments overlap.
     tx.guard_rule("no change makes two segments overlap", keeps_segments_apart(before, after))
 
@@ -127,6 +107,27 @@ pub State is saved_state.Stored {
       proved require if before.is_valid() { read_stays }
       proved require if before.is_valid() { all_heard }
     }
+
+    // These are proved from any state. They come last, so that the proofs above needn't sift them.
+    stays_free = user.is_producer or greetings.all_changes(before.greetings, (id, was, now) => {
+      now?.segment_id == was?.segment_id or not rides_free(before, id, now?.segment_id)
+    })
+
+    kept_free =
+      tx.keeps_rule("only a producer moves a free booking to a priced segment", stays_free)
+    proved require kept_free
+
+    same_messages = keeps_messages(before, after)
+    kept_messages = tx.keeps_rule(
+      "only a producer changes a sponsor's message",
+      user.is_producer or same_messages,
+    )
+    proved require kept_messages
+
+    // So no approval, join or change of timing can lose one, either.
+    by_itself = same_messages or changes_only_messages(before, after)
+    kept_rest = tx.keeps_rule("nothing else changes with a sponsor's message", by_itself)
+    proved require kept_rest
   }
 
   fn invariants(before: State, after: State, edit checks: saved_state.Checks) {

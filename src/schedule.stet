@@ -46,6 +46,12 @@ export mutation add(
   mornings: Mornings,
   sponsor_message: SponsorMessage = "",
 ) -> Text {
+  // The harm: that a greeting, or a segment that was there, changes with it.
+  claim identical(db, State { ..old db, segments: db.segments })
+  claim every id: Text {
+    if (old db).segments.row(id) is some(was) { db.segments.row(id) == was }
+  }
+
   check_is_ahead(slot, tx.now)
   ids = List.filled_by(mornings, _ => tx.new_id())
   for later, id in ids {

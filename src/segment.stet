@@ -4,7 +4,7 @@ part holds, holds_spec, segment_spec, well_formed
 import calls
 import ../share/airtime { BookedWords, Speed, seconds_for, word_count, words_in }
 import ../share/slot { Slot }
-import ../share/sponsor { SponsorMessage, sponsor_seconds }
+import ../share/sponsor { SponsorMessage, sponsor_seconds, sponsors_time, sponsors_time_is_exact }
 import ../share/wording { Introduction }
 import ./script { Script, ScriptLine, gains_nothing }
 
@@ -22,7 +22,7 @@ pub data Segment {
     and words_over(scripts, holds) is none
 
 fn time_for_greetings(slot: Slot, sponsor_message: Str) -> Int {
-  claim result == slot.length - time_for(words_in(sponsor_message), slot.speed)
+  claim result == slot.length - sponsors_time(sponsor_message, slot.speed)
 
   slot.length - sponsor_seconds(sponsor_message, slot.speed)
 }
@@ -42,6 +42,7 @@ pub proof fn presenter_finishes_in_time(segment: Segment) {
 
   (scripts, speed) = (segment.scripts, segment.slot.speed)
   sum_le(scripts, script => script.words() * 60, script => script.seconds(speed) * speed)
+  sponsors_time_is_exact(segment.sponsor_message, speed)
 }
 
 // Refuses wording that's too long for its booking, or holds that are too long for the slot, and
@@ -52,7 +53,7 @@ pub fn Segment.fitting(
   holds: Holds,
   sponsor_message: SponsorMessage,
 ) -> Segment {
-  spec room = slot.length - time_for(words_in(sponsor_message), slot.speed)
+  spec room = slot.length - sponsors_time(sponsor_message, slot.speed)
   claim succeeds
     == (scripts.sum(script => script.seconds(slot.speed)) <= room
       and time_held(scripts, holds, slot.speed) <= room
@@ -92,12 +93,11 @@ pub fn Segment.with_sponsor_message(self, message: SponsorMessage) -> Segment {
       and result.sponsor_message == if words_in(message) > 0 { message[..] } else { "" }
   }
 
-  claim if are_well_formed(@scripts) {
-    succeeds
-      == (words_in(message) * 60
-        <= (@slot.length - time_held(@scripts, @holds, @slot.speed)) * @slot.speed)
-  }
+  claim succeeds
+    == (words_in(message) * 60
+      <= (@slot.length - time_held(@scripts, @holds, @slot.speed)) * @slot.speed)
 
+  proof sponsors_time_is_exact(message, @slot.speed)
   needed = sponsor_seconds(message, @slot.speed)
   room = @seconds_free() + sponsor_seconds(@sponsor_message, @slot.speed)
   if needed > room {
@@ -117,7 +117,7 @@ pub fn Segment.seconds_left(self) -> Int {
 
 // Otherwise the claims that compare the seconds left would all pass if there were never any.
 pub proof fn no_second_goes_missing(segment: Segment) {
-  claim segment.seconds_left() + segment.seconds_taken() + segment.sponsors_time()
+  claim segment.seconds_left() + segment.seconds_taken() + segment.sponsored_time()
     == segment.slot.length
 }
 
@@ -154,7 +154,7 @@ fn Segment.with_marked_script(self, greeting_id: Str, at: Moment) -> Segment {
 
 pub fn Segment.without_mark(self, greeting_id: Str) -> Segment {
   claim moves_no_greeting(@scripts, result.scripts) and only_unmarks(@scripts, result.scripts)
-  claim is_rearranged(@scripts, result.scripts)
+  claim is_rearranged(@scripts, result.scripts) and marks_only_heard(@scripts, result.scripts)
   claim if is_open(@scripts, greeting_id) { keeps_read_scripts(@scripts, result.scripts) }
   claim result.slot == @slot and result.scripts.size == @scripts.size and every i, was in @scripts {
     result.scripts[i]
@@ -174,6 +174,7 @@ pub fn Segment.without_line(self, greeting_id: Str, author_id: Str) -> Segment {
   claim gains_nothing(@scripts, result.scripts) and is_rearranged(@scripts, result.scripts)
   claim if is_open(@scripts, greeting_id) { keeps_read_scripts(@scripts, result.scripts) }
   claim result.scripts == @scripts.map(script => less_line(script, greeting_id, author_id))
+  claim identical(result.holds, @holds) and result.sponsor_message == @sponsor_message
 
   // The harms: that the line is read out all the same, or that someone else's wording is lost.
   claim every id: Text { is_scripted(result.scripts, id) == is_scripted(@scripts, id) }
@@ -184,10 +185,18 @@ pub fn Segment.without_line(self, greeting_id: Str, author_id: Str) -> Segment {
   }
 
   proof less_line_is_well_formed(@scripts, greeting_id, author_id)
-  Segment {
+  trimmed = Segment {
     ..copy self,
     scripts: @scripts.map(script => script.without_line(greeting_id, author_id)),
   }
+
+  proof sum_le(
+    @scripts,
+    it => it.without_line(greeting_id, author_id).seconds(@slot.speed),
+    it => it.seconds(@slot.speed),
+  )
+  prove trimmed.seconds_taken() <= @seconds_taken()
+  trimmed
 }
 
 // A script goes with the last of its greetings.
@@ -251,6 +260,7 @@ pub fn Segment.without_script(self, greeting_id: Str) -> Segment {
   claim gains_nothing(@scripts, result.scripts) and is_rearranged(@scripts, result.scripts)
   claim if is_open(@scripts, greeting_id) { keeps_read_scripts(@scripts, result.scripts) }
   claim result.scripts == @scripts.filter(script => not script.greeting_ids.has(greeting_id))
+  claim identical(result.holds, @holds) and result.sponsor_message == @sponsor_message
 
   proof sum_le(
     @scripts,

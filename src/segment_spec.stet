@@ -4,7 +4,7 @@ part of segment
 
 spec fn Segment.seconds_taken(self) -> Int { @scripts.sum(script => script.seconds(@slot.speed)) }
 
-spec fn Segment.sponsors_time(self) -> Int { time_for(words_in(@sponsor_message), @slot.speed) }
+spec fn Segment.sponsored_time(self) -> Int { sponsors_time(@sponsor_message, @slot.speed) }
 
 spec fn less_line(script: Script, greeting_id: Str, author_id: Str) -> Script {
   lines = script.lines.filter(it => it.greeting_id != greeting_id or it.author_id != author_id)

@@ -112,6 +112,15 @@ pub spec fn edits_segment(
   after.segments.differs_only_at(before.segments, id) and after.segments.row(id) == edited(was)
 }
 
+// No script that was read has changed, in any segment.
+pub spec fn keeps_all_read(before: State, after: State) -> Bool {
+  every id: Text {
+    if before.segments.row(id) is some(was) and after.segments.row(id) is some(now) {
+      was.scripts == now.scripts or keeps_read_scripts(was.scripts, now.scripts)
+    }
+  }
+}
+
 // No segment has gained any wording, or lost a greeting or a line.
 pub spec fn keeps_wording(before: State, after: State) -> Bool {
   if before.is_valid() {
@@ -156,6 +165,10 @@ pub spec fn State.written_line(self, greeting_id: Str, author_id: Str) -> Line? 
 }
 
 pub spec fn State.price_of(self, id: Str) -> Price? { inside(try @orders.row(id)).price }
+
+pub spec fn State.is_unpaid(self, id: Str) -> Bool {
+  @orders.row(id) is some(row) and not inside(row).is_paid and inside(row).amount_paid == 0
+}
 
 // Whether the orders and lines are the same as in `was`, apart from the producer's notes.
 pub spec fn State.differs_only_in_notes(self, was: State) -> Bool {
