@@ -23,15 +23,15 @@ import ./schedule { slot_on }
 
 with scenarios, test_tabs
 
-fn priced(day: Int = 2, length: Int = 60, speed: Int = 60, price: Price = 100) -> Slot {
+pub fn priced(day: Int = 2, length: Int = 60, speed: Int = 60, price: Price = 100) -> Slot {
   Slot { ..slot_on(day, "07:00", length, speed), price }
 }
 
-fn on_sale(producer: TestClient, slot: Slot = priced()) -> Text {
+pub fn on_sale(producer: TestClient, slot: Slot = priced()) -> Text {
   producer.send(Server.schedule.add(slot, 1))
 }
 
-fn order_form(host: TestClient, name: Str, segment_id: Str) -> BrowserTab {
+pub fn order_form(host: TestClient, name: Str, segment_id: Str) -> BrowserTab {
   tab = host.open_tab("/order/{segment_id}")
   tab.type("Whose birthday is it?", "Mama Ngozi")
   tab.type("Who is it from?", name)
@@ -40,7 +40,7 @@ fn order_form(host: TestClient, name: Str, segment_id: Str) -> BrowserTab {
   tab
 }
 
-fn newest_of(host: TestClient) -> Text { copy host.send(Server.greetings.mine())[0].id }
+pub fn newest_of(host: TestClient) -> Text { copy host.send(Server.greetings.mine())[0].id }
 
 test "an order holds its seconds at once, so a segment isn't sold beyond its length" {
   play(() => {
@@ -476,7 +476,7 @@ test "a host changes a booking until the segment starts, and a producer until it
 
 // ## Cost
 
-fn bill_of(host: TestClient, id: Str) -> Bill {
+pub fn bill_of(host: TestClient, id: Str) -> Bill {
   host.send(Server.greetings.one(id)).order?.bill else panic("they aren't the host")
 }
 
