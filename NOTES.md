@@ -24,6 +24,7 @@ The brief and the tickets don't settle these. Each says what the app does today.
 15. A greeting's cost changes only when its host or a producer changes its booking.
 16. Only a producer sets, changes or removes a sponsor's message.
 17. Doing so changes no greeting's wording, approval, booking or cost.
+18. An order books the number in "Words to book", and the seconds and cost beside its button are for that number.
 
 | Who | Sees | Does |
 |-|-|-|
@@ -51,7 +52,7 @@ The brief and the tickets don't settle these. Each says what the app does today.
 - A name or a message with no word in it is refused, as a blank one is.
 - A script shows the wording as it was typed. A town with no word in it, such as a flag, is shown without "in". A town, a detail or a hint that's only dashes, dots or the like is left out.
 - A hint on how to say a name isn't read out, and takes no time.
-- An order books a whole number of words, which is at least what its introduction and its host's line need. The form suggests that number until another is typed. A listener can book up to 150, and a producer more.
+- An order books a whole number of words, which is at least what its introduction and its host's line need. The form suggests that number until one is typed, which then stays whatever the wording needs. After a reload it may go back to suggesting, and its cost does too. A listener can book up to 150, and a producer more.
 - A booking holds the seconds that its words take at the segment's speed, rounded up, until it's canceled or moved, even once it's read. Approved wording that no booking covers holds its own seconds, rounded up once for each script.
 - Seconds that nothing holds are free, and those that no script takes are left. Listeners see only the free ones, and producers see both.
 - An order, a larger booking or anyone's move is refused if the holds wouldn't fit, and the refusal says by how many seconds. A booking moves with its greeting.

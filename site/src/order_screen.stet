@@ -24,11 +24,17 @@ view OrderScreen(segment_id: Text) at "/order/{segment_id}" in Shell {
   var draft = Draft<Request>.blank()
   live needed =
     (@draft.introduction.value()?.words() else 0) + (@draft.line.value()?.words() else 0)
-  live suggested = if @needed > 0 { "{@needed}" } else { "" }
 
-  // The field follows the suggestion until something is typed in it.
-  var typed: Text? = none
-  live booked = BookedWords.of((@typed else @suggested).trim().to_int() else 0)
+  // The field is tied to this, so the cost that's shown is for the number that's sent.
+  var booked: BookedWords? = none
+  var is_typed = false
+
+  task suggest {
+    run while not @is_typed
+    restart on @needed
+
+    @booked = BookedWords.of(@needed)
+  }
 
   <title>"Write your greeting"</title>
   <header>
@@ -78,8 +84,8 @@ view OrderScreen(segment_id: Text) at "/order/{segment_id}" in Shell {
           <input
             name="words"
             inputmode="numeric"
-            value={@suggested}
-            on.input={@typed = value}
+            value={edit @booked}
+            on.input={@is_typed = true}
             required
           />
         </label>
