@@ -11,6 +11,7 @@ import ./earlier { play_earlier }
 import ./main { play }
 import ./on_air { reading_now }
 import ./orders { new_host }
+import ./people { invited }
 import ./schedule { slot_on }
 
 with scenarios, test_tabs
@@ -151,6 +152,21 @@ test "several mornings each get their own message, and the next form suggests th
     expect all_messages(producer) == [zobo, "Bank with Unity", zobo, ""]
     tab.click("New segment")
     expect tab.value(field) == ""
+  })
+}
+
+test "the form keeps the message that it opened with, when another producer adds a segment" {
+  play(() => {
+    (producer, other) = (signed_in("admin"), invited("bisi", :producer).0)
+    _ = producer.send(Server.schedule.add(morning(), 1, zobo))
+    tab = producer.open_tab("/studio")
+    tab.click("New segment")
+    tab.type("Mornings in a row", "5")
+    others: SponsorMessage = each("Bank with Unity", "")
+    _ = other.send(Server.schedule.add(morning(22), 1, others))
+    wait(1m)
+    tab.click("Add")
+    expect all_messages(producer) == List.filled(6, Text(zobo)) + [Text(others)]
   })
 }
 
