@@ -1,11 +1,16 @@
 // A form sends what it shows, and what's in it stays until its user changes that. A word takes a
 // second here, and costs ₦100.
-import test_tabs { css }
-import server/scenarios
+import calls { Edit, Seen }
+import test_tabs { BrowserTab, css }
+import server/scenarios { TestClient, wait }
+import ../share/slot { Slot }
 import ./account { joined, signed_in }
 import ./greetings
 import ./main { play }
+import ./orders { new_host }
 import ./selling { bill_of, newest_of, on_sale, order_form, priced }
+import ./thanking { set_message }
+import ./schedule
 
 with scenarios, test_tabs
 
@@ -87,5 +92,69 @@ test "the cost is shown however the number is written" {
     expect form.texts(css(".hold")) == ["Holds 10 seconds · costs ₦1,000"]
     form.click("Order this greeting")
     expect bill_of(ada, newest_of(ada)).cost == 1000
+  })
+}
+
+// ## Other people's changes
+
+// These add something. A form that edits a saved value shows another's change, and asks about it.
+type Form = new_segment | begun_segment | order | move
+
+const segment_fields: List<Text> = [
+  "Name",
+  "Day",
+  "Starts (WAT)",
+  "Length in seconds",
+  "Words a minute",
+  "Price per word (₦)",
+  "Sponsor's message (optional)",
+  "Mornings in a row",
+]
+
+// Returns the tab that it's open in, and its fields.
+fn Form.open(self, producer: TestClient, segment_id: Str) -> (BrowserTab, List<Text>) {
+  match self {
+    :new_segment | :begun_segment => {
+      tab = producer.open_tab("/studio")
+      tab.click("New segment")
+      if self is :begun_segment { tab.type("Mornings in a row", "5") }
+      (tab, segment_fields)
+    }
+    :order => (order_form(joined("ada"), "Ada", segment_id), ["Segment", words_field])
+    :move => {
+      (ada, id) = new_host("Ada", segment_id)
+      tab = ada.open_tab("/greetings/{id}")
+      tab.click("More for Mama Ngozi")
+      tab.click("Move to another segment…")
+      (tab, ["New segment"])
+    }
+  }
+}
+
+type Change = adds_a_segment | retimes_the_last | changes_its_message | deletes_it
+
+test "no field changes by itself, whatever a producer does to the schedule meanwhile" {
+  set_time_limit(2m)
+  play(() => {
+    producer = signed_in("admin")
+    (first, _) = (on_sale(producer, priced(3)), on_sale(producer, priced(4)))
+    last_slot = priced(5, length: 90, price: 200)
+    last = producer.send(Server.schedule.add(last_slot, 1, "Drink Zobo Fresh"))
+    form: Form = each(:new_segment, :begun_segment, :order, :move)
+    (tab, fields) = form.open(producer, first)
+    opened_with = fields.map(field => tab.value(field))
+
+    other = Slot { ..priced(2, length: 30, speed: 90, price: 500), name: "Dawn Chorus" }
+    change: Change = each(:adds_a_segment, :retimes_the_last, :changes_its_message, :deletes_it)
+    match change {
+      :adds_a_segment => _ = producer.send(Server.schedule.add(other, 1, "Bank with Unity"))
+      :retimes_the_last =>
+        _ = producer.send(Server.schedule.change(last, Edit.of(last_slot, other)))
+      :changes_its_message => set_message(producer, last, "Bank with Unity")
+      :deletes_it => producer.send(Server.schedule.delete(last, Seen.of(last_slot)))
+    }
+
+    wait(1m)
+    expect fields.map(field => tab.value(field)) == opened_with
   })
 }
