@@ -41,7 +41,7 @@ The brief and the tickets don't settle these. Each says what the app does today.
 - A segment lasts from 1 second to 3 hours, and is read at 60 to 300 words a minute. It can't be listed for, or moved to, a time that has passed.
 - A segment lasts from its start for its length, even past midnight, and another may start as it ends. Adding, moving or lengthening one is refused if it would then overlap another, and the refusal names the earliest. Several mornings are added all or none.
 - Segments that overlap already still work, and can be renamed, shortened or given another speed. One can only be moved or lengthened to where it overlaps nothing.
-- The form for a new segment suggests the one that was added last, on the first day from tomorrow where it would overlap nothing.
+- The form for a new segment suggests the one that was added last, on the first day from tomorrow where it would overlap nothing. It keeps all that it opened with until its own user changes that, even if the day is taken meanwhile.
 - Each segment has its own reading speed, since presenters change, and its own price per word, in whole naira from 0 to 10,000. A new one starts with the speed, the price and the sponsor's message of the one that was added last.
 - A segment can't be shortened or slowed so far that its holds and its sponsor's message wouldn't fit, and can't be deleted while it has greetings.
 - A sponsor's message has up to 300 characters. A blank one means none, and any other has to have a word in it. Several mornings each get their own copy. It can be changed at any time, even on air.

@@ -10,7 +10,9 @@ import ./layout { Field }
 import ./sponsor_views { SponsorField }
 
 pub view NewSegment(suggestion: Suggestion, on.close) {
-  var draft = Draft<Slot>.blank().preset((edit slot) => slot.set(suggestion.slot))
+  // The suggestion changes with the schedule, and a field would follow it until it's typed in.
+  var opened_with = suggestion
+  var draft = Draft<Slot>.blank().preset((edit slot) => slot.set(@opened_with.slot))
 
   <dialog.Dialog aria-label="New segment" on.close={on.close()}>
     <h2>"New segment"</h2>
@@ -23,7 +25,7 @@ pub view NewSegment(suggestion: Suggestion, on.close) {
       }
     >
       <SlotFields slot={edit @draft}/>
-      <SponsorField name="sponsor_message" value={suggestion.sponsor_message}/>
+      <SponsorField name="sponsor_message" value={@opened_with.sponsor_message}/>
       <Field label="Mornings in a row" name="mornings" type="number" value="1" required/>
       <footer>
         <button type="button" on.click={on.close()}>"Cancel"</button>
