@@ -389,6 +389,50 @@ test "a joined booking can be lowered, and an introduction that's left behind is
   })
 }
 
+// Ada's and Bola's orders filled a segment of 18 seconds. His line followed her introduction, and
+// she has canceled.
+fn left_behind(producer: TestClient, celebrant: Names) -> (Text, TestClient, Text) {
+  segment = on_sale(producer, priced(length: 18))
+  ((ada, adas), (bola, bolas)) = (new_host("Ada", segment), new_host("Bola", segment))
+  reword_introduction(bola, bolas, Introduction { celebrant })
+  approve_waiting(producer, adas)
+  join_to_mama(producer, bolas, adas)
+  approve_waiting(producer, bolas)
+  ada.send(Server.rebooking.cancel(adas, Seen.of(segment)))
+  (segment, bola, bolas)
+}
+
+test "the next introduction waits for approval however it's worded, and then frees the seconds" {
+  play(() => {
+    (producer, celebrant): (TestClient, Names) = (signed_in("admin"), each("Mama Ngozi", "Mrs Eze"))
+    (segment, bola, bolas) = left_behind(producer, celebrant)
+    expect seconds_free(producer, segment) == 4
+    tab = bola.open_tab("/greetings/{bolas}")
+    expect tab.texts(css(".celebration .badge, #introduction .badge"))
+      == ["Ready for air", "Waiting for approval"]
+
+    desk = producer.open_tab("/studio/{segment}")
+    expect desk.texts(css(".pieces .badge")) == ["Waiting for approval", "In the script"]
+    expect (desk.count(css(".pieces del")) == 0) == (celebrant == "Mama Ngozi")
+    desk.click("Approve the introduction for {celebrant}")
+    expect allowances(bola, "/greetings/{bolas}") == ["9 words booked · 0 to spare"]
+    expect reading_now(producer, bolas).value.words == 9 and seconds_free(producer, segment) == 9
+    _ = new_host("Chidi", segment)
+  })
+}
+
+test "the next introduction has to fit its own booking, even if it's worded alike" {
+  play(() => {
+    producer = signed_in("admin")
+    (segment, bola, bolas) = left_behind(producer, "Mama Ngozi")
+    book(bola, bolas, 4)
+    expect producer.open_tab("/studio/{segment}").texts(css(".cost.danger"))
+      == ["Adds 0 seconds, 5 words over the booking"]
+    expect approve_waiting(producer, bolas) fails e
+      and e.message == "That would be 5 words over the booking."
+  })
+}
+
 test "a host's move needs room for wording that's longer than its booking, but holds only that" {
   play(() => {
     producer = signed_in("admin")
