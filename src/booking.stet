@@ -5,7 +5,7 @@ import ../share/lagos
 import ../share/wording { Introduction, Line }
 import ./access { Listing }
 import ./script { Script }
-import ./segment { are_well_formed, is_heard_in, is_open }
+import ./segment { are_well_formed, is_heard_in, is_open, own_words }
 import ./state { Greeting, Note, State, WrittenLine }
 
 // `listing` is none if it's canceled, and `script` is none until it's approved.
@@ -137,6 +137,15 @@ fn Booking.review<T: Equal>(self, written: T, in_script: T?, note: Note?) -> Rev
 pub fn Booking.is_joined(self) -> Bool { @script is some(script) and not script.is_led_by(@id) }
 
 pub fn Booking.introduction_review(self, note: Note?) -> Review {
+  // The harm: that nobody is asked to approve it, though its booking doesn't cover those seconds.
+  claim if result is :approved {
+    @script is some(script)
+      and own_words(script, @id)
+        == @introduction.typed_words() + script.lines.sum(it => {
+          if it.greeting_id == @id { it.line.typed_words() } else { 0 }
+        })
+  }
+
   if @is_joined() { return :shared }
   @review(@introduction, @script?.introduction, note)
 }

@@ -261,12 +261,16 @@ test "the server agrees with a plain model" (
       expect seconds_left(station.producer, station.segment) == model.seconds_left()
       expect seconds_free(station.producer, station.segment) == model.seconds_free()
       expect message_of(station.producer, station.segment) == message_with(model.sponsors_words)
+      entries = station.producer.send(Server.desk.open(station.segment)).entries
       for which, plain in model.greetings {
         shown = station.producer.send(Server.greetings.one(station.ids[which])).celebration
         expect shown.reading?.words == plain.script.map(script => model.words(script))
         expect model.shows(which, shown.stage)
         if not plain.is_canceled {
           expect shown.allowance?.spare == plain.booked.map(words => words - plain.own_words())
+          entry =
+            entries.first_where(it => it.id == station.ids[which]) else panic("not on the desk")
+          expect (entry.items[0].piece.review is :approved) == plain.opens
         }
       }
     }
