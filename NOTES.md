@@ -77,7 +77,7 @@ The brief and the tickets don't settle these. Each says what the app does today.
 - Wording that's sent back comes with a note, and waits again once its author saves it. If the script had that wording, it's taken out. If it's an edit, the producer chooses whether the earlier wording goes too.
 - A greeting that's moved to another segment has to be approved again there.
 - Only a producer joins orders. The app just points out names that look alike, since two people can share a name.
-- Only greetings for the same occasion in the same segment can be joined. A greeting takes along any that share its script, so those have to be for that occasion too. They keep their own hosts, codes and payments, and share the first one's introduction. If that one leaves, its introduction stays until the next one's is approved, and whoever cancels or moves a greeting is told so first.
+- Only greetings for the same occasion in the same segment can be joined. A greeting takes along any that share its script, so those have to be for that occasion too. They keep their own hosts, codes and payments, and share the first one's introduction. If that one leaves, its introduction stays until the next one's is approved, and whoever cancels or moves a greeting is told so first. The next one's waits for approval however it's worded, and has to fit its own booking.
 - A greeting that follows another's introduction shows "Not approved yet" while none of its lines is in the script. That includes one whose first order has left, until its own introduction is approved. If the first order left before rule 10, nothing recorded that, so the next one counts as having its own.
 - Marking a script as read first separates any such greeting, which is then like one that was never approved. If that leaves no greeting, the script goes. Undoing the mark joins nothing again.
 - A script that was marked before rule 10 stays as it is, and its greetings still show "Read on air". Undoing the mark frees them.

@@ -58,12 +58,7 @@ pub data Allowance { booked: BookedWords, spare: Int, in_introduction: Int }
 // A greeting from before bookings has none.
 pub fn Booking.allowance(self) -> Allowance? {
   booked = try @booked_words
-  in_introduction = if @script is some(script) and script.has_introduction_of(@id) {
-    script.introduction.words()
-  } else {
-    0
-  }
-
+  in_introduction = @approved_introduction()?.words() else 0
   Allowance { booked, spare: booked - @approved_words(), in_introduction }
 }
 
@@ -119,7 +114,7 @@ pub fn Booking.check_open(self, now: Moment) {
 
 // ## Reviews
 // No flag says that wording is approved, so none can be left on after an edit. It's approved if
-// the script has exactly those words.
+// the script has exactly those words, as this greeting's.
 
 // An introduction is `shared` if the greeting has been joined to another, which leads the script.
 // Wording is `left_out` if the greeting was read or canceled without it.
@@ -136,7 +131,17 @@ fn Booking.review<T: Equal>(self, written: T, in_script: T?, note: Note?) -> Rev
 
 pub fn Booking.is_joined(self) -> Bool { @script is some(script) and not script.is_led_by(@id) }
 
+// One that another order has left behind isn't this greeting's, however it's worded.
+fn Booking.approved_introduction(self) -> Introduction? {
+  script = try @script
+  if script.has_introduction_of(@id) { script.introduction } else { none }
+}
+
 pub fn Booking.introduction_review(self, note: Note?) -> Review {
+  claim if @script is some(script) and script.greeting_ids.get(0) == @id {
+    (result is :approved) == (script.introduction == @introduction and not script.is_inherited)
+  }
+
   // The harm: that nobody is asked to approve it, though its booking doesn't cover those seconds.
   claim if result is :approved {
     @script is some(script)
@@ -147,7 +152,7 @@ pub fn Booking.introduction_review(self, note: Note?) -> Review {
   }
 
   if @is_joined() { return :shared }
-  @review(@introduction, @script?.introduction, note)
+  @review(@introduction, @approved_introduction(), note)
 }
 
 pub fn Booking.approved_line(self, author_id: Str) -> Line? { @script?.line_by(@id, author_id) }

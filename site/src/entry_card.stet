@@ -142,10 +142,10 @@ view PieceRow(item: Item, entry: Entry, followers: List<Entry>, seen: Seen<Submi
   </li>
 }
 
-// An edit is shown as its changes to what's in the script.
+// Wording that would replace some in the script is shown as its changes to that.
 view PieceText(item: Item) {
   <div class="script">
-    if item.piece.review is :edit_waiting
+    if item.piece.review is :waiting | :edit_waiting
         and item.in_script is some(earlier)
         and earlier != item.text {
       <diff_view.Prose
