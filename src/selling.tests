@@ -162,7 +162,7 @@ test "a host can move a booking that has a price to a ₦0 segment, and back" {
   })
 }
 
-fn long_life(names: Names) -> Line { Line { names, message: "Long life" } }
+pub fn long_life(names: Names) -> Line { Line { names, message: "Long life" } }
 
 // The words booked and to spare, as this page shows them.
 fn allowances(reader: TestClient, address: Str) -> List<Text> {
@@ -225,7 +225,7 @@ test "a host is warned of an introduction that leaves no room for their line, an
 }
 
 // The warnings under their introduction and their line, once those are saved.
-fn warnings(author: TestClient, id: Str) -> (List<Text>, List<Text>) {
+pub fn warnings(author: TestClient, id: Str) -> (List<Text>, List<Text>) {
   tab = author.open_tab("/greetings/{id}")
   shown =
     (tab.texts(css("#introduction .alert.warning")), tab.texts(css("#own-line .alert.warning")))
@@ -233,7 +233,7 @@ fn warnings(author: TestClient, id: Str) -> (List<Text>, List<Text>) {
   shown
 }
 
-fn over_by(words: Str) -> List<Text> {
+pub fn over_by(words: Str) -> List<Text> {
   [
     "That's {words} over the booking. It can't be approved until it's shorter or more words are booked.",
   ]
