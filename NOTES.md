@@ -25,6 +25,7 @@ The brief and the tickets don't settle these. Each says what the app does today.
 16. Only a producer sets, changes or removes a sponsor's message.
 17. Doing so changes no greeting's wording, approval, booking or cost.
 18. An order books the number in "Words to book", and the seconds and cost beside its button are for that number.
+19. A host is never told that wording can't be approved when it can.
 
 | Who | Sees | Does |
 |-|-|-|
@@ -60,7 +61,9 @@ The brief and the tickets don't settle these. Each says what the app does today.
 - Only a producer can move a booking that's priced at ₦0 to a segment with a price, even from another that has one, and its host is told to ask the station. That doesn't apply to a greeting from before bookings.
 - A second order from one host for the same occasion and name in a segment is refused, and so is a host's move that would make one. A producer's move, even of their own greeting, isn't checked for that, and nor is an edit.
 - A greeting's approved words are those of its own lines in the script, and of the introduction if that's its own. An introduction that's left behind counts against nobody's booking. An approval that would go beyond the booking is refused, and the refusal says by how many words.
-- Longer wording can be saved, and the form warns its author. Their greeting's page keeps the warning for as long as it's true, even if the wording is sent back, until the greeting is read or canceled. The warning counts what's approved and an introduction that has to be approved first, but never someone else's waiting line.
+- Longer wording can be saved, and the form warns its author. Their greeting's page keeps the warning for as long as it's true, even if the wording is sent back, until the greeting is read or canceled. A relative's warning counts what's approved and an introduction that has to be approved first, but never someone else's waiting line.
+- A host's warning counts their introduction and their line, each as last saved or as typed in that form, and their relatives' approved lines. It leaves out their introduction while they're joined to another order, but not once that has left and theirs is next. It comes exactly when that count is over the booking, and says by how many words.
+- If the introduction and the line both need approval, the warning is under both, and says that they can't both be approved. If only one does, it's under that one, and the other's form names it.
 - A host can change a booking until the segment starts, and a producer until the script is read. Nobody can once it's read, even early, or canceled. It can't go below the approved words, or below one. A listener can lower any booking of theirs, but not raise it beyond 150. Joining or separating changes no booking.
 - A greeting costs its booked words times the price that its segment had when the order arrived, wherever it moves.
 - Ticking "Paid" records the cost on the producer's screen, even if that has just changed, and unticking clears it. While the cost differs from that, the box is empty beside "₦400 to pay" or "₦300 overpaid", and ticking it settles the difference.

@@ -52,14 +52,12 @@ pub spec fn Booking.is_current(self, db: State) -> Bool {
 
 pub fn Booking.approved_words(self) -> Int { @script?.words_of(@id) else 0 }
 
-// `in_introduction` is how many of the approved words are an introduction of its own.
-pub data Allowance { booked: BookedWords, spare: Int, in_introduction: Int }
+pub data Allowance { booked: BookedWords, spare: Int }
 
 // A greeting from before bookings has none.
 pub fn Booking.allowance(self) -> Allowance? {
   booked = try @booked_words
-  in_introduction = @approved_introduction()?.words() else 0
-  Allowance { booked, spare: booked - @approved_words(), in_introduction }
+  Allowance { booked, spare: booked - @approved_words() }
 }
 
 // ## Stages
@@ -132,7 +130,7 @@ fn Booking.review<T: Equal>(self, written: T, in_script: T?, note: Note?) -> Rev
 pub fn Booking.is_joined(self) -> Bool { @script is some(script) and not script.is_led_by(@id) }
 
 // One that another order has left behind isn't this greeting's, however it's worded.
-fn Booking.approved_introduction(self) -> Introduction? {
+pub fn Booking.approved_introduction(self) -> Introduction? {
   script = try @script
   if script.has_introduction_of(@id) { script.introduction } else { none }
 }

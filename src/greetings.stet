@@ -80,8 +80,8 @@ pub data OwnLine { line: Line, approved: Line?, review: Review }
 // The family sees who has a line, but not its words until they're approved.
 pub data Relative { name: Text, is_in_script: Bool }
 
-// `review` is of the introduction.
-pub data OwnOrder { code: Text, phone: Phone, bill: Bill, review: Review }
+// `approved` and `review` are of the introduction.
+pub data OwnOrder { code: Text, phone: Phone, bill: Bill, approved: Introduction?, review: Review }
 
 pub data Details {
   celebration: Celebration,
@@ -119,5 +119,5 @@ fn own_order(db: State, user: User, booking: Booking) -> OwnOrder? {
   order = access.own_order(db, user, booking.id)
   review = booking.introduction_review(order.note)
   bill = OrderFacts.of(order).bill(booking.booked_words)
-  OwnOrder { code: order.code, phone: order.phone, bill, review }
+  OwnOrder { code: order.code, phone: order.phone, bill, approved: booking.approved_introduction(), review }
 }

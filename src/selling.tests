@@ -20,6 +20,7 @@ import ./on_air { reading_now }
 import ./payments
 import ./rebooking { book, move_as }
 import ./schedule { slot_on }
+import ./warnings { together_over_by }
 
 with scenarios, test_tabs
 
@@ -211,13 +212,15 @@ test "a host is warned of an introduction that leaves no room for their line, an
   play(() => {
     producer = signed_in("admin")
     (ada, id) = new_host("Ada", on_sale(producer), words: 10)
-    if each(true, false) { approve_waiting(producer, id) }
+    is_approved = each(true, false)
+    if is_approved { approve_waiting(producer, id) }
     tab = ada.open_tab("/greetings/{id}")
     tab.click("Edit the introduction")
     tab.type("Whose birthday is it?", "Mama Ngozi Eze")
     expect tab.count(css("form .alert")) == 0
     tab.type("Town (optional)", "Enugu")
-    expect tab.has_text(css("form .alert"), "That's 2 words over the booking.")
+    subject = if is_approved { "That's" } else { "Your introduction and line are together" }
+    expect tab.has_text(css("form .alert"), "{subject} 2 words over the booking.")
     tab.click("Send for approval")
     expect approve_waiting(producer, id) fails e
       and e.message == "That would be 2 words over the booking."
@@ -279,7 +282,13 @@ test "a saved introduction's warning outlasts a note, and goes if the greeting i
     reword_introduction(ada, id, Introduction { celebrant: "Mama Ngozi", town: "Enugu" })
 
     // A line that isn't in the script has to follow that introduction.
-    both = (over_by("2 words"), if is_approved { [] } else { over_by("2 words") })
+    together = together_over_by("2 words")
+    both: (List<Text>, List<Text>) = if is_approved {
+      (over_by("2 words"), [])
+    } else {
+      (together, together)
+    }
+
     expect warnings(ada, id) == both
     send_piece_back(producer, id, 0, "Too long.")
     expect warnings(ada, id) == both
@@ -300,7 +309,7 @@ test "a joined host isn't warned of their own introduction, which isn't read" {
     ((_, adas), (bola, bolas)) = (new_host("Ada", segment), new_host("Bola", segment))
     reword_introduction(bola, bolas, Introduction { celebrant: "Mrs Eze" })
     book(bola, bolas, 4)
-    expect warnings(bola, bolas) == (over_by("5 words"), over_by("5 words"))
+    expect warnings(bola, bolas) == (together_over_by("5 words"), together_over_by("5 words"))
     approve_waiting(producer, adas)
     join_to_mama(producer, bolas, adas)
     expect warnings(bola, bolas) == ([], [])

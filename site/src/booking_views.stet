@@ -4,10 +4,8 @@ import widgets/dialog
 import ../../share/airtime
 import ../../share/airtime { BookedWords, Speed }
 import ../../share/money { Price, naira }
-import ../../share/wording { Introduction, Line }
 import ../../src/access { Listing }
 import ../../src/booking { Allowance }
-import ../../src/greetings { Celebration, OwnLine }
 import ../../src/rebooking
 import ./layout { Field }
 import ./meter { seconds, words }
@@ -16,47 +14,6 @@ pub view WordsBooked(allowance: Allowance) {
   <p class="allowance">
     <strong>"{words(allowance.booked)} booked"</strong>" · {allowance.spare} to spare"
   </p>
-}
-
-// A line that would start the script needs room for the introduction too.
-pub view LineWarning(
-  celebration: Celebration,
-  line: Line,
-  in_place_of: Line?,
-  is_saved: Bool = false,
-) {
-  live opening = if celebration.reading is none { celebration.introduction.words() } else { 0 }
-  live added = @opening + line.words() - (in_place_of?.words() else 0)
-
-  if celebration.allowance is some(allowance) {
-    <LengthWarning over={@added - allowance.spare} is_saved={is_saved}/>
-  }
-}
-
-// The host's `own` line needs room too, if it isn't in the script yet.
-pub view IntroductionWarning(
-  celebration: Celebration,
-  introduction: Introduction,
-  own: OwnLine?,
-  is_saved: Bool = false,
-) {
-  live waiting_words = if own is some(it) and it.approved is none { it.line.words() } else { 0 }
-
-  if celebration.allowance is some(allowance)
-      and introduction != celebration.reading?.introduction {
-    added = introduction.words() - allowance.in_introduction + @waiting_words
-    <LengthWarning over={added - allowance.spare} is_saved={is_saved}/>
-  }
-}
-
-view LengthWarning(over: Int, is_saved: Bool) {
-  if over > 0 {
-    <p class="alert warning">
-      "That's {words(over)} over the booking. "
-      if is_saved { "It" } else { "You can send it, but it" }
-      " can't be approved until it's shorter or more words are booked."
-    </p>
-  }
 }
 
 // What a booking of so many words would take. `room` is the most seconds that it could hold.

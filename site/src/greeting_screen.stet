@@ -8,13 +8,14 @@ import ../../src/greetings { Celebration, OwnLine, OwnOrder }
 import ../../src/lines
 import ../../src/payments
 import ./badges { ReviewBadge }
-import ./booking_views { BookingEditor, IntroductionWarning, LineWarning }
+import ./booking_views { BookingEditor }
 import ./celebration_view { CelebrationHeader, ScriptCard }
 import ./family_cards { CodeCard, FamilyCard }
 import ./layout { Shell }
 import ./payment_views { PaymentCard }
 import ./rebooking_menu { RebookingMenu }
 import ./script_view { LineText, ScriptText }
+import ./warnings { IntroductionWarning, LineWarning }
 import ./wording_editors { IntroductionEditor, LineEditor }
 
 view GreetingScreen(id: Text) at "/greetings/{id}" in Shell {
@@ -49,6 +50,7 @@ view GreetingScreen(id: Text) at "/greetings/{id}" in Shell {
       if @details.line is some(own) {
         <OwnLineCard
           celebration={@celebration}
+          order={@details.order}
           own={own}
           may_remove={@details.order is none and not @details.is_finished}
         />
@@ -102,6 +104,7 @@ view IntroductionCard(celebration: Celebration, order: OwnOrder, own: OwnLine?) 
       if needs_approval(order.review) {
         <IntroductionWarning
           celebration={celebration}
+          order={order}
           introduction={celebration.introduction}
           own={own}
           is_saved={true}
@@ -122,7 +125,7 @@ view IntroductionCard(celebration: Celebration, order: OwnOrder, own: OwnLine?) 
   </Wording>
 }
 
-view OwnLineCard(celebration: Celebration, own: OwnLine, may_remove: Bool) {
+view OwnLineCard(celebration: Celebration, order: OwnOrder?, own: OwnLine, may_remove: Bool) {
   var is_editing = false
   live decision = calls.deciding_on(own.line)
 
@@ -141,12 +144,13 @@ view OwnLineCard(celebration: Celebration, own: OwnLine, may_remove: Bool) {
 
   <Wording id="own-line" title="Your line" review={own.review}>
     if @is_editing {
-      <LineEditor celebration={celebration} own={own} on.close={@is_editing = false}/>
+      <LineEditor celebration={celebration} order={order} own={own} on.close={@is_editing = false}/>
     } else {
       <div class="script"><LineText line={own.line}/></div>
       if needs_approval(own.review) {
         <LineWarning
           celebration={celebration}
+          order={order}
           line={own.line}
           in_place_of={own.approved}
           is_saved={true}

@@ -3,11 +3,11 @@ import editing { Draft }
 import ../../src/greetings { Celebration, OwnLine, OwnOrder }
 import ../../src/lines
 import ../../src/orders { Particulars }
-import ./booking_views { IntroductionWarning }
 import ./celebration_view { LineCost }
+import ./warnings { IntroductionWarning }
 import ./wording_fields { IntroductionFields, LineFields, PhoneField }
 
-pub view LineEditor(celebration: Celebration, own: OwnLine, on.close) {
+pub view LineEditor(celebration: Celebration, order: OwnOrder?, own: OwnLine, on.close) {
   var draft = Draft.of(own.line)
 
   <form
@@ -19,7 +19,7 @@ pub view LineEditor(celebration: Celebration, own: OwnLine, on.close) {
     }
   >
     <LineFields line={edit @draft}/>
-    <LineCost celebration={celebration} line={@draft.value()} in_place_of={own.approved}/>
+    <LineCost celebration={celebration} line={@draft.value()} in_place_of={own.approved} order={order}/>
     <Buttons on.cancel={on.close()}/>
   </form>
 }
@@ -41,7 +41,7 @@ pub view IntroductionEditor(celebration: Celebration, order: OwnOrder, own: OwnL
     if not @is_shared {
       <IntroductionFields introduction={edit @draft.introduction}/>
       if @draft.introduction.value() is some(typed) {
-        <IntroductionWarning celebration={celebration} introduction={typed} own={own}/>
+        <IntroductionWarning celebration={celebration} order={order} introduction={typed} own={own}/>
       }
     }
     <PhoneField phone={edit @draft.phone}/>
