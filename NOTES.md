@@ -59,7 +59,8 @@ The brief and the tickets don't settle these. Each says what the app does today.
 - An order, a larger booking or anyone's move is refused if the holds wouldn't fit, and the refusal says by how many seconds. A booking moves with its greeting.
 - A host's move also needs free seconds for their introduction and own line as last saved, if that's longer than the booking. It then holds only its booking. A producer's move needs room only for the booking.
 - Only a producer can move a booking that's priced at ₦0 to a segment with a price, even from another that has one, and its host is told to ask the station. That doesn't apply to a greeting from before bookings.
-- A second order from one host for the same occasion and name in a segment is refused, and so is a host's move that would make one. A producer's move, even of their own greeting, isn't checked for that, and nor is an edit.
+- A second order from one host for the same occasion and name in a segment is refused, and so is a host's move that would make one. A producer's move, even of their own greeting, isn't checked for that, and nor is an edit. Repeats that were placed before stay.
+- Two names are the same if they have the same words in the same order, whatever their capitals, their kind of apostrophe, and the spaces, signs or emoji around the words. Accents tell names apart. So do "&" and "+", which are words, and an apostrophe inside a word, as in "Sa'id" and "Said".
 - A greeting's approved words are those of its own lines in the script, and of the introduction if that's its own. An introduction that's left behind counts against nobody's booking. An approval that would go beyond the booking is refused, and the refusal says by how many words.
 - Longer wording can be saved, and the form warns its author. Their greeting's page keeps the warning for as long as it's true, even if the wording is sent back, until the greeting is read or canceled. A relative's warning counts what's approved and an introduction that has to be approved first, but never someone else's waiting line.
 - A host's warning counts their introduction and their line, each as last saved or as typed in that form, and their relatives' approved lines. It leaves out their introduction while they're joined to another order, but not once that has left and theirs is next. It comes exactly when that count is over the booking, and says by how many words.

@@ -43,6 +43,31 @@ pub fn word_count(text: Str) -> Size {
   count
 }
 
+// The words that `word_count` counts. Each has a straight apostrophe, and nothing that's invisible.
+pub fn split_words(text: Str) -> List<Text> {
+  var place = Place.between_words, words = List<Text>(), before_digit = 0
+  for c in text.chars {
+    kind = kind_of(c)
+    (next, added) = step(place, kind)
+    if added > 0 { words.push("") } else if added < 0 { _ = words.pop() }
+    if edit words.last() is some(word) {
+      if kind is :digit { before_digit = word.size }
+      match (place, kind) {
+        (:after_apostrophe, :letter) => word.add("'{c}")
+        (_, :letter | :digit | :spoken_sign) => word.push_char(c)
+        (:after_digit, :keycap) => word.truncate(before_digit)
+        (:after_letter | :after_first_digit | :after_digit, :mark)
+          if not unicode.is_default_ignorable(c) => word.push_char(c)
+        else => {}
+      }
+    }
+
+    place = next
+  }
+
+  words
+}
+
 // A `mark` belongs to what it follows, as an accent does. A `keycap` makes an emoji of a digit.
 type Kind = letter | digit | apostrophe | spoken_sign | mark | keycap | gap
 

@@ -25,6 +25,18 @@ test word_count {
   "Mum\u{feff}Dad"        => 2
 }
 
+test split_words {
+  "'tis God’s 70's"             => ["tis", "God's", "70", "s"]
+  "Mum&Dad+"                    => ["Mum", "&", "Dad", "+"]
+  "o\u{323}jo\u{301} \u{301}❤️" => ["o\u{323}jo\u{301}"]
+  "birth\u{ad}day"              => ["birthday"]
+  "7️⃣ Obi 7️⃣ 70️⃣ Ada7️⃣Eze"      => ["Obi", "7", "Ada", "Eze"]
+}
+
+test "any text splits into as many words as it counts" (text: Text) {
+  expect split_words(text).size == word_count(text) and not split_words(text).has("")
+}
+
 // ## Any wording
 // These build text from parts whose count is known, so they don't rely on how the code counts.
 
@@ -104,7 +116,7 @@ pub fn typed_out(parts: [Typed], padding: Str) -> (Text, Int) {
 
 test "wording has the words that it was built from, with or without spaces" (parts: List<Typed>) {
   (text, count) = typed_out(parts, each("", " "))
-  expect word_count(text) == count
+  expect word_count(text) == count and split_words(text).size == count
 }
 
 test "each sign parts each pair of words, and is read only if it's & or +" {

@@ -1,7 +1,7 @@
 // What listeners write, and the sentences that the presenter reads from it.
 import text_search
 import unicode
-import ./airtime { word_count, words_add_up, words_in }
+import ./airtime { split_words, word_count, words_add_up, words_in }
 import ./blanks { is_filled_in, trim }
 
 pub table Occasion | label: Str | opening: Str {
@@ -56,6 +56,16 @@ pub fn Introduction.words(self) -> Size {
 pub spec fn Introduction.typed_words(self) -> Int {
   town = if words_in(@town) > 0 { words_in("in") + words_in(@town) } else { 0 }
   words_in(@occasion.opening) + words_in(@celebrant) + town + words_in(@detail)
+}
+
+// Whether they're for the same occasion, and their names have the same words in the same order.
+pub fn Introduction.repeats(self, other: Introduction) -> Bool {
+  @occasion == other.occasion and name_words(@celebrant) == name_words(other.celebrant)
+}
+
+// In lower case, with their accents. Unicode calls "ʼ" a letter, but it's an apostrophe to a reader.
+fn name_words(celebrant: Str) -> List<Text> {
+  split_words(celebrant.replace("ʼ", "'")).map(word => unicode.name_key(word))
 }
 
 // Whether two orders might be for the same celebration, since every name in one is in the other.

@@ -1,6 +1,5 @@
 // What a host does, which begins with ordering a greeting.
 import calls { Edit }
-import unicode
 import server/backend { After, Tx, User }
 import server/private_rows { Private }
 import ../share/airtime
@@ -104,9 +103,7 @@ fn check_not_ordered(db: State, user: User, segment_id: Str, introduction: Intro
   is_repeat = access.own_bookings(db, user).any(booking => {
     booking.host_id == user.id
       and booking.listing?.id == segment_id
-      and booking.introduction.occasion == introduction.occasion
-      and unicode.name_key(booking.introduction.celebrant)
-        == unicode.name_key(introduction.celebrant)
+      and booking.introduction.repeats(introduction)
   })
 
   if is_repeat {
