@@ -83,9 +83,9 @@ test "a name or a message of only signs and emoji is refused, as a blank one is"
     tab.type("Your message", "Long life")
     tab.type("Your phone number", "0803 555 0142")
     (field, typed, refusal) = each(
-      ("Your message", "🎂🎉", "Enter a message of up to 300 characters."),
-      ("Who is it from?", "(❤️)", "Enter a name, in up to 120 characters."),
-      ("Whose birthday is it?", "(❤️)", "Enter a name, in up to 120 characters."),
+      ("Your message", "🎂🎉", "A message needs a word for the presenter to read."),
+      ("Who is it from?", "(❤️)", "A name needs a word for the presenter to read."),
+      ("Whose birthday is it?", "(❤️)", "A name needs a word for the presenter to read."),
     )
 
     tab.type(field, typed)
