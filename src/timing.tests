@@ -1,6 +1,7 @@
 // Greetings as people type them on their phones, from the form to the approved script.
 import test_tabs { css }
 import server/scenarios { TestClient }
+import ../share/airtime { Typed, typed_out }
 import ../share/wording { Introduction, Line, Message }
 import ./account { joined, signed_in }
 import ./approvals { approve_waiting, script_of, seconds_left }
@@ -9,6 +10,7 @@ import ./main { play }
 import ./orders { Request, send_order }
 import ./schedule { slot_on }
 import ./greetings
+import ./selling { order_form }
 
 with scenarios, test_tabs
 
@@ -103,6 +105,32 @@ test "the server refuses a message with no word in it, even if the form is skipp
       "\{\"segment_id\":\"{segment}\",\"request\":{request},\"words\":9}",
     )
     expect reply.status() == 400 and reply.text_at("field") == "request.line.message"
+  })
+}
+
+type FewTyped = List<Typed> where 1 <= it.size <= 3
+
+table WordingField | label: Str              | limit: Int {
+  celebrant        | "Whose birthday is it?" | 120
+  names            | "Who is it from?"       | 120
+  message          | "Your message"          | 300
+}
+
+test "a name or a message is only refused for what's wrong with it" (
+  field: WordingField,
+  parts: FewTyped,
+  is_long: Bool,
+) {
+  set_time_limit(5m)
+  play(() => {
+    tab = order_form(joined("ada"), "Ada", segment_of(signed_in("admin"), 60))
+    (written, count) = typed_out(parts, "")
+    text = written.replace("\n", " ")  // Enter would send the form.
+    tab.type(field.label, if is_long { "{text}a{".".repeat(field.limit)}" } else { "{text}." })
+    tab.click("Order this greeting")
+    refusal = tab.texts(css(".field-error")).join(" ")
+    expect refusal.contains("needs a word") == (count == 0 and not is_long)
+    expect refusal.contains("{field.limit} characters") == is_long
   })
 }
 
