@@ -50,7 +50,7 @@ The brief and the tickets don't settle these. Each says what the app does today.
 - The running order and the on-air screen show the message last, as typed. It needs no approval, and can't be reordered, joined or marked as read. So its seconds always count in the time to go, but it isn't in the counts of scripts and of those read. No listener is sent it, and no family pays for it.
 - A word is a run of letters and digits, in any alphabet, with their accents and tone marks. An apostrophe between two letters, straight or curled either way, doesn't part a word. Nor does an invisible joiner or a soft hyphen.
 - "&" and "+" are one word each. Any other sign, and any emoji, parts words as a space does and takes no time, so "mother-in-law" is three, and "1,000" and "10:30" are two each. A digit on a key, such as 7️⃣, is an emoji.
-- A name or a message with no word in it is refused, as a blank one is.
+- A name or a message with no word in it is refused, and its author is told that it needs one.
 - A script shows the wording as it was typed. A town with no word in it, such as a flag, is shown without "in". A town, a detail or a hint that's only dashes, dots or the like is left out.
 - A hint on how to say a name isn't read out, and takes no time.
 - An order books a whole number of words, which is at least what its introduction and its host's line need. The form suggests that number until one is typed, which then stays whatever the wording needs. After a reload it may go back to suggesting, and its cost does too. A listener can book up to 150, and a producer more.

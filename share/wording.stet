@@ -10,10 +10,12 @@ pub table Occasion | label: Str | opening: Str {
 }
 
 pub type Names = Text
-  where word_count(it) > 0 and it.char_count() <= 120, "Enter a name, in up to 120 characters."
+  where word_count(it) > 0, "A name needs a word for the presenter to read.",
+    it.char_count() <= 120, "Enter a name, in up to 120 characters."
 
 pub type Message = Text
-  where word_count(it) > 0 and it.char_count() <= 300, "Enter a message of up to 300 characters."
+  where word_count(it) > 0, "A message needs a word for the presenter to read.",
+    it.char_count() <= 300, "Enter a message of up to 300 characters."
 
 pub type Phrase = Text where it.char_count() <= 120, "Keep this to 120 characters."
 
