@@ -123,6 +123,19 @@ test "a booking moves with its greeting, and holds its seconds at the new speed"
   })
 }
 
+test "a booking that doesn't fit is told to book fewer words, and not to shorten wording that does" {
+  play(() => {
+    producer = signed_in("admin")
+    (first, short) = (on_sale(producer), on_sale(producer, priced(3, length: 19)))
+    refusal = "This needs 20 seconds, and that segment has 19 free. That's 1 too few. Book fewer words, or choose another segment."
+    expect new_host("Bola", short, words: 20) fails e and e.message == refusal
+    (ada, id) = new_host("Ada", first, words: 20)
+    expect move_as(ada, id, first, short) fails e and e.message == refusal
+    book(ada, id, 19)
+    move_as(ada, id, first, short)
+  })
+}
+
 const booked_free =
   "This was booked at ₦0, and that segment has a price, so ask the station to move it."
 
