@@ -5,7 +5,7 @@ import ../share/airtime { BookedWords }
 import ../share/wording { Introduction, Line, Names, Occasion, line_of }
 import ./account { joined, signed_in }
 import ./approvals {
-  approve_waiting, script_of, seconds_free, seconds_left, seen_now, whole_script,
+  approve_piece, approve_waiting, script_of, seconds_free, seconds_left, seen_now, whole_script,
 }
 import ./desk
 import ./greetings { stage_shown }
@@ -252,6 +252,81 @@ test "a host's move is refused just as the same order is, and then changes nothi
     ada.send(Server.rebooking.cancel(id, Seen.of(to)))
     _ = send_order(ada, to, request, ordered)
   })
+}
+
+type Booked = Int where 9 <= it <= 20
+type LineWords = Int where 3 <= it <= 12
+type Room = Int where 8 <= it <= 20
+type Attempt = order | hosts_move | producers_move
+
+// Ada's introduction has 5 words, and Bola's line 6. Her shortest line would make 8 words of her
+// own, so there's always a way to fit.
+test "a refusal for lack of room asks for just what's needed, and doing that is enough" (
+  attempt: Attempt,
+  booked: Booked,
+  line_words: LineWords,
+  approved_pieces: [Bool; 3],
+  room: Room,
+) {
+  set_time_limit(5m)
+  play(() => {
+    ordered = family(words: booked)
+    Family { producer, ada, id, .. } = ordered
+    to = list_slow_segment(producer, day: 3, length: room)
+    var line = line_of("ada", line_words), words: BookedWords = booked
+    for position, is_approved in approved_pieces {
+      if is_approved {
+        approve_piece(producer, id, position) catch e { expect e.kind is :invalid }
+      }
+    }
+
+    reword(ada, id, line)
+    approved = ada.send(Server.greetings.one(id)).celebration.reading?.words else 0
+    if attempt is :order { words = max(booked, 5 + line_words) }
+
+    // A booking can't go below its approved words, and only a producer's move ignores the rest.
+    wording = match attempt {
+      :order => 5 + line_words
+      :hosts_move => max(5 + line_words, approved)
+      :producers_move => approved
+    }
+
+    refusal = attempt.refusal(ordered, to, line, words) else {
+      expect max(words, wording) <= room
+      return
+    }
+
+    expect refusal.contains("shorten") == (wording > room)
+    expect refusal.contains("book fewer words") == (words > room)
+    if refusal.contains("shorten") {
+      line = line_of("ada", 3)
+      reword(ada, id, line)
+      producer.send(Server.approvals.send_back(seen_now(producer, id), 0, "Shorter.", true))
+    }
+
+    if refusal.contains("book fewer words") {
+      words = room
+      if attempt is not :order { book(ada, id, words) }
+    }
+
+    expect attempt.refusal(ordered, to, line, words) is none
+  })
+}
+
+// In lower case, or none if it's accepted.
+fn Attempt.refusal(self, ordered: Family, to: Str, line: Line, words: BookedWords) -> Text? {
+  Family { producer, ada, segment, id, .. } = ordered
+  {
+    match self {
+      :order => _ = send_order(ada, to, Request { ..request_from("ada"), line }, words)
+      :hosts_move => move_as(ada, id, segment, to)
+      :producers_move => move_as(producer, id, segment, to)
+    }
+  } catch e {
+    return e.message.lower_ascii()
+  }
+
+  none
 }
 
 const shared_warning =
