@@ -57,6 +57,7 @@ The brief and the tickets don't settle these. Each says what the app does today.
 - A booking holds the seconds that its words take at the segment's speed, rounded up, until it's canceled or moved, even once it's read. Approved wording that no booking covers holds its own seconds, rounded up once for each script.
 - Seconds that nothing holds are free, and those that no script takes are left. Listeners see only the free ones, and producers see both.
 - An order, a larger booking or anyone's move is refused if the holds wouldn't fit, and the refusal says by how many seconds. A booking moves with its greeting.
+- The refusal of an order or a move says to book fewer words, to shorten the wording, or both, whichever doesn't fit. A booking can't go below its approved words, so a move is told to do both if even those don't fit.
 - A host's move also needs free seconds for their introduction and own line as last saved, if that's longer than the booking. It then holds only its booking. A producer's move needs room only for the booking.
 - Only a producer can move a booking that's priced at ₦0 to a segment with a price, even from another that has one, and its host is told to ask the station. That doesn't apply to a greeting from before bookings.
 - A second order from one host for the same occasion and name in a segment is refused, and so is a host's move that would make one. A producer's move, even of their own greeting, isn't checked for that, and nor is an edit. Repeats that were placed before stay.

@@ -105,6 +105,7 @@ test "its host's move needs free seconds for their wording as last saved, but a 
     reword(ada, adas, line_of("Ada", 5))
     expect move_as(ada, adas, tuesday, friday) fails e
       and e.message.starts_with("This needs 10 seconds, and that segment has 9 free.")
+      and e.message.ends_with("Shorten the wording, or choose another segment.")
     expect seconds_free(producer, tuesday) == 21
 
     book(chidi, chidis, 9)

@@ -32,7 +32,7 @@ export mutation move(
   if not access.is_producer(user) {
     check_hosts_move(db, user, booking, listing, tx.now)
   } else if booking.booked_words is some(words) {
-    orders.check_room(listing, words)
+    orders.check_room(listing, words, booking.approved_words())
   }
 
   rebook(edit db, id, segment_id, to)
@@ -112,9 +112,11 @@ fn check_hosts_move(db: State, host: User, booking: Booking, to: Listing, now: M
     )
   }
 
-  line = access.own_line(db, host, booking.id).line
-  words = max(booking.introduction.words() + line.words(), booking.booked_words else 0)
-  orders.check_suits(db, host, to, booking.introduction, words)
+  // A booking can't go below its approved words, so to book fewer, those may have to be cut too.
+  saved = booking.introduction.words() + access.own_line(db, host, booking.id).line.words()
+  booked = booking.booked_words else 0
+  wording = if booked > 0 { max(saved, booking.approved_words()) } else { saved }
+  orders.check_suits(db, host, to, booking.introduction, booked, wording)
 }
 
 fn rebook(edit db: State, id: Str, from: Str, to: Text?) {

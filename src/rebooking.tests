@@ -162,7 +162,7 @@ test "anyone's move needs room for the booking, and a host's can't be a repeat" 
     tab.click("More for Mama Ngozi")
     tab.click("Move to another segment…")
     tab.click("Move it")
-    no_room = "This needs 13 seconds, and that segment has 12 free. That's 1 too few. Shorten it, or choose another segment."
+    no_room = "This needs 13 seconds, and that segment has 12 free. That's 1 too few. Shorten the wording and book fewer words, or choose another segment."
     expect tab.is_visible(no_room)
     expect move_as(producer, id, tuesday, twelve_free) fails e and e.message == no_room
 
@@ -208,6 +208,9 @@ type Words = Int where 3 <= it <= 16
 type Seconds = Int where 12 <= it <= 35
 type Whose = own | canceled | relatives
 
+// An order has no booking yet and nothing approved, so the advice that follows may differ.
+fn reason_in(refusal: Str) -> Text { refusal.cut_text("too few.").0 }
+
 // Ada's edits wait, so what she last saved isn't what's approved, and may be over her booking. The
 // segments' speeds differ too.
 test "a host's move is refused just as the same order is, and then changes nothing" (
@@ -244,7 +247,8 @@ test "a host's move is refused just as the same order is, and then changes nothi
     ordered: BookedWords? = if request.introduction.words() + words < 16 { 16 } else { none }
     before = producer.send(Server.desk.open(segment))
     move_as(ada, id, segment, to) catch refusal {
-      expect send_order(ada, to, request, ordered) fails e and e.message == refusal.message
+      expect send_order(ada, to, request, ordered) fails e
+        and reason_in(e.message) == reason_in(refusal.message)
       expect producer.send(Server.desk.open(segment)) == before
       return
     }
