@@ -165,6 +165,42 @@ test "only a producer moves a ₦0 booking to a segment with a price, where it's
   })
 }
 
+const raised_free =
+  "This was booked at ₦0, and its segment has a price, so ask the station to book more words."
+
+test "only a producer raises a ₦0 booking that's moved to a segment with a price, and it stays free" {
+  play(() => {
+    producer = signed_in("admin")
+    (free, paid) = (on_sale(producer, priced(price: 0)), on_sale(producer, priced(3, price: 500)))
+    (ada, id) = new_host("Ada", free, words: 20)
+    book(ada, id, 30)
+    move_as(producer, id, free, paid)
+    tab = ada.open_tab("/greetings/{id}")
+    tab.click("Change the booking")
+    tab.type("Words to book", "31")
+    tab.click("Save")
+    expect tab.is_visible(raised_free) and seconds_free(producer, paid) == 30
+    tab.type("Words to book", "25")
+    tab.click("Save")
+    expect book(ada, id, 26) fails e and e.message == raised_free
+    book(producer, id, 40)
+    expect bill_of(ada, id).cost == 0 and seconds_free(producer, paid) == 20
+  })
+}
+
+test "a host can't raise a ₦0 booking for as long as its own segment has a price" {
+  play(() => {
+    (producer, free) = (signed_in("admin"), priced(price: 0))
+    segment = on_sale(producer, free)
+    (bola, id) = new_host("Bola", segment)
+    _ = producer.send(Server.schedule.change(segment, Edit.of(free, priced())))
+    expect book(bola, id, 10) fails e and e.message == raised_free
+    book(bola, id, 9)
+    _ = producer.send(Server.schedule.change(segment, Edit.of(priced(), free)))
+    book(bola, id, 10)
+  })
+}
+
 test "a host can move a booking that has a price to a ₦0 segment, and back" {
   play(() => {
     producer = signed_in("admin")
