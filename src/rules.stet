@@ -117,6 +117,15 @@ pub State is saved_state.Stored {
       tx.keeps_rule("only a producer moves a free booking to a priced segment", stays_free)
     proved require kept_free
 
+    no_free_words = user.is_producer or greetings.all_changes(before.greetings, (id, was, now) => {
+      (now?.booked_words else 0) <= (was?.booked_words else 0)
+        or not rides_free(before, id, now?.segment_id)
+    })
+
+    kept_size =
+      tx.keeps_rule("only a producer raises a free booking in a priced segment", no_free_words)
+    proved require kept_size
+
     same_messages = keeps_messages(before, after)
     kept_messages = tx.keeps_rule(
       "only a producer changes a sponsor's message",

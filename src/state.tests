@@ -248,6 +248,20 @@ test "only a producer moves a free booking to a priced segment" {
   expect keeps_rules("producer", before, moved) and keeps_rules("ada", before, earlier_moved)
 }
 
+test "only a producer raises a free booking in a priced segment" {
+  (own_price, price_there): (Price, Price) = (each(0, 100), each(0, 1))
+  var before = sample_state()
+  before.orders.put("long", Private("ada", Order { ..adas_order(), code: "Y", price: own_price }))
+  before.segments.put("booked", Segment { slot: Slot { ..slot_on(), price: price_there } })
+  put_booked(edit before, "long", 20)
+
+  var raised = copy before, lowered = copy before
+  put_booked(edit raised, "long", 21)
+  put_booked(edit lowered, "long", 19)
+  expect keeps_rules("ada", before, raised) == (own_price > 0 or price_there == 0)
+  expect keeps_rules("producer", before, raised) and keeps_rules("ada", before, lowered)
+}
+
 test "a new greeting has a booking, and an earlier one never gets any" {
   expect who_may(db => db.greetings.put("new", adas_greeting())).is_empty()
   expect who_may(db => put_booked(edit db, "mama", 9, "early")).is_empty()
