@@ -65,7 +65,8 @@ pub fn Introduction.repeats(self, other: Introduction) -> Bool {
   @occasion == other.occasion and name_words(@celebrant) == name_words(other.celebrant)
 }
 
-// In lower case, with their accents. Unicode calls "ʼ" a letter, but it's an apostrophe to a reader.
+// In lower case, with their accents. Unicode calls "ʼ" a letter, but it's an apostrophe to a
+// reader.
 fn name_words(celebrant: Str) -> List<Text> {
   split_words(celebrant.replace("ʼ", "'")).map(word => unicode.name_key(word))
 }

@@ -119,5 +119,11 @@ fn own_order(db: State, user: User, booking: Booking) -> OwnOrder? {
   order = access.own_order(db, user, booking.id)
   review = booking.introduction_review(order.note)
   bill = OrderFacts.of(order).bill(booking.booked_words)
-  OwnOrder { code: order.code, phone: order.phone, bill, approved: booking.approved_introduction(), review }
+  OwnOrder {
+    code: order.code,
+    phone: order.phone,
+    bill,
+    approved: booking.approved_introduction(),
+    review,
+  }
 }

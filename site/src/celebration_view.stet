@@ -56,7 +56,12 @@ pub view ScriptCard(celebration: Celebration, children: view()) {
 
 // What a line that's being typed would add to the script. Until there's one, it's timed after just
 // the introduction.
-pub view LineCost(celebration: Celebration, line: Line?, in_place_of: Line? = none, order: OwnOrder? = none) {
+pub view LineCost(
+  celebration: Celebration,
+  line: Line?,
+  in_place_of: Line? = none,
+  order: OwnOrder? = none,
+) {
   if line is some(typed) and celebration.listing is some(listing) {
     before = celebration.reading?.words else celebration.introduction.words()
     after = before - (in_place_of?.words() else 0) + typed.words()

@@ -72,6 +72,7 @@ fn hosts_excess(
 // A form may be open on wording that's approved already, while the other piece is what's over.
 view HostWarning(excess: Excess?, beside: Piece, is_saved: Bool) {
   Excess { over, waiting } = excess else return
+
   match waiting {
     [piece] if piece == beside => <PieceWarning over={over} is_saved={is_saved}/>
     [other] => <PieceWarning subject="Your {other.name} is" over={over} is_saved={true}/>

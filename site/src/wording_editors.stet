@@ -19,7 +19,12 @@ pub view LineEditor(celebration: Celebration, order: OwnOrder?, own: OwnLine, on
     }
   >
     <LineFields line={edit @draft}/>
-    <LineCost celebration={celebration} line={@draft.value()} in_place_of={own.approved} order={order}/>
+    <LineCost
+      celebration={celebration}
+      line={@draft.value()}
+      in_place_of={own.approved}
+      order={order}
+    />
     <Buttons on.cancel={on.close()}/>
   </form>
 }
@@ -41,7 +46,12 @@ pub view IntroductionEditor(celebration: Celebration, order: OwnOrder, own: OwnL
     if not @is_shared {
       <IntroductionFields introduction={edit @draft.introduction}/>
       if @draft.introduction.value() is some(typed) {
-        <IntroductionWarning celebration={celebration} order={order} introduction={typed} own={own}/>
+        <IntroductionWarning
+          celebration={celebration}
+          order={order}
+          introduction={typed}
+          own={own}
+        />
       }
     }
     <PhoneField phone={edit @draft.phone}/>
