@@ -1,10 +1,7 @@
 # Notes
 
 ## Open questions
-The brief and the tickets don't settle these. Each says what the app does today.
-
-- **May a sponsor's message run beyond its segment?** It may not, since it's a script, and rule 1 counts it. So it leaves fewer seconds to sell, and is refused in a segment that's sold out until a producer lengthens that.
-- **Should a host be able to raise a ₦0 booking that's in a segment with a price?** They can, up to 150 words, and it stays free. That happens once a producer moves it there, or gives its segment a price.
+There are none.
 
 ## Rules that must always hold
 1. A segment's scripts, with its sponsor's message, never take longer than the segment. Each script counts its introduction once, and is rounded up to whole seconds.
@@ -26,6 +23,7 @@ The brief and the tickets don't settle these. Each says what the app does today.
 17. Doing so changes no greeting's wording, approval, booking or cost.
 18. An order books the number in "Words to book", and the seconds and cost beside its button are for that number.
 19. A host is never told that wording can't be approved when it can.
+20. A listener never raises a ₦0 booking in a segment with a price.
 
 | Who | Sees | Does |
 |-|-|-|
@@ -46,7 +44,7 @@ The brief and the tickets don't settle these. Each says what the app does today.
 - Each segment has its own reading speed, since presenters change, and its own price per word, in whole naira from 0 to 10,000. A new one starts with the speed, the price and the sponsor's message of the one that was added last.
 - A segment can't be shortened or slowed so far that its holds and its sponsor's message wouldn't fit, and can't be deleted while it has greetings.
 - A sponsor's message has up to 300 characters. A blank one means none, and any other has to have a word in it. Several mornings each get their own copy. It can be changed at any time, even on air.
-- The message holds its own seconds, rounded up, which are neither free nor left. One that needs more than are free, counting those of the message that it replaces, is refused, and the refusal says by how many.
+- The message holds its own seconds, rounded up, which are neither free nor left. One that needs more than are free, counting those of the message that it replaces, is refused, and the refusal says by how many. So a sold-out segment has to be lengthened first.
 - The running order and the on-air screen show the message last, as typed. It needs no approval, and can't be reordered, joined or marked as read. So its seconds always count in the time to go, but it isn't in the counts of scripts and of those read. No listener is sent it, and no family pays for it.
 - A word is a run of letters and digits, in any alphabet, with their accents and tone marks. An apostrophe between two letters, straight or curled either way, doesn't part a word. Nor does an invisible joiner or a soft hyphen.
 - "&" and "+" are one word each. Any other sign, and any emoji, parts words as a space does and takes no time, so "mother-in-law" is three, and "1,000" and "10:30" are two each. A digit on a key, such as 7️⃣, is an emoji.
@@ -60,6 +58,7 @@ The brief and the tickets don't settle these. Each says what the app does today.
 - The refusal of an order or a move says to book fewer words, to shorten the wording, or both, whichever doesn't fit. A booking can't go below its approved words, so a move is told to do both if even those don't fit.
 - A host's move also needs free seconds for their introduction and own line as last saved, if that's longer than the booking. It then holds only its booking. A producer's move needs room only for the booking.
 - Only a producer can move a booking that's priced at ₦0 to a segment with a price, even from another that has one, and its host is told to ask the station. That doesn't apply to a greeting from before bookings.
+- While a ₦0 booking's segment has a price, only a producer can raise it, and it stays free. Its host is told to ask the station, and can still lower it.
 - A second order from one host for the same occasion and name in a segment is refused, and so is a host's move that would make one. A producer's move, even of their own greeting, isn't checked for that, and nor is an edit. Repeats that were placed before stay.
 - Two names are the same if they have the same words in the same order, whatever their capitals, their kind of apostrophe, and the spaces, signs or emoji around the words. Accents tell names apart. So do "&" and "+", which are words, and an apostrophe inside a word, as in "Sa'id" and "Said".
 - A greeting's approved words are those of its own lines in the script, and of the introduction if that's its own. An introduction that's left behind counts against nobody's booking. An approval that would go beyond the booking is refused, and the refusal says by how many words.

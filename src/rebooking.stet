@@ -69,6 +69,14 @@ export mutation change_words(
   }
 
   wanted = words.over(booked)
+  is_free_raise =
+    wanted > booked and booking.listing is some(listing) and is_free_in(db, user, booking, listing)
+  if is_free_raise and not access.is_producer(user) {
+    fail calls.invalid(
+      "This was booked at ₦0, and its segment has a price, so ask the station to book more words."
+    )
+  }
+
   access.check_may_book(user, wanted, already_booked: booked)
   check_new_words(booking, booked, wanted)
   _ = db.segments.update(segment_id, segment => { segment = segment.with_hold(id, wanted) })
@@ -104,9 +112,7 @@ fn check_hosts_move(db: State, host: User, booking: Booking, to: Listing, now: M
     fail calls.invalid("Its segment has started, so ask the station to move it.")
   }
 
-  // A greeting keeps its price, so it would get for nothing the seconds that others pay for.
-  is_free = booking.booked_words is not none and access.order(db, host, booking.id).price == 0
-  if is_free and to.slot.price > 0 {
+  if is_free_in(db, host, booking, to) {
     fail calls.invalid(
       "This was booked at ₦0, and that segment has a price, so ask the station to move it."
     )
@@ -117,6 +123,13 @@ fn check_hosts_move(db: State, host: User, booking: Booking, to: Listing, now: M
   booked = booking.booked_words else 0
   wording = if booked > 0 { max(saved, booking.approved_words()) } else { saved }
   orders.check_suits(db, host, to, booking.introduction, booked, wording)
+}
+
+// A greeting keeps its price, so it would get for nothing the seconds that others pay for.
+fn is_free_in(db: State, user: User, booking: Booking, listing: Listing) -> Bool {
+  booking.booked_words is not none
+    and access.order(db, user, booking.id).price == 0
+    and listing.slot.price > 0
 }
 
 fn rebook(edit db: State, id: Str, from: Str, to: Text?) {
