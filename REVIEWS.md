@@ -1,5 +1,7 @@
 # Reviews
 
+Of the bugs below, only 4 and 8 are still open.
+
 ## 2027-01-09, after sponsors' messages
 
 **Tried in scenes, some of them in Chromium:** changing earlier fields of the order form, a reload, Back and a lost reply; double presses; a segment that's deleted while it's chosen for a move; joining and then canceling; edits with markup and blank lines; mistyped codes; a late tick and a restart; moves during the show and after midnight; printing; and the store from before bookings.
