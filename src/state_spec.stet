@@ -33,7 +33,7 @@ pub spec fn State.holds_each_booking(self) -> Bool {
 
 pub proof fn new_state_holds_each_booking() { claim State {}.holds_each_booking() }
 
-// Rule 14 in NOTES.md. A segment only knows its own holds, and this is about what the family
+// Rule 13 in NOTES.md. A segment only knows its own holds, and this is about what the family
 // booked.
 pub proof fn nothing_is_approved_beyond_a_booking(db: State, id: Text, segment_id: Text) {
   require db.is_valid() and db.holds_each_booking()
