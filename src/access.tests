@@ -5,18 +5,21 @@ import server/scenarios { TestClient, anonymous, checkpoint }
 import server/two_worlds
 import ../share/wording { Introduction, for_mama, for_the_couple, line_of }
 import ./account { joined, mailed_code, signed_in }
-import ./approvals { approve_waiting, seen_now }
-import ./lines { Family, code_of, family }
-import ./main { play }
-import ./orders { Particulars, place_order, request_from }
-import ./people { invited }
-import ./schedule { list_segment }
-import ./rebooking { book }
-import ./greetings
-import ./reset
-import ./payments
+import ./approvals
 import ./desk
+import ./greetings
+import ./helpers {
+  Family, approve_waiting, book, code_of, family, list_segment, place_order, request_from, seen_now,
+}
+import ./lines
+import ./main { play }
 import ./on_air
+import ./orders { Particulars }
+import ./payments
+import ./people { invited }
+import ./rebooking
+import ./reset
+import ./schedule
 
 // This fails if a user can see or change what's another's, or use what's only for staff. It finds
 // each export by itself. What the app is meant to share is listed here.

@@ -1,66 +1,18 @@
 import calls { Edit }
-import server/scenarios { TestClient }
+import server/scenarios
 import ../share/wording { for_the_couple, line_of }
 import ./account { joined }
-import ./desk { Entry }
 import ./greetings
-import ./lines { Family, family, reword }
+import ./helpers {
+  Family, approve_piece, approve_waiting, entry_for, family, list_segment, place_order, reword,
+  script_of, seconds_free, seconds_left, seen_now, send_piece_back, slot_on, whole_script,
+}
+import ./lines
 import ./main { play }
-import ./orders { place_order }
 import ./rebooking
-import ./schedule { list_segment, slot_on }
+import ./schedule
 
 with scenarios
-
-// A greeting as the producer's desk has it now.
-pub fn entry_for(producer: TestClient, id: Str) -> Entry {
-  listing = producer.send(Server.greetings.one(id)).celebration.listing else panic("it's canceled")
-  entries = producer.send(Server.desk.open(listing.id)).entries
-  copy (entries.first_where(entry => entry.id == id) else panic("it isn't on the desk"))
-}
-
-// A canceled greeting isn't on any desk, so all that a stale screen could send is its id.
-pub fn seen_now(producer: TestClient, id: Str) -> Seen<Submission> {
-  if producer.send(Server.greetings.one(id)).celebration.stage is :canceled {
-    return Seen.of(Submission { greeting_id: id, segment_id: none, pieces: [] })
-  }
-
-  Seen.of(entry_for(producer, id).submission)
-}
-
-// The introduction is at position 0, and the host's line at 1.
-pub fn approve_piece(producer: TestClient, id: Str, position: Int) {
-  producer.send(Server.approvals.approve(seen_now(producer, id), position))
-}
-
-pub fn send_piece_back(producer: TestClient, id: Str, position: Int, note: Note) {
-  producer.send(Server.approvals.send_back(seen_now(producer, id), position, note))
-}
-
-pub fn approve_waiting(producer: TestClient, id: Str) {
-  expect entry_for(producer, id).all_waiting is not none
-  producer.send(Server.approvals.approve_all(seen_now(producer, id)))
-}
-
-// The script's sentences, as someone in the family sees them.
-pub fn script_of(reader: TestClient, id: Str) -> List<Text> {
-  reading = reader.send(Server.greetings.one(id)).celebration.reading else return []
-  [reading.introduction.text()] + reading.lines.map(line => line.text())
-}
-
-pub fn seconds_left(producer: TestClient, segment_id: Str) -> Int {
-  producer.send(Server.desk.open(segment_id)).seconds_left
-}
-
-pub fn seconds_free(producer: TestClient, segment_id: Str) -> Int {
-  producer.send(Server.desk.open(segment_id)).listing.seconds_free
-}
-
-pub const whole_script: List<Text> = [
-  "Happy birthday to Mama Ngozi!",
-  "From ada: joy joy",
-  "From bola: joy joy joy joy",
-]
 
 test "wording enters the script a piece at a time, beginning with the introduction" {
   play(() => {

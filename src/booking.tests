@@ -5,13 +5,14 @@ import test_tabs { css }
 import server/scenarios { TestClient, wait }
 import ../share/wording { Names, Occasion, line_of }
 import ./account { joined, signed_in }
-import ./approvals { approve_waiting, entry_for, script_of, seen_now }
+import ./approvals
 import ./greetings
+import ./helpers {
+  approve_waiting, code_of, entry_for, list_segment, place_order, reword, reword_introduction,
+  script_of, seen_now,
+}
 import ./joins { Target }
-import ./lines { code_of, reword }
 import ./main { play }
-import ./orders { place_order, reword_introduction }
-import ./schedule { list_segment }
 
 type Which = Int where 0 <= it <= 2
 

@@ -1,10 +1,10 @@
 import test_tabs { css }
 import server/scenarios { becomes_true, wait }
 import ../share/wording { for_the_couple, line_of }
-import ./approvals { approve_waiting, approve_piece, script_of, whole_script }
-import ./lines { Family, family, reword }
+import ./helpers {
+  Family, approve_piece, approve_waiting, family, place_order, reword, script_of, whole_script,
+}
 import ./main { play }
-import ./orders { place_order }
 
 with scenarios, test_tabs
 

@@ -1,47 +1,20 @@
-// Greetings from before bookings. earlier_data/ is a store that the release before them saved, in
-// a scene. Its orders are all for Mama, with a line of 4 words.
-// - Tuesday's segment has 30 seconds, at a word a second. Ada's order is approved and ticked as
-//   paid, and Bola's is waiting.
-// - Wednesday's is `slot_on(3, length: 16)`. Ada's order and Dayo's are waiting.
-import calls { Edit, Seen }
+// Greetings from before bookings. `play_earlier`, in helpers.tests, says which there are.
+import calls { Edit }
 import tasks
 import test_tabs { css }
-import server/scenarios { TestClient, kill, start, wait }
+import server/scenarios { kill, start }
 import ../share/slot { Slot }
-import ../share/wording { Introduction, line_of }
+import ../share/wording { line_of }
 import ./account { joined, signed_in }
-import ./approvals { approve_piece, approve_waiting, script_of, seconds_free, seen_now }
-import ./desk
-import ./joins { join_to_mama }
-import ./lines { code_of, reword }
-import ./main { play_on }
-import ./orders { new_host, place_order, request_from }
-import ./rebooking { book, move_as }
-import ./schedule { list_slow_segment, slot_on }
+import ./approvals
+import ./helpers {
+  Earlier, approve_piece, approve_waiting, book, code_of, join_to_mama, list_slow_segment, move_as,
+  new_host, play_earlier, request_from, reword, script_of, seconds_free, seen_now, slot_on,
+}
+import ./orders
+import ./schedule
 
 with scenarios
-
-const saved_files = embed "earlier_data/"
-
-// `adas` and `bolas` are the orders for Tuesday.
-pub data Earlier { producer: TestClient, tuesday: Text, wednesday: Text, adas: Text, bolas: Text }
-
-pub fn play_earlier(scene: fn(Earlier)) {
-  paths = saved_files.map(file => "data/{file.0}")
-  play_on(List.filled_by(paths.size, i => (paths[i][..], saved_files[i].1)), () => {
-    wait(1m)  // so that new rows come after the saved ones
-    producer = signed_in("admin")
-    segments = producer.send(Server.schedule.coming()).map(it => it.id)
-    ids = producer.send(Server.desk.open(segments[0])).entries.map(it => it.id)
-    scene(Earlier {
-      producer,
-      tuesday: segments[0],
-      wednesday: segments[1],
-      adas: ids[0],
-      bolas: ids[1],
-    })
-  })
-}
 
 test "an earlier greeting is approved against free seconds, and never takes a booking's"
     with test_tabs {

@@ -6,10 +6,8 @@ import server/scenarios { TestClient, wait }
 import ../share/slot { Slot }
 import ./account { joined, signed_in }
 import ./greetings
+import ./helpers { bill_of, new_host, newest_of, on_sale, order_form, priced, set_message }
 import ./main { play }
-import ./orders { new_host }
-import ./selling { bill_of, newest_of, on_sale, order_form, priced }
-import ./thanking { set_message }
 import ./schedule
 
 with scenarios, test_tabs

@@ -1,23 +1,17 @@
 import calls { Edit, Seen }
 import test_tabs { css }
-import server/scenarios { TestClient, wait }
+import server/scenarios { wait }
 import ../share/wording { for_mama, for_the_couple }
 import ./account { joined, signed_in }
-import ./approvals { approve_waiting, send_piece_back, whole_script }
-import ./lines { Family, family }
+import ./helpers {
+  Family, approve_waiting, family, list_segment, list_slow_segment, place_order, send_piece_back,
+  slot_on, whole_script,
+}
 import ./main { play }
-import ./orders { Particulars, place_order }
-import ./schedule { list_segment, list_slow_segment, slot_on }
+import ./orders { Particulars }
+import ./schedule
 
 with scenarios, test_tabs
-
-// The badge at the top of a greeting's page.
-pub fn stage_shown(reader: TestClient, id: Str) -> Text {
-  tab = reader.open_tab("/greetings/{id}")
-  shown = tab.texts(css(".celebration .badge")).join(" ")
-  tab.close()
-  shown
-}
 
 test "a listener chooses a segment, sees the script as they type, and orders it" {
   play(() => {

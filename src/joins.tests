@@ -1,25 +1,18 @@
 import test_tabs { css }
-import server/scenarios { TestClient, wait }
-import ../share/wording { for_mama, for_the_couple }
+import server/scenarios { wait }
+import ../share/wording { for_the_couple }
 import ./account { joined }
-import ./approvals {
-  approve_piece, approve_waiting, entry_for, script_of, seconds_left, seen_now, whole_script,
+import ./helpers {
+  Family, approve_piece, approve_waiting, code_of, entry_for, family, join_to_mama, list_segment,
+  place_order, reword_introduction, script_of, seconds_left, seen_now, whole_script,
 }
-import ./lines { Family, code_of, family }
 import ./main { play }
-import ./orders { place_order, reword_introduction }
 import ./rebooking
-import ./schedule { list_segment }
 
 with scenarios
 
 // 6 words. With a line of 4, that's 5 seconds as a script of its own.
 fn for_mrs_eze() -> Introduction { Introduction { celebrant: "Mrs Ngọzi Eze" } }
-
-pub fn join_to_mama(producer: TestClient, id: Str, mamas_id: Str) {
-  target = Seen.of(Target { id: mamas_id, introduction: for_mama() })
-  producer.send(Server.joins.join(seen_now(producer, id), target))
-}
 
 test "the desk suggests a join, which fits wording that was too long for its booking"
     with test_tabs {

@@ -1,45 +1,12 @@
 import test_tabs { css, open_tab }
-import server/scenarios { TestClient, wait }
-import ../share/airtime { BookedWords }
+import server/scenarios { wait }
 import ../share/wording { line_of }
-import ./account { join_by_form, joined, signed_in }
+import ./account { join_by_form, joined }
+import ./helpers { Family, code_of, current_line, family, reword }
 import ./main { play }
-import ./orders { place_order }
-import ./schedule { list_segment }
+import ./orders
 
 with scenarios
-
-// Ada has ordered Mama's greeting for tomorrow, with a line of 4 words. Bola has added one of 6.
-// With the introduction that's 15, and nothing is approved yet.
-pub data Family {
-  producer: TestClient,
-  ada: TestClient,
-  bola: TestClient,
-  segment: Text,
-  id: Text,
-  code: Text,
-}
-
-pub fn family(length: Int = 60, words: BookedWords = 15) -> Family {
-  (producer, ada, bola) = (signed_in("admin"), joined("ada"), joined("bola"))
-  segment = list_segment(producer, length: length)
-  id = place_order(ada, segment, words: words)
-  code = code_of(ada, id)
-  _ = bola.send(Server.lines.add(code, line_of("bola", 6)))
-  Family { producer, ada, bola, segment, id, code }
-}
-
-pub fn code_of(host: TestClient, id: Str) -> Text {
-  host.send(Server.greetings.one(id)).order?.code else panic("they aren't the host")
-}
-
-pub fn current_line(author: TestClient, id: Str) -> Line {
-  author.send(Server.greetings.one(id)).line?.line else panic("they have no line")
-}
-
-pub fn reword(author: TestClient, id: Str, line: Line) {
-  _ = author.send(Server.lines.change(id, Edit.of(current_line(author, id), line)))
-}
 
 test "a relative follows the host's link, joins, and adds a line" with test_tabs {
   play(() => {

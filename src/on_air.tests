@@ -1,25 +1,19 @@
 import test_tabs { css }
-import server/scenarios { TestClient, becomes_true, kill, start, wait }
+import server/scenarios { becomes_true, kill, start, wait }
 import ../share/wording { Introduction, Names, for_the_couple, line_of }
-import ./account { joined, signed_in }
-import ./approvals { approve_waiting, approve_piece, script_of, send_piece_back, whole_script }
+import ./account { joined }
 import ./desk
-import ./greetings { stage_shown }
-import ./joins { join_to_mama }
-import ./lines { Family, family, reword }
+import ./helpers {
+  Family, JoinedOrders, approve_piece, approve_waiting, family, join_to_mama, joined_orders,
+  list_slow_segment, new_host, place_order, reading_now, reword, reword_introduction, script_of,
+  send_piece_back, stage_shown, whole_script,
+}
+import ./lines
 import ./main { play }
-import ./orders { new_host, place_order, reword_introduction }
 import ./rebooking
-import ./schedule { list_slow_segment }
 import ./studio
 
 with scenarios
-
-pub fn reading_now(producer: TestClient, id: Str) -> Seen<Reading> {
-  Seen.of(
-    producer.send(Server.greetings.one(id)).celebration.reading else panic("it has no script")
-  )
-}
 
 test "a producer reads through the scripts, and the family is told" with test_tabs {
   play(() => {
@@ -91,25 +85,6 @@ test "a script that has gained a line since it was shown isn't marked as read" {
     expect producer.send(Server.on_air.mark_read(segment, id, seen)) fails e
       and e.code == "changed_elsewhere"
   })
-}
-
-// Ada's order is approved. Bola's is joined to it, with his line waiting.
-pub data JoinedOrders {
-  producer: TestClient,
-  segment: Text,
-  ada: TestClient,
-  adas: Text,
-  bola: TestClient,
-  bolas: Text,
-}
-
-pub fn joined_orders() -> JoinedOrders {
-  producer = signed_in("admin")
-  segment = list_slow_segment(producer)
-  ((ada, adas), (bola, bolas)) = (new_host("Ada", segment), new_host("Bola", segment))
-  approve_waiting(producer, adas)
-  join_to_mama(producer, bolas, adas)
-  JoinedOrders { producer, segment, ada, adas, bola, bolas }
 }
 
 test "a joined greeting with no line in the script isn't read with it, and can be moved"

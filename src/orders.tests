@@ -1,60 +1,14 @@
 import calls { Seen }
-import server/scenarios { TestClient, kill, start, wait }
-import ../share/wording { Names, for_mama, for_the_couple, line_of }
+import server/scenarios { kill, start, wait }
+import ../share/wording { Names, for_the_couple, line_of }
 import ./account { joined, signed_in }
 import ./greetings
-import ./lines { code_of }
+import ./helpers { code_of, list_segment, place_order, request_from }
+import ./lines
 import ./main { play }
 import ./rebooking
-import ./schedule { list_segment }
 
 with scenarios
-
-// The line is from the client's name. With Mama's introduction, it comes to 9 words and 5 seconds.
-pub fn request_from(name: Str, introduction: Introduction = for_mama()) -> Request {
-  Request { introduction, line: line_of(name, 4), phone: "0803 555 0142" }
-}
-
-// Returns the greeting's id. Without `words`, this books just those that the request needs.
-pub fn send_order(
-  host: TestClient,
-  segment_id: Str,
-  request: Request,
-  words: BookedWords? = none,
-) -> Text {
-  needed =
-    BookedWords.of(request.introduction.words() + request.line.words()) else panic("too long")
-  host.send(Server.orders.place(segment_id, request, words else needed))
-}
-
-pub fn place_order(
-  host: TestClient,
-  segment_id: Str,
-  introduction: Introduction = for_mama(),
-  words: BookedWords? = none,
-) -> Text {
-  send_order(
-    host,
-    segment_id,
-    request_from(host.send(Server.account.my_name()), introduction),
-    words,
-  )
-}
-
-// Someone who has just joined, and ordered "Long life" for Mama, which is 9 words.
-pub fn new_host(name: Names, segment_id: Str, words: BookedWords = 9) -> (TestClient, Text) {
-  host = joined(name.lower_ascii())
-  request = Request { ..request_from(name), line: Line { names: name, message: "Long life" } }
-  id = send_order(host, segment_id, request, words)
-  (host, id)
-}
-
-pub fn reword_introduction(host: TestClient, id: Str, introduction: Introduction) {
-  details = host.send(Server.greetings.one(id))
-  phone = details.order?.phone else panic("they aren't the host")
-  was = Particulars { introduction: details.celebration.introduction, phone }
-  _ = host.send(Server.orders.change(id, Edit.of(was, Particulars { introduction, phone })))
-}
 
 test "an order waits for approval, and holds its seconds meanwhile" {
   play(() => {

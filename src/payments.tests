@@ -3,9 +3,9 @@ import test_tabs { css }
 import extra/data_table { Query }
 import server/scenarios { TestClient, becomes_true, wait }
 import ../share/wording { for_the_couple, line_of }
-import ./lines { Family, family }
+import ./helpers { Family, family, send_order }
 import ./main { play }
-import ./orders { Phone, Request, send_order }
+import ./orders { Phone, Request }
 import ./rebooking
 
 with scenarios

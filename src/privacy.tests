@@ -1,7 +1,7 @@
 // The proofs would all pass if `with_secret` never made another world. These tests set it beside
 // the table in NOTES.md. Ada hosts Mama's greeting and Dayo the couple's. Bola has a line in both.
 import ../share/wording { for_mama, for_the_couple, line_of }
-import ./schedule { slot_on }
+import ./helpers { slot_on }
 import ./script { Script }
 import ./state { adas_greeting, adas_order, couples_script, sample_state }
 

@@ -1,19 +1,22 @@
 import calls { Edit }
 import test_tabs { css }
-import server/scenarios { TestClient, wait }
+import server/scenarios { wait }
 import ../share/airtime { BookedWords }
 import ../share/wording { Introduction, Line, Names, Occasion, line_of }
 import ./account { joined, signed_in }
-import ./approvals {
-  approve_piece, approve_waiting, script_of, seconds_free, seconds_left, seen_now, whole_script,
-}
+import ./approvals
 import ./desk
-import ./greetings { stage_shown }
-import ./lines { Family, code_of, family, reword }
+import ./greetings
+import ./helpers {
+  Family, JoinedOrders, approve_piece, approve_waiting, book, code_of, family, joined_orders,
+  list_segment, list_slow_segment, move_as, new_host, place_order, reading_now, request_from,
+  reword, reword_introduction, script_of, seconds_free, seconds_left, seen_now, send_order, slot_on,
+  stage_shown, whole_script,
+}
+import ./lines
 import ./main { play }
-import ./on_air { JoinedOrders, joined_orders, reading_now }
-import ./orders { Request, new_host, place_order, request_from, reword_introduction, send_order }
-import ./schedule { list_segment, list_slow_segment, slot_on }
+import ./orders { Request }
+import ./schedule
 
 with scenarios
 
@@ -94,15 +97,6 @@ test "a relative can't move or cancel a greeting" with test_tabs {
     expect bola.send(Server.rebooking.cancel(id, Seen.of(segment))) fails e
       and e.message == "Only the host or a producer can do that."
   })
-}
-
-pub fn book(user: TestClient, id: Str, words: BookedWords) {
-  booked = user.send(Server.greetings.one(id)).celebration.allowance?.booked else words
-  _ = user.send(Server.rebooking.change_words(id, Edit.of(booked, words)))
-}
-
-pub fn move_as(mover: TestClient, id: Str, from: Text, to: Str) {
-  mover.send(Server.rebooking.move(id, Seen.of(from), to))
 }
 
 const ask_the_station = "Its segment has started, so ask the station to move it."

@@ -2,10 +2,8 @@
 import server/scenarios
 import ../share/wording { Introduction, Names }
 import ./account { joined, signed_in }
+import ./helpers { list_segment, move_as, new_host, place_order }
 import ./main { play }
-import ./orders { new_host, place_order }
-import ./rebooking { move_as }
-import ./schedule { list_segment }
 
 with scenarios
 

@@ -1,20 +1,17 @@
 // What happens between people: races, lost replies and crashes.
-import calls { Edit, Seen }
+import calls { Edit }
 import tasks
 import test_tabs { css }
-import server/scenarios { TestClient, wait }
+import server/scenarios { wait }
 import ../share/slot { Slot }
-import ../share/wording { Introduction, for_mama, line_of }
+import ../share/wording { line_of }
 import ./account { joined, signed_in }
-import ./approvals {
-  approve_waiting, script_of, seconds_free, seconds_left, seen_now, whole_script,
+import ./helpers {
+  Family, current_line, family, list_segment, request_from, script_of, seconds_free, seconds_left,
+  seen_now, slot_on, whole_script,
 }
-import ./lines { Family, family }
 import ./main { play }
-import ./orders { request_from }
 import ./people { invited }
-import ./rebooking
-import ./schedule { list_segment, slot_on }
 
 with scenarios
 
@@ -174,6 +171,6 @@ test "a line that's edited on two devices isn't overwritten unasked" with test_t
     laptop.click("Send for approval")
     phone.click("Send for approval")
     expect phone.has_text(css("body"), "while you were editing")
-    expect lines.current_line(bola, id).message == "From the laptop"
+    expect current_line(bola, id).message == "From the laptop"
   })
 }

@@ -1,38 +1,10 @@
-// A scene starts on Monday 1 March 2027, just after 10 am in Nigeria.
 import test_tabs { css }
-import time
-import server/scenarios { TestClient, wait }
+import server/scenarios { wait }
 import ./account { joined, signed_in }
+import ./helpers { list_segment, list_slow_segment, place_order, slot_on }
 import ./main { play }
-import ./orders { place_order }
 import ./state { sample_state }
 import ./studio
-
-// At 120 words a minute, a word takes half a second, which keeps the tests' sums easy.
-pub fn slot_on(day: Int = 2, at: Str = "06:45", length: Int = 60, speed: Int = 120) -> Slot {
-  Slot {
-    name: "Sunrise Shout-outs",
-    day: time.Date.of(2027, 3, day) else panic("not a day in March"),
-    time: time.TimeOfDay.parse(at) else panic("not a time"),
-    length,
-    speed,
-  }
-}
-
-// Lists a segment, by default for tomorrow, and returns its id.
-pub fn list_segment(producer: TestClient, day: Int = 2, length: Int = 60) -> Text {
-  producer.send(Server.schedule.add(slot_on(day, length: length), 1))
-}
-
-// A segment in which each word takes a second.
-pub fn list_slow_segment(
-  producer: TestClient,
-  day: Int = 2,
-  at: Str = "07:00",
-  length: Int = 60,
-) -> Text {
-  producer.send(Server.schedule.add(slot_on(day, at, length, speed: 60), 1))
-}
 
 test "a listener sees the segments that haven't started, soonest first" with scenarios, test_tabs {
   play(() => {

@@ -6,18 +6,19 @@ import server/scenarios { TestClient }
 import ../share/sponsor { SponsorMessage }
 import ../share/wording { for_mama, line_of }
 import ./account { joined, signed_in }
-import ./approvals { approve_piece, seconds_free, seconds_left, seen_now, send_piece_back }
+import ./approvals
 import ./booking { Stage }
 import ./desk
-import ./earlier { Earlier, play_earlier }
 import ./greetings
+import ./helpers {
+  Earlier, approve_piece, book, code_of, message_of, place_order, play_earlier, reword,
+  seconds_free, seconds_left, seen_now, set_message, slot_on,
+}
 import ./joins { Target }
-import ./lines { code_of, current_line, reword }
+import ./lines
 import ./on_air
-import ./orders { place_order }
-import ./rebooking { book }
-import ./schedule { slot_on }
-import ./thanking { message_of, set_message }
+import ./rebooking
+import ./schedule
 
 type Which = Int where 0 <= it <= 2
 type Words = Int where 3 <= it <= 14

@@ -1,6 +1,6 @@
 import ../share/airtime
 import ../share/wording { for_mama, for_the_couple, line_of }
-import ./schedule { slot_on }
+import ./helpers { slot_on }
 
 pub fn approved_line(greeting_id: Str, author_id: Str, words: Int) -> ScriptLine {
   ScriptLine { greeting_id, author_id, line: line_of(author_id, words) }

@@ -1,47 +1,28 @@
 // Selling airtime by the word. Each order here has an introduction of 5 words and a line of 4, and
 // a word takes a second unless a test gives another speed.
 import calls { Edit, Seen }
-import test_tabs { BrowserTab, css }
+import test_tabs { css }
 import server/scenarios { TestClient, becomes_true, wait }
-import ../share/money { Bill, Price }
+import ../share/money { Bill }
 import ../share/slot { Slot }
-import ../share/wording { Introduction, Line, Names }
+import ../share/wording { Introduction, Names }
 import ./account { joined, signed_in }
-import ./approvals {
-  approve_piece, approve_waiting, script_of, seconds_free, seconds_left, send_piece_back,
-}
 import ./desk
 import ./greetings
-import ./joins { join_to_mama }
-import ./lines { code_of, reword }
+import ./helpers {
+  approve_piece, approve_waiting, bill_of, book, code_of, join_to_mama, long_life, move_as,
+  new_host, newest_of, on_sale, order_form, place_order, priced, reading_now, reword,
+  reword_introduction, script_of, seconds_free, send_piece_back,
+}
+import ./lines
 import ./main { play }
-import ./orders { new_host, place_order, reword_introduction }
-import ./on_air { reading_now }
+import ./on_air
 import ./payments
-import ./rebooking { book, move_as }
-import ./schedule { slot_on }
+import ./rebooking
+import ./schedule
 import ./warnings { together_over_by }
 
 with scenarios, test_tabs
-
-pub fn priced(day: Int = 2, length: Int = 60, speed: Int = 60, price: Price = 100) -> Slot {
-  Slot { ..slot_on(day, "07:00", length, speed), price }
-}
-
-pub fn on_sale(producer: TestClient, slot: Slot = priced()) -> Text {
-  producer.send(Server.schedule.add(slot, 1))
-}
-
-pub fn order_form(host: TestClient, name: Str, segment_id: Str) -> BrowserTab {
-  tab = host.open_tab("/order/{segment_id}")
-  tab.type("Whose birthday is it?", "Mama Ngozi")
-  tab.type("Who is it from?", name)
-  tab.type("Your message", "Long life")
-  tab.type("Your phone number", "0803 555 0142")
-  tab
-}
-
-pub fn newest_of(host: TestClient) -> Text { copy host.send(Server.greetings.mine())[0].id }
 
 test "an order holds its seconds at once, so a segment isn't sold beyond its length" {
   play(() => {
@@ -211,8 +192,6 @@ test "a host can move a booking that has a price to a ₦0 segment, and back" {
     expect bill_of(ada, id).cost == 900
   })
 }
-
-pub fn long_life(names: Names) -> Line { Line { names, message: "Long life" } }
 
 // The words booked and to spare, as this page shows them.
 fn allowances(reader: TestClient, address: Str) -> List<Text> {
@@ -577,10 +556,6 @@ test "a host changes a booking until the segment starts, and a producer until it
 }
 
 // ## Cost
-
-pub fn bill_of(host: TestClient, id: Str) -> Bill {
-  host.send(Server.greetings.one(id)).order?.bill else panic("they aren't the host")
-}
 
 fn payment_shown(reader: TestClient, address: Str) -> List<Text> {
   tab = reader.open_tab(address)

@@ -2,7 +2,7 @@
 // would notice if a rule were weakened or removed.
 import ../share/sponsor { SponsorMessage }
 import ../share/wording { for_mama, for_the_couple, line_of }
-import ./schedule { slot_on }
+import ./helpers { slot_on }
 import ./segment { approved_line }
 
 // Ada has ordered a greeting in the early segment, and Bola has added a line to it. Dayo's

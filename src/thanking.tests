@@ -5,14 +5,15 @@ import server/scenarios { TestClient, becomes_true, kill, start, wait }
 import ../share/slot { Slot }
 import ../share/sponsor { SponsorMessage }
 import ./account { joined, signed_in }
-import ./approvals { approve_waiting, seconds_free, seconds_left }
 import ./desk
-import ./earlier { play_earlier }
+import ./helpers {
+  approve_waiting, message_of, new_host, play_earlier, reading_now, seconds_free, seconds_left,
+  set_message, slot_on,
+}
 import ./main { play }
-import ./on_air { reading_now }
-import ./orders { new_host }
+import ./on_air
 import ./people { invited }
-import ./schedule { slot_on }
+import ./schedule
 
 with scenarios, test_tabs
 
@@ -22,15 +23,6 @@ const adas_script: List<Text> = ["Happy birthday to Mama Ngozi!", "From Ada: Lon
 
 fn morning(day: Int = 2, length: Int = 600) -> Slot {
   Slot { ..slot_on(day, "07:00", length, 60), price: 100 }
-}
-
-pub fn message_of(producer: TestClient, segment_id: Str) -> SponsorMessage {
-  producer.send(Server.desk.open(segment_id)).sponsor_message
-}
-
-pub fn set_message(producer: TestClient, segment_id: Str, message: SponsorMessage) {
-  change = Edit.of(message_of(producer, segment_id), message)
-  _ = producer.send(Server.schedule.set_sponsor_message(segment_id, change))
 }
 
 fn type_message(desk: BrowserTab, message: Str) {

@@ -4,13 +4,13 @@ import server/scenarios { TestClient }
 import ../share/airtime { Typed, typed_out }
 import ../share/wording { Introduction, Line, Message }
 import ./account { joined, signed_in }
-import ./approvals { approve_waiting, script_of, seconds_left }
-import ./lines { code_of, reword }
-import ./main { play }
-import ./orders { Request, send_order }
-import ./schedule { slot_on }
 import ./greetings
-import ./selling { order_form }
+import ./helpers {
+  approve_waiting, code_of, order_form, reword, script_of, seconds_left, send_order, slot_on,
+}
+import ./main { play }
+import ./orders { Request }
+import ./schedule
 
 with scenarios, test_tabs
 

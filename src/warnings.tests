@@ -5,13 +5,14 @@ import test_tabs { BrowserTab, css }
 import server/scenarios { TestClient, becomes_true }
 import ../share/wording { Introduction, Line, Names, for_mama, line_of }
 import ./account { joined, signed_in }
-import ./approvals { approve_piece, approve_waiting, entry_for, script_of }
-import ./joins { join_to_mama }
-import ./lines { code_of, reword }
+import ./helpers {
+  approve_piece, approve_waiting, book, code_of, entry_for, join_to_mama, new_host, on_sale, reword,
+  reword_introduction, script_of,
+}
+import ./lines
 import ./main { play }
-import ./orders { new_host, reword_introduction }
-import ./rebooking { book }
-import ./selling { on_sale, over_by, warnings }
+import ./rebooking
+import ./selling { over_by, warnings }
 
 with scenarios, test_tabs
 
