@@ -10,6 +10,7 @@ import ./desk
 import ./greetings
 import ./helpers {
   Family, approve_waiting, book, code_of, family, list_segment, place_order, request_from, seen_now,
+  slot_on,
 }
 import ./lines
 import ./main { play }
@@ -98,7 +99,7 @@ test "the host can't tell what a relative has written until it's approved" with 
   set_time_limit(5m)
   two_worlds.run(play, worlds => {
     Family { producer, ada, bola, segment, id, code } = family()
-    later = list_segment(producer, day: 3)
+    later = list_segment(producer, slot_on(3))
     approve_waiting(producer, id)
     _ = worlds.secretly(owner: bola, outsiders: [ada], () => {
       bola.post_call(Server.lines.change(id, Edit.of(line_of("bola", 6), line_of("Bola", 9))))
@@ -177,7 +178,7 @@ test "a listener can't tell what a sponsor's message says" with scenarios {
   set_time_limit(5m)
   two_worlds.run(play, worlds => {
     Family { producer, ada, bola, segment, id, .. } = family()
-    later = list_segment(producer, day: 3)
+    later = list_segment(producer, slot_on(3))
     approve_waiting(producer, id)
     _ = worlds.secretly_either(
       owner: producer,
@@ -217,7 +218,7 @@ const only_for_admins = """
 
 // The test lists mornings of its own between the two users, and those may fill the rest of March.
 fn list_suggested(producer: TestClient) -> Text {
-  producer.send(Server.schedule.add(producer.send(Server.schedule.suggestion()).slot, 1))
+  list_segment(producer, producer.send(Server.schedule.suggestion()).slot)
 }
 
 // This is called for each of two users, on one server. If the test can't make an export work, it

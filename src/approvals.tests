@@ -130,7 +130,7 @@ test "lines don't wait on a sent-back introduction, whose note goes if it's appr
     approve_piece(producer, id, 0)
     expect entry_for(producer, id).all_waiting?.pieces == 2
 
-    ada.send(Server.rebooking.move(id, Seen.of(segment), list_segment(producer, day: 3)))
+    ada.send(Server.rebooking.move(id, Seen.of(segment), list_segment(producer, slot_on(3))))
     expect ada.send(Server.greetings.one(id)).order?.review is some(:waiting)
   })
 }

@@ -8,7 +8,7 @@ import ../share/wording { line_of }
 import ./account { joined, signed_in }
 import ./approvals
 import ./helpers {
-  Earlier, approve_piece, approve_waiting, book, code_of, join_to_mama, list_slow_segment, move_as,
+  Earlier, approve_piece, approve_waiting, book, code_of, join_to_mama, list_segment, move_as,
   new_host, play_earlier, request_from, reword, script_of, seconds_free, seen_now, slot_on,
 }
 import ./orders
@@ -55,7 +55,7 @@ test "an earlier greeting keeps its tick, and gains no booking or cost from a pr
     Earlier { producer, tuesday, adas, bolas, .. } = earlier
     (ada, was) = (signed_in("ada"), slot_on(2, "07:00", 30, 60))
     _ = producer.send(Server.schedule.change(tuesday, Edit.of(was, Slot { ..was, price: 100 })))
-    friday = producer.send(Server.schedule.add(Slot { ..slot_on(5), price: 500 }, 1))
+    friday = list_segment(producer, slot_on(5, price: 500))
     move_as(ada, adas, tuesday, friday)
     expect seconds_free(producer, friday) == 60
     for user in [ada, producer] {
@@ -73,7 +73,7 @@ test "an earlier greeting keeps its tick, and gains no booking or cost from a pr
 test "its host's move needs free seconds for their wording as last saved, but a producer's doesn't" {
   play_earlier(earlier => {
     Earlier { producer, tuesday, adas, .. } = earlier
-    (ada, friday) = (signed_in("ada"), list_slow_segment(producer, day: 5, length: 19))
+    (ada, friday) = (signed_in("ada"), list_segment(producer, slot_on(5, length: 19, speed: 60)))
     (chidi, chidis) = new_host("Chidi", friday, words: 10)
     reword(ada, adas, line_of("Ada", 5))
     expect move_as(ada, adas, tuesday, friday) fails e
@@ -83,7 +83,7 @@ test "its host's move needs free seconds for their wording as last saved, but a 
 
     book(chidi, chidis, 9)
     move_as(ada, adas, tuesday, friday)
-    move_as(producer, adas, friday, list_slow_segment(producer, day: 6, length: 1))
+    move_as(producer, adas, friday, list_segment(producer, slot_on(6, length: 1, speed: 60)))
   })
 }
 

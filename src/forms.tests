@@ -6,7 +6,7 @@ import server/scenarios { TestClient, wait }
 import ../share/slot { Slot }
 import ./account { joined, signed_in }
 import ./greetings
-import ./helpers { bill_of, new_host, newest_of, on_sale, order_form, priced, set_message }
+import ./helpers { bill_of, list_segment, new_host, newest_of, order_form, set_message, slot_on }
 import ./main { play }
 import ./schedule
 
@@ -17,7 +17,8 @@ const words_field = "Words to book"
 test "a typed number stays while the wording grows past it, and is then refused as too few" {
   play(() => {
     ada = joined("ada")
-    form = order_form(ada, "Ada", on_sale(signed_in("admin"), priced(length: 600)))
+    segment = list_segment(signed_in("admin"), slot_on(length: 600, speed: 60, price: 100))
+    form = order_form(ada, "Ada", segment)
     form.type(words_field, "10")
     form.type("Your message", "Long life and")
     form.type("Your message", "Long life and good health to you and all your children")
@@ -32,7 +33,8 @@ test "a typed number stays while the wording grows past it, and is then refused 
 test "a typed number is booked, though the wording needed just that many for a moment" {
   play(() => {
     bola = joined("bola")
-    form = order_form(bola, "Bola", on_sale(signed_in("admin"), priced(length: 600)))
+    segment = list_segment(signed_in("admin"), slot_on(length: 600, speed: 60, price: 100))
+    form = order_form(bola, "Bola", segment)
     form.type(words_field, "15")
     form.type("Your message", "Long life and good health to you always")
     form.type("Your message", "Long life")
@@ -52,7 +54,8 @@ test "an order books the number in its form, at the cost that's shown" (entries:
   set_time_limit(5m)
   play(() => {
     ada = joined("ada")
-    form = order_form(ada, "Ada", on_sale(signed_in("admin"), priced(length: 600)))
+    segment = list_segment(signed_in("admin"), slot_on(length: 600, speed: 60, price: 100))
+    form = order_form(ada, "Ada", segment)
     var needed = 9, typed: Text? = none
     for entry in entries {
       match entry {
@@ -85,7 +88,8 @@ test "an order books the number in its form, at the cost that's shown" (entries:
 test "the cost is shown however the number is written" {
   play(() => {
     ada = joined("ada")
-    form = order_form(ada, "Ada", on_sale(signed_in("admin"), priced(length: 600)))
+    segment = list_segment(signed_in("admin"), slot_on(length: 600, speed: 60, price: 100))
+    form = order_form(ada, "Ada", segment)
     form.type(words_field, each("010", "\u{a0}10 ", "１０", "١٠"))
     expect form.texts(css(".hold")) == ["Holds 10 seconds · costs ₦1,000"]
     form.click("Order this greeting")
@@ -135,17 +139,18 @@ test "no field changes by itself, whatever a producer does to the schedule meanw
   set_time_limit(2m)
   play(() => {
     producer = signed_in("admin")
-    (first, _) = (on_sale(producer, priced(3)), on_sale(producer, priced(4)))
-    last_slot = priced(5, length: 90, price: 200)
-    last = producer.send(Server.schedule.add(last_slot, 1, "Drink Zobo Fresh"))
+    first = list_segment(producer, slot_on(3, speed: 60, price: 100))
+    _ = list_segment(producer, slot_on(4, speed: 60, price: 100))
+    last_slot = slot_on(5, length: 90, speed: 60, price: 200)
+    last = list_segment(producer, last_slot, "Drink Zobo Fresh")
     form: Form = each(:new_segment, :begun_segment, :order, :move)
     (tab, fields) = form.open(producer, first)
     opened_with = fields.map(field => tab.value(field))
 
-    other = Slot { ..priced(2, length: 30, speed: 90, price: 500), name: "Dawn Chorus" }
+    other = Slot { ..slot_on(length: 30, speed: 90, price: 500), name: "Dawn Chorus" }
     change: Change = each(:adds_a_segment, :retimes_the_last, :changes_its_message, :deletes_it)
     match change {
-      :adds_a_segment => _ = producer.send(Server.schedule.add(other, 1, "Bank with Unity"))
+      :adds_a_segment => _ = list_segment(producer, other, "Bank with Unity")
       :retimes_the_last =>
         _ = producer.send(Server.schedule.change(last, Edit.of(last_slot, other)))
       :changes_its_message => set_message(producer, last, "Bank with Unity")

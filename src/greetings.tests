@@ -4,8 +4,8 @@ import server/scenarios { wait }
 import ../share/wording { for_mama, for_the_couple }
 import ./account { joined, signed_in }
 import ./helpers {
-  Family, approve_waiting, family, list_segment, list_slow_segment, place_order, send_piece_back,
-  slot_on, whole_script,
+  Family, approve_waiting, family, list_segment, place_order, send_piece_back, slot_on,
+  whole_script,
 }
 import ./main { play }
 import ./orders { Particulars }
@@ -43,7 +43,7 @@ test "a listener chooses a segment, sees the script as they type, and orders it"
 
 test "a greeting that's too long is warned of, and then refused with its words kept" {
   play(() => {
-    tab = joined("ada").open_tab("/order/{list_segment(signed_in("admin"), length: 4)}")
+    tab = joined("ada").open_tab("/order/{list_segment(signed_in("admin"), slot_on(length: 4))}")
     tab.type("Whose birthday is it?", "Mama Ngozi")
     tab.type("Who is it from?", "Ada")
     tab.type("Your message", "Long life and health")
@@ -71,7 +71,8 @@ const wednesday_choice = "Wednesday 3 March 2027, 6:45 am (60 seconds free)"
 test "after a refusal, another segment is chosen on the form, and the preview follows it" {
   play(() => {
     (producer, ada) = (signed_in("admin"), joined("ada"))
-    (short, roomy) = (list_slow_segment(producer, length: 4), list_segment(producer, day: 3))
+    short = list_segment(producer, slot_on(at: "07:00", length: 4, speed: 60))
+    roomy = list_segment(producer, slot_on(3))
     tab = ada.open_tab("/order/{short}")
     for (field, text) in typed_order { tab.type(field, text) }
     expect tab.texts(css(".timing")) == ["9 words · 9 seconds"]
@@ -97,7 +98,7 @@ test "after a refusal, another segment is chosen on the form, and the preview fo
 
 test "after a refusal, a shorter order is placed in the same segment" {
   play(() => {
-    tab = joined("ada").open_tab("/order/{list_segment(signed_in("admin"), length: 4)}")
+    tab = joined("ada").open_tab("/order/{list_segment(signed_in("admin"), slot_on(length: 4))}")
     for (field, text) in typed_order { tab.type(field, text) }
     tab.click("Order this greeting")
     tab.type("Your message", "Joy")
@@ -109,7 +110,7 @@ test "after a refusal, a shorter order is placed in the same segment" {
 test "a link to a segment that has started says so, and offers the others" {
   play(() => {
     (producer, ada) = (signed_in("admin"), joined("ada"))
-    (tuesday, _) = (list_segment(producer), list_segment(producer, day: 3))
+    (tuesday, _) = (list_segment(producer), list_segment(producer, slot_on(3)))
     wait(21h)
     tab = ada.open_tab("/order/{tuesday}")
     expect tab.is_visible(Mishap.started.refusal)
@@ -127,8 +128,8 @@ table Mishap | refusal: Str {
 test "whatever is wrong with its segment, a typed order can be placed in another" {
   play(() => {
     (producer, ada, soon) = (signed_in("admin"), joined("ada"), slot_on(1, "10:05"))
-    first = producer.send(Server.schedule.add(soon, 1))
-    second = list_segment(producer, day: 3)
+    first = list_segment(producer, soon)
+    second = list_segment(producer, slot_on(3))
     tab = ada.open_tab("/order/{first}")
     for (field, text) in typed_order { tab.type(field, text) }
 
@@ -142,7 +143,7 @@ test "whatever is wrong with its segment, a typed order can be placed in another
     }
 
     // Any change makes the page load its segments again.
-    _ = list_segment(producer, day: 4)
+    _ = list_segment(producer, slot_on(4))
     wait(5s)
     tab.click("Order this greeting")
     expect tab.has_text(css("form"), mishap.refusal)

@@ -23,38 +23,32 @@ import ./schedule
 
 // ## Segments
 
-// At 120 words a minute, a word takes half a second, which keeps the tests' sums easy.
-pub fn slot_on(day: Int = 2, at: Str = "06:45", length: Int = 60, speed: Int = 120) -> Slot {
+// A slot on this day in March, which is tomorrow by default. A word takes half a second at 120
+// words a minute, and a whole one at 60.
+pub fn slot_on(
+  day: Int = 2,
+  at: Str = "06:45",
+  length: Int = 60,
+  speed: Int = 120,
+  price: Price = 0,
+) -> Slot {
   Slot {
     name: "Sunrise Shout-outs",
     day: time.Date.of(2027, 3, day) else panic("not a day in March"),
     time: time.TimeOfDay.parse(at) else panic("not a time"),
     length,
     speed,
+    price,
   }
 }
 
-// Lists a segment, by default for tomorrow, and returns its id.
-pub fn list_segment(producer: TestClient, day: Int = 2, length: Int = 60) -> Text {
-  producer.send(Server.schedule.add(slot_on(day, length: length), 1))
-}
-
-// A segment in which each word takes a second.
-pub fn list_slow_segment(
+// Returns the segment's id.
+pub fn list_segment(
   producer: TestClient,
-  day: Int = 2,
-  at: Str = "07:00",
-  length: Int = 60,
+  slot: Slot = slot_on(),
+  sponsor_message: SponsorMessage = "",
 ) -> Text {
-  producer.send(Server.schedule.add(slot_on(day, at, length, speed: 60), 1))
-}
-
-pub fn priced(day: Int = 2, length: Int = 60, speed: Int = 60, price: Price = 100) -> Slot {
-  Slot { ..slot_on(day, "07:00", length, speed), price }
-}
-
-pub fn on_sale(producer: TestClient, slot: Slot = priced()) -> Text {
-  producer.send(Server.schedule.add(slot, 1))
+  producer.send(Server.schedule.add(slot, 1, sponsor_message))
 }
 
 pub fn seconds_left(producer: TestClient, segment_id: Str) -> Int {
@@ -236,7 +230,7 @@ pub data Family {
 
 pub fn family(length: Int = 60, words: BookedWords = 15) -> Family {
   (producer, ada, bola) = (signed_in("admin"), joined("ada"), joined("bola"))
-  segment = list_segment(producer, length: length)
+  segment = list_segment(producer, slot_on(length: length))
   id = place_order(ada, segment, words: words)
   code = code_of(ada, id)
   _ = bola.send(Server.lines.add(code, line_of("bola", 6)))
@@ -261,7 +255,7 @@ pub data JoinedOrders {
 
 pub fn joined_orders() -> JoinedOrders {
   producer = signed_in("admin")
-  segment = list_slow_segment(producer)
+  segment = list_segment(producer, slot_on(at: "07:00", speed: 60))
   ((ada, adas), (bola, bolas)) = (new_host("Ada", segment), new_host("Bola", segment))
   approve_waiting(producer, adas)
   join_to_mama(producer, bolas, adas)

@@ -4,7 +4,7 @@ import ../share/wording { for_the_couple }
 import ./account { joined }
 import ./helpers {
   Family, approve_piece, approve_waiting, code_of, entry_for, family, join_to_mama, list_segment,
-  place_order, reword_introduction, script_of, seconds_left, seen_now, whole_script,
+  place_order, reword_introduction, script_of, seconds_left, seen_now, slot_on, whole_script,
 }
 import ./main { play }
 import ./rebooking
@@ -80,7 +80,7 @@ test "a join needs another script for the same occasion in the same segment" {
   play(() => {
     Family { producer, ada, bola, segment, id, .. } = family()
     (second, couple) = (place_order(bola, segment), place_order(ada, segment, for_the_couple()))
-    elsewhere = place_order(bola, list_segment(producer, day: 3))
+    elsewhere = place_order(bola, list_segment(producer, slot_on(3)))
     expect join_to_mama(producer, second, id) fails e and e.message.contains("no script to join")
     approve_waiting(producer, id)
     expect join_to_mama(producer, id, id) fails e and e.message.contains("joined already")

@@ -5,8 +5,8 @@ import ./account { joined }
 import ./desk
 import ./helpers {
   Family, JoinedOrders, approve_piece, approve_waiting, family, join_to_mama, joined_orders,
-  list_slow_segment, new_host, place_order, reading_now, reword, reword_introduction, script_of,
-  send_piece_back, stage_shown, whole_script,
+  list_segment, new_host, place_order, reading_now, reword, reword_introduction, script_of,
+  send_piece_back, slot_on, stage_shown, whole_script,
 }
 import ./lines
 import ./main { play }
@@ -99,7 +99,9 @@ test "a joined greeting with no line in the script isn't read with it, and can b
     expect stage_shown(ada, adas) == "Read on air"
     expect stage_shown(bola, bolas) == "Not approved yet"
 
-    bola.send(Server.rebooking.move(bolas, Seen.of(segment), list_slow_segment(producer, day: 3)))
+    bola.send(
+      Server.rebooking.move(bolas, Seen.of(segment), list_segment(producer, slot_on(3, speed: 60)))
+    )
     expect script_of(ada, adas) == ["Happy birthday to Mama Ngozi!", "From Ada: Long life"]
     expect reading_now(producer, adas).value.seconds == 9
   })
@@ -112,7 +114,7 @@ test "a joined greeting with a line in the script is read with it" with test_tab
     expect stage_shown(bola, bolas) == "Ready for air"
     producer.send(Server.on_air.mark_read(segment, adas, reading_now(producer, adas)))
 
-    later = list_slow_segment(producer, day: 3)
+    later = list_segment(producer, slot_on(3, speed: 60))
     for (host, id) in [(ada, adas), (bola, bolas)] {
       expect stage_shown(host, id) == "Read on air"
       expect host.send(Server.greetings.one(id)).celebration.reading?.seconds == 13

@@ -3,7 +3,7 @@ import server/scenarios { kill, start, wait }
 import ../share/wording { Names, for_the_couple, line_of }
 import ./account { joined, signed_in }
 import ./greetings
-import ./helpers { code_of, list_segment, place_order, request_from }
+import ./helpers { code_of, list_segment, place_order, request_from, slot_on }
 import ./lines
 import ./main { play }
 import ./rebooking
@@ -23,13 +23,13 @@ test "an order waits for approval, and holds its seconds meanwhile" {
 test "an order is refused if it can't fit, is too late or is a repeat" {
   play(() => {
     (ada, producer) = (joined("ada"), signed_in("admin"))
-    expect place_order(ada, list_segment(producer, day: 3, length: 4)) fails e
+    expect place_order(ada, list_segment(producer, slot_on(3, length: 4))) fails e
       and e.message.starts_with(
         "This needs 5 seconds, and that segment has 4 free. That's 1 too few."
       )
     expect place_order(ada, "no-such-segment") fails e and e.kind is :not_found
 
-    segment = list_segment(producer, length: 10)
+    segment = list_segment(producer, slot_on(length: 10))
     _ = place_order(ada, segment)
     expect place_order(ada, segment, Introduction { celebrant: "mama NGOZI " }) fails e
       and e.message == "You've already ordered that greeting for this segment."
@@ -65,7 +65,7 @@ test "a stranger can't tell a greeting from one that doesn't exist" {
 test "one account can place 100 orders in a day and no more, even if it cancels them" {
   set_time_limit(2m)
   play(() => {
-    (ada, segment) = (joined("ada"), list_segment(signed_in("admin"), day: 5, length: 300))
+    (ada, segment) = (joined("ada"), list_segment(signed_in("admin"), slot_on(5, length: 300)))
     for number in 0..100 {
       celebrant = Names.of("Pupil {number}") else panic("not a name")
       id = place_order(ada, segment, Introduction { celebrant })
@@ -79,7 +79,7 @@ test "one account can place 100 orders in a day and no more, even if it cancels 
     // A move isn't an order.
     kept = copy ada.send(Server.greetings.mine())[0].id
     ada.send(
-      Server.rebooking.move(kept, Seen.of(segment), list_segment(signed_in("admin"), day: 6))
+      Server.rebooking.move(kept, Seen.of(segment), list_segment(signed_in("admin"), slot_on(6)))
     )
 
     // Nobody else is held up, and adding a line isn't an order.

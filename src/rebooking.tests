@@ -9,8 +9,8 @@ import ./desk
 import ./greetings
 import ./helpers {
   Family, JoinedOrders, approve_piece, approve_waiting, book, code_of, family, joined_orders,
-  list_segment, list_slow_segment, move_as, new_host, place_order, reading_now, request_from,
-  reword, reword_introduction, script_of, seconds_free, seconds_left, seen_now, send_order, slot_on,
+  list_segment, move_as, new_host, place_order, reading_now, request_from, reword,
+  reword_introduction, script_of, seconds_free, seconds_left, seen_now, send_order, slot_on,
   stage_shown, whole_script,
 }
 import ./lines
@@ -48,7 +48,7 @@ test "a producer moves a missed greeting, which is approved again in its new seg
   play(() => {
     Family { producer, bola, segment, id, .. } = family()
     approve_waiting(producer, id)
-    later = list_segment(producer, day: 5, length: 30)
+    later = list_segment(producer, slot_on(5, length: 30))
     wait(37h)
     expect bola.send(Server.greetings.mine())[0].stage is :approved
     wait(1h)
@@ -71,7 +71,7 @@ test "a producer moves a missed greeting, which is approved again in its new seg
 test "a screen that's behind a move can't approve, move or cancel" {
   play(() => {
     Family { producer, ada, segment, id, .. } = family()
-    (seen, later) = (seen_now(producer, id), list_segment(producer, day: 5))
+    (seen, later) = (seen_now(producer, id), list_segment(producer, slot_on(5)))
     ada.send(Server.rebooking.move(id, Seen.of(segment), later))
     for stale in [
       Server.approvals.approve(seen, 0),
@@ -91,7 +91,7 @@ test "a relative can't move or cancel a greeting" with test_tabs {
   play(() => {
     Family { producer, bola, segment, id, .. } = family()
     expect not bola.open_tab("/greetings/{id}").is_visible("More for Mama Ngozi")
-    later = list_segment(producer, day: 5)
+    later = list_segment(producer, slot_on(5))
     expect bola.send(Server.rebooking.move(id, Seen.of(segment), later)) fails e
       and e.kind is :forbidden
     expect bola.send(Server.rebooking.cancel(id, Seen.of(segment))) fails e
@@ -104,7 +104,8 @@ const ask_the_station = "Its segment has started, so ask the station to move it.
 test "during the show, only a producer moves a greeting that's ready for air" with test_tabs {
   play(() => {
     producer = signed_in("admin")
-    (tuesday, friday) = (list_slow_segment(producer), list_slow_segment(producer, day: 5))
+    tuesday = list_segment(producer, slot_on(at: "07:00", speed: 60))
+    friday = list_segment(producer, slot_on(5, speed: 60))
     (ada, adas) = new_host("Ada", tuesday)
     ((bola, bolas), (_, chidis)) = (new_host("Bola", tuesday), new_host("Chidi", tuesday))
     for id in [adas, chidis] { approve_waiting(producer, id) }
@@ -133,7 +134,7 @@ test "during the show, only a producer moves a greeting that's ready for air" wi
 test "during the show, a host can still cancel, or move a joined greeting that has no line in it" {
   play(() => {
     JoinedOrders { producer, segment, ada, adas, bola, bolas } = joined_orders()
-    friday = list_slow_segment(producer, day: 5)
+    friday = list_segment(producer, slot_on(5, speed: 60))
     wait(21h + 1m)
     move_as(bola, bolas, segment, friday)
     ada.send(Server.rebooking.cancel(adas, Seen.of(segment)))
@@ -144,13 +145,13 @@ test "during the show, a host can still cancel, or move a joined greeting that h
 test "anyone's move needs room for the booking, and a host's can't be a repeat" with test_tabs {
   play(() => {
     producer = signed_in("admin")
-    tuesday = list_slow_segment(producer)
+    tuesday = list_segment(producer, slot_on(speed: 60))
     (ada, id) = new_host("Ada", tuesday, words: 13)
     _ = joined("bola")
       .send(Server.lines.add(code_of(ada, id), Line { names: "Bola", message: "Long life" }))
     approve_waiting(producer, id)
 
-    twelve_free = list_slow_segment(producer, day: 3, length: 21)
+    twelve_free = list_segment(producer, slot_on(3, length: 21, speed: 60))
     _ = new_host("Chidi", twelve_free)
     tab = ada.open_tab("/greetings/{id}")
     tab.click("More for Mama Ngozi")
@@ -160,13 +161,13 @@ test "anyone's move needs room for the booking, and a host's can't be a repeat" 
     expect tab.is_visible(no_room)
     expect move_as(producer, id, tuesday, twelve_free) fails e and e.message == no_room
 
-    ordered = list_slow_segment(producer, day: 4)
+    ordered = list_segment(producer, slot_on(4, speed: 60))
     _ = place_order(ada, ordered, Introduction { celebrant: "mama NGOZI" })
     expect move_as(ada, id, tuesday, ordered) fails e
       and e.message == "You've already ordered that greeting for this segment."
     expect reading_now(producer, id).value.seconds == 13 and seconds_left(producer, tuesday) == 47
 
-    thirteen_free = list_slow_segment(producer, day: 5, length: 13)
+    thirteen_free = list_segment(producer, slot_on(5, length: 13, speed: 60))
     move_as(ada, id, tuesday, thirteen_free)
     move_as(producer, id, thirteen_free, ordered)
     expect seconds_free(producer, thirteen_free) == 13 and seconds_free(producer, ordered) == 38
@@ -176,12 +177,13 @@ test "anyone's move needs room for the booking, and a host's can't be a repeat" 
 test "a producer's move of their own greeting is only checked for room too" {
   play(() => {
     producer = signed_in("admin")
-    (tuesday, wednesday) = (list_slow_segment(producer), list_slow_segment(producer, day: 3))
+    tuesday = list_segment(producer, slot_on(at: "07:00", speed: 60))
+    wednesday = list_segment(producer, slot_on(3, speed: 60))
     (id, _) = (place_order(producer, tuesday), place_order(producer, wednesday))
     approve_waiting(producer, id)
     wait(21h + 1m)
-    expect move_as(producer, id, tuesday, list_slow_segment(producer, day: 4, length: 8)) fails e
-      and e.message.contains("That's 1 too few.")
+    short = list_segment(producer, slot_on(4, length: 8, speed: 60))
+    expect move_as(producer, id, tuesday, short) fails e and e.message.contains("That's 1 too few.")
     move_as(producer, id, tuesday, wednesday)
   })
 }
@@ -222,7 +224,7 @@ test "a host's move is refused just as the same order is, and then changes nothi
     reword_introduction(ada, id, request.introduction)
     reword(ada, id, request.line)
 
-    to = list_slow_segment(producer, day: 3)
+    to = list_segment(producer, slot_on(3, speed: 60))
     rivals = place_order(if whose is :relatives { bola } else { ada }, to, rival.introduction())
     match whose {
       :own => {}
@@ -233,7 +235,7 @@ test "a host's move is refused just as the same order is, and then changes nothi
     _ = producer.send(
       Server.schedule.change(
         to,
-        Edit.of(slot_on(3, "07:00", 60, 60), slot_on(3, "07:00", length, 60)),
+        Edit.of(slot_on(3, speed: 60), slot_on(3, length: length, speed: 60)),
       )
     )
 
@@ -270,7 +272,7 @@ test "a refusal for lack of room asks for just what's needed, and doing that is 
   play(() => {
     ordered = family(words: booked)
     Family { producer, ada, id, .. } = ordered
-    to = list_slow_segment(producer, day: 3, length: room)
+    to = list_segment(producer, slot_on(3, length: room, speed: 60))
     var line = line_of("ada", line_words), words: BookedWords = booked
     for position, is_approved in approved_pieces {
       if is_approved {
@@ -347,7 +349,7 @@ test "a host who cancels is told first that a shared introduction stays" with te
 test "whoever cancels or moves a greeting is told of what it leaves behind" with test_tabs {
   play(() => {
     Family { producer, ada, segment, id, .. } = family()
-    _ = list_segment(producer, day: 3)
+    _ = list_segment(producer, slot_on(3))
     tab = if each(true, false) {
       ada.open_tab("/greetings/{id}")
     } else {

@@ -2,7 +2,7 @@
 import server/scenarios
 import ../share/wording { Introduction, Names }
 import ./account { joined, signed_in }
-import ./helpers { list_segment, move_as, new_host, place_order }
+import ./helpers { list_segment, move_as, new_host, place_order, slot_on }
 import ./main { play }
 
 with scenarios
@@ -12,7 +12,7 @@ const repeated = "You've already ordered that greeting for this segment."
 test "a name is the same whatever is around its words, but not with another accent" {
   play(() => {
     producer = signed_in("admin")
-    (first, second) = (list_segment(producer), list_segment(producer, day: 3))
+    (first, second) = (list_segment(producer), list_segment(producer, slot_on(3)))
     (ada, _) = new_host("Ada", first)
     alike: List<Names> = ["Mama  Ngozi", "Mama\u{a0}Ngozi", "mama-ngozi.", "Mama Ngozi 🎂"]
     for celebrant in alike {
@@ -74,7 +74,7 @@ test "an order or a host's move is a repeat exactly if its name has the same wor
 
   play(() => {
     (producer, ada) = (signed_in("admin"), joined("ada"))
-    (first, second) = (list_segment(producer), list_segment(producer, day: 3))
+    (first, second) = (list_segment(producer), list_segment(producer, slot_on(3)))
     _ = place_order(ada, first, styles[0].write(words))
     again = styles[1].write(others)
     is_refused = if each(true, false) {

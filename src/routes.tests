@@ -3,7 +3,6 @@ import calls { Edit }
 import tasks
 import test_tabs { css }
 import server/scenarios { wait }
-import ../share/slot { Slot }
 import ../share/wording { line_of }
 import ./account { joined, signed_in }
 import ./helpers {
@@ -19,7 +18,7 @@ test "five listeners order at once, and just the two that fit get in" {
   play(() => {
     simulate(only: [], () => {
       producer = signed_in("admin")
-      segment = list_segment(producer, length: 14)
+      segment = list_segment(producer, slot_on(length: 14))
       hosts = ["ada", "bola", "chidi", "dayo", "efe"].map(name => joined(name))
       order = Server.orders.place(segment, request_from("us"), 9)
       replies = tasks.map_index(hosts.size, i => hosts[i].post_call(order))
@@ -53,7 +52,7 @@ test "of an order and a sponsor's message that can't both fit, one wins" {
   play(() => {
     simulate(only: [], () => {
       (producer, ada) = (signed_in("admin"), joined("ada"))
-      segment = list_segment(producer, length: 9)
+      segment = list_segment(producer, slot_on(length: 9))
       thanks = Server.schedule.set_sponsor_message(segment, Edit.of("", "Drink Zobo Fresh"))
       replies = tasks.map_index(2, i => if i == 0 {
         ada.post_call(Server.orders.place(segment, request_from("ada"), 15))
@@ -90,7 +89,7 @@ test "a listener who sends five orders at once has three to pay for" {
   play(() => {
     simulate(only: [], () => {
       (producer, ada) = (signed_in("admin"), joined("ada"))
-      _ = producer.send(Server.schedule.add(Slot { ..slot_on(), price: 100 }, 5))
+      _ = producer.send(Server.schedule.add(slot_on(price: 100), 5))
       orders = ada.send(Server.schedule.coming())
         .map(listing => Server.orders.place(listing.id, request_from("ada"), 9))
       replies = tasks.map_index(orders.size, i => ada.post_call(orders[i]))

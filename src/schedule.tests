@@ -1,7 +1,7 @@
 import test_tabs { css }
 import server/scenarios { wait }
 import ./account { joined, signed_in }
-import ./helpers { list_segment, list_slow_segment, place_order, slot_on }
+import ./helpers { list_segment, place_order, slot_on }
 import ./main { play }
 import ./state { sample_state }
 import ./studio
@@ -11,7 +11,7 @@ test "a listener sees the segments that haven't started, soonest first" with sce
     (producer, ada) = (signed_in("admin"), joined("ada"))
     expect ada.open_tab("/").is_visible("No segments are open yet. Check back soon.")
     for slot in [slot_on(3), slot_on(2, "08:15"), slot_on(1, "10:30"), slot_on(2, "06:45")] {
-      _ = producer.send(Server.schedule.add(slot, 1))
+      _ = list_segment(producer, slot)
     }
 
     wait(31m)
@@ -24,7 +24,7 @@ test "a listener sees the segments that haven't started, soonest first" with sce
 test "only a producer lists a segment, and not for a time that has passed" with scenarios {
   play(() => {
     expect list_segment(joined("ada")) fails e and e.kind is :forbidden
-    expect signed_in("admin").send(Server.schedule.add(slot_on(1, "09:59"), 1)) fails e
+    expect list_segment(signed_in("admin"), slot_on(1, "09:59")) fails e
       and e.message == "That time has already passed in Nigeria."
   })
 }
@@ -124,16 +124,16 @@ fn overlap_with(when: Str) -> Text { "That would overlap the segment on {when}."
 test "a segment can start as another ends, but not before, even past midnight" with scenarios {
   play(() => {
     producer = signed_in("admin")
-    _ = list_slow_segment(producer, length: 180)
+    _ = list_segment(producer, slot_on(at: "07:00", length: 180, speed: 60))
     seven = overlap_with("Tuesday 2 March 2027, 7:00 am")
-    expect list_slow_segment(producer, at: "07:02") fails e and e.message == seven
-    _ = list_slow_segment(producer, at: "07:03")
-    early = list_slow_segment(producer, at: "06:59")
+    expect list_segment(producer, slot_on(at: "07:02", speed: 60)) fails e and e.message == seven
+    _ = list_segment(producer, slot_on(at: "07:03", speed: 60))
+    early = list_segment(producer, slot_on(at: "06:59", speed: 60))
     longer = Edit.of(slot_on(2, "06:59", 60, 60), slot_on(2, "06:59", 61, 60))
     expect producer.send(Server.schedule.change(early, longer)) fails e and e.message == seven
 
-    _ = list_slow_segment(producer, at: "23:59", length: 120)
-    expect list_slow_segment(producer, day: 3, at: "00:00") fails e
+    _ = list_segment(producer, slot_on(at: "23:59", length: 120, speed: 60))
+    expect list_segment(producer, slot_on(3, at: "00:00", speed: 60)) fails e
       and e.message == overlap_with("Tuesday 2 March 2027, 11:59 pm")
   })
 }
@@ -141,10 +141,10 @@ test "a segment can start as another ends, but not before, even past midnight" w
 test "a segment of the greatest length is in the way until its last second" with scenarios {
   play(() => {
     producer = signed_in("admin")
-    _ = list_slow_segment(producer, length: 10_800)
-    expect list_slow_segment(producer, at: "09:59:59") fails e
+    _ = list_segment(producer, slot_on(at: "07:00", length: 10_800, speed: 60))
+    expect list_segment(producer, slot_on(at: "09:59:59", speed: 60)) fails e
       and e.message == overlap_with("Tuesday 2 March 2027, 7:00 am")
-    _ = list_slow_segment(producer, at: "10:00")
+    _ = list_segment(producer, slot_on(at: "10:00", speed: 60))
   })
 }
 
@@ -152,7 +152,7 @@ test "mornings are added all or none, and the form suggests the first free day"
     with scenarios, test_tabs {
   play(() => {
     producer = signed_in("admin")
-    _ = list_slow_segment(producer, day: 4)
+    _ = list_segment(producer, slot_on(4, at: "07:00", speed: 60))
     tab = producer.open_tab("/studio")
     tab.click("New segment")
     expect tab.value("Day") == "2027-03-02"

@@ -10,9 +10,9 @@ import ./account { joined, signed_in }
 import ./desk
 import ./greetings
 import ./helpers {
-  approve_piece, approve_waiting, bill_of, book, code_of, join_to_mama, long_life, move_as,
-  new_host, newest_of, on_sale, order_form, place_order, priced, reading_now, reword,
-  reword_introduction, script_of, seconds_free, send_piece_back,
+  approve_piece, approve_waiting, bill_of, book, code_of, join_to_mama, list_segment, long_life,
+  move_as, new_host, newest_of, order_form, place_order, reading_now, reword, reword_introduction,
+  script_of, seconds_free, send_piece_back, slot_on,
 }
 import ./lines
 import ./main { play }
@@ -27,7 +27,7 @@ with scenarios, test_tabs
 test "an order holds its seconds at once, so a segment isn't sold beyond its length" {
   play(() => {
     (producer, ada, bola) = (signed_in("admin"), joined("ada"), joined("bola"))
-    segment = on_sale(producer, priced(length: 30))
+    segment = list_segment(producer, slot_on(length: 30, speed: 60, price: 100))
     form = order_form(ada, "Ada", segment)
     expect form.value("Words to book") == "9"
     expect form.has_text(css("form"), "Leave some words for relatives")
@@ -56,7 +56,8 @@ test "an order holds its seconds at once, so a segment isn't sold beyond its len
 
 test "the form's suggestion follows the wording until a number is typed" {
   play(() => {
-    form = order_form(joined("ada"), "Ada", on_sale(signed_in("admin"), priced(speed: 150)))
+    segment = list_segment(signed_in("admin"), slot_on(speed: 150, price: 100))
+    form = order_form(joined("ada"), "Ada", segment)
     form.type("Town (optional)", "Enugu")
     expect form.value("Words to book") == "11"
       and form.texts(css(".hold")) == ["Holds 5 seconds · costs ₦1,100"]
@@ -75,7 +76,7 @@ test "the form's suggestion follows the wording until a number is typed" {
 test "a listener books up to 150 words, and a producer more" {
   play(() => {
     (producer, ada) = (signed_in("admin"), joined("ada"))
-    segment = on_sale(producer, priced(length: 301))
+    segment = list_segment(producer, slot_on(length: 301, speed: 60, price: 100))
     expect place_order(ada, segment, words: 151) fails e
       and e.message == "You can book up to 150 words. For more, ask the station."
     _ = place_order(ada, segment, words: 150)
@@ -87,7 +88,8 @@ test "a listener books up to 150 words, and a producer more" {
 test "a booking moves with its greeting, and holds its seconds at the new speed" {
   play(() => {
     producer = signed_in("admin")
-    (first, short) = (on_sale(producer), on_sale(producer, priced(3, length: 19)))
+    first = list_segment(producer, slot_on(speed: 60, price: 100))
+    short = list_segment(producer, slot_on(3, length: 19, speed: 60, price: 100))
     (ada, id) = new_host("Ada", first, words: 20)
     approve_waiting(producer, id)
     for mover in [ada, producer] {
@@ -96,7 +98,7 @@ test "a booking moves with its greeting, and holds its seconds at the new speed"
       expect script_of(ada, id) == ["Happy birthday to Mama Ngozi!", "From Ada: Long life"]
     }
 
-    fast = on_sale(producer, priced(4, length: 10, speed: 120))
+    fast = list_segment(producer, slot_on(4, length: 10, price: 100))
     move_as(ada, id, first, fast)
     expect seconds_free(producer, fast) == 0 and seconds_free(producer, first) == 60
     ada.send(Server.rebooking.cancel(id, Seen.of(fast)))
@@ -107,7 +109,8 @@ test "a booking moves with its greeting, and holds its seconds at the new speed"
 test "a booking that doesn't fit is told to book fewer words, and not to shorten wording that does" {
   play(() => {
     producer = signed_in("admin")
-    (first, short) = (on_sale(producer), on_sale(producer, priced(3, length: 19)))
+    first = list_segment(producer, slot_on(speed: 60, price: 100))
+    short = list_segment(producer, slot_on(3, length: 19, speed: 60, price: 100))
     refusal = "This needs 20 seconds, and that segment has 19 free. That's 1 too few. Book fewer words, or choose another segment."
     expect new_host("Bola", short, words: 20) fails e and e.message == refusal
     (ada, id) = new_host("Ada", first, words: 20)
@@ -123,7 +126,8 @@ const booked_free =
 test "only a producer moves a ₦0 booking to a segment with a price, where it's still free" {
   play(() => {
     producer = signed_in("admin")
-    (free, paid) = (on_sale(producer, priced(price: 0)), on_sale(producer, priced(3)))
+    free = list_segment(producer, slot_on(speed: 60, price: 0))
+    paid = list_segment(producer, slot_on(3, speed: 60, price: 100))
     (ada, id) = new_host("Ada", free)
     approve_waiting(producer, id)
     before = producer.send(Server.desk.open(free))
@@ -135,14 +139,14 @@ test "only a producer moves a ₦0 booking to a segment with a price, where it's
     expect producer.send(Server.desk.open(free)) == before and seconds_free(producer, paid) == 60
     tab.close()
 
-    also_free = on_sale(producer, priced(4, price: 0))
+    also_free = list_segment(producer, slot_on(4, speed: 60, price: 0))
     move_as(ada, id, free, also_free)
     move_as(producer, id, also_free, paid)
     expect bill_of(ada, id).cost == 0
 
     // It's the booking's price that counts, and not that of the segment which it's in.
-    expect move_as(ada, id, paid, on_sale(producer, priced(5, price: 1))) fails e
-      and e.message == booked_free
+    cheap = list_segment(producer, slot_on(5, speed: 60, price: 1))
+    expect move_as(ada, id, paid, cheap) fails e and e.message == booked_free
   })
 }
 
@@ -152,7 +156,8 @@ const raised_free =
 test "only a producer raises a ₦0 booking that's moved to a segment with a price, and it stays free" {
   play(() => {
     producer = signed_in("admin")
-    (free, paid) = (on_sale(producer, priced(price: 0)), on_sale(producer, priced(3, price: 500)))
+    free = list_segment(producer, slot_on(speed: 60, price: 0))
+    paid = list_segment(producer, slot_on(3, speed: 60, price: 500))
     (ada, id) = new_host("Ada", free, words: 20)
     book(ada, id, 30)
     move_as(producer, id, free, paid)
@@ -171,13 +176,14 @@ test "only a producer raises a ₦0 booking that's moved to a segment with a pri
 
 test "a host can't raise a ₦0 booking for as long as its own segment has a price" {
   play(() => {
-    (producer, free) = (signed_in("admin"), priced(price: 0))
-    segment = on_sale(producer, free)
+    producer = signed_in("admin")
+    (free, paid) = (slot_on(speed: 60, price: 0), slot_on(speed: 60, price: 100))
+    segment = list_segment(producer, free)
     (bola, id) = new_host("Bola", segment)
-    _ = producer.send(Server.schedule.change(segment, Edit.of(free, priced())))
+    _ = producer.send(Server.schedule.change(segment, Edit.of(free, paid)))
     expect book(bola, id, 10) fails e and e.message == raised_free
     book(bola, id, 9)
-    _ = producer.send(Server.schedule.change(segment, Edit.of(priced(), free)))
+    _ = producer.send(Server.schedule.change(segment, Edit.of(paid, free)))
     book(bola, id, 10)
   })
 }
@@ -185,7 +191,8 @@ test "a host can't raise a ₦0 booking for as long as its own segment has a pri
 test "a host can move a booking that has a price to a ₦0 segment, and back" {
   play(() => {
     producer = signed_in("admin")
-    (paid, free) = (on_sale(producer), on_sale(producer, priced(3, price: 0)))
+    paid = list_segment(producer, slot_on(speed: 60, price: 100))
+    free = list_segment(producer, slot_on(3, speed: 60, price: 0))
     (ada, id) = new_host("Ada", paid)
     move_as(ada, id, paid, free)
     move_as(ada, id, free, paid)
@@ -204,7 +211,7 @@ fn allowances(reader: TestClient, address: Str) -> List<Text> {
 test "the family, anyone with the code and the desk see the words booked and to spare" {
   play(() => {
     (producer, bola) = (signed_in("admin"), joined("bola"))
-    segment = on_sale(producer)
+    segment = list_segment(producer, slot_on(speed: 60, price: 100))
     (ada, id) = new_host("Ada", segment, words: 14)
     expect allowances(ada, "/greetings/{id}") == ["14 words booked · 14 to spare"]
     approve_waiting(producer, id)
@@ -223,7 +230,7 @@ test "the family, anyone with the code and the desk see the words booked and to 
 test "a new line's warning counts the introduction, unless that's another order's" {
   play(() => {
     (producer, chidi) = (signed_in("admin"), joined("chidi"))
-    segment = on_sale(producer)
+    segment = list_segment(producer, slot_on(speed: 60, price: 100))
     ((_, adas), (bola, bolas)) = (new_host("Ada", segment), new_host("Bola", segment))
     is_joined = each(true, false)
     approve_waiting(producer, adas)
@@ -239,7 +246,7 @@ test "a new line's warning counts the introduction, unless that's another order'
 test "a host is warned of an introduction that leaves no room for their line, and can save it" {
   play(() => {
     producer = signed_in("admin")
-    (ada, id) = new_host("Ada", on_sale(producer), words: 10)
+    (ada, id) = new_host("Ada", list_segment(producer, slot_on(speed: 60, price: 100)), words: 10)
     is_approved = each(true, false)
     if is_approved { approve_waiting(producer, id) }
     tab = ada.open_tab("/greetings/{id}")
@@ -273,7 +280,7 @@ pub fn over_by(words: Str) -> List<Text> {
 test "a saved line's warning stays until the booking is raised, and only its author sees it" {
   play(() => {
     (producer, bola) = (signed_in("admin"), joined("bola"))
-    (ada, id) = new_host("Ada", on_sale(producer, priced(length: 600)))
+    (ada, id) = new_host("Ada", list_segment(producer, slot_on(length: 600, speed: 60, price: 100)))
     approve_waiting(producer, id)
     _ = bola.send(Server.lines.add(code_of(ada, id), long_life("Bola")))
     expect warnings(bola, id) == ([], over_by("4 words")) and warnings(ada, id) == ([], [])
@@ -290,7 +297,7 @@ test "a saved line's warning stays until the booking is raised, and only its aut
 test "a saved line's warning comes when another line takes the spare words" {
   play(() => {
     (producer, bola) = (signed_in("admin"), joined("bola"))
-    (ada, id) = new_host("Ada", on_sale(producer), words: 13)
+    (ada, id) = new_host("Ada", list_segment(producer, slot_on(speed: 60, price: 100)), words: 13)
     approve_waiting(producer, id)
     _ = bola.send(Server.lines.add(code_of(ada, id), long_life("Bola")))
     reword(ada, id, long_life("Ada and Obi"))
@@ -303,7 +310,7 @@ test "a saved line's warning comes when another line takes the spare words" {
 test "a saved introduction's warning outlasts a note, and goes if the greeting is read or canceled" {
   play(() => {
     producer = signed_in("admin")
-    segment = on_sale(producer)
+    segment = list_segment(producer, slot_on(speed: 60, price: 100))
     (ada, id) = new_host("Ada", segment)
     is_approved = each(true, false)
     if is_approved { approve_waiting(producer, id) }
@@ -333,7 +340,7 @@ test "a saved introduction's warning outlasts a note, and goes if the greeting i
 test "a joined host isn't warned of their own introduction, which isn't read" {
   play(() => {
     producer = signed_in("admin")
-    segment = on_sale(producer)
+    segment = list_segment(producer, slot_on(speed: 60, price: 100))
     ((_, adas), (bola, bolas)) = (new_host("Ada", segment), new_host("Bola", segment))
     reword_introduction(bola, bolas, Introduction { celebrant: "Mrs Eze" })
     book(bola, bolas, 4)
@@ -349,7 +356,7 @@ test "a joined host isn't warned of their own introduction, which isn't read" {
 test "a line that's over the booking can be sent, and is approved once the host raises that" {
   play(() => {
     (producer, bola, chidi) = (signed_in("admin"), joined("bola"), joined("chidi"))
-    segment = on_sale(producer)
+    segment = list_segment(producer, slot_on(speed: 60, price: 100))
     (ada, id) = new_host("Ada", segment, words: 13)
     approve_waiting(producer, id)
     expect allowances(ada, "/greetings/{id}") == ["13 words booked · 4 to spare"]
@@ -381,8 +388,8 @@ test "a line that's over the booking can be sent, and is approved once the host 
 
 test "holds are rounded up one by one, which limits a raise and a change of timing" {
   play(() => {
-    (producer, was) = (signed_in("admin"), priced(length: 10, speed: 150))
-    segment = on_sale(producer, was)
+    (producer, was) = (signed_in("admin"), slot_on(length: 10, speed: 150, price: 100))
+    segment = list_segment(producer, was)
     ((ada, id), _) = (new_host("Ada", segment, words: 11), new_host("Bola", segment, words: 11))
     expect seconds_free(producer, segment) == 0
     book(ada, id, 12)
@@ -400,7 +407,7 @@ test "holds are rounded up one by one, which limits a raise and a change of timi
 test "a joined booking can be lowered, and an introduction that's left behind is nobody's" {
   play(() => {
     producer = signed_in("admin")
-    segment = on_sale(producer, priced(length: 30))
+    segment = list_segment(producer, slot_on(length: 30, speed: 60, price: 100))
     ((ada, adas), (bola, bolas)) = (new_host("Ada", segment), new_host("Bola", segment))
     approve_waiting(producer, adas)
     join_to_mama(producer, bolas, adas)
@@ -429,7 +436,7 @@ test "a joined booking can be lowered, and an introduction that's left behind is
 // Ada's and Bola's orders filled a segment of 18 seconds. His line followed her introduction, and
 // she has canceled.
 fn left_behind(producer: TestClient, celebrant: Names) -> (Text, TestClient, Text) {
-  segment = on_sale(producer, priced(length: 18))
+  segment = list_segment(producer, slot_on(length: 18, speed: 60, price: 100))
   ((ada, adas), (bola, bolas)) = (new_host("Ada", segment), new_host("Bola", segment))
   reword_introduction(bola, bolas, Introduction { celebrant })
   approve_waiting(producer, adas)
@@ -473,19 +480,20 @@ test "the next introduction has to fit its own booking, even if it's worded alik
 test "a host's move needs room for wording that's longer than its booking, but holds only that" {
   play(() => {
     producer = signed_in("admin")
-    segment = on_sale(producer, priced(length: 600))
+    segment = list_segment(producer, slot_on(length: 600, speed: 60, price: 100))
     ((_, adas), (bola, bolas)) = (new_host("Ada", segment), new_host("Bola", segment))
     approve_waiting(producer, adas)
     join_to_mama(producer, bolas, adas)
     approve_waiting(producer, bolas)
     book(bola, bolas, 4)
 
-    expect move_as(bola, bolas, segment, on_sale(producer, priced(3, length: 8))) fails e
+    eight = list_segment(producer, slot_on(3, length: 8, speed: 60, price: 100))
+    expect move_as(bola, bolas, segment, eight) fails e
       and e.message.starts_with("This needs 9 seconds, and that segment has 8 free.")
     expect script_of(bola, bolas).last() == "From Bola: Long life"
 
-    (nine, four) =
-      (on_sale(producer, priced(4, length: 9)), on_sale(producer, priced(5, length: 4)))
+    nine = list_segment(producer, slot_on(4, length: 9, speed: 60, price: 100))
+    four = list_segment(producer, slot_on(5, length: 4, speed: 60, price: 100))
     move_as(bola, bolas, segment, nine)
     expect seconds_free(producer, nine) == 5
     move_as(producer, bolas, nine, four)
@@ -496,7 +504,7 @@ test "a host's move needs room for wording that's longer than its booking, but h
 test "a producer raises a booking beyond 150, which its host can then only lower" {
   play(() => {
     producer = signed_in("admin")
-    segment = on_sale(producer, priced(length: 180))
+    segment = list_segment(producer, slot_on(length: 180, speed: 60, price: 100))
     (ada, id) = new_host("Ada", segment, words: 150)
     desk = producer.open_tab("/studio/{segment}")
     desk.click("More for Mama Ngozi")
@@ -529,7 +537,7 @@ test "a producer raises a booking beyond 150, which its host can then only lower
 test "a host changes a booking until the segment starts, and a producer until it's read" {
   play(() => {
     producer = signed_in("admin")
-    segment = on_sale(producer)
+    segment = list_segment(producer, slot_on(at: "07:00", speed: 60, price: 100))
     ((ada, id), (bola, bolas)) = (new_host("Ada", segment), new_host("Bola", segment))
     bola.send(Server.rebooking.cancel(bolas, Seen.of(segment)))
     for user in [bola, producer] {
@@ -567,7 +575,7 @@ fn payment_shown(reader: TestClient, address: Str) -> List<Text> {
 test "a greeting keeps its price, and a tick records the cost until it's ticked again" {
   play(() => {
     (producer, bola) = (signed_in("admin"), joined("bola"))
-    segment = on_sale(producer)
+    segment = list_segment(producer, slot_on(speed: 60, price: 100))
     (ada, id) = new_host("Ada", segment)
     _ = bola.send(Server.lines.add(code_of(ada, id), long_life("Bola")))
     own = "/greetings/{id}"
@@ -575,7 +583,8 @@ test "a greeting keeps its price, and a tick records the cost until it's ticked 
     expect payment_shown(ada, own) == ["Not paid yet", "₦900 at ₦100 a word"]
     desk = producer.open_tab("/studio/{segment}")
     desk.click("Paid for Mama Ngozi")
-    _ = producer.send(Server.schedule.change(segment, Edit.of(priced(), priced(price: 200))))
+    dearer = Edit.of(slot_on(speed: 60, price: 100), slot_on(speed: 60, price: 200))
+    _ = producer.send(Server.schedule.change(segment, dearer))
     expect payment_shown(ada, own) == ["Paid", "₦900 at ₦100 a word"]
 
     tab = ada.open_tab(own)
@@ -594,7 +603,7 @@ test "a greeting keeps its price, and a tick records the cost until it's ticked 
       and payment_shown(producer, unpaid).is_empty()
 
     book(ada, id, 10)
-    move_as(ada, id, segment, on_sale(producer, priced(3, price: 500)))
+    move_as(ada, id, segment, list_segment(producer, slot_on(3, speed: 60, price: 500)))
     expect payment_shown(ada, own) == ["₦300 overpaid", "₦1,000 at ₦100 a word"]
     expect payment_shown(producer, paid) == ["₦1,000", "₦300 overpaid"]
     expect payment_shown(bola, own).is_empty()
@@ -612,7 +621,7 @@ test "a greeting keeps its price, and a tick records the cost until it's ticked 
 test "a tick that a raise overtakes records only the cost that the producer saw" {
   play(() => {
     producer = signed_in("admin")
-    (ada, id) = new_host("Ada", on_sale(producer))
+    (ada, id) = new_host("Ada", list_segment(producer, slot_on(speed: 60, price: 100)))
     office = producer.open_tab("/payments")
     office.set_network(:late_request(2s))
     office.click("Paid for Mama Ngozi")
@@ -625,7 +634,7 @@ test "a tick that a raise overtakes records only the cost that the producer saw"
 test "what was paid outlasts a note, an edit and canceling, after which nobody is asked to pay" {
   play(() => {
     producer = signed_in("admin")
-    segment = on_sale(producer)
+    segment = list_segment(producer, slot_on(speed: 60, price: 100))
     (ada, id) = new_host("Ada", segment)
     producer.send(Server.payments.set_paid(id, true, 900))
     book(ada, id, 10)
@@ -645,7 +654,10 @@ fn order_three(host: TestClient, segments: [Text]) -> List<Text> {
 }
 
 fn four_mornings(producer: TestClient) -> List<Text> {
-  List.filled_by(4, i => on_sale(producer, priced(2 + i, length: 180)))
+  List.filled_by(
+    4,
+    i => list_segment(producer, slot_on(2 + i, at: "07:00", length: 180, speed: 60, price: 100)),
+  )
 }
 
 const three_unpaid = "You have money to pay on 3 greetings in coming segments."
@@ -695,7 +707,10 @@ test "the limit leaves out producers, other people's orders and greetings that c
       _ = ada.send(Server.lines.add(code_of(producer, id), long_life("Ada")))
     }
 
-    _ = order_three(ada, List.filled_by(3, i => on_sale(producer, priced(6 + i, price: 0))))
+    _ = order_three(
+      ada,
+      List.filled_by(3, i => list_segment(producer, slot_on(6 + i, speed: 60, price: 0))),
+    )
     for host in [producer, ada] { _ = place_order(host, segments[3]) }
   })
 }

@@ -238,7 +238,7 @@ test "only a producer moves a free booking to a priced segment" {
   (own_price, price_there): (Price, Price) = (each(0, 100), each(0, 1))
   var before = sample_state()
   before.orders.put("long", Private("ada", Order { ..adas_order(), code: "Y", price: own_price }))
-  before.segments.put("spare", Segment { slot: Slot { ..slot_on(speed: 300), price: price_there } })
+  before.segments.put("spare", Segment { slot: slot_on(speed: 300, price: price_there) })
 
   var moved = copy before, earlier_moved = copy before
   take_hold(edit moved, "spare")
@@ -252,7 +252,7 @@ test "only a producer raises a free booking in a priced segment" {
   (own_price, price_there): (Price, Price) = (each(0, 100), each(0, 1))
   var before = sample_state()
   before.orders.put("long", Private("ada", Order { ..adas_order(), code: "Y", price: own_price }))
-  before.segments.put("booked", Segment { slot: Slot { ..slot_on(), price: price_there } })
+  before.segments.put("booked", Segment { slot: slot_on(price: price_there) })
   put_booked(edit before, "long", 20)
 
   var raised = copy before, lowered = copy before

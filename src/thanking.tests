@@ -7,8 +7,8 @@ import ../share/sponsor { SponsorMessage }
 import ./account { joined, signed_in }
 import ./desk
 import ./helpers {
-  approve_waiting, message_of, new_host, play_earlier, reading_now, seconds_free, seconds_left,
-  set_message, slot_on,
+  approve_waiting, list_segment, message_of, new_host, play_earlier, reading_now, seconds_free,
+  seconds_left, set_message, slot_on,
 }
 import ./main { play }
 import ./on_air
@@ -20,10 +20,6 @@ with scenarios, test_tabs
 const field = "Sponsor's message (optional)"
 const zobo = "Drink Zobo Fresh"
 const adas_script: List<Text> = ["Happy birthday to Mama Ngozi!", "From Ada: Long life"]
-
-fn morning(day: Int = 2, length: Int = 600) -> Slot {
-  Slot { ..slot_on(day, "07:00", length, 60), price: 100 }
-}
 
 fn type_message(desk: BrowserTab, message: Str) {
   if desk.count(css("dialog")) == 0 { desk.click(css("#running-order > button")) }
@@ -43,9 +39,9 @@ fn read_out(producer: TestClient, segment_id: Str) -> List<Text> {
 
 test "the presenter reads the message last, whatever is approved, reordered or marked" {
   play(() => {
-    (producer, bread) = (signed_in("admin"), "Brought to you by Golden Crust Bread")
-    segment =
-      producer.send(Server.schedule.add(morning(), 1, "Brought to you by Golden Crust Bread"))
+    producer = signed_in("admin")
+    bread: SponsorMessage = "Brought to you by Golden Crust Bread"
+    segment = list_segment(producer, slot_on(length: 600, speed: 60, price: 100), bread)
     cues = producer.open_tab("/studio/{segment}/on-air")
     expect cues.texts(css("main :is(.badge, p)")) == ["Sponsor's message", "7 seconds", bread]
     expect cues.count(css("main button")) == 0
@@ -78,7 +74,7 @@ test "the presenter reads the message last, whatever is approved, reordered or m
 test "the on-air screen follows a message that's changed during the show" {
   play(() => {
     producer = signed_in("admin")
-    segment = producer.send(Server.schedule.add(morning(), 1))
+    segment = list_segment(producer, slot_on(at: "07:00", length: 600, speed: 60, price: 100))
     wait(21h + 1m)
     cues = producer.open_tab("/studio/{segment}/on-air")
     set_message(producer, segment, "<b>Zobo</b> & chin-chin 🎉")
@@ -94,7 +90,7 @@ test "the on-air screen follows a message that's changed during the show" {
 test "a producer sets a message and blanks it, which changes nothing of a greeting" {
   play(() => {
     producer = signed_in("admin")
-    segment = producer.send(Server.schedule.add(morning(), 1))
+    segment = list_segment(producer, slot_on(length: 600, speed: 60, price: 100))
     (ada, id) = new_host("Ada", segment)
     approve_waiting(producer, id)
     before = producer.send(Server.desk.open(segment))
@@ -150,12 +146,12 @@ test "several mornings each get their own message, and the next form suggests th
 test "the form keeps the message that it opened with, when another producer adds a segment" {
   play(() => {
     (producer, other) = (signed_in("admin"), invited("bisi", :producer).0)
-    _ = producer.send(Server.schedule.add(morning(), 1, zobo))
+    _ = list_segment(producer, slot_on(length: 600, speed: 60, price: 100), zobo)
     tab = producer.open_tab("/studio")
     tab.click("New segment")
     tab.type("Mornings in a row", "5")
     others: SponsorMessage = each("Bank with Unity", "")
-    _ = other.send(Server.schedule.add(morning(22), 1, others))
+    _ = list_segment(other, slot_on(22, length: 600, speed: 60, price: 100), others)
     wait(1m)
     tab.click("Add")
     expect all_messages(producer) == List.filled(6, Text(zobo)) + [Text(others)]
@@ -187,7 +183,7 @@ test "no morning is added with a message that's refused" {
 test "a message that's too long or has no word is refused, and so is a listener's" {
   play(() => {
     producer = signed_in("admin")
-    segment = producer.send(Server.schedule.add(morning(), 1))
+    segment = list_segment(producer, slot_on(length: 600, speed: 60, price: 100))
     (desk, longest) = (producer.open_tab("/studio/{segment}"), "Zobo! ".repeat(49) + "Fresh🎉")
     type_message(desk, longest)
     for (typed, refusal) in [
@@ -208,7 +204,7 @@ test "a message that's too long or has no word is refused, and so is a listener'
 test "a message isn't overwritten from a screen that hasn't shown it" {
   play(() => {
     producer = signed_in("admin")
-    segment = producer.send(Server.schedule.add(morning(), 1, zobo))
+    segment = list_segment(producer, slot_on(length: 600, speed: 60, price: 100), zobo)
     expect producer.send(Server.schedule.set_sponsor_message(segment, Edit.of("", "Unity"))) fails e
       and e.code == "changed_elsewhere"
   })
@@ -230,8 +226,8 @@ test "a segment that was saved before has no message, and can be given one" {
 
 test "a message never takes seconds that are booked, and its own can't be sold or cut" {
   play(() => {
-    producer = signed_in("admin")
-    segment = producer.send(Server.schedule.add(morning(length: 20), 1))
+    (producer, was) = (signed_in("admin"), slot_on(length: 20, speed: 60, price: 100))
+    segment = list_segment(producer, was)
     (_, id) = new_host("Ada", segment)
     set_message(producer, segment, zobo)
     expect new_host("Bola", segment) fails e
@@ -247,7 +243,7 @@ test "a message never takes seconds that are booked, and its own can't be sold o
     approve_waiting(producer, id)
     expect seconds_free(producer, segment) == 0 and seconds_left(producer, segment) == 0
 
-    shorter = Edit.of(morning(length: 20), morning(length: 19))
+    shorter = Edit.of(was, Slot { ..was, length: 19 })
     expect producer.send(Server.schedule.change(segment, shorter)) fails e
       and e.message == "The holds and the sponsor's message would run 1 second over the segment."
   })

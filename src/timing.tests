@@ -1,23 +1,18 @@
 // Greetings as people type them on their phones, from the form to the approved script.
 import test_tabs { css }
-import server/scenarios { TestClient }
+import server/scenarios
 import ../share/airtime { Typed, typed_out }
 import ../share/wording { Introduction, Line, Message }
 import ./account { joined, signed_in }
 import ./greetings
 import ./helpers {
-  approve_waiting, code_of, order_form, reword, script_of, seconds_left, send_order, slot_on,
+  approve_waiting, code_of, list_segment, order_form, reword, script_of, seconds_left, send_order,
+  slot_on,
 }
 import ./main { play }
 import ./orders { Request }
-import ./schedule
 
 with scenarios, test_tabs
-
-// At 60 words a minute, a word takes a second.
-fn segment_of(producer: TestClient, length: Int, speed: Int = 60, day: Int = 2) -> Text {
-  producer.send(Server.schedule.add(slot_on(day, length: length, speed: speed), 1))
-}
 
 // This has 6 words before the message.
 fn for_obi(message: Message) -> Request {
@@ -37,11 +32,11 @@ test "words that are run together with signs and emoji each take their time" {
       phone: "0803 555 0142",
     }
 
-    expect send_order(ada, segment_of(producer, 12), wedding) fails e
+    expect send_order(ada, list_segment(producer, slot_on(length: 12, speed: 60)), wedding) fails e
       and e.message.starts_with(
         "This needs 17 seconds, and that segment has 12 free. That's 5 too few."
       )
-    segment = segment_of(producer, 17, day: 3)
+    segment = list_segment(producer, slot_on(3, length: 17, speed: 60))
     approve_waiting(producer, send_order(ada, segment, wedding))
     expect seconds_left(producer, segment) == 0
   })
@@ -50,7 +45,7 @@ test "words that are run together with signs and emoji each take their time" {
 test "emoji take no time and stay in the script, but an edit can't hide a word among them" {
   play(() => {
     (producer, ada) = (signed_in("admin"), joined("ada"))
-    segment = segment_of(producer, 8)
+    segment = list_segment(producer, slot_on(length: 8, speed: 60))
     id = send_order(ada, segment, for_obi("Long life 🎂 🎉 ❤️"))
     approve_waiting(producer, id)
     expect seconds_left(producer, segment) == 0
@@ -66,7 +61,7 @@ test "emoji take no time and stay in the script, but an edit can't hide a word a
 
 test "the preview shows a town, a detail and a hint that are only emoji" {
   play(() => {
-    tab = joined("ada").open_tab("/order/{segment_of(signed_in("admin"), 60)}")
+    tab = joined("ada").open_tab("/order/{list_segment(signed_in("admin"), slot_on(speed: 60))}")
     tab.type("Whose birthday is it?", "Obi")
     tab.type("Town (optional)", "🇳🇬")
     tab.type("A few words about them (optional)", "👑")
@@ -79,7 +74,7 @@ test "the preview shows a town, a detail and a hint that are only emoji" {
 test "a name or a message of only signs and emoji is refused, as a blank one is" {
   play(() => {
     ada = joined("ada")
-    tab = ada.open_tab("/order/{segment_of(signed_in("admin"), 60)}")
+    tab = ada.open_tab("/order/{list_segment(signed_in("admin"), slot_on(speed: 60))}")
     tab.type("Whose birthday is it?", "Obi")
     tab.type("Who is it from?", "Ada")
     tab.type("Your message", "Long life")
@@ -98,7 +93,7 @@ test "a name or a message of only signs and emoji is refused, as a blank one is"
 
 test "the server refuses a message with no word in it, even if the form is skipped" {
   play(() => {
-    (ada, segment) = (joined("ada"), segment_of(signed_in("admin"), 60))
+    (ada, segment) = (joined("ada"), list_segment(signed_in("admin"), slot_on(speed: 60)))
     request = `{"introduction":{"celebrant":"Obi"},"line":{"names":"Ada","message":"🎂🎉"},"phone":"0803 555 0142"}`
     reply = ada.with_header("idempotency-key", "by-hand").post(
       "/_calls/orders/place",
@@ -123,7 +118,7 @@ test "a name or a message is only refused for what's wrong with it" (
 ) {
   set_time_limit(5m)
   play(() => {
-    tab = order_form(joined("ada"), "Ada", segment_of(signed_in("admin"), 60))
+    tab = order_form(joined("ada"), "Ada", list_segment(signed_in("admin"), slot_on(speed: 60)))
     (written, count) = typed_out(parts, "")
     text = written.replace("\n", " ")  // Enter would send the form.
     tab.type(field.label, if is_long { "{text}a{".".repeat(field.limit)}" } else { "{text}." })
@@ -138,7 +133,7 @@ test "tone marks and apostrophes don't part words, and a number is one" {
   play(() => {
     (producer, ada) = (signed_in("admin"), joined("ada"))
     request = for_obi("Ẹ kú ọjọ́ ìbí, God’s grace, mother-in-law, 70th")
-    id = send_order(ada, segment_of(producer, 60), request)
+    id = send_order(ada, list_segment(producer, slot_on(speed: 60)), request)
     approve_waiting(producer, id)
     expect ada.send(Server.greetings.one(id)).celebration.reading?.words == 16
   })
@@ -147,7 +142,7 @@ test "tone marks and apostrophes don't part words, and a number is one" {
 test "the previews, as a host and a relative type, agree with the approved script" {
   play(() => {
     (producer, ada) = (signed_in("admin"), joined("ada"))
-    tab = ada.open_tab("/order/{segment_of(producer, 60, speed: 150)}")
+    tab = ada.open_tab("/order/{list_segment(producer, slot_on(speed: 150))}")
     tab.type("Whose birthday is it?", "Obi")
     tab.type("Who is it from?", "Tunde+Bisi")
     tab.type("Your message", `say"well"done`)

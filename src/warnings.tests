@@ -6,8 +6,8 @@ import server/scenarios { TestClient, becomes_true }
 import ../share/wording { Introduction, Line, Names, for_mama, line_of }
 import ./account { joined, signed_in }
 import ./helpers {
-  approve_piece, approve_waiting, book, code_of, entry_for, join_to_mama, new_host, on_sale, reword,
-  reword_introduction, script_of,
+  approve_piece, approve_waiting, book, code_of, entry_for, join_to_mama, list_segment, new_host,
+  reword, reword_introduction, script_of, slot_on,
 }
 import ./lines
 import ./main { play }
@@ -25,7 +25,7 @@ pub fn together_over_by(words: Str) -> List<Text> {
 test "a host who shortens their introduction to make room for their line isn't warned" {
   play(() => {
     producer = signed_in("admin")
-    segment = on_sale(producer)
+    segment = list_segment(producer, slot_on(speed: 60, price: 100))
     (ada, id) = new_host("Ada", segment, words: 11)
     reword_introduction(ada, id, Introduction { celebrant: "Mama Ngozi Eze Okafor" })
     approve_waiting(producer, id)
@@ -41,7 +41,7 @@ test "a host who shortens their introduction to make room for their line isn't w
 test "an introduction that fits by itself is only said not to fit together with the line" {
   play(() => {
     producer = signed_in("admin")
-    (ada, id) = new_host("Ada", on_sale(producer))
+    (ada, id) = new_host("Ada", list_segment(producer, slot_on(speed: 60, price: 100)))
     reword(ada, id, Line { names: "Ada", message: "Long life and good health" })
     approve_piece(producer, id, 0)
     reword_introduction(ada, id, Introduction { celebrant: "Mama" })
@@ -55,7 +55,7 @@ test "an introduction that fits by itself is only said not to fit together with 
 test "two edits that each fit, but not together, are warned of until the booking is raised" {
   play(() => {
     producer = signed_in("admin")
-    (bola, id) = new_host("Bola", on_sale(producer), words: 10)
+    (bola, id) = new_host("Bola", list_segment(producer, slot_on(speed: 60, price: 100)), words: 10)
     approve_waiting(producer, id)
     reword(bola, id, Line { names: "Bola", message: "Long life always" })
     tab = bola.open_tab("/greetings/{id}")
@@ -100,7 +100,7 @@ data Scene { producer: TestClient, segment: Text, ada: TestClient, id: Text, chi
 
 fn open_scene() -> Scene {
   producer = signed_in("admin")
-  segment = on_sale(producer)
+  segment = list_segment(producer, slot_on(speed: 60, price: 100))
   ((ada, id), (_, chidis)) = (new_host("Ada", segment, words: 11), new_host("Chidi", segment))
   reword(ada, id, line_of("Ada", 4))
   _ = joined("bola").send(Server.lines.add(code_of(ada, id), line_of("Bola", 3)))
