@@ -9,8 +9,8 @@ import ./approvals
 import ./desk
 import ./greetings
 import ./helpers {
-  Family, approve_waiting, book, code_of, family, list_segment, place_order, request_from, seen_now,
-  slot_on,
+  Family, approve_waiting, book, code_of, family, list_segment, move_as, newest_of, place_order,
+  request_from, seen_now, slot_on,
 }
 import ./lines
 import ./main { play }
@@ -112,7 +112,7 @@ test "the host can't tell what a relative has written until it's approved" with 
       and e.code == "changed_elsewhere"
     try_other_writes(ada)
     book(ada, id, 16)
-    ada.send(Server.rebooking.move(id, Seen.of(segment), later))
+    move_as(ada, id, segment, later)
     ada.send(Server.rebooking.cancel(place_order(ada, later, for_the_couple()), Seen.of(later)))
   })
 }
@@ -131,7 +131,7 @@ test "someone without the code can't tell who a greeting is for" with scenarios 
       () => ada.post_call(Server.orders.place(segment, request_from("ada", for_mama()), 9)),
       () => ada.post_call(Server.orders.place(segment, request_from("ada", for_papa), 9)),
     )
-    approve_waiting(producer, ada.send(Server.greetings.mine())[0].id)
+    approve_waiting(producer, newest_of(ada))
     _ = place_order(ngozi, segment, for_mama())
     for i, outsider in [ngozi, anonymous()] { try_other_writes(outsider, "zainab{i}") }
   })
@@ -197,10 +197,9 @@ test "a listener can't tell what a sponsor's message says" with scenarios {
         and e.kind is :forbidden
     }
 
-    expect bola.send(Server.rebooking.move(id, Seen.of(segment), later)) fails e
-      and e.kind is :forbidden
-    ada.send(Server.rebooking.move(id, Seen.of(segment), later))
-    ada.send(Server.rebooking.move(id, Seen.of(later), segment))
+    expect move_as(bola, id, segment, later) fails e and e.kind is :forbidden
+    move_as(ada, id, segment, later)
+    move_as(ada, id, later, segment)
   })
 }
 
@@ -240,7 +239,7 @@ fn set_up_users(name: Str) -> Customer {
   _ = relative.send(Server.lines.add(code_of(user, first), line))
   _ = relative.send(Server.lines.add(code_of(user, second), line))
   relative.send(Server.lines.remove(second, Seen.of(line)))
-  user.send(Server.rebooking.move(second, Seen.of(segment), list_suggested(clerk)))
+  move_as(user, second, segment, list_suggested(clerk))
   Customer {
     people: [user, relative],
     staff: [copy admin, copy clerk],  // They may see every user's data.

@@ -4,12 +4,11 @@ import ../share/wording { for_the_couple, line_of }
 import ./account { joined }
 import ./greetings
 import ./helpers {
-  Family, approve_piece, approve_waiting, entry_for, family, list_segment, place_order, reword,
-  script_of, seconds_free, seconds_left, seen_now, send_piece_back, slot_on, whole_script,
+  Family, approve_piece, approve_waiting, entry_for, family, list_segment, move_as, place_order,
+  reword, script_of, seconds_free, seconds_left, seen_now, send_piece_back, slot_on, whole_script,
 }
 import ./lines
 import ./main { play }
-import ./rebooking
 import ./schedule
 
 with scenarios
@@ -130,7 +129,7 @@ test "lines don't wait on a sent-back introduction, whose note goes if it's appr
     approve_piece(producer, id, 0)
     expect entry_for(producer, id).all_waiting?.pieces == 2
 
-    ada.send(Server.rebooking.move(id, Seen.of(segment), list_segment(producer, slot_on(3))))
+    move_as(ada, id, segment, list_segment(producer, slot_on(3)))
     expect ada.send(Server.greetings.one(id)).order?.review is some(:waiting)
   })
 }

@@ -18,7 +18,7 @@ test "a typed number stays while the wording grows past it, and is then refused 
   play(() => {
     ada = joined("ada")
     segment = list_segment(signed_in("admin"), slot_on(length: 600, speed: 60, price: 100))
-    form = order_form(ada, "Ada", segment)
+    form = order_form(ada, segment)
     form.type(words_field, "10")
     form.type("Your message", "Long life and")
     form.type("Your message", "Long life and good health to you and all your children")
@@ -34,7 +34,7 @@ test "a typed number is booked, though the wording needed just that many for a m
   play(() => {
     bola = joined("bola")
     segment = list_segment(signed_in("admin"), slot_on(length: 600, speed: 60, price: 100))
-    form = order_form(bola, "Bola", segment)
+    form = order_form(bola, segment, names: "Bola")
     form.type(words_field, "15")
     form.type("Your message", "Long life and good health to you always")
     form.type("Your message", "Long life")
@@ -55,7 +55,7 @@ test "an order books the number in its form, at the cost that's shown" (entries:
   play(() => {
     ada = joined("ada")
     segment = list_segment(signed_in("admin"), slot_on(length: 600, speed: 60, price: 100))
-    form = order_form(ada, "Ada", segment)
+    form = order_form(ada, segment)
     var needed = 9, typed: Text? = none
     for entry in entries {
       match entry {
@@ -89,7 +89,7 @@ test "the cost is shown however the number is written" {
   play(() => {
     ada = joined("ada")
     segment = list_segment(signed_in("admin"), slot_on(length: 600, speed: 60, price: 100))
-    form = order_form(ada, "Ada", segment)
+    form = order_form(ada, segment)
     form.type(words_field, each("010", "\u{a0}10 ", "１０", "١٠"))
     expect form.texts(css(".hold")) == ["Holds 10 seconds · costs ₦1,000"]
     form.click("Order this greeting")
@@ -122,7 +122,7 @@ fn Form.open(self, producer: TestClient, segment_id: Str) -> (BrowserTab, List<T
       if self is :begun_segment { tab.type("Mornings in a row", "5") }
       (tab, segment_fields)
     }
-    :order => (order_form(joined("ada"), "Ada", segment_id), ["Segment", words_field])
+    :order => (order_form(joined("ada"), segment_id), ["Segment", words_field])
     :move => {
       (ada, id) = new_host("Ada", segment_id)
       tab = ada.open_tab("/greetings/{id}")

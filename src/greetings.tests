@@ -4,8 +4,8 @@ import server/scenarios { wait }
 import ../share/wording { for_mama, for_the_couple }
 import ./account { joined, signed_in }
 import ./helpers {
-  Family, approve_waiting, family, list_segment, place_order, send_piece_back, slot_on,
-  whole_script,
+  Family, approve_waiting, family, list_segment, newest_of, order_form, place_order,
+  send_piece_back, slot_on, whole_script,
 }
 import ./main { play }
 import ./orders { Particulars }
@@ -13,6 +13,7 @@ import ./schedule
 
 with scenarios, test_tabs
 
+// This one goes through the form by hand, since it reads the page between the fields.
 test "a listener chooses a segment, sees the script as they type, and orders it" {
   play(() => {
     _ = list_segment(signed_in("admin"))
@@ -43,11 +44,8 @@ test "a listener chooses a segment, sees the script as they type, and orders it"
 
 test "a greeting that's too long is warned of, and then refused with its words kept" {
   play(() => {
-    tab = joined("ada").open_tab("/order/{list_segment(signed_in("admin"), slot_on(length: 4))}")
-    tab.type("Whose birthday is it?", "Mama Ngozi")
-    tab.type("Who is it from?", "Ada")
-    tab.type("Your message", "Long life and health")
-    tab.type("Your phone number", "0803 555 0142")
+    segment = list_segment(signed_in("admin"), slot_on(length: 4))
+    tab = order_form(joined("ada"), segment, message: "Long life and health")
     expect tab.is_visible("That's 2 seconds too long for this segment.")
     tab.click("Order this greeting")
     expect tab.has_text(
@@ -58,14 +56,7 @@ test "a greeting that's too long is warned of, and then refused with its words k
   })
 }
 
-const typed_order: List<(Text, Text)> = [
-  ("Whose birthday is it?", "Mama Ngozi"),
-  ("How to say the name (optional)", "n-GAW-zee"),
-  ("Who is it from?", "Ada"),
-  ("Your message", "Long life"),
-  ("Your phone number", "0803 555 0142"),
-]
-
+const hint_field = "How to say the name (optional)"
 const wednesday_choice = "Wednesday 3 March 2027, 6:45 am (60 seconds free)"
 
 test "after a refusal, another segment is chosen on the form, and the preview follows it" {
@@ -73,8 +64,8 @@ test "after a refusal, another segment is chosen on the form, and the preview fo
     (producer, ada) = (signed_in("admin"), joined("ada"))
     short = list_segment(producer, slot_on(at: "07:00", length: 4, speed: 60))
     roomy = list_segment(producer, slot_on(3))
-    tab = ada.open_tab("/order/{short}")
-    for (field, text) in typed_order { tab.type(field, text) }
+    tab = order_form(ada, short)
+    tab.type(hint_field, "n-GAW-zee")
     expect tab.texts(css(".timing")) == ["9 words · 9 seconds"]
     tab.click("Order this greeting")
     expect tab.has_text(
@@ -85,21 +76,30 @@ test "after a refusal, another segment is chosen on the form, and the preview fo
     expect tab.texts(css("option"))
       == ["Tuesday 2 March 2027, 7:00 am (4 seconds free)", wednesday_choice]
     tab.type("Segment", wednesday_choice)
-    for (field, text) in typed_order { expect tab.value(field) == text }
+    for (field, text) in [
+      ("Whose birthday is it?", "Mama Ngozi"),
+      (hint_field, "n-GAW-zee"),
+      ("Who is it from?", "Ada"),
+      ("Your message", "Long life"),
+      ("Your phone number", "0803 555 0142"),
+    ] {
+      expect tab.value(field) == text
+    }
+
     expect tab.texts(css(".timing")) == ["9 words · 5 seconds"]
     expect tab.texts(css(".meter p")) == ["60 seconds free of 1:00"]
     expect tab.count(css("form .alert")) == 0 and not tab.has_text(css("form"), "This needs")
 
     tab.click("Order this greeting")
-    id = copy ada.send(Server.greetings.mine())[0].id
+    id = newest_of(ada)
     expect ada.send(Server.greetings.one(id)).celebration.listing?.id == roomy
   })
 }
 
 test "after a refusal, a shorter order is placed in the same segment" {
   play(() => {
-    tab = joined("ada").open_tab("/order/{list_segment(signed_in("admin"), slot_on(length: 4))}")
-    for (field, text) in typed_order { tab.type(field, text) }
+    tab = order_form(joined("ada"), list_segment(signed_in("admin"), slot_on(length: 4)))
+    tab.type(hint_field, "n-GAW-zee")
     tab.click("Order this greeting")
     tab.type("Your message", "Joy")
     tab.click("Order this greeting")
@@ -130,8 +130,8 @@ test "whatever is wrong with its segment, a typed order can be placed in another
     (producer, ada, soon) = (signed_in("admin"), joined("ada"), slot_on(1, "10:05"))
     first = list_segment(producer, soon)
     second = list_segment(producer, slot_on(3))
-    tab = ada.open_tab("/order/{first}")
-    for (field, text) in typed_order { tab.type(field, text) }
+    tab = order_form(ada, first)
+    tab.type(hint_field, "n-GAW-zee")
 
     mishap: Mishap = each(:shortened, :repeated, :started, :deleted)
     match mishap {
@@ -151,7 +151,7 @@ test "whatever is wrong with its segment, a typed order can be placed in another
     expect not tab.screen().contains(mishap.refusal)
     tab.click("Order this greeting")
 
-    placed = ada.send(Server.greetings.one(ada.send(Server.greetings.mine())[0].id))
+    placed = ada.send(Server.greetings.one(newest_of(ada)))
     expect placed.celebration.listing?.id == second
     expect placed.celebration.introduction
       == Introduction { ..for_mama(), pronunciation: "n-GAW-zee" }

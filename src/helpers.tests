@@ -111,11 +111,18 @@ pub fn new_host(name: Names, segment_id: Str, words: BookedWords = 9) -> (TestCl
   (host, id)
 }
 
-pub fn order_form(host: TestClient, name: Str, segment_id: Str) -> BrowserTab {
+// The order form, filled in but not sent. By default it has the 9 words that `new_host` orders.
+pub fn order_form(
+  host: TestClient,
+  segment_id: Str,
+  celebrant: Str = "Mama Ngozi",
+  names: Str = "Ada",
+  message: Str = "Long life",
+) -> BrowserTab {
   tab = host.open_tab("/order/{segment_id}")
-  tab.type("Whose birthday is it?", "Mama Ngozi")
-  tab.type("Who is it from?", name)
-  tab.type("Your message", "Long life")
+  tab.type("Whose birthday is it?", celebrant)
+  tab.type("Who is it from?", names)
+  tab.type("Your message", message)
   tab.type("Your phone number", "0803 555 0142")
   tab
 }

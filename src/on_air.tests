@@ -5,7 +5,7 @@ import ./account { joined }
 import ./desk
 import ./helpers {
   Family, JoinedOrders, approve_piece, approve_waiting, family, join_to_mama, joined_orders,
-  list_segment, new_host, place_order, reading_now, reword, reword_introduction, script_of,
+  list_segment, move_as, new_host, place_order, reading_now, reword, reword_introduction, script_of,
   send_piece_back, slot_on, stage_shown, whole_script,
 }
 import ./lines
@@ -99,9 +99,7 @@ test "a joined greeting with no line in the script isn't read with it, and can b
     expect stage_shown(ada, adas) == "Read on air"
     expect stage_shown(bola, bolas) == "Not approved yet"
 
-    bola.send(
-      Server.rebooking.move(bolas, Seen.of(segment), list_segment(producer, slot_on(3, speed: 60)))
-    )
+    move_as(bola, bolas, segment, list_segment(producer, slot_on(3, speed: 60)))
     expect script_of(ada, adas) == ["Happy birthday to Mama Ngozi!", "From Ada: Long life"]
     expect reading_now(producer, adas).value.seconds == 9
   })
@@ -119,7 +117,7 @@ test "a joined greeting with a line in the script is read with it" with test_tab
       expect stage_shown(host, id) == "Read on air"
       expect host.send(Server.greetings.one(id)).celebration.reading?.seconds == 13
       for mover in [host, producer] {
-        expect mover.send(Server.rebooking.move(id, Seen.of(segment), later)) fails e
+        expect move_as(mover, id, segment, later) fails e
           and e.message == "This greeting has already been read on air."
       }
     }

@@ -3,7 +3,7 @@ import server/scenarios { kill, start, wait }
 import ../share/wording { Names, for_the_couple, line_of }
 import ./account { joined, signed_in }
 import ./greetings
-import ./helpers { code_of, list_segment, place_order, request_from, slot_on }
+import ./helpers { code_of, list_segment, move_as, newest_of, place_order, request_from, slot_on }
 import ./lines
 import ./main { play }
 import ./rebooking
@@ -77,10 +77,8 @@ test "one account can place 100 orders in a day and no more, even if it cancels 
       and e.message == "You've ordered 100 greetings in the last 24 hours. Try again tomorrow."
 
     // A move isn't an order.
-    kept = copy ada.send(Server.greetings.mine())[0].id
-    ada.send(
-      Server.rebooking.move(kept, Seen.of(segment), list_segment(signed_in("admin"), slot_on(6)))
-    )
+    kept = newest_of(ada)
+    move_as(ada, kept, segment, list_segment(signed_in("admin"), slot_on(6)))
 
     // Nobody else is held up, and adding a line isn't an order.
     bola = joined("bola")

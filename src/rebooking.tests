@@ -38,8 +38,7 @@ test "a host cancels, which frees the seconds and closes the greeting" with test
     expect joined("chidi").send(Server.lines.add(code, line_of("chidi", 3))) fails e
       and e.message == canceled
     expect producer.send(Server.approvals.approve(seen, 0)) fails e and e.message == canceled
-    expect ada.send(Server.rebooking.move(id, Seen.of(segment), segment)) fails e
-      and e.message == canceled
+    expect move_as(ada, id, segment, segment) fails e and e.message == canceled
   })
 }
 
@@ -72,7 +71,7 @@ test "a screen that's behind a move can't approve, move or cancel" {
   play(() => {
     Family { producer, ada, segment, id, .. } = family()
     (seen, later) = (seen_now(producer, id), list_segment(producer, slot_on(5)))
-    ada.send(Server.rebooking.move(id, Seen.of(segment), later))
+    move_as(ada, id, segment, later)
     for stale in [
       Server.approvals.approve(seen, 0),
       Server.rebooking.cancel(id, Seen.of(segment)),
@@ -82,7 +81,7 @@ test "a screen that's behind a move can't approve, move or cancel" {
     }
 
     wait(21h)
-    expect ada.send(Server.rebooking.move(id, Seen.of(later), segment)) fails e
+    expect move_as(ada, id, later, segment) fails e
       and e.message == "That segment has started, so it takes no more greetings."
   })
 }
@@ -92,8 +91,7 @@ test "a relative can't move or cancel a greeting" with test_tabs {
     Family { producer, bola, segment, id, .. } = family()
     expect not bola.open_tab("/greetings/{id}").is_visible("More for Mama Ngozi")
     later = list_segment(producer, slot_on(5))
-    expect bola.send(Server.rebooking.move(id, Seen.of(segment), later)) fails e
-      and e.kind is :forbidden
+    expect move_as(bola, id, segment, later) fails e and e.kind is :forbidden
     expect bola.send(Server.rebooking.cancel(id, Seen.of(segment))) fails e
       and e.message == "Only the host or a producer can do that."
   })

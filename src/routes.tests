@@ -6,8 +6,8 @@ import server/scenarios { wait }
 import ../share/wording { line_of }
 import ./account { joined, signed_in }
 import ./helpers {
-  Family, current_line, family, list_segment, request_from, script_of, seconds_free, seconds_left,
-  seen_now, slot_on, whole_script,
+  Family, current_line, family, list_segment, order_form, request_from, script_of, seconds_free,
+  seconds_left, seen_now, slot_on, whole_script,
 }
 import ./main { play }
 import ./people { invited }
@@ -144,11 +144,8 @@ test "an approval is saved whole and once, even if the server crashes or its dis
 test "an order is placed once, whatever the network does" with test_tabs {
   play(() => {
     ada = joined("ada")
-    tab = ada.open_tab("/order/{list_segment(signed_in("admin"))}")
-    tab.type("Whose birthday is it?", "Mama Ngozi")
-    tab.type("Who is it from?", "Ada")
-    tab.type("Your message", "Long life!")
-    tab.type("Your phone number", "0803 555 0142")
+    segment = list_segment(signed_in("admin"))
+    tab = order_form(ada, segment, message: "Long life!")
     tab.set_network(each(:lost_request(1), :lost_reply(1), :repeat(5s)))
     tab.click("Order this greeting")
     wait(45s)

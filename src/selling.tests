@@ -28,7 +28,7 @@ test "an order holds its seconds at once, so a segment isn't sold beyond its len
   play(() => {
     (producer, ada, bola) = (signed_in("admin"), joined("ada"), joined("bola"))
     segment = list_segment(producer, slot_on(length: 30, speed: 60, price: 100))
-    form = order_form(ada, "Ada", segment)
+    form = order_form(ada, segment)
     expect form.value("Words to book") == "9"
     expect form.has_text(css("form"), "Leave some words for relatives")
     form.type("Words to book", "20")
@@ -38,7 +38,7 @@ test "an order holds its seconds at once, so a segment isn't sold beyond its len
     desk = producer.open_tab("/studio/{segment}")
     expect desk.texts(css(".airtime .left")) == ["10 seconds free", "30 seconds left"]
 
-    second = order_form(bola, "Bola", segment)
+    second = order_form(bola, segment, names: "Bola")
     for (words, refusal) in [("8", "line need 9 words."), ("11", "10 free. That's 1 too few.")] {
       second.type("Words to book", words)
       second.click("Order this greeting")
@@ -57,7 +57,7 @@ test "an order holds its seconds at once, so a segment isn't sold beyond its len
 test "the form's suggestion follows the wording until a number is typed" {
   play(() => {
     segment = list_segment(signed_in("admin"), slot_on(speed: 150, price: 100))
-    form = order_form(joined("ada"), "Ada", segment)
+    form = order_form(joined("ada"), segment)
     form.type("Town (optional)", "Enugu")
     expect form.value("Words to book") == "11"
       and form.texts(css(".hold")) == ["Holds 5 seconds · costs ₦1,100"]
@@ -654,10 +654,8 @@ fn order_three(host: TestClient, segments: [Text]) -> List<Text> {
 }
 
 fn four_mornings(producer: TestClient) -> List<Text> {
-  List.filled_by(
-    4,
-    i => list_segment(producer, slot_on(2 + i, at: "07:00", length: 180, speed: 60, price: 100)),
-  )
+  slots = List.filled_by(4, i => slot_on(2 + i, at: "07:00", length: 180, speed: 60, price: 100))
+  slots.map(slot => list_segment(producer, slot))
 }
 
 const three_unpaid = "You have money to pay on 3 greetings in coming segments."
@@ -669,7 +667,7 @@ test "a listener with money to pay on three coming greetings can't order another
     (producer, ada) = (signed_in("admin"), joined("ada"))
     segments = four_mornings(producer)
     first = copy order_three(ada, segments)[0]
-    form = order_form(ada, "Ada", segments[3])
+    form = order_form(ada, segments[3])
     form.click("Order this greeting")
     expect form.has_text(css("form"), three_unpaid)
     form.close()

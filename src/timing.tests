@@ -6,8 +6,8 @@ import ../share/wording { Introduction, Line, Message }
 import ./account { joined, signed_in }
 import ./greetings
 import ./helpers {
-  approve_waiting, code_of, list_segment, order_form, reword, script_of, seconds_left, send_order,
-  slot_on,
+  approve_waiting, code_of, list_segment, newest_of, order_form, reword, script_of, seconds_left,
+  send_order, slot_on,
 }
 import ./main { play }
 import ./orders { Request }
@@ -74,11 +74,8 @@ test "the preview shows a town, a detail and a hint that are only emoji" {
 test "a name or a message of only signs and emoji is refused, as a blank one is" {
   play(() => {
     ada = joined("ada")
-    tab = ada.open_tab("/order/{list_segment(signed_in("admin"), slot_on(speed: 60))}")
-    tab.type("Whose birthday is it?", "Obi")
-    tab.type("Who is it from?", "Ada")
-    tab.type("Your message", "Long life")
-    tab.type("Your phone number", "0803 555 0142")
+    segment = list_segment(signed_in("admin"), slot_on(speed: 60))
+    tab = order_form(ada, segment, celebrant: "Obi")
     (field, typed, refusal) = each(
       ("Your message", "🎂🎉", "A message needs a word for the presenter to read."),
       ("Who is it from?", "(❤️)", "A name needs a word for the presenter to read."),
@@ -118,7 +115,7 @@ test "a name or a message is only refused for what's wrong with it" (
 ) {
   set_time_limit(5m)
   play(() => {
-    tab = order_form(joined("ada"), "Ada", list_segment(signed_in("admin"), slot_on(speed: 60)))
+    tab = order_form(joined("ada"), list_segment(signed_in("admin"), slot_on(speed: 60)))
     (written, count) = typed_out(parts, "")
     text = written.replace("\n", " ")  // Enter would send the form.
     tab.type(field.label, if is_long { "{text}a{".".repeat(field.limit)}" } else { "{text}." })
@@ -142,14 +139,11 @@ test "tone marks and apostrophes don't part words, and a number is one" {
 test "the previews, as a host and a relative type, agree with the approved script" {
   play(() => {
     (producer, ada) = (signed_in("admin"), joined("ada"))
-    tab = ada.open_tab("/order/{list_segment(producer, slot_on(speed: 150))}")
-    tab.type("Whose birthday is it?", "Obi")
-    tab.type("Who is it from?", "Tunde+Bisi")
-    tab.type("Your message", `say"well"done`)
-    tab.type("Your phone number", "0803 555 0142")
+    segment = list_segment(producer, slot_on(speed: 150))
+    tab = order_form(ada, segment, celebrant: "Obi", names: "Tunde+Bisi", message: `say"well"done`)
     expect tab.texts(css(".timing")) == ["11 words · 5 seconds"]
     tab.click("Order this greeting")
-    id = copy ada.send(Server.greetings.mine())[0].id
+    id = newest_of(ada)
     approve_waiting(producer, id)
     tab.reload()
     expect tab.texts(css("#script .timing")) == ["11 words · 5 seconds"]
