@@ -143,17 +143,3 @@ test "the studio counts the greetings that wait in each segment" {
     expect tab.texts(css(".segments .muted"))[0] == "Sunrise Shout-outs · 1 script"
   })
 }
-
-test "a relative is warned only when their line needs more words than are spare" {
-  play(() => {
-    Family { producer, bola, id, .. } = family(length: 10, words: 20)
-    approve_waiting(producer, id)
-    tab = bola.open_tab("/greetings/{id}")
-    tab.click("Edit your line")
-    tab.type("Your message", line_of("bola", 11).message)
-    expect tab.texts(css("form .timing")) == ["11 words · adds 2 seconds"]
-    expect tab.count(css("form .alert")) == 0
-    tab.type("Your message", line_of("bola", 12).message)
-    expect tab.has_text(css("form .alert"), "That's 1 word over the booking.")
-  })
-}

@@ -8,8 +8,8 @@ import ../share/wording { line_of }
 import ./account { joined, signed_in }
 import ./approvals
 import ./helpers {
-  Earlier, approve_piece, approve_waiting, book, code_of, join_to_mama, list_segment, move_as,
-  new_host, play_earlier, request_from, reword, script_of, seconds_free, seen_now, slot_on,
+  Earlier, approve_piece, approve_waiting, book, join_to_mama, list_segment, move_as, new_host,
+  play_earlier, request_from, reword, script_of, seconds_free, seen_now, slot_on,
 }
 import ./orders
 import ./schedule
@@ -84,18 +84,6 @@ test "its host's move needs free seconds for their wording as last saved, but a 
     book(chidi, chidis, 9)
     move_as(ada, adas, tuesday, friday)
     move_as(producer, adas, friday, list_segment(producer, slot_on(6, length: 1, speed: 60)))
-  })
-}
-
-test "its relative is warned only when their line needs more seconds than are free" with test_tabs {
-  play_earlier(earlier => {
-    _ = new_host("Chidi", earlier.tuesday, words: 17)
-    tab = joined("efe").open_tab("/join/{code_of(signed_in("ada"), earlier.adas)}")
-    tab.type("Who is it from?", "Efe")
-    tab.type("Your message", "Long life")
-    expect tab.count(css("form .alert")) == 0
-    tab.type("Your message", "Long life, Mama")
-    expect tab.has_text(css("form .alert"), "more than the segment has free")
   })
 }
 

@@ -3,10 +3,7 @@ import test_tabs { css }
 import server/scenarios { wait }
 import ../share/wording { for_mama, for_the_couple }
 import ./account { joined, signed_in }
-import ./helpers {
-  Family, approve_waiting, family, list_segment, newest_of, order_form, place_order,
-  send_piece_back, slot_on, whole_script,
-}
+import ./helpers { Family, approve_waiting, family, list_segment, newest_of, order_form, place_order, send_piece_back, slot_on, whole_script }
 import ./main { play }
 import ./orders { Particulars }
 import ./schedule

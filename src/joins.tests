@@ -2,10 +2,7 @@ import test_tabs { css }
 import server/scenarios { wait }
 import ../share/wording { for_the_couple }
 import ./account { joined }
-import ./helpers {
-  Family, approve_piece, approve_waiting, code_of, entry_for, family, join_to_mama, list_segment,
-  place_order, reword_introduction, script_of, seconds_left, seen_now, slot_on, whole_script,
-}
+import ./helpers { Family, approve_piece, approve_waiting, code_of, entry_for, family, join_to_mama, list_segment, place_order, reword_introduction, script_of, seconds_left, seen_now, slot_on, whole_script }
 import ./main { play }
 import ./rebooking
 

@@ -3,11 +3,7 @@ import server/scenarios { becomes_true, kill, start, wait }
 import ../share/wording { Introduction, Names, for_the_couple, line_of }
 import ./account { joined }
 import ./desk
-import ./helpers {
-  Family, JoinedOrders, approve_piece, approve_waiting, family, join_to_mama, joined_orders,
-  list_segment, move_as, new_host, place_order, reading_now, reword, reword_introduction, script_of,
-  send_piece_back, slot_on, stage_shown, whole_script,
-}
+import ./helpers { Family, JoinedOrders, approve_piece, approve_waiting, family, join_to_mama, joined_orders, list_segment, move_as, new_host, place_order, reading_now, reword, reword_introduction, script_of, send_piece_back, slot_on, stage_shown, whole_script }
 import ./lines
 import ./main { play }
 import ./rebooking

@@ -7,12 +7,7 @@ import ./account { joined, signed_in }
 import ./approvals
 import ./desk
 import ./greetings
-import ./helpers {
-  Family, JoinedOrders, approve_piece, approve_waiting, book, code_of, family, joined_orders,
-  list_segment, move_as, new_host, place_order, reading_now, request_from, reword,
-  reword_introduction, script_of, seconds_free, seconds_left, seen_now, send_order, slot_on,
-  stage_shown, whole_script,
-}
+import ./helpers { Family, JoinedOrders, approve_piece, approve_waiting, book, code_of, family, joined_orders, list_segment, move_as, new_host, place_order, reading_now, request_from, reword, reword_introduction, script_of, seconds_free, seconds_left, seen_now, send_order, slot_on, stage_shown, whole_script }
 import ./lines
 import ./main { play }
 import ./orders { Request }

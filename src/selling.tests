@@ -2,7 +2,7 @@
 // a word takes a second unless a test gives another speed.
 import calls { Edit, Seen }
 import test_tabs { css }
-import server/scenarios { TestClient, becomes_true, wait }
+import server/scenarios { TestClient, wait }
 import ../share/money { Bill }
 import ../share/slot { Slot }
 import ../share/wording { Introduction, Names }
@@ -11,7 +11,7 @@ import ./desk
 import ./greetings
 import ./helpers {
   approve_piece, approve_waiting, bill_of, book, code_of, join_to_mama, list_segment, long_life,
-  move_as, new_host, newest_of, order_form, place_order, reading_now, reword, reword_introduction,
+  move_as, new_host, newest_of, order_form, place_order, reading_now, reword_introduction,
   script_of, seconds_free, send_piece_back, slot_on,
 }
 import ./lines
@@ -20,7 +20,6 @@ import ./on_air
 import ./payments
 import ./rebooking
 import ./schedule
-import ./warnings { together_over_by }
 
 with scenarios, test_tabs
 
@@ -224,130 +223,6 @@ test "the family, anyone with the code and the desk see the words booked and to 
     ] {
       expect allowances(reader, address) == ["14 words booked · 5 to spare"]
     }
-  })
-}
-
-test "a new line's warning counts the introduction, unless that's another order's" {
-  play(() => {
-    (producer, chidi) = (signed_in("admin"), joined("chidi"))
-    segment = list_segment(producer, slot_on(speed: 60, price: 100))
-    ((_, adas), (bola, bolas)) = (new_host("Ada", segment), new_host("Bola", segment))
-    is_joined = each(true, false)
-    approve_waiting(producer, adas)
-    if is_joined { join_to_mama(producer, bolas, adas) }
-
-    form = chidi.open_tab("/join/{code_of(bola, bolas)}")
-    form.type("Who is it from?", "Chidi")
-    form.type("Your message", "Long life and good health to you, Mama")
-    expect form.has_text(css("form .alert"), if is_joined { "1 word over" } else { "6 words over" })
-  })
-}
-
-test "a host is warned of an introduction that leaves no room for their line, and can save it" {
-  play(() => {
-    producer = signed_in("admin")
-    (ada, id) = new_host("Ada", list_segment(producer, slot_on(speed: 60, price: 100)), words: 10)
-    is_approved = each(true, false)
-    if is_approved { approve_waiting(producer, id) }
-    tab = ada.open_tab("/greetings/{id}")
-    tab.click("Edit the introduction")
-    tab.type("Whose birthday is it?", "Mama Ngozi Eze")
-    expect tab.count(css("form .alert")) == 0
-    tab.type("Town (optional)", "Enugu")
-    subject = if is_approved { "That's" } else { "Your introduction and line are together" }
-    expect tab.has_text(css("form .alert"), "{subject} 2 words over the booking.")
-    tab.click("Send for approval")
-    expect approve_waiting(producer, id) fails e
-      and e.message == "That would be 2 words over the booking."
-  })
-}
-
-// The warnings under their introduction and their line, once those are saved.
-pub fn warnings(author: TestClient, id: Str) -> (List<Text>, List<Text>) {
-  tab = author.open_tab("/greetings/{id}")
-  shown =
-    (tab.texts(css("#introduction .alert.warning")), tab.texts(css("#own-line .alert.warning")))
-  tab.close()
-  shown
-}
-
-pub fn over_by(words: Str) -> List<Text> {
-  [
-    "That's {words} over the booking. It can't be approved until it's shorter or more words are booked.",
-  ]
-}
-
-test "a saved line's warning stays until the booking is raised, and only its author sees it" {
-  play(() => {
-    (producer, bola) = (signed_in("admin"), joined("bola"))
-    (ada, id) = new_host("Ada", list_segment(producer, slot_on(length: 600, speed: 60, price: 100)))
-    approve_waiting(producer, id)
-    _ = bola.send(Server.lines.add(code_of(ada, id), long_life("Bola")))
-    expect warnings(bola, id) == ([], over_by("4 words")) and warnings(ada, id) == ([], [])
-    book(ada, id, 12)
-    expect warnings(bola, id) == ([], over_by("1 word"))
-
-    tab = bola.open_tab("/greetings/{id}")
-    book(ada, id, 13)
-    expect becomes_true(5s, () => tab.count(css(".alert")) == 0)
-    expect tab.is_visible("Waiting for approval")
-  })
-}
-
-test "a saved line's warning comes when another line takes the spare words" {
-  play(() => {
-    (producer, bola) = (signed_in("admin"), joined("bola"))
-    (ada, id) = new_host("Ada", list_segment(producer, slot_on(speed: 60, price: 100)), words: 13)
-    approve_waiting(producer, id)
-    _ = bola.send(Server.lines.add(code_of(ada, id), long_life("Bola")))
-    reword(ada, id, long_life("Ada and Obi"))
-    expect warnings(bola, id) == ([], []) and warnings(ada, id) == ([], [])
-    approve_piece(producer, id, 2)
-    expect warnings(bola, id) == ([], []) and warnings(ada, id) == ([], over_by("2 words"))
-  })
-}
-
-test "a saved introduction's warning outlasts a note, and goes if the greeting is read or canceled" {
-  play(() => {
-    producer = signed_in("admin")
-    segment = list_segment(producer, slot_on(speed: 60, price: 100))
-    (ada, id) = new_host("Ada", segment)
-    is_approved = each(true, false)
-    if is_approved { approve_waiting(producer, id) }
-    reword_introduction(ada, id, Introduction { celebrant: "Mama Ngozi", town: "Enugu" })
-
-    // A line that isn't in the script has to follow that introduction.
-    together = together_over_by("2 words")
-    both: (List<Text>, List<Text>) = if is_approved {
-      (over_by("2 words"), [])
-    } else {
-      (together, together)
-    }
-
-    expect warnings(ada, id) == both
-    send_piece_back(producer, id, 0, "Too long.")
-    expect warnings(ada, id) == both
-    if is_approved {
-      producer.send(Server.on_air.mark_read(segment, id, reading_now(producer, id)))
-    } else {
-      ada.send(Server.rebooking.cancel(id, Seen.of(segment)))
-    }
-
-    expect warnings(ada, id) == ([], [])
-  })
-}
-
-test "a joined host isn't warned of their own introduction, which isn't read" {
-  play(() => {
-    producer = signed_in("admin")
-    segment = list_segment(producer, slot_on(speed: 60, price: 100))
-    ((_, adas), (bola, bolas)) = (new_host("Ada", segment), new_host("Bola", segment))
-    reword_introduction(bola, bolas, Introduction { celebrant: "Mrs Eze" })
-    book(bola, bolas, 4)
-    expect warnings(bola, bolas) == (together_over_by("5 words"), together_over_by("5 words"))
-    approve_waiting(producer, adas)
-    join_to_mama(producer, bolas, adas)
-    expect warnings(bola, bolas) == ([], [])
   })
 }
 

@@ -1,25 +1,180 @@
-// What a host is told of wording that's over their booking. selling.tests has the relatives'
-// warnings. Each order here begins with an introduction of 5 words, and a line of 4.
+// What an author is told of wording that's over the booking. An order from `new_host` has an
+// introduction of 5 words, and a line of 4.
 import calls { Seen }
 import test_tabs { BrowserTab, css }
 import server/scenarios { TestClient, becomes_true }
 import ../share/wording { Introduction, Line, Names, for_mama, line_of }
 import ./account { joined, signed_in }
 import ./helpers {
-  approve_piece, approve_waiting, book, code_of, entry_for, join_to_mama, list_segment, new_host,
-  reword, reword_introduction, script_of, slot_on,
+  Family, approve_piece, approve_waiting, book, code_of, entry_for, family, join_to_mama,
+  list_segment, long_life, new_host, play_earlier, reading_now, reword, reword_introduction,
+  script_of, send_piece_back, slot_on,
 }
 import ./lines
 import ./main { play }
+import ./on_air
 import ./rebooking
-import ./selling { over_by, warnings }
 
 with scenarios, test_tabs
 
-pub fn together_over_by(words: Str) -> List<Text> {
+// The warnings under their introduction and their line, once those are saved.
+fn warnings(author: TestClient, id: Str) -> (List<Text>, List<Text>) {
+  tab = author.open_tab("/greetings/{id}")
+  shown =
+    (tab.texts(css("#introduction .alert.warning")), tab.texts(css("#own-line .alert.warning")))
+  tab.close()
+  shown
+}
+
+fn over_by(words: Str) -> List<Text> {
+  [
+    "That's {words} over the booking. It can't be approved until it's shorter or more words are booked.",
+  ]
+}
+
+fn together_over_by(words: Str) -> List<Text> {
   [
     "Your introduction and line are together {words} over the booking. They can't both be approved until they're shorter or more words are booked.",
   ]
+}
+
+// ## Relatives
+
+test "a new line's warning counts the introduction, unless that's another order's" {
+  play(() => {
+    (producer, chidi) = (signed_in("admin"), joined("chidi"))
+    segment = list_segment(producer, slot_on(speed: 60, price: 100))
+    ((_, adas), (bola, bolas)) = (new_host("Ada", segment), new_host("Bola", segment))
+    is_joined = each(true, false)
+    approve_waiting(producer, adas)
+    if is_joined { join_to_mama(producer, bolas, adas) }
+
+    form = chidi.open_tab("/join/{code_of(bola, bolas)}")
+    form.type("Who is it from?", "Chidi")
+    form.type("Your message", "Long life and good health to you, Mama")
+    expect form.has_text(css("form .alert"), if is_joined { "1 word over" } else { "6 words over" })
+  })
+}
+
+test "a relative is warned only when their line needs more words than are spare" {
+  play(() => {
+    Family { producer, bola, id, .. } = family(length: 10, words: 20)
+    approve_waiting(producer, id)
+    tab = bola.open_tab("/greetings/{id}")
+    tab.click("Edit your line")
+    tab.type("Your message", line_of("bola", 11).message)
+    expect tab.texts(css("form .timing")) == ["11 words · adds 2 seconds"]
+    expect tab.count(css("form .alert")) == 0
+    tab.type("Your message", line_of("bola", 12).message)
+    expect tab.has_text(css("form .alert"), "That's 1 word over the booking.")
+  })
+}
+
+test "a saved line's warning stays until the booking is raised, and only its author sees it" {
+  play(() => {
+    (producer, bola) = (signed_in("admin"), joined("bola"))
+    (ada, id) = new_host("Ada", list_segment(producer, slot_on(length: 600, speed: 60, price: 100)))
+    approve_waiting(producer, id)
+    _ = bola.send(Server.lines.add(code_of(ada, id), long_life("Bola")))
+    expect warnings(bola, id) == ([], over_by("4 words")) and warnings(ada, id) == ([], [])
+    book(ada, id, 12)
+    expect warnings(bola, id) == ([], over_by("1 word"))
+
+    tab = bola.open_tab("/greetings/{id}")
+    book(ada, id, 13)
+    expect becomes_true(5s, () => tab.count(css(".alert")) == 0)
+    expect tab.is_visible("Waiting for approval")
+  })
+}
+
+test "a saved line's warning comes when another line takes the spare words" {
+  play(() => {
+    (producer, bola) = (signed_in("admin"), joined("bola"))
+    (ada, id) = new_host("Ada", list_segment(producer, slot_on(speed: 60, price: 100)), words: 13)
+    approve_waiting(producer, id)
+    _ = bola.send(Server.lines.add(code_of(ada, id), long_life("Bola")))
+    reword(ada, id, long_life("Ada and Obi"))
+    expect warnings(bola, id) == ([], []) and warnings(ada, id) == ([], [])
+    approve_piece(producer, id, 2)
+    expect warnings(bola, id) == ([], []) and warnings(ada, id) == ([], over_by("2 words"))
+  })
+}
+
+test "with no booking, a relative is warned only when their line needs more seconds than are free" {
+  play_earlier(earlier => {
+    _ = new_host("Chidi", earlier.tuesday, words: 17)
+    tab = joined("efe").open_tab("/join/{code_of(signed_in("ada"), earlier.adas)}")
+    tab.type("Who is it from?", "Efe")
+    tab.type("Your message", "Long life")
+    expect tab.count(css("form .alert")) == 0
+    tab.type("Your message", "Long life, Mama")
+    expect tab.has_text(css("form .alert"), "more than the segment has free")
+  })
+}
+
+// ## Hosts
+
+test "a host is warned of an introduction that leaves no room for their line, and can save it" {
+  play(() => {
+    producer = signed_in("admin")
+    (ada, id) = new_host("Ada", list_segment(producer, slot_on(speed: 60, price: 100)), words: 10)
+    is_approved = each(true, false)
+    if is_approved { approve_waiting(producer, id) }
+    tab = ada.open_tab("/greetings/{id}")
+    tab.click("Edit the introduction")
+    tab.type("Whose birthday is it?", "Mama Ngozi Eze")
+    expect tab.count(css("form .alert")) == 0
+    tab.type("Town (optional)", "Enugu")
+    subject = if is_approved { "That's" } else { "Your introduction and line are together" }
+    expect tab.has_text(css("form .alert"), "{subject} 2 words over the booking.")
+    tab.click("Send for approval")
+    expect approve_waiting(producer, id) fails e
+      and e.message == "That would be 2 words over the booking."
+  })
+}
+
+test "a saved introduction's warning outlasts a note, and goes if the greeting is read or canceled" {
+  play(() => {
+    producer = signed_in("admin")
+    segment = list_segment(producer, slot_on(speed: 60, price: 100))
+    (ada, id) = new_host("Ada", segment)
+    is_approved = each(true, false)
+    if is_approved { approve_waiting(producer, id) }
+    reword_introduction(ada, id, Introduction { celebrant: "Mama Ngozi", town: "Enugu" })
+
+    // A line that isn't in the script has to follow that introduction.
+    together = together_over_by("2 words")
+    both: (List<Text>, List<Text>) = if is_approved {
+      (over_by("2 words"), [])
+    } else {
+      (together, together)
+    }
+
+    expect warnings(ada, id) == both
+    send_piece_back(producer, id, 0, "Too long.")
+    expect warnings(ada, id) == both
+    if is_approved {
+      producer.send(Server.on_air.mark_read(segment, id, reading_now(producer, id)))
+    } else {
+      ada.send(Server.rebooking.cancel(id, Seen.of(segment)))
+    }
+
+    expect warnings(ada, id) == ([], [])
+  })
+}
+
+test "a joined host isn't warned of their own introduction, which isn't read" {
+  play(() => {
+    producer = signed_in("admin")
+    segment = list_segment(producer, slot_on(speed: 60, price: 100))
+    ((_, adas), (bola, bolas)) = (new_host("Ada", segment), new_host("Bola", segment))
+    reword_introduction(bola, bolas, Introduction { celebrant: "Mrs Eze" })
+    book(bola, bolas, 4)
+    expect warnings(bola, bolas) == (together_over_by("5 words"), together_over_by("5 words"))
+    approve_waiting(producer, adas)
+    join_to_mama(producer, bolas, adas)
+    expect warnings(bola, bolas) == ([], [])
+  })
 }
 
 test "a host who shortens their introduction to make room for their line isn't warned" {
