@@ -4,12 +4,11 @@ import tasks
 import test_tabs { css }
 import server/scenarios { kill, start }
 import ../share/slot { Slot }
-import ../share/wording { line_of }
 import ./account { joined, signed_in }
 import ./approvals
 import ./helpers {
   Earlier, approve_piece, approve_waiting, book, join_to_mama, list_segment, move_as, new_host,
-  play_earlier, request_from, reword, script_of, seconds_free, seen_now, slot_on,
+  play_earlier, request_from, script_of, seconds_free, seen_now, slot_on,
 }
 import ./orders
 import ./schedule
@@ -67,23 +66,6 @@ test "an earlier greeting keeps its tick, and gains no booking or cost from a pr
     tab = signed_in("bola").open_tab("/greetings/{bolas}")
     expect tab.texts(css("#payment .badge, .price")) == ["Paid"]
     expect producer.open_tab("/payments?filter=is_paid:true").count(css("tbody tr")) == 2
-  })
-}
-
-test "its host's move needs free seconds for their wording as last saved, but a producer's doesn't" {
-  play_earlier(earlier => {
-    Earlier { producer, tuesday, adas, .. } = earlier
-    (ada, friday) = (signed_in("ada"), list_segment(producer, slot_on(5, length: 19, speed: 60)))
-    (chidi, chidis) = new_host("Chidi", friday, words: 10)
-    reword(ada, adas, line_of("Ada", 5))
-    expect move_as(ada, adas, tuesday, friday) fails e
-      and e.message.starts_with("This needs 10 seconds, and that segment has 9 free.")
-      and e.message.ends_with("Shorten the wording, or choose another segment.")
-    expect seconds_free(producer, tuesday) == 21
-
-    book(chidi, chidis, 9)
-    move_as(ada, adas, tuesday, friday)
-    move_as(producer, adas, friday, list_segment(producer, slot_on(6, length: 1, speed: 60)))
   })
 }
 

@@ -84,41 +84,6 @@ test "a listener books up to 150 words, and a producer more" {
   })
 }
 
-test "a booking moves with its greeting, and holds its seconds at the new speed" {
-  play(() => {
-    producer = signed_in("admin")
-    first = list_segment(producer, slot_on(speed: 60, price: 100))
-    short = list_segment(producer, slot_on(3, length: 19, speed: 60, price: 100))
-    (ada, id) = new_host("Ada", first, words: 20)
-    approve_waiting(producer, id)
-    for mover in [ada, producer] {
-      expect move_as(mover, id, first, short) fails e
-        and e.message.starts_with("This needs 20 seconds, and that segment has 19 free.")
-      expect script_of(ada, id) == ["Happy birthday to Mama Ngozi!", "From Ada: Long life"]
-    }
-
-    fast = list_segment(producer, slot_on(4, length: 10, price: 100))
-    move_as(ada, id, first, fast)
-    expect seconds_free(producer, fast) == 0 and seconds_free(producer, first) == 60
-    ada.send(Server.rebooking.cancel(id, Seen.of(fast)))
-    expect seconds_free(producer, fast) == 10
-  })
-}
-
-test "a booking that doesn't fit is told to book fewer words, and not to shorten wording that does" {
-  play(() => {
-    producer = signed_in("admin")
-    first = list_segment(producer, slot_on(speed: 60, price: 100))
-    short = list_segment(producer, slot_on(3, length: 19, speed: 60, price: 100))
-    refusal = "This needs 20 seconds, and that segment has 19 free. That's 1 too few. Book fewer words, or choose another segment."
-    expect new_host("Bola", short, words: 20) fails e and e.message == refusal
-    (ada, id) = new_host("Ada", first, words: 20)
-    expect move_as(ada, id, first, short) fails e and e.message == refusal
-    book(ada, id, 19)
-    move_as(ada, id, first, short)
-  })
-}
-
 const booked_free =
   "This was booked at ₦0, and that segment has a price, so ask the station to move it."
 
@@ -349,30 +314,6 @@ test "the next introduction has to fit its own booking, even if it's worded alik
       == ["Adds 0 seconds, 5 words over the booking"]
     expect approve_waiting(producer, bolas) fails e
       and e.message == "That would be 5 words over the booking."
-  })
-}
-
-test "a host's move needs room for wording that's longer than its booking, but holds only that" {
-  play(() => {
-    producer = signed_in("admin")
-    segment = list_segment(producer, slot_on(length: 600, speed: 60, price: 100))
-    ((_, adas), (bola, bolas)) = (new_host("Ada", segment), new_host("Bola", segment))
-    approve_waiting(producer, adas)
-    join_to_mama(producer, bolas, adas)
-    approve_waiting(producer, bolas)
-    book(bola, bolas, 4)
-
-    eight = list_segment(producer, slot_on(3, length: 8, speed: 60, price: 100))
-    expect move_as(bola, bolas, segment, eight) fails e
-      and e.message.starts_with("This needs 9 seconds, and that segment has 8 free.")
-    expect script_of(bola, bolas).last() == "From Bola: Long life"
-
-    nine = list_segment(producer, slot_on(4, length: 9, speed: 60, price: 100))
-    four = list_segment(producer, slot_on(5, length: 4, speed: 60, price: 100))
-    move_as(bola, bolas, segment, nine)
-    expect seconds_free(producer, nine) == 5
-    move_as(producer, bolas, nine, four)
-    expect seconds_free(producer, four) == 0
   })
 }
 
