@@ -222,6 +222,14 @@ pub fn stage_shown(reader: TestClient, id: Str) -> Text {
   shown
 }
 
+// The words booked and to spare, as this page shows them.
+pub fn allowances(reader: TestClient, address: Str) -> List<Text> {
+  tab = reader.open_tab(address)
+  shown = tab.texts(css(".allowance"))
+  tab.close()
+  shown
+}
+
 // ## Scenes to start from
 
 // Ada has ordered Mama's greeting for tomorrow, with a line of 4 words. Bola has added one of 6.

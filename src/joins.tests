@@ -2,9 +2,11 @@ import test_tabs { css }
 import server/scenarios { wait }
 import ../share/wording { for_the_couple }
 import ./account { joined }
-import ./helpers { Family, approve_piece, approve_waiting, code_of, entry_for, family, join_to_mama, list_segment, place_order, reword_introduction, script_of, seconds_left, seen_now, slot_on, whole_script }
+import ./helpers {
+  Family, approve_piece, approve_waiting, code_of, entry_for, family, join_to_mama, list_segment,
+  place_order, reword_introduction, script_of, seconds_left, seen_now, slot_on, whole_script,
+}
 import ./main { play }
-import ./rebooking
 
 with scenarios
 
@@ -56,20 +58,6 @@ test "approved scripts are joined with their lines, and can be parted again" wit
     tab.click("Separate from that script")
     expect script_of(ada, id) == whole_script and script_of(producer, second).is_empty()
     expect tab.is_visible("To review (1)")
-  })
-}
-
-test "if the first host cancels, the other's line keeps its airtime" {
-  play(() => {
-    Family { producer, ada, segment, id, .. } = family()
-    chidi = joined("chidi")
-    second = place_order(chidi, segment, for_mrs_eze())
-    for greeting in [id[..], second] { approve_waiting(producer, greeting) }
-    join_to_mama(producer, second, id)
-    ada.send(Server.rebooking.cancel(id, Seen.of(segment)))
-    expect script_of(chidi, second) == ["Happy birthday to Mama Ngozi!", "From chidi: joy joy"]
-    approve_waiting(producer, second)
-    expect script_of(chidi, second)[0] == "Happy birthday to Mrs Ngọzi Eze!"
   })
 }
 

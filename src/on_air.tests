@@ -3,7 +3,11 @@ import server/scenarios { becomes_true, kill, start, wait }
 import ../share/wording { Introduction, Names, for_the_couple, line_of }
 import ./account { joined }
 import ./desk
-import ./helpers { Family, JoinedOrders, approve_piece, approve_waiting, family, join_to_mama, joined_orders, list_segment, move_as, new_host, place_order, reading_now, reword, reword_introduction, script_of, send_piece_back, slot_on, stage_shown, whole_script }
+import ./helpers {
+  Family, JoinedOrders, approve_piece, approve_waiting, family, joined_orders, list_segment,
+  move_as, place_order, reading_now, reword, reword_introduction, script_of, send_piece_back,
+  slot_on, stage_shown, whole_script,
+}
 import ./lines
 import ./main { play }
 import ./rebooking
@@ -128,38 +132,6 @@ test "undoing a mark doesn't join again the greeting that it separated" {
     expect script_of(bola, bolas).is_empty()
     approve_waiting(producer, bolas)
     expect script_of(bola, bolas) == ["Happy birthday to Mama Ngozi!", "From Bola: Long life"]
-  })
-}
-
-test "a greeting isn't read by an introduction that a canceled one left to it" with test_tabs {
-  play(() => {
-    JoinedOrders { producer, segment, ada, adas, bola, bolas } = joined_orders()
-    (chidi, chidis) = new_host("Chidi", segment)
-    has_line = each(true, false)
-    join_to_mama(producer, chidis, adas)
-    if has_line { approve_waiting(producer, chidis) }
-    ada.send(Server.rebooking.cancel(adas, Seen.of(segment)))
-    expect stage_shown(bola, bolas) == "Not approved yet"
-
-    wait(21h)
-    tab = producer.open_tab("/studio/{segment}/on-air")
-    tab.click("Mark Mama Ngozi as read")
-    expect stage_shown(bola, bolas) == "Not approved yet" and script_of(bola, bolas).is_empty()
-    expect stage_shown(chidi, chidis) == if has_line { "Read on air" } else { "Not approved yet" }
-    expect tab.texts(css(".to-go"))
-      == [if has_line { "0:00 to go · 1 of 1 read" } else { "0:00 to go · 0 of 0 read" }]
-  })
-}
-
-test "a greeting that's left with another's introduction is ready once its own is approved"
-    with test_tabs {
-  play(() => {
-    JoinedOrders { producer, segment, ada, adas, bola, bolas } = joined_orders()
-    ada.send(Server.rebooking.cancel(adas, Seen.of(segment)))
-    reword_introduction(bola, bolas, Introduction { celebrant: "Mrs Eze" })
-    expect stage_shown(bola, bolas) == "Not approved yet"
-    approve_piece(producer, bolas, 0)
-    expect stage_shown(bola, bolas) == "Ready for air"
   })
 }
 

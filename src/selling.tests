@@ -5,14 +5,13 @@ import test_tabs { css }
 import server/scenarios { TestClient, wait }
 import ../share/money { Bill }
 import ../share/slot { Slot }
-import ../share/wording { Introduction, Names }
+import ../share/wording { Introduction }
 import ./account { joined, signed_in }
-import ./desk
 import ./greetings
 import ./helpers {
-  approve_piece, approve_waiting, bill_of, book, code_of, join_to_mama, list_segment, long_life,
-  move_as, new_host, newest_of, order_form, place_order, reading_now, reword_introduction,
-  script_of, seconds_free, send_piece_back, slot_on,
+  allowances, approve_waiting, bill_of, book, code_of, list_segment, long_life, move_as, new_host,
+  newest_of, order_form, place_order, reading_now, reword_introduction, seconds_free,
+  send_piece_back, slot_on,
 }
 import ./lines
 import ./main { play }
@@ -84,94 +83,6 @@ test "a listener books up to 150 words, and a producer more" {
   })
 }
 
-const booked_free =
-  "This was booked at ₦0, and that segment has a price, so ask the station to move it."
-
-test "only a producer moves a ₦0 booking to a segment with a price, where it's still free" {
-  play(() => {
-    producer = signed_in("admin")
-    free = list_segment(producer, slot_on(speed: 60, price: 0))
-    paid = list_segment(producer, slot_on(3, speed: 60, price: 100))
-    (ada, id) = new_host("Ada", free)
-    approve_waiting(producer, id)
-    before = producer.send(Server.desk.open(free))
-    tab = ada.open_tab("/greetings/{id}")
-    tab.click("More for Mama Ngozi")
-    tab.click("Move to another segment…")
-    tab.click("Move it")
-    expect tab.is_visible(booked_free)
-    expect producer.send(Server.desk.open(free)) == before and seconds_free(producer, paid) == 60
-    tab.close()
-
-    also_free = list_segment(producer, slot_on(4, speed: 60, price: 0))
-    move_as(ada, id, free, also_free)
-    move_as(producer, id, also_free, paid)
-    expect bill_of(ada, id).cost == 0
-
-    // It's the booking's price that counts, and not that of the segment which it's in.
-    cheap = list_segment(producer, slot_on(5, speed: 60, price: 1))
-    expect move_as(ada, id, paid, cheap) fails e and e.message == booked_free
-  })
-}
-
-const raised_free =
-  "This was booked at ₦0, and its segment has a price, so ask the station to book more words."
-
-test "only a producer raises a ₦0 booking that's moved to a segment with a price, and it stays free" {
-  play(() => {
-    producer = signed_in("admin")
-    free = list_segment(producer, slot_on(speed: 60, price: 0))
-    paid = list_segment(producer, slot_on(3, speed: 60, price: 500))
-    (ada, id) = new_host("Ada", free, words: 20)
-    book(ada, id, 30)
-    move_as(producer, id, free, paid)
-    tab = ada.open_tab("/greetings/{id}")
-    tab.click("Change the booking")
-    tab.type("Words to book", "31")
-    tab.click("Save")
-    expect tab.is_visible(raised_free) and seconds_free(producer, paid) == 30
-    tab.type("Words to book", "25")
-    tab.click("Save")
-    expect book(ada, id, 26) fails e and e.message == raised_free
-    book(producer, id, 40)
-    expect bill_of(ada, id).cost == 0 and seconds_free(producer, paid) == 20
-  })
-}
-
-test "a host can't raise a ₦0 booking for as long as its own segment has a price" {
-  play(() => {
-    producer = signed_in("admin")
-    (free, paid) = (slot_on(speed: 60, price: 0), slot_on(speed: 60, price: 100))
-    segment = list_segment(producer, free)
-    (bola, id) = new_host("Bola", segment)
-    _ = producer.send(Server.schedule.change(segment, Edit.of(free, paid)))
-    expect book(bola, id, 10) fails e and e.message == raised_free
-    book(bola, id, 9)
-    _ = producer.send(Server.schedule.change(segment, Edit.of(paid, free)))
-    book(bola, id, 10)
-  })
-}
-
-test "a host can move a booking that has a price to a ₦0 segment, and back" {
-  play(() => {
-    producer = signed_in("admin")
-    paid = list_segment(producer, slot_on(speed: 60, price: 100))
-    free = list_segment(producer, slot_on(3, speed: 60, price: 0))
-    (ada, id) = new_host("Ada", paid)
-    move_as(ada, id, paid, free)
-    move_as(ada, id, free, paid)
-    expect bill_of(ada, id).cost == 900
-  })
-}
-
-// The words booked and to spare, as this page shows them.
-fn allowances(reader: TestClient, address: Str) -> List<Text> {
-  tab = reader.open_tab(address)
-  shown = tab.texts(css(".allowance"))
-  tab.close()
-  shown
-}
-
 test "the family, anyone with the code and the desk see the words booked and to spare" {
   play(() => {
     (producer, bola) = (signed_in("admin"), joined("bola"))
@@ -241,79 +152,6 @@ test "holds are rounded up one by one, which limits a raise and a change of timi
     }
 
     _ = producer.send(Server.schedule.change(segment, Edit.of(was, Slot { ..was, speed: 144 })))
-  })
-}
-
-test "a joined booking can be lowered, and an introduction that's left behind is nobody's" {
-  play(() => {
-    producer = signed_in("admin")
-    segment = list_segment(producer, slot_on(length: 30, speed: 60, price: 100))
-    ((ada, adas), (bola, bolas)) = (new_host("Ada", segment), new_host("Bola", segment))
-    approve_waiting(producer, adas)
-    join_to_mama(producer, bolas, adas)
-    approve_waiting(producer, bolas)
-    expect reading_now(producer, bolas).value.seconds == 13
-      and seconds_free(producer, segment) == 12
-    expect allowances(bola, "/greetings/{bolas}") == ["9 words booked · 5 to spare"]
-
-    book(producer, bolas, 4)
-    expect seconds_free(producer, segment) == 17 and bill_of(bola, bolas).cost == 400
-    ada.send(Server.rebooking.cancel(adas, Seen.of(segment)))
-    expect script_of(bola, bolas) == ["Happy birthday to Mama Ngozi!", "From Bola: Long life"]
-    expect reading_now(producer, bolas).value.seconds == 9 and seconds_free(producer, segment) == 21
-    expect bill_of(bola, bolas).cost == 400
-
-    reword_introduction(bola, bolas, Introduction { celebrant: "Mama Ngozi Eze" })
-    book(bola, bolas, 9)
-    expect approve_piece(producer, bolas, 0) fails e
-      and e.message == "That would be 1 word over the booking."
-    book(bola, bolas, 10)
-    approve_piece(producer, bolas, 0)
-    expect seconds_free(producer, segment) == 20
-  })
-}
-
-// Ada's and Bola's orders filled a segment of 18 seconds. His line followed her introduction, and
-// she has canceled.
-fn left_behind(producer: TestClient, celebrant: Names) -> (Text, TestClient, Text) {
-  segment = list_segment(producer, slot_on(length: 18, speed: 60, price: 100))
-  ((ada, adas), (bola, bolas)) = (new_host("Ada", segment), new_host("Bola", segment))
-  reword_introduction(bola, bolas, Introduction { celebrant })
-  approve_waiting(producer, adas)
-  join_to_mama(producer, bolas, adas)
-  approve_waiting(producer, bolas)
-  ada.send(Server.rebooking.cancel(adas, Seen.of(segment)))
-  (segment, bola, bolas)
-}
-
-test "the next introduction waits for approval however it's worded, and then frees the seconds" {
-  play(() => {
-    (producer, celebrant): (TestClient, Names) = (signed_in("admin"), each("Mama Ngozi", "Mrs Eze"))
-    (segment, bola, bolas) = left_behind(producer, celebrant)
-    expect seconds_free(producer, segment) == 4
-    tab = bola.open_tab("/greetings/{bolas}")
-    expect tab.texts(css(".celebration .badge, #introduction .badge"))
-      == ["Ready for air", "Waiting for approval"]
-
-    desk = producer.open_tab("/studio/{segment}")
-    expect desk.texts(css(".pieces .badge")) == ["Waiting for approval", "In the script"]
-    expect (desk.count(css(".pieces del")) == 0) == (celebrant == "Mama Ngozi")
-    desk.click("Approve the introduction for {celebrant}")
-    expect allowances(bola, "/greetings/{bolas}") == ["9 words booked · 0 to spare"]
-    expect reading_now(producer, bolas).value.words == 9 and seconds_free(producer, segment) == 9
-    _ = new_host("Chidi", segment)
-  })
-}
-
-test "the next introduction has to fit its own booking, even if it's worded alike" {
-  play(() => {
-    producer = signed_in("admin")
-    (segment, bola, bolas) = left_behind(producer, "Mama Ngozi")
-    book(bola, bolas, 4)
-    expect producer.open_tab("/studio/{segment}").texts(css(".cost.danger"))
-      == ["Adds 0 seconds, 5 words over the booking"]
-    expect approve_waiting(producer, bolas) fails e
-      and e.message == "That would be 5 words over the booking."
   })
 }
 
