@@ -8,7 +8,10 @@ import ./account { joined, mailed_code, signed_in }
 import ./approvals
 import ./desk
 import ./greetings
-import ./helpers { Family, approve_waiting, book, code_of, family, list_segment, move_as, newest_of, place_order, request_from, seen_now, slot_on }
+import ./helpers {
+  Family, approve_waiting, book, code_of, family, list_segment, move_as, newest_of, place_order,
+  request_from, seen_now, slot_on,
+}
 import ./lines
 import ./main { play }
 import ./on_air

@@ -3,7 +3,10 @@ import server/scenarios
 import ../share/wording { for_the_couple, line_of }
 import ./account { joined }
 import ./greetings
-import ./helpers { Family, approve_piece, approve_waiting, entry_for, family, list_segment, move_as, place_order, reword, script_of, seconds_free, seconds_left, seen_now, send_piece_back, slot_on, whole_script }
+import ./helpers {
+  Family, approve_piece, approve_waiting, entry_for, family, list_segment, move_as, place_order,
+  reword, script_of, seconds_free, seconds_left, seen_now, send_piece_back, slot_on, whole_script,
+}
 import ./lines
 import ./main { play }
 import ./schedule

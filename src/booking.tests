@@ -7,7 +7,10 @@ import ../share/wording { Names, Occasion, line_of }
 import ./account { joined, signed_in }
 import ./approvals
 import ./greetings
-import ./helpers { approve_waiting, code_of, entry_for, list_segment, place_order, reword, reword_introduction, script_of, seen_now }
+import ./helpers {
+  approve_waiting, code_of, entry_for, list_segment, place_order, reword, reword_introduction,
+  script_of, seen_now,
+}
 import ./joins { Target }
 import ./main { play }
 

@@ -1,7 +1,9 @@
 import test_tabs { css }
 import server/scenarios { becomes_true, wait }
 import ../share/wording { for_the_couple, line_of }
-import ./helpers { Family, approve_piece, approve_waiting, family, place_order, reword, script_of, whole_script }
+import ./helpers {
+  Family, approve_piece, approve_waiting, family, place_order, reword, script_of, whole_script,
+}
 import ./main { play }
 
 with scenarios, test_tabs

@@ -6,7 +6,10 @@ import server/scenarios { kill, start }
 import ../share/slot { Slot }
 import ./account { joined, signed_in }
 import ./approvals
-import ./helpers { Earlier, approve_piece, approve_waiting, book, join_to_mama, list_segment, move_as, new_host, play_earlier, request_from, script_of, seconds_free, seen_now, slot_on }
+import ./helpers {
+  Earlier, approve_piece, approve_waiting, book, join_to_mama, list_segment, move_as, new_host,
+  play_earlier, request_from, script_of, seconds_free, seen_now, slot_on,
+}
 import ./orders
 import ./schedule
 

@@ -6,7 +6,10 @@ import server/scenarios { wait }
 import ./account { signed_in }
 import ./approvals
 import ./greetings
-import ./helpers { Family, JoinedOrders, approve_waiting, family, joined_orders, list_segment, move_as, new_host, place_order, script_of, seconds_free, seconds_left, seen_now, slot_on, stage_shown, whole_script }
+import ./helpers {
+  Family, JoinedOrders, approve_waiting, family, joined_orders, list_segment, move_as, new_host,
+  place_order, script_of, seconds_free, seconds_left, seen_now, slot_on, stage_shown, whole_script,
+}
 import ./main { play }
 import ./rebooking
 

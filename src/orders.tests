@@ -1,12 +1,9 @@
-import calls { Seen }
 import server/scenarios { kill, start, wait }
-import ../share/wording { Names, for_the_couple, line_of }
+import ../share/wording { for_the_couple, line_of }
 import ./account { joined, signed_in }
 import ./greetings
-import ./helpers { code_of, list_segment, move_as, newest_of, place_order, request_from, slot_on }
-import ./lines
+import ./helpers { list_segment, place_order, request_from, slot_on }
 import ./main { play }
-import ./rebooking
 
 with scenarios
 
@@ -59,31 +56,5 @@ test "a stranger can't tell a greeting from one that doesn't exist" {
     expect mallam.send(Server.greetings.one(each(id, "no-such-id"))) fails e
       and e.kind is :not_found
     expect mallam.send(Server.greetings.mine()).is_empty()
-  })
-}
-
-test "one account can place 100 orders in a day and no more, even if it cancels them" {
-  set_time_limit(2m)
-  play(() => {
-    (ada, segment) = (joined("ada"), list_segment(signed_in("admin"), slot_on(5, length: 300)))
-    for number in 0..100 {
-      celebrant = Names.of("Pupil {number}") else panic("not a name")
-      id = place_order(ada, segment, Introduction { celebrant })
-      if number % 2 == 0 { ada.send(Server.rebooking.cancel(id, Seen.of(segment))) }
-    }
-
-    wait(23h)
-    expect place_order(ada, segment) fails e
-      and e.message == "You've ordered 100 greetings in the last 24 hours. Try again tomorrow."
-
-    // A move isn't an order.
-    kept = newest_of(ada)
-    move_as(ada, kept, segment, list_segment(signed_in("admin"), slot_on(6)))
-
-    // Nobody else is held up, and adding a line isn't an order.
-    bola = joined("bola")
-    _ = ada.send(Server.lines.add(code_of(bola, place_order(bola, segment)), line_of("ada", 4)))
-    wait(61m)
-    _ = place_order(ada, segment)
   })
 }

@@ -8,7 +8,11 @@ import ./account { joined, signed_in }
 import ./approvals
 import ./desk
 import ./greetings
-import ./helpers { Earlier, Family, approve_piece, approve_waiting, book, code_of, family, join_to_mama, list_segment, move_as, new_host, place_order, play_earlier, reading_now, request_from, reword, reword_introduction, script_of, seconds_free, seconds_left, seen_now, send_order, slot_on }
+import ./helpers {
+  Earlier, Family, approve_piece, approve_waiting, book, code_of, family, join_to_mama,
+  list_segment, move_as, new_host, place_order, play_earlier, reading_now, request_from, reword,
+  reword_introduction, script_of, seconds_free, seconds_left, seen_now, send_order, slot_on,
+}
 import ./lines
 import ./main { play }
 import ./orders { Request }

@@ -5,7 +5,10 @@ import test_tabs { css }
 import server/scenarios { wait }
 import ../share/wording { line_of }
 import ./account { joined, signed_in }
-import ./helpers { Family, current_line, family, list_segment, order_form, request_from, script_of, seconds_free, seconds_left, seen_now, slot_on, whole_script }
+import ./helpers {
+  Family, current_line, family, list_segment, order_form, request_from, script_of, seconds_free,
+  seconds_left, seen_now, slot_on, whole_script,
+}
 import ./main { play }
 import ./people { invited }
 

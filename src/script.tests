@@ -10,7 +10,10 @@ import ./approvals
 import ./booking { Stage }
 import ./desk
 import ./greetings
-import ./helpers { Earlier, approve_piece, book, code_of, message_of, place_order, play_earlier, reword, seconds_free, seconds_left, seen_now, set_message, slot_on }
+import ./helpers {
+  Earlier, approve_piece, book, code_of, message_of, place_order, play_earlier, reword,
+  seconds_free, seconds_left, seen_now, set_message, slot_on,
+}
 import ./joins { Target }
 import ./lines
 import ./on_air

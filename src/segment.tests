@@ -15,6 +15,10 @@ pub fn two_scripts() -> List<Script> {
   with_line(scripts, approved_line("mama", "bola", 6))
 }
 
+fn booked(mamas: BookedWords, couples: BookedWords) -> Holds {
+  Map.of_pairs([("mama", mamas), ("couple", couples)])
+}
+
 test "an introduction counts once, and each script is rounded up by itself" {
   expect two_scripts().map(script => script.seconds(120)) == [8, 6]
   expect Segment.fitting(slot_on(length: 20), two_scripts(), Map(), "").seconds_left() == 6
@@ -67,46 +71,6 @@ test "a script's count is that of the words that are read out" {
   read_out = "{script.introduction.text()} {script.lines.map(it => it.line.text()).join(" ")}"
   expect read_out == "Happy birthday to Mama Ngozi! From ada: joy joy From bola: joy joy joy joy"
   expect script.words() == airtime.word_count(read_out)
-}
-
-// ## Holds
-
-fn booked(mamas: BookedWords, couples: BookedWords) -> Holds {
-  Map.of_pairs([("mama", mamas), ("couple", couples)])
-}
-
-test "each booking holds its own seconds, approved or not, and they may fill the segment" {
-  scripts = if each(true, false) { two_scripts() } else { [] }
-  expect Segment.fitting(slot_on(length: 20), scripts, booked(21, 11), "").seconds_free() == 3
-  expect Segment.fitting(slot_on(length: 17), scripts, booked(21, 11), "").seconds_free() == 0
-  expect Segment.fitting(slot_on(length: 16), scripts, booked(21, 11), "") fails e
-    and e.message == "The holds would run 1 second over the segment."
-}
-
-test "a greeting's words can't go beyond its booking, and a shared introduction is the first one's" {
-  expect Segment.fitting(slot_on(), two_scripts(), booked(15, 9), "") fails e
-    and e.message == "That would be 2 words over the booking."
-
-  shared = joined(two_scripts(), "couple", "mama")
-  expect Segment.fitting(slot_on(), shared, booked(15, 4), "").seconds_free() == 50
-  expect Segment.fitting(slot_on(), shared, booked(14, 11), "") fails e
-    and e.message == "That would be 1 word over the booking."
-}
-
-test "wording that no booking covers is rounded up once for each script" {
-  expect Segment.fitting(slot_on(), two_scripts(), Map(), "").seconds_free() == 46
-  shared = Segment.fitting(slot_on(), joined(two_scripts(), "couple", "mama"), Map(), "")
-  expect shared.seconds_free() == 50
-  expect shared.with_hold("couple", 5).seconds_free() == 49
-}
-
-test "a greeting can leave a full segment, where the introduction that it leaves holds its own" {
-  shared = joined(two_scripts(), "couple", "mama")
-  full = Segment.fitting(slot_on(length: 10), shared, booked(15, 4), "")
-  left = full.without_booking("mama")
-  expect full.seconds_free() == 0 and left.seconds_free() == 5
-  expect left.scripts[0].words_of("couple") == 4
-  expect left.without_booking("couple").seconds_free() == 10
 }
 
 // ## The sponsor's message

@@ -6,7 +6,10 @@ import ../share/slot { Slot }
 import ../share/sponsor { SponsorMessage }
 import ./account { joined, signed_in }
 import ./desk
-import ./helpers { approve_waiting, list_segment, message_of, new_host, play_earlier, reading_now, seconds_free, seconds_left, set_message, slot_on }
+import ./helpers {
+  approve_waiting, list_segment, message_of, new_host, play_earlier, reading_now, seconds_free,
+  seconds_left, set_message, slot_on,
+}
 import ./main { play }
 import ./on_air
 import ./people { invited }

@@ -5,7 +5,10 @@ import ../share/airtime { Typed, typed_out }
 import ../share/wording { Introduction, Line, Message }
 import ./account { joined, signed_in }
 import ./greetings
-import ./helpers { approve_waiting, code_of, list_segment, newest_of, order_form, reword, script_of, seconds_left, send_order, slot_on }
+import ./helpers {
+  approve_waiting, code_of, list_segment, newest_of, order_form, reword, script_of, seconds_left,
+  send_order, slot_on,
+}
 import ./main { play }
 import ./orders { Request }
 

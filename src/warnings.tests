@@ -5,7 +5,11 @@ import test_tabs { BrowserTab, css }
 import server/scenarios { TestClient, becomes_true }
 import ../share/wording { Introduction, Line, Names, for_mama, line_of }
 import ./account { joined, signed_in }
-import ./helpers { Family, approve_piece, approve_waiting, book, code_of, entry_for, family, join_to_mama, list_segment, long_life, new_host, play_earlier, reading_now, reword, reword_introduction, script_of, send_piece_back, slot_on }
+import ./helpers {
+  Family, approve_piece, approve_waiting, book, code_of, entry_for, family, join_to_mama,
+  list_segment, long_life, new_host, play_earlier, reading_now, reword, reword_introduction,
+  script_of, send_piece_back, slot_on,
+}
 import ./lines
 import ./main { play }
 import ./on_air
