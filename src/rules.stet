@@ -1,5 +1,5 @@
 // The rules that run after every change, whichever mutation, job or sign-up made it. If one is
-// broken, nothing is saved. state.tests breaks each on purpose. The rules about airtime are on the
+// broken, nothing is saved. rules.tests breaks each on purpose. The rules about airtime are on the
 // type Segment.
 part of state
 

@@ -5,12 +5,18 @@ import test_tabs { css }
 import server/scenarios { wait }
 import ../share/wording { line_of }
 import ./account { joined, signed_in }
+import ./approvals
+import ./greetings
 import ./helpers {
   Family, current_line, family, list_segment, order_form, request_from, script_of, seconds_free,
   seconds_left, seen_now, slot_on, whole_script,
 }
+import ./lines
 import ./main { play }
+import ./orders
 import ./people { invited }
+import ./rebooking
+import ./schedule
 
 with scenarios
 

@@ -1,9 +1,9 @@
 // Random runs of the real server, in which three hosts edit their greetings while the producer
-// approves, joins and parts them. Unlike script.tests, these follow the wording and not its length.
+// approves, joins and parts them. Unlike model.tests, these follow the wording and not its length.
 import calls { Seen }
 import test_tabs { css }
 import server/scenarios { TestClient, wait }
-import ../share/wording { Names, Occasion, line_of }
+import ../share/wording { Introduction, Names, Occasion, line_of }
 import ./account { joined, signed_in }
 import ./approvals
 import ./greetings
