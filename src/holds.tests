@@ -1,5 +1,5 @@
 // The seconds that bookings hold in a segment, and those that stay free.
-import calls { Edit }
+import calls { Edit, Seen }
 import test_tabs { css }
 import server/scenarios
 import ./account { signed_in }
@@ -7,6 +7,7 @@ import ./helpers {
   approve_waiting, book, list_segment, new_host, newest_of, order_form, seconds_free, slot_on,
 }
 import ./main { play }
+import ./rebooking
 import ./schedule
 
 test "each booking holds its own seconds, approved or not, and they may fill the segment" {
@@ -92,5 +93,18 @@ test "holds are rounded up one by one, which limits a raise and a change of timi
     }
 
     _ = producer.send(Server.schedule.change(segment, Edit.of(was, Slot { ..was, speed: 144 })))
+  })
+}
+
+test "a segment that's full has no link to order, until a greeting is canceled"
+    with scenarios, test_tabs {
+  play(() => {
+    segment = list_segment(signed_in("admin"), slot_on(length: 9, speed: 60, price: 100))
+    (ada, id) = new_host("Ada", segment)
+    tab = account.joined("bola").open_tab("/")
+    expect tab.texts(css(".day :is(a, .meter strong)")) == ["Full"]
+    ada.send(Server.rebooking.cancel(id, Seen.of(segment)))
+    tab.reload()
+    expect tab.texts(css(".day :is(a, .meter strong)")) == ["Order", "9 seconds free"]
   })
 }

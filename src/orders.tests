@@ -1,9 +1,13 @@
 import server/scenarios { kill, start, wait }
+import ../share/slot { Slot }
 import ../share/wording { for_the_couple, line_of }
 import ./account { joined, signed_in }
 import ./greetings
-import ./helpers { list_segment, place_order, request_from, slot_on }
+import ./helpers {
+  list_segment, long_life, new_host, place_order, request_from, send_order, slot_on,
+}
 import ./main { play }
+import ./schedule
 
 with scenarios
 
@@ -35,6 +39,26 @@ test "an order is refused if it can't fit, is too late or is a repeat" {
     wait(21h)
     expect place_order(ada, segment, for_the_couple()) fails e
       and e.message == "That segment has started, so it takes no more greetings."
+  })
+}
+
+test "an order that's sent again is refused for its words, then for room, and then as a repeat" {
+  play(() => {
+    (producer, was) = (signed_in("admin"), slot_on(length: 12, speed: 60, price: 100))
+    segment = list_segment(producer, was)
+    (ada, _) = new_host("Ada", segment)
+    again = Request { ..request_from("Ada"), line: long_life("Ada") }
+    expect send_order(ada, segment, again, 8) fails e
+      and e.message == "Your introduction and line need 9 words."
+    expect send_order(ada, segment, again, 151) fails e
+      and e.message == "You can book up to 150 words. For more, ask the station."
+    expect send_order(ada, segment, again, 9) fails e
+      and e.message
+        == "This needs 9 seconds, and that segment has 3 free. That's 6 too few. Shorten the wording and book fewer words, or choose another segment."
+
+    _ = producer.send(Server.schedule.change(segment, Edit.of(was, Slot { ..was, length: 18 })))
+    expect send_order(ada, segment, again, 9) fails e
+      and e.message == "You've already ordered that greeting for this segment."
   })
 }
 

@@ -111,6 +111,22 @@ test "a tick that a raise overtakes records only the cost that the producer saw"
   })
 }
 
+test "the producer's note outlasts a tick, and taking the tick off" {
+  play(() => {
+    producer = signed_in("admin")
+    segment = list_segment(producer, slot_on(length: 600, speed: 60, price: 100))
+    (ada, id) = new_host("Ada", segment)
+    send_piece_back(producer, id, 0, "Which town?")
+    office = producer.open_tab("/payments")
+    for badge in ["Paid", "Not paid yet"] {
+      office.click("Paid for Mama Ngozi")
+      tab = ada.open_tab("/greetings/{id}")
+      expect tab.texts(css("#payment .badge")) == [badge]
+      expect tab.is_visible("The producer says: Which town?")
+    }
+  })
+}
+
 test "what was paid outlasts a note, an edit and canceling, after which nobody is asked to pay" {
   play(() => {
     producer = signed_in("admin")
@@ -173,6 +189,16 @@ fn order_with_phone(host: TestClient, segment_id: Str, phone: Phone) -> Text {
 
 fn found_by(producer: TestClient, search: Str) -> List<Text> {
   producer.send(Server.payments.orders(Query { search })).rows.map(row => row.id)
+}
+
+test "an order is found only if it matches every part of the search" {
+  play(() => {
+    producer = signed_in("admin")
+    segment = list_segment(producer, slot_on(length: 600, speed: 60, price: 100))
+    (_, id) = new_host("Ada", segment)
+    for search in ["Ngozi 0803", "ada ngozi"] { expect found_by(producer, search) == [id] }
+    for search in ["Ngozi 0909", "Bola 0803"] { expect found_by(producer, search).is_empty() }
+  })
 }
 
 test "a payment's phone number finds an order that was typed with dashes and +234" {

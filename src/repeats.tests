@@ -1,8 +1,10 @@
 // A host can't have two greetings for the same occasion and name in a segment.
 import server/scenarios
-import ../share/wording { Introduction, Names }
+import ../share/wording { Introduction, Names, for_mama }
 import ./account { joined, signed_in }
-import ./helpers { list_segment, move_as, new_host, place_order, slot_on }
+import ./helpers {
+  bill_of, list_segment, move_as, new_host, place_order, reword_introduction, slot_on,
+}
 import ./main { play }
 
 with scenarios
@@ -23,6 +25,25 @@ test "a name is the same whatever is around its words, but not with another acce
     expect move_as(ada, id, second, first) fails e and e.message == repeated
     _ = place_order(ada, first, Introduction { celebrant: "Mama Ngọzi" })
     _ = new_host("Bola", first)
+  })
+}
+
+test "an edit or a producer's move may make a repeat, but a host's move may not" {
+  play(() => {
+    (producer, ada) = (signed_in("admin"), joined("ada"))
+    paid = list_segment(producer, slot_on(length: 600, speed: 60, price: 100))
+    free = list_segment(producer, slot_on(3, length: 600, speed: 60, price: 0))
+    first = place_order(ada, paid)
+    second = place_order(ada, paid, Introduction { celebrant: "Papa Obi" })
+    reword_introduction(ada, second, for_mama())
+    move_as(ada, second, paid, free)
+    expect move_as(ada, second, free, paid) fails e and e.message == repeated
+    move_as(producer, second, free, paid)
+    for id in [first, second] { expect bill_of(ada, id).cost == 900 }
+    for mover in [ada, producer] {
+      expect move_as(mover, second, paid, paid) fails e
+        and e.message == "It's already in that segment."
+    }
   })
 }
 

@@ -7,8 +7,8 @@ import ../share/sponsor { SponsorMessage }
 import ./account { joined, signed_in }
 import ./desk
 import ./helpers {
-  approve_waiting, list_segment, message_of, new_host, play_earlier, reading_now, seconds_free,
-  seconds_left, set_message, slot_on,
+  approve_waiting, join_to_mama, list_segment, message_of, new_host, play_earlier, reading_now,
+  seconds_free, seconds_left, set_message, slot_on,
 }
 import ./main { play }
 import ./on_air
@@ -246,5 +246,26 @@ test "a message never takes seconds that are booked, and its own can't be sold o
     shorter = Edit.of(was, Slot { ..was, length: 19 })
     expect producer.send(Server.schedule.change(segment, shorter)) fails e
       and e.message == "The holds and the sponsor's message would run 1 second over the segment."
+  })
+}
+
+// The seconds that are free and left, and the message.
+fn airtime_of(producer: TestClient, segment_id: Str) -> (Int, Int, Text) {
+  desk = producer.send(Server.desk.open(segment_id))
+  (desk.listing.seconds_free, desk.seconds_left, desk.sponsor_message)
+}
+
+test "a message and the holds outlast a reordering, a join and a change of speed" {
+  play(() => {
+    (producer, was) = (signed_in("admin"), slot_on(length: 30, speed: 60, price: 100))
+    segment = list_segment(producer, was, zobo)
+    ((_, adas), (_, bolas)) = (new_host("Ada", segment), new_host("Bola", segment, words: 12))
+    for id in [adas, bolas] { approve_waiting(producer, id) }
+    producer.send(Server.on_air.reorder(segment, bolas, adas))
+    expect airtime_of(producer, segment) == (6, 9, zobo)
+    join_to_mama(producer, bolas, adas)
+    expect airtime_of(producer, segment) == (6, 14, zobo)
+    _ = producer.send(Server.schedule.change(segment, Edit.of(was, Slot { ..was, speed: 120 })))
+    expect airtime_of(producer, segment) == (17, 21, zobo)
   })
 }

@@ -56,6 +56,27 @@ test "a new line's warning counts the introduction, unless that's another order'
   })
 }
 
+test "a relative's warning counts the introduction, and the host's line only once it's approved" {
+  play(() => {
+    (producer, bola) = (signed_in("admin"), joined("bola"))
+    segment = list_segment(producer, slot_on(length: 600, speed: 60, price: 100))
+    (ada, id) = new_host("Ada", segment, words: 11)
+    form = bola.open_tab("/join/{code_of(ada, id)}")
+    form.type("Who is it from?", "Bola")
+    form.type("Your message", "Long life and joy")
+    expect form.count(css("form .alert")) == 0
+    form.type("Your message", "Long life and good health")
+    expect form.texts(css("form .alert")) == [
+      "That's 1 word over the booking. You can send it, but it can't be approved until it's shorter or more words are booked.",
+    ]
+
+    form.click("Send to the producer")
+    expect warnings(bola, id) == ([], over_by("1 word"))
+    for position in [0, 1] { approve_piece(producer, id, position) }
+    expect warnings(bola, id) == ([], over_by("5 words"))
+  })
+}
+
 test "a relative is warned only when their line needs more words than are spare" {
   play(() => {
     Family { producer, bola, id, .. } = family(length: 10, words: 20)
@@ -225,6 +246,33 @@ test "two edits that each fit, but not together, are warned of until the booking
     expect tab.texts(css(".alert")) == together_over_by("1 word") + together_over_by("1 word")
     book(bola, id, 11)
     expect becomes_true(5s, () => tab.count(css(".alert")) == 0)
+  })
+}
+
+test "with no booking, a host's line is warned of as it's typed, and not once it's saved" {
+  play_earlier(earlier => {
+    _ = new_host("Chidi", earlier.tuesday, words: 17)
+    tab = signed_in("ada").open_tab("/greetings/{earlier.adas}")
+    tab.click("Edit your line")
+    tab.type("Your message", line_of("ada", 8).message)
+    expect tab.count(css(".alert")) == 0
+    tab.type("Your message", line_of("ada", 9).message)
+    expect tab.has_text(css("form .alert"), "more than the segment has free")
+    tab.click("Send for approval")
+    expect tab.is_visible("Edit waiting for approval") and tab.count(css(".alert")) == 0
+  })
+}
+
+test "the form for a line stops warning its host or a relative when the greeting is canceled" {
+  play(() => {
+    Family { producer, ada, bola, segment, id, .. } = family()
+    tab = (if each(true, false) { ada } else { bola }).open_tab("/greetings/{id}")
+    tab.click("Edit your line")
+    tab.type("Your message", line_of("ada", 11).message)
+    expect tab.has_text(css("form .alert"), "1 word over the booking.")
+    producer.send(Server.rebooking.cancel(id, Seen.of(segment)))
+    expect becomes_true(5s, () => tab.is_visible("This greeting has been canceled."))
+    expect tab.count(css("#own-line form")) == 1 and tab.count(css("form .alert")) == 0
   })
 }
 
