@@ -6,7 +6,7 @@ import server/private_rows { Private }
 import ../share/airtime { BookedWords, max_listener_words }
 import ../share/money { Amount, Bill, Price }
 import ../share/slot { Slot }
-import ./booking { Booking }
+import ./placement { Placement }
 import ./codes
 import ./roles { Role }
 import ./segment { Segment }
@@ -81,7 +81,7 @@ fn standing(db: State, user: User, id: Str, greeting: Greeting) -> Standing {
 }
 
 // A stranger gets the same answer whether or not the greeting exists.
-pub fn booking(db: State, user: User, id: Str, action: Action) -> Booking {
+pub fn placement(db: State, user: User, id: Str, action: Action) -> Placement {
   spec is_host = db.greetings.row(id)?.host_id == user.id
   spec is_staff = user.role >= Role.producer.rank()
   claim if succeeds {
@@ -95,14 +95,14 @@ pub fn booking(db: State, user: User, id: Str, action: Action) -> Booking {
   user_standing = standing(db, user, id, greeting)
   if user_standing is :stranger { fail no_such_greeting() }
   if refusal(user_standing, action) is some(reason) { fail calls.forbidden(reason) }
-  booking_of(db, id)
+  placement_of(db, id)
 }
 
 // Whoever has a greeting's code may see it, and add a line.
-pub fn booking_by_code(db: State, code: Str) -> Booking {
+pub fn placement_by_code(db: State, code: Str) -> Placement {
   (id, _) = db.orders.find(it => it.code, codes.fingerprint(code))
     else fail calls.not_found("That code doesn't match a greeting. Check it with whoever sent it.")
-  booking_of(db, id)
+  placement_of(db, id)
 }
 
 fn no_such_greeting() -> calls.CallError {
@@ -110,26 +110,26 @@ fn no_such_greeting() -> calls.CallError {
 }
 
 // The greetings in which the user has a line, as every host does. The newest come first.
-pub fn own_bookings(db: State, user: User) -> List<Booking> {
-  keys_by(db, user.id).reversed().map(((id, _)) => booking_of(db, id))
+pub fn own_placements(db: State, user: User) -> List<Placement> {
+  keys_by(db, user.id).reversed().map(((id, _)) => placement_of(db, id))
 }
 
-// The greetings that are booked in a segment, oldest first.
-pub fn bookings_in(db: State, staff: Staff, segment_id: Str) -> List<Booking> {
-  booked = segment(db, staff, segment_id)
-  listing = Listing(segment_id, booked)
+// The greetings in a segment, oldest first.
+pub fn placements_in(db: State, staff: Staff, segment_id: Str) -> List<Placement> {
+  saved = segment(db, staff, segment_id)
+  listing = Listing(segment_id, saved)
   rows = db.greetings.all_with_key(it => it.segment, segment_id).to_list()
-  rows.map(((id, greeting)) => Booking(id, greeting, listing, booked.script_for(id)))
+  rows.map(((id, greeting)) => Placement(id, greeting, listing, saved.script_for(id)))
 }
 
 // This takes only the greeting's own script from its segment.
-fn booking_of(db: State, id: Str) -> Booking {
+fn placement_of(db: State, id: Str) -> Placement {
   claim if succeeds { result.id == id and result.is_current(db) }
 
   greeting = db.greetings.get(id) else panic("no greeting is ever removed")
-  segment_id = greeting.segment_id else return Booking(id, greeting, none, none)
-  booked = db.segments.get(segment_id) else panic("a greeting's segment exists")
-  Booking(id, greeting, Listing(segment_id, booked), booked.script_for(id))
+  segment_id = greeting.segment_id else return Placement(id, greeting, none, none)
+  saved = db.segments.get(segment_id) else panic("a greeting's segment exists")
+  Placement(id, greeting, Listing(segment_id, saved), saved.script_for(id))
 }
 
 // ## Orders and lines
@@ -180,15 +180,15 @@ pub fn order_times(db: State, user: User) -> List<Moment?> {
 // For each greeting that the user has a line in, whether it's their order, in a segment that hasn't
 // started, with money to pay.
 pub fn coming_debts(db: State, user: User, now: Moment) -> List<Bool> {
-  own_bookings(db, user).map(booking => {
-    is_coming = booking.listing is not none and not booking.has_started(now)
-    is_coming and booking.host_id == user.id and owes_for(db, user, booking)
+  own_placements(db, user).map(placement => {
+    is_coming = placement.listing is not none and not placement.has_started(now)
+    is_coming and placement.host_id == user.id and owes_for(db, user, placement)
   })
 }
 
-fn owes_for(db: State, user: User, booking: Booking) -> Bool {
-  facts = order(db, user, booking.id) catch _ { panic("a host owns their greeting's order") }
-  facts.bill(booking.booked_words).to_pay() > 0
+fn owes_for(db: State, user: User, placement: Placement) -> Bool {
+  facts = order(db, user, placement.id) catch _ { panic("a host owns their greeting's order") }
+  facts.bill(placement.booked_words).to_pay() > 0
 }
 
 // Saves the parts of an order that are a producer's to change, and shows them none of the rest.
@@ -222,9 +222,9 @@ pub fn own_line(db: State, user: User, greeting_id: Str) -> WrittenLine {
 }
 
 // The ids of those who have a line in a greeting, beginning with its host.
-pub fn authors(db: State, booking: Booking) -> List<Text> {
-  ids = keys_under(db, booking.id).map(((_, author_id)) => author_id)
-  ids.sorted_by(id => id != booking.host_id)
+pub fn authors(db: State, placement: Placement) -> List<Text> {
+  ids = keys_under(db, placement.id).map(((_, author_id)) => author_id)
+  ids.sorted_by(id => id != placement.host_id)
 }
 
 // The claims on these two tell privacy.stet that neither depends on what a line says.

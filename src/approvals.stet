@@ -6,7 +6,7 @@ import server/backend { Staff, User }
 import server/private_rows { Private }
 import ../share/wording { Introduction, Line }
 import ./access
-import ./booking { Booking, Review }
+import ./placement { Placement, Review }
 import ./script { Script, ScriptLine }
 import ./segment {
   Segment, are_well_formed, is_open, is_read_out, is_scripted, keeps_read_scripts, rewords_only,
@@ -26,31 +26,31 @@ pub data Piece { wording: Wording, review: Review }
 // words while Approve is being pressed.
 pub data Submission { greeting_id: Text, segment_id: Text?, pieces: List<Piece> }
 
-pub fn Submission.of(db: State, staff: Staff, booking: Booking) -> Submission {
+pub fn Submission.of(db: State, staff: Staff, placement: Placement) -> Submission {
   claim if succeeds {
-    result.greeting_id == booking.id and result.segment_id == booking.listing?.id
+    result.greeting_id == placement.id and result.segment_id == placement.listing?.id
   }
 
-  claim if succeeds { are_as_written(db, booking, result.pieces) }
+  claim if succeeds { are_as_written(db, placement, result.pieces) }
 
   user = User.of_staff(staff)
-  review = booking.introduction_review(access.order(db, user, booking.id).note)
-  var pieces: List<Piece> = [Piece { wording: :introduction(booking.introduction), review }]
-  for author_id in access.authors(db, booking) {
-    invariant are_as_written(db, booking, pieces)
+  review = placement.introduction_review(access.order(db, user, placement.id).note)
+  var pieces: List<Piece> = [Piece { wording: :introduction(placement.introduction), review }]
+  for author_id in access.authors(db, placement) {
+    invariant are_as_written(db, placement, pieces)
 
-    written = access.line(db, user, booking.id, author_id) else panic("producers see every line")
+    written = access.line(db, user, placement.id, author_id) else panic("producers see every line")
     wording: Wording = :line(author_id, written.line)
-    pieces.push(Piece { wording, review: booking.line_review(author_id, written) })
+    pieces.push(Piece { wording, review: placement.line_review(author_id, written) })
   }
 
-  Submission { greeting_id: booking.id, segment_id: booking.listing?.id, pieces }
+  Submission { greeting_id: placement.id, segment_id: placement.listing?.id, pieces }
 }
 
 // The pieces that wait for the producer. Lines can't be approved while a new greeting's
 // introduction is back with its host.
-pub fn Submission.waiting(self, booking: Booking) -> List<Piece> {
-  if booking.script is none and @pieces[0].review is :sent_back(_) { return [] }
+pub fn Submission.waiting(self, placement: Placement) -> List<Piece> {
+  if placement.script is none and @pieces[0].review is :sent_back(_) { return [] }
   @pieces.filter(piece => piece.review is :waiting | :edit_waiting)
 }
 
@@ -113,10 +113,10 @@ export mutation approve(staff: Staff, edit db: State, seen: Seen<Submission>, po
     }
   }
 
-  booking = unchanged_booking(db, staff, seen)
+  placement = unchanged_placement(db, staff, seen)
   piece = seen.value.piece_at(position)
-  put_in(edit db, staff, booking, [piece])
-  set_note(edit db, staff, booking, piece.wording, none)
+  put_in(edit db, staff, placement, [piece])
+  set_note(edit db, staff, placement, piece.wording, none)
 }
 
 // Approves every piece that's waiting, or none of them if they don't fit.
@@ -131,8 +131,8 @@ export mutation approve_all(staff: Staff, edit db: State, seen: Seen<Submission>
     )
   }
 
-  booking = unchanged_booking(db, staff, seen)
-  put_in(edit db, staff, booking, seen.value.waiting(booking))
+  placement = unchanged_placement(db, staff, seen)
+  put_in(edit db, staff, placement, seen.value.waiting(placement))
 }
 
 // If the script has this wording, it's taken out. If this is an edit, the earlier wording stays
@@ -154,14 +154,16 @@ export mutation send_back(
     }
   }
 
-  booking = unchanged_booking(db, staff, seen)
+  placement = unchanged_placement(db, staff, seen)
   piece = seen.value.piece_at(position)
-  set_note(edit db, staff, booking, piece.wording, note)
-  if piece.review is :approved or drops_earlier { take_out(edit db, staff, booking, piece.wording) }
+  set_note(edit db, staff, placement, piece.wording, note)
+  if piece.review is :approved or drops_earlier {
+    take_out(edit db, staff, placement, piece.wording)
+  }
 }
 
 // Returns the greeting, if it's as the producer saw it and hasn't been read or canceled.
-pub fn unchanged_booking(db: State, staff: Staff, seen: Seen<Submission>) -> Booking {
+pub fn unchanged_placement(db: State, staff: Staff, seen: Seen<Submission>) -> Placement {
   claim if succeeds {
     result.is_current(db)
       and result.id == seen.value.greeting_id
@@ -170,22 +172,22 @@ pub fn unchanged_booking(db: State, staff: Staff, seen: Seen<Submission>) -> Boo
       and are_as_written(db, result, seen.value.pieces)
   }
 
-  booking = access.booking(db, User.of_staff(staff), seen.value.greeting_id, :see)
-  _ = booking.unfinished_in()
-  seen.check_unchanged(Submission.of(db, staff, booking))
-  booking
+  placement = access.placement(db, User.of_staff(staff), seen.value.greeting_id, :see)
+  _ = placement.unfinished_in()
+  seen.check_unchanged(Submission.of(db, staff, placement))
+  placement
 }
 
-fn put_in(edit db: State, staff: Staff, booking: Booking, pieces: [Piece]) {
-  proved require booking.is_current(db) and can_be_approved(db, booking, pieces)
+fn put_in(edit db: State, staff: Staff, placement: Placement, pieces: [Piece]) {
+  proved require placement.is_current(db) and can_be_approved(db, placement, pieces)
   claim if succeeds {
-    approves_just(old db, db, booking.id, booking.listing?.id, pieces)
+    approves_just(old db, db, placement.id, placement.listing?.id, pieces)
   }
 
   claim identical(db, State { ..old db, segments: db.segments })
   claim if succeeds and (old db).is_valid() { db.is_valid() }
   claim if succeeds and (old db).is_valid() {
-    booking.listing is some(listing)
+    placement.listing is some(listing)
       and (old db).segments.row(listing.id) is some(was)
       and db.segments.row(listing.id) is some(now)
       and adds_only_written(db, was.scripts, now.scripts)
@@ -193,23 +195,23 @@ fn put_in(edit db: State, staff: Staff, booking: Booking, pieces: [Piece]) {
       and keeps_read_scripts(was.scripts, now.scripts)
   }
 
-  segment_id = booking.unfinished_in()
+  segment_id = placement.unfinished_in()
   saved = access.segment(db, staff, segment_id)
   scripts = saved.scripts
-  proposed = with_pieces(scripts, booking.id, pieces)
-  proof approval_keeps_rules(db, booking, pieces, scripts, proposed)
-  if not proposed.any(script => script.has(booking.id)) {
+  proposed = with_pieces(scripts, placement.id, pieces)
+  proof approval_keeps_rules(db, placement, pieces, scripts, proposed)
+  if not proposed.any(script => script.has(placement.id)) {
     fail calls.invalid("Approve the introduction first.")
   }
 
-  if scripts.any(script => changes_shared_occasion(script, booking.id, pieces)) {
+  if scripts.any(script => changes_shared_occasion(script, placement.id, pieces)) {
     fail calls.invalid(
       "A birthday and a wedding can't share an introduction. Separate the other orders first."
     )
   }
 
-  proof approval_suits_occasions(db, booking, pieces, scripts, proposed)
-  db.segments.put(segment_id, saved.with_approved(booking.id, proposed))
+  proof approval_suits_occasions(db, placement, pieces, scripts, proposed)
+  db.segments.put(segment_id, saved.with_approved(placement.id, proposed))
 }
 
 fn changes_shared_occasion(script: Script, greeting_id: Str, pieces: [Piece]) -> Bool {
@@ -218,31 +220,31 @@ fn changes_shared_occasion(script: Script, greeting_id: Str, pieces: [Piece]) ->
   })
 }
 
-fn take_out(edit db: State, staff: Staff, booking: Booking, wording: Wording) {
-  segment_id = booking.unfinished_in()
+fn take_out(edit db: State, staff: Staff, placement: Placement, wording: Wording) {
+  segment_id = placement.unfinished_in()
   segment = access.segment(db, staff, segment_id)
   trimmed = match wording {
-    :introduction(_) => segment.without_script(booking.id)
-    :line(author_id, _) => segment.without_line(booking.id, author_id)
+    :introduction(_) => segment.without_script(placement.id)
+    :line(author_id, _) => segment.without_line(placement.id, author_id)
   }
 
   db.segments.put(segment_id, trimmed)
 }
 
-fn set_note(edit db: State, staff: Staff, booking: Booking, wording: Wording, note: Note?) {
+fn set_note(edit db: State, staff: Staff, placement: Placement, wording: Wording, note: Note?) {
   claim identical(db, State { ..old db, orders: db.orders, lines: db.lines })
   claim db.differs_only_in_notes(old db)
 
   user = User.of_staff(staff)
   match wording {
     :introduction(_) => {
-      order = access.order(db, user, booking.id)
-      access.mark_order(edit db, staff, booking.id, order.is_paid, order.amount_paid, note)
+      order = access.order(db, user, placement.id)
+      access.mark_order(edit db, staff, placement.id, order.is_paid, order.amount_paid, note)
     }
     :line(author_id, _) => {
       written =
-        access.line(db, user, booking.id, author_id) else panic("the submission has this line")
-      db.lines.put((booking.id, author_id), Private(author_id, WrittenLine { ..written, note }))
+        access.line(db, user, placement.id, author_id) else panic("the submission has this line")
+      db.lines.put((placement.id, author_id), Private(author_id, WrittenLine { ..written, note }))
     }
   }
 }

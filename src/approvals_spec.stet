@@ -8,10 +8,10 @@ spec fn approves_just(
   before: State,
   after: State,
   greeting_id: Str,
-  booked_in: Text?,
+  placed_in: Text?,
   pieces: [Piece],
 ) -> Bool {
-  segment_id = booked_in else return false
+  segment_id = placed_in else return false
   was = before.segments.row(segment_id) else return false
   now = after.segments.row(segment_id) else return false
   after.segments.differs_only_at(before.segments, segment_id)
@@ -108,59 +108,61 @@ spec fn agree(a: Wording, b: Wording) -> Bool {
 }
 
 // The introduction and then the lines, each as its author last saved it.
-spec fn are_as_written(db: State, booking: Booking, pieces: [Piece]) -> Bool {
+spec fn are_as_written(db: State, placement: Placement, pieces: [Piece]) -> Bool {
   pieces.size > 0
-    and pieces[0].wording == :introduction(booking.introduction)
-    and (pieces[0].review is :shared) == booking.is_joined()
-    and (booking.script is not none
-      or booking.listing is none
+    and pieces[0].wording == :introduction(placement.introduction)
+    and (pieces[0].review is :shared) == placement.is_joined()
+    and (placement.script is not none
+      or placement.listing is none
       or pieces[0].review is :waiting | :sent_back(_))
     and every i in 1..pieces.size {
-      pieces[i].wording is :line(author_id, line) and db.written_line(booking.id, author_id) == line
+      pieces[i].wording is :line(author_id, line)
+        and db.written_line(placement.id, author_id) == line
     }
 }
 
 // Each is as its author last saved it. An introduction comes first, and isn't a shared one.
-spec fn can_be_approved(db: State, booking: Booking, pieces: [Piece]) -> Bool {
+spec fn can_be_approved(db: State, placement: Placement, pieces: [Piece]) -> Bool {
   every i, piece in pieces {
     match piece.wording {
       :introduction(introduction) =>
-        i == 0 and introduction == booking.introduction and not booking.is_joined()
-      :line(author_id, line) => db.written_line(booking.id, author_id) == line
+        i == 0 and introduction == placement.introduction and not placement.is_joined()
+      :line(author_id, line) => db.written_line(placement.id, author_id) == line
     }
   }
 }
 
 proof fn approval_keeps_rules(
   db: State,
-  booking: Booking,
+  placement: Placement,
   pieces: [Piece],
   was: [Script],
   now: [Script],
 ) {
-  require can_be_approved(db, booking, pieces) and gains_just(was, now, booking.id, pieces)
-  require db.greetings.row(booking.id)?.introduction == booking.introduction
-  claim if is_open(was, booking.id) {
+  require can_be_approved(db, placement, pieces) and gains_just(was, now, placement.id, pieces)
+  require db.greetings.row(placement.id)?.introduction == placement.introduction
+  claim if is_open(was, placement.id) {
     adds_only_written(db, was, now) and keeps_read_scripts(was, now)
   }
 }
 
 proof fn approval_suits_occasions(
   db: State,
-  booking: Booking,
+  placement: Placement,
   pieces: [Piece],
   was: [Script],
   now: [Script],
 ) {
-  require can_be_approved(db, booking, pieces) and gains_just(was, now, booking.id, pieces)
-  require db.greetings.row(booking.id)?.introduction == booking.introduction
-  require every script in was { not changes_shared_occasion(script, booking.id, pieces) }
+  require can_be_approved(db, placement, pieces) and gains_just(was, now, placement.id, pieces)
+  require db.greetings.row(placement.id)?.introduction == placement.introduction
+  require every script in was { not changes_shared_occasion(script, placement.id, pieces) }
   claim suits_occasions(db, was, now)
 
   prove every i, earlier in was {
     now[i].greeting_ids == earlier.greeting_ids
       and (now[i].introduction.occasion == earlier.introduction.occasion
-        or (now[i].introduction == booking.introduction and earlier.greeting_ids == [booking.id]))
+        or (now[i].introduction == placement.introduction
+          and earlier.greeting_ids == [placement.id]))
   }
 }
 

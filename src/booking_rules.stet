@@ -40,8 +40,8 @@ fn are_holds_in_place(before: State, after: State) -> Bool {
     })
 }
 
-fn is_held(db: State, id: Str, booked_in: Str?) -> Bool {
-  segment_id = booked_in else return true
+fn is_held(db: State, id: Str, placed_in: Str?) -> Bool {
+  segment_id = placed_in else return true
   db.segments.get(segment_id)?.holds.get(id) == words_booked(db, id, segment_id)
 }
 

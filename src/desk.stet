@@ -6,7 +6,7 @@ import ../share/wording { Introduction }
 import ./access { Listing }
 import ./account
 import ./approvals { Piece, Submission }
-import ./booking { Allowance, Booking }
+import ./placement { Allowance, Placement }
 import ./on_air { ListedScript, listed_scripts }
 import ./segment { Segment, total_seconds, unbooked_seconds, words_over }
 import ./state { State }
@@ -62,11 +62,12 @@ export query open(staff: Staff, db: State, id: Text) -> Desk {
     seconds_left: segment.seconds_left(),
     scripts: listed_scripts(segment),
     sponsor_message: segment.sponsor_message,
-    entries: access.bookings_in(db, staff, id).map(booking => entry(db, staff, segment, booking)),
+    entries: access.placements_in(db, staff, id)
+      .map(placement => entry(db, staff, segment, placement)),
   }
 }
 
-fn entry(db: State, staff: Staff, segment: Segment, booking: Booking) -> Entry {
+fn entry(db: State, staff: Staff, segment: Segment, placement: Placement) -> Entry {
   // Approve sends back the submission and a position, so each item has to show that very piece.
   claim if succeeds {
     result.items.size == result.submission.pieces.size and every at, shown in result.items {
@@ -74,38 +75,38 @@ fn entry(db: State, staff: Staff, segment: Segment, booking: Booking) -> Entry {
     }
   }
 
-  order = access.order(db, User.of_staff(staff), booking.id)
-  submission = Submission.of(db, staff, booking)
-  waiting = submission.waiting(booking)
+  order = access.order(db, User.of_staff(staff), placement.id)
+  submission = Submission.of(db, staff, placement)
+  waiting = submission.waiting(placement)
   Entry {
-    id: booking.id,
-    introduction: booking.introduction,
-    host: account.name_of(db, booking.host_id),
+    id: placement.id,
+    introduction: placement.introduction,
+    host: account.name_of(db, placement.host_id),
     phone: order.phone,
-    allowance: booking.allowance(),
-    bill: order.bill(booking.booked_words),
-    has_script: booking.script is not none,
-    is_joined: booking.is_joined(),
-    is_read: booking.script?.read_at is not none,
+    allowance: placement.allowance(),
+    bill: order.bill(placement.booked_words),
+    has_script: placement.script is not none,
+    is_joined: placement.is_joined(),
+    is_read: placement.script?.read_at is not none,
     submission,
     items: List.filled_by(
       submission.pieces.size,
-      at => item(db, segment, booking, submission.pieces[at], at),
+      at => item(db, segment, placement, submission.pieces[at], at),
     ),
     all_waiting: if waiting.is_empty() {
       none
     } else {
-      Offer { pieces: waiting.size, effect: effect(segment, booking, waiting) }
+      Offer { pieces: waiting.size, effect: effect(segment, placement, waiting) }
     },
   }
 }
 
-fn item(db: State, segment: Segment, booking: Booking, piece: Piece, position: Int) -> Item {
+fn item(db: State, segment: Segment, placement: Placement, piece: Piece, position: Int) -> Item {
   claim result.position == position and shows(result, piece)
 
   (author_id, text, in_script): (Text, Text, Text?) = match piece.wording {
-    :introduction(written) => ("", written.text(), booking.script?.introduction.text())
-    :line(id, written) => (id, written.text(), booking.approved_line(id)?.text())
+    :introduction(written) => ("", written.text(), placement.script?.introduction.text())
+    :line(id, written) => (id, written.text(), placement.approved_line(id)?.text())
   }
 
   author = account.name_of(db, author_id)
@@ -116,7 +117,7 @@ fn item(db: State, segment: Segment, booking: Booking, piece: Piece, position: I
     text,
     in_script,
     position,
-    effect: effect(segment, booking, [piece]),
+    effect: effect(segment, placement, [piece]),
   }
 }
 
@@ -128,16 +129,16 @@ spec fn shows(shown: Item, piece: Piece) -> Bool {
 }
 
 // Only the greeting's own script changes, so the others aren't timed again.
-fn effect(segment: Segment, booking: Booking, pieces: [Piece]) -> Effect {
+fn effect(segment: Segment, placement: Placement, pieces: [Piece]) -> Effect {
   (holds, speed) = (segment.holds, segment.slot.speed)
-  own = segment.scripts.filter(script => script.has(booking.id))
-  proposed = approvals.with_pieces(own, booking.id, pieces)
+  own = segment.scripts.filter(script => script.has(placement.id))
+  proposed = approvals.with_pieces(own, placement.id, pieces)
   added_seconds = total_seconds(proposed, speed) - total_seconds(own, speed)
   if words_over(proposed, holds) is some(words) {
     return Effect { added_seconds, excess: :words(words) }
   }
 
-  free = booking.listing?.seconds_free else panic("a greeting on the desk has a segment")
+  free = placement.listing?.seconds_free else panic("a greeting on the desk has a segment")
   over = unbooked_seconds(proposed, holds, speed) - unbooked_seconds(own, holds, speed) - free
   Effect { added_seconds, excess: if over > 0 { :seconds(over) } else { none } }
 }

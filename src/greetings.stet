@@ -6,7 +6,7 @@ import ../share/slot { Slot }
 import ../share/wording { Introduction, Line }
 import ./access { Listing, OrderFacts }
 import ./account
-import ./booking { Allowance, Booking, Review, Stage }
+import ./placement { Allowance, Placement, Review, Stage }
 import ./orders { Phone }
 import ./script { Script }
 import ./state { State }
@@ -22,14 +22,14 @@ pub data Summary {
 
 // The greetings that the user has ordered or added a line to, newest first.
 export query mine(user: User, db: State, now: Now) -> List<Summary> {
-  access.own_bookings(db, user).map(booking => Summary {
-    id: booking.id,
-    introduction: booking.introduction,
-    slot: booking.listing?.slot,
-    stage: booking.stage(now),
-    is_host: booking.host_id == user.id,
-    is_sent_back: own_line(db, user, booking)?.review is some(:sent_back(_))
-      or own_order(db, user, booking)?.review is some(:sent_back(_)),
+  access.own_placements(db, user).map(placement => Summary {
+    id: placement.id,
+    introduction: placement.introduction,
+    slot: placement.listing?.slot,
+    stage: placement.stage(now),
+    is_host: placement.host_id == user.id,
+    is_sent_back: own_line(db, user, placement)?.review is some(:sent_back(_))
+      or own_order(db, user, placement)?.review is some(:sent_back(_)),
   })
 }
 
@@ -45,8 +45,8 @@ pub fn Reading.new(script: Script, speed: Speed) -> Reading {
   }
 }
 
-fn reading_of(booking: Booking) -> Reading? {
-  Reading(try booking.script, try booking.listing?.slot.speed)
+fn reading_of(placement: Placement) -> Reading? {
+  Reading(try placement.script, try placement.listing?.slot.speed)
 }
 
 // What anyone in the family may see.
@@ -61,16 +61,16 @@ pub data Celebration {
   why_closed: Text?,
 }
 
-pub fn Celebration.of(db: State, booking: Booking, now: Moment) -> Celebration {
+pub fn Celebration.of(db: State, placement: Placement, now: Moment) -> Celebration {
   Celebration {
-    id: booking.id,
-    host: account.name_of(db, booking.host_id),
-    introduction: booking.introduction,
-    listing: booking.listing,
-    reading: reading_of(booking),
-    allowance: booking.allowance(),
-    stage: booking.stage(now),
-    why_closed: booking.why_closed(now),
+    id: placement.id,
+    host: account.name_of(db, placement.host_id),
+    introduction: placement.introduction,
+    listing: placement.listing,
+    reading: reading_of(placement),
+    allowance: placement.allowance(),
+    stage: placement.stage(now),
+    why_closed: placement.why_closed(now),
   }
 }
 
@@ -92,38 +92,38 @@ pub data Details {
 }
 
 export query one(user: User, db: State, now: Now, id: Text) -> Details {
-  booking = access.booking(db, user, id, :see)
+  placement = access.placement(db, user, id, :see)
   Details {
-    celebration: Celebration.of(db, booking, now),
-    line: own_line(db, user, booking),
-    order: own_order(db, user, booking),
-    family: access.authors(db, booking).map(author_id => Relative {
+    celebration: Celebration.of(db, placement, now),
+    line: own_line(db, user, placement),
+    order: own_order(db, user, placement),
+    family: access.authors(db, placement).map(author_id => Relative {
       name: account.name_of(db, author_id),
-      is_in_script: booking.approved_line(author_id) is not none,
+      is_in_script: placement.approved_line(author_id) is not none,
     }),
-    is_finished: booking.why_finished() is not none,
+    is_finished: placement.why_finished() is not none,
   }
 }
 
-fn own_line(db: State, user: User, booking: Booking) -> OwnLine? {
-  written = try access.line(db, user, booking.id, user.id)
+fn own_line(db: State, user: User, placement: Placement) -> OwnLine? {
+  written = try access.line(db, user, placement.id, user.id)
   OwnLine {
     line: written.line,
-    approved: booking.approved_line(user.id),
-    review: booking.line_review(user.id, written),
+    approved: placement.approved_line(user.id),
+    review: placement.line_review(user.id, written),
   }
 }
 
-fn own_order(db: State, user: User, booking: Booking) -> OwnOrder? {
-  if booking.host_id != user.id { return none }
-  order = access.own_order(db, user, booking.id)
-  review = booking.introduction_review(order.note)
-  bill = OrderFacts.of(order).bill(booking.booked_words)
+fn own_order(db: State, user: User, placement: Placement) -> OwnOrder? {
+  if placement.host_id != user.id { return none }
+  order = access.own_order(db, user, placement.id)
+  review = placement.introduction_review(order.note)
+  bill = OrderFacts.of(order).bill(placement.booked_words)
   OwnOrder {
     code: order.code,
     phone: order.phone,
     bill,
-    approved: booking.approved_introduction(),
+    approved: placement.approved_introduction(),
     review,
   }
 }

@@ -81,9 +81,9 @@ pub fn Segment.with_hold(self, greeting_id: Str, words: BookedWords) -> Segment 
   Segment { ..copy self, holds }
 }
 
-// For a greeting that's canceled or moved. Its hold goes first, since there may be no room for both
-// that and an introduction that it leaves behind.
-pub fn Segment.without_booking(self, greeting_id: Str) -> Segment {
+// For a greeting that's canceled or moved, this takes out its wording and any hold. The hold goes
+// first, since there may be no room for both that and an introduction that it leaves behind.
+pub fn Segment.without_placement(self, greeting_id: Str) -> Segment {
   // The harm: that a greeting's leaving takes seconds from the others.
   claim if are_well_formed(@scripts) { result.seconds_free() >= @seconds_free() }
 

@@ -38,10 +38,10 @@ test "wording that no booking covers is rounded up once for each script" {
 test "a greeting can leave a full segment, where the introduction that it leaves holds its own" {
   shared = joined(two_scripts(), "couple", "mama")
   full = Segment.fitting(slot_on(length: 10), shared, booked(15, 4), "")
-  left = full.without_booking("mama")
+  left = full.without_placement("mama")
   expect full.seconds_free() == 0 and left.seconds_free() == 5
   expect left.scripts[0].words_of("couple") == 4
-  expect left.without_booking("couple").seconds_free() == 10
+  expect left.without_placement("couple").seconds_free() == 10
 }
 
 // ## On the server

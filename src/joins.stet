@@ -21,25 +21,25 @@ export mutation join(staff: Staff, edit db: State, seen: Seen<Submission>, into:
       and suits_occasions(db, was.scripts, now.scripts)
   }
 
-  booking = approvals.unchanged_booking(db, staff, seen)
-  segment_id = booking.unfinished_in()
-  leader = access.booking(db, User.of_staff(staff), into.value.id, :see)
+  placement = approvals.unchanged_placement(db, staff, seen)
+  segment_id = placement.unfinished_in()
+  leader = access.placement(db, User.of_staff(staff), into.value.id, :see)
   if leader.unfinished_in() != segment_id {
     fail calls.invalid("Greetings have to be in the same segment to be joined.")
   }
 
   target = leader.script else fail calls.invalid("That greeting has no script to join.")
   into.check_unchanged(Target { id: leader.id, introduction: target.introduction })
-  if target.has(booking.id) { fail calls.invalid("Those greetings are joined already.") }
+  if target.has(placement.id) { fail calls.invalid("Those greetings are joined already.") }
 
   // Any greetings that share its script go with it, and a host may have changed the occasion since.
-  moved_ids = booking.script?.greeting_ids else [booking.id]
+  moved_ids = placement.script?.greeting_ids else [placement.id]
   for at, id in moved_ids {
     invariant every earlier in moved_ids[..at] {
       db.greetings.row(earlier)?.introduction.occasion == target.introduction.occasion
     }
 
-    moved = access.booking(db, User.of_staff(staff), id, :see)
+    moved = access.placement(db, User.of_staff(staff), id, :see)
     if moved.introduction.occasion != target.introduction.occasion {
       fail calls.invalid("A birthday and a wedding can't share an introduction.")
     }
@@ -47,8 +47,8 @@ export mutation join(staff: Staff, edit db: State, seen: Seen<Submission>, into:
 
   Segment { slot, scripts, holds, sponsor_message } = access.segment(db, staff, segment_id)
   prove scripts.has(target) and target.greeting_ids.has(leader.id)
-  prove is_scripted(scripts.filter(it => not it.greeting_ids.has(booking.id)), leader.id)
-  proposed = segment.joined(scripts, booking.id, leader.id)
+  prove is_scripted(scripts.filter(it => not it.greeting_ids.has(placement.id)), leader.id)
+  proposed = segment.joined(scripts, placement.id, leader.id)
   prove if db.is_valid() { suits_occasions(db, scripts, proposed) }
   db.segments.put(segment_id, Segment.fitting(slot, proposed, holds, sponsor_message))
 }
@@ -58,7 +58,9 @@ export mutation separate(staff: Staff, edit db: State, seen: Seen<Submission>) {
   spec id = seen.value.greeting_id
   claim if succeeds { edits_segment(old db, db, id, it => it.without_greeting(id)) }
 
-  booking = approvals.unchanged_booking(db, staff, seen)
-  if not booking.is_joined() { fail calls.invalid("That greeting isn't joined to another.") }
-  _ = db.segments.update(booking.unfinished_in(), it => { it = it.without_greeting(booking.id) })
+  placement = approvals.unchanged_placement(db, staff, seen)
+  if not placement.is_joined() { fail calls.invalid("That greeting isn't joined to another.") }
+  _ = db.segments.update(placement.unfinished_in(), it => {
+    it = it.without_greeting(placement.id)
+  })
 }

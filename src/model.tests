@@ -7,7 +7,7 @@ import ../share/sponsor { SponsorMessage }
 import ../share/wording { for_mama, line_of }
 import ./account { joined, signed_in }
 import ./approvals
-import ./booking { Stage }
+import ./placement { Stage }
 import ./desk
 import ./greetings
 import ./helpers {

@@ -109,10 +109,10 @@ table advice_for(is_booking_over: Bool, is_wording_over: Bool) -> Str? {
 
 // Someone who sends the form again from another tab shouldn't be asked to pay twice.
 fn check_not_ordered(db: State, user: User, segment_id: Str, introduction: Introduction) {
-  is_repeat = access.own_bookings(db, user).any(booking => {
-    booking.host_id == user.id
-      and booking.listing?.id == segment_id
-      and booking.introduction.repeats(introduction)
+  is_repeat = access.own_placements(db, user).any(placement => {
+    placement.host_id == user.id
+      and placement.listing?.id == segment_id
+      and placement.introduction.repeats(introduction)
   })
 
   if is_repeat {
@@ -153,13 +153,14 @@ export mutation change(
   id: Text,
   particulars: Edit<Particulars>,
 ) -> Particulars {
-  booking = access.booking(db, user, id, :edit_order)
-  booking.check_open(tx.now)
+  placement = access.placement(db, user, id, :edit_order)
+  placement.check_open(tx.now)
   order = access.own_order(db, user, id)
-  edited = particulars.over(Particulars { introduction: booking.introduction, phone: order.phone })
+  edited =
+    particulars.over(Particulars { introduction: placement.introduction, phone: order.phone })
 
   // Nobody would be asked to approve it, and the host would think that it was going to be read.
-  if booking.is_joined() and edited.introduction != booking.introduction {
+  if placement.is_joined() and edited.introduction != placement.introduction {
     fail calls.invalid(
       "This greeting shares another order's introduction. To change it, ask the station to separate them."
     )
@@ -179,7 +180,7 @@ pub data NewCode { id: Text, code: Text }
 
 pub NewCode is backend.Change {
   fn save(self, user: User, edit db: State, edit tx: Tx) {
-    access.booking(db, user, @id, :edit_order).check_open(tx.now)
+    access.placement(db, user, @id, :edit_order).check_open(tx.now)
     db.put_order(@id, Order { ..access.own_order(db, user, @id), code: @code })
   }
 }

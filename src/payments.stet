@@ -9,7 +9,7 @@ import ../share/money { Amount, Bill }
 import ../share/slot { Slot }
 import ./access
 import ./account
-import ./booking { Stage }
+import ./placement { Stage }
 import ./state { State }
 
 pub type Instructions = state.Instructions
@@ -77,16 +77,16 @@ fn is_in_number(phone: Str, word: Str) -> Bool {
 fn digits_of(text: Str) -> Text { text.bytes.filter(byte => byte.is_digit()).utf8_lossy() }
 
 fn order_row(db: State, user: User, id: Str, now: Moment) -> OrderRow {
-  (booking, order) = (access.booking(db, user, id, :see), access.order(db, user, id))
-  bill = order.bill(booking.booked_words)
+  (placement, order) = (access.placement(db, user, id, :see), access.order(db, user, id))
+  bill = order.bill(placement.booked_words)
   OrderRow {
     id,
-    celebrant: booking.introduction.celebrant,
-    host: account.name_of(db, booking.host_id),
+    celebrant: placement.introduction.celebrant,
+    host: account.name_of(db, placement.host_id),
     phone: order.phone,
-    slot: booking.listing?.slot,
-    segment_id: booking.listing?.id,
-    stage: booking.stage(now),
+    slot: placement.listing?.slot,
+    segment_id: placement.listing?.id,
+    stage: placement.stage(now),
     bill,
     is_paid: bill.is_paid(),
   }

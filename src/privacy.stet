@@ -128,8 +128,8 @@ inline fn Trial.is_hidden_from_walk<T, E>(
   (family, family_there) = (access.keys_under(@db, given), access.keys_under(other, given))
   proof same_members_sorted(own, own_there, (a, b) => a < b)
   proof same_members_sorted(family, family_there, (a, b) => a < b)
-  (booked, booked_there) = (access.own_bookings(@db, @user), access.own_bookings(other, @user))
-  prove identical(booked, booked_there)
+  (placed, placed_there) = (access.own_placements(@db, @user), access.own_placements(other, @user))
+  prove identical(placed, placed_there)
 
   (ours, theirs) = (@outcome(@db, call), @outcome(other, call))
   proof_only(identical(ours, theirs))
@@ -213,8 +213,8 @@ pub fn Trial.place_order(self, order: NewOrder) -> ProofOnly<Bool> fails nothing
   prove identical(times, times_there)
 
   // So does the limit on unpaid ones.
-  (booked, booked_there) = (access.own_bookings(@db, @user), access.own_bookings(other, @user))
-  prove identical(booked, booked_there)
+  (placed, placed_there) = (access.own_placements(@db, @user), access.own_placements(other, @user))
+  prove identical(placed, placed_there)
   debts = access.coming_debts(@db, @user, @tx.now)
   debts_there = access.coming_debts(other, @user, @tx.now)
   prove every i in 0..own.size { debts[i] == debts_there[i] }

@@ -4,7 +4,7 @@ import calls { Edit, Seen }
 import server/backend { Tx, User }
 import ../share/airtime { BookedWords, seconds_for }
 import ./access { Listing }
-import ./booking { Booking }
+import ./placement { Placement }
 import ./orders
 import ./roles { Role }
 import ./state { State, edits_segment }
@@ -19,7 +19,7 @@ export mutation move(
   from: Seen<Text>,
   to: Text,
 ) {
-  claim if succeeds { moves_booking(old db, db, id, to) }
+  claim if succeeds { moves_placement(old db, db, id, to) }
   claim if fails { identical(db, old db) }
 
   // The harm: that a family gives up its seconds for a segment that has no room for it.
@@ -28,22 +28,24 @@ export mutation move(
   segment_id = seen_segment(db, user, id, from)
   if to == segment_id { fail calls.invalid("It's already in that segment.") }
   listing = access.open_listing(db, to, tx.now)
-  booking = access.booking(db, user, id, :rebook)
+  placement = access.placement(db, user, id, :rebook)
   if not access.is_producer(user) {
-    check_hosts_move(db, user, booking, listing, tx.now)
-  } else if booking.booked_words is some(words) {
-    orders.check_room(listing, words, booking.approved_words())
+    check_hosts_move(db, user, placement, listing, tx.now)
+  } else if placement.booked_words is some(words) {
+    orders.check_room(listing, words, placement.approved_words())
   }
 
   rebook(edit db, id, segment_id, to)
-  if booking.booked_words is some(words) {
+  if placement.booked_words is some(words) {
     _ = db.segments.update(to, segment => { segment = segment.with_hold(id, words) })
   }
 }
 
 // The rows stay, so that the family can see what happened and the station what was paid.
 export mutation cancel(user: User, edit db: State, id: Text, from: Seen<Text>) {
-  claim if succeeds { edits_segment(old db, db, id, it => it.without_booking(id)) }
+  claim if succeeds {
+    edits_segment(old db, db, id, it => it.without_placement(id))
+  }
 
   rebook(edit db, id, seen_segment(db, user, id, from), none)
 }
@@ -60,17 +62,18 @@ export mutation change_words(
       and db.greetings.row(id)?.booked_words == result
   }
 
-  booking = access.booking(db, user, id, :rebook)
-  segment_id = booking.unfinished_in()
-  booked = booking.booked_words
+  placement = access.placement(db, user, id, :rebook)
+  segment_id = placement.unfinished_in()
+  booked = placement.booked_words
     else fail calls.invalid("This greeting was ordered before bookings, so it has none to change.")
-  if booking.has_started(tx.now) and not access.is_producer(user) {
+  if placement.has_started(tx.now) and not access.is_producer(user) {
     fail calls.invalid("Its segment has started, so ask the station to change the booking.")
   }
 
   wanted = words.over(booked)
-  is_free_raise =
-    wanted > booked and booking.listing is some(listing) and is_free_in(db, user, booking, listing)
+  is_free_raise = wanted > booked
+    and placement.listing is some(listing)
+    and is_free_in(db, user, placement, listing)
   if is_free_raise and not access.is_producer(user) {
     fail calls.invalid(
       "This was booked at ₦0, and its segment has a price, so ask the station to book more words."
@@ -78,19 +81,19 @@ export mutation change_words(
   }
 
   access.check_may_book(user, wanted, already_booked: booked)
-  check_new_words(booking, booked, wanted)
+  check_new_words(placement, booked, wanted)
   _ = db.segments.update(segment_id, segment => { segment = segment.with_hold(id, wanted) })
   _ = db.greetings.update(id, greeting => { greeting.booked_words = wanted })
   wanted
 }
 
-fn check_new_words(booking: Booking, booked: Int, wanted: Int) {
-  approved = booking.approved_words()
+fn check_new_words(placement: Placement, booked: Int, wanted: Int) {
+  approved = placement.approved_words()
   if wanted < approved {
     fail calls.invalid("It has {approved} words approved, so the booking can't go below that.")
   }
 
-  Listing { slot, seconds_free, .. } = booking.listing else panic("it isn't canceled")
+  Listing { slot, seconds_free, .. } = placement.listing else panic("it isn't canceled")
   over = seconds_for(wanted, slot.speed) - seconds_for(booked, slot.speed) - seconds_free
   if over > 0 {
     fail calls.invalid(
@@ -100,49 +103,49 @@ fn check_new_words(booking: Booking, booked: Int, wanted: Int) {
 }
 
 fn seen_segment(db: State, user: User, id: Str, from: Seen<Text>) -> Text {
-  segment_id = access.booking(db, user, id, :rebook).unfinished_in()
+  segment_id = access.placement(db, user, id, :rebook).unfinished_in()
   from.check_unchanged(segment_id)
   segment_id
 }
 
 // A producer's move only needs room for the booking, since they may mean to join it to a script.
-fn check_hosts_move(db: State, host: User, booking: Booking, to: Listing, now: Moment) {
+fn check_hosts_move(db: State, host: User, placement: Placement, to: Listing, now: Moment) {
   // It may have been read and not yet marked, and would then be read twice for one payment.
-  if booking.stage(now) is :approved and booking.has_started(now) {
+  if placement.stage(now) is :approved and placement.has_started(now) {
     fail calls.invalid("Its segment has started, so ask the station to move it.")
   }
 
-  if is_free_in(db, host, booking, to) {
+  if is_free_in(db, host, placement, to) {
     fail calls.invalid(
       "This was booked at ₦0, and that segment has a price, so ask the station to move it."
     )
   }
 
   // A booking can't go below its approved words, so to book fewer, those may have to be cut too.
-  saved = booking.introduction.words() + access.own_line(db, host, booking.id).line.words()
-  booked = booking.booked_words else 0
-  wording = if booked > 0 { max(saved, booking.approved_words()) } else { saved }
-  orders.check_suits(db, host, to, booking.introduction, booked, wording)
+  saved = placement.introduction.words() + access.own_line(db, host, placement.id).line.words()
+  booked = placement.booked_words else 0
+  wording = if booked > 0 { max(saved, placement.approved_words()) } else { saved }
+  orders.check_suits(db, host, to, placement.introduction, booked, wording)
 }
 
 // A greeting keeps its price, so it would get for nothing the seconds that others pay for.
-fn is_free_in(db: State, user: User, booking: Booking, listing: Listing) -> Bool {
-  booking.booked_words is not none
-    and access.order(db, user, booking.id).price == 0
+fn is_free_in(db: State, user: User, placement: Placement, listing: Listing) -> Bool {
+  placement.booked_words is not none
+    and access.order(db, user, placement.id).price == 0
     and listing.slot.price > 0
 }
 
 fn rebook(edit db: State, id: Str, from: Str, to: Text?) {
-  _ = db.segments.update(from, segment => { segment = segment.without_booking(id) })
+  _ = db.segments.update(from, segment => { segment = segment.without_placement(id) })
   _ = db.greetings.update(id, greeting => { greeting.segment_id = to })
 }
 
 // Its segment has lost the greeting, the other has gained just its hold, and the rest are the same.
-spec fn moves_booking(before: State, after: State, id: Str, to: Str) -> Bool {
+spec fn moves_placement(before: State, after: State, id: Str, to: Str) -> Bool {
   greeting = before.greetings.row(id) else return false
   every key: Text {
     after.segments.row(key) == before.segments.row(key).map(was => {
-      if key == greeting.segment_id { return was.without_booking(id) }
+      if key == greeting.segment_id { return was.without_placement(id) }
       if key == to and greeting.booked_words is some(words) {
         was.with_hold(id, words)
       } else {

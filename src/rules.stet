@@ -145,15 +145,15 @@ pub State is saved_state.Stored {
     segment_exists = greetings.all_new_values(
       before.greetings,
       greeting => greeting.segment_id,
-      booked => if booked is some(id) { segments.has(id) } else { true },
+      placed_in => if placed_in is some(id) { segments.has(id) } else { true },
     )
     none_stranded = segments.all_changes(before.segments, (id, _, _) => {
       segments.has(id) or greetings.count_by(it => it.segment, id) == 0
     })
 
-    kept_bookings =
+    kept_placements =
       checks.keeps_rule("a greeting's segment exists", segment_exists and none_stranded)
-    proved require kept_bookings
+    proved require kept_placements
 
     checks.guard_rule(
       "a segment holds just its greetings' bookings",

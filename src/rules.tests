@@ -148,7 +148,7 @@ test "only its host or a producer changes a booking, and a listener raises none 
 
 // Moves or cancels the booked greeting, and holds nothing for it.
 fn take_hold(edit db: State, to: Text?) {
-  _ = db.segments.update("booked", segment => { segment = segment.without_booking("long") })
+  _ = db.segments.update("booked", segment => { segment = segment.without_placement("long") })
   _ = db.greetings.update("long", greeting => { greeting.segment_id = to })
 }
 

@@ -8,7 +8,7 @@ pub spec fn State.is_valid(self) -> Bool {
 
 spec fn State.is_valid_at(self, segment_id: Str) -> Bool {
   segment = @segments.row(segment_id) else return true
-  are_well_formed(segment.scripts) and are_booked(self, segment_id, segment.scripts)
+  are_well_formed(segment.scripts) and are_placed(self, segment_id, segment.scripts)
 }
 
 pub proof fn new_state_is_valid() { claim State {}.is_valid() }
@@ -45,9 +45,8 @@ pub proof fn nothing_is_approved_beyond_a_booking(db: State, id: Text, segment_i
   }
 }
 
-// Each script's greetings are booked in this segment, and each of its lines is one that they still
-// have.
-spec fn are_booked(db: State, segment_id: Str, scripts: [Script]) -> Bool {
+// Each script's greetings are in this segment, and each of its lines is one that they still have.
+spec fn are_placed(db: State, segment_id: Str, scripts: [Script]) -> Bool {
   (every id: Text {
     if is_scripted(scripts, id) { db.greetings.row(id)?.segment_id == segment_id }
   })

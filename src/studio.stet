@@ -17,8 +17,8 @@ fn overview(db: State, staff: Staff, id: Str, segment: Segment) -> Overview {
     seconds_left: segment.seconds_left(),
     scripts: segment.scripts.size,
     read: segment.scripts.count(script => script.read_at is not none),
-    to_review: access.bookings_in(db, staff, id).count(booking => {
-      not Submission.of(db, staff, booking).waiting(booking).is_empty()
+    to_review: access.placements_in(db, staff, id).count(placement => {
+      not Submission.of(db, staff, placement).waiting(placement).is_empty()
     }),
   }
 }

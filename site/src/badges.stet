@@ -1,5 +1,5 @@
 // The words and colors for how far a greeting, or some wording, has got.
-import ../../src/booking { Review, Stage }
+import ../../src/placement { Review, Stage }
 
 pub view StageBadge(stage: Stage) {
   match stage {

@@ -5,7 +5,7 @@ import ../../share/airtime
 import ../../share/airtime { BookedWords, Speed }
 import ../../share/money { Price, naira }
 import ../../src/access { Listing }
-import ../../src/booking { Allowance }
+import ../../src/placement { Allowance }
 import ../../src/rebooking
 import ./layout { Field }
 import ./meter { seconds, words }

@@ -3,7 +3,7 @@ import calls
 import router
 import widgets/dialog
 import ../../share/money { Price }
-import ../../src/booking { Review }
+import ../../src/placement { Review }
 import ../../src/greetings { Celebration, OwnLine, OwnOrder }
 import ../../src/lines
 import ../../src/payments

@@ -14,14 +14,14 @@ pub view LineWarning(
 ) {
   if order is some(own) {
     <HostWarning
-      excess={hosts_excess(celebration, own, celebration.introduction, line, in_place_of)}
+      overrun={hosts_overrun(celebration, own, celebration.introduction, line, in_place_of)}
       beside={:line}
       is_saved={is_saved}
     />
   } else if celebration.allowance is some(allowance) {
     opening = if celebration.reading is none { celebration.introduction.words() } else { 0 }
     over = opening + line.words() - (in_place_of?.words() else 0) - allowance.spare
-    if over > 0 { <PieceWarning over={over} is_saved={is_saved}/> }
+    if over > 0 { <PartWarning over={over} is_saved={is_saved}/> }
   }
 }
 
@@ -34,28 +34,29 @@ pub view IntroductionWarning(
 ) {
   if own is some(it) {
     <HostWarning
-      excess={hosts_excess(celebration, order, introduction, it.line, it.approved)}
+      overrun={hosts_overrun(celebration, order, introduction, it.line, it.approved)}
       beside={:introduction}
       is_saved={is_saved}
     />
   }
 }
 
-type Piece = introduction | line
+// The two things that a host writes.
+type Part = introduction | line
 
-// `waiting` are the host's pieces that need approval.
-data Excess { over: Int, waiting: List<Piece> }
+// `waiting` are the host's parts that need approval.
+data Overrun { over: Int, waiting: List<Part> }
 
 // The one count for a host. It returns none if this introduction and line fit the booking, beside
 // their relatives' approved lines.
-fn hosts_excess(
+fn hosts_overrun(
   celebration: Celebration,
   order: OwnOrder,
   introduction: Introduction,
   line: Line,
   approved_line: Line?,
-) -> Excess? {
-  var over = -(try celebration.allowance).spare, waiting = List<Piece>()
+) -> Overrun? {
+  var over = -(try celebration.allowance).spare, waiting = List<Part>()
   if order.review is not :shared and order.approved != introduction {
     over += introduction.words() - (order.approved?.words() else 0)
     waiting.push(:introduction)
@@ -66,16 +67,16 @@ fn hosts_excess(
     waiting.push(:line)
   }
 
-  if over > 0 { Excess { over, waiting } } else { none }
+  if over > 0 { Overrun { over, waiting } } else { none }
 }
 
-// A form may be open on wording that's approved already, while the other piece is what's over.
-view HostWarning(excess: Excess?, beside: Piece, is_saved: Bool) {
-  Excess { over, waiting } = excess else return
+// A form may be open on wording that's approved already, while the other part is what's over.
+view HostWarning(overrun: Overrun?, beside: Part, is_saved: Bool) {
+  Overrun { over, waiting } = overrun else return
 
   match waiting {
-    [piece] if piece == beside => <PieceWarning over={over} is_saved={is_saved}/>
-    [other] => <PieceWarning subject="Your {other.name} is" over={over} is_saved={true}/>
+    [part] if part == beside => <PartWarning over={over} is_saved={is_saved}/>
+    [other] => <PartWarning subject="Your {other.name} is" over={over} is_saved={true}/>
     else => <p class="alert warning">
       "Your introduction and line are together {words(over)} over the booking. "
       if is_saved { "They" } else { "You can send it, but they" }
@@ -84,7 +85,7 @@ view HostWarning(excess: Excess?, beside: Piece, is_saved: Bool) {
   }
 }
 
-view PieceWarning(subject: Str = "That's", over: Int, is_saved: Bool) {
+view PartWarning(subject: Str = "That's", over: Int, is_saved: Bool) {
   <p class="alert warning">
     "{subject} {words(over)} over the booking. "
     if is_saved { "It" } else { "You can send it, but it" }

@@ -1,4 +1,5 @@
-// A greeting with its place in the show, and how far it has got.
+// A greeting with its place in the show, and how far it has got. Every greeting has a placement,
+// whether or not it has a booking, which is the words that its order has booked.
 import calls
 import ../share/airtime { BookedWords }
 import ../share/lagos
@@ -9,7 +10,7 @@ import ./segment { are_well_formed, is_heard_in, is_open, own_words }
 import ./state { Greeting, Note, State, WrittenLine }
 
 // `listing` is none if it's canceled, and `script` is none until it's approved.
-pub data Booking {
+pub data Placement {
   id: Text,
   host_id: Text,
   introduction: Introduction,
@@ -18,8 +19,8 @@ pub data Booking {
   script: Script?,
 }
 
-pub fn Booking.new(id: Str, greeting: Greeting, listing: Listing?, script: Script?) -> Booking {
-  Booking {
+pub fn Placement.new(id: Str, greeting: Greeting, listing: Listing?, script: Script?) -> Placement {
+  Placement {
     id,
     host_id: greeting.host_id,
     introduction: greeting.introduction,
@@ -30,7 +31,7 @@ pub fn Booking.new(id: Str, greeting: Greeting, listing: Listing?, script: Scrip
 }
 
 // It's what the store has now. So if its script hasn't been read, it's in no other that has.
-pub spec fn Booking.is_current(self, db: State) -> Bool {
+pub spec fn Placement.is_current(self, db: State) -> Bool {
   greeting = db.greetings.row(@id) else return false
   greeting == Greeting {
     host_id: @host_id,
@@ -50,12 +51,12 @@ pub spec fn Booking.is_current(self, db: State) -> Bool {
 
 // ## Words
 
-pub fn Booking.approved_words(self) -> Int { @script?.words_of(@id) else 0 }
+pub fn Placement.approved_words(self) -> Int { @script?.words_of(@id) else 0 }
 
 pub data Allowance { booked: BookedWords, spare: Int }
 
 // A greeting from before bookings has none.
-pub fn Booking.allowance(self) -> Allowance? {
+pub fn Placement.allowance(self) -> Allowance? {
   booked = try @booked_words
   Allowance { booked, spare: booked - @approved_words() }
 }
@@ -65,7 +66,7 @@ pub fn Booking.allowance(self) -> Allowance? {
 pub type Stage = waiting | approved | read(at: Moment) | missed | canceled
 
 // It only counts as missed the next day, since the producer may mark it after the show.
-pub fn Booking.stage(self, now: Moment) -> Stage {
+pub fn Placement.stage(self, now: Moment) -> Stage {
   // The harm: that a family is told it's ready, when nobody would hear a word of theirs.
   claim if result is :approved { @script is some(script) and is_heard_in(script, @id) }
 
@@ -75,25 +76,25 @@ pub fn Booking.stage(self, now: Moment) -> Stage {
   if @script?.has_words_of(@id) == true { :approved } else { :waiting }
 }
 
-pub fn Booking.has_started(self, now: Moment) -> Bool {
+pub fn Placement.has_started(self, now: Moment) -> Bool {
   @listing is some(listing) and listing.slot.has_started(now)
 }
 
 // Returns why nothing about it can change any more, or none if it can.
-pub fn Booking.why_finished(self) -> Str? {
+pub fn Placement.why_finished(self) -> Str? {
   if @listing is none { return "This greeting has been canceled." }
   if @script?.read_at is not none { return "This greeting has already been read on air." }
   none
 }
 
 // Returns the id of its segment, and refuses if it's finished.
-pub fn Booking.unfinished_in(self) -> Text {
+pub fn Placement.unfinished_in(self) -> Text {
   if @why_finished() is some(reason) { fail calls.invalid(reason) }
   @listing?.id else panic("a canceled greeting is finished")
 }
 
 // Returns why its family can't add or edit wording, or none if they can.
-pub fn Booking.why_closed(self, now: Moment) -> Str? {
+pub fn Placement.why_closed(self, now: Moment) -> Str? {
   if @why_finished() is some(reason) { return reason }
   if @stage(now) is :missed {
     return "Its day has passed, and it wasn't marked as read. The host or a producer can move it to another segment."
@@ -106,7 +107,7 @@ pub fn Booking.why_closed(self, now: Moment) -> Str? {
   none
 }
 
-pub fn Booking.check_open(self, now: Moment) {
+pub fn Placement.check_open(self, now: Moment) {
   if @why_closed(now) is some(reason) { fail calls.invalid(reason) }
 }
 
@@ -118,7 +119,7 @@ pub fn Booking.check_open(self, now: Moment) {
 // Wording is `left_out` if the greeting was read or canceled without it.
 pub type Review = waiting | edit_waiting | sent_back(note: Text) | approved | shared | left_out
 
-fn Booking.review<T: Equal>(self, written: T, in_script: T?, note: Note?) -> Review {
+fn Placement.review<T: Equal>(self, written: T, in_script: T?, note: Note?) -> Review {
   claim (result is :approved) == (in_script is some(approved) and approved == written)
 
   if in_script is some(approved) and approved == written { return :approved }
@@ -127,15 +128,15 @@ fn Booking.review<T: Equal>(self, written: T, in_script: T?, note: Note?) -> Rev
   if in_script is none { :waiting } else { :edit_waiting }
 }
 
-pub fn Booking.is_joined(self) -> Bool { @script is some(script) and not script.is_led_by(@id) }
+pub fn Placement.is_joined(self) -> Bool { @script is some(script) and not script.is_led_by(@id) }
 
 // One that another order has left behind isn't this greeting's, however it's worded.
-pub fn Booking.approved_introduction(self) -> Introduction? {
+pub fn Placement.approved_introduction(self) -> Introduction? {
   script = try @script
   if script.has_introduction_of(@id) { script.introduction } else { none }
 }
 
-pub fn Booking.introduction_review(self, note: Note?) -> Review {
+pub fn Placement.introduction_review(self, note: Note?) -> Review {
   claim if @script is some(script) and script.greeting_ids.get(0) == @id {
     (result is :approved) == (script.introduction == @introduction and not script.is_inherited)
   }
@@ -153,8 +154,8 @@ pub fn Booking.introduction_review(self, note: Note?) -> Review {
   @review(@introduction, @approved_introduction(), note)
 }
 
-pub fn Booking.approved_line(self, author_id: Str) -> Line? { @script?.line_by(@id, author_id) }
+pub fn Placement.approved_line(self, author_id: Str) -> Line? { @script?.line_by(@id, author_id) }
 
-pub fn Booking.line_review(self, author_id: Str, written: WrittenLine) -> Review {
+pub fn Placement.line_review(self, author_id: Str, written: WrittenLine) -> Review {
   @review(written.line, @approved_line(author_id), written.note)
 }
