@@ -1,5 +1,37 @@
-// What rules.stet asks of the words that greetings book.
+// The rules about the words that greetings book.
 part of state
+
+inline fn check_booking_rules(before: State, after: State, user: Actor, edit tx: saved_state.Tx) {
+  // `State.invariants` checks this one, with `are_holds_in_place`.
+  if not tx.skips_proof {
+    proved require if before.holds_each_booking() { after.holds_each_booking() }
+  }
+
+  State { greetings, .. } = after
+
+  open_bookings =
+    greetings.all_changes(before.greetings, (id, _, now) => user.may_book(before, id, now, tx.now))
+  kept_open_bookings =
+    tx.keeps_rule("a booking only changes while it's open, within its limit", open_bookings)
+  proved require kept_open_bookings
+
+  no_free_move = user.is_producer or greetings.all_changes(before.greetings, (id, was, now) => {
+    now?.segment_id == was?.segment_id or not rides_free(before, id, now?.segment_id)
+  })
+
+  kept_no_free_move =
+    tx.keeps_rule("only a producer moves a free booking to a priced segment", no_free_move)
+  proved require kept_no_free_move
+
+  no_free_raise = user.is_producer or greetings.all_changes(before.greetings, (id, was, now) => {
+    (now?.booked_words else 0) <= (was?.booked_words else 0)
+      or not rides_free(before, id, now?.segment_id)
+  })
+
+  kept_no_free_raise =
+    tx.keeps_rule("only a producer raises a free booking in a priced segment", no_free_raise)
+  proved require kept_no_free_raise
+}
 
 // Every new greeting has a booking, and an earlier one never gets any. A move or a cancellation
 // leaves the words alone, so with the order's price fixed, nothing else can change a cost.

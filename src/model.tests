@@ -7,7 +7,6 @@ import ../share/sponsor { SponsorMessage }
 import ../share/wording { for_mama, line_of }
 import ./account { joined, signed_in }
 import ./approvals
-import ./placement { Stage }
 import ./desk
 import ./greetings
 import ./helpers {
@@ -17,6 +16,7 @@ import ./helpers {
 import ./joins { Target }
 import ./lines
 import ./on_air
+import ./placement { Stage }
 import ./rebooking
 import ./schedule
 

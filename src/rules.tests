@@ -31,44 +31,12 @@ test "only a producer sets someone else's name" {
   expect not is_allowed("bola", db => db.names.put("ada", "Ada"))
 }
 
+// ## Segments
+
 test "only a producer lists, changes or deletes a segment" {
   (id, longer) = (each("spare", "new"), Segment { slot: slot_on(3, length: 90) })
   expect who_may(db => db.segments.put(id, longer)) == ["producer"]
   expect who_may(db => db.segments.remove("spare")) == ["producer"]
-}
-
-fn set_message(edit db: State, message: SponsorMessage) {
-  _ = db.segments.update("early", segment => {
-    segment = Segment { ..segment, sponsor_message: message }
-  })
-}
-
-test "only a producer sets, changes or removes a sponsor's message" {
-  (was, now): (SponsorMessage, SponsorMessage) = each(("", "Zobo"), ("Zobo", "Unity"), ("Zobo", ""))
-  var before = sample_state(), after = sample_state()
-  set_message(edit before, was)
-  set_message(edit after, now)
-  expect keeps_rules("producer", before, after) and not keeps_rules("dayo", before, after)
-}
-
-type Beside = wording | timing | booking | payment | note
-
-fn make_change(edit db: State, beside: Beside) {
-  match beside {
-    :wording => set_scripts(edit db, [])
-    :timing => db.segments.put("spare", Segment { slot: slot_on(length: 30) })
-    :booking => put_booked(edit db, "long", 159)
-    :payment => db.put_order("mama", Order { ..adas_order(), is_paid: true })
-    :note => write_line(edit db, "bola", 6, "Shorter, please.")
-  }
-}
-
-test "nothing else changes with a sponsor's message" (beside: Beside) {
-  expect is_allowed("producer", db => make_change(edit db, beside))
-  expect not is_allowed("producer", db => {
-    make_change(edit db, beside)
-    set_message(edit db, "Zobo")
-  })
 }
 
 // The sample's segments are all at the same time, as an earlier release allowed.
@@ -89,6 +57,8 @@ test "a greeting's segment exists" {
     .is_empty()
 }
 
+// ## Greetings
+
 test "only its host writes a greeting's introduction" {
   reworded = Greeting { ..adas_greeting(), introduction: for_the_couple() }
   moved = Greeting { ..adas_greeting(), segment_id: "spare" }
@@ -97,6 +67,13 @@ test "only its host writes a greeting's introduction" {
   expect who_may(db => db.greetings.put("mama", moved)) == ["ada", "producer"]
   expect who_may(db => db.greetings.put("mama", Greeting { ..moved, host_id: "bola" })).is_empty()
   expect who_may(db => db.greetings.remove("mama")).is_empty()
+}
+
+test "only its author changes or removes a line" {
+  expect who_may(db => write_line(edit db, "bola", 9)) == ["bola"]
+  expect who_may(db => db.lines.remove(("mama", "bola"))) == ["bola"]
+  expect who_may(db => write_line(edit db, "chidi", 4)).is_empty()
+  expect who_may(db => write_line(edit db, "bola", 6, "Shorter, please.")) == ["bola", "producer"]
 }
 
 fn rebook_couple(edit db: State, to: Text?) {
@@ -116,6 +93,8 @@ test "only a producer moves a greeting that's on air" {
   }
 }
 
+// ## Orders
+
 test "only its host edits an order, and only a producer ticks it" {
   changed =
     each(Order { ..adas_order(), phone: "0701 555 0100" }, Order { ..adas_order(), code: "X" })
@@ -134,99 +113,8 @@ test "an order keeps its price, and only a producer records what was paid" {
   expect who_may(db => db.orders.put("new", Private("ada", prepaid))).is_empty()
 }
 
-test "only its host or a producer changes a booking, and a listener raises none beyond 150" {
-  expect who_may(db => put_booked(edit db, "long", 159)) == ["ada", "producer"]
-  expect who_may(db => put_booked(edit db, "long", 161)) == ["producer"]
-  expect who_may(db => put_booked(edit db, "long", 159), slot_on().start()) == ["producer"]
-  for words in [150, 151] {
-    expect is_allowed("ada", db => {
-      take_hold(edit db, none)
-      put_booked(edit db, "new", words)
-    }) == (words == 150)
-  }
-}
-
-// Moves or cancels the booked greeting, and holds nothing for it.
-fn take_hold(edit db: State, to: Text?) {
-  _ = db.segments.update("booked", segment => { segment = segment.without_placement("long") })
-  _ = db.greetings.update("long", greeting => { greeting.segment_id = to })
-}
-
-test "a move or a cancellation changes no booking" {
-  expect who_may(db => take_hold(edit db, none)) == ["ada", "producer"]
-  is_moved = each(true, false)
-  expect who_may(db => {
-    take_hold(edit db, none)
-    if is_moved { put_booked(edit db, "long", 9, "spare") }
-    _ = db.greetings.update("long", greeting => { greeting.booked_words = 9 })
-  }).is_empty()
-}
-
-test "only a producer moves a free booking to a priced segment" {
-  (own_price, price_there): (Price, Price) = (each(0, 100), each(0, 1))
-  var before = sample_state()
-  before.orders.put("long", Private("ada", Order { ..adas_order(), code: "Y", price: own_price }))
-  before.segments.put("spare", Segment { slot: slot_on(speed: 300, price: price_there) })
-
-  var moved = copy before, earlier_moved = copy before
-  take_hold(edit moved, "spare")
-  put_booked(edit moved, "long", 160, "spare")
-  earlier_moved.greetings.put("mama", Greeting { ..adas_greeting(), segment_id: "spare" })
-  expect keeps_rules("ada", before, moved) == (own_price > 0 or price_there == 0)
-  expect keeps_rules("producer", before, moved) and keeps_rules("ada", before, earlier_moved)
-}
-
-test "only a producer raises a free booking in a priced segment" {
-  (own_price, price_there): (Price, Price) = (each(0, 100), each(0, 1))
-  var before = sample_state()
-  before.orders.put("long", Private("ada", Order { ..adas_order(), code: "Y", price: own_price }))
-  before.segments.put("booked", Segment { slot: slot_on(price: price_there) })
-  put_booked(edit before, "long", 20)
-
-  var raised = copy before, lowered = copy before
-  put_booked(edit raised, "long", 21)
-  put_booked(edit lowered, "long", 19)
-  expect keeps_rules("ada", before, raised) == (own_price > 0 or price_there == 0)
-  expect keeps_rules("producer", before, raised) and keeps_rules("ada", before, lowered)
-}
-
-test "a new greeting has a booking, and an earlier one never gets any" {
-  expect who_may(db => db.greetings.put("new", adas_greeting())).is_empty()
-  expect who_may(db => put_booked(edit db, "mama", 9, "early")).is_empty()
-}
-
-test "a booking that has been read doesn't change" {
-  var db = sample_state()
-  put_booked(edit db, "aired", 9, "late")
-  lowered = Greeting { ..adas_greeting(), segment_id: "late", booked_words: 8 }
-  expect not Actor { id: "producer", is_producer: true }.may_book(
-    db,
-    "aired",
-    lowered,
-    Moment.epoch(),
-  )
-}
-
-test "a segment holds just its greetings' bookings" {
-  expect who_may(db => take_hold(edit db, "spare")).is_empty()
-  expect who_may(db => {
-    _ = db.greetings.update("long", it => { it.booked_words = 9 })
-  }).is_empty()
-
-  expect who_may(db => {
-    _ = db.greetings.update("long", it => { it.segment_id = none })
-  }).is_empty()
-
-  wrong_holds: List<List<(Text, BookedWords)>> = [[], [("long", 9)], [("long", 160), ("mama", 9)]]
-  for pairs in wrong_holds {
-    segment = Segment { slot: slot_on(speed: 300), holds: Map.of_pairs(pairs) }
-    var stored = sample_state()
-    stored.segments.put("booked", segment)
-    expect who_may(db => db.segments.put("booked", segment)).is_empty()
-    expect not are_holds_in_place(State {}, stored)
-  }
-
-  expect are_holds_in_place(State {}, sample_state())
+test "only a producer says how to pay" {
+  expect who_may(db => { db.how_to_pay = "Pay me." }) == ["producer"]
 }
 
 test "nobody places more than a day's orders" {
@@ -241,12 +129,7 @@ test "nobody places more than a day's orders" {
   expect is_saved == (count == 100)
 }
 
-test "only its author changes or removes a line" {
-  expect who_may(db => write_line(edit db, "bola", 9)) == ["bola"]
-  expect who_may(db => db.lines.remove(("mama", "bola"))) == ["bola"]
-  expect who_may(db => write_line(edit db, "chidi", 4)).is_empty()
-  expect who_may(db => write_line(edit db, "bola", 6, "Shorter, please.")) == ["bola", "producer"]
-}
+// ## Scripts
 
 test "only a producer adds to a script or marks it read" {
   mamas = Script { greeting_ids: ["mama"], introduction: for_mama() }
@@ -348,6 +231,135 @@ test "a server doesn't start on scripts that are out of place" {
   }
 }
 
-test "only a producer says how to pay" {
-  expect who_may(db => { db.how_to_pay = "Pay me." }) == ["producer"]
+// ## Bookings
+
+test "only its host or a producer changes a booking, and a listener raises none beyond 150" {
+  expect who_may(db => put_booked(edit db, "long", 159)) == ["ada", "producer"]
+  expect who_may(db => put_booked(edit db, "long", 161)) == ["producer"]
+  expect who_may(db => put_booked(edit db, "long", 159), slot_on().start()) == ["producer"]
+  for words in [150, 151] {
+    expect is_allowed("ada", db => {
+      take_hold(edit db, none)
+      put_booked(edit db, "new", words)
+    }) == (words == 150)
+  }
+}
+
+// Moves or cancels the booked greeting, and holds nothing for it.
+fn take_hold(edit db: State, to: Text?) {
+  _ = db.segments.update("booked", segment => { segment = segment.without_placement("long") })
+  _ = db.greetings.update("long", greeting => { greeting.segment_id = to })
+}
+
+test "a move or a cancellation changes no booking" {
+  expect who_may(db => take_hold(edit db, none)) == ["ada", "producer"]
+  is_moved = each(true, false)
+  expect who_may(db => {
+    take_hold(edit db, none)
+    if is_moved { put_booked(edit db, "long", 9, "spare") }
+    _ = db.greetings.update("long", greeting => { greeting.booked_words = 9 })
+  }).is_empty()
+}
+
+test "a new greeting has a booking, and an earlier one never gets any" {
+  expect who_may(db => db.greetings.put("new", adas_greeting())).is_empty()
+  expect who_may(db => put_booked(edit db, "mama", 9, "early")).is_empty()
+}
+
+test "a booking that has been read doesn't change" {
+  var db = sample_state()
+  put_booked(edit db, "aired", 9, "late")
+  lowered = Greeting { ..adas_greeting(), segment_id: "late", booked_words: 8 }
+  expect not Actor { id: "producer", is_producer: true }.may_book(
+    db,
+    "aired",
+    lowered,
+    Moment.epoch(),
+  )
+}
+
+test "only a producer moves a free booking to a priced segment" {
+  (own_price, price_there): (Price, Price) = (each(0, 100), each(0, 1))
+  var before = sample_state()
+  before.orders.put("long", Private("ada", Order { ..adas_order(), code: "Y", price: own_price }))
+  before.segments.put("spare", Segment { slot: slot_on(speed: 300, price: price_there) })
+
+  var moved = copy before, earlier_moved = copy before
+  take_hold(edit moved, "spare")
+  put_booked(edit moved, "long", 160, "spare")
+  earlier_moved.greetings.put("mama", Greeting { ..adas_greeting(), segment_id: "spare" })
+  expect keeps_rules("ada", before, moved) == (own_price > 0 or price_there == 0)
+  expect keeps_rules("producer", before, moved) and keeps_rules("ada", before, earlier_moved)
+}
+
+test "only a producer raises a free booking in a priced segment" {
+  (own_price, price_there): (Price, Price) = (each(0, 100), each(0, 1))
+  var before = sample_state()
+  before.orders.put("long", Private("ada", Order { ..adas_order(), code: "Y", price: own_price }))
+  before.segments.put("booked", Segment { slot: slot_on(price: price_there) })
+  put_booked(edit before, "long", 20)
+
+  var raised = copy before, lowered = copy before
+  put_booked(edit raised, "long", 21)
+  put_booked(edit lowered, "long", 19)
+  expect keeps_rules("ada", before, raised) == (own_price > 0 or price_there == 0)
+  expect keeps_rules("producer", before, raised) and keeps_rules("ada", before, lowered)
+}
+
+test "a segment holds just its greetings' bookings" {
+  expect who_may(db => take_hold(edit db, "spare")).is_empty()
+  expect who_may(db => {
+    _ = db.greetings.update("long", it => { it.booked_words = 9 })
+  }).is_empty()
+
+  expect who_may(db => {
+    _ = db.greetings.update("long", it => { it.segment_id = none })
+  }).is_empty()
+
+  wrong_holds: List<List<(Text, BookedWords)>> = [[], [("long", 9)], [("long", 160), ("mama", 9)]]
+  for pairs in wrong_holds {
+    segment = Segment { slot: slot_on(speed: 300), holds: Map.of_pairs(pairs) }
+    var stored = sample_state()
+    stored.segments.put("booked", segment)
+    expect who_may(db => db.segments.put("booked", segment)).is_empty()
+    expect not are_holds_in_place(State {}, stored)
+  }
+
+  expect are_holds_in_place(State {}, sample_state())
+}
+
+// ## Sponsors' messages
+
+fn set_message(edit db: State, message: SponsorMessage) {
+  _ = db.segments.update("early", segment => {
+    segment = Segment { ..segment, sponsor_message: message }
+  })
+}
+
+test "only a producer sets, changes or removes a sponsor's message" {
+  (was, now): (SponsorMessage, SponsorMessage) = each(("", "Zobo"), ("Zobo", "Unity"), ("Zobo", ""))
+  var before = sample_state(), after = sample_state()
+  set_message(edit before, was)
+  set_message(edit after, now)
+  expect keeps_rules("producer", before, after) and not keeps_rules("dayo", before, after)
+}
+
+type Beside = wording | timing | booking | payment | note
+
+fn make_change(edit db: State, beside: Beside) {
+  match beside {
+    :wording => set_scripts(edit db, [])
+    :timing => db.segments.put("spare", Segment { slot: slot_on(length: 30) })
+    :booking => put_booked(edit db, "long", 159)
+    :payment => db.put_order("mama", Order { ..adas_order(), is_paid: true })
+    :note => write_line(edit db, "bola", 6, "Shorter, please.")
+  }
+}
+
+test "nothing else changes with a sponsor's message" (beside: Beside) {
+  expect is_allowed("producer", db => make_change(edit db, beside))
+  expect not is_allowed("producer", db => {
+    make_change(edit db, beside)
+    set_message(edit db, "Zobo")
+  })
 }

@@ -1,6 +1,39 @@
-// What rules.stet asks of a segment's scripts. `was` and `now` are the scripts before and after a
+// The rules about a segment's scripts. `was` and `now` are the scripts before and after a
 // change, and a segment that doesn't exist has none.
 part of state
+
+inline fn check_script_rules(before: State, after: State, user: Actor, edit tx: saved_state.Tx) {
+  only_trimmed = user.is_producer or all_scripts(before, after, gains_nothing)
+  kept_only_trimmed =
+    tx.keeps_rule("only a producer adds to a script or marks it read", only_trimmed)
+  proved require kept_only_trimmed
+
+  own_cuts = user.is_producer
+    or all_scripts(before, after, (was, now) => loses_only_own(after, user.id, was, now))
+  tx.guard_rule("a listener takes only their own wording out of a script", own_cuts)
+
+  as_written = all_scripts(before, after, (was, now) => gains_only_written(after, was, now))
+  tx.guard_rule("a script gains only the words that their author wrote", as_written)
+
+  own_occasions = all_scripts(before, after, (was, now) => keeps_occasions(after, was, now))
+  tx.guard_rule("a greeting is only put under an introduction for its occasion", own_occasions)
+
+  read_stays = all_scripts(before, after, keeps_what_was_read)
+  tx.guard_rule("a script that has been read doesn't change", read_stays)
+
+  all_heard = all_scripts(before, after, reads_each_follower)
+  tx.guard_rule("a joined greeting is only read with a line of its own", all_heard)
+
+  // Those five are proved from any state that's valid, which `State.invariants` checks.
+  if not tx.skips_proof {
+    proved require if before.is_valid() { after.is_valid() }
+    proved require if before.is_valid() { own_cuts }
+    proved require if before.is_valid() { as_written }
+    proved require if before.is_valid() { own_occasions }
+    proved require if before.is_valid() { read_stays }
+    proved require if before.is_valid() { all_heard }
+  }
+}
 
 // Whether `rule` is true of each segment whose scripts have changed. An order changes only the
 // holds.

@@ -1,6 +1,7 @@
 // What the server saves. Rows are held in memory, and each change is synced to a log on disk before
 // the reply is sent. rules.stet has what every change must follow.
-part booking_rules, rules, script_rules, sponsor_rules, state_spec
+part rules, state_spec
+part booking_rules, greeting_rules, order_rules, script_rules, segment_rules, sponsor_rules
 
 import server/members
 import server/private_rows { Private }
