@@ -144,18 +144,17 @@ fn open<T>(user: User, row: Private<T>) -> read T? {
 }
 
 // All of an order but its code, which not even a producer may see.
-pub data OrderFacts { phone: Phone, price: Price, is_paid: Bool, amount_paid: Amount, note: Note? }
+pub data OrderFacts { phone: Phone, price: Price, paid: Amount?, note: Note? }
 
 pub fn OrderFacts.of(saved: Order) -> OrderFacts {
-  Order { phone, price, is_paid, amount_paid, note, .. } = saved
-  OrderFacts { phone, price, is_paid, amount_paid, note }
+  OrderFacts { phone: saved.phone, price: saved.price, paid: saved.paid(), note: saved.note }
 }
 
 pub fn OrderFacts.bill(self, booked_words: BookedWords?) -> Bill {
   claim result.cost == booked_words.map(words => words * @price)
 
   cost: Amount? = if booked_words is some(words) { words * @price } else { none }
-  Bill { price: @price, cost, paid: if @is_paid { @amount_paid } else { none } }
+  Bill { price: @price, cost, paid: @paid }
 }
 
 pub fn order(db: State, user: User, id: Str) -> OrderFacts {
@@ -191,18 +190,19 @@ fn owes_for(db: State, user: User, placement: Placement) -> Bool {
   facts.bill(placement.booked_words).to_pay() > 0
 }
 
-// Saves the parts of an order that are a producer's to change, and shows them none of the rest.
-pub fn mark_order(
-  edit db: State,
-  staff: Staff,
-  id: Str,
-  is_paid: Bool,
-  amount_paid: Amount,
-  note: Note?,
-) {
+// These two each save a part of an order that's a producer's to change, and show none of the rest.
+pub fn set_paid(edit db: State, staff: Staff, id: Str, paid: Amount?) {
+  db.put_order(id, whole_order(db, staff, id).with_paid(paid))
+}
+
+pub fn set_order_note(edit db: State, staff: Staff, id: Str, note: Note?) {
+  db.put_order(id, Order { ..whole_order(db, staff, id), note })
+}
+
+// This has the code. The claim in main.stet refuses any caller that it doesn't list.
+fn whole_order(db: State, staff: Staff, id: Str) -> Order {
   row = db.orders.get(id) else fail no_such_greeting()
-  saved = open(User.of_staff(staff), row) else fail no_such_greeting()
-  db.put_order(id, Order { ..saved, is_paid, amount_paid, note })
+  open(User.of_staff(staff), row) else fail no_such_greeting()
 }
 
 // Newest first, with each one's id and greeting.

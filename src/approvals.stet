@@ -235,15 +235,11 @@ fn set_note(edit db: State, staff: Staff, placement: Placement, wording: Wording
   claim identical(db, State { ..old db, orders: db.orders, lines: db.lines })
   claim db.differs_only_in_notes(old db)
 
-  user = User.of_staff(staff)
   match wording {
-    :introduction(_) => {
-      order = access.order(db, user, placement.id)
-      access.mark_order(edit db, staff, placement.id, order.is_paid, order.amount_paid, note)
-    }
+    :introduction(_) => access.set_order_note(edit db, staff, placement.id, note)
     :line(author_id, _) => {
-      written =
-        access.line(db, user, placement.id, author_id) else panic("the submission has this line")
+      written = access.line(db, User.of_staff(staff), placement.id, author_id)
+        else panic("the submission has this line")
       db.lines.put((placement.id, author_id), Private(author_id, WrittenLine { ..written, note }))
     }
   }

@@ -22,7 +22,13 @@ import ./state { database }
 claim never uses private_rows.read_as except [access.open, state.State.rules]
 
 // Of these, only own_order returns a code, so no reply can show one to a producer.
-claim never uses access.open except [access.line, access.order, access.own_order, access.mark_order]
+claim never uses access.open except [
+  access.line,
+  access.order,
+  access.own_order,
+  access.set_paid,
+  access.set_order_note,
+]
 
 fn main() {
   system.private_file_modes()  // so that this machine's other users can't read what it saves

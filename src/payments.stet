@@ -25,8 +25,7 @@ export mutation set_how_to_pay(_: Staff, edit db: State, text: Edit<Instructions
 // the one that the producer saw, so if the booking has changed since, the difference is still
 // shown.
 export mutation set_paid(staff: Staff, edit db: State, id: Text, is_paid: Bool, cost: Amount) {
-  note = access.order(db, User.of_staff(staff), id).note
-  access.mark_order(edit db, staff, id, is_paid, if is_paid { cost } else { 0 }, note)
+  access.set_paid(edit db, staff, id, if is_paid { cost } else { none })
 }
 
 pub data OrderRow {

@@ -255,9 +255,9 @@ pub fn Trial.change_words(self, id: Text, words: Edit<BookedWords>) -> ProofOnly
 }
 
 // ## Codes
-// main.stet leaves just two ways for a producer's call to open someone else's order.
+// main.stet leaves just three ways for a producer's call to open someone else's order.
 
-// What one of them returns doesn't depend on the code.
+// What the first returns doesn't depend on the code.
 pub fn code_is_not_shown(
   edit db: State,
   user: User,
@@ -275,31 +275,43 @@ pub fn code_is_not_shown(
   proof_only(identical(ours, theirs))
 }
 
-// The other doesn't refuse because of the code, or copy it to where it would be shown.
-pub fn code_is_not_copied(
+// The other two don't refuse because of the code, or copy it to where it would be shown.
+pub fn payment_copies_no_code(
   edit db: State,
   staff: Staff,
   id: Text,
   order: Order,
   host_id: Text,
-  is_paid: Bool,
-  amount_paid: Amount,
+  paid: Amount?,
+) -> ProofOnly<Bool> fails nothing {
+  claim result
+
+  db.orders.put(id, Private(host_id, order))
+  spec earlier = db
+  access.set_paid(edit db, staff, id, paid) catch _ { return proof_only(staff.role < 1) }
+  ticked = Order { ..order, is_paid: paid is not none, amount_paid: paid else 0 }
+  proof_only(saves_only(earlier, db, id, Private(host_id, ticked)))
+}
+
+pub fn note_copies_no_code(
+  edit db: State,
+  staff: Staff,
+  id: Text,
+  order: Order,
+  host_id: Text,
   note: Note?,
 ) -> ProofOnly<Bool> fails nothing {
   claim result
 
   db.orders.put(id, Private(host_id, order))
   spec earlier = db
-  access.mark_order(edit db, staff, id, is_paid, amount_paid, note) catch _ {
-    return proof_only(staff.role < 1)
-  }
+  access.set_order_note(edit db, staff, id, note) catch _ { return proof_only(staff.role < 1) }
+  proof_only(saves_only(earlier, db, id, Private(host_id, Order { ..order, note })))
+}
 
-  proof_only(
-    identical(
-      db.orders.row(id),
-      some(Private(host_id, Order { ..order, is_paid, amount_paid, note })),
-    )
-      and db.orders.differs_only_at(earlier.orders, id)
-      and identical(db, State { ..earlier, orders: db.orders })
-  )
+// The order is now this row, and nothing else has changed.
+spec fn saves_only(before: State, after: State, id: Str, row: Private<Order>) -> Bool {
+  identical(after.orders.row(id), some(row))
+    and after.orders.differs_only_at(before.orders, id)
+    and identical(after, State { ..before, orders: after.orders })
 }

@@ -45,7 +45,8 @@ pub data Greeting {
 }
 
 // What's between a greeting's host and the station. `note` is about the introduction. `price` is
-// the segment's when it was ordered, and `amount_paid` is the cost that its tick recorded.
+// the segment's when it was ordered. The payment is saved as two fields, since the tick came
+// before the amount did, so use `paid` and `with_paid`.
 pub data Order {
   phone: Phone,
   code: Text,
@@ -56,7 +57,19 @@ pub data Order {
   amount_paid: Amount = 0,
 }
 
-// Anyone may join and an order is free, so without this one account could bury the desk.
+// The cost that its tick recorded, or none if it isn't ticked.
+pub fn Order.paid(self) -> Amount? {
+  if @is_paid { @amount_paid } else { none }
+}
+
+pub fn Order.with_paid(self, paid: Amount?) -> Order {
+  claim result.paid() == paid
+
+  Order { ..self, is_paid: paid is not none, amount_paid: paid else 0 }
+}
+
+// Anyone may join, and the limit on unpaid orders leaves out those that are canceled or cost
+// nothing. So without this, one account could bury the desk.
 pub const max_daily_orders = 100
 
 // A line as its author last wrote it, approved or not.
