@@ -171,6 +171,10 @@ pub fn own_order(db: State, user: User, id: Str) -> Order {
   open(user, row) else panic("an owner can open their own row")
 }
 
+// These two lists keep an item for every greeting, and their callers count the ones that matter.
+// The proof in privacy.stet compares them item by item. It can follow a `map` that opens each
+// order, but not a `filter` or a `count` (`stet doc HIDDEN-DATA.agree`).
+
 // For each greeting that the user has a line in, when they ordered it, or none if someone else did.
 pub fn order_times(db: State, user: User) -> List<Moment?> {
   keys_by(db, user.id).map(key => own_order(db, user, key.0).placed_at catch _ { return none })

@@ -25,7 +25,7 @@ pub State is saved_state.Stored {
     check_order_rules(before, after, user, edit tx)
     check_script_rules(before, after, user, edit tx)
 
-    // These come last, so that the proofs about scripts needn't sift them.
+    // No proof needs this order, but these come last so that the ones above needn't sift them.
     check_booking_rules(before, after, user, edit tx)
     check_sponsor_rules(before, after, user, edit tx)
   }
