@@ -2,11 +2,11 @@
 import calls { Edit }
 import server/backend { After, Tx, User }
 import server/private_rows { Private }
-import ../share/airtime
 import ../share/airtime { BookedWords }
 import ../share/wording { Introduction, Line }
 import ./access { Listing }
 import ./codes
+import ./room { Need, check_room }
 import ./state { Greeting, Order, State, WrittenLine, max_daily_orders }
 
 pub type Phone = state.Phone
@@ -43,7 +43,7 @@ pub NewOrder is backend.Change {
     // The form shows these refusals at its choice of segment, until another is chosen.
     price = {
       listing = access.open_listing(db, @segment_id, tx.now)
-      check_suits(db, user, listing, introduction, @words, introduction.words() + line.words())
+      check_suits(db, user, listing, introduction, Need.of_order(@words, introduction, line))
       listing.slot.price
     } catch refusal {
       fail calls.CallError { ..refusal, field: "segment_id" }
@@ -80,31 +80,10 @@ pub fn check_suits(
   host: User,
   listing: Listing,
   introduction: Introduction,
-  booked: Int,
-  wording: Int,
+  need: Need,
 ) {
-  check_room(listing, booked, wording)
+  check_room(listing, need)
   check_not_ordered(db, host, listing.id, introduction)
-}
-
-// `booked` and `wording` are numbers of words, and each has to fit.
-pub fn check_room(listing: Listing, booked: Int, wording: Int) {
-  claim succeeds == (max(booked, wording) * 60 <= listing.seconds_free * listing.slot.speed)
-
-  (free, speed) = (listing.seconds_free, listing.slot.speed)
-  (held, spoken) = (airtime.seconds_for(booked, speed), airtime.seconds_for(wording, speed))
-  advice = advice_for(held > free, spoken > free) else return
-  needed = max(held, spoken)
-  fail calls.invalid(
-    "This needs {needed.with_noun("second", "seconds")}, and that segment has {free} free. That's {needed - free} too few. {advice}, or choose another segment."
-  )
-}
-
-table advice_for(is_booking_over: Bool, is_wording_over: Bool) -> Str? {
-  true  | false => "Book fewer words"
-  false | true  => "Shorten the wording"
-  true  | true  => "Shorten the wording and book fewer words"
-  false | false => none
 }
 
 // Someone who sends the form again from another tab shouldn't be asked to pay twice.

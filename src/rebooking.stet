@@ -7,6 +7,7 @@ import ./access { Listing }
 import ./placement { Placement }
 import ./orders
 import ./roles { Role }
+import ./room { Need, check_room }
 import ./state { State, edits_segment }
 
 // `from` is the id of the segment that the person saw it in. The booking goes with it, and the
@@ -29,10 +30,10 @@ export mutation move(
   if to == segment_id { fail calls.invalid("It's already in that segment.") }
   listing = access.open_listing(db, to, tx.now)
   placement = access.placement(db, user, id, :rebook)
-  if not access.is_producer(user) {
+  if access.is_producer(user) {
+    check_room(listing, Need.of_producers_move(placement))
+  } else {
     check_hosts_move(db, user, placement, listing, tx.now)
-  } else if placement.booked_words is some(words) {
-    orders.check_room(listing, words, placement.approved_words())
   }
 
   rebook(edit db, id, segment_id, to)
@@ -108,7 +109,6 @@ fn seen_segment(db: State, user: User, id: Str, from: Seen<Text>) -> Text {
   segment_id
 }
 
-// A producer's move only needs room for the booking, since they may mean to join it to a script.
 fn check_hosts_move(db: State, host: User, placement: Placement, to: Listing, now: Moment) {
   // It may have been read and not yet marked, and would then be read twice for one payment.
   if placement.stage(now) is :approved and placement.has_started(now) {
@@ -121,11 +121,8 @@ fn check_hosts_move(db: State, host: User, placement: Placement, to: Listing, no
     )
   }
 
-  // A booking can't go below its approved words, so to book fewer, those may have to be cut too.
-  saved = placement.introduction.words() + access.own_line(db, host, placement.id).line.words()
-  booked = placement.booked_words else 0
-  wording = if booked > 0 { max(saved, placement.approved_words()) } else { saved }
-  orders.check_suits(db, host, to, placement.introduction, booked, wording)
+  need = Need.of_hosts_move(placement, access.own_line(db, host, placement.id).line)
+  orders.check_suits(db, host, to, placement.introduction, need)
 }
 
 // A greeting keeps its price, so it would get for nothing the seconds that others pay for.
