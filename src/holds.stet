@@ -64,7 +64,7 @@ pub fn Segment.with_approved(self, greeting_id: Str, proposed: [Script]) -> Segm
   }
 
   proof booked_wording_fits(self, proposed, greeting_id)
-  Segment.fitting(@slot, proposed, @holds, @sponsor_message)
+  @with_scripts(proposed)
 }
 
 // The caller has to check that there's room, and that the words cover any that are approved.

@@ -4,7 +4,7 @@ import server/backend { Staff, User }
 import ../share/wording { Introduction }
 import ./access
 import ./approvals { Submission }
-import ./segment { Segment, is_scripted }
+import ./segment { is_scripted }
 import ./state { State, edits_segment, keeps_wording, suits_occasions }
 
 // A script to join, by the id of the greeting that leads it.
@@ -45,12 +45,13 @@ export mutation join(staff: Staff, edit db: State, seen: Seen<Submission>, into:
     }
   }
 
-  Segment { slot, scripts, holds, sponsor_message } = access.segment(db, staff, segment_id)
+  saved = access.segment(db, staff, segment_id)
+  scripts = saved.scripts
   prove scripts.has(target) and target.greeting_ids.has(leader.id)
   prove is_scripted(scripts.filter(it => not it.greeting_ids.has(placement.id)), leader.id)
   proposed = segment.joined(scripts, placement.id, leader.id)
   prove if db.is_valid() { suits_occasions(db, scripts, proposed) }
-  db.segments.put(segment_id, Segment.fitting(slot, proposed, holds, sponsor_message))
+  db.segments.put(segment_id, saved.with_scripts(proposed))
 }
 
 // Undoes a join. The greeting then waits for approval as a script of its own.

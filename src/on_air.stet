@@ -40,10 +40,7 @@ export mutation reorder(staff: Staff, edit db: State, segment_id: Text, id: Text
   from = position_of(saved, id)
   gap = if before is some(next) { position_of(saved, next) } else { saved.scripts.size }
   scripts = segment.reordered(saved.scripts, from, if gap > from { gap - 1 } else { gap })
-  db.segments.put(
-    segment_id,
-    Segment.fitting(saved.slot, scripts, saved.holds, saved.sponsor_message),
-  )
+  db.segments.put(segment_id, saved.with_scripts(scripts))
 }
 
 // `seen` keeps a line that was approved a moment ago from being recorded as read when it wasn't.

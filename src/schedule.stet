@@ -82,7 +82,7 @@ export mutation change(
   saved = access.segment(db, staff, id)
   changed = slot.over(saved.slot)
   check_change(db, id, saved.slot, changed, tx.now)
-  db.segments.put(id, Segment.fitting(changed, saved.scripts, saved.holds, saved.sponsor_message))
+  db.segments.put(id, saved.with_slot(changed))
   changed
 }
 

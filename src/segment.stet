@@ -45,9 +45,18 @@ pub proof fn presenter_finishes_in_time(segment: Segment) {
   sponsors_time_is_exact(segment.sponsor_message, speed)
 }
 
+// These two change one part of a segment, unless `Segment.fitting` refuses the result.
+pub fn Segment.with_slot(self, slot: Slot) -> Segment {
+  Segment.fitting(slot, @scripts, @holds, @sponsor_message)
+}
+
+pub fn Segment.with_scripts(self, scripts: [Script]) -> Segment {
+  Segment.fitting(@slot, scripts, @holds, @sponsor_message)
+}
+
 // Refuses wording that's too long for its booking, or holds that are too long for the slot, and
 // says by how much.
-pub fn Segment.fitting(
+fn Segment.fitting(
   slot: Slot,
   scripts: [Script],
   holds: Holds,
@@ -272,7 +281,7 @@ pub fn Segment.without_script(self, greeting_id: Str) -> Segment {
 }
 
 // ## Putting wording in
-// These only propose a list of scripts, which may be too long. `Segment.fitting` decides.
+// These only propose a list of scripts, which may be too long. `Segment.with_scripts` decides.
 
 // A greeting's first approval starts a script, at the end.
 pub fn with_introduction(
