@@ -1,12 +1,9 @@
 // What everyone in a family sees of a greeting.
-import ../../share/airtime
-import ../../share/wording { Line }
-import ../../src/greetings { Celebration, OwnOrder }
+import ../../src/greetings { Celebration }
 import ./badges { StageBadge }
 import ./booking_views { WordsBooked }
 import ./meter { Meter, seconds }
 import ./script_view { ScriptText }
-import ./warnings { LineWarning }
 import ./wording_fields { OccasionIcon }
 
 pub view CelebrationHeader(celebration: Celebration, children: view()) {
@@ -52,30 +49,4 @@ pub view ScriptCard(celebration: Celebration, children: view()) {
       <Meter listing={listing} title="The whole segment"/>
     }
   </div>
-}
-
-// What a line that's being typed would add to the script. Until there's one, it's timed after just
-// the introduction.
-pub view LineCost(
-  celebration: Celebration,
-  line: Line?,
-  in_place_of: Line? = none,
-  order: OwnOrder? = none,
-) {
-  if line is some(typed) and celebration.listing is some(listing) {
-    before = celebration.reading?.words else celebration.introduction.words()
-    after = before - (in_place_of?.words() else 0) + typed.words()
-    added = airtime.seconds_for(after, listing.slot.speed)
-      - airtime.seconds_for(before, listing.slot.speed)
-    <p class="timing" role="status">
-      "{typed.words()} words · {if added < 0 { "saves" } else { "adds" }} {seconds(added.abs())}"
-    </p>
-    if celebration.allowance is not none {
-      <LineWarning celebration={celebration} order={order} line={typed} in_place_of={in_place_of}/>
-    } else if added > listing.seconds_free {
-      <p class="alert warning">
-        "That's more than the segment has free. A shorter line is likelier to be approved."
-      </p>
-    }
-  }
 }

@@ -4,9 +4,10 @@ import router
 import widgets/dialog
 import ../../share/money { Price }
 import ../../src/placement { Review }
-import ../../src/greetings { Celebration, OwnLine, OwnOrder }
+import ../../src/greetings { Celebration }
 import ../../src/lines
 import ../../src/payments
+import ./author { Author, Host }
 import ./badges { ReviewBadge }
 import ./booking_views { BookingEditor }
 import ./celebration_view { CelebrationHeader, ScriptCard }
@@ -22,6 +23,7 @@ view GreetingScreen(id: Text) at "/greetings/{id}" in Shell {
   live details = await Server.greetings.one(id)
   live how_to_pay = await Server.payments.how_to_pay()
   live celebration = @details.celebration
+  live author = Author.of(@details)
   live is_canceled = @celebration.stage is :canceled
 
   <title>{@celebration.introduction.celebrant}</title>
@@ -44,15 +46,14 @@ view GreetingScreen(id: Text) at "/greetings/{id}" in Shell {
           <ChangeBooking celebration={@celebration} price={order.bill.price}/>
         }
       </ScriptCard>
-      if @details.order is some(order) {
-        <IntroductionCard celebration={@celebration} order={order} own={@details.line}/>
+      if @author is some(:host(host)) {
+        <IntroductionCard celebration={@celebration} host={host}/>
       }
-      if @details.line is some(own) {
+      if @author is some(author) {
         <OwnLineCard
           celebration={@celebration}
-          order={@details.order}
-          own={own}
-          may_remove={@details.order is none and not @details.is_finished}
+          author={author}
+          may_remove={author is :relative(_) and not @details.is_finished}
         />
       }
     </div>
@@ -88,36 +89,27 @@ view ChangeBooking(celebration: Celebration, price: Price) {
   }
 }
 
-view IntroductionCard(celebration: Celebration, order: OwnOrder, own: OwnLine?) {
+view IntroductionCard(celebration: Celebration, host: Host) {
   var is_editing = false
+  live review = host.order.review
 
-  <Wording id="introduction" title="Your introduction" review={order.review}>
+  <Wording id="introduction" title="Your introduction" review={@review}>
     if @is_editing {
-      <IntroductionEditor
-        celebration={celebration}
-        order={order}
-        own={own}
-        on.close={@is_editing = false}
-      />
+      <IntroductionEditor celebration={celebration} host={host} on.close={@is_editing = false}/>
     } else {
       <ScriptText introduction={celebration.introduction} lines={[]}/>
-      if needs_approval(order.review) {
+      if needs_approval(@review) {
         <IntroductionWarning
           celebration={celebration}
-          order={order}
+          host={host}
           introduction={celebration.introduction}
-          own={own}
           is_saved={true}
         />
       }
       <div class="row buttons">
         if celebration.why_closed is none {
           <button class="small" on.click={@is_editing = true}>
-            if order.review is :shared {
-              "Change your phone number"
-            } else {
-              "Edit the introduction"
-            }
+            if @review is :shared { "Change your phone number" } else { "Edit the introduction" }
           </button>
         }
       </div>
@@ -125,9 +117,10 @@ view IntroductionCard(celebration: Celebration, order: OwnOrder, own: OwnLine?) 
   </Wording>
 }
 
-view OwnLineCard(celebration: Celebration, order: OwnOrder?, own: OwnLine, may_remove: Bool) {
+view OwnLineCard(celebration: Celebration, author: Author, may_remove: Bool) {
   var is_editing = false
-  live decision = calls.deciding_on(own.line)
+  live own = author.own_line()
+  live decision = calls.deciding_on(@own.line)
 
   fn remove() {
     detail = "It will leave the script at once, and you'll need the code to add another."
@@ -142,19 +135,13 @@ view OwnLineCard(celebration: Celebration, order: OwnOrder?, own: OwnLine, may_r
     }
   }
 
-  <Wording id="own-line" title="Your line" review={own.review}>
+  <Wording id="own-line" title="Your line" review={@own.review}>
     if @is_editing {
-      <LineEditor celebration={celebration} order={order} own={own} on.close={@is_editing = false}/>
+      <LineEditor celebration={celebration} author={author} on.close={@is_editing = false}/>
     } else {
-      <div class="script"><LineText line={own.line}/></div>
-      if needs_approval(own.review) {
-        <LineWarning
-          celebration={celebration}
-          order={order}
-          line={own.line}
-          in_place_of={own.approved}
-          is_saved={true}
-        />
+      <div class="script"><LineText line={@own.line}/></div>
+      if needs_approval(@own.review) {
+        <LineWarning celebration={celebration} author={author} line={@own.line} is_saved={true}/>
       }
       <div class="row buttons">
         if celebration.why_closed is none {

@@ -4,8 +4,10 @@ import router
 import ../../share/wording { Line }
 import ../../src/greetings { Celebration }
 import ../../src/lines
-import ./celebration_view { CelebrationHeader, LineCost, ScriptCard }
+import ./celebration_view { CelebrationHeader, ScriptCard }
 import ./layout { Shell }
+import ./line_cost { LineCost }
+import ./warnings { NewLineWarning }
 import ./wording_fields { LineFields }
 
 view JoinScreen(code: Text) at "/join/{code}" in Shell {
@@ -45,7 +47,10 @@ view NewLineForm(code: Text, celebration: Celebration) {
     <h2>"Add your line"</h2>
     <p class="muted">"It follows “{@opening.text()}”, so go straight to your wishes."</p>
     <LineFields line={edit @draft}/>
-    <LineCost celebration={celebration} line={@draft.value()}/>
+    if @draft.value() is some(typed) {
+      <LineCost celebration={celebration} line={typed}/>
+      <NewLineWarning celebration={celebration} line={typed}/>
+    }
     <button class="primary">"Send to the producer"</button>
   </form>
 }

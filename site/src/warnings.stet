@@ -1,44 +1,71 @@
-// Telling an author that their wording is over the booking, as it's typed and once it's saved.
+// Every warning to an author that their wording is too long, as it's typed and once it's saved.
 import ../../share/wording { Introduction, Line }
-import ../../src/greetings { Celebration, OwnLine, OwnOrder }
+import ../../src/greetings { Celebration }
+import ./author { Author, Host }
+import ./line_cost { added_seconds }
 import ./meter { words }
 
-// Only a host has an `order`. A relative's line that would start the script needs room for the
-// introduction too.
-pub view LineWarning(
-  celebration: Celebration,
-  order: OwnOrder?,
-  line: Line,
-  in_place_of: Line?,
-  is_saved: Bool = false,
-) {
-  if order is some(own) {
-    <HostWarning
-      overrun={hosts_overrun(celebration, own, celebration.introduction, line, in_place_of)}
+// For a relative's first line.
+pub view NewLineWarning(celebration: Celebration, line: Line) {
+  <AirtimeWarning celebration={celebration} line={line} in_place_of={none}/>
+  <RelativeWarning celebration={celebration} line={line} in_place_of={none} is_saved={false}/>
+}
+
+pub view LineWarning(celebration: Celebration, author: Author, line: Line, is_saved: Bool = false) {
+  // Its form may still be open.
+  if celebration.stage is :canceled { return }
+
+  approved = author.own_line().approved
+
+  if not is_saved {
+    <AirtimeWarning celebration={celebration} line={line} in_place_of={approved}/>
+  }
+  match author {
+    :host(host) => <HostWarning
+      overrun={hosts_overrun(celebration, host, celebration.introduction, line)}
       beside={:line}
       is_saved={is_saved}
     />
-  } else if celebration.allowance is some(allowance) {
-    opening = if celebration.reading is none { celebration.introduction.words() } else { 0 }
-    over = opening + line.words() - (in_place_of?.words() else 0) - allowance.spare
-    if over > 0 { <PartWarning over={over} is_saved={is_saved}/> }
+    :relative(_) => <RelativeWarning
+      celebration={celebration}
+      line={line}
+      in_place_of={approved}
+      is_saved={is_saved}
+    />
   }
 }
 
 pub view IntroductionWarning(
   celebration: Celebration,
-  order: OwnOrder,
+  host: Host,
   introduction: Introduction,
-  own: OwnLine?,
   is_saved: Bool = false,
 ) {
-  if own is some(it) {
-    <HostWarning
-      overrun={hosts_overrun(celebration, order, introduction, it.line, it.approved)}
-      beside={:introduction}
-      is_saved={is_saved}
-    />
+  <HostWarning
+    overrun={hosts_overrun(celebration, host, introduction, host.line.line)}
+    beside={:introduction}
+    is_saved={is_saved}
+  />
+}
+
+// A greeting from before bookings gets only this one, since it has no booking to go over.
+view AirtimeWarning(celebration: Celebration, line: Line, in_place_of: Line?) {
+  if celebration.allowance is none
+      and celebration.listing is some(listing)
+      and added_seconds(celebration, listing.slot.speed, line, in_place_of) > listing.seconds_free {
+    <p class="alert warning">
+      "That's more than the segment has free. A shorter line is likelier to be approved."
+    </p>
   }
+}
+
+// A line that would start the script needs room for the introduction too.
+view RelativeWarning(celebration: Celebration, line: Line, in_place_of: Line?, is_saved: Bool) {
+  allowance = celebration.allowance else return
+  opening = if celebration.reading is none { celebration.introduction.words() } else { 0 }
+  over = opening + line.words() - (in_place_of?.words() else 0) - allowance.spare
+
+  if over > 0 { <PartWarning over={over} is_saved={is_saved}/> }
 }
 
 // The two things that a host writes.
@@ -51,11 +78,11 @@ data Overrun { over: Int, waiting: List<Part> }
 // their relatives' approved lines.
 fn hosts_overrun(
   celebration: Celebration,
-  order: OwnOrder,
+  host: Host,
   introduction: Introduction,
   line: Line,
-  approved_line: Line?,
 ) -> Overrun? {
+  (order, approved_line) = (host.order, host.line.approved)
   var over = -(try celebration.allowance).spare, waiting = List<Part>()
   if order.review is not :shared and order.approved != introduction {
     over += introduction.words() - (order.approved?.words() else 0)

@@ -1,14 +1,15 @@
 // The forms in which someone edits their own line, and a host their introduction.
 import editing { Draft }
-import ../../src/greetings { Celebration, OwnLine, OwnOrder }
+import ../../src/greetings { Celebration }
 import ../../src/lines
 import ../../src/orders { Particulars }
-import ./celebration_view { LineCost }
-import ./warnings { IntroductionWarning }
+import ./author { Author, Host }
+import ./line_cost { LineCost }
+import ./warnings { IntroductionWarning, LineWarning }
 import ./wording_fields { IntroductionFields, LineFields, PhoneField }
 
-pub view LineEditor(celebration: Celebration, order: OwnOrder?, own: OwnLine, on.close) {
-  var draft = Draft.of(own.line)
+pub view LineEditor(celebration: Celebration, author: Author, on.close) {
+  var draft = Draft.of(author.own_line().line)
 
   <form
     edits={edit @draft}
@@ -19,21 +20,20 @@ pub view LineEditor(celebration: Celebration, order: OwnOrder?, own: OwnLine, on
     }
   >
     <LineFields line={edit @draft}/>
-    <LineCost
-      celebration={celebration}
-      line={@draft.value()}
-      in_place_of={own.approved}
-      order={order}
-    />
+    if @draft.value() is some(typed) {
+      <LineCost celebration={celebration} line={typed} in_place_of={author.own_line().approved}/>
+      <LineWarning celebration={celebration} author={author} line={typed}/>
+    }
     <Buttons on.cancel={on.close()}/>
   </form>
 }
 
-pub view IntroductionEditor(celebration: Celebration, order: OwnOrder, own: OwnLine?, on.close) {
-  var draft = Draft.of(Particulars { introduction: celebration.introduction, phone: order.phone })
+pub view IntroductionEditor(celebration: Celebration, host: Host, on.close) {
+  var draft =
+    Draft.of(Particulars { introduction: celebration.introduction, phone: host.order.phone })
 
   // This doesn't follow a join that comes while the form is open, which would hide what's typed.
-  var is_shared = order.review is :shared
+  var is_shared = host.order.review is :shared
 
   <form
     edits={edit @draft}
@@ -46,12 +46,7 @@ pub view IntroductionEditor(celebration: Celebration, order: OwnOrder, own: OwnL
     if not @is_shared {
       <IntroductionFields introduction={edit @draft.introduction}/>
       if @draft.introduction.value() is some(typed) {
-        <IntroductionWarning
-          celebration={celebration}
-          order={order}
-          introduction={typed}
-          own={own}
-        />
+        <IntroductionWarning celebration={celebration} host={host} introduction={typed}/>
       }
     }
     <PhoneField phone={edit @draft.phone}/>
