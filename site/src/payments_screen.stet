@@ -21,6 +21,7 @@ view PaymentsScreen(
     page_size: @page_size,
   }
 
+  // This is awaited before the screen is drawn, so it can use the parameters, but not `@query`.
   live found = await Server.payments.orders(Query {
     search: @search,
     filter: @filter,
