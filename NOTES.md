@@ -7,7 +7,7 @@ There are none.
 1. A segment's scripts never take longer than the time that its sponsor's message leaves, and nor do the seconds that it holds. Each script counts its introduction once, and is rounded up to whole seconds.
 2. Only a producer can put wording in a script, and it's exactly the wording that its author wrote and the producer saw. So an edit isn't in the script until it's approved again.
 3. Only its author can change or remove a line. Only the listener who ordered a greeting can change its introduction, its phone number or its code.
-4. A greeting is in one script at most, in its own segment, and none of its lines is there twice. A canceled greeting or a removed line is in none, apart from an introduction that's left behind.
+4. A greeting is in one script at most, in its own segment, and none of its lines is there twice. A canceled greeting or a removed line is in none, apart from an introduction that's left behind for the orders that shared it.
 5. A script that's marked as read doesn't change.
 6. Only a producer can list, change or delete a segment, mark a script as read, tick an order as paid, or say how to pay.
 7. Each person sees only what the table below gives them.
@@ -83,7 +83,7 @@ There are none.
 ### Warnings
 - Wording that's over the booking can be saved, and the form warns its author. Their greeting's page keeps the warning for as long as it's true, even if the wording is sent back, until the greeting is read or canceled.
 - A relative's warning counts what's approved and an introduction that has to be approved first, but never someone else's waiting line.
-- A host's warning counts their introduction, unless they share another's, and their line, each as last saved or as typed in that form, and their relatives' approved lines. It comes exactly when that count is over the booking, and says by how many words. If the introduction and the line both need approval, it's under both, and says that they can't both be approved. If only one does, it's under that one, and the other's form names it.
+- A host's warning counts their introduction and their line, each as last saved or as typed in that form, and their relatives' approved lines. It leaves out their introduction while they're joined to another order, but not once that has left and theirs is next. It comes exactly when that count is over the booking, and says by how many words. If the introduction and the line both need approval, it's under both, and says that they can't both be approved. If only one does, it's under that one, and the other's form names it.
 
 ### Joins
 - Only a producer joins orders, and only in the same segment. The app just points out names that look alike. A greeting takes along any that share its script, and each keeps its own host, code, booking and payment.
